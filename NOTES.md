@@ -1,0 +1,19 @@
+# Notes
+
+## Open questions about the spec
+- **How many players are too many?** More than six for one team: five runners and a goalie, or six runners with the goalie pulled. A league can choose another number. Penalties aren't in the input, so six players on a penalty kill aren't flagged.
+- **Whose lineups does a flagged stretch leave out?** Both teams', since the spec leaves out the stretch and not the lineup. Its goals are left out with its seconds.
+- **Does a flagged stretch count in a group's shared seconds?** Yes, since the spec only leaves it out of rankings. The answer also says how much of it was flagged.
+- **Who is on the floor at the second of a change?** The outgoing player, so that the answer names the players that a goal at that second belongs to. Nobody is on the floor at second 0.
+- **What makes a lineup better?** Goals for less goals against, for each second played.
+
+## Rules that must always hold
+1. A player who leaves at the second another enters never counts as playing with them.
+2. A goal at the second of a change belongs to the outgoing player, and never to the incoming one.
+3. Every stretch with too many players is flagged, no other is, and none of its seconds or goals reach a ranking.
+4. Packing loses nothing: every answer is the one that I'd get by going through the shift sheets second by second.
+5. No second or goal is counted twice, even if a shift was written down twice.
+6. A game that's refused changes nothing.
+
+## Other rules
+- A group is made of teammates. Players share nothing in a game in which they're opponents.
