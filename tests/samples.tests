@@ -1,0 +1,54 @@
+// Games for the tests.
+
+import floor { Game, League, PlayerId, Second, Sheet, Shift, TeamId }
+import random
+
+// No random game goes on past this second.
+pub const last_second = 90
+
+pub fn shift(player: PlayerId, enter: Second, exit: Second) -> Shift {
+  Shift { player, enter, exit }
+}
+
+// A game of team 1 against team 2.
+pub fn game(
+  home: [Shift],
+  away: [Shift] = [],
+  scored: [Second] = [],
+  allowed: [Second] = [],
+) -> Game {
+  Game {
+    season: 2026,
+    home: Sheet { team: 1, shifts: home, goals: scored },
+    away: Sheet { team: 2, shifts: away, goals: allowed },
+  }
+}
+
+pub fn league_of(games: [Game]) -> League {
+  var league = League.new()
+  for each_game in games { _ = league.add_game(each_game) }
+  league
+}
+
+// Messy games among three teams and ten players, who change teams often. They have many ties, and
+// shifts that are empty, repeated or as long as the game. Some have no shifts at all.
+pub fn random_games(edit rng: random.Rng) -> List<Game> {
+  List.filled_by(rng.between(1, 4), _ => {
+    var players = List.filled_by(10, i => PlayerId(i))
+    rng.shuffle(edit players)
+    home = random_sheet(players[..5], edit rng)
+    Game { season: rng.between(2024, 2026), home, away: random_sheet(players[5..], edit rng) }
+  })
+}
+
+fn random_sheet(players: [PlayerId], edit rng: random.Rng) -> Sheet {
+  count = if rng.chance(0.1) { 0 } else { rng.below(60) }
+  shifts = List.filled_by(count, _ => {
+    enter = rng.below(last_second)
+    length = rng.below(if rng.chance(0.05) { last_second } else { 9 })
+    shift(players[rng.below(players.size)], Second(enter), Second(min(enter + length, last_second)))
+  })
+
+  goals = List.filled_by(rng.below(20), _ => Second(rng.between(1, last_second)))
+  Sheet { team: TeamId(rng.between(1, 3)), shifts, goals }
+}
