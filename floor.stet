@@ -5,6 +5,7 @@
 
 pub module
 
+import ./core/crowds { Crowd }
 import ./core/graph { Graph, Mark }
 import ./core/order { Side, Slot }
 import ./core/packed { Packed }
@@ -23,7 +24,23 @@ pub type Refusal = sheets.Refusal
 pub type GameId = Int
 
 // Each team's players, in order of their ids.
-pub data OnFloor { home: List<PlayerId>, away: List<PlayerId> }
+pub data OnFloor { home: List<PlayerId>, away: List<PlayerId>, is_flagged: Bool }
+
+// A time in which one team or both had too many players, with the most that each had. Like a shift,
+// it has a goal at its last second and not one at its first.
+pub data Stretch { game: GameId, from: Second, to: Second, most_home: Size, most_away: Size }
+
+// Which games a question is about. Each part that's given narrows it, and both seasons are
+// included.
+pub data Scope {
+  first_season: Int = Int.min_value(),
+  last_season: Int = Int.max_value(),
+  team: TeamId? = none,
+  game: GameId? = none,
+}
+
+// Five runners and a goalie, or six runners when the goalie is pulled.
+const players_in_box_lacrosse = 6
 
 // The indexes start..end of one of a League's lists.
 type Range { start: Size, end: Size }
@@ -38,10 +55,12 @@ type StoredGame {
   roster: Range,
   home_size: Size,
   goals: Range,
+  crowds: Range,
 }
 
 // Games lie end to end in each list, and in time: one begins when the last one's last player left.
 pub type League {
+  pub readonly max_players: Size,
   games: List<StoredGame>,
   graph: Graph,
   times: Times,             // The time of each position in the graph.
@@ -49,16 +68,20 @@ pub type League {
   first_entrances: Packed,  // How far into the game each slot's first entrance is.
   // Twice how far into the game each goal's place is, plus 1 if the away team scored.
   goals: Packed,
+  crowds: List<Crowd>,
 }
 
-pub fn League.new() -> League {
+// A stretch is flagged if either team has more than `max_players` on the floor.
+pub fn League.new(max_players: Size = players_in_box_lacrosse) -> League {
   League {
+    max_players,
     games: [],
     graph: Graph.new(),
     times: Times.new(),
     rosters: Packed.new(),
     first_entrances: Packed.new(),
     goals: Packed.new(),
+    crowds: [],
   }
 }
 
@@ -74,6 +97,7 @@ pub fn League.add_game(edit self, game: Game) -> GameId fails Refusal {
 
 fn League.store(edit self, game: Game) {
   timeline = order.timeline(game)
+  found = crowds.find(timeline, @max_players)
   time_zero = @times.last
   var marks = List<Mark>(), goals = List<Size>()
   for event in timeline.events {
@@ -95,11 +119,13 @@ fn League.store(edit self, game: Game) {
     roster: Range { start: @rosters.size, end: @rosters.size + timeline.roster.size },
     home_size: timeline.home_size,
     goals: Range { start: @goals.size, end: @goals.size + goals.size },
+    crowds: Range { start: @crowds.size, end: @crowds.size + found.size },
   })
 
   @first_entrances.extend(@graph.extend(marks, timeline.roster.size))
   @rosters.extend(timeline.roster.map(player => Size(player)))
   @goals.extend(goals)
+  @crowds.extend(found)
 }
 
 pub fn League.game_count(self) -> Size { @games.size }
@@ -115,17 +141,49 @@ pub fn League.on_floor(self, game: GameId, second: Second) -> OnFloor? {
   var slots = @graph.slots_at(place), home = List<PlayerId>(), away = List<PlayerId>()
   slots.sort()
   for slot in slots {
-    edit players = if stored.side_of(slot) == :home { home } else { away }
+    edit players = if order.side_of(slot, stored.home_size) == :home { home } else { away }
     players.push(@player(stored, slot))
   }
 
-  OnFloor { home, away }
+  is_flagged = @crowds_in(stored).any(crowd => crowd.span.covers(place - positions.start))
+  OnFloor { home, away, is_flagged }
+}
+
+// Returns the stretches with too many players, by game and then by time. A scope's team chooses the
+// games that it played in, whichever team had too many.
+pub fn League.flagged(self, scope: Scope = Scope {}) -> List<Stretch> {
+  var stretches = List<Stretch>()
+  for id, game in @games {
+    if not Side.all.any(side => scope.includes(id, game, side)) { continue }
+    for crowd in @crowds_in(game) {
+      span = crowd.span.moved_by(game.positions.start)
+      stretches.push(Stretch {
+        game: id,
+        from: Second(@times.get(span.from) - game.time_zero),
+        to: Second(@times.get(span.to) - game.time_zero),
+        most_home: crowd.peaks[Int(Side.home)],
+        most_away: crowd.peaks[Int(Side.away)],
+      })
+    }
+  }
+
+  stretches
+}
+
+fn League.crowds_in(self, game: StoredGame) -> [Crowd] {
+  @crowds[game.crowds.start..game.crowds.end]
 }
 
 fn League.player(self, game: StoredGame, slot: Slot) -> PlayerId {
   PlayerId(@rosters.get(game.roster.start + slot))
 }
 
-fn StoredGame.side_of(self, slot: Slot) -> Side {
-  if slot < @home_size { :home } else { :away }
+fn StoredGame.team(self, side: Side) -> TeamId {
+  if side == :home { @home } else { @away }
+}
+
+fn Scope.includes(self, id: GameId, game: StoredGame, side: Side) -> Bool {
+  @first_season <= game.season <= @last_season
+    and (@game is none or @game == id)
+    and (@team is none or @team == game.team(side))
 }

@@ -13,6 +13,10 @@ pub data Mark { slot: Slot, is_entrance: Bool }
 // The places from + 1..=to. For a shift, these are the positions of its entrance and its exit.
 pub data Span { from: Size, to: Size }
 
+pub fn Span.covers(self, place: Int) -> Bool { @from < place <= @to }
+
+pub fn Span.moved_by(self, offset: Size) -> Span { Span { from: @from + offset, to: @to + offset } }
+
 // The packed lists have an item for each entrance, which is found by counting the ones before it.
 pub type Graph {
   marks: BitString,  // An entrance is a 1, and an exit is a 0.

@@ -14,6 +14,10 @@ pub data Event { second: Second, action: Action }
 // The roster has the home team's players and then the away team's, each in order of their ids.
 pub data Timeline { roster: List<PlayerId>, home_size: Size, events: List<Event> }
 
+pub fn side_of(slot: Slot, home_size: Size) -> Side {
+  if slot < home_size { :home } else { :away }
+}
+
 pub fn timeline(game: Game) -> Timeline {
   var roster = List<PlayerId>(), events = List<Event>()
   add_sheet(game.home, :home, edit roster, edit events)

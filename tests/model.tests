@@ -1,7 +1,7 @@
 // The plain version. It goes through the sheets a second at a time, and calls nothing of the
 // package's.
 
-import floor { Game, OnFloor, PlayerId, Sheet }
+import floor { Game, OnFloor, PlayerId, Scope, Second, Sheet, Stretch }
 
 // Who played the second that ends as the clock reaches `second`.
 fn players(sheet: Sheet, second: Int) -> List<PlayerId> {
@@ -9,6 +9,48 @@ fn players(sheet: Sheet, second: Int) -> List<PlayerId> {
   Set.of(playing.map(shift => shift.player)).keys().sorted()
 }
 
-pub fn on_floor(game: Game, second: Int) -> OnFloor {
-  OnFloor { home: players(game.home, second), away: players(game.away, second) }
+pub fn on_floor(game: Game, second: Int, max_players: Int) -> OnFloor {
+  home = players(game.home, second)
+  away = players(game.away, second)
+  OnFloor { home, away, is_flagged: home.size > max_players or away.size > max_players }
+}
+
+fn length(game: Game) -> Int {
+  Int((game.home.shifts + game.away.shifts).map(shift => shift.exit).max() else 0)
+}
+
+fn is_wanted(scope: Scope, id: Int, game: Game, sheet: Sheet) -> Bool {
+  if scope.game is some(only) and only != id { return false }
+  if scope.team is some(only) and only != sheet.team { return false }
+  game.season >= scope.first_season and game.season <= scope.last_season
+}
+
+pub fn flagged(games: [Game], max_players: Int, scope: Scope) -> List<Stretch> {
+  var stretches = List<Stretch>()
+  for id, game in games {
+    if not is_wanted(scope, id, game, game.home) and not is_wanted(scope, id, game, game.away) {
+      continue
+    }
+
+    for second in 1..=length(game) {
+      now = on_floor(game, second, max_players)
+      if not now.is_flagged { continue }
+      if not on_floor(game, second - 1, max_players).is_flagged {
+        stretches.push(Stretch {
+          game: id,
+          from: Second(second - 1),
+          to: 0,
+          most_home: 0,
+          most_away: 0,
+        })
+      }
+
+      edit stretch = stretches[stretches.size - 1]
+      stretch.to = Second(second)
+      stretch.most_home = max(stretch.most_home, now.home.size)
+      stretch.most_away = max(stretch.most_away, now.away.size)
+    }
+  }
+
+  stretches
 }

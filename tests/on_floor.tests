@@ -7,7 +7,7 @@ test "the outgoing player is on the floor at the second of a change" {
   league = league_of([game([shift(7, 0, 30), shift(3, 30, 60)], [shift(20, 0, 60)])])
   expect league.on_floor(0, 0)?.home == []
   expect league.on_floor(0, 30)?.home == [7]
-  expect league.on_floor(0, 31) == OnFloor { home: [3], away: [20] }
+  expect league.on_floor(0, 31) == OnFloor { home: [3], away: [20], is_flagged: false }
   expect league.on_floor(0, 60)?.home == [3]
   expect league.on_floor(0, 61)?.home == []
 }
@@ -34,10 +34,11 @@ test "a refused game takes no number" {
 test "every second of every game agrees with the sheets" (seed: u32) {
   var rng = random.new(seed)
   games = samples.random_games(edit rng)
-  league = league_of(games)
+  max_players = rng.between(1, 5)
+  league = league_of(games, max_players)
   for id, each_game in games {
     for second in 0..=samples.last_second + 1 {
-      expect league.on_floor(id, Second(second)) == model.on_floor(each_game, second)
+      expect league.on_floor(id, Second(second)) == model.on_floor(each_game, second, max_players)
     }
   }
 }

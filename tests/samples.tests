@@ -1,6 +1,6 @@
 // Games for the tests.
 
-import floor { Game, League, PlayerId, Second, Sheet, Shift, TeamId }
+import floor { Game, League, PlayerId, Scope, Second, Sheet, Shift, TeamId }
 import random
 
 // No random game goes on past this second.
@@ -24,8 +24,8 @@ pub fn game(
   }
 }
 
-pub fn league_of(games: [Game]) -> League {
-  var league = League.new()
+pub fn league_of(games: [Game], max_players: Size = 6) -> League {
+  var league = League.new(max_players)
   for each_game in games { _ = league.add_game(each_game) }
   league
 }
@@ -51,4 +51,13 @@ fn random_sheet(players: [PlayerId], edit rng: random.Rng) -> Sheet {
 
   goals = List.filled_by(rng.below(20), _ => Second(rng.between(1, last_second)))
   Sheet { team: TeamId(rng.between(1, 3)), shifts, goals }
+}
+
+pub fn random_scope(edit rng: random.Rng) -> Scope {
+  var scope = Scope {}
+  if rng.chance(0.2) { scope.first_season = rng.between(2024, 2026) }
+  if rng.chance(0.2) { scope.last_season = rng.between(2024, 2026) }
+  if rng.chance(0.3) { scope.team = TeamId(rng.between(1, 3)) }
+  if rng.chance(0.2) { scope.game = rng.between(-1, 3) }
+  scope
 }
