@@ -19,3 +19,5 @@
 - A group is made of teammates. Players share nothing in a game in which they're opponents.
 - Shifts of one player that overlap are joined into one, and a shift of no seconds is dropped.
 - A game is refused if a shift ends before it starts, a goal is at second 0, or a player has shifts for both teams.
+- A goal scored while none of a team's players is recorded counts for none of them.
+- A player with no shifts has shared nothing, and a group of no players is refused.

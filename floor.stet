@@ -5,11 +5,14 @@
 
 pub module
 
+part groups
+
 import ./core/crowds { Crowd }
 import ./core/graph { Graph, Mark }
 import ./core/order { Side, Slot }
 import ./core/packed { Packed }
 import ./core/sheets
+import ./core/tally as tallies
 import ./core/times { Times }
 
 pub type PlayerId = sheets.PlayerId
@@ -19,6 +22,7 @@ pub type Shift = sheets.Shift
 pub type Sheet = sheets.Sheet
 pub type Game = sheets.Game
 pub type Refusal = sheets.Refusal
+pub type Tally = tallies.Tally
 
 // Games are numbered from 0, in the order that they were added.
 pub type GameId = Int
@@ -58,6 +62,9 @@ type StoredGame {
   crowds: Range,
 }
 
+type Appearance { game: u32, slot: Slot }
+type Goal { place: Size, scorer: Side }
+
 // Games lie end to end in each list, and in time: one begins when the last one's last player left.
 pub type League {
   pub readonly max_players: Size,
@@ -69,6 +76,7 @@ pub type League {
   // Twice how far into the game each goal's place is, plus 1 if the away team scored.
   goals: Packed,
   crowds: List<Crowd>,
+  appearances: Map<PlayerId, List<Appearance>>,
 }
 
 // A stretch is flagged if either team has more than `max_players` on the floor.
@@ -82,6 +90,7 @@ pub fn League.new(max_players: Size = players_in_box_lacrosse) -> League {
     first_entrances: Packed.new(),
     goals: Packed.new(),
     crowds: [],
+    appearances: Map(),
   }
 }
 
@@ -108,6 +117,11 @@ fn League.store(edit self, game: Game) {
         @times.push(time_zero + event.second)
       }
     }
+  }
+
+  for slot, player in timeline.roster {
+    @appearances.get_or_insert(player, [])
+      .push(Appearance { game: u32(@games.size), slot: Slot(slot) })
   }
 
   @games.push(StoredGame {
@@ -176,6 +190,11 @@ fn League.crowds_in(self, game: StoredGame) -> [Crowd] {
 
 fn League.player(self, game: StoredGame, slot: Slot) -> PlayerId {
   PlayerId(@rosters.get(game.roster.start + slot))
+}
+
+fn League.goal(self, game: StoredGame, index: Size) -> Goal {
+  code = @goals.get(index)
+  Goal { place: game.positions.start + code / 2, scorer: if code % 2 == 0 { :home } else { :away } }
 }
 
 fn StoredGame.team(self, side: Side) -> TeamId {

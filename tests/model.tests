@@ -1,7 +1,7 @@
 // The plain version. It goes through the sheets a second at a time, and calls nothing of the
 // package's.
 
-import floor { Game, OnFloor, PlayerId, Scope, Second, Sheet, Stretch }
+import floor { Game, OnFloor, PlayerId, Scope, Second, Shared, Sheet, Stretch, Tally, TeamId }
 
 // Who played the second that ends as the clock reaches `second`.
 fn players(sheet: Sheet, second: Int) -> List<PlayerId> {
@@ -53,4 +53,46 @@ pub fn flagged(games: [Game], max_players: Int, scope: Scope) -> List<Stretch> {
   }
 
   stretches
+}
+
+// One second of one team's game.
+pub data Tick {
+  team: TeamId,
+  players: List<PlayerId>,
+  is_flagged: Bool,
+  scored: Size,
+  allowed: Size,
+}
+
+pub fn ticks(games: [Game], max_players: Int, scope: Scope) -> List<Tick> {
+  var all = List<Tick>()
+  for id, game in games {
+    for (ours, theirs) in [(game.home, game.away), (game.away, game.home)] {
+      if not is_wanted(scope, id, game, ours) { continue }
+      for second in 1..=length(game) {
+        all.push(Tick {
+          team: ours.team,
+          players: players(ours, second),
+          is_flagged: on_floor(game, second, max_players).is_flagged,
+          scored: ours.goals.count(goal => goal == second),
+          allowed: theirs.goals.count(goal => goal == second),
+        })
+      }
+    }
+  }
+
+  all
+}
+
+fn total(some_ticks: [Tick]) -> Tally {
+  Tally {
+    seconds: some_ticks.size,
+    goals_for: some_ticks.sum(tick => Int(tick.scored)),
+    goals_against: some_ticks.sum(tick => Int(tick.allowed)),
+  }
+}
+
+pub fn together(all: [Tick], group: [PlayerId]) -> Shared {
+  shared = all.filter(tick => group.all(player => tick.players.has(player)))
+  Shared { total: total(shared), flagged: total(shared.filter(tick => tick.is_flagged)) }
 }

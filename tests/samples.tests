@@ -1,6 +1,6 @@
 // Games for the tests.
 
-import floor { Game, League, PlayerId, Scope, Second, Sheet, Shift, TeamId }
+import floor { Game, League, PlayerId, Scope, Second, Sheet, Shift, Tally, TeamId }
 import random
 
 // No random game goes on past this second.
@@ -8,6 +8,10 @@ pub const last_second = 90
 
 pub fn shift(player: PlayerId, enter: Second, exit: Second) -> Shift {
   Shift { player, enter, exit }
+}
+
+pub fn tally(seconds: Size, goals_for: Size, goals_against: Size) -> Tally {
+  Tally { seconds, goals_for, goals_against }
 }
 
 // A game of team 1 against team 2.
