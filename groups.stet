@@ -9,6 +9,7 @@ import ./core/spans
 // `flagged` is the part of `total` that's in flagged stretches.
 pub data Shared { total: Tally = Tally {}, flagged: Tally = Tally {} }
 
+pub data Partner { player: PlayerId, shared: Shared }
 pub data EmptyGroup {}
 
 EmptyGroup is Shown {
@@ -39,6 +40,36 @@ pub fn League.together(self, group: [PlayerId], scope: Scope = Scope {}) -> Shar
   }
 
   shared
+}
+
+// Returns every teammate who shared a second with this player, with the most seconds first and ties
+// in order of their ids.
+pub fn League.partners(self, player: PlayerId, scope: Scope = Scope {}) -> List<Partner> {
+  var by_player = Map<PlayerId, Shared>()
+  var own = List<Span>(), theirs = List<Span>(), common = List<Span>()
+  for appearance in @games_of(player) {
+    game = @games[appearance.game]
+    side = order.side_of(appearance.slot, game.home_size)
+    if not scope.includes(appearance.game, game, side) { continue }
+
+    @load_shifts(game, appearance.slot, edit own)
+    for slot in game.slots(side).start..game.slots(side).end {
+      if slot == appearance.slot { continue }
+      @load_shifts(game, Slot(slot), edit theirs)
+      spans.intersect(own, theirs, edit common)
+      if common.is_empty() { continue }
+      @add_shared(
+        game,
+        side,
+        common,
+        edit by_player.get_or_insert(@player(game, Slot(slot)), Shared {}),
+      )
+    }
+  }
+
+  var partners = by_player.map((teammate, shared) => Partner { player: teammate, shared })
+  partners.sort_by(partner => (-partner.shared.total.seconds, partner.player))
+  partners
 }
 
 fn League.games_of(self, player: PlayerId) -> [Appearance] {

@@ -61,3 +61,22 @@ test "groups agree with the sheets" (seed: u32) {
     expect league.together(group, scope) == model.together(ticks, group)
   }
 }
+
+test "partners leave out opponents and the players who took over or were relieved" {
+  home = [shift(1, 10, 30), shift(2, 0, 10), shift(3, 30, 40), shift(4, 29, 40), shift(5, 0, 40)]
+  league = league_of([game(home, [shift(6, 0, 40)], scored: [30])])
+  expect league.partners(1).map(partner => (Int(partner.player), partner.shared.total))
+    == [(5, tally(20, 1, 0)), (4, tally(1, 1, 0))]
+}
+
+test "partners agree with the sheets" (seed: u32) {
+  var rng = random.new(seed)
+  games = samples.random_games(edit rng)
+  max_players = rng.between(2, 5)
+  scope = samples.random_scope(edit rng)
+  league = league_of(games, max_players)
+  ticks = model.ticks(games, max_players, scope)
+  for player in 0..=10 {
+    expect league.partners(PlayerId(player), scope) == model.partners(ticks, PlayerId(player))
+  }
+}

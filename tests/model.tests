@@ -1,7 +1,9 @@
 // The plain version. It goes through the sheets a second at a time, and calls nothing of the
 // package's.
 
-import floor { Game, OnFloor, PlayerId, Scope, Second, Shared, Sheet, Stretch, Tally, TeamId }
+import floor {
+  Game, OnFloor, Partner, PlayerId, Scope, Second, Shared, Sheet, Stretch, Tally, TeamId,
+}
 
 // Who played the second that ends as the clock reaches `second`.
 fn players(sheet: Sheet, second: Int) -> List<PlayerId> {
@@ -95,4 +97,11 @@ fn total(some_ticks: [Tick]) -> Tally {
 pub fn together(all: [Tick], group: [PlayerId]) -> Shared {
   shared = all.filter(tick => group.all(player => tick.players.has(player)))
   Shared { total: total(shared), flagged: total(shared.filter(tick => tick.is_flagged)) }
+}
+
+pub fn partners(all: [Tick], player: PlayerId) -> List<Partner> {
+  seen_with = Set.of(all.filter(tick => tick.players.has(player)).flat_map(tick => tick.players))
+  others = seen_with.keys().filter(other => other != player).sorted()
+  found = others.map(other => Partner { player: other, shared: together(all, [player, other]) })
+  found.sorted_by(partner => -partner.shared.total.seconds)
 }
