@@ -21,3 +21,4 @@
 - A game is refused if a shift ends before it starts, a goal is at second 0, or a player has shifts for both teams.
 - A goal scored while none of a team's players is recorded counts for none of them.
 - A player with no shifts has shared nothing, and a group of no players is refused.
+- A lineup is whoever one team had recorded, goalie included, so a short-handed one has its own row. The same players on another team are another row. An empty floor isn't a lineup.

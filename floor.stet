@@ -5,7 +5,7 @@
 
 pub module
 
-part groups
+part groups, rankings
 
 import ./core/crowds { Crowd }
 import ./core/graph { Graph, Mark }

@@ -112,6 +112,23 @@ pub fn Graph.slots_at(self, place: Size) -> List<Slot> {
   slots
 }
 
+// Visits the positions start..end, which have to be whole games, in order.
+pub inline fn Graph.replay(self, start: Size, end: Size, visit: fn(Size, Mark)) {
+  // An exit has no slot of its own, so each entrance leaves its slot where its link points.
+  var leaving = List.filled(end - start, Slot(0)), shift = @marks.ones_before(start)
+  for position in start..end {
+    is_entrance = @marks.get(position)
+    var slot = leaving[position - start]
+    if is_entrance {
+      slot = Slot(@slots.get(shift))
+      leaving[position - start + @exit_links.get(shift)] = slot
+      shift += 1
+    }
+
+    visit(position, Mark { slot, is_entrance })
+  }
+}
+
 pub fn Graph.size_in_bytes(self) -> Int {
   links = @exit_links.size_in_bytes() + @next_links.size_in_bytes() + 8 * @reaches.size
   @marks.size_in_bytes() + @slots.size_in_bytes() + links

@@ -56,3 +56,15 @@ test "every place has the slots that have entered and not left" (seed: u32) {
 
   expect graph.slots_at(graph.size()) == []
 }
+
+test "a game replays as it was added" (seed: u32) {
+  var rng = random.new(seed), graph = Graph.new()
+  for _ in 0..3 {
+    marks = random_marks(edit rng)
+    start = graph.size()
+    _ = graph.extend(marks, slot_count)
+    var replayed = List<Mark>()
+    graph.replay(start, graph.size(), (_, mark) => replayed.push(mark))
+    expect replayed == marks
+  }
+}

@@ -11,3 +11,19 @@ pub fn Tally.add(edit self, other: Tally) {
 pub fn Tally.add_goal(edit self, is_ours: Bool) {
   if is_ours { @goals_for += 1 } else { @goals_against += 1 }
 }
+
+pub fn Tally.net_goals(self) -> Int { @goals_for - @goals_against }
+
+// Compares net goals for each second without rounding, and then seconds played.
+pub fn Tally.outranks(self, other: Tally) -> Bool {
+  // Players who were outscored never rank above players who weren't.
+  claim if @goals_for < @goals_against
+      and other.goals_for >= other.goals_against
+      and other.seconds > 0 {
+    not result
+  }
+
+  ours = i128(@net_goals()) * i128(other.seconds)
+  theirs = i128(other.net_goals()) * i128(@seconds)
+  ours > theirs or (ours == theirs and @seconds > other.seconds)
+}

@@ -2,7 +2,7 @@
 // package's.
 
 import floor {
-  Game, OnFloor, Partner, PlayerId, Scope, Second, Shared, Sheet, Stretch, Tally, TeamId,
+  Game, Lineup, OnFloor, Partner, PlayerId, Scope, Second, Shared, Sheet, Stretch, Tally, TeamId,
 }
 
 // Who played the second that ends as the clock reaches `second`.
@@ -104,4 +104,18 @@ pub fn partners(all: [Tick], player: PlayerId) -> List<Partner> {
   others = seen_with.keys().filter(other => other != player).sorted()
   found = others.map(other => Partner { player: other, shared: together(all, [player, other]) })
   found.sorted_by(partner => -partner.shared.total.seconds)
+}
+
+pub fn rank_lineups(all: [Tick], min_seconds: Int) -> List<Lineup> {
+  ranked(all.filter(tick => not tick.players.is_empty()), min_seconds)
+}
+
+fn ranked(all: [Tick], min_seconds: Int) -> List<Lineup> {
+  by_lineup = all.filter(tick => not tick.is_flagged).group_by(tick => (tick.team, tick.players))
+  lineups = by_lineup.map((key, own) => Lineup { team: key.0, players: key.1, tally: total(own) })
+  lineups.filter(lineup => lineup.tally.seconds >= min_seconds).sorted_by(lineup => {
+    // These numbers are small enough that equal fractions, and only those, give equal floats.
+    rate = F64(lineup.tally.goals_against - lineup.tally.goals_for) / F64(lineup.tally.seconds)
+    (rate, -lineup.tally.seconds, lineup.team, copy lineup.players)
+  })
 }

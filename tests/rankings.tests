@@ -1,0 +1,42 @@
+import floor { Lineup, PlayerId, Tally }
+import random
+import ./model
+import ./samples { game, league_of, shift, tally }
+
+fn lineup(team: u32, players: [PlayerId], fared: Tally) -> Lineup {
+  Lineup { team, players, tally: fared }
+}
+
+test "a change makes no lineup of its own, and its goal goes to the outgoing one" {
+  home = [shift(1, 0, 60), shift(2, 0, 30), shift(3, 30, 60)]
+  league = league_of([game(home, [shift(9, 0, 60)], scored: [30], allowed: [31, 60])])
+  expect league.rank_lineups(min_seconds: 0) == [
+    lineup(1, [1, 2], tally(30, 1, 0)),
+    lineup(2, [9], tally(60, 2, 1)),
+    lineup(1, [1, 3], tally(30, 0, 2)),
+  ]
+}
+
+test "a flagged stretch and its goals are left out for both teams" {
+  home = [shift(1, 0, 60), shift(2, 20, 25)]
+  league = league_of([game(home, [shift(9, 0, 60)], scored: [20, 21, 25, 26])], max_players: 1)
+  expect league.rank_lineups(min_seconds: 0)
+    == [lineup(1, [1], tally(55, 2, 0)), lineup(2, [9], tally(55, 0, 2))]
+}
+
+test "the rate decides, then seconds, then ids, and min_seconds is included" {
+  home = [shift(1, 0, 10), shift(2, 10, 30), shift(4, 30, 35), shift(3, 35, 40), shift(5, 40, 90)]
+  league = league_of([game(home, scored: [5, 15, 25, 50, 60, 70])])
+  expect league.rank_lineups(min_seconds: 5).map(row => row.players[0]) == [2, 1, 5, 3, 4]
+  expect league.rank_lineups(min_seconds: 6).map(row => row.players[0]) == [2, 1, 5]
+}
+
+test "lineups agree with the sheets" (seed: u32) {
+  var rng = random.new(seed)
+  games = samples.random_games(edit rng)
+  max_players = rng.between(1, 5)
+  scope = samples.random_scope(edit rng)
+  min_seconds = rng.below(4)
+  expect league_of(games, max_players).rank_lineups(min_seconds, scope)
+    == model.rank_lineups(model.ticks(games, max_players, scope), min_seconds)
+}
