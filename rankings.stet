@@ -12,6 +12,46 @@ pub fn League.rank_lineups(self, min_seconds: Int, scope: Scope = Scope {}) -> L
   ranked(@tally_lineups(scope), min_seconds)
 }
 
+pub type GroupSize = Size where it >= 1
+
+// Ranks every pair, trio or other group of `size` teammates in the same way, whoever was on the
+// floor with them.
+pub fn League.rank_groups(
+  self,
+  size: GroupSize,
+  min_seconds: Int,
+  scope: Scope = Scope {},
+) -> List<Lineup> {
+  var totals = Totals()
+  for key, tally in @tally_lineups(scope) {
+    each_subset(key, size, subset => totals.get_or_insert(subset, Tally {}).add(tally))
+  }
+
+  ranked(totals, min_seconds)
+}
+
+// Visits the key of each choice of `size` of a key's players.
+fn each_subset(key: [u32], size: GroupSize, visit: fn([u32])) {
+  if size >= key.size { return }
+
+  // These are indexes into the key, in order. The first is the team's, and never moves.
+  var chosen = List.filled_by(size + 1, i => i), subset = copy key[..size + 1]
+  spare = key.size - chosen.size
+  loop {
+    visit(subset)
+
+    // The last index that has room moves on by one, and those after it close up behind it.
+    var moved = size
+    while moved > 0 and chosen[moved] == moved + spare { moved -= 1 }
+    if moved == 0 { return }
+    next = chosen[moved] + 1
+    for i in moved..=size {
+      chosen[i] = next + i - moved
+      subset[i] = key[chosen[i]]
+    }
+  }
+}
+
 // A key is a team's id, and then its players' ids in order.
 type Totals = Map<List<u32>, Tally>
 

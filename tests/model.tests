@@ -110,6 +110,19 @@ pub fn rank_lineups(all: [Tick], min_seconds: Int) -> List<Lineup> {
   ranked(all.filter(tick => not tick.players.is_empty()), min_seconds)
 }
 
+pub fn rank_groups(all: [Tick], size: Int, min_seconds: Int) -> List<Lineup> {
+  var by_group = List<Tick>()
+  for tick in all {
+    var subsets: List<List<PlayerId>> = [[]]
+    for player in tick.players { subsets += subsets.map(subset => subset + [player]) }
+    for subset in subsets {
+      if subset.size == size { by_group.push(Tick { ..tick, players: subset }) }
+    }
+  }
+
+  ranked(by_group, min_seconds)
+}
+
 fn ranked(all: [Tick], min_seconds: Int) -> List<Lineup> {
   by_lineup = all.filter(tick => not tick.is_flagged).group_by(tick => (tick.team, tick.players))
   lineups = by_lineup.map((key, own) => Lineup { team: key.0, players: key.1, tally: total(own) })

@@ -40,3 +40,25 @@ test "lineups agree with the sheets" (seed: u32) {
   expect league_of(games, max_players).rank_lineups(min_seconds, scope)
     == model.rank_lineups(model.ticks(games, max_players, scope), min_seconds)
 }
+
+test "a pair's row adds up every lineup that it was part of" {
+  home = [shift(1, 0, 60), shift(2, 0, 60), shift(3, 0, 30), shift(4, 30, 60)]
+  league = league_of([game(home, scored: [30, 40])])
+  expect league.rank_groups(2, min_seconds: 31) == [lineup(1, [1, 2], tally(60, 2, 0))]
+  expect league.rank_groups(2, min_seconds: 0).size == 5
+  expect league.rank_groups(each(4, 1 << 56), min_seconds: 0) == []
+}
+
+test "groups of every size agree with the sheets" (seed: u32) {
+  var rng = random.new(seed)
+  games = samples.random_games(edit rng)
+  max_players = rng.between(2, 5)
+  scope = samples.random_scope(edit rng)
+  league = league_of(games, max_players)
+  ticks = model.ticks(games, max_players, scope)
+  for size in 1..=5 {
+    min_seconds = rng.below(4)
+    expect league.rank_groups(size, min_seconds, scope)
+      == model.rank_groups(ticks, size, min_seconds)
+  }
+}
