@@ -146,6 +146,15 @@ pub fn League.game_count(self) -> Size { @games.size }
 
 pub fn League.shift_count(self) -> Size { @graph.size() / 2 }
 
+// Estimates the memory that's in use, apart from the room that lists keep for growing.
+pub fn League.size_in_bytes(self) -> Int {
+  lists = @rosters.size_in_bytes() + @first_entrances.size_in_bytes() + @goals.size_in_bytes()
+
+  // These are the sizes of a StoredGame, a Crowd, a Map's entry and an Appearance.
+  records = 96 * @games.size + 32 * @crowds.size + 48 * @appearances.size + 8 * @rosters.size
+  @graph.size_in_bytes() + @times.size_in_bytes() + lists + records
+}
+
 // Returns the players that a goal at this second would belong to, or none if there's no such game.
 // At the second of a change those are the outgoing players, and a second later the incoming ones.
 pub fn League.on_floor(self, game: GameId, second: Second) -> OnFloor? {
