@@ -71,57 +71,96 @@ fn ranked(totals: Totals, min_seconds: Int) -> List<Lineup> {
   lineups
 }
 
-// Who one team has on the floor, as a key of Totals, and how they've fared since its last change.
-type Stint { is_wanted: Bool, key: List<u32>, tally: Tally = Tally {} }
-
-fn Stint.change(edit self, player: PlayerId, is_entrance: Bool, edit totals: Totals) {
-  if @tally.seconds > 0 and @key.size > 1 { totals.get_or_insert(@key, Tally {}).add(@tally) }
-  @tally = Tally {}
-  at = 1 + @key[1..].partition_point(other => other < player)
-  if is_entrance { @key.insert(at, player) } else { _ = @key.remove(at) }
-}
-
 fn League.tally_lineups(self, scope: Scope) -> Totals {
   var totals = Totals()
   for id, game in @games {
-    var stints = Side.all.map(side => Stint {
-      is_wanted: scope.includes(id, game, side),
-      key: [game.team(side)],
-    })
+    if not Side.all.any(side => scope.includes(id, game, side)) { continue }
+    var stints = [
+      @first_stint(game, :home, is_wanted: scope.includes(id, game, :home)),
+      @first_stint(game, :away, is_wanted: scope.includes(id, game, :away)),
+    ]
 
-    if stints.any(stint => stint.is_wanted) { @tally_game(game, edit stints, edit totals) }
+    @tally_game(game, edit stints, edit totals)
   }
 
   totals
 }
 
-fn League.tally_game(self, game: StoredGame, edit stints: [Stint], edit totals: Totals) {
+// A game's seconds so far and each side's goals, apart from those in flagged stretches.
+type Score { seconds: Size = 0, goals: [Size; 2] = [0, 0] }
+
+// Who one team has on the floor, and the score when it last changed.
+type Stint {
+  side: Side,
+  is_wanted: Bool,
+  first_slot: Size,
+  roster: List<PlayerId>,
+  is_on: List<u64>,  // A bit for each player in the roster.
+  key: List<u32>,    // The team's id, and room to write the rest of a key.
+  began: Score = Score {},
+}
+
+fn League.first_stint(self, game: StoredGame, side: Side, is_wanted: Bool) -> Stint {
+  slots = game.slots(side)
+  size = slots.end - slots.start
+  Stint {
+    side,
+    is_wanted,
+    first_slot: slots.start,
+    roster: List.filled_by(size, i => @player(game, Slot(slots.start + i))),
+    is_on: List.filled(size.ceil_div(64), u64(0)),
+    key: List.filled(size + 1, game.team(side)),
+  }
+}
+
+// Credits the players on the floor with all that has happened since the last change.
+fn Stint.finish(edit self, score: Score, edit totals: Totals) {
+  var size = 1
+  for index, word in @is_on {
+    var bits = word
+    while bits != 0 {
+      @key[size] = @roster[64 * index + bits.trailing_zeros()]
+      size += 1
+      bits &= bits - 1
+    }
+  }
+
+  if size > 1 {
+    ours = Int(@side)
+    totals.get_or_insert(@key[..size], Tally {}).add(Tally {
+      seconds: score.seconds - @began.seconds,
+      goals_for: score.goals[ours] - @began.goals[ours],
+      goals_against: score.goals[1 - ours] - @began.goals[1 - ours],
+    })
+  }
+
+  @began = score
+}
+
+fn League.tally_game(self, game: StoredGame, edit stints: [Stint; 2], edit totals: Totals) {
   start = game.positions.start
-  crowded = @crowds_in(game)
-  var now = game.time_zero, next_goal = game.goals.start, next_crowd = 0
+  crowded = @crowds_in(game).map(crowd => crowd.span)
+
+  // Taking the flagged seconds and goals out first leaves the pass with nothing to test for.
+  var gaps = @times.gaps(start, game.positions.end), goals = List<Goal>()
+  for span in crowded { gaps[span.from + 1..span.to + 1].fill(0) }
+  for index in reverse game.goals.start..game.goals.end {
+    goal = @goal(game, index)
+    if not spans.cover(crowded, goal.place - start) { goals.push(goal) }
+  }
+
+  var score = Score {}
   @graph.replay(start, game.positions.end, (position, mark) => {
     // First comes the place before this position, and then the change that's made at it.
-    is_flagged = crowded.get(next_crowd) is some(crowd) and crowd.span.covers(position - start)
-    if is_flagged and crowded[next_crowd].span.to == position - start { next_crowd += 1 }
-
-    time = @times.get(position)
-    if not is_flagged {
-      for edit stint in stints { stint.tally.seconds += time - now }
+    score.seconds += Int(gaps[position - start])
+    while goals.last() is some(goal) and goal.place == position {
+      score.goals[Int(goal.scorer)] += 1
+      _ = goals.pop()
     }
 
-    now = time
-    while next_goal < game.goals.end and @goal(game, next_goal).place == position {
-      scorer = @goal(game, next_goal).scorer
-      if not is_flagged {
-        for side in Side.all { stints[Int(side)].tally.add_goal(is_ours: side == scorer) }
-      }
-
-      next_goal += 1
-    }
-
-    edit stint = stints[Int(order.side_of(mark.slot, game.home_size))]
-    if stint.is_wanted {
-      stint.change(@player(game, mark.slot), mark.is_entrance, edit totals)
-    }
+    edit stint = stints[Int(mark.slot >= game.home_size)]
+    if stint.is_wanted and score.seconds > stint.began.seconds { stint.finish(score, edit totals) }
+    player = mark.slot - stint.first_slot
+    stint.is_on[player / 64] ^= u64(1) << (player % 64)
   })
 }

@@ -52,7 +52,7 @@ pub inline fn BitString.ones_before(self, position: Size) -> Size {
   counts = @counts[index / words_per_block]
 
   // A block's first word reads the top bit of `within`, which is always 0.
-  within = (counts.within >> (((index + 7) % words_per_block) * count_width)) & count_mask
+  within = (counts.within >> (((index - 1) & (words_per_block - 1)) * count_width)) & count_mask
   counts.before + Int(within) + low_bits(@words[index], position & 63).count_ones()
 }
 

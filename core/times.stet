@@ -47,6 +47,25 @@ pub inline fn Times.get(self, index: Size) -> Size {
   Int(block[0]) + elapsed
 }
 
+// Returns the gap before each of the times from..to. It unpacks a whole block at once.
+pub simd fn Times.gaps(self, from: Size, to: Size) -> List<u64> {
+  require from <= to <= @size
+
+  var gaps = List<u64>()
+  gaps.reserve(to - from)
+  for index in from / block_size..to.ceil_div(block_size) {
+    var block = [u64(0); block_size]
+    for plane in reverse @words[@starts[index] + 1..@starts[index + 1]] {
+      for place in 0..block_size { block[place] = (block[place] <<% 1) | ((plane >> place) & 1) }
+    }
+
+    start = index * block_size
+    gaps.extend(block[max(from - start, 0)..min(to - start, block_size)])
+  }
+
+  gaps
+}
+
 // Returns the first index in from..to whose time is at least `time`, or `to` if there's none.
 pub fn Times.first_at_least(self, time: Int, from: Size, to: Size) -> Size {
   require from <= to <= @size

@@ -17,6 +17,8 @@ test "times read back, and are found, as in a plain list" (seed: u32) {
   times = times_of(plain)
   from = rng.between(0, plain.size)
   to = rng.between(from, plain.size)
+  gaps = List.filled_by(plain.size, i => u64(plain[i] - (if i == 0 { 0 } else { plain[i - 1] })))
+  expect times.gaps(from, to) == gaps[from..to]
   for i, time in plain {
     expect times.get(i) == time
     wanted = time + rng.between(-1, 1)

@@ -62,3 +62,11 @@ test "groups of every size agree with the sheets" (seed: u32) {
       == model.rank_groups(ticks, size, min_seconds)
   }
 }
+
+test "a roster can be longer than a word has bits" {
+  home = List.filled_by(150, i => shift(PlayerId(i), u32(i), u32(i + 3)))
+  away = List.filled_by(65, i => shift(PlayerId(500 + i), u32(2 * i), u32(2 * i + 5)))
+  games = [game(home, away, scored: [64, 65, 129], allowed: [66, 152])]
+  expect league_of(games).rank_lineups(min_seconds: 0)
+    == model.rank_lineups(model.ticks(games, 6, floor.Scope {}), 0)
+}
