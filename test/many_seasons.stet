@@ -1,0 +1,66 @@
+// Loads fifty seasons, 4.6 million shifts, and compares answers with sums taken from the sheets as
+// they went in. The other tests' leagues are too small to show a mistake in a large offset.
+
+import floor { Game, League, PlayerId, Second, Sheet, Tally }
+import random
+import ../demo/invented
+
+data Mismatch { what: Text }
+
+Mismatch is Shown {
+  fn text(self) -> Text { "the League is wrong about {@what}" }
+}
+
+fn confirm(is_right: Bool, what: Str) {
+  if not is_right { fail Mismatch { what } }
+}
+
+fn playing(sheet: Sheet, second: Second) -> List<PlayerId> {
+  shifts = sheet.shifts.filter(shift => shift.enter < second <= shift.exit)
+  Set.of(shifts.map(shift => shift.player)).keys().sorted()
+}
+
+// A goalie plays every second, so their record is their team's.
+fn credit_goalie(game: Game, ours: Sheet, theirs: Sheet, edit goalies: Map<PlayerId, Tally>) {
+  edit tally = goalies.get_or_insert(invented.player(ours.team, game.season, 1), Tally {})
+  tally.seconds += invented.game_seconds
+  tally.goals_for += ours.goals.size
+  tally.goals_against += theirs.goals.size
+}
+
+fn main() {
+  var league = League.new(), rng = random.new(2), goalies = Map<PlayerId, Tally>()
+  for year in 1977..=2026 {
+    for game in invented.season(year, edit rng) {
+      id = league.add_game(game)
+      credit_goalie(game, game.home, game.away, edit goalies)
+      credit_goalie(game, game.away, game.home, edit goalies)
+
+      change = game.home.shifts[rng.below(game.home.shifts.size)].exit
+      seen = league.on_floor(id, change)
+      confirm(seen?.home == playing(game.home, change), "the home team in game {id}")
+      confirm(seen?.away == playing(game.away, change), "the away team in game {id}")
+    }
+  }
+
+  confirm(league.size_in_bytes() < 6 * league.shift_count(), "the size of a shift")
+
+  var ranked = Map<PlayerId, Tally>()
+  for row in league.rank_groups(1, min_seconds: 0) { ranked[row.players[0]] = row.tally }
+  for goalie, expected in goalies {
+    shared = league.together([goalie])
+    confirm(shared.total == expected, "goalie {goalie}'s career")
+
+    var rebuilt = copy ranked[goalie]
+    rebuilt.add(shared.flagged)
+    confirm(rebuilt == expected, "goalie {goalie}'s ranked and flagged time")
+  }
+
+  flagged = league.flagged().sum(stretch => Int(stretch.to - stretch.from))
+  unflagged = league.game_count() * invented.game_seconds - flagged
+  confirm(flagged > 0, "whether anything is flagged")
+  confirm(
+    league.rank_lineups(min_seconds: 0).sum(row => Int(row.tally.seconds)) == 2 * unflagged,
+    "all lineups' time",
+  )
+}
