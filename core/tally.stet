@@ -23,6 +23,13 @@ pub fn Tally.outranks(self, other: Tally) -> Bool {
     not result
   }
 
+  // Players who outscored their opponents always rank above players who didn't.
+  claim if @goals_for > @goals_against
+      and other.goals_for <= other.goals_against
+      and other.seconds > 0 {
+    result
+  }
+
   ours = i128(@net_goals()) * i128(other.seconds)
   theirs = i128(other.net_goals()) * i128(@seconds)
   ours > theirs or (ours == theirs and @seconds > other.seconds)
