@@ -47,6 +47,7 @@ test "an unknown player shares nothing, and a group of nobody is refused" {
   league = league_of([game([shift(1, 0, 30)])])
   expect league.together([1, 99]) == Shared {}
   expect league.together([]) fails EmptyGroup {}
+  expect "{EmptyGroup {}}" == "a group needs at least one player"
 }
 
 test "groups agree with the sheets" (seed: u32) {
