@@ -1,23 +1,23 @@
-// Times each call on many invented seasons: 50, or as many as the argument says.
+// Times the load in TICKET.md: a statistician adds 50 seasons, and then asks about them. An
+// argument can choose another shape of league, from shapes.stet.
 
-import floor { League, PlayerId, Scope, Second, TeamId }
+import floor { League, Lineup, PlayerId, Scope, Second, Shared, Tally, TeamId }
 import random
 import ../demo/invented
+import ./shapes { Shape }
 
 const first_year = 1977
-
-// The largest count takes about 5 GB.
-type SeasonCount = Int where 1 <= it <= 10_000
+const ten_minutes = 600
 
 fn main() -> u8 {
-  seasons = SeasonCount.of((Env.args().first() else "50").to_int() else -1) else {
-    Log.line("give a number of seasons from 1 to 10,000")
+  shape = Shape.from_name(Env.args().first()?.utf8_lossy() else "usual") else {
+    Log.line("the shapes are {Shape.all.map(known => known.name).join(", ")}")
     return 2
   }
 
   var league = League.new(), rng = random.new(1), adding = 0s
-  for year in first_year..first_year + seasons {
-    games = invented.season(year, edit rng)
+  for year in first_year..first_year + shape.seasons {
+    games = shape.season(year, edit rng)
     start = Clock.monotonic()
     for game in games { _ = league.add_game(game) }
     adding += Clock.monotonic() - start
@@ -26,43 +26,104 @@ fn main() -> u8 {
   bits = 8.0 * F64(league.size_in_bytes()) / F64(league.shift_count())
   Console.print("{league.shift_count().with_commas()} shifts in {league.game_count()} games")
   Console.print("{league.size_in_bytes().with_commas()} bytes, {bits.to_fixed(1)} bits a shift")
-  Console.print("{"adding them all".pad_end(28)}{adding}")
-
-  time("on_floor", 1_000_000, () => {
-    second = Second(rng.between(1, invented.game_seconds))
-    seen = league.on_floor(rng.below(league.game_count()), second) else panic("the game was added")
-    seen.home.size
-  })
-
-  for size in [2, 5] {
-    time("together, {size} players' careers", 5000, () => {
-      league.together(random_line(size, seasons, edit rng)).total.seconds
-    })
-  }
-
-  time("partners, a career", 500, () => league.partners(random_line(1, seasons, edit rng)[0]).size)
-  time("flagged", 10, () => league.flagged().size)
-  time("rank_lineups, one season", 10, () => {
-    league.rank_lineups(600, Scope { last_season: first_year }).size
-  })
-
-  time("rank_lineups, all", 3, () => league.rank_lineups(600).size)
-  time("rank_lineups, no minimum", 3, () => league.rank_lineups(0).size)
-  time("rank_groups of 3, all", 3, () => league.rank_groups(3, 600).size)
+  print_time("add_game", adding, "")
+  print_time("in all", adding + ask(league, shape, edit rng), "")
   0
 }
 
-fn random_line(size: Size, seasons: Int, edit rng: random.Rng) -> List<PlayerId> {
-  team = TeamId(rng.between(1, invented.team_count))
-  year = first_year + rng.below(seasons)
-  List.filled_by(size, spot => invented.player(team, year, 2 + spot))
+fn ask(league: League, shape: Shape, edit rng: random.Rng) -> Duration {
+  var spent = time("on_floor", 10_000 * shape.seasons, (_, edit digest) => {
+    second = Second(rng.between(1, invented.game_seconds * shape.ticks))
+    seen = league.on_floor(rng.below(league.game_count()), second) else panic("the game was added")
+    digest.add(ids(seen.home) + 3 * ids(seen.away) + Int(seen.is_flagged))
+  })
+
+  spent += time("together", 80 * shape.seasons, (i, edit digest) => {
+    year = first_year + rng.below(shape.seasons)
+    group = teammates(rng.between(2, 5), year, edit rng)
+    digest.add_shared(league.together(group, if i % 2 == 0 { Scope {} } else { season(year) }))
+  })
+
+  spent += time("partners", 10 * shape.seasons, (_, edit digest) => {
+    player = teammates(1, first_year + rng.below(shape.seasons), edit rng)[0]
+    for partner in league.partners(player) {
+      digest.add(partner.player)
+      digest.add_shared(partner.shared)
+    }
+  })
+
+  spent += time("flagged", shape.seasons, (i, edit digest) => {
+    for stretch in league.flagged(season(first_year + i)) {
+      for n in [stretch.game, stretch.from, stretch.to, stretch.most_home, stretch.most_away] {
+        digest.add(n)
+      }
+    }
+  })
+
+  spent += time("rankings of each season", shape.seasons, (i, edit digest) => {
+    rank(league, season(first_year + i), edit digest)
+  })
+
+  spent += time("rankings of each team", invented.team_count, (i, edit digest) => {
+    rank(league, Scope { team: TeamId(i + 1) }, edit digest)
+  })
+
+  spent + time("rankings of the league", 1, (_, edit digest) => rank(league, Scope {}, edit digest))
 }
 
-// Prints the mean time of a call. The sum of its answers shows whether two builds agree.
-fn time(name: Str, calls: Int, call: fn() -> Int fails floor.EmptyGroup) {
-  start = Clock.monotonic()
+fn season(year: Int) -> Scope { Scope { first_season: year, last_season: year } }
+
+fn teammates(size: Size, year: Int, edit rng: random.Rng) -> List<PlayerId> {
+  team = TeamId(rng.between(1, invented.team_count))
+  rng.sample(List.filled_by(16, i => i + 1), size)
+    .map(number => invented.player(team, year, number))
+}
+
+fn rank(league: League, scope: Scope, edit digest: Digest) {
+  digest.add_rows(league.rank_lineups(ten_minutes, scope))
+  for size in [2, 3] {
+    digest.add_rows(league.rank_groups(size, ten_minutes, scope))
+  }
+}
+
+// A hash of the answers, which shows whether two builds agree.
+type Digest { hash: u64 = 0 }
+
+fn Digest.add(edit self, n: Int) { @hash = (@hash.rotate_left(5) ^ u64(n)) *% 0x100_0000_01b3 }
+
+fn Digest.add_tally(edit self, tally: Tally) {
+  for n in [tally.seconds, tally.goals_for, tally.goals_against] { @add(n) }
+}
+
+fn Digest.add_shared(edit self, shared: Shared) {
+  @add_tally(shared.total)
+  @add_tally(shared.flagged)
+}
+
+fn Digest.add_rows(edit self, rows: [Lineup]) {
+  for row in rows {
+    @add(ids(row.players) + row.team)
+    @add_tally(row.tally)
+  }
+}
+
+// A sum that depends on the players' order.
+fn ids(players: [PlayerId]) -> Int {
   var sum = 0
-  for _ in 0..calls { sum += call() }
-  micros = F64((Clock.monotonic() - start).micros()) / F64(calls)
-  Console.print("{name.pad_end(28)}{micros.to_fixed(2).pad_start(10)} us  (sum {sum})")
+  for i, player in players { sum += (i + 1) * Int(player) }
+  sum
+}
+
+fn time(name: Str, calls: Int, call: fn(Int, edit Digest) fails floor.EmptyGroup) -> Duration {
+  start = Clock.monotonic()
+  var digest = Digest {}
+  for i in 0..calls { call(i, edit digest) }
+  spent = Clock.monotonic() - start
+  print_time(name, spent, "  {digest.hash.hex(16)}")
+  spent
+}
+
+fn print_time(name: Str, spent: Duration, remark: Str) {
+  millis = F64(spent.micros()) / 1000.0
+  Console.print("{name.pad_end(24)}{millis.to_fixed(2).pad_start(9)} ms{remark}")
 }
