@@ -13,6 +13,7 @@ import ./core/order { Side, Slot }
 import ./core/packed { Packed }
 import ./core/sheets
 import ./core/tally as tallies
+import ./core/tidy { Tidied }
 import ./core/times { Times }
 
 pub type PlayerId = sheets.PlayerId
@@ -96,16 +97,15 @@ pub fn League.new(max_players: Size = players_in_box_lacrosse) -> League {
 
 // Adds a game, at any time and in any order of seasons, and returns its number.
 pub fn League.add_game(edit self, game: Game) -> GameId fails Refusal {
-  claim succeeds == sheets.is_acceptable(game)
+  tested claim succeeds == sheets.is_acceptable(game)
   claim if fails { identical(self, old self) }
 
-  sheets.validate(game)
-  @store(game)
+  @store(game, sheets.accept(game))
   @games.size - 1
 }
 
-fn League.store(edit self, game: Game) {
-  timeline = order.timeline(game)
+fn League.store(edit self, game: Game, tidied: [Tidied; 2]) {
+  timeline = order.timeline(game, tidied)
   found = crowds.find(timeline, @max_players)
   time_zero = @times.last
   var marks = List<Mark>(), goals = List<Size>()

@@ -100,7 +100,8 @@ fn League.find_slot(self, game: StoredGame, side: Side, player: PlayerId) -> Slo
 // Replaces `shifts` with one player's shifts in a game.
 fn League.load_shifts(self, game: StoredGame, slot: Slot, edit shifts: List<Span>) {
   shifts.clear()
-  @graph.follow(game.positions.start + @first_entrances.get(game.roster.start + slot), edit shifts)
+  first = game.positions.start + @first_entrances.get(game.roster.start + slot)
+  if first < game.positions.end { @graph.follow(first, edit shifts) }
 }
 
 fn League.add_shared(self, game: StoredGame, side: Side, common: [Span], edit shared: Shared) {

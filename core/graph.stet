@@ -41,11 +41,11 @@ pub fn Graph.size(self) -> Size { @marks.size }
 // A player's latest entrance: its position, and its index among those that are being added.
 type Entrance { position: Size, index: Size }
 
-// Adds one game, in which each slot enters and exits in turn, at least once. Returns how far into
-// the game each slot's first entrance is.
+// Adds one game, in which each slot enters and exits in turn. Returns how far into the game each
+// slot's first entrance is, or marks.size if it has none.
 pub fn Graph.extend(edit self, marks: [Mark], slot_count: Size) -> List<Size> {
   start = @marks.size
-  var slots = List<Size>(), firsts = List<Size>.filled(slot_count, 0)
+  var slots = List<Size>(), firsts = List<Size>.filled(slot_count, marks.size)
   var exit_links = List<Size>.filled(marks.size / 2, 0), next_links = copy exit_links
   var latest = List<Entrance?>.filled(slot_count, none)
   @reaches.grow_to((start + marks.size).ceil_div(64), 0)

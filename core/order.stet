@@ -2,6 +2,7 @@
 // the queries only compare positions in this order.
 
 import ./sheets { Game, PlayerId, Second }
+import ./tidy { Tidied }
 
 pub type Side = home | away
 
@@ -18,30 +19,30 @@ pub fn side_of(slot: Slot, home_size: Size) -> Side {
   if slot < home_size { :home } else { :away }
 }
 
-pub fn timeline(game: Game) -> Timeline {
+pub fn timeline(game: Game, tidied: [Tidied; 2]) -> Timeline {
   var roster = List<PlayerId>(), events = List<Event>()
-  add_sheet(game.home, :home, edit roster, edit events)
+  add_sheet(game.home.goals, tidied[0], :home, edit roster, edit events)
   home_size = roster.size
-  add_sheet(game.away, :away, edit roster, edit events)
+  add_sheet(game.away.goals, tidied[1], :away, edit roster, edit events)
   events.sort_by_int(sort_key)
   Timeline { roster, home_size, events }
 }
 
 fn add_sheet(
-  sheet: sheets.Sheet,
+  goals: [Second],
+  sheet: Tidied,
   side: Side,
   edit roster: List<PlayerId>,
   edit events: List<Event>,
 ) {
-  for second in sheet.goals { events.push(Event { second, action: :goal(side) }) }
-  for shifts in sheets.tidy(sheet.shifts).chunks_by(shift => shift.player) {
-    slot = Slot(roster.size)
-    roster.push(shifts[0].player)
-    for shift in shifts {
-      events.push(Event { second: shift.enter, action: :entrance(slot) })
-      events.push(Event { second: shift.exit, action: :exit(slot) })
-    }
+  for second in goals { events.push(Event { second, action: :goal(side) }) }
+  for turn in sheet.turns {
+    slot = Slot(roster.size) + turn.slot
+    events.push(Event { second: turn.enter, action: :entrance(slot) })
+    events.push(Event { second: turn.exit, action: :exit(slot) })
   }
+
+  roster.extend(sheet.roster)
 }
 
 // Within a second, goals come first, then exits, and then entrances.

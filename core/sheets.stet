@@ -1,5 +1,7 @@
 // A game as its statisticians wrote it down, and what makes that acceptable.
 
+import ./tidy { Tidied, tidy }
+
 pub type PlayerId = u32
 pub type TeamId = u32
 
@@ -36,17 +38,24 @@ pub spec fn is_acceptable(game: Game) -> Bool {
     })
 }
 
-pub fn validate(game: Game) fails Refusal {
-  claim succeeds == is_acceptable(game)
+// Refuses a game that isn't acceptable, or else returns its home and away sheets, tidied.
+pub fn accept(game: Game) -> [Tidied; 2] fails Refusal {
+  tested claim succeeds == is_acceptable(game)
 
   validate_sheet(game.home)
   validate_sheet(game.away)
+  home = tidy(game.home.shifts)
+  away = tidy(game.away.shifts)
 
-  // One goal would count both for and against such a player.
-  home_players = Set.of(game.home.shifts.map(shift => shift.player))
-  for shift in game.away.shifts {
-    if home_players.has(shift.player) { fail :on_both_teams(shift.player) }
+  // One goal would count both for and against such a player. The rosters show whether there is one,
+  // and the sheet shows who comes first.
+  if away.roster.any(player => home.has(player)) {
+    for shift in game.away.shifts {
+      if home.has(shift.player) { fail :on_both_teams(shift.player) }
+    }
   }
+
+  [home, away]
 }
 
 fn validate_sheet(sheet: Sheet) fails Refusal {
@@ -56,25 +65,4 @@ fn validate_sheet(sheet: Sheet) fails Refusal {
 
   // No shift could be credited with this goal, so it would vanish from every answer.
   if sheet.goals.has(0) { fail :goal_before_play(sheet.team) }
-}
-
-// Sorts shifts by player and then by time, drops the empty ones, and joins those of one player that
-// overlap. Otherwise a shift that was written down twice would count as two players.
-pub fn tidy(shifts: [Shift]) -> List<Shift> {
-  var sorted = shifts.filter(shift => shift.enter < shift.exit)
-  sorted.sort_by_int(shift => shift.enter)
-  sorted.sort_by_int(shift => shift.player)
-
-  var joined = List<Shift>()
-  for shift in sorted {
-    if edit joined.last() is some(last)
-        and last.player == shift.player
-        and shift.enter < last.exit {
-      last.exit = max(last.exit, shift.exit)
-    } else {
-      joined.push(shift)
-    }
-  }
-
-  joined
 }

@@ -8,12 +8,12 @@ fn game(home: [Shift], away: [Shift], away_goals: [Second] = []) -> Game {
   }
 }
 
-expect validate(game([], [])) succeeds
-expect validate(game([shift(7, 5, 5)], [shift(8, 0, 9)], [1])) succeeds
-expect validate(game([shift(7, 6, 5)], [])) fails :exit_before_entrance(Shift { player: 7, .. })
-expect validate(game([], [shift(8, 6, 5)])) fails :exit_before_entrance(Shift { player: 8, .. })
-expect validate(game([], [], [4, 0])) fails :goal_before_play(2)
-expect validate(game([shift(7, 0, 5)], [shift(7, 9, 12)])) fails :on_both_teams(7)
+expect accept(game([], [])) succeeds
+expect accept(game([shift(7, 5, 5)], [shift(8, 0, 9)], [1])) succeeds
+expect accept(game([shift(7, 6, 5)], [])) fails :exit_before_entrance(Shift { player: 7, .. })
+expect accept(game([], [shift(8, 6, 5)])) fails :exit_before_entrance(Shift { player: 8, .. })
+expect accept(game([], [], [4, 0])) fails :goal_before_play(2)
+expect accept(game([shift(7, 0, 5)], [shift(7, 9, 12)])) fails :on_both_teams(7)
 
 test "a refusal names what to look for on the sheet" {
   expect "{Refusal.exit_before_entrance(shift(7, 60, 20))}"
@@ -24,10 +24,9 @@ test "a refusal names what to look for on the sheet" {
   expect "{Refusal.on_both_teams(7)}" == "player 7 has shifts for both teams"
 }
 
-test tidy {
-  [shift(7, 5, 5)]                                  => []
-  [shift(7, 0, 9), shift(7, 0, 9)]                  => [shift(7, 0, 9)]
-  [shift(7, 8, 12), shift(7, 2, 3), shift(7, 0, 9)] => [shift(7, 0, 12)]
-  [shift(7, 9, 12), shift(7, 0, 9)]                 => [shift(7, 0, 9), shift(7, 9, 12)]
-  [shift(8, 0, 9), shift(7, 4, 6)]                  => [shift(7, 4, 6), shift(8, 0, 9)]
+test "the away sheet's first player who is on both teams is named, even for a shift of no seconds" {
+  home = [shift(3, 0, 5), shift(7, 5, 5)]
+  expect accept(game(home, [shift(9, 0, 5), shift(7, 4, 4), shift(3, 0, 9)])) fails :on_both_teams(
+    7
+  )
 }

@@ -1,0 +1,91 @@
+// Tidies one team's shifts in a single pass, and numbers its players.
+
+import hint
+import ./sheets { PlayerId, Second, Shift }
+
+// A player's index in one team's roster for one game.
+pub type Slot = u32
+
+pub data Turn { slot: Slot, enter: Second, exit: Second }
+
+// The roster has everyone on the sheet, in order of their ids. No turn is empty, and one player's
+// turns are in order and don't overlap.
+pub data Tidied { roster: List<PlayerId>, turns: List<Turn> }
+
+pub fn Tidied.has(self, player: PlayerId) -> Bool {
+  @roster.get(@roster.partition_point(id => id < player)) == player
+}
+
+// Drops the shifts of no seconds, and joins those of one player that overlap. Otherwise a shift
+// that was written down twice would count as two players.
+pub fn tidy(shifts: [Shift]) -> Tidied {
+  if tidy_in_order(shifts) is some(tidied) { return tidied }
+
+  var sorted = shifts.list()
+  sorted.sort_by_int(shift => shift.enter)
+  tidy_in_order(sorted) else panic("the shifts were sorted")
+}
+
+// Returns none if it finds a player's shifts out of order. Most sheets have them in order, whether
+// they're written by time or by player.
+fn tidy_in_order(shifts: [Shift]) -> Tidied? {
+  var seen = Seen {}, turns = List.filled(shifts.size, Turn { slot: 0, enter: 0, exit: 0 })
+  var count = 0
+  for shift in shifts {
+    arrival = seen.arrival_of(shift.player)
+    edit player = seen.players[arrival]
+    if shift.exit <= shift.enter { continue }
+    if shift.enter >= player.exit {
+      turns[count] = Turn { slot: arrival, enter: shift.enter, exit: shift.exit }
+      player.latest_turn = count
+      player.exit = shift.exit
+      count += 1
+    } else {
+      hint.cold_path()
+      edit latest = turns[player.latest_turn]
+      if shift.enter < latest.enter { return none }
+      latest.exit = max(latest.exit, shift.exit)
+      player.exit = latest.exit
+    }
+  }
+
+  turns.truncate(count)
+  roster = seen.players.map(player => player.id).sorted()
+  slots = seen.players.map(player => Slot(roster.partition_point(id => id < player.id)))
+  for edit turn in turns { turn.slot = slots[turn.slot] }
+  Tidied { roster, turns }
+}
+
+type Player { id: PlayerId, exit: Second = 0, latest_turn: Size = 0 }
+
+const guess_bits = 9
+
+// Searching this many players in order is quicker than a Map.
+const searched_players = 32
+
+// A sheet's players, in the order that they first appear on it.
+type Seen {
+  players: List<Player> = [],
+  guesses: [u32; 1 << guess_bits] = [0; 1 << guess_bits],  // The last arrival with each hash.
+  late_arrivals: Map<PlayerId, u32> = Map(),
+}
+
+inline fn Seen.arrival_of(edit self, id: PlayerId) -> u32 {
+  hash = (id *% 0x9e37_79b1) >> (32 - guess_bits)
+  guess = @guesses[hash]
+  if @players.get(guess) is some(player) and player.id == id { return guess }
+
+  hint.cold_path()
+  @guesses[hash] = @find_or_add(id)
+  @guesses[hash]
+}
+
+fn Seen.find_or_add(edit self, id: PlayerId) -> u32 {
+  early = @players.first_items(searched_players)
+  if early.find_where(player => player.id == id) is some(arrival) { return u32(arrival) }
+
+  next = u32(@players.size)
+  arrival = if next < searched_players { next } else { @late_arrivals.get_or_insert(id, next) }
+  if arrival == next { @players.push(Player { id }) }
+  arrival
+}
