@@ -8,6 +8,7 @@
 import hint
 import ./sheets { Second }
 import ./tidy { Slot, Turn }
+import ./vectors
 
 // Marks are stored 64 at a time.
 pub const block_size = 64
@@ -95,18 +96,10 @@ inline fn sum_earlier(edit counts: [u16]) {
   var before = [u16(0); 32]
   for start in 0..counts.size by 32 {
     edit own = counts[start..start + 32]
-    var sums = [u16(0); 32]
-    for k in 0..32 { sums[k] = own[k] }
-    for step in 0..5 {
-      var moved = [u16(0); 32]
-      for k in 0..32 {
-        moved[k] = if k >= 1 << step { sums[(k - (1 << step)) & 31] } else { 0 }
-      }
-
-      for k in 0..32 { sums[k] = sums[k] +% moved[k] }
-    }
-
-    for k in 0..32 { own[k] = before[k] +% sums[k] -% own[k] }
+    var row = [u16(0); 32]
+    for k in 0..32 { row[k] = own[k] }
+    sums = vectors.running(row, 0, (a, b) => a +% b)
+    for k in 0..32 { own[k] = before[k] +% sums[k] -% row[k] }
     for k in 0..32 { before[k] = before[k] +% sums[31] }
   }
 }

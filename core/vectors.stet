@@ -1,0 +1,22 @@
+// A helper for vector code.
+
+// Combines each item with all those before it, as in a running sum. `combine` has to be
+// associative, and has to leave an item as it is when the other is `zero`.
+pub inline fn running<T: Plain, n>(row: [T; n], zero: T, combine: fn(T, T) -> T) -> [T; n] {
+  require n <= 64
+
+  var totals = row
+  for step in 0..6 {
+    distance = 1 << step
+    if distance < n {
+      var earlier = [zero; n]
+      for k in 0..n {
+        earlier[k] = if k >= distance { totals[k - distance] } else { zero }
+      }
+
+      for k in 0..n { totals[k] = combine(totals[k], earlier[k]) }
+    }
+  }
+
+  totals
+}
