@@ -7,14 +7,14 @@ pub module
 
 part groups, rankings
 
-import ./core/crowds { Crowd }
-import ./core/graph { Graph, Mark }
-import ./core/order { Side, Slot }
-import ./core/packed { Packed }
+import ./core/graph { Graph }
+import ./core/marks { Marks }
+import ./core/notes { FlaggedPart, Goal }
 import ./core/sheets
+import ./core/squads { Squad, Squads }
+import ./core/stretches { Crowd }
 import ./core/tally as tallies
-import ./core/tidy { Tidied }
-import ./core/times { Times }
+import ./core/tidy { Slot, Tidied }
 
 pub type PlayerId = sheets.PlayerId
 pub type TeamId = sheets.TeamId
@@ -24,6 +24,7 @@ pub type Sheet = sheets.Sheet
 pub type Game = sheets.Game
 pub type Refusal = sheets.Refusal
 pub type Tally = tallies.Tally
+pub type Shared = tallies.Shared
 
 // Games are numbered from 0, in the order that they were added.
 pub type GameId = Int
@@ -47,52 +48,22 @@ pub data Scope {
 // Five runners and a goalie, or six runners when the goalie is pulled.
 const players_in_box_lacrosse = 6
 
-// The indexes start..end of one of a League's lists.
-type Range { start: Size, end: Size }
+// A game's squads are its home team's and its away team's, and its crowds end at `crowds_end`.
+type StoredGame { season: Int, squads: [Size; 2], crowds_end: Size }
 
-// Where one game's part of each list is.
-type StoredGame {
-  season: Int,
-  home: TeamId,
-  away: TeamId,
-  positions: Range,
-  time_zero: Size,
-  roster: Range,
-  home_size: Size,
-  goals: Range,
-  crowds: Range,
-}
-
-type Appearance { game: u32, slot: Slot }
-type Goal { place: Size, scorer: Side }
-
-// Games lie end to end in each list, and in time: one begins when the last one's last player left.
+// Game g's outings in the graph are 2g for the home team, and 2g + 1 for the away team.
 pub type League {
   pub readonly max_players: Size,
   games: List<StoredGame>,
   graph: Graph,
-  times: Times,             // The time of each position in the graph.
-  rosters: Packed,          // The player in each slot.
-  first_entrances: Packed,  // How far into the game each slot's first entrance is.
-  // Twice how far into the game each goal's place is, plus 1 if the away team scored.
-  goals: Packed,
+  squads: Squads,
   crowds: List<Crowd>,
-  appearances: Map<PlayerId, List<Appearance>>,
+  shifts: Size,
 }
 
 // A stretch is flagged if either team has more than `max_players` on the floor.
 pub fn League.new(max_players: Size = players_in_box_lacrosse) -> League {
-  League {
-    max_players,
-    games: [],
-    graph: Graph.new(),
-    times: Times.new(),
-    rosters: Packed.new(),
-    first_entrances: Packed.new(),
-    goals: Packed.new(),
-    crowds: [],
-    appearances: Map(),
-  }
+  League { max_players, games: [], graph: Graph.new(), squads: Squads.new(), crowds: [], shifts: 0 }
 }
 
 // Adds a game, at any time and in any order of seasons, and returns its number.
@@ -105,113 +76,103 @@ pub fn League.add_game(edit self, game: Game) -> GameId fails Refusal {
 }
 
 fn League.store(edit self, game: Game, tidied: [Tidied; 2]) {
-  timeline = order.timeline(game, tidied)
-  found = crowds.find(timeline, @max_players)
-  time_zero = @times.last
-  var marks = List<Mark>(), goals = List<Size>()
-  for event in timeline.events {
-    match event.action {
-      :goal(side) => goals.push(2 * marks.size + Int(side))
-      :exit(slot) | :entrance(slot) => {
-        marks.push(Mark { slot, is_entrance: event.action is :entrance(_) })
-        @times.push(time_zero + event.second)
+  scored = game.home.goals + game.away.goals
+  teams = [marks.arrange(tidied[0].turns, scored), marks.arrange(tidied[1].turns, scored)]
+  var found = stretches.find(teams[0], teams[1], @max_players), own_squads: [Size; 2] = [0, 0]
+  for side, team in [game.home.team, game.away.team] {
+    var goals = List<Goal>()
+    goals.reserve(scored.size)
+    for placed in teams[side].goals {
+      is_against = (placed.goal < game.home.goals.size) != (side == 0)
+      goals.push(Goal { place: placed.place, is_against })
+      if found.covers(scored[placed.goal]) {
+        found.parts[side].push(FlaggedPart {
+          place: placed.place,
+          tally: tallies.one_goal(is_against),
+        })
       }
     }
+
+    @graph.add(teams[side], goals, found.parts[side])
+    own_squads[side] = @squads.add(2 * @games.size + side, team, game.season, tidied[side].roster)
+    @shifts += tidied[side].turns.size
   }
 
-  for slot, player in timeline.roster {
-    @appearances.get_or_insert(player, [])
-      .push(Appearance { game: u32(@games.size), slot: Slot(slot) })
-  }
-
-  @games.push(StoredGame {
-    season: game.season,
-    home: game.home.team,
-    away: game.away.team,
-    positions: Range { start: @graph.size(), end: @graph.size() + marks.size },
-    time_zero,
-    roster: Range { start: @rosters.size, end: @rosters.size + timeline.roster.size },
-    home_size: timeline.home_size,
-    goals: Range { start: @goals.size, end: @goals.size + goals.size },
-    crowds: Range { start: @crowds.size, end: @crowds.size + found.size },
-  })
-
-  @first_entrances.extend(@graph.extend(marks, timeline.roster.size))
-  @rosters.extend(timeline.roster.map(player => Size(player)))
-  @goals.extend(goals)
-  @crowds.extend(found)
+  @crowds.extend(found.crowds)
+  @games.push(StoredGame { season: game.season, squads: own_squads, crowds_end: @crowds.size })
 }
 
 pub fn League.game_count(self) -> Size { @games.size }
 
-pub fn League.shift_count(self) -> Size { @graph.size() / 2 }
+pub fn League.shift_count(self) -> Size { @shifts }
 
 // Estimates the memory that's in use, apart from the room that lists keep for growing.
 pub fn League.size_in_bytes(self) -> Int {
-  lists = @rosters.size_in_bytes() + @first_entrances.size_in_bytes() + @goals.size_in_bytes()
-
-  // These are the sizes of a StoredGame, a Crowd, a Map's entry and an Appearance.
-  records = 96 * @games.size + 32 * @crowds.size + 48 * @appearances.size + 8 * @rosters.size
-  @graph.size_in_bytes() + @times.size_in_bytes() + lists + records
+  // These are the sizes of a StoredGame and a Crowd.
+  @graph.size_in_bytes() + @squads.size_in_bytes() + 32 * @games.size + 24 * @crowds.size
 }
 
 // Returns the players that a goal at this second would belong to, or none if there's no such game.
 // At the second of a change those are the outgoing players, and a second later the incoming ones.
-pub fn League.on_floor(self, game: GameId, second: Second) -> OnFloor? {
+pub simd fn League.on_floor(self, game: GameId, second: Second) -> OnFloor? {
   stored = try @games.get(game)
-  positions = stored.positions
-  place = @times.first_at_least(stored.time_zero + second, positions.start, positions.end)
-  var slots = @graph.slots_at(place), home = List<PlayerId>(), away = List<PlayerId>()
-  slots.sort()
-  for slot in slots {
-    edit players = if order.side_of(slot, stored.home_size) == :home { home } else { away }
-    players.push(@player(stored, slot))
-  }
-
-  is_flagged = @crowds_in(stored).any(crowd => crowd.span.covers(place - positions.start))
+  home_place = @graph.place_at(2 * game, second)
+  away_place = @graph.place_at(2 * game + 1, second)
+  home = @players_at(2 * game, stored.squads[0], home_place)
+  away = @players_at(2 * game + 1, stored.squads[1], away_place)
+  is_flagged = max(home.size, away.size) > @max_players
   OnFloor { home, away, is_flagged }
+}
+
+inline fn League.players_at(self, outing: Size, squad: Size, place: Size?) -> List<PlayerId> {
+  at = place else return []
+  roster = @squads.all[squad].players
+  var rest = List<Slot>(), slots = @graph.slots_at(outing, at, edit rest)
+  var players = List.filled_by(slots.count_ones(), _ => {
+    slot = slots.trailing_zeros()
+    slots &= slots -% 1
+    roster[slot]
+  })
+
+  if not rest.is_empty() { players.append(rest.sorted().map(slot => roster[slot])) }
+  players
 }
 
 // Returns the stretches with too many players, by game and then by time. A scope's team chooses the
 // games that it played in, whichever team had too many.
 pub fn League.flagged(self, scope: Scope = Scope {}) -> List<Stretch> {
-  var stretches = List<Stretch>()
+  var found = List<Stretch>()
   for id, game in @games {
-    if not Side.all.any(side => scope.includes(id, game, side)) { continue }
-    for crowd in @crowds_in(game) {
-      span = crowd.span.moved_by(game.positions.start)
-      stretches.push(Stretch {
+    if not scope.has_season(game.season) or not (scope.game is none or scope.game == id) {
+      continue
+    }
+
+    if not game.squads.any(squad => scope.has_squad(@squads.all[squad])) { continue }
+    first = if id == 0 { 0 } else { @games[id - 1].crowds_end }
+    for crowd in @crowds[first..game.crowds_end] {
+      found.push(Stretch {
         game: id,
-        from: Second(@times.get(span.from) - game.time_zero),
-        to: Second(@times.get(span.to) - game.time_zero),
-        most_home: crowd.peaks[Int(Side.home)],
-        most_away: crowd.peaks[Int(Side.away)],
+        from: crowd.from,
+        to: crowd.to,
+        most_home: crowd.peaks[0],
+        most_away: crowd.peaks[1],
       })
     }
   }
 
-  stretches
+  found
 }
 
-fn League.crowds_in(self, game: StoredGame) -> [Crowd] {
-  @crowds[game.crowds.start..game.crowds.end]
+fn Scope.has_season(self, season: Int) -> Bool { @first_season <= season <= @last_season }
+
+fn Scope.has_squad(self, squad: Squad) -> Bool {
+  @has_season(squad.season) and (@team is none or @team == squad.team)
 }
 
-fn League.player(self, game: StoredGame, slot: Slot) -> PlayerId {
-  PlayerId(@rosters.get(game.roster.start + slot))
-}
-
-fn League.goal(self, game: StoredGame, index: Size) -> Goal {
-  code = @goals.get(index)
-  Goal { place: game.positions.start + code / 2, scorer: if code % 2 == 0 { :home } else { :away } }
-}
-
-fn StoredGame.team(self, side: Side) -> TeamId {
-  if side == :home { @home } else { @away }
-}
-
-fn Scope.includes(self, id: GameId, game: StoredGame, side: Side) -> Bool {
-  @first_season <= game.season <= @last_season
-    and (@game is none or @game == id)
-    and (@team is none or @team == game.team(side))
+// Returns those of a squad's outings that are in the scope.
+fn Scope.outings(self, squad: Squad) -> [Size] {
+  if not @has_squad(squad) { return [] }
+  game = @game else return squad.outings
+  later = squad.outings[squad.outings.partition_point(outing => outing / 2 < game)..]
+  later[..later.partition_point(outing => outing / 2 == game)]
 }

@@ -73,94 +73,26 @@ fn ranked(totals: Totals, min_seconds: Int) -> List<Lineup> {
 
 fn League.tally_lineups(self, scope: Scope) -> Totals {
   var totals = Totals()
-  for id, game in @games {
-    if not Side.all.any(side => scope.includes(id, game, side)) { continue }
-    var stints = [
-      @first_stint(game, :home, is_wanted: scope.includes(id, game, :home)),
-      @first_stint(game, :away, is_wanted: scope.includes(id, game, :away)),
-    ]
-
-    @tally_game(game, edit stints, edit totals)
+  for squad in @squads.all {
+    for outing in scope.outings(squad) { tally_outing(@graph, squad, outing, edit totals) }
   }
 
   totals
 }
 
-// A game's seconds so far and each side's goals, apart from those in flagged stretches.
-type Score { seconds: Size = 0, goals: [Size; 2] = [0, 0] }
-
-// Who one team has on the floor, and the score when it last changed.
-type Stint {
-  side: Side,
-  is_wanted: Bool,
-  first_slot: Size,
-  roster: List<PlayerId>,
-  is_on: List<u64>,  // A bit for each player in the roster.
-  key: List<u32>,    // The team's id, and room to write the rest of a key.
-  began: Score = Score {},
-}
-
-fn League.first_stint(self, game: StoredGame, side: Side, is_wanted: Bool) -> Stint {
-  slots = game.slots(side)
-  size = slots.end - slots.start
-  Stint {
-    side,
-    is_wanted,
-    first_slot: slots.start,
-    roster: List.filled_by(size, i => @player(game, Slot(slots.start + i))),
-    is_on: List.filled(size.ceil_div(64), u64(0)),
-    key: List.filled(size + 1, game.team(side)),
-  }
-}
-
-// Credits the players on the floor with all that has happened since the last change.
-fn Stint.finish(edit self, score: Score, edit totals: Totals) {
-  var size = 1
-  for index, word in @is_on {
-    var bits = word
-    while bits != 0 {
-      @key[size] = @roster[64 * index + bits.trailing_zeros()]
-      size += 1
-      bits &= bits - 1
-    }
-  }
-
-  if size > 1 {
-    ours = Int(@side)
-    totals.get_or_insert(@key[..size], Tally {}).add(Tally {
-      seconds: score.seconds - @began.seconds,
-      goals_for: score.goals[ours] - @began.goals[ours],
-      goals_against: score.goals[1 - ours] - @began.goals[1 - ours],
-    })
-  }
-
-  @began = score
-}
-
-fn League.tally_game(self, game: StoredGame, edit stints: [Stint; 2], edit totals: Totals) {
-  start = game.positions.start
-  crowded = @crowds_in(game).map(crowd => crowd.span)
-
-  // Taking the flagged seconds and goals out first leaves the pass with nothing to test for.
-  var gaps = @times.gaps(start, game.positions.end), goals = List<Goal>()
-  for span in crowded { gaps[span.from + 1..span.to + 1].fill(0) }
-  for index in reverse game.goals.start..game.goals.end {
-    goal = @goal(game, index)
-    if not spans.cover(crowded, goal.place - start) { goals.push(goal) }
-  }
-
-  var score = Score {}
-  @graph.replay(start, game.positions.end, (position, mark) => {
-    // First comes the place before this position, and then the change that's made at it.
-    score.seconds += Int(gaps[position - start])
-    while goals.last() is some(goal) and goal.place == position {
-      score.goals[Int(goal.scorer)] += 1
-      _ = goals.pop()
+fn tally_outing(graph: Graph, squad: Squad, outing: Size, edit totals: Totals) {
+  var key = List.filled(squad.players.size + 1, squad.team)
+  sweep.each_stint(graph, outing, squad.players.size, (is_on, tally) => {
+    var size = 1
+    for index, word in is_on {
+      var bits = word
+      while bits != 0 {
+        key[size] = squad.players[64 * index + bits.trailing_zeros()]
+        size += 1
+        bits &= bits - 1
+      }
     }
 
-    edit stint = stints[Int(mark.slot >= game.home_size)]
-    if stint.is_wanted and score.seconds > stint.began.seconds { stint.finish(score, edit totals) }
-    player = mark.slot - stint.first_slot
-    stint.is_on[player / 64] ^= u64(1) << (player % 64)
+    if size > 1 { totals.get_or_insert(key[..size], Tally {}).add(tally) }
   })
 }

@@ -1,70 +1,77 @@
 import random
+import ./tidy { Turn }
 
-const slot_count = 9
-
-// Slot 0 is a goalie, whose one shift covers the whole game.
-fn random_marks(edit rng: random.Rng) -> List<Mark> {
-  var is_on = [true; slot_count]
-  var marks = List.filled_by(slot_count, slot => Mark { slot: Slot(slot), is_entrance: true })
-  for _ in 0..rng.below(250) {
-    slot = rng.between(1, slot_count - 1)
-    is_on[slot] = not is_on[slot]
-    marks.push(Mark { slot: Slot(slot), is_entrance: is_on[slot] })
-  }
-
-  for slot in reverse 0..slot_count {
-    if is_on[slot] { marks.push(Mark { slot: Slot(slot), is_entrance: false }) }
-  }
-
-  marks
-}
-
-test "links lead through each player's entrances and exits" (seed: u32) {
-  var rng = random.new(seed), graph = Graph.new()
-  games = List.filled_by(3, _ => random_marks(edit rng))
-  firsts = games.map(marks => graph.extend(marks, slot_count))
-
-  var start = 0
-  for game, marks in games {
-    for slot, first in firsts[game] {
-      var spans = List<Span>(), expected = List<Size>()
-      graph.follow(start + first, edit spans)
-      for offset, mark in marks {
-        if mark.slot == slot { expected.push(start + offset) }
-      }
-
-      expect spans.flat_map(span => [span.from, span.to]) == expected
+// Slot 0 is a goalie. No two marks share a second, so their order is plain from their times.
+fn random_turns(edit rng: random.Rng) -> List<Turn> {
+  slot_count = [4, 9, 32, 300][rng.below(4)]
+  longest_gap = [2, 63, 64, 1_000_000][rng.below(4)]
+  var turns = List<Turn>(), entered = List<Second?>.filled(slot_count, none), now = Second(0)
+  changes = List.filled_by([0, 31, 250, 2200][rng.below(4)], _ => rng.between(1, slot_count - 1))
+  for slot in [0].list() + changes + List.filled_by(slot_count, i => slot_count - 1 - i) {
+    now += Second(rng.between(1, longest_gap))
+    if entered[slot].take() is some(enter) {
+      turns.push(Turn { slot: Slot(slot), enter, exit: now })
+    } else {
+      entered[slot] = now
     }
+  }
 
-    start += marks.size
+  if rng.chance(0.1) { [] } else { turns }
+}
+
+fn graph_of(outings: [List<Turn>]) -> Graph {
+  var graph = Graph.new()
+  for turns in outings { graph.add(marks.arrange(turns, []), [], []) }
+  graph
+}
+
+fn marks_of(turns: [Turn]) -> List<(Second, Bool, Slot)> {
+  turns.flat_map(turn => [(turn.enter, true, turn.slot), (turn.exit, false, turn.slot)]).sorted()
+}
+
+test "each mark's kind, slot and gap read back" (seed: u32) {
+  var rng = random.new(seed), rows = List<Row>()
+  added = List.filled_by(3, _ => random_turns(edit rng))
+  graph = graph_of(added)
+  for number, turns in added {
+    outing = graph.outing(number)
+    outing.unpack_slots(edit rows)
+    expected = marks_of(turns)
+    for position, (time, is_entrance, slot) in expected {
+      (index, k) = (position / 64, position % 64)
+      var gap = Int(blocks.spread(outing.blocks[index].gaps)[k])
+      outing.each_high_plane(index, (plane, bit) => { gap += Int((plane >> k) & 1) << bit })
+      expect time + gap == expected[min(position + 1, expected.size - 1)].0
+      expect ((outing.blocks[index].entrances >> k) & 1) == u64(Int(is_entrance))
+      expect rows[index][k] == min(slot, large_slot)
+    }
   }
 }
 
-test "every place has the slots that have entered and not left" (seed: u32) {
-  var rng = random.new(seed), graph = Graph.new(), all_marks = List<Mark>()
-  for _ in 0..3 {
-    marks = random_marks(edit rng)
-    _ = graph.extend(marks, slot_count)
-    all_marks.extend(marks)
-  }
+test "each second has the slots that have entered and not left" (seed: u32) {
+  var rng = random.new(seed)
+  added = List.filled_by(3, _ => random_turns(edit rng))
+  graph = graph_of(added)
+  for number, turns in added {
+    times = marks_of(turns).map(mark => mark.0)
+    for time in rng.sample(times, 40) + [0, times.first() else 0, times.last() else 0] {
+      for second in [time, time + 1] {
+        var slots = List<Slot>()
+        if graph.place_at(number, second) is some(place) {
+          low = graph.slots_at(number, place, edit slots)
+          slots.extend(List.filled_by(32, i => Slot(i)).filter(slot => ((low >> slot) & 1) == 1))
+        }
 
-  var open = List<Slot>()
-  for place, mark in all_marks {
-    expect graph.slots_at(place).sorted() == open.sorted()
-    if mark.is_entrance { open.push(mark.slot) } else { open.retain(slot => slot != mark.slot) }
+        on = turns.filter(turn => turn.enter < second <= turn.exit)
+        expect slots.sorted() == on.map(turn => turn.slot).sorted()
+      }
+    }
   }
-
-  expect graph.slots_at(graph.size()) == []
 }
 
-test "a game replays as it was added" (seed: u32) {
-  var rng = random.new(seed), graph = Graph.new()
-  for _ in 0..3 {
-    marks = random_marks(edit rng)
-    start = graph.size()
-    _ = graph.extend(marks, slot_count)
-    var replayed = List<Mark>()
-    graph.replay(start, graph.size(), (_, mark) => replayed.push(mark))
-    expect replayed == marks
-  }
+test "a gap can be as long as a game" {
+  most = u32.max_value()
+  graph = graph_of([[Turn { slot: 5, enter: 0, exit: most }]])
+  expect graph.place_at(0, 0) is none
+  expect graph.place_at(0, each(1, most)) == 0
 }

@@ -1,183 +1,0 @@
-// A succinct interval graph of shifts: one bit string of entrances and exits, a packed link from
-// each exit to its entrance, and the gaps between their times. No overlap is stored.
-//
-// An *outing* is one team's half of a game. Outings lie end to end, and each starts a new block.
-
-import masks
-import ./blocks { Block, Row, gap_width }
-import ./marks { Marks, block_size, code_limit }
-import ./notes { FlaggedPart, Goal, Notebook, Notes }
-import ./sheets { Second }
-import ./tidy { Slot }
-
-// Where an outing's part of each list begins. It ends where the next outing's begins.
-type Extent { first_block: Size, first_high_plane: Size, notes: Size }
-
-// This many blocks' times are compared at once.
-const times_at_once = 32
-
-// There's an empty block at each end, so that every place has marks on both sides. The extents and
-// the times also have spare items at the end.
-pub type Graph {
-  blocks: List<Block>,
-  times: List<Second>,     // The time of each block's first mark.
-  high_planes: List<u64>,  // For outings with a long gap, the rest of each block's planes of gaps.
-  notebook: Notebook,
-  extents: List<Extent>,
-}
-
-pub fn Graph.new() -> Graph {
-  Graph {
-    blocks: [Block {}, Block {}],
-    times: List.filled(1 + times_at_once, Second(0)),
-    high_planes: [],
-    notebook: Notebook.new(),
-    extents: [Extent { first_block: 1, first_high_plane: 0, notes: 0 }],
-  }
-}
-
-// Outings are numbered from 0, in the order that they're added.
-pub simd fn Graph.add(edit self, marks: Marks, goals: [Goal], flagged: [FlaggedPart]) {
-  count = marks.codes.size / block_size
-  first = @blocks.size - 1
-  @blocks.grow_by(count, Block {})
-  @times.grow_by(count, 0)
-
-  var all_gaps = Second(0)
-  for index in 0..count {
-    gaps = gaps_in(marks, index)
-    for k in 0..block_size { all_gaps |= gaps[k] }
-    @blocks[first + index] = Block.pack(marks.codes.chunk(index, block_size), gaps)
-    @times[first + index] = marks.times[index * block_size]
-  }
-
-  width = all_gaps.bit_width()
-  if width > gap_width {
-    for index in 0..count {
-      gaps = gaps_in(marks, index)
-      for bit in gap_width..width {
-        @high_planes.push(masks.bitmask_x64(k => ((gaps[k] >> bit) & 1) == 1))
-      }
-    }
-  }
-
-  @extents[@extents.size - 1].notes = @notebook.add(marks.long_shifts, goals, flagged)
-  @extents.push(Extent {
-    first_block: first + count,
-    first_high_plane: @high_planes.size,
-    notes: 0,
-  })
-}
-
-inline fn gaps_in(marks: Marks, block: Size) -> [Second; block_size] {
-  times = marks.times[block * block_size..block * block_size + block_size + 1]
-  var gaps = [Second(0); block_size]
-  for k in 0..block_size { gaps[k] = times[k + 1] - times[k] }
-  gaps
-}
-
-pub fn Graph.size_in_bytes(self) -> Int {
-  planes = 96 * @blocks.size + 8 * @high_planes.size
-  planes + 4 * @times.size + @notebook.size_in_bytes() + 24 * @extents.size
-}
-
-pub type Outing { pub readonly blocks: [Block], high_planes: [u64], pub readonly notes: Notes }
-
-pub inline fn Graph.outing(self, number: Size) -> Outing {
-  extent = @extents[number]
-  next = @extents[number + 1]
-  Outing {
-    blocks: @blocks[extent.first_block..next.first_block],
-    high_planes: @high_planes[extent.first_high_plane..next.first_high_plane],
-    notes: @notebook.notes_at(extent.notes),
-  }
-}
-
-// Visits each plane of a block's gaps that the block has no room for, with the bit that it's for.
-pub inline fn Outing.each_high_plane(self, block: Size, visit: fn(u64, Int)) {
-  if @high_planes.is_empty() { return }
-  for i, plane in @high_planes.chunk(block, @high_planes.size / @blocks.size) {
-    visit(plane, gap_width + i)
-  }
-}
-
-// This is in a row in place of any slot that's as large.
-pub const large_slot = 255
-
-// Makes the first rows hold the slot of each mark.
-pub inline fn Outing.unpack_slots(self, edit rows: List<Row>) {
-  rows.grow_to(@blocks.size, [0; block_size])
-  var earlier = [u8(0); block_size]
-  for index, block in @blocks {
-    codes = blocks.spread(block.codes)
-    rows[index] = blocks.follow_links(block.entrances, codes, earlier)
-    earlier = codes
-  }
-
-  @notes.each_long_shift(shift => {
-    slot = u8(min(shift.slot, large_slot))
-    rows[shift.from >> 6][shift.from & 63] = slot
-    rows[shift.to >> 6][shift.to & 63] = slot
-  })
-}
-
-// Returns the place that a goal at this second would be in, or none if it's before every mark.
-pub inline fn Graph.place_at(self, number: Size, second: Second) -> Size? {
-  first = @extents[number].first_block
-  var low = first, high = @extents[number + 1].first_block
-  while high - low > times_at_once {
-    decreases high - low
-
-    middle = (low + high) / 2
-    if @times[middle] < second { low = middle } else { high = middle }
-  }
-
-  times = @times[low..low + times_at_once]
-  earlier = u64(masks.bitmask_x32(k => times[k] < second)) & ((u64(1) << (high - low)) - 1)
-  if earlier == 0 { return none }
-
-  // The search within the block tries eight positions at a time.
-  index = low + earlier.count_ones() - 1
-  elapsed = u64(second - @times[index])
-  outing = @outing(number)
-  eighth = outing.last_before(index - first, elapsed, 0, 8)
-  (index - first) * block_size + outing.last_before(index - first, elapsed, eighth, 1)
-}
-
-// Of eight positions in a block that are `step` apart, returns the last whose mark is less than
-// `elapsed` seconds after the block's first. The one at `start` has to be.
-inline fn Outing.last_before(self, block: Size, elapsed: u64, start: Int, step: Int) -> Int {
-  var before = [u64(0); 8], sums = [u64(0); 8]
-  for k in 0..8 { before[k] = (u64(1) << ((start + step * k) & 63)) - 1 }
-  for bit in 0..gap_width {
-    plane = @blocks[block].gaps[bit]
-    for k in 0..8 {
-      sums[k] = sums[k] +% (u64((plane & before[k]).count_ones()) <<% bit)
-    }
-  }
-
-  @each_high_plane(block, (plane, bit) => {
-    for k in 0..8 {
-      sums[k] = sums[k] +% (u64((plane & before[k]).count_ones()) <<% bit)
-    }
-  })
-
-  var earlier = u8(0)
-  for k in 0..8 {
-    earlier |= if sums[k] < elapsed { u8(1) << k } else { 0 }
-  }
-
-  start + step * (earlier.count_ones() - 1)
-}
-
-// Returns a bit for each slot below 32 that covers a place, and adds any others to `rest`.
-pub inline fn Graph.slots_at(self, number: Size, place: Size, edit rest: List<Slot>) -> u32 {
-  extent = @extents[number]
-  start = extent.first_block * block_size + place + 1 - code_limit
-  var slots = blocks.slots_around(@blocks[start >> 6], @blocks[(start >> 6) + 1], start & 63)
-  @notebook.notes_at(extent.notes).each_long_shift_at(place, slot => {
-    if slot < code_limit { slots |= u32(1) << slot } else { rest.push(slot) }
-  })
-
-  slots
-}

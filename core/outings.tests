@@ -1,77 +1,0 @@
-import random
-import ./tidy { Turn }
-
-// Slot 0 is a goalie. No two marks share a second, so their order is plain from their times.
-fn random_turns(edit rng: random.Rng) -> List<Turn> {
-  slot_count = [4, 9, 32, 300][rng.below(4)]
-  longest_gap = [2, 63, 64, 1_000_000][rng.below(4)]
-  var turns = List<Turn>(), entered = List<Second?>.filled(slot_count, none), now = Second(0)
-  changes = List.filled_by([0, 31, 250, 2200][rng.below(4)], _ => rng.between(1, slot_count - 1))
-  for slot in [0].list() + changes + List.filled_by(slot_count, i => slot_count - 1 - i) {
-    now += Second(rng.between(1, longest_gap))
-    if entered[slot].take() is some(enter) {
-      turns.push(Turn { slot: Slot(slot), enter, exit: now })
-    } else {
-      entered[slot] = now
-    }
-  }
-
-  if rng.chance(0.1) { [] } else { turns }
-}
-
-fn graph_of(outings: [List<Turn>]) -> Graph {
-  var graph = Graph.new()
-  for turns in outings { graph.add(marks.arrange(turns, []), [], []) }
-  graph
-}
-
-fn marks_of(turns: [Turn]) -> List<(Second, Bool, Slot)> {
-  turns.flat_map(turn => [(turn.enter, true, turn.slot), (turn.exit, false, turn.slot)]).sorted()
-}
-
-test "each mark's kind, slot and gap read back" (seed: u32) {
-  var rng = random.new(seed), rows = List<Row>()
-  added = List.filled_by(3, _ => random_turns(edit rng))
-  graph = graph_of(added)
-  for number, turns in added {
-    outing = graph.outing(number)
-    outing.unpack_slots(edit rows)
-    expected = marks_of(turns)
-    for position, (time, is_entrance, slot) in expected {
-      (index, k) = (position / 64, position % 64)
-      var gap = Int(blocks.spread(outing.blocks[index].gaps)[k])
-      outing.each_high_plane(index, (plane, bit) => { gap += Int((plane >> k) & 1) << bit })
-      expect time + gap == expected[min(position + 1, expected.size - 1)].0
-      expect ((outing.blocks[index].entrances >> k) & 1) == u64(Int(is_entrance))
-      expect rows[index][k] == min(slot, large_slot)
-    }
-  }
-}
-
-test "each second has the slots that have entered and not left" (seed: u32) {
-  var rng = random.new(seed)
-  added = List.filled_by(3, _ => random_turns(edit rng))
-  graph = graph_of(added)
-  for number, turns in added {
-    times = marks_of(turns).map(mark => mark.0)
-    for time in rng.sample(times, 40) + [0, times.first() else 0, times.last() else 0] {
-      for second in [time, time + 1] {
-        var slots = List<Slot>()
-        if graph.place_at(number, second) is some(place) {
-          low = graph.slots_at(number, place, edit slots)
-          slots.extend(List.filled_by(32, i => Slot(i)).filter(slot => ((low >> slot) & 1) == 1))
-        }
-
-        on = turns.filter(turn => turn.enter < second <= turn.exit)
-        expect slots.sorted() == on.map(turn => turn.slot).sorted()
-      }
-    }
-  }
-}
-
-test "a gap can be as long as a game" {
-  most = u32.max_value()
-  graph = graph_of([[Turn { slot: 5, enter: 0, exit: most }]])
-  expect graph.place_at(0, 0) is none
-  expect graph.place_at(0, each(1, most)) == 0
-}
