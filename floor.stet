@@ -127,15 +127,20 @@ pub simd fn League.on_floor(self, game: GameId, second: Second) -> OnFloor? {
 inline fn League.players_at(self, outing: Size, squad: Size, place: Size?) -> List<PlayerId> {
   at = place else return []
   roster = @squads.all[squad].players
-  var rest = List<Slot>(), slots = @graph.slots_at(outing, at, edit rest)
-  var players = List.filled_by(slots.count_ones(), _ => {
-    slot = slots.trailing_zeros()
-    slots &= slots -% 1
-    roster[slot]
-  })
-
+  var rest = List<Slot>()
+  var players = chosen_players(roster, @graph.slots_at(outing, at, edit rest))
   if not rest.is_empty() { players.append(rest.sorted().map(slot => roster[slot])) }
   players
+}
+
+// Returns the players whose bits are set.
+inline fn chosen_players(players: [PlayerId], bits: u32) -> List<PlayerId> {
+  var rest = bits
+  List.filled_by(bits.count_ones(), _ => {
+    bit = rest.trailing_zeros()
+    rest &= rest - 1
+    players[bit]
+  })
 }
 
 // Returns the stretches with too many players, by game and then by time. A scope's team chooses the

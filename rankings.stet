@@ -1,6 +1,10 @@
-// Ranks every lineup, by one pass over each game's entrances and exits.
+// Ranks every lineup, by one pass over each outing's entrances and exits.
 
 part of floor
+
+import ./core/lineups
+import ./core/pools { Member, Pool }
+import ./core/vectors
 
 // Some players of one team, in order of their ids, and how they fared outside flagged stretches.
 pub data Lineup { team: TeamId, players: List<PlayerId>, tally: Tally }
@@ -9,7 +13,7 @@ pub data Lineup { team: TeamId, players: List<PlayerId>, tally: Tally }
 // first. The best has the most goals for less goals against, for each second played. Ties go to the
 // one with more seconds, and then to the lower ids.
 pub fn League.rank_lineups(self, min_seconds: Int, scope: Scope = Scope {}) -> List<Lineup> {
-  ranked(@tally_lineups(scope), min_seconds)
+  @rank(none, min_seconds, scope)
 }
 
 pub type GroupSize = Size where it >= 1
@@ -22,12 +26,76 @@ pub fn League.rank_groups(
   min_seconds: Int,
   scope: Scope = Scope {},
 ) -> List<Lineup> {
-  var totals = Totals()
-  for key, tally in @tally_lineups(scope) {
-    each_subset(key, size, subset => totals.get_or_insert(subset, Tally {}).add(tally))
+  @rank(size, min_seconds, scope)
+}
+
+// Ranks groups of a size, or whole lineups if there's none.
+fn League.rank(self, size: GroupSize?, min_seconds: Int, scope: Scope) -> List<Lineup> {
+  var by_team = Map<TeamId, List<Member>>(), rows = List<Lineup>()
+  for squad in @squads.all {
+    outings = scope.outings(squad)
+    if outings.is_empty() { continue }
+    by_team.get_or_insert(squad.team, []).push(Member { players: squad.players, outings })
   }
 
-  ranked(totals, min_seconds)
+  for team, members in by_team {
+    rows.append(team_rows(@graph, pools.gather(team, members), size, max(min_seconds, 1)))
+  }
+
+  rows.sort_with((a, b) => {
+    if a.tally.outranks(b.tally) { return true }
+    not b.tally.outranks(a.tally) and (a.team, a.players[..]) < (b.team, b.players[..])
+  })
+
+  rows
+}
+
+// A key is a team's id, and then its players' ids in order.
+type Totals = Map<List<u32>, Tally>
+
+fn team_rows(graph: Graph, team: [Pool], size: GroupSize?, min_seconds: Int) -> List<Lineup> {
+  var rows = List<Lineup>(), totals = Totals(), swept = Totals(), key = List<u32>()
+  for pool in team {
+    if pool.is_too_large() {
+      sweep_pool(graph, pool, edit swept)
+      continue
+    }
+
+    // Only the players who may have met in another pool too have to be added up by their ids.
+    for entry in tally_pool(graph, pool, size).entries() {
+      if pool.may_share(entry.players) {
+        key.clear()
+        key.push(pool.team)
+        vectors.each_bit(entry.players, bit => key.push(pool.players[bit]))
+        totals.get_or_insert(key, Tally {}).add(entry.tally)
+      } else if entry.tally.seconds >= min_seconds {
+        players = chosen_players(pool.players, entry.players)
+        rows.push(Lineup { team: pool.team, players, tally: entry.tally })
+      }
+    }
+  }
+
+  for lineup, tally in swept {
+    each_subset(lineup, size else lineup.size - 1, subset => {
+      totals.get_or_insert(subset, Tally {}).add(tally)
+    })
+  }
+
+  for ids, tally in totals {
+    if tally.seconds >= min_seconds { rows.push(Lineup { team: ids[0], players: ids[1..], tally }) }
+  }
+
+  rows
+}
+
+fn tally_pool(graph: Graph, pool: Pool, size: GroupSize?) -> lineups.Table {
+  outings = pool.members.sum(member => Int(member.outings.size))
+  var table = lineups.Table.new(min(32 * outings, 2000)), scratch = lineups.Scratch {}
+  for member in pool.members {
+    table.add_outings(graph, member.outings, pool.bits_of(member), edit scratch)
+  }
+
+  if size is some(players) { table.groups(players) } else { table }
 }
 
 // Visits the key of each choice of `size` of a key's players.
@@ -52,47 +120,19 @@ fn each_subset(key: [u32], size: GroupSize, visit: fn([u32])) {
   }
 }
 
-// A key is a team's id, and then its players' ids in order.
-type Totals = Map<List<u32>, Tally>
-
-fn ranked(totals: Totals, min_seconds: Int) -> List<Lineup> {
-  var lineups = List<Lineup>()
-  for key, tally in totals {
-    if tally.seconds >= min_seconds {
-      lineups.push(Lineup { team: key[0], players: key[1..], tally })
-    }
-  }
-
-  lineups.sort_with((a, b) => {
-    if a.tally.outranks(b.tally) { return true }
-    not b.tally.outranks(a.tally) and (a.team, a.players[..]) < (b.team, b.players[..])
-  })
-
-  lineups
-}
-
-fn League.tally_lineups(self, scope: Scope) -> Totals {
-  var totals = Totals()
-  for squad in @squads.all {
-    for outing in scope.outings(squad) { tally_outing(@graph, squad, outing, edit totals) }
-  }
-
-  totals
-}
-
-fn tally_outing(graph: Graph, squad: Squad, outing: Size, edit totals: Totals) {
-  var key = List.filled(squad.players.size + 1, squad.team)
-  sweep.each_stint(graph, outing, squad.players.size, (is_on, tally) => {
-    var size = 1
-    for index, word in is_on {
-      var bits = word
-      while bits != 0 {
-        key[size] = squad.players[64 * index + bits.trailing_zeros()]
-        size += 1
-        bits &= bits - 1
+fn sweep_pool(graph: Graph, pool: Pool, edit totals: Totals) {
+  var key = List.filled(pool.players.size + 1, pool.team)
+  for outing in pool.members[0].outings {
+    sweep.each_stint(graph, outing, pool.players.size, (is_on, tally) => {
+      var size = 1
+      for index, word in is_on {
+        vectors.each_bit(word, bit => {
+          key[size] = pool.players[64 * index + bit]
+          size += 1
+        })
       }
-    }
 
-    if size > 1 { totals.get_or_insert(key[..size], Tally {}).add(tally) }
-  })
+      if size > 1 { totals.get_or_insert(key[..size], Tally {}).add(tally) }
+    })
+  }
 }

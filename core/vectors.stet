@@ -1,4 +1,4 @@
-// A helper for vector code.
+// Helpers for code that works on many marks at once.
 
 // Combines each item with all those before it, as in a running sum. `combine` has to be
 // associative, and has to leave an item as it is when the other is `zero`.
@@ -19,4 +19,15 @@ pub inline fn running<T: Plain, n>(row: [T; n], zero: T, combine: fn(T, T) -> T)
   }
 
   totals
+}
+
+// Visits the position of each bit that's set, lowest first.
+pub inline fn each_bit(mask: u64, visit: fn(Int)) {
+  var rest = mask
+  while rest != 0 {
+    decreases rest
+
+    visit(rest.trailing_zeros())
+    rest &= rest - 1
+  }
 }
