@@ -36,14 +36,20 @@ pub fn League.together(self, group: [PlayerId], scope: Scope = Scope {}) -> Shar
 // Returns every teammate who shared a second with this player, with the most seconds first and ties
 // in order of their ids.
 pub fn League.partners(self, player: PlayerId, scope: Scope = Scope {}) -> List<Partner> {
-  var by_player = Map<PlayerId, Shared>()
+  var by_player = Map<PlayerId, Shared>(), scratch = covers.Scratch {}
   for index in @squads.with_player(player) {
     squad = @squads.all[index]
     outings = scope.outings(squad)
     if outings.is_empty() { continue }
 
     own = squad.slot_of(player) else panic("a player is in each of their squads")
-    for slot, shared in sweep.partners(@graph, outings, squad.players.size, own) {
+    totals = if squad.players.size <= covers.most_partners {
+      covers.partners(@graph, outings, squad.players.size, own, edit scratch)
+    } else {
+      sweep.partners(@graph, outings, squad.players.size, own)
+    }
+
+    for slot, shared in totals {
       if slot != own and shared.total.seconds > 0 {
         by_player.get_or_insert(squad.players[slot], Shared {}).add(shared)
       }

@@ -8,6 +8,7 @@ import ./blocks { Row, gap_width }
 import ./graph { Graph, Outing, large_slot }
 import ./tally { Shared, Tally }
 import ./tidy { Slot }
+import ./vectors
 
 // Lists that are kept from one outing to the next.
 pub data Scratch { rows: List<Row> = [], cover: List<u64> = [] }
@@ -27,15 +28,20 @@ pub simd fn together(
   var shared = Shared {}
   for number in outings {
     outing = graph.outing(number)
-    outing.unpack_slots(edit scratch.rows)
-    scratch.cover.grow_to(outing.blocks.size, 0)
-    edit cover = scratch.cover[..outing.blocks.size]
-    cover.fill(u64.max_value())
-    for slot in slots { narrow(outing, scratch.rows[..cover.size], slot, edit cover) }
-    shared.add(add_up(outing, cover))
+    scratch.find_cover(outing, slots)
+    shared.add(add_up(outing, scratch.cover[..outing.blocks.size]))
   }
 
   shared
+}
+
+// Fills the start of both lists. The cover is of the places that all of these slots cover.
+inline fn Scratch.find_cover(edit self, outing: Outing, slots: [Slot]) {
+  count = outing.blocks.size
+  outing.unpack_slots(edit @rows)
+  @cover.grow_to(count, 0)
+  @cover[..count].fill(u64.max_value())
+  for slot in slots { narrow(outing, @rows[..count], slot, edit @cover[..count]) }
 }
 
 // Keeps the part of a cover that a slot covers too.
@@ -99,4 +105,95 @@ inline fn add_up(outing: Outing, cover: [u64]) -> Shared {
 
 inline fn covers(cover: [u64], place: Size) -> Bool {
   ((cover[place >> 6] >> (place & 63)) & 1) == 1
+}
+
+// A number for each of eight teammates.
+const lanes = 8
+type Lanes = [u64; lanes]
+
+// Each teammate costs a lane, so the sweep is faster for a roster that's longer than this.
+pub const most_partners = 248
+
+// Returns what each slot of a squad shared with one of them. Teammates go side by side in a vector.
+pub simd fn partners(
+  graph: Graph,
+  outings: [Size],
+  roster_size: Size,
+  own: Slot,
+  edit scratch: Scratch,
+) -> List<Shared> {
+  require roster_size <= most_partners
+
+  var totals = List.filled(roster_size.round_up(lanes), Shared {}), common = List<Lanes>()
+  for number in outings {
+    outing = graph.outing(number)
+    scratch.find_cover(outing, [own])
+    count = outing.blocks.size
+    common.grow_to(count, [0; lanes])
+    for first in 0..roster_size by lanes {
+      find_marks(scratch.rows[..count], u8(first), edit common[..count])
+      find_common(outing, scratch.cover[..count], edit common[..count])
+      add_up_lanes(outing, common[..count], edit totals[first..first + lanes])
+    }
+  }
+
+  totals.truncate(roster_size)
+  totals
+}
+
+// Finds the marks of eight slots in a row.
+inline fn find_marks(rows: [Row], first: u8, edit marks: [Lanes]) {
+  require rows.size == marks.size, first <= 256 - lanes
+
+  for index in 0..rows.size {
+    for lane in 0..lanes {
+      slot = first + u8(lane)
+      marks[index][lane] = masks.bitmask_x64(k => rows[index][k] == slot)
+    }
+  }
+}
+
+// Turns each teammate's marks into the part of their cover that's in this one.
+inline fn find_common(outing: Outing, cover: [u64], edit common: [Lanes]) {
+  require outing.blocks.size == cover.size, common.size == cover.size
+
+  var words = [u64(0); lanes]
+  for index, block in outing.blocks {
+    (entrances, own) = (block.entrances, cover[index])
+    for k in 0..lanes { words[k] = next_word(common[index][k], entrances, words[k]) }
+    for k in 0..lanes { common[index][k] = words[k] & own }
+  }
+}
+
+// No lane can wrap, since it has at most one game's seconds or goals.
+inline fn add_up_lanes(outing: Outing, common: [Lanes], edit totals: [Shared]) {
+  require outing.blocks.size == common.size, totals.size == lanes
+
+  var seconds = [u64(0); lanes], goals = [u64(0); lanes], against = [u64(0); lanes]
+  for index in 0..common.size { seconds = outing.add_seconds(index, common[index], seconds) }
+
+  outing.notes.each_goal(goal => {
+    (words, bit) = (common[goal.place >> 6], goal.place & 63)
+    is_against = u64(Int(goal.is_against))
+    for k in 0..lanes { goals[k] = goals[k] +% ((words[k] >> bit) & 1) }
+    for k in 0..lanes { against[k] = against[k] +% ((words[k] >> bit) & is_against) }
+  })
+
+  for k in 0..lanes {
+    totals[k].total.add(Tally {
+      seconds: Int(seconds[k]),
+      goals_for: Int(goals[k] - against[k]),
+      goals_against: Int(against[k]),
+    })
+  }
+
+  outing.notes.each_flagged_part(part => {
+    (words, bit) = (common[part.place >> 6], part.place & 63)
+    var sharing = u8(0)
+    for k in 0..lanes {
+      sharing |= if ((words[k] >> bit) & 1) == 1 { u8(1) << k } else { 0 }
+    }
+
+    vectors.each_bit(sharing, lane => totals[lane].flagged.add(part.tally))
+  })
 }

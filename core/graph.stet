@@ -101,6 +101,29 @@ pub inline fn Outing.each_high_plane(self, block: Size, visit: fn(u64, Int)) {
   }
 }
 
+// Adds to each of eight sums the gaps of the places that its word chooses from a block. A sum that
+// stays within one outing can't wrap.
+pub inline fn Outing.add_seconds(self, block: Size, places: [u64; 8], sums: [u64; 8]) -> [u64; 8] {
+  var added = sums
+  for bit in 0..gap_width {
+    added = add_plane(added, places, @blocks[block].gaps[bit], bit)
+  }
+
+  @each_high_plane(block, (plane, bit) => { added = add_plane(added, places, plane, bit) })
+  added
+}
+
+inline fn add_plane(sums: [u64; 8], places: [u64; 8], plane: u64, bit: Int) -> [u64; 8] {
+  require 0 <= bit < 32
+
+  var added = [u64(0); 8]
+  for k in 0..8 {
+    added[k] = sums[k] +% (u64((plane & places[k]).count_ones()) << bit)
+  }
+
+  added
+}
+
 // This is in a row in place of any slot that's as large.
 pub const large_slot = 255
 
@@ -147,21 +170,9 @@ pub inline fn Graph.place_at(self, number: Size, second: Second) -> Size? {
 // Of eight positions in a block that are `step` apart, returns the last whose mark is less than
 // `elapsed` seconds after the block's first. The one at `start` has to be.
 inline fn Outing.last_before(self, block: Size, elapsed: u64, start: Int, step: Int) -> Int {
-  var before = [u64(0); 8], sums = [u64(0); 8]
+  var before = [u64(0); 8]
   for k in 0..8 { before[k] = (u64(1) << ((start + step * k) & 63)) - 1 }
-  for bit in 0..gap_width {
-    plane = @blocks[block].gaps[bit]
-    for k in 0..8 {
-      sums[k] = sums[k] +% (u64((plane & before[k]).count_ones()) <<% bit)
-    }
-  }
-
-  @each_high_plane(block, (plane, bit) => {
-    for k in 0..8 {
-      sums[k] = sums[k] +% (u64((plane & before[k]).count_ones()) <<% bit)
-    }
-  })
-
+  sums = @add_seconds(block, before, [0; 8])
   var earlier = u8(0)
   for k in 0..8 {
     earlier |= if sums[k] < elapsed { u8(1) << k } else { 0 }
