@@ -26,11 +26,10 @@ pub simd fn together(
   edit scratch: Scratch,
 ) -> Shared {
   var shared = Shared {}
-  for number in outings {
-    outing = graph.outing(number)
+  graph.each_outing(outings, outing => {
     scratch.find_cover(outing, slots)
     shared.add(add_up(outing, scratch.cover[..outing.blocks.size]))
-  }
+  })
 
   shared
 }
@@ -125,8 +124,7 @@ pub simd fn partners(
   require roster_size <= most_partners
 
   var totals = List.filled(roster_size.round_up(lanes), Shared {}), common = List<Lanes>()
-  for number in outings {
-    outing = graph.outing(number)
+  graph.each_outing(outings, outing => {
     scratch.find_cover(outing, [own])
     count = outing.blocks.size
     common.grow_to(count, [0; lanes])
@@ -135,7 +133,7 @@ pub simd fn partners(
       find_common(outing, scratch.cover[..count], edit common[..count])
       add_up_lanes(outing, common[..count], edit totals[first..first + lanes])
     }
-  }
+  })
 
   totals.truncate(roster_size)
   totals

@@ -93,6 +93,25 @@ pub inline fn Graph.outing(self, number: Size) -> Outing {
   }
 }
 
+// Visits some outings. While it's at one, the next are on their way from memory.
+pub inline fn Graph.each_outing(self, numbers: [Size], visit: fn(Outing)) {
+  for i in 0..numbers.size + outings_ahead {
+    if i < numbers.size { @prefetch(numbers[i]) }
+    if i >= outings_ahead { visit(@outing(numbers[i - outings_ahead])) }
+  }
+}
+
+const outings_ahead = 2
+
+inline fn Graph.prefetch(self, number: Size) {
+  extent = @extents[number]
+  @notebook.prefetch(extent.notes)
+
+  // The processor keeps up with a longer outing by itself.
+  end = min(@extents[number + 1].first_block, extent.first_block + 32)
+  for index in extent.first_block..end { @blocks.prefetch(index) }
+}
+
 // Visits each plane of a block's gaps that the block has no room for, with the bit that it's for.
 pub inline fn Outing.each_high_plane(self, block: Size, visit: fn(u64, Int)) {
   if @high_planes.is_empty() { return }

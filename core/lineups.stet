@@ -78,14 +78,13 @@ pub simd fn Table.add_outings(
   bits: [u8; max_players],
   edit scratch: Scratch,
 ) {
-  for number in outings {
-    outing = graph.outing(number)
+  graph.each_outing(outings, outing => {
     outing.unpack_slots(edit scratch.rows)
     scratch.lineups.grow_to(outing.blocks.size, [0; block_size])
     edit lineups = scratch.lineups[..outing.blocks.size]
     find_lineups(scratch.rows[..lineups.size], bits, edit lineups)
     @add_places(outing, lineups)
-  }
+  })
 }
 
 // Each mark flips its player's bit, so a place's lineup is the exclusive or of all the marks so

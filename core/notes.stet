@@ -73,6 +73,11 @@ fn Notebook.pack(edit self, numbers: [Size]) -> Size {
   start
 }
 
+pub inline fn Notebook.prefetch(self, start: Size) {
+  @bytes.prefetch(start)
+  @bytes.prefetch(start + 64)
+}
+
 pub fn Notebook.size_in_bytes(self) -> Int { @bytes.size }
 
 // One team's notes on one game.
