@@ -7,6 +7,8 @@ pub module
 
 part groups, rankings
 
+import hint
+import masks
 import ./core/graph { Graph }
 import ./core/marks { Marks }
 import ./core/notes { FlaggedPart, Goal }
@@ -116,29 +118,39 @@ pub fn League.size_in_bytes(self) -> Int {
 // At the second of a change those are the outgoing players, and a second later the incoming ones.
 pub simd fn League.on_floor(self, game: GameId, second: Second) -> OnFloor? {
   stored = try @games.get(game)
-  home_place = @graph.place_at(2 * game, second)
-  away_place = @graph.place_at(2 * game + 1, second)
-  home = @players_at(2 * game, stored.squads[0], home_place)
-  away = @players_at(2 * game + 1, stored.squads[1], away_place)
+  (home_outing, away_outing) = (2 * game, 2 * game + 1)
+  @graph.prefetch_second(home_outing, second)
+  @graph.prefetch_second(away_outing, second)
+  home_block = @graph.find_block(home_outing, second)
+  away_block = @graph.find_block(away_outing, second)
+
+  // This much can be done while the blocks are on their way.
+  home_roster = @squads.all[stored.squads[0]].players
+  away_roster = @squads.all[stored.squads[1]].players
+  home_roster.prefetch(8)
+  away_roster.prefetch(8)
+  var home_slots = @graph.long_slots(home_outing, second)
+  var away_slots = @graph.long_slots(away_outing, second)
+
+  if home_block is some(block) { home_slots |= @graph.short_slots(home_outing, block, second) }
+  if away_block is some(block) { away_slots |= @graph.short_slots(away_outing, block, second) }
+  var home = chosen_players(home_roster, home_slots), away = chosen_players(away_roster, away_slots)
+  if max(home_roster.size, away_roster.size) > marks.code_limit {
+    hint.cold_path()
+    for slot in @graph.large_slots(home_outing, second) { home.push(home_roster[slot]) }
+    for slot in @graph.large_slots(away_outing, second) { away.push(away_roster[slot]) }
+  }
+
   is_flagged = max(home.size, away.size) > @max_players
   OnFloor { home, away, is_flagged }
 }
 
-inline fn League.players_at(self, outing: Size, squad: Size, place: Size?) -> List<PlayerId> {
-  at = place else return []
-  roster = @squads.all[squad].players
-  var rest = List<Slot>()
-  var players = chosen_players(roster, @graph.slots_at(outing, at, edit rest))
-  if not rest.is_empty() { players.append(rest.sorted().map(slot => roster[slot])) }
-  players
-}
-
 // Returns the players whose bits are set.
 inline fn chosen_players(players: [PlayerId], bits: u32) -> List<PlayerId> {
-  var rest = bits
+  var rest = u64(bits)
   List.filled_by(bits.count_ones(), _ => {
     bit = rest.trailing_zeros()
-    rest &= rest - 1
+    rest = masks.clear_first_set_bit(rest)
     players[bit]
   })
 }

@@ -4,6 +4,7 @@
 import masks
 import ./marks { block_size, code_width, entrance_bit }
 import ./sheets { Second }
+import ./vectors
 
 // A block has the low bits of each gap. The graph keeps any higher ones.
 pub const gap_width = 6
@@ -62,6 +63,21 @@ pub inline fn follow_links(entrances: u64, codes: Row, earlier: Row) -> Row {
   }
 
   slots
+}
+
+// Returns the last mark that's less than `elapsed` seconds after the first, if no gap has high
+// bits.
+pub inline fn Block.find_place(self, elapsed: Second) -> Int {
+  require elapsed > 0
+
+  // Times are added up in bytes, on a clock that wraps every 256 seconds. So each lap of that clock
+  // has one place with the right reading, and those of the earlier laps are dropped.
+  gaps = spread(@gaps)
+  ends = vectors.running(gaps, 0, (a, b) => a +% b)
+  reading = u8.wrap(elapsed)
+  var places = masks.bitmask_x64(k => ends[k] -% reading < gaps[k])
+  for _ in 0..min((elapsed - 1) >> 8, block_size) { places = masks.clear_first_set_bit(places) }
+  (places | (u64(1) << (block_size - 1))).trailing_zeros()
 }
 
 // Returns a bit for the slot of each shift that covers a place, apart from long shifts. Both ends

@@ -65,9 +65,9 @@ inline fn narrow(outing: Outing, rows: [Row], slot: Slot, edit cover: [u64]) {
 // Returns a bit for each end of a slot's long shifts.
 fn long_marks(outing: Outing, slot: Slot) -> List<u64> {
   var own = List.filled(outing.blocks.size, u64(0))
-  outing.notes.each_long_shift(shift => {
-    if shift.slot == slot {
-      for position in [shift.from, shift.to] { own[position >> 6] |= u64(1) << (position & 63) }
+  outing.notes.each_long_shift((owner, from, to) => {
+    if owner == slot {
+      for position in [from, to] { own[position >> 6] |= u64(1) << (position & 63) }
     }
   })
 

@@ -3,6 +3,8 @@
 //
 // An *outing* is one team's half of a game. Outings lie end to end, and each starts a new block.
 
+part moments
+
 import masks
 import ./blocks { Block, Row, gap_width }
 import ./marks { Marks, block_size, code_limit }
@@ -24,6 +26,7 @@ pub type Graph {
   high_planes: List<u64>,  // For outings with a long gap, the rest of each block's planes of gaps.
   notebook: Notebook,
   extents: List<Extent>,
+  paces: List<Pace>,
 }
 
 pub fn Graph.new() -> Graph {
@@ -33,6 +36,7 @@ pub fn Graph.new() -> Graph {
     high_planes: [],
     notebook: Notebook.new(),
     extents: [Extent { first_block: 1, first_high_plane: 0, notes: 0 }],
+    paces: [],
   }
 }
 
@@ -61,6 +65,7 @@ pub simd fn Graph.add(edit self, marks: Marks, goals: [Goal], flagged: [FlaggedP
     }
   }
 
+  @paces.push(Pace.of(first, marks))
   @extents[@extents.size - 1].notes = @notebook.add(marks.long_shifts, goals, flagged)
   @extents.push(Extent {
     first_block: first + count,
@@ -78,7 +83,7 @@ inline fn gaps_in(marks: Marks, block: Size) -> [Second; block_size] {
 
 pub fn Graph.size_in_bytes(self) -> Int {
   planes = 96 * @blocks.size + 8 * @high_planes.size
-  planes + 4 * @times.size + @notebook.size_in_bytes() + 24 * @extents.size
+  planes + 4 * @times.size + @notebook.size_in_bytes() + 24 * @extents.size + 8 * @paces.size
 }
 
 pub type Outing { pub readonly blocks: [Block], high_planes: [u64], pub readonly notes: Notes }
@@ -120,6 +125,20 @@ pub inline fn Outing.each_high_plane(self, block: Size, visit: fn(u64, Int)) {
   }
 }
 
+pub inline fn Outing.gaps(self, block: Size) -> [Second; block_size] {
+  low = blocks.spread(@blocks[block].gaps)
+  var gaps = [Second(0); block_size]
+  for k in 0..block_size { gaps[k] = low[k] }
+  @each_high_plane(block, (plane, bit) => {
+    value = Second(1) << bit
+    for k in 0..block_size {
+      gaps[k] |= if ((plane >> k) & 1) == 1 { value } else { 0 }
+    }
+  })
+
+  gaps
+}
+
 // Adds to each of eight sums the gaps of the places that its word chooses from a block. A sum that
 // stays within one outing can't wrap.
 pub inline fn Outing.add_seconds(self, block: Size, places: [u64; 8], sums: [u64; 8]) -> [u64; 8] {
@@ -156,58 +175,8 @@ pub inline fn Outing.unpack_slots(self, edit rows: List<Row>) {
     earlier = codes
   }
 
-  @notes.each_long_shift(shift => {
-    slot = u8(min(shift.slot, large_slot))
-    rows[shift.from >> 6][shift.from & 63] = slot
-    rows[shift.to >> 6][shift.to & 63] = slot
+  @notes.each_long_shift((slot, from, to) => {
+    rows[from >> 6][from & 63] = u8(min(slot, large_slot))
+    rows[to >> 6][to & 63] = u8(min(slot, large_slot))
   })
-}
-
-// Returns the place that a goal at this second would be in, or none if it's before every mark.
-pub inline fn Graph.place_at(self, number: Size, second: Second) -> Size? {
-  first = @extents[number].first_block
-  var low = first, high = @extents[number + 1].first_block
-  while high - low > times_at_once {
-    decreases high - low
-
-    middle = (low + high) / 2
-    if @times[middle] < second { low = middle } else { high = middle }
-  }
-
-  times = @times[low..low + times_at_once]
-  earlier = u64(masks.bitmask_x32(k => times[k] < second)) & ((u64(1) << (high - low)) - 1)
-  if earlier == 0 { return none }
-
-  // The search within the block tries eight positions at a time.
-  index = low + earlier.count_ones() - 1
-  elapsed = u64(second - @times[index])
-  outing = @outing(number)
-  eighth = outing.last_before(index - first, elapsed, 0, 8)
-  (index - first) * block_size + outing.last_before(index - first, elapsed, eighth, 1)
-}
-
-// Of eight positions in a block that are `step` apart, returns the last whose mark is less than
-// `elapsed` seconds after the block's first. The one at `start` has to be.
-inline fn Outing.last_before(self, block: Size, elapsed: u64, start: Int, step: Int) -> Int {
-  var before = [u64(0); 8]
-  for k in 0..8 { before[k] = (u64(1) << ((start + step * k) & 63)) - 1 }
-  sums = @add_seconds(block, before, [0; 8])
-  var earlier = u8(0)
-  for k in 0..8 {
-    earlier |= if sums[k] < elapsed { u8(1) << k } else { 0 }
-  }
-
-  start + step * (earlier.count_ones() - 1)
-}
-
-// Returns a bit for each slot below 32 that covers a place, and adds any others to `rest`.
-pub inline fn Graph.slots_at(self, number: Size, place: Size, edit rest: List<Slot>) -> u32 {
-  extent = @extents[number]
-  start = extent.first_block * block_size + place + 1 - code_limit
-  var slots = blocks.slots_around(@blocks[start >> 6], @blocks[(start >> 6) + 1], start & 63)
-  @notebook.notes_at(extent.notes).each_long_shift_at(place, slot => {
-    if slot < code_limit { slots |= u32(1) << slot } else { rest.push(slot) }
-  })
-
-  slots
 }

@@ -39,13 +39,19 @@ test "each mark's kind, slot and gap read back" (seed: u32) {
     expected = marks_of(turns)
     for position, (time, is_entrance, slot) in expected {
       (index, k) = (position / 64, position % 64)
-      var gap = Int(blocks.spread(outing.blocks[index].gaps)[k])
-      outing.each_high_plane(index, (plane, bit) => { gap += Int((plane >> k) & 1) << bit })
-      expect time + gap == expected[min(position + 1, expected.size - 1)].0
+      expect time + outing.gaps(index)[k] == expected[min(position + 1, expected.size - 1)].0
       expect ((outing.blocks[index].entrances >> k) & 1) == u64(Int(is_entrance))
       expect rows[index][k] == min(slot, large_slot)
     }
   }
+}
+
+fn Graph.slots_at(self, number: Size, second: Second) -> List<Slot> {
+  @prefetch_second(number, second)
+  var bits = @long_slots(number, second), slots = List<Slot>()
+  if @find_block(number, second) is some(block) { bits |= @short_slots(number, block, second) }
+  vectors.each_bit(bits, slot => slots.push(Slot(slot)))
+  slots + @large_slots(number, second)
 }
 
 test "each second has the slots that have entered and not left" (seed: u32) {
@@ -56,14 +62,8 @@ test "each second has the slots that have entered and not left" (seed: u32) {
     times = marks_of(turns).map(mark => mark.0)
     for time in rng.sample(times, 40) + [0, times.first() else 0, times.last() else 0] {
       for second in [time, time + 1] {
-        var slots = List<Slot>()
-        if graph.place_at(number, second) is some(place) {
-          low = graph.slots_at(number, place, edit slots)
-          slots.extend(List.filled_by(32, i => Slot(i)).filter(slot => ((low >> slot) & 1) == 1))
-        }
-
         on = turns.filter(turn => turn.enter < second <= turn.exit)
-        expect slots.sorted() == on.map(turn => turn.slot).sorted()
+        expect graph.slots_at(number, second) == on.map(turn => turn.slot).sorted()
       }
     }
   }
@@ -72,6 +72,19 @@ test "each second has the slots that have entered and not left" (seed: u32) {
 test "a gap can be as long as a game" {
   most = u32.max_value()
   graph = graph_of([[Turn { slot: 5, enter: 0, exit: most }]])
-  expect graph.place_at(0, 0) is none
-  expect graph.place_at(0, each(1, most)) == 0
+  expect graph.slots_at(0, 0) == []
+  expect graph.slots_at(0, each(1, most)) == [5]
+}
+
+test "a second is found on every lap of a block's one-byte clock" {
+  length = each(4, 32, 63)
+  turns = List.filled_by(32, i => {
+    Turn { slot: Slot(i), enter: Second(2 * i * length), exit: Second((2 * i + 1) * length) }
+  })
+
+  graph = graph_of([turns])
+  for second in 0..=64 * length + 600 {
+    on = turns.filter(turn => turn.enter < second <= turn.exit)
+    expect graph.slots_at(0, Second(second)) == on.map(turn => turn.slot)
+  }
 }

@@ -7,7 +7,7 @@
 
 import hint
 import ./sheets { Second }
-import ./tidy { Slot, Turn }
+import ./tidy { Turn }
 import ./vectors
 
 // Marks are stored 64 at a time.
@@ -23,7 +23,7 @@ pub const entrance_bit: u8 = 128
 
 // A shift whose link or slot is too large for a code, such as a goalie's. Its marks have the
 // code 0.
-pub data LongShift { from: Size, to: Size, slot: Slot }
+pub data LongShift { from: Size, to: Size, turn: Turn }
 
 // `goal` is an index into the goals that were passed to `arrange`.
 pub data PlacedGoal { goal: Size, place: Size }
@@ -139,7 +139,7 @@ inline fn Marks.put_turn(edit self, turn: Turn, from: Size, to: Size) {
   } else {
     hint.cold_path()
     @codes[from] = entrance_bit
-    @long_shifts.push(LongShift { from, to, slot: turn.slot })
+    @long_shifts.push(LongShift { from, to, turn })
   }
 }
 

@@ -1,4 +1,5 @@
 import random
+import ./tidy { Slot }
 
 fn turn(slot: Slot, enter: Second, exit: Second) -> Turn { Turn { slot, enter, exit } }
 
@@ -19,9 +20,12 @@ test "at the second of a change, the goal comes first and the entrance last" {
 test "a shift is long if its link or its slot needs a sixth bit" {
   inside = List.filled_by(15, i => turn(31, Second(i + 1), Second(i + 2)))
   expect arrange([turn(0, 0, 20)].list() + inside, []).long_shifts == []
-  expect arrange([turn(0, 0, 20), turn(32, 19, 21)].list() + inside, []).long_shifts
-    == [LongShift { from: 0, to: 32, slot: 0 }, LongShift { from: 31, to: 33, slot: 32 }]
+  long = [turn(0, 0, 20), turn(32, 19, 21)].list()
+  expect arrange(long + inside, []).long_shifts
+    == [LongShift { from: 0, to: 32, turn: long[0] }, LongShift { from: 31, to: 33, turn: long[1] }]
 }
+
+fn slowed(own: Turn) -> Turn { turn(own.slot, 100_000 * own.enter, 100_000 * own.exit) }
 
 test "counting and sorting give one order" (seed: u32) {
   var rng = random.new(seed)
@@ -32,10 +36,12 @@ test "counting and sorting give one order" (seed: u32) {
 
   goals = List.filled_by(20, _ => Second(rng.between(1, 130)))
   counted = arrange(turns, goals)
-  slow_turns = turns.map(own => turn(own.slot, 100_000 * own.enter, 100_000 * own.exit))
   expect counted.times.is_sorted()
-  expect arrange(slow_turns, goals.map(second => 100_000 * second))
-    == Marks { ..counted, times: counted.times.map(time => 100_000 * time) }
+  expect arrange(turns.map(slowed), goals.map(second => 100_000 * second)) == Marks {
+    ..counted,
+    times: counted.times.map(time => 100_000 * time),
+    long_shifts: counted.long_shifts.map(shift => LongShift { ..shift, turn: slowed(shift.turn) }),
+  }
 }
 
 test "a sheet can have more marks than a u16 counts" {

@@ -3,6 +3,7 @@
 // number.
 
 import ./marks { LongShift }
+import ./sheets { Second }
 import ./tally { Tally }
 import ./tidy { Slot }
 
@@ -21,8 +22,10 @@ type Width = Int where 0 <= it <= 57
 // After a byte for the width, a team's numbers are three counts, and then the items that they
 // count.
 const count_fields = 3
-const shift_fields = 4
+const shift_fields = 6
 const part_fields = 4
+
+type ShiftField = from | to | slot | enter | exit | outlasting
 
 pub type Notebook { bytes: List<u8> }
 
@@ -41,7 +44,14 @@ pub fn Notebook.add(edit self, shifts: [LongShift], goals: [Goal], parts: [Flagg
       earlier = numbers[count_fields + shift_fields * earlier - 1]
     }
 
-    numbers.extend([shift.from, shift.to, shift.slot, earlier])
+    numbers.extend([
+      shift.from,
+      shift.to,
+      shift.turn.slot,
+      shift.turn.enter,
+      shift.turn.exit,
+      earlier,
+    ])
   }
 
   for goal in goals { numbers.push(2 * goal.place + Int(goal.is_against)) }
@@ -92,34 +102,34 @@ inline fn Notes.number(self, index: Size) -> Int {
   Int((@bytes.load_le64(bit >> 3) >> (bit & 7)) & ((u64(1) << @width) - 1))
 }
 
-inline fn Notes.shift_field(self, shift: Size, field: Size) -> Int {
-  @number(count_fields + shift_fields * shift + field)
+inline fn Notes.shift_field(self, shift: Int, field: ShiftField) -> Int {
+  @number(count_fields + shift_fields * shift + Int(field))
 }
 
-pub inline fn Notes.each_long_shift(self, visit: fn(LongShift)) {
+// Visits each one's slot, and the positions of its entrance and its exit.
+pub inline fn Notes.each_long_shift(self, visit: fn(Slot, Size, Size)) {
   for i in 0..@number(0) {
-    slot = Slot(@shift_field(i, 2))
-    visit(LongShift { from: @shift_field(i, 0), to: @shift_field(i, 1), slot })
+    visit(Slot(@shift_field(i, :slot)), @shift_field(i, :from), @shift_field(i, :to))
   }
 }
 
-// Visits the slots of the long shifts that cover a place.
-pub inline fn Notes.each_long_shift_at(self, place: Size, visit: fn(Slot)) {
+// Visits the slots of the long shifts that a goal at this second would belong to.
+pub inline fn Notes.each_long_shift_at(self, second: Second, visit: fn(Slot)) {
   var entered = 0, high = @number(0)
   while entered < high {
     decreases high - entered
 
-    middle = (entered + high) / 2
-    if @shift_field(middle, 0) <= place { entered = middle + 1 } else { high = middle }
+    middle = (entered + high) >> 1
+    if @shift_field(middle, :enter) < second { entered = middle + 1 } else { high = middle }
   }
 
   while entered > 0 {
-    if @shift_field(entered - 1, 1) > place {
-      visit(Slot(@shift_field(entered - 1, 2)))
+    if @shift_field(entered - 1, :exit) >= second {
+      visit(Slot(@shift_field(entered - 1, :slot)))
       entered -= 1
     } else {
       // This shift is over, and so is each one that it outlasted.
-      entered = @shift_field(entered - 1, 3)
+      entered = @shift_field(entered - 1, :outlasting)
     }
   }
 }

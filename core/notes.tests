@@ -1,8 +1,14 @@
 import random
+import ./tidy { Turn }
+
+// A shift whose marks are a second apart, as far as a Second goes.
+fn long_shift(slot: Slot, from: Size, to: Size) -> LongShift {
+  LongShift { from, to, turn: Turn { slot, enter: u32.wrap(from), exit: u32.wrap(to) } }
+}
 
 test "notes of every width read back, whatever is beside them" {
   largest = min((1 << each(0..=57)) - 1, 1 << 56)
-  shifts = [LongShift { from: 0, to: largest, slot: u32.wrap(largest) }]
+  shifts = [long_shift(u32.wrap(largest), 0, largest)]
   goals = List.filled_by(each(0, 9), i => Goal { place: largest / 3, is_against: i % 2 == 0 })
   tally = Tally { seconds: largest, goals_for: largest / 2, goals_against: largest }
   parts = List.filled(3, FlaggedPart { place: largest / 5, tally })
@@ -11,7 +17,7 @@ test "notes of every width read back, whatever is beside them" {
   for start in List.filled_by(3, _ => notebook.add(shifts, goals, parts)) {
     notes = notebook.notes_at(start)
     var read_shifts = List<LongShift>(), read_goals = List<Goal>(), read_parts = List<FlaggedPart>()
-    notes.each_long_shift(shift => read_shifts.push(shift))
+    notes.each_long_shift((slot, from, to) => read_shifts.push(long_shift(slot, from, to)))
     notes.each_goal(goal => read_goals.push(goal))
     notes.each_flagged_part(part => read_parts.push(part))
     expect read_shifts == shifts and read_goals == goals and read_parts == parts
@@ -22,24 +28,24 @@ test "one large number widens only its own team's notes" {
   var notebook = Notebook.new()
   goals = List.filled(5, Goal { place: 3, is_against: true })
   first = notebook.add([], goals, [])
-  second = notebook.add([LongShift { from: 0, to: 1 << 40, slot: 0 }], goals, [])
+  second = notebook.add([long_shift(0, 0, 1 << 40)], goals, [])
   third = notebook.add([], goals, [])
   expect second - first == 1 + (3 + 5) * 3 / 8
   expect notebook.add([], [], []) - third == second - first
 }
 
-test "the long shifts at a place are those that cover it" (seed: u32) {
+test "the long shifts at a second are those that cover it" (seed: u32) {
   var rng = random.new(seed), notebook = Notebook.new()
   shifts = List.filled_by(rng.below(40), i => {
     length = rng.between(1, if rng.chance(0.2) { 90 } else { 9 })
-    LongShift { from: 2 * i + 1, to: 2 * i + 1 + length, slot: Slot(i) }
+    long_shift(Slot(i), 2 * i + 1, 2 * i + 1 + length)
   })
 
   start = notebook.add(shifts, [], [])
-  for place in 0..180 {
+  for second in 0..180 {
     var slots = List<Slot>()
-    notebook.notes_at(start).each_long_shift_at(place, slot => slots.push(slot))
+    notebook.notes_at(start).each_long_shift_at(Second(second), slot => slots.push(slot))
     expect slots.sorted()
-      == shifts.filter(shift => shift.from <= place < shift.to).map(shift => shift.slot)
+      == shifts.filter(shift => shift.from < second <= shift.to).map(shift => shift.turn.slot)
   }
 }

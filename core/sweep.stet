@@ -19,24 +19,17 @@ simd fn unpack(outing: Outing) -> Unpacked {
   slots.reserve(rows.size * block_size)
   gaps.reserve(rows.size * block_size)
   for index, block in outing.blocks {
-    low = blocks.spread(block.gaps)
-    var block_slots = [Slot(0); block_size], block_gaps = [u32(0); block_size]
-    for k in 0..block_size { (block_slots[k], block_gaps[k]) = (rows[index][k], low[k]) }
-    outing.each_high_plane(index, (plane, bit) => {
-      for k in 0..block_size {
-        block_gaps[k] |= if ((plane >> k) & 1) == 1 { u32(1) << bit } else { 0 }
-      }
-    })
-
+    var block_slots = [Slot(0); block_size]
+    for k in 0..block_size { block_slots[k] = rows[index][k] }
     slots.extend(block_slots)
-    gaps.extend(block_gaps)
+    gaps.extend(outing.gaps(index))
     size += 2 * block.entrances.count_ones()
   }
 
   slots.truncate(size)
-  outing.notes.each_long_shift(shift => {
-    slots[shift.from] = shift.slot
-    slots[shift.to] = shift.slot
+  outing.notes.each_long_shift((slot, from, to) => {
+    slots[from] = slot
+    slots[to] = slot
   })
 
   Unpacked { slots, gaps, happenings: happenings(outing) }

@@ -1,0 +1,97 @@
+// Finds who was on the floor at a second. In a large league most of that time goes on waiting for
+// the blocks, so it's in steps: a caller first asks for both teams' blocks, and reads them last.
+
+part of graph
+
+import hint
+import ./vectors
+
+// Enough to guess which block a second is in, in a list that's small enough to stay in the cache.
+// It's only used to prefetch, so a number that wraps can't change an answer.
+type Pace { first_block: u32, blocks_per_second: u32 }
+
+const pace_fraction_bits = 24
+
+fn Pace.of(first_block: Size, marks: Marks) -> Pace {
+  seconds = Int(marks.times[marks.size]) + 1
+  scaled = marks.size * ((1 << pace_fraction_bits) / block_size) / seconds
+  Pace { first_block: u32.wrap(first_block), blocks_per_second: u32.wrap(scaled) }
+}
+
+// Starts to fetch the blocks and the notes that this second will probably need.
+pub inline fn Graph.prefetch_second(self, number: Size, second: Second) {
+  pace = @paces[number]
+  guess = pace.first_block + Int((u64(second) * u64(pace.blocks_per_second)) >> pace_fraction_bits)
+  @blocks.prefetch(guess)
+  @blocks.prefetch(guess - 1)
+  @blocks.prefetch(guess + 1)
+  @times.prefetch(pace.first_block)
+  @times.prefetch(pace.first_block + 16)
+}
+
+// Returns the last block that starts before this second, and starts to fetch it and its neighbors.
+pub inline fn Graph.find_block(self, number: Size, second: Second) -> Size? {
+  var low = @extents[number].first_block, high = @extents[number + 1].first_block
+  while high - low > times_at_once {
+    decreases high - low
+
+    hint.cold_path()
+    middle = (low + high) / 2
+    if @times[middle] < second { low = middle } else { high = middle }
+  }
+
+  times = @times[low..low + times_at_once]
+  earlier = u64(masks.bitmask_x32(k => times[k] < second)) & ((u64(1) << (high - low)) - 1)
+  if earlier == 0 { return none }
+
+  block = low + earlier.count_ones() - 1
+  around = @blocks[block - 1..block + 2]
+  around.prefetch(0)
+  around.prefetch(1)
+  around[2].codes.prefetch(4)
+  block
+}
+
+// Returns a bit for each slot below 32 that has a long shift at this second.
+pub inline fn Graph.long_slots(self, number: Size, second: Second) -> u32 {
+  var slots = u32(0)
+  @notebook.notes_at(@extents[number].notes).each_long_shift_at(second, slot => {
+    if slot < code_limit { slots |= u32(1) << slot }
+  })
+
+  slots
+}
+
+// Returns the slots of 32 and more that are on at this second, in order. All their shifts are long.
+pub fn Graph.large_slots(self, number: Size, second: Second) -> List<Slot> {
+  var slots = List<Slot>()
+  @notebook.notes_at(@extents[number].notes).each_long_shift_at(second, slot => {
+    if slot >= code_limit { slots.push(slot) }
+  })
+
+  slots.sorted()
+}
+
+// Returns a bit for the slot of each other shift at this second, given the block that was found.
+pub inline fn Graph.short_slots(self, number: Size, block: Size, second: Second) -> u32 {
+  elapsed = second - @times[block]
+  around = @blocks[block - 1..block + 2]
+  var place = 0
+  if @extents[number].first_high_plane == @extents[number + 1].first_high_plane {
+    place = around[1].find_place(elapsed)
+  } else {
+    hint.cold_path()
+    place = @find_place_among_long_gaps(number, block, elapsed)
+  }
+
+  start = block_size + place + 1 - code_limit
+  blocks.slots_around(around[start >> 6], around[(start >> 6) + 1], start & 63)
+}
+
+simd fn Graph.find_place_among_long_gaps(self, number: Size, block: Size, elapsed: Second) -> Int {
+  gaps = @outing(number).gaps(block - @extents[number].first_block)
+
+  // These sums can't wrap, since they're within one game.
+  ends = vectors.running(gaps, 0, (a, b) => a +% b)
+  min(masks.bitmask_x64(k => ends[k] < elapsed).count_ones(), block_size - 1)
+}
