@@ -4,6 +4,7 @@ part of floor
 
 import ./core/lineups
 import ./core/pools { Member, Pool }
+import ./core/standings
 import ./core/vectors
 
 // Some players of one team, in order of their ids, and how they fared outside flagged stretches.
@@ -42,12 +43,16 @@ fn League.rank(self, size: GroupSize?, min_seconds: Int, scope: Scope) -> List<L
     rows.append(team_rows(@graph, pools.gather(team, members), size, max(min_seconds, 1)))
   }
 
-  rows.sort_with((a, b) => {
-    if a.tally.outranks(b.tally) { return true }
-    not b.tally.outranks(a.tally) and (a.team, a.players[..]) < (b.team, b.players[..])
-  })
+  order = standings.order(
+    rows,
+    row => row.tally,
+    (a, b) => { (a.team, a.players[..]) < (b.team, b.players[..]) },
+  )
 
-  rows
+  order.map(index => {
+    edit row = rows[Int(index)]
+    Lineup { team: row.team, players: row.players.take(), tally: row.tally }
+  })
 }
 
 // A key is a team's id, and then its players' ids in order.
