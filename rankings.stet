@@ -2,7 +2,8 @@
 
 part of floor
 
-import ./core/lineups
+import parallel
+import ./core/lineups { Entry }
 import ./core/pools { Member, Pool }
 import ./core/standings
 import ./core/vectors
@@ -30,19 +31,25 @@ pub fn League.rank_groups(
   @rank(size, min_seconds, scope)
 }
 
-// Ranks groups of a size, or whole lineups if there's none.
+// Ranks groups of a size, or whole lineups if there's none. Pools are added up on several cores.
 fn League.rank(self, size: GroupSize?, min_seconds: Int, scope: Scope) -> List<Lineup> {
-  var by_team = Map<TeamId, List<Member>>(), rows = List<Lineup>()
+  var by_team = Map<TeamId, List<Member>>()
   for squad in @squads.all {
     outings = scope.outings(squad)
     if outings.is_empty() { continue }
     by_team.get_or_insert(squad.team, []).push(Member { players: squad.players, outings })
   }
 
-  for team, members in by_team {
-    rows.append(team_rows(@graph, pools.gather(team, members), size, max(min_seconds, 1)))
-  }
+  // A lineup whose seconds were all flagged has no row.
+  least = max(min_seconds, 1)
+  teams = by_team.map((team, members) => pools.gather(team, members))
+  ranked(parallel.map(teams, team => team_rows(@graph, team, size, least)))
+}
 
+fn ranked(take batches: List<List<Lineup>>) -> List<Lineup> {
+  var rows = List<Lineup>()
+  rows.reserve_exact(batches.sum(batch => Int(batch.size)))
+  for batch in take batches { rows.append(batch) }
   order = standings.order(
     rows,
     row => row.tally,
@@ -58,25 +65,20 @@ fn League.rank(self, size: GroupSize?, min_seconds: Int, scope: Scope) -> List<L
 // A key is a team's id, and then its players' ids in order.
 type Totals = Map<List<u32>, Tally>
 
-fn team_rows(graph: Graph, team: [Pool], size: GroupSize?, min_seconds: Int) -> List<Lineup> {
-  var rows = List<Lineup>(), totals = Totals(), swept = Totals(), key = List<u32>()
-  for pool in team {
-    if pool.is_too_large() {
-      sweep_pool(graph, pool, edit swept)
-      continue
-    }
+// What one pool adds up to. `unmerged` has the players who may have met in another pool too.
+type PoolRows { complete: List<Lineup> = [], unmerged: List<Entry> = [], swept: Totals = Totals() }
 
-    // Only the players who may have met in another pool too have to be added up by their ids.
-    for entry in tally_pool(graph, pool, size).entries() {
-      if pool.may_share(entry.players) {
-        key.clear()
-        key.push(pool.team)
-        vectors.each_bit(entry.players, bit => key.push(pool.players[bit]))
-        totals.get_or_insert(key, Tally {}).add(entry.tally)
-      } else if entry.tally.seconds >= min_seconds {
-        players = chosen_players(pool.players, entry.players)
-        rows.push(Lineup { team: pool.team, players, tally: entry.tally })
-      }
+fn team_rows(graph: Graph, team: [Pool], size: GroupSize?, min_seconds: Int) -> List<Lineup> {
+  var found = parallel.map(team, pool => pool_rows(graph, pool, size, min_seconds))
+  var rows = List<Lineup>(), totals = Totals(), swept = Totals(), key = List<u32>()
+  for i, pool in team {
+    rows.append(found[i].complete.take())
+    for lineup, tally in found[i].swept { swept.get_or_insert(lineup, Tally {}).add(tally) }
+    for entry in found[i].unmerged {
+      key.clear()
+      key.push(pool.team)
+      vectors.each_bit(entry.players, bit => key.push(pool.players[bit]))
+      totals.get_or_insert(key, Tally {}).add(entry.tally)
     }
   }
 
@@ -93,14 +95,30 @@ fn team_rows(graph: Graph, team: [Pool], size: GroupSize?, min_seconds: Int) -> 
   rows
 }
 
-fn tally_pool(graph: Graph, pool: Pool, size: GroupSize?) -> lineups.Table {
+fn pool_rows(graph: Graph, pool: Pool, size: GroupSize?, min_seconds: Int) -> PoolRows {
+  var rows = PoolRows {}
+  if pool.is_too_large() {
+    sweep_pool(graph, pool, edit rows.swept)
+    return rows
+  }
+
   outings = pool.members.sum(member => Int(member.outings.size))
   var table = lineups.Table.new(min(32 * outings, 2000)), scratch = lineups.Scratch {}
   for member in pool.members {
     table.add_outings(graph, member.outings, pool.bits_of(member), edit scratch)
   }
 
-  if size is some(players) { table.groups(players) } else { table }
+  if size is some(players) { table = table.groups(players) }
+  for entry in table.entries() {
+    if pool.may_share(entry.players) {
+      rows.unmerged.push(entry)
+    } else if entry.tally.seconds >= min_seconds {
+      players = chosen_players(pool.players, entry.players)
+      rows.complete.push(Lineup { team: pool.team, players, tally: entry.tally })
+    }
+  }
+
+  rows
 }
 
 // Visits the key of each choice of `size` of a key's players.
