@@ -8,7 +8,6 @@ pub module
 part groups, rankings
 
 import hint
-import masks
 import ./core/graph { Graph }
 import ./core/marks { Marks }
 import ./core/notes { FlaggedPart, Goal }
@@ -17,6 +16,7 @@ import ./core/squads { Squad, Squads }
 import ./core/stretches { Crowd }
 import ./core/tally as tallies
 import ./core/tidy { Slot, Tidied }
+import ./core/vectors
 
 pub type PlayerId = sheets.PlayerId
 pub type TeamId = sheets.TeamId
@@ -134,7 +134,7 @@ pub simd fn League.on_floor(self, game: GameId, second: Second) -> OnFloor? {
 
   if home_block is some(block) { home_slots |= @graph.short_slots(home_outing, block, second) }
   if away_block is some(block) { away_slots |= @graph.short_slots(away_outing, block, second) }
-  var home = chosen_players(home_roster, home_slots), away = chosen_players(away_roster, away_slots)
+  var home = vectors.chosen(home_roster, home_slots), away = vectors.chosen(away_roster, away_slots)
   if max(home_roster.size, away_roster.size) > marks.code_limit {
     hint.cold_path()
     for slot in @graph.large_slots(home_outing, second) { home.push(home_roster[slot]) }
@@ -143,16 +143,6 @@ pub simd fn League.on_floor(self, game: GameId, second: Second) -> OnFloor? {
 
   is_flagged = max(home.size, away.size) > @max_players
   OnFloor { home, away, is_flagged }
-}
-
-// Returns the players whose bits are set.
-inline fn chosen_players(players: [PlayerId], bits: u32) -> List<PlayerId> {
-  var rest = u64(bits)
-  List.filled_by(bits.count_ones(), _ => {
-    bit = rest.trailing_zeros()
-    rest = masks.clear_first_set_bit(rest)
-    players[bit]
-  })
 }
 
 // Returns the stretches with too many players, by game and then by time. A scope's team chooses the

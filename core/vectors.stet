@@ -1,5 +1,7 @@
 // Helpers for code that works on many marks at once.
 
+import masks
+
 // Combines each item with all those before it, as in a running sum. `combine` has to be
 // associative, and has to leave an item as it is when the other is `zero`.
 pub inline fn running<T: Plain, n>(row: [T; n], zero: T, combine: fn(T, T) -> T) -> [T; n] {
@@ -30,4 +32,14 @@ pub inline fn each_bit(mask: u64, visit: fn(Int)) {
     visit(rest.trailing_zeros())
     rest &= rest - 1
   }
+}
+
+// Returns the items whose bits are set.
+pub inline fn chosen(items: [u32], bits: u32) -> List<u32> {
+  var rest = u64(bits)
+  List.filled_by(bits.count_ones(), _ => {
+    bit = rest.trailing_zeros()
+    rest = masks.clear_first_set_bit(rest)
+    items[bit]
+  })
 }

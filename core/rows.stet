@@ -1,0 +1,158 @@
+// A ranking's rows before they're sorted. None has a list of its own, since most never leave here.
+
+import parallel
+import ./graph { Graph }
+import ./large_rosters { Totals }
+import ./lineups { Entry, Table }
+import ./pools { Pool }
+import ./sheets { PlayerId, TeamId }
+import ./tally { Tally }
+import ./vectors
+
+// A pool's players, or those of one row of a large roster.
+type Source { team: TeamId, players: List<PlayerId> }
+
+// `bits` chooses from a source's players, and is 0 for all of them.
+pub type Row { source: u32, bits: u32, pub readonly tally: Tally }
+
+pub type Rows { sources: List<Source> = [], pub readonly rows: List<Row> = [] }
+
+pub inline fn Rows.team(self, row: Row) -> TeamId { @sources[row.source].team }
+
+pub inline fn Rows.players(self, row: Row) -> List<PlayerId> {
+  players = @sources[row.source].players
+  if row.bits == 0 { players } else { vectors.chosen(players, row.bits) }
+}
+
+pub fn Rows.has_lower_ids(self, a: Row, b: Row) -> Bool {
+  if @team(a) != @team(b) { @team(a) < @team(b) } else { @players(a) < @players(b) }
+}
+
+pub fn join(take parts: List<Rows>) -> Rows {
+  if parts.size == 1 { return parts.remove(0) }
+
+  var all = Rows {}
+  all.rows.reserve_exact(parts.sum(part => Int(part.rows.size)))
+  for edit part in parts {
+    first = u32(all.sources.size)
+    for row in part.rows.take() { all.rows.push(Row { ..row, source: first + row.source }) }
+    all.sources.append(part.sources.take())
+  }
+
+  all
+}
+
+// This many pools are added up at a time, which bounds the memory that waits to be merged.
+const pools_at_once = 16
+
+// Returns a team's groups of a size, or its lineups if there's none, that have enough seconds.
+pub fn of_team(graph: Graph, team: [Pool], size: Size?, min_seconds: Int) -> Rows {
+  var all = Rows { sources: team.map(pool => Source { team: pool.team, players: pool.players }) }
+  var merger = Merger {}, swept = Totals()
+  for first in 0..team.size by pools_at_once {
+    var wave = parallel.filled_by(min(pools_at_once, team.size - first), i => {
+      of_pool(graph, team[first + i], u32(first + i), size, min_seconds)
+    })
+
+    for edit found in wave {
+      all.rows.append(found.complete.take())
+      merger.add(all, found.unmerged.take())
+      for lineup, tally in found.swept { swept.get_or_insert(lineup, Tally {}).add(tally) }
+    }
+  }
+
+  if size is some(players) { swept = large_rosters.groups(swept, players) }
+  swept_rows = swept.map((players, tally) => {
+    all.sources.push(Source { team: team[0].team, players })
+    Row { source: u32(all.sources.size - 1), bits: 0, tally }
+  })
+
+  merger.add(all, swept_rows)
+  for row in merger.rows {
+    if row.tally.seconds >= min_seconds { all.rows.push(row) }
+  }
+
+  all
+}
+
+// What one pool adds up to. `unmerged` has the players who may have met in another pool too.
+type Found { complete: List<Row> = [], unmerged: List<Row> = [], swept: Totals = Totals() }
+
+fn of_pool(graph: Graph, pool: Pool, source: u32, size: Size?, min_seconds: Int) -> Found {
+  if pool.is_too_large() { return Found { swept: large_rosters.lineups(graph, pool) } }
+
+  outings = pool.members.sum(member => Int(member.outings.size))
+  var table = Table.new(min(32 * outings, 2000)), scratch = lineups.Scratch {}, found = Found {}
+  for member in pool.members {
+    table.add_outings(graph, member.outings, pool.bits_of(member), edit scratch)
+  }
+
+  if size is some(players) { table = table.groups(players) }
+  for entry in table.entries() {
+    row = Row { source, bits: entry.players, tally: entry.tally }
+    if pool.may_share(entry.players) {
+      found.unmerged.push(row)
+    } else if entry.tally.seconds >= min_seconds {
+      found.complete.push(row)
+    }
+  }
+
+  found
+}
+
+// A hash table that adds together the rows that are about the same players. A bucket has a row's
+// index plus 1, or 0 if it's empty.
+type Merger { rows: List<Row> = [], hashes: List<u64> = [], buckets: List<u32> = [] }
+
+fn Merger.add(edit self, all: Rows, rows: [Row]) {
+  @make_room(rows.size)
+  var ours = List<PlayerId>(), theirs = List<PlayerId>()
+  for row in rows {
+    all.load_players(row, edit ours)
+    var hash = u64(0)
+    for player in ours {
+      hash = (hash.rotate_left(32) ^ (u64(player) + 1)) *% 0x9e37_79b9_7f4a_7c15
+    }
+
+    var bucket = @first_bucket(hash)
+    while @buckets[bucket] != 0 {
+      index = @buckets[bucket] - 1
+      if @hashes[index] == hash {
+        all.load_players(@rows[index], edit theirs)
+        if theirs == ours { break }
+      }
+
+      bucket = (bucket + 1) & (@buckets.size - 1)
+    }
+
+    if @buckets[bucket] == 0 {
+      @rows.push(row)
+      @hashes.push(hash)
+      @buckets[bucket] = u32(@rows.size)
+    } else {
+      @rows[@buckets[bucket] - 1].tally.add(row.tally)
+    }
+  }
+}
+
+inline fn Merger.first_bucket(self, hash: u64) -> Int { Int(hash.mul_high(u64(@buckets.size))) }
+
+// Keeps the table at most half full.
+fn Merger.make_room(edit self, more: Size) {
+  needed = 2 * (@rows.size + more)
+  if needed <= @buckets.size { return }
+
+  @buckets = List.filled(2 << needed.bit_width(), u32(0))
+  for index, hash in @hashes {
+    var bucket = @first_bucket(hash)
+    while @buckets[bucket] != 0 { bucket = (bucket + 1) & (@buckets.size - 1) }
+    @buckets[bucket] = u32(index + 1)
+  }
+}
+
+inline fn Rows.load_players(self, row: Row, edit ids: List<PlayerId>) {
+  players = @sources[row.source].players
+  ids.clear()
+  if row.bits == 0 { ids.extend(players) }
+  vectors.each_bit(row.bits, bit => ids.push(players[bit]))
+}
