@@ -4,66 +4,101 @@ import hint
 import ./blocks { Row }
 import ./graph { Graph, Outing }
 import ./marks { block_size }
+import ./small_groups
 import ./tally { Tally }
 import ./vectors
 
 pub const max_players = 32
 
-pub data Entry { players: u32, tally: Tally = Tally {} }
+// `index` is where the players are in the table's lists. An empty bucket is for nobody.
+type Bucket { players: u32 = 0, index: u32 = 0 }
 
-// A hash table. The first entry is for nobody, and an empty bucket holds its index. It's kept so
-// empty that nearly every lookup ends at its first bucket, and the branch on that is predictable.
-pub type Table { entries: List<Entry>, buckets: List<u32>, hash_shift: Int where 0 <= it < 64 }
+// A hash table of tallies, whose first entry is for nobody. It's kept so empty that nearly every
+// lookup ends at its first bucket, and the branch on that is predictable.
+pub type Table {
+  buckets: List<Bucket>,
+  players: List<u32>,
+  seconds: List<u64>,
+  goals: List<[u64; 2]>,  // For, and then against.
+}
 
 const buckets_per_entry = 8
 
 // The table grows if it gets more entries than expected.
 pub fn Table.new(expected: Size) -> Table {
-  bits = (buckets_per_entry * (expected + 1)).bit_width()
-  var entries = [Entry { players: 0 }].list()
-  entries.reserve(expected)
-  Table { entries, buckets: List.filled(1 << bits, u32(0)), hash_shift: 64 - bits }
+  buckets = List.filled(buckets_per_entry * (expected + 1), Bucket {})
+  var table = Table { buckets, players: [], seconds: [], goals: [] }
+  table.players.reserve(expected + 1)
+  table.seconds.reserve(expected + 1)
+  table.goals.reserve(expected + 1)
+  table.push(0)
+  table
 }
 
-// Some of these may have no seconds, if all of theirs were flagged.
-pub fn Table.entries(self) -> [Entry] { @entries[1..] }
-
-inline fn Table.bucket(self, players: u32) -> Int {
-  Int((u64(players) *% 0x9e37_79b9_7f4a_7c15) >> @hash_shift)
+inline fn Table.push(edit self, players: u32) {
+  @players.push(players)
+  @seconds.push(0)
+  @goals.push([0, 0])
 }
 
-inline fn Table.index_of(edit self, players: u32) -> Size {
-  index = @buckets[@bucket(players)]
-  if @entries[index].players == players { return index }
+// Visits the entries that have any seconds.
+pub inline fn Table.each_entry(self, visit: fn(u32, Tally)) {
+  for index in 1..@players.size {
+    if @seconds[index] == 0 { continue }
+    goals = @goals[index]
+    seconds = Int(@seconds[index])
+    visit(@players[index], Tally {
+      seconds,
+      goals_for: Int(goals[0]),
+      goals_against: Int(goals[1]),
+    })
+  }
+}
+
+inline fn first_bucket(players: u32, bucket_count: Size) -> Int {
+  Int((u64(players) *% 0x9e37_79b9_7f4a_7c15).mul_high(u64(bucket_count)))
+}
+
+inline fn Table.index_of(edit self, players: u32) -> u32 {
+  bucket = @buckets[first_bucket(players, @buckets.size)]
+  if bucket.players == players { return bucket.index }
 
   hint.cold_path()
   @find_or_add(players)
 }
 
-fn Table.find_or_add(edit self, players: u32) -> Size {
+// It also moves the players to their first bucket, since they're likely to be wanted again soon.
+fn Table.find_or_add(edit self, players: u32) -> u32 {
   if players == 0 { return 0 }
-  bucket = @probe(players)
-  if @buckets[bucket] != 0 { return @buckets[bucket] }
+  if @players.size * buckets_per_entry > @buckets.size { @grow() }
 
-  @buckets[bucket] = u32(@entries.size)
-  @entries.push(Entry { players })
-  if @entries.size * buckets_per_entry > @buckets.size {
-    @buckets = List.filled(4 * @buckets.size, u32(0))
-    @hash_shift -= 2
-    for index in 1..@entries.size { @buckets[@probe(@entries[index].players)] = u32(index) }
+  first = first_bucket(players, @buckets.size)
+  found = @probe(first, players)
+  if @buckets[found].players == 0 {
+    @buckets[found] = Bucket { players, index: u32(@players.size) }
+    @push(players)
   }
 
-  @entries.size - 1
+  @buckets.swap(first, found)
+  @buckets[first].index
+}
+
+fn Table.grow(edit self) {
+  @buckets = List.filled(2 * @buckets.size, Bucket {})
+  for index, players in @players {
+    free = @probe(first_bucket(players, @buckets.size), players)
+    @buckets[free] = Bucket { players, index: u32(index) }
+  }
 }
 
 // Returns the bucket that has these players, or else the empty one where they belong.
-fn Table.probe(self, players: u32) -> Size {
-  var bucket = @bucket(players)
-  while @buckets[bucket] != 0 and @entries[@buckets[bucket]].players != players {
-    bucket = (bucket + 1) & (@buckets.size - 1)
+inline fn Table.probe(self, first: Size, players: u32) -> Size {
+  var at = first
+  while @buckets[at].players != 0 and @buckets[at].players != players {
+    at = if at + 1 < @buckets.size { at + 1 } else { 0 }
   }
 
-  bucket
+  at
 }
 
 // Lists that are kept from one outing to the next.
@@ -113,38 +148,70 @@ inline fn Table.add_places(edit self, outing: Outing, lineups: [[u32; block_size
     gaps = blocks.spread(block.gaps)
     var lasting = u64(0)
     for plane in block.gaps { lasting |= plane }
-    vectors.each_bit(lasting, k => {
-      entry = @index_of(lineups[index][k])
-      @entries[entry].tally.seconds += gaps[k]
-    })
+    while lasting != 0 {
+      lasting = add_known(@buckets, lineups[index], gaps, lasting, edit @seconds)
+      if lasting == 0 { break }
+
+      k = lasting.trailing_zeros()
+      entry = @find_or_add(lineups[index][k])
+      @seconds[entry] += gaps[k]
+      lasting &= lasting - 1
+    }
 
     outing.each_high_plane(index, (plane, bit) => vectors.each_bit(plane, k => {
       entry = @index_of(lineups[index][k])
-      @entries[entry].tally.seconds += 1 << bit
+      @seconds[entry] += u64(1) << bit
     }))
   }
 
   outing.notes.each_goal(goal => {
     entry = @index_of(lineups[goal.place >> 6][goal.place & 63])
-    @entries[entry].tally.add(tally.one_goal(goal.is_against))
+    @goals[entry][Int(goal.is_against)] += 1
   })
 
   outing.notes.each_flagged_part(part => {
     entry = @index_of(lineups[part.place >> 6][part.place & 63])
-    @entries[entry].tally = @entries[entry].tally.since(part.tally)
+    @seconds[entry] -= u64(part.tally.seconds)
+    @goals[entry][0] -= u64(part.tally.goals_for)
+    @goals[entry][1] -= u64(part.tally.goals_against)
   })
 }
 
-// Returns what each choice of `size` players adds up to, over the lineups that it's part of.
-pub fn Table.groups(self, size: Size) -> Table {
-  require size >= 1
-
-  var groups = Table.new(2 * @entries.size)
-  for entry in @entries() {
-    if entry.tally.seconds > 0 { groups.add_choices(0, entry.players, size, entry.tally) }
+// Adds the gaps of some places, up to the first whose lineup isn't in its first bucket. Returns the
+// places that are left. This is the hottest loop, and it's only short because it calls nothing.
+inline fn add_known(
+  buckets: [Bucket],
+  lineups: [u32; block_size],
+  gaps: Row,
+  places: u64,
+  edit seconds: [u64],
+) -> u64 {
+  var rest = places
+  while rest != 0 {
+    k = rest.trailing_zeros()
+    bucket = buckets[first_bucket(lineups[k], buckets.size)]
+    if bucket.players != lineups[k] { break }
+    seconds[bucket.index] += gaps[k]
+    rest &= rest - 1
   }
 
-  groups
+  rest
+}
+
+// Visits what each choice of `size` players adds up to, over the lineups that it's part of. The
+// players' bits are all below `player_count`.
+pub simd fn Table.each_group(self, size: Size, player_count: Size, visit: fn(u32, Tally)) {
+  require size >= 1
+
+  if size <= small_groups.largest {
+    var sums = small_groups.Sums.new(size, player_count)
+    @each_entry((players, tally) => sums.add_lineup(players, tally))
+    sums.each_group(visit)
+  } else {
+    var groups = Table.new(2 * @players.size)
+    @each_entry((players, tally) => groups.add_choices(0, players, size, tally))
+    groups.each_entry(visit)
+  }
 }
 
 // Adds the tally to `chosen` with each choice of `count` more players from `from`.
@@ -159,7 +226,9 @@ fn Table.add_choices(edit self, chosen: u32, from: u32, count: Size, tally: Tall
       @add_choices(players, rest, count - 1, tally)
     } else {
       entry = @index_of(players)
-      @entries[entry].tally.add(tally)
+      @seconds[entry] += u64(tally.seconds)
+      @goals[entry][0] += u64(tally.goals_for)
+      @goals[entry][1] += u64(tally.goals_against)
     }
   }
 }

@@ -3,7 +3,7 @@
 import parallel
 import ./graph { Graph }
 import ./large_rosters { Totals }
-import ./lineups { Entry, Table }
+import ./lineups { Table }
 import ./pools { Pool }
 import ./sheets { PlayerId, TeamId }
 import ./tally { Tally }
@@ -82,22 +82,30 @@ fn of_pool(graph: Graph, pool: Pool, source: u32, size: Size?, min_seconds: Int)
   if pool.is_too_large() { return Found { swept: large_rosters.lineups(graph, pool) } }
 
   outings = pool.members.sum(member => Int(member.outings.size))
-  var table = Table.new(min(32 * outings, 2000)), scratch = lineups.Scratch {}, found = Found {}
+  var table = Table.new(min(128 + 16 * outings, 3000))
+  var scratch = lineups.Scratch {}
+  var found = Found {}
   for member in pool.members {
     table.add_outings(graph, member.outings, pool.bits_of(member), edit scratch)
   }
 
-  if size is some(players) { table = table.groups(players) }
-  for entry in table.entries() {
-    row = Row { source, bits: entry.players, tally: entry.tally }
-    if pool.may_share(entry.players) {
-      found.unmerged.push(row)
-    } else if entry.tally.seconds >= min_seconds {
-      found.complete.push(row)
-    }
+  if size is some(players) {
+    table.each_group(players, pool.players.size, (bits, tally) => {
+      found.add(pool, Row { source, bits, tally }, min_seconds)
+    })
+  } else {
+    table.each_entry((bits, tally) => found.add(pool, Row { source, bits, tally }, min_seconds))
   }
 
   found
+}
+
+inline fn Found.add(edit self, pool: Pool, row: Row, min_seconds: Int) {
+  if pool.may_share(row.bits) {
+    @unmerged.push(row)
+  } else if row.tally.seconds >= min_seconds {
+    @complete.push(row)
+  }
 }
 
 // A hash table that adds together the rows that are about the same players. A bucket has a row's
