@@ -17,7 +17,7 @@ EmptyGroup is Shown {
 pub fn League.together(self, group: [PlayerId], scope: Scope = Scope {}) -> Shared
     fails EmptyGroup {
   rarest = group.min_by(player => @squads.with_player(player).size) else fail EmptyGroup {}
-  var shared = Shared {}, slots = List<Slot>(), scratch = covers.Scratch {}
+  var shared = Shared {}, slots = List<Slot>()
   for index in @squads.with_player(rarest) {
     squad = @squads.all[index]
     outings = scope.outings(squad)
@@ -25,9 +25,7 @@ pub fn League.together(self, group: [PlayerId], scope: Scope = Scope {}) -> Shar
 
     slots.clear()
     for player in group { slots.push(squad.slot_of(player) else break) }
-    if slots.size == group.size {
-      shared.add(covers.together(@graph, outings, slots, edit scratch))
-    }
+    if slots.size == group.size { shared.add(covers.together(@graph, outings, slots)) }
   }
 
   shared
@@ -36,7 +34,7 @@ pub fn League.together(self, group: [PlayerId], scope: Scope = Scope {}) -> Shar
 // Returns every teammate who shared a second with this player, with the most seconds first and ties
 // in order of their ids.
 pub fn League.partners(self, player: PlayerId, scope: Scope = Scope {}) -> List<Partner> {
-  var by_player = Map<PlayerId, Shared>(), scratch = covers.Scratch {}
+  var by_player = Map<PlayerId, Shared>()
   for index in @squads.with_player(player) {
     squad = @squads.all[index]
     outings = scope.outings(squad)
@@ -44,7 +42,7 @@ pub fn League.partners(self, player: PlayerId, scope: Scope = Scope {}) -> List<
 
     own = squad.slot_of(player) else panic("a player is in each of their squads")
     totals = if squad.players.size <= covers.most_partners {
-      covers.partners(@graph, outings, squad.players.size, own, edit scratch)
+      covers.partners(@graph, outings, squad.players.size, own)
     } else {
       sweep.partners(@graph, outings, squad.players.size, own)
     }

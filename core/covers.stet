@@ -6,12 +6,20 @@
 import masks
 import ./blocks { Row, gap_width }
 import ./graph { Graph, Outing, large_slot }
+import ./marks { block_size }
+import ./notes { FlaggedPart, Goal }
+import ./sheets { Second }
 import ./tally { Shared, Tally }
 import ./tidy { Slot }
 import ./vectors
 
 // Lists that are kept from one outing to the next.
-pub data Scratch { rows: List<Row> = [], cover: List<u64> = [] }
+type Scratch {
+  rows: List<Row> = [],
+  cover: List<u64> = [],
+  goals: List<Goal> = [],
+  parts: List<FlaggedPart> = [],
+}
 
 // Returns a block's word of a cover, from the player's marks in it and the word before.
 inline fn next_word(own: u64, entrances: u64, previous: u64) -> u64 {
@@ -19,13 +27,8 @@ inline fn next_word(own: u64, entrances: u64, previous: u64) -> u64 {
 }
 
 // Adds up the places that all of these slots cover, in each outing.
-pub simd fn together(
-  graph: Graph,
-  outings: [Size],
-  slots: [Slot],
-  edit scratch: Scratch,
-) -> Shared {
-  var shared = Shared {}
+pub simd fn together(graph: Graph, outings: [Size], slots: [Slot]) -> Shared {
+  var shared = Shared {}, scratch = Scratch {}
   graph.each_outing(outings, outing => {
     scratch.find_cover(outing, slots)
     shared.add(add_up(outing, scratch.cover[..outing.blocks.size]))
@@ -34,7 +37,7 @@ pub simd fn together(
   shared
 }
 
-// Fills the start of both lists. The cover is of the places that all of these slots cover.
+// Fills the start of the rows and the cover, which is of the places that all of these slots cover.
 inline fn Scratch.find_cover(edit self, outing: Outing, slots: [Slot]) {
   count = outing.blocks.size
   outing.unpack_slots(edit @rows)
@@ -77,34 +80,38 @@ fn long_marks(outing: Outing, slot: Slot) -> List<u64> {
 inline fn add_up(outing: Outing, cover: [u64]) -> Shared {
   require outing.blocks.size == cover.size
 
-  var shared = Shared {}, seconds = 0, goals = 0, against = 0
+  // This can't wrap, since it's part of one game.
+  var low_seconds = Second(0)
   for index, block in outing.blocks {
-    for bit in 0..gap_width {
-      seconds += (block.gaps[bit] & cover[index]).count_ones() << bit
+    (gaps, word) = (blocks.spread(block.gaps), cover[index])
+    var covered = [u8(0); block_size]
+    for k in 0..block_size {
+      covered[k] = if ((word >> k) & 1) == 1 { gaps[k] } else { 0 }
     }
 
-    outing.each_high_plane(index, (plane, bit) => {
-      seconds += (plane & cover[index]).count_ones() << bit
-    })
+    for k in 0..block_size { low_seconds = low_seconds +% Second(covered[k]) }
   }
 
+  var shared = Shared {}, seconds = Int(low_seconds), goals = 0, against = 0
+  outing.each_high_plane((index, plane, bit) => {
+    seconds += (plane & cover[index]).count_ones() << bit
+  })
+
   outing.notes.each_goal(goal => {
-    is_on = covers(cover, goal.place)
-    goals += Int(is_on)
-    against += Int(is_on & goal.is_against)
+    is_on = bit_at(cover, goal.place)
+    goals += is_on
+    against += is_on & Int(goal.is_against)
   })
 
   outing.notes.each_flagged_part(part => {
-    if covers(cover, part.place) { shared.flagged.add(part.tally) }
+    if bit_at(cover, part.place) == 1 { shared.flagged.add(part.tally) }
   })
 
   shared.total = Tally { seconds, goals_for: goals - against, goals_against: against }
   shared
 }
 
-inline fn covers(cover: [u64], place: Size) -> Bool {
-  ((cover[place >> 6] >> (place & 63)) & 1) == 1
-}
+inline fn bit_at(cover: [u64], place: Size) -> Int { Int((cover[place >> 6] >> (place & 63)) & 1) }
 
 // A number for each of eight teammates.
 const lanes = 8
@@ -114,29 +121,41 @@ type Lanes = [u64; lanes]
 pub const most_partners = 248
 
 // Returns what each slot of a squad shared with one of them. Teammates go side by side in a vector.
-pub simd fn partners(
-  graph: Graph,
-  outings: [Size],
-  roster_size: Size,
-  own: Slot,
-  edit scratch: Scratch,
-) -> List<Shared> {
+pub simd fn partners(graph: Graph, outings: [Size], roster_size: Size, own: Slot) -> List<Shared> {
   require roster_size <= most_partners
 
-  var totals = List.filled(roster_size.round_up(lanes), Shared {}), common = List<Lanes>()
+  var sums = List.filled(roster_size.ceil_div(lanes), Sums {})
+  var scratch = Scratch {}, common = List<Lanes>()
   graph.each_outing(outings, outing => {
-    scratch.find_cover(outing, [own])
     count = outing.blocks.size
+    scratch.find_cover(outing, [own])
+    scratch.find_covered_notes(outing)
     common.grow_to(count, [0; lanes])
-    for first in 0..roster_size by lanes {
-      find_marks(scratch.rows[..count], u8(first), edit common[..count])
-      find_common(outing, scratch.cover[..count], edit common[..count])
-      add_up_lanes(outing, common[..count], edit totals[first..first + lanes])
+    for i, edit eight in sums {
+      find_marks(scratch.rows[..count], u8(i * lanes), edit common[..count])
+      eight.add_seconds(outing, scratch.cover[..count], edit common[..count])
+      eight.add_notes(scratch.goals, scratch.parts, common[..count])
     }
   })
 
-  totals.truncate(roster_size)
-  totals
+  List.filled_by(roster_size, slot => sums[slot / lanes].shared(slot % lanes))
+}
+
+// Keeps just the goals and the flagged parts that are in the cover.
+inline fn Scratch.find_covered_notes(edit self, outing: Outing) {
+  // Whether a goal is covered can't be predicted, so each is written and only some are kept.
+  var kept = 0
+  @goals.grow_to(outing.notes.goal_count(), Goal { place: 0, is_against: false })
+  outing.notes.each_goal(goal => {
+    @goals[kept] = goal
+    kept += bit_at(@cover, goal.place)
+  })
+
+  @goals.truncate(kept)
+  @parts.clear()
+  outing.notes.each_flagged_part(part => {
+    if bit_at(@cover, part.place) == 1 { @parts.push(part) }
+  })
 }
 
 // Finds the marks of eight slots in a row.
@@ -151,47 +170,78 @@ inline fn find_marks(rows: [Row], first: u8, edit marks: [Lanes]) {
   }
 }
 
-// Turns each teammate's marks into the part of their cover that's in this one.
-inline fn find_common(outing: Outing, cover: [u64], edit common: [Lanes]) {
-  require outing.blocks.size == cover.size, common.size == cover.size
-
-  var words = [u64(0); lanes]
-  for index, block in outing.blocks {
-    (entrances, own) = (block.entrances, cover[index])
-    for k in 0..lanes { words[k] = next_word(common[index][k], entrances, words[k]) }
-    for k in 0..lanes { common[index][k] = words[k] & own }
-  }
+type Sums {
+  seconds: Lanes = [0; lanes],
+  goals: Lanes = [0; lanes],
+  against: Lanes = [0; lanes],
+  flagged: [Tally; lanes] = [Tally {}; lanes],
 }
 
-// No lane can wrap, since it has at most one game's seconds or goals.
-inline fn add_up_lanes(outing: Outing, common: [Lanes], edit totals: [Shared]) {
-  require outing.blocks.size == common.size, totals.size == lanes
-
-  var seconds = [u64(0); lanes], goals = [u64(0); lanes], against = [u64(0); lanes]
-  for index in 0..common.size { seconds = outing.add_seconds(index, common[index], seconds) }
-
-  outing.notes.each_goal(goal => {
-    (words, bit) = (common[goal.place >> 6], goal.place & 63)
-    is_against = u64(Int(goal.is_against))
-    for k in 0..lanes { goals[k] = goals[k] +% ((words[k] >> bit) & 1) }
-    for k in 0..lanes { against[k] = against[k] +% ((words[k] >> bit) & is_against) }
-  })
-
-  for k in 0..lanes {
-    totals[k].total.add(Tally {
-      seconds: Int(seconds[k]),
-      goals_for: Int(goals[k] - against[k]),
-      goals_against: Int(against[k]),
-    })
+fn Sums.shared(self, lane: Size) -> Shared {
+  total = Tally {
+    seconds: Int(@seconds[lane]),
+    goals_for: Int(@goals[lane] - @against[lane]),
+    goals_against: Int(@against[lane]),
   }
 
-  outing.notes.each_flagged_part(part => {
-    (words, bit) = (common[part.place >> 6], part.place & 63)
+  Shared { total, flagged: @flagged[lane] }
+}
+
+// Turns each teammate's marks into the part of their cover that's in this one, and adds that up.
+inline fn Sums.add_seconds(edit self, outing: Outing, cover: [u64], edit common: [Lanes]) {
+  require outing.blocks.size == cover.size, common.size == cover.size
+
+  // These count the ones in each plane, and none can wrap, since they're of one game.
+  var words = [u64(0); lanes], ones = [[u64(0); lanes]; gap_width], seconds = [u64(0); lanes]
+  for index, block in outing.blocks {
+    (entrances, own) = (block.entrances, cover[index])
+    var both = [u64(0); lanes]
+    for k in 0..lanes { words[k] = next_word(common[index][k], entrances, words[k]) }
+    for k in 0..lanes { both[k] = words[k] & own }
+    common[index] = both
+    for bit in 0..gap_width {
+      plane = block.gaps[bit]
+      for k in 0..lanes {
+        ones[bit][k] = ones[bit][k] +% u64((both[k] & plane).count_ones())
+      }
+    }
+  }
+
+  for bit in 0..gap_width {
+    for k in 0..lanes { seconds[k] = seconds[k] +% (ones[bit][k] <<% bit) }
+  }
+
+  outing.each_high_plane((index, plane, bit) => {
+    both = common[index]
+    for k in 0..lanes {
+      seconds[k] = seconds[k] +% (u64((both[k] & plane).count_ones()) <<% bit)
+    }
+  })
+
+  for k in 0..lanes { @seconds[k] += seconds[k] }
+}
+
+inline fn Sums.add_notes(edit self, goals: [Goal], parts: [FlaggedPart], common: [Lanes]) {
+  // These can't wrap, since they count some of the items of a list.
+  var all = [u64(0); lanes], against = [u64(0); lanes]
+  for goal in goals {
+    (both, bit) = (common[goal.place >> 6], goal.place & 63)
+    is_against = u64(Int(goal.is_against))
+    var is_on = [u64(0); lanes]
+    for k in 0..lanes { is_on[k] = (both[k] >> bit) & 1 }
+    for k in 0..lanes { all[k] = all[k] +% is_on[k] }
+    for k in 0..lanes { against[k] = against[k] +% (is_on[k] & is_against) }
+  }
+
+  for k in 0..lanes { @goals[k] += all[k] }
+  for k in 0..lanes { @against[k] += against[k] }
+  for part in parts {
+    (both, bit) = (common[part.place >> 6], part.place & 63)
     var sharing = u8(0)
     for k in 0..lanes {
-      sharing |= if ((words[k] >> bit) & 1) == 1 { u8(1) << k } else { 0 }
+      sharing |= if ((both[k] >> bit) & 1) == 1 { u8(1) << k } else { 0 }
     }
 
-    vectors.each_bit(sharing, lane => totals[lane].flagged.add(part.tally))
-  })
+    vectors.each_bit(sharing, lane => @flagged[lane].add(part.tally))
+  }
 }

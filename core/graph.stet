@@ -117,11 +117,12 @@ inline fn Graph.prefetch(self, number: Size) {
   for index in extent.first_block..end { @blocks.prefetch(index) }
 }
 
-// Visits each plane of a block's gaps that the block has no room for, with the bit that it's for.
-pub inline fn Outing.each_high_plane(self, block: Size, visit: fn(u64, Int)) {
+// Visits each plane of gaps that its block has no room for, with that block and the bit that it's
+// for.
+pub inline fn Outing.each_high_plane(self, visit: fn(Size, u64, Int)) {
   if @high_planes.is_empty() { return }
-  for i, plane in @high_planes.chunk(block, @high_planes.size / @blocks.size) {
-    visit(plane, gap_width + i)
+  for block, planes in @high_planes.chunks(@high_planes.size / @blocks.size) {
+    for i, plane in planes { visit(block, plane, gap_width + i) }
   }
 }
 
@@ -129,37 +130,14 @@ pub inline fn Outing.gaps(self, block: Size) -> [Second; block_size] {
   low = blocks.spread(@blocks[block].gaps)
   var gaps = [Second(0); block_size]
   for k in 0..block_size { gaps[k] = low[k] }
-  @each_high_plane(block, (plane, bit) => {
-    value = Second(1) << bit
+  for i, plane in @high_planes.chunk(block, @high_planes.size / @blocks.size) {
+    value = Second(1) << (gap_width + i)
     for k in 0..block_size {
       gaps[k] |= if ((plane >> k) & 1) == 1 { value } else { 0 }
     }
-  })
+  }
 
   gaps
-}
-
-// Adds to each of eight sums the gaps of the places that its word chooses from a block. A sum that
-// stays within one outing can't wrap.
-pub inline fn Outing.add_seconds(self, block: Size, places: [u64; 8], sums: [u64; 8]) -> [u64; 8] {
-  var added = sums
-  for bit in 0..gap_width {
-    added = add_plane(added, places, @blocks[block].gaps[bit], bit)
-  }
-
-  @each_high_plane(block, (plane, bit) => { added = add_plane(added, places, plane, bit) })
-  added
-}
-
-inline fn add_plane(sums: [u64; 8], places: [u64; 8], plane: u64, bit: Int) -> [u64; 8] {
-  require 0 <= bit < 32
-
-  var added = [u64(0); 8]
-  for k in 0..8 {
-    added[k] = sums[k] +% (u64((plane & places[k]).count_ones()) << bit)
-  }
-
-  added
 }
 
 // This is in a row in place of any slot that's as large.

@@ -26,7 +26,7 @@ const buckets_per_entry = 8
 
 // The table grows if it gets more entries than expected.
 pub fn Table.new(expected: Size) -> Table {
-  buckets = List.filled(buckets_per_entry * (expected + 1), Bucket {})
+  buckets = List.filled(buckets_per_entry << expected.bit_width(), Bucket {})
   var table = Table { buckets, players: [], seconds: [], goals: [] }
   table.players.reserve(expected + 1)
   table.seconds.reserve(expected + 1)
@@ -55,8 +55,11 @@ pub inline fn Table.each_entry(self, visit: fn(u32, Tally)) {
   }
 }
 
+// The count is a power of two, so this is the top bits of the product.
 inline fn first_bucket(players: u32, bucket_count: Size) -> Int {
-  Int((u64(players) *% 0x9e37_79b9_7f4a_7c15).mul_high(u64(bucket_count)))
+  require bucket_count >= 2
+
+  Int((u64(players) *% 0x9e37_79b9_7f4a_7c15) >> (u64(bucket_count).leading_zeros() + 1))
 }
 
 inline fn Table.index_of(edit self, players: u32) -> u32 {
@@ -157,12 +160,12 @@ inline fn Table.add_places(edit self, outing: Outing, lineups: [[u32; block_size
       @seconds[entry] += gaps[k]
       lasting &= lasting - 1
     }
-
-    outing.each_high_plane(index, (plane, bit) => vectors.each_bit(plane, k => {
-      entry = @index_of(lineups[index][k])
-      @seconds[entry] += u64(1) << bit
-    }))
   }
+
+  outing.each_high_plane((index, plane, bit) => vectors.each_bit(plane, k => {
+    entry = @index_of(lineups[index][k])
+    @seconds[entry] += u64(1) << bit
+  }))
 
   outing.notes.each_goal(goal => {
     entry = @index_of(lineups[goal.place >> 6][goal.place & 63])

@@ -97,8 +97,9 @@ pub inline fn Notebook.notes_at(self, start: Size) -> Notes {
   Notes { bytes: @bytes[start + 1..], width: Int(@bytes[start]) }
 }
 
-inline fn Notes.number(self, index: Size) -> Int {
-  bit = index * @width
+inline fn Notes.number(self, index: Size) -> Int { @number_at(index * @width) }
+
+inline fn Notes.number_at(self, bit: Int) -> Int {
   Int((@bytes.load_le64(bit >> 3) >> (bit & 7)) & ((u64(1) << @width) - 1))
 }
 
@@ -136,16 +137,19 @@ pub inline fn Notes.each_long_shift_at(self, second: Second, visit: fn(Slot)) {
 
 inline fn Notes.first_goal(self) -> Size { count_fields + shift_fields * @number(0) }
 
+pub inline fn Notes.goal_count(self) -> Size { @number(1) }
+
 pub inline fn Notes.each_goal(self, visit: fn(Goal)) {
-  first = @first_goal()
-  for i in first..first + @number(1) {
-    number = @number(i)
+  var bit = @first_goal() * @width
+  for _ in 0..@goal_count() {
+    number = @number_at(bit)
     visit(Goal { place: number >> 1, is_against: (number & 1) == 1 })
+    bit += @width
   }
 }
 
 pub inline fn Notes.each_flagged_part(self, visit: fn(FlaggedPart)) {
-  first = @first_goal() + @number(1)
+  first = @first_goal() + @goal_count()
   for i in 0..@number(2) {
     at = first + part_fields * i
     tally = Tally {

@@ -82,7 +82,7 @@ fn of_pool(graph: Graph, pool: Pool, source: u32, size: Size?, min_seconds: Int)
   if pool.is_too_large() { return Found { swept: large_rosters.lineups(graph, pool) } }
 
   outings = pool.members.sum(member => Int(member.outings.size))
-  var table = Table.new(min(128 + 16 * outings, 3000))
+  var table = Table.new(min(128 + 16 * outings, 2000))
   var scratch = lineups.Scratch {}
   var found = Found {}
   for member in pool.members {
