@@ -17,44 +17,77 @@ EmptyGroup is Shown {
 pub fn League.together(self, group: [PlayerId], scope: Scope = Scope {}) -> Shared
     fails EmptyGroup {
   rarest = group.min_by(player => @squads.with_player(player).size) else fail EmptyGroup {}
-  var shared = Shared {}, slots = List<Slot>()
-  for index in @squads.with_player(rarest) {
-    squad = @squads.all[index]
-    outings = scope.outings(squad)
-    if outings.is_empty() { continue }
-
-    slots.clear()
-    for player in group { slots.push(squad.slot_of(player) else break) }
-    if slots.size == group.size { shared.add(covers.together(@graph, outings, slots)) }
+  var shared = Shared {}
+  for part in @map_squads(
+    rarest,
+    scope,
+    (squad, outings) => @squad_together(squad, outings, group),
+  ) {
+    shared.add(part)
   }
 
   shared
+}
+
+fn League.squad_together(self, squad: Squad, outings: [Size], group: [PlayerId]) -> Shared {
+  var slots = List<Slot>()
+  for player in group { slots.push(squad.slot_of(player) else return Shared {}) }
+  covers.together(@graph, outings, slots)
 }
 
 // Returns every teammate who shared a second with this player, with the most seconds first and ties
 // in order of their ids.
 pub fn League.partners(self, player: PlayerId, scope: Scope = Scope {}) -> List<Partner> {
   var by_player = Map<PlayerId, Shared>()
-  for index in @squads.with_player(player) {
-    squad = @squads.all[index]
-    outings = scope.outings(squad)
-    if outings.is_empty() { continue }
-
-    own = squad.slot_of(player) else panic("a player is in each of their squads")
-    totals = if squad.players.size <= covers.most_partners {
-      covers.partners(@graph, outings, squad.players.size, own)
-    } else {
-      sweep.partners(@graph, outings, squad.players.size, own)
-    }
-
-    for slot, shared in totals {
-      if slot != own and shared.total.seconds > 0 {
-        by_player.get_or_insert(squad.players[slot], Shared {}).add(shared)
-      }
+  for part in @map_squads(
+    player,
+    scope,
+    (squad, outings) => @squad_partners(squad, outings, player),
+  ) {
+    for partner in part {
+      by_player.get_or_insert(partner.player, Shared {}).add(partner.shared)
     }
   }
 
   var partners = by_player.map((teammate, shared) => Partner { player: teammate, shared })
   partners.sort_by(partner => (-partner.shared.total.seconds, partner.player))
   partners
+}
+
+fn League.squad_partners(self, squad: Squad, outings: [Size], player: PlayerId) -> List<Partner> {
+  own = squad.slot_of(player) else panic("a player is in each of their squads")
+  totals = if squad.players.size <= covers.most_partners {
+    covers.partners(@graph, outings, squad.players.size, own)
+  } else {
+    sweep.partners(@graph, outings, squad.players.size, own)
+  }
+
+  var partners = List<Partner>()
+  partners.reserve(totals.size)
+  for slot, shared in totals {
+    if slot != own and shared.total.seconds > 0 {
+      partners.push(Partner { player: squad.players[slot], shared })
+    }
+  }
+
+  partners
+}
+
+// Fewer outings than this take less time than it does to share them out.
+const outings_worth_threads = 48
+
+// Asks about each of a player's squads that has outings in the scope.
+inline fn League.map_squads<T: Owned>(
+  self,
+  player: PlayerId,
+  scope: Scope,
+  ask: pure fn(Squad, [Size]) -> T,
+) -> List<T> {
+  wanted =
+    @squads.with_player(player).filter(index => not scope.outings(@squads.all[index]).is_empty())
+  if wanted.sum(index => Int(scope.outings(@squads.all[index]).size)) < outings_worth_threads {
+    return wanted.map(index => ask(@squads.all[index], scope.outings(@squads.all[index])))
+  }
+
+  parallel.map(wanted, index => ask(@squads.all[index], scope.outings(@squads.all[index])))
 }
