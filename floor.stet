@@ -121,19 +121,16 @@ pub simd fn League.on_floor(self, game: GameId, second: Second) -> OnFloor? {
   (home_outing, away_outing) = (2 * game, 2 * game + 1)
   @graph.prefetch_second(home_outing, second)
   @graph.prefetch_second(away_outing, second)
-  home_block = @graph.find_block(home_outing, second)
-  away_block = @graph.find_block(away_outing, second)
-
-  // This much can be done while the blocks are on their way.
+  home_search = @graph.start_search(home_outing, second)
+  away_search = @graph.start_search(away_outing, second)
   home_roster = @squads.all[stored.squads[0]].players
   away_roster = @squads.all[stored.squads[1]].players
   home_roster.prefetch(8)
   away_roster.prefetch(8)
-  var home_slots = @graph.long_slots(home_outing, second)
-  var away_slots = @graph.long_slots(away_outing, second)
 
-  if home_block is some(block) { home_slots |= @graph.short_slots(home_outing, block, second) }
-  if away_block is some(block) { away_slots |= @graph.short_slots(away_outing, block, second) }
+  // All of that was done while the blocks were on their way.
+  home_slots = @graph.finish_search(home_search)
+  away_slots = @graph.finish_search(away_search)
   var home = vectors.chosen(home_roster, home_slots), away = vectors.chosen(away_roster, away_slots)
   if max(home_roster.size, away_roster.size) > marks.code_limit {
     hint.cold_path()

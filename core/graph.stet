@@ -13,7 +13,12 @@ import ./sheets { Second }
 import ./tidy { Slot }
 
 // Where an outing's part of each list begins. It ends where the next outing's begins.
-type Extent { first_block: Size, first_high_plane: Size, notes: Size }
+type Extent {
+  first_block: Size,
+  first_high_plane: Size,
+  notes: Size = 0,
+  steady: Steady = Steady {},
+}
 
 // This many blocks' times are compared at once.
 const times_at_once = 32
@@ -35,7 +40,7 @@ pub fn Graph.new() -> Graph {
     times: List.filled(1 + times_at_once, Second(0)),
     high_planes: [],
     notebook: Notebook.new(),
-    extents: [Extent { first_block: 1, first_high_plane: 0, notes: 0 }],
+    extents: [Extent { first_block: 1, first_high_plane: 0 }],
     paces: [],
   }
 }
@@ -66,12 +71,10 @@ pub simd fn Graph.add(edit self, marks: Marks, goals: [Goal], flagged: [FlaggedP
   }
 
   @paces.push(Pace.of(first, marks))
-  @extents[@extents.size - 1].notes = @notebook.add(marks.long_shifts, goals, flagged)
-  @extents.push(Extent {
-    first_block: first + count,
-    first_high_plane: @high_planes.size,
-    notes: 0,
-  })
+  edit extent = @extents[@extents.size - 1]
+  extent.notes = @notebook.add(marks.long_shifts, goals, flagged)
+  extent.steady = Steady.of(marks)
+  @extents.push(Extent { first_block: first + count, first_high_plane: @high_planes.size })
 }
 
 inline fn gaps_in(marks: Marks, block: Size) -> [Second; block_size] {
@@ -83,7 +86,7 @@ inline fn gaps_in(marks: Marks, block: Size) -> [Second; block_size] {
 
 pub fn Graph.size_in_bytes(self) -> Int {
   planes = 96 * @blocks.size + 8 * @high_planes.size
-  planes + 4 * @times.size + @notebook.size_in_bytes() + 24 * @extents.size + 8 * @paces.size
+  planes + 4 * @times.size + @notebook.size_in_bytes() + 32 * @extents.size + 8 * @paces.size
 }
 
 pub type Outing { pub readonly blocks: [Block], high_planes: [u64], pub readonly notes: Notes }

@@ -48,9 +48,8 @@ test "each mark's kind, slot and gap read back" (seed: u32) {
 
 fn Graph.slots_at(self, number: Size, second: Second) -> List<Slot> {
   @prefetch_second(number, second)
-  var bits = @long_slots(number, second), slots = List<Slot>()
-  if @find_block(number, second) is some(block) { bits |= @short_slots(number, block, second) }
-  vectors.each_bit(bits, slot => slots.push(Slot(slot)))
+  var slots = List<Slot>()
+  vectors.each_bit(@finish_search(@start_search(number, second)), slot => slots.push(Slot(slot)))
   slots + @large_slots(number, second)
 }
 
@@ -86,5 +85,15 @@ test "a second is found on every lap of a block's one-byte clock" {
   for second in 0..=64 * length + 600 {
     on = turns.filter(turn => turn.enter < second <= turn.exit)
     expect graph.slots_at(0, Second(second)) == on.map(turn => turn.slot)
+  }
+}
+
+test "a goalie's shift is found whether or not it covers all the other marks" {
+  goalie = Turn { slot: each(0, 31, 32), enter: each(5, 10, 11), exit: each(49, 50, 60) }
+  runs = List.filled_by(40, i => Turn { slot: 1, enter: Second(10 + i), exit: Second(11 + i) })
+  graph = graph_of([runs + [goalie]])
+  for second in 0..=61 {
+    expect graph.slots_at(0, Second(second)).has(goalie.slot)
+      == (goalie.enter < second <= goalie.exit)
   }
 }

@@ -29,8 +29,23 @@ pub inline fn Graph.prefetch_second(self, number: Size, second: Second) {
   @times.prefetch(pace.first_block + 16)
 }
 
+// A search that has done all that it can without reading a block.
+pub type Search { number: Size, second: Second, block: Size, long_slots: u32 }
+
+// Returns none if the second is before every mark.
+pub inline fn Graph.start_search(self, number: Size, second: Second) -> Search? {
+  block = try @find_block(number, second)
+  Search { number, second, block, long_slots: @long_slots(number, second) }
+}
+
+// Returns a bit for each slot below 32 that's on.
+pub inline fn Graph.finish_search(self, search: Search?) -> u32 {
+  Search { number, second, block, long_slots } = search else return 0
+  long_slots | @short_slots(number, block, second)
+}
+
 // Returns the last block that starts before this second, and starts to fetch it and its neighbors.
-pub inline fn Graph.find_block(self, number: Size, second: Second) -> Size? {
+inline fn Graph.find_block(self, number: Size, second: Second) -> Size? {
   var low = @extents[number].first_block, high = @extents[number + 1].first_block
   while high - low > times_at_once {
     decreases high - low
@@ -52,8 +67,30 @@ pub inline fn Graph.find_block(self, number: Size, second: Second) -> Size? {
   block
 }
 
-// Returns a bit for each slot below 32 that has a long shift at this second.
-pub inline fn Graph.long_slots(self, number: Size, second: Second) -> u32 {
+// A bit for each slot that has a long shift, if they all last from the first mark to the last one,
+// at `end`, as a goalie's does. That saves reading the notes. Otherwise there are no bits.
+type Steady { slots: u32 = 0, end: Second = 0 }
+
+fn Steady.of(marks: Marks) -> Steady {
+  var steady = Steady { end: marks.times[marks.size] }
+  for shift in marks.long_shifts {
+    turn = shift.turn
+    if turn.enter > marks.times[0] or turn.exit < steady.end or turn.slot >= code_limit {
+      return Steady {}
+    }
+
+    steady.slots |= u32(1) << turn.slot
+  }
+
+  steady
+}
+
+// Returns a bit for each slot below 32 that has a long shift at this second, which is after the
+// first mark.
+inline fn Graph.long_slots(self, number: Size, second: Second) -> u32 {
+  steady = @extents[number].steady
+  if steady.slots != 0 and second <= steady.end { return steady.slots }
+
   var slots = u32(0)
   @notebook.notes_at(@extents[number].notes).each_long_shift_at(second, slot => {
     if slot < code_limit { slots |= u32(1) << slot }
@@ -73,7 +110,7 @@ pub fn Graph.large_slots(self, number: Size, second: Second) -> List<Slot> {
 }
 
 // Returns a bit for the slot of each other shift at this second, given the block that was found.
-pub inline fn Graph.short_slots(self, number: Size, block: Size, second: Second) -> u32 {
+inline fn Graph.short_slots(self, number: Size, block: Size, second: Second) -> u32 {
   elapsed = second - @times[block]
   around = @blocks[block - 1..block + 2]
   var place = 0
