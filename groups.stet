@@ -32,7 +32,11 @@ pub fn League.together(self, group: [PlayerId], scope: Scope = Scope {}) -> Shar
 fn League.squad_together(self, squad: Squad, outings: [Size], group: [PlayerId]) -> Shared {
   var slots = List<Slot>()
   for player in group { slots.push(squad.slot_of(player) else return Shared {}) }
-  covers.together(@graph, outings, slots)
+  if squad.players.size <= covers.largest_roster {
+    covers.together(@graph, outings, slots)
+  } else {
+    sweep.together(@graph, outings, squad.players.size, slots)
+  }
 }
 
 // Returns every teammate who shared a second with this player, with the most seconds first and ties
@@ -56,7 +60,7 @@ pub fn League.partners(self, player: PlayerId, scope: Scope = Scope {}) -> List<
 
 fn League.squad_partners(self, squad: Squad, outings: [Size], player: PlayerId) -> List<Partner> {
   own = squad.slot_of(player) else panic("a player is in each of their squads")
-  totals = if squad.players.size <= covers.most_partners {
+  totals = if squad.players.size <= covers.largest_roster {
     covers.partners(@graph, outings, squad.players.size, own)
   } else {
     sweep.partners(@graph, outings, squad.players.size, own)

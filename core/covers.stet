@@ -5,13 +5,17 @@
 
 import masks
 import ./blocks { Row, gap_width }
-import ./graph { Graph, Outing, large_slot }
+import ./graph { Graph, Outing }
 import ./marks { block_size }
 import ./notes { FlaggedPart, Goal }
 import ./sheets { Second }
 import ./tally { Shared, Tally }
 import ./tidy { Slot }
 import ./vectors
+
+// A slot has to fit in a row's byte, and so does each that's beside it in a vector of eight. A
+// longer roster goes through the sweep.
+pub const largest_roster = 248
 
 // Lists that are kept from one outing to the next.
 type Scratch {
@@ -50,31 +54,12 @@ inline fn Scratch.find_cover(edit self, outing: Outing, slots: [Slot]) {
 inline fn narrow(outing: Outing, rows: [Row], slot: Slot, edit cover: [u64]) {
   require rows.size == cover.size, outing.blocks.size == cover.size
 
+  wanted = u8(slot)
   var word = u64(0)
-  if slot < large_slot {
-    wanted = u8(slot)
-    for index, block in outing.blocks {
-      word = next_word(masks.bitmask_x64(k => rows[index][k] == wanted), block.entrances, word)
-      cover[index] &= word
-    }
-  } else {
-    for index, own in long_marks(outing, slot) {
-      word = next_word(own, outing.blocks[index].entrances, word)
-      cover[index] &= word
-    }
+  for index, block in outing.blocks {
+    word = next_word(masks.bitmask_x64(k => rows[index][k] == wanted), block.entrances, word)
+    cover[index] &= word
   }
-}
-
-// Returns a bit for each end of a slot's long shifts.
-fn long_marks(outing: Outing, slot: Slot) -> List<u64> {
-  var own = List.filled(outing.blocks.size, u64(0))
-  outing.notes.each_long_shift((owner, from, to) => {
-    if owner == slot {
-      for position in [from, to] { own[position >> 6] |= u64(1) << (position & 63) }
-    }
-  })
-
-  own
 }
 
 inline fn add_up(outing: Outing, cover: [u64]) -> Shared {
@@ -117,12 +102,9 @@ inline fn bit_at(cover: [u64], place: Size) -> Int { Int((cover[place >> 6] >> (
 const lanes = 8
 type Lanes = [u64; lanes]
 
-// Each teammate costs a lane, so the sweep is faster for a roster that's longer than this.
-pub const most_partners = 248
-
 // Returns what each slot of a squad shared with one of them. Teammates go side by side in a vector.
 pub simd fn partners(graph: Graph, outings: [Size], roster_size: Size, own: Slot) -> List<Shared> {
-  require roster_size <= most_partners
+  require roster_size <= largest_roster
 
   var sums = List.filled(roster_size.ceil_div(lanes), Sums {})
   var scratch = Scratch {}, common = List<Lanes>()

@@ -69,6 +69,23 @@ pub inline fn each_mark(graph: Graph, number: Size, visit: fn(Slot, Bool, Shared
   }
 }
 
+// Adds up the time in which all of these slots were on, in each outing.
+pub fn together(graph: Graph, outings: [Size], roster_size: Size, slots: [Slot]) -> Shared {
+  var is_wanted = List.filled(roster_size, false), shared = Shared {}, began = Shared {}
+  for slot in slots { is_wanted[slot] = true }
+  var missing = is_wanted.count(wanted => wanted)
+  for number in outings {
+    each_mark(graph, number, (slot, is_entrance, score) => {
+      if not is_wanted[slot] { return }
+      if missing == 0 { shared.add(score.since(began)) }
+      missing += if is_entrance { -1 } else { 1 }
+      began = score
+    })
+  }
+
+  shared
+}
+
 // Returns what each slot of a squad shared with one of them.
 pub fn partners(graph: Graph, outings: [Size], roster_size: Size, own: Slot) -> List<Shared> {
   var totals = List.filled(roster_size, Shared {}), entered = copy totals

@@ -87,6 +87,7 @@ fn expect_plain_answers(games: [Game], factor: u32, max_players: Size, edit rng:
   ticks = model.ticks(games, max_players, scope)
   for tick in rng.sample(ticks.filter(tick => not tick.players.is_empty()), 4) {
     group = rng.sample(tick.players, rng.between(1, tick.players.size))
+    expect league.together(group + group, scope) == league.together(group, scope)
     expect league.together(group, scope) == slowed_shared(model.together(ticks, group), factor)
     expect league.partners(group[0], scope).map(row => (row.player, row.shared))
       == model.partners(ticks, group[0]).map(row => (row.player, slowed_shared(row.shared, factor)))
@@ -117,7 +118,30 @@ test "leagues with short rosters agree with the sheets" (seed: u32) {
 
 test "leagues with long rosters agree with the sheets" (seed: u32) {
   set_time_limit(120s)
-  expect_plain_answers_for([33, 40, 65, 300], seed)
+  expect_plain_answers_for([33, 40, 65, 248, 249, 300], seed)
+}
+
+// This is enough for a player's games to be shared among cores, and for a team to have more pools
+// than are added up at once.
+test "a team that keeps changing its roster agrees with the sheets" {
+  set_time_limit(120s)
+  var rng = random.new(4)
+  ids = List.filled_by(36, i => PlayerId(i + 1))
+  games = List.filled_by(50, i => {
+    var home = rolling_sheet(1, rng.sample(ids, if i == 25 { 34 } else { 28 }), edit rng)
+    home.shifts.push(shift(0, 0, last_second))
+    Game { season: 2026, home, away: Sheet { team: 2, shifts: [], goals: [45] } }
+  })
+
+  league = league_of(games, max_players: 4)
+  ticks = model.ticks(games, 4, Scope { team: 1 })
+  unflagged = ticks.filter(tick => not tick.is_flagged)
+  expect league.together([0, 1]) == model.together(ticks, [0, 1])
+  expect league.partners(0) == model.partners(ticks, 0)
+  expect league.rank_lineups(3) == model.rank_lineups(ticks, 3)
+  for size in 1..=4 {
+    expect league.rank_groups(size, 3) == model.rank_groups(unflagged, size, 3)
+  }
 }
 
 test "a whole invented game agrees with its sheets" {
