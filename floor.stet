@@ -7,7 +7,6 @@ pub module
 
 part groups, rankings
 
-import hint
 import ./core/graph { Graph }
 import ./core/marks { Marks }
 import ./core/notes { FlaggedPart, Goal }
@@ -133,7 +132,6 @@ pub simd fn League.on_floor(self, game: GameId, second: Second) -> OnFloor? {
   away_slots = @graph.finish_search(away_search)
   var home = vectors.chosen(home_roster, home_slots), away = vectors.chosen(away_roster, away_slots)
   if max(home_roster.size, away_roster.size) > marks.code_limit {
-    hint.cold_path()
     for slot in @graph.large_slots(home_outing, second) { home.push(home_roster[slot]) }
     for slot in @graph.large_slots(away_outing, second) { away.push(away_roster[slot]) }
   }

@@ -1,6 +1,5 @@
 // Adds up lineups and groups among at most 32 players, each as a number with a bit for each player.
 
-import hint
 import ./blocks { Row }
 import ./graph { Graph, Outing }
 import ./marks { block_size }
@@ -66,7 +65,6 @@ inline fn Table.index_of(edit self, players: u32) -> u32 {
   bucket = @buckets[first_bucket(players, @buckets.size)]
   if bucket.players == players { return bucket.index }
 
-  hint.cold_path()
   @find_or_add(players)
 }
 

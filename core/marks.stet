@@ -5,7 +5,6 @@
 // the time from mark p to the next. So a shift covers the places from its entrance's position up to
 // its exit's, and two shifts overlap exactly when they cover the same place.
 
-import hint
 import ./sheets { Second }
 import ./tidy { Turn }
 import ./vectors
@@ -137,7 +136,6 @@ inline fn Marks.put_turn(edit self, turn: Turn, from: Size, to: Size) {
     @codes[from] = entrance_bit + u8(turn.slot)
     @codes[to] = u8(to - from)
   } else {
-    hint.cold_path()
     @codes[from] = entrance_bit
     @long_shifts.push(LongShift { from, to, turn })
   }

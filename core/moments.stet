@@ -3,7 +3,6 @@
 
 part of graph
 
-import hint
 import ./vectors
 
 // Enough to guess which block a second is in, in a list that's small enough to stay in the cache.
@@ -18,7 +17,7 @@ fn Pace.of(first_block: Size, marks: Marks) -> Pace {
   Pace { first_block: u32.wrap(first_block), blocks_per_second: u32.wrap(scaled) }
 }
 
-// Starts to fetch the blocks and the notes that this second will probably need.
+// Starts to fetch the blocks and the times that this second will probably need.
 pub inline fn Graph.prefetch_second(self, number: Size, second: Second) {
   pace = @paces[number]
   guess = pace.first_block + Int((u64(second) * u64(pace.blocks_per_second)) >> pace_fraction_bits)
@@ -50,7 +49,6 @@ inline fn Graph.find_block(self, number: Size, second: Second) -> Size? {
   while high - low > times_at_once {
     decreases high - low
 
-    hint.cold_path()
     middle = (low + high) / 2
     if @times[middle] < second { low = middle } else { high = middle }
   }
@@ -117,7 +115,6 @@ inline fn Graph.short_slots(self, number: Size, block: Size, second: Second) -> 
   if @extents[number].first_high_plane == @extents[number + 1].first_high_plane {
     place = around[1].find_place(elapsed)
   } else {
-    hint.cold_path()
     place = @find_place_among_long_gaps(number, block, elapsed)
   }
 

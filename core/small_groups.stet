@@ -3,7 +3,6 @@
 // The trio of bits a < b < c is at a + pairs_below(b) + trios_below(c), which is how many trios
 // come before it in the order of their masks. Pairs and players leave out the last terms.
 
-import arrays
 import masks
 import ./tally { Tally }
 import ./vectors
@@ -12,7 +11,7 @@ pub const largest = 3
 
 inline fn pairs_below(bit: Int) -> Int { (bit * (bit - 1)) >> 1 }
 
-const trios_below: [Int; 65] = arrays.filled_by(bit => bit * (bit - 1) * (bit - 2) / 6)
+const trios_below: List<Int> = List.filled_by(33, bit => bit * (bit - 1) * (bit - 2) / 6)
 
 // A tally's three numbers, and a spare one that makes them a vector.
 type Sum = [u64; 4]

@@ -1,6 +1,5 @@
 // Tidies one team's shifts in a single pass, and numbers its players.
 
-import hint
 import ./sheets { PlayerId, Second, Shift }
 
 // A player's index in one team's roster for one game.
@@ -41,7 +40,6 @@ fn tidy_in_order(shifts: [Shift]) -> Tidied? {
       player.exit = shift.exit
       count += 1
     } else {
-      hint.cold_path()
       edit latest = turns[player.latest_turn]
       if shift.enter < latest.enter { return none }
       latest.exit = max(latest.exit, shift.exit)
@@ -75,7 +73,6 @@ inline fn Seen.arrival_of(edit self, id: PlayerId) -> u32 {
   guess = @guesses[hash]
   if @players.get(guess) is some(player) and player.id == id { return guess }
 
-  hint.cold_path()
   @guesses[hash] = @find_or_add(id)
   @guesses[hash]
 }
