@@ -17,15 +17,9 @@ EmptyGroup is Shown {
 pub fn League.together(self, group: [PlayerId], scope: Scope = Scope {}) -> Shared
     fails EmptyGroup {
   rarest = group.min_by(player => @squads.with_player(player).size) else fail EmptyGroup {}
+  parts = @map_squads(rarest, scope, (squad, outings) => @squad_together(squad, outings, group))
   var shared = Shared {}
-  for part in @map_squads(
-    rarest,
-    scope,
-    (squad, outings) => @squad_together(squad, outings, group),
-  ) {
-    shared.add(part)
-  }
-
+  for part in parts { shared.add(part) }
   shared
 }
 
@@ -42,12 +36,9 @@ fn League.squad_together(self, squad: Squad, outings: [Size], group: [PlayerId])
 // Returns every teammate who shared a second with this player, with the most seconds first and ties
 // in order of their ids.
 pub fn League.partners(self, player: PlayerId, scope: Scope = Scope {}) -> List<Partner> {
+  parts = @map_squads(player, scope, (squad, outings) => @squad_partners(squad, outings, player))
   var by_player = Map<PlayerId, Shared>()
-  for part in @map_squads(
-    player,
-    scope,
-    (squad, outings) => @squad_partners(squad, outings, player),
-  ) {
+  for part in parts {
     for partner in part {
       by_player.get_or_insert(partner.player, Shared {}).add(partner.shared)
     }

@@ -65,7 +65,6 @@ inline fn narrow(outing: Outing, rows: [Row], slot: Slot, edit cover: [u64]) {
 inline fn add_up(outing: Outing, cover: [u64]) -> Shared {
   require outing.blocks.size == cover.size
 
-  // This can't wrap, since it's part of one game.
   var low_seconds = Second(0)
   for index, block in outing.blocks {
     (gaps, word) = (blocks.spread(block.gaps), cover[index])
@@ -74,7 +73,7 @@ inline fn add_up(outing: Outing, cover: [u64]) -> Shared {
       covered[k] = if ((word >> k) & 1) == 1 { gaps[k] } else { 0 }
     }
 
-    for k in 0..block_size { low_seconds = low_seconds +% Second(covered[k]) }
+    for k in 0..block_size { low_seconds += Second(covered[k]) }
   }
 
   var shared = Shared {}, seconds = Int(low_seconds), goals = 0, against = 0
@@ -173,7 +172,7 @@ fn Sums.shared(self, lane: Size) -> Shared {
 inline fn Sums.add_seconds(edit self, outing: Outing, cover: [u64], edit common: [Lanes]) {
   require outing.blocks.size == cover.size, common.size == cover.size
 
-  // These count the ones in each plane, and none can wrap, since they're of one game.
+  // These count the ones in each plane.
   var words = [u64(0); lanes], ones = [[u64(0); lanes]; gap_width], seconds = [u64(0); lanes]
   for index, block in outing.blocks {
     (entrances, own) = (block.entrances, cover[index])
@@ -183,36 +182,31 @@ inline fn Sums.add_seconds(edit self, outing: Outing, cover: [u64], edit common:
     common[index] = both
     for bit in 0..gap_width {
       plane = block.gaps[bit]
-      for k in 0..lanes {
-        ones[bit][k] = ones[bit][k] +% u64((both[k] & plane).count_ones())
-      }
+      for k in 0..lanes { ones[bit][k] += u64((both[k] & plane).count_ones()) }
     }
   }
 
   for bit in 0..gap_width {
-    for k in 0..lanes { seconds[k] = seconds[k] +% (ones[bit][k] <<% bit) }
+    for k in 0..lanes { seconds[k] += ones[bit][k] << bit }
   }
 
   outing.each_high_plane((index, plane, bit) => {
     both = common[index]
-    for k in 0..lanes {
-      seconds[k] = seconds[k] +% (u64((both[k] & plane).count_ones()) <<% bit)
-    }
+    for k in 0..lanes { seconds[k] += u64((both[k] & plane).count_ones()) << bit }
   })
 
   for k in 0..lanes { @seconds[k] += seconds[k] }
 }
 
 inline fn Sums.add_notes(edit self, goals: [Goal], parts: [FlaggedPart], common: [Lanes]) {
-  // These can't wrap, since they count some of the items of a list.
   var all = [u64(0); lanes], against = [u64(0); lanes]
   for goal in goals {
     (both, bit) = (common[goal.place >> 6], goal.place & 63)
     is_against = u64(Int(goal.is_against))
     var is_on = [u64(0); lanes]
     for k in 0..lanes { is_on[k] = (both[k] >> bit) & 1 }
-    for k in 0..lanes { all[k] = all[k] +% is_on[k] }
-    for k in 0..lanes { against[k] = against[k] +% (is_on[k] & is_against) }
+    for k in 0..lanes { all[k] += is_on[k] }
+    for k in 0..lanes { against[k] += is_on[k] & is_against }
   }
 
   for k in 0..lanes { @goals[k] += all[k] }

@@ -68,7 +68,7 @@ pub simd fn arrange(turns: [Turn], goals: [Second]) -> Marks {
 }
 
 inline fn Marks.fill_by_counting(edit self, turns: [Turn], goals: [Second], end: Second) {
-  var next = List.filled((entrance_key(end) + 1).round_up(32), u16(0))
+  var next = List.filled((entrance_key(end) + 1).round_up(64), u16(0))
   for turn in turns {
     next[entrance_key(turn.enter)] += 1
     next[exit_key(turn.exit)] += 1
@@ -88,18 +88,27 @@ inline fn Marks.fill_by_counting(edit self, turns: [Turn], goals: [Second], end:
   }
 }
 
-// Replaces each count with the sum of those before it. The caller sees that the total fits.
+// Replaces each count with the sum of those before it. Adding up pairs first halves the work.
 inline fn sum_earlier(edit counts: [u16]) {
-  require counts.size % 32 == 0
+  require counts.size % 64 == 0
 
   var before = [u16(0); 32]
-  for start in 0..counts.size by 32 {
-    edit own = counts[start..start + 32]
-    var row = [u16(0); 32]
-    for k in 0..32 { row[k] = own[k] }
-    sums = vectors.running(row, 0, (a, b) => a +% b)
-    for k in 0..32 { own[k] = before[k] +% sums[k] -% row[k] }
-    for k in 0..32 { before[k] = before[k] +% sums[31] }
+  for start in 0..counts.size by 64 {
+    edit own = counts[start..start + 64]
+    var firsts = [u16(0); 32], pairs = [u16(0); 32], earlier = [u16(0); 32]
+    for k in 0..32 { firsts[k] = own[2 * k] }
+    for k in 0..32 { pairs[k] = firsts[k] + own[2 * k + 1] }
+    sums = vectors.running(pairs, 0, (a, b) => a + b)
+    for k in 0..32 {
+      earlier[k] = if k > 0 { sums[k - 1] } else { 0 }
+    }
+
+    for k in 0..32 { earlier[k] += before[k] }
+    for k in 0..32 {
+      (own[2 * k], own[2 * k + 1]) = (earlier[k], earlier[k] + firsts[k])
+    }
+
+    for k in 0..32 { before[k] += sums[31] }
   }
 }
 

@@ -124,8 +124,6 @@ inline fn Graph.short_slots(self, number: Size, block: Size, second: Second) -> 
 
 simd fn Graph.find_place_among_long_gaps(self, number: Size, block: Size, elapsed: Second) -> Int {
   gaps = @outing(number).gaps(block - @extents[number].first_block)
-
-  // These sums can't wrap, since they're within one game.
-  ends = vectors.running(gaps, 0, (a, b) => a +% b)
+  ends = vectors.running(gaps, 0, (a, b) => a + b)
   min(masks.bitmask_x64(k => ends[k] < elapsed).count_ones(), block_size - 1)
 }

@@ -16,8 +16,7 @@ const trios_below: List<Int> = List.filled_by(33, bit => bit * (bit - 1) * (bit 
 // A tally's three numbers, and a spare one that makes them a vector.
 type Sum = [u64; 4]
 
-// `whole` is of every lineup. No sum is larger, and adding to it is checked, so no sum can wrap.
-pub type Sums { size: Int where 1 <= it <= largest, sums: List<Sum>, whole: Tally = Tally {} }
+pub type Sums { size: Int where 1 <= it <= largest, sums: List<Sum> }
 
 pub fn Sums.new(size: Size, player_count: Size) -> Sums {
   require 1 <= size <= largest, player_count <= 32
@@ -27,7 +26,6 @@ pub fn Sums.new(size: Size, player_count: Size) -> Sums {
 }
 
 pub inline fn Sums.add_lineup(edit self, players: u32, tally: Tally) {
-  @whole.add(tally)
   sum = [u64(tally.seconds), u64(tally.goals_for), u64(tally.goals_against), 0]
   match @size {
     1 => add_players(players, sum, 0, edit @sums)
@@ -47,7 +45,7 @@ inline fn add_pairs(players: u64, sum: Sum, start: Int, edit sums: [Sum]) {
 inline fn add_players(players: u64, sum: Sum, start: Int, edit sums: [Sum]) {
   vectors.each_bit(players, bit => {
     edit total = sums[start + bit]
-    for k in 0..4 { total[k] = total[k] +% sum[k] }
+    for k in 0..4 { total[k] += sum[k] }
   })
 }
 

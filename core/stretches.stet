@@ -46,7 +46,7 @@ inline fn add_crowded_places(team: Marks, max_players: Size, edit pieces: List<C
       changes[k] = if codes[k] >= entrance_bit { 1 } else { -1 }
     }
 
-    gains = vectors.running(changes, 0, (a, b) => a +% b)
+    gains = vectors.running(changes, 0, (a, b) => a + b)
 
     // A block gains or loses at most 64 players, so more room than that makes no difference.
     room = i8((max_players - on_floor).clamp(-block_size - 1, block_size))
