@@ -56,6 +56,23 @@ fn main() {
     confirm(rebuilt == expected, "goalie {goalie}'s ranked and flagged time")
   }
 
+  // These calls work in different ways, and here each one is spread over several cores.
+  for size in 2..=4 {
+    for row in rng.sample(league.rank_groups(size, min_seconds: 600), 100) {
+      shared = league.together(row.players)
+      var rebuilt = copy row.tally
+      rebuilt.add(shared.flagged)
+      confirm(rebuilt == shared.total, "the ranked and flagged time of {row.players}")
+    }
+  }
+
+  for row in rng.sample(league.rank_groups(1, min_seconds: 0), 20) {
+    for partner in league.partners(row.players[0]) {
+      pair = [row.players[0], partner.player]
+      confirm(partner.shared == league.together(pair), "the partners {pair.list()}")
+    }
+  }
+
   flagged = league.flagged().sum(stretch => Int(stretch.to - stretch.from))
   unflagged = league.game_count() * invented.game_seconds - flagged
   confirm(flagged > 0, "whether anything is flagged")
