@@ -28,11 +28,14 @@ pub Refusal is Shown {
   }
 }
 
+pub spec fn has_sound_times(sheet: Sheet) -> Bool {
+  (every shift in sheet.shifts { shift.enter <= shift.exit })
+    and (every goal in sheet.goals { goal > 0 })
+}
+
 pub spec fn is_acceptable(game: Game) -> Bool {
-  (every shift in game.home.shifts { shift.enter <= shift.exit })
-    and (every shift in game.away.shifts { shift.enter <= shift.exit })
-    and (every goal in game.home.goals { goal > 0 })
-    and (every goal in game.away.goals { goal > 0 })
+  has_sound_times(game.home)
+    and has_sound_times(game.away)
     and (every home in game.home.shifts {
       every away in game.away.shifts { home.player != away.player }
     })
@@ -40,6 +43,7 @@ pub spec fn is_acceptable(game: Game) -> Bool {
 
 // Refuses a game that isn't acceptable, or else returns its home and away sheets, tidied.
 pub fn accept(game: Game) -> [Tidied; 2] fails Refusal {
+  claim if succeeds { has_sound_times(game.home) and has_sound_times(game.away) }
   tested claim succeeds == is_acceptable(game)
 
   validate_sheet(game.home)
@@ -59,6 +63,8 @@ pub fn accept(game: Game) -> [Tidied; 2] fails Refusal {
 }
 
 fn validate_sheet(sheet: Sheet) fails Refusal {
+  claim succeeds == has_sound_times(sheet)
+
   for shift in sheet.shifts {
     if shift.exit < shift.enter { fail :exit_before_entrance(shift) }
   }
