@@ -6,6 +6,7 @@
 - **Does a flagged stretch count in a group's shared seconds?** Yes, since the spec only leaves it out of rankings. The answer also says how much of it was flagged.
 - **Who is on the floor at the second of a change?** The outgoing player, so that the answer names the players that a goal at that second belongs to. Nobody is on the floor at second 0.
 - **What makes a lineup better?** Goals for less goals against, for each second played.
+- **May a League keep running totals for each lineup?** I took "overlaps never need listing" to mean no, so every answer is worked out from the bit string, links and gaps. Totals for each team's season would make groups, partners and rankings faster, but they'd be a list of overlaps.
 
 ## Rules that must always hold
 1. A player who leaves at the second another enters never counts as playing with them.

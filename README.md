@@ -1,5 +1,5 @@
 # floor: who shared the floor
-A Stet package for box lacrosse statisticians. Give it shift times and goals for many seasons, and it says who was on the floor at any second, how long a group played together, and how each lineup fared. It keeps a shift in under six bytes, and never lists an overlap.
+A Stet package for box lacrosse statisticians. Give it shift times and goals for many seasons, and it says who was on the floor at any second, how long a group played together, and how each lineup fared. It keeps a typical shift in under four bytes, and stores no overlap.
 
 Add it to a program with `stet add PATH/TO/THIS/FOLDER league/floor`, and then:
 
@@ -39,15 +39,15 @@ Players and teams are your own u32 ids. Times are whole seconds since the game b
 | Call | What it does | On 50 seasons |
 |-|-|-:|
 | `League.new(max_players)` | Starts a league. A team may have 6 on the floor unless you say otherwise, so pass 5 if you don't record goalies. | |
-| `add_game(game)` | Stores a game and returns its number, or fails with a `Refusal` that names the mistake. | 0.7 s for all |
-| `on_floor(game, second)` | Both teams' players, and whether that second is flagged. | 2 µs |
-| `together(players, scope)` | A group's shared seconds and goals for and against, and how much of that was flagged. | 0.4 ms |
-| `partners(player, scope)` | The same for that player with each teammate, most seconds first. | 4 ms |
-| `flagged(scope)` | The stretches in which a team had too many players. | 0.4 ms |
-| `rank_lineups(min_seconds, scope)` | Each exact lineup, best first by net goals for each second played. | 0.25 s |
-| `rank_groups(size, min_seconds, scope)` | The same for every pair, trio or larger group, whoever else was on. | 0.4 s |
+| `add_game(game)` | Stores a game and returns its number, or fails with a `Refusal` that names the mistake. | 50 ms for all |
+| `on_floor(game, second)` | Both teams' players, and whether that second is flagged. | 0.2 µs |
+| `together(players, scope)` | A group's shared seconds and goals for and against, and how much of that was flagged. | 8 µs |
+| `partners(player, scope)` | The same for that player with each teammate, most seconds first. | 27 µs |
+| `flagged(scope)` | The stretches in which a team had too many players. | 6 µs a season |
+| `rank_lineups(min_seconds, scope)` | Each exact lineup, best first by net goals for each second played. | 5 ms |
+| `rank_groups(size, min_seconds, scope)` | The same for every pair, trio or larger group, whoever else was on. | 5 ms for pairs or trios |
 
-A scope is optional, and narrows a question, as in `Scope { team: 1, first_season: 2024 }` or `Scope { game: 17 }`. The times are from bench/main.stet on one core, with 4.6 million shifts in 4,500 games, which take 26 MB. A League lives in memory, and isn't saved.
+A scope is optional, and narrows a question, as in `Scope { team: 1, first_season: 2024 }` or `Scope { game: 17 }`. A League lives in memory, and isn't saved.
 
 - A player who leaves at the second another enters never plays with them.
 - A goal at that second belongs to the outgoing player, and `on_floor` names that player too. Ask about the next second for the incoming one.
@@ -55,15 +55,23 @@ A scope is optional, and narrows a question, as in `Scope { team: 1, first_seaso
 
 NOTES.md has the smaller rules, and the questions that the spec left open.
 
+## Speed
+The times above are from bench/main.stet, on four cores with AVX-512. It adds 4.6 million shifts in 4,500 games, which take 16 MB, and asks some 500,000 questions. That takes about 0.25 s in all and peaks at 37 MB, or 0.36 s and 30 MB on one core. `on_floor` mostly waits for memory, so it can take half or twice as long on a shared machine. Build the benchmark with `stet build bench/main.stet -o tmp/bench`, and see bench/shapes.stet for other leagues to time.
+
+- The rankings, and `together` and `partners` over many games, use every core. Set `STET_CORES=1` to stop that. The answers are the same.
+- Any game that's acceptable works, but the fastest has at most 32 players on a sheet, and each player's shifts in order.
+- A team's half of a game takes at least 150 bytes or so, however few shifts it has.
+
 ## How it's stored
-- **One bit string** has a 1 for each entrance and a 0 for each exit, in order. Counting its ones says how many players are on, and which shift an entrance starts.
-- **Packed links** lead from each entrance to its exit, and to the same player's next entrance. A group's time is found by following its players' links and comparing positions.
-- **Times are gaps,** in bit planes, so any time is a few bit counts away. A goal is stored only as a place in the order.
+Each team's half of a game is stored by itself, in blocks of 64 entrances and exits (core/graph.stet).
+- **One bit string** has a 1 for each entrance and a 0 for each exit, in order. Subtracting a player's entrances from their exits gives a bit for each place that they were on for, and a group's time is where all of its players have one.
+- **Packed links** lead from each exit back to its entrance, which names the player. Each takes five bits, and the few that don't fit, such as a goalie's, are kept in a list beside the blocks.
+- **Times are gaps,** in bit planes. A goal is stored only as a place in the order.
 
 ## What's proved, and what's tested
 Proved, for every input:
-- A game is refused exactly when a shift ends before it starts, a goal is at second 0, or a player is on both teams. A refused game changes nothing.
-- The key that events are sorted by makes two shifts overlap exactly when they share a second, and puts a goal before any change in its own second. Sorting and storing by that key are only tested.
-- The comparison that rankings use puts players who outscored their opponents above those who didn't, and never puts those who were outscored above those who weren't. The rest of the order is only tested.
+- A game is never accepted if a shift ends before it starts or a goal is at second 0. A refused game changes nothing. It's only tested that a game with a player on both teams is refused, and that every other game is accepted.
+- The keys that a team's entrances, exits and goals are ordered by make two shifts overlap exactly when they share a second, and put a goal before any change in its own second. Sorting and storing by those keys are only tested.
+- `Tally.outranks` puts players who outscored their opponents above those who didn't, and never puts those who were outscored above those who weren't. Rankings sort by a faster key, and it's only tested that this gives the same order.
 
-Everything else is only tested, including the packing, the flags and every query's answer. Each query is compared with a plain version that goes through messy random games a second at a time (tests/model.tests), and test/many_seasons.stet checks totals over 50 seasons. Indexes and sums that the compiler can't prove safe are checked at run time.
+Everything else is only tested, including the packing, the flags and every query's answer. Each query is compared with a plain version that goes through messy random games a second at a time (tests/model.tests), with rosters of up to 300 and times near the largest (tests/shapes.tests). test/many_seasons.stet checks totals over 50 seasons, on real threads. Indexes and sums that the compiler can't prove safe are checked at run time.

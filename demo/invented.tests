@@ -1,9 +1,9 @@
 import floor { League, Scope }
 
-test "an invented season takes under six bytes a shift, and its best pair is found" {
+test "an invented season takes under four bytes a shift, and its best pair is found" {
   var league = League.new(), rng = random.new(1)
   for game in season(2026, edit rng) { _ = league.add_game(game) }
-  expect league.size_in_bytes() < 6 * league.shift_count()
+  expect league.size_in_bytes() < 4 * league.shift_count()
 
   best = league.rank_groups(2, min_seconds: 3 * 3600, scope: Scope { team: 1 })[0]
   expect best.players.map(number) == [4, 6]

@@ -43,7 +43,7 @@ fn main() {
     }
   }
 
-  confirm(league.size_in_bytes() < 6 * league.shift_count(), "the size of a shift")
+  confirm(league.size_in_bytes() < 4 * league.shift_count(), "the size of a shift")
 
   var ranked = Map<PlayerId, Tally>()
   for row in league.rank_groups(1, min_seconds: 0) { ranked[row.players[0]] = row.tally }
