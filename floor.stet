@@ -69,11 +69,7 @@ pub fn League.new(max_players: Size = players_in_box_lacrosse) -> League {
 
 // Adds a game, at any time and in any order of seasons, and returns its number.
 pub fn League.add_game(edit self, game: Game) -> GameId fails Refusal {
-  claim if succeeds {
-    sheets.has_sound_times(game.home) and sheets.has_sound_times(game.away)
-  }
-
-  tested claim succeeds == sheets.is_acceptable(game)
+  claim succeeds == sheets.is_acceptable(game)
   claim if fails { identical(self, old self) }
 
   @store(game, sheets.accept(game))

@@ -43,8 +43,7 @@ pub spec fn is_acceptable(game: Game) -> Bool {
 
 // Refuses a game that isn't acceptable, or else returns its home and away sheets, tidied.
 pub fn accept(game: Game) -> [Tidied; 2] fails Refusal {
-  claim if succeeds { has_sound_times(game.home) and has_sound_times(game.away) }
-  tested claim succeeds == is_acceptable(game)
+  claim succeeds == is_acceptable(game)
 
   validate_sheet(game.home)
   validate_sheet(game.away)

@@ -11,13 +11,32 @@ pub data Turn { slot: Slot, enter: Second, exit: Second }
 // turns are in order and don't overlap.
 pub data Tidied { roster: List<PlayerId>, turns: List<Turn> }
 
+pub spec fn is_rising(ids: [PlayerId]) -> Bool {
+  every j in 0..ids.size {
+    every i in 0..j { ids[i] < ids[j] }
+  }
+}
+
+// The roster has each player on the sheet once, in order, and nobody else.
+pub spec fn is_roster_of(roster: [PlayerId], shifts: [Shift]) -> Bool {
+  is_rising(roster)
+    and (every shift in shifts { roster.has(shift.player) })
+    and (every id in roster {
+      any shift in shifts { shift.player == id }
+    })
+}
+
 pub fn Tidied.has(self, player: PlayerId) -> Bool {
+  claim if is_rising(@roster) { result == @roster.has(player) }
+
   @roster.get(@roster.partition_point(id => id < player)) == player
 }
 
 // Drops the shifts of no seconds, and joins those of one player that overlap. Otherwise a shift
 // that was written down twice would count as two players.
 pub fn tidy(shifts: [Shift]) -> Tidied {
+  claim is_roster_of(result.roster, shifts)
+
   if tidy_in_order(shifts) is some(tidied) { return tidied }
 
   var sorted = shifts.list()
@@ -28,9 +47,20 @@ pub fn tidy(shifts: [Shift]) -> Tidied {
 // Returns none if it finds a player's shifts out of order. Most sheets have them in order, whether
 // they're written by time or by player.
 fn tidy_in_order(shifts: [Shift]) -> Tidied? {
+  claim if result is some(tidied) { is_roster_of(tidied.roster, shifts) }
+
   var seen = Seen {}, turns = List.filled(shifts.size, Turn { slot: 0, enter: 0, exit: 0 })
   var count = 0
-  for shift in shifts {
+  for at, shift in shifts {
+    invariant seen.is_valid()
+    invariant every i in 0..at {
+      any player in seen.players { player.id == shifts[i].player }
+    }
+
+    invariant every player in seen.players {
+      any i in 0..at { player.id == shifts[i].player }
+    }
+
     arrival = seen.arrival_of(shift.player)
     edit player = seen.players[arrival]
     if shift.exit <= shift.enter { continue }
@@ -68,7 +98,24 @@ type Seen {
   late_arrivals: Map<PlayerId, u32> = Map(),
 }
 
+// Nobody has arrived twice, and the Map has just those who came too late to be searched for.
+spec fn Seen.is_valid(self) -> Bool {
+  (every j in 0..@players.size {
+    every i in 0..j { @players[i].id != @players[j].id }
+  })
+    and (every i in searched_players..@players.size { @late_arrivals.get(@players[i].id) == i })
+    and (every id, arrival in @late_arrivals {
+      arrival < @players.size and @players[arrival].id == id
+    })
+}
+
 inline fn Seen.arrival_of(edit self, id: PlayerId) -> u32 {
+  proved require @is_valid()
+  claim @is_valid()
+  claim result < @players.size and @players[result].id == id
+  claim @players == old @players
+    or (result == old @players.size and @players == old @players + [Player { id }])
+
   hash = (id *% 0x9e37_79b1) >> (32 - guess_bits)
   guess = @guesses[hash]
   if @players.get(guess) is some(player) and player.id == id { return guess }
@@ -78,6 +125,12 @@ inline fn Seen.arrival_of(edit self, id: PlayerId) -> u32 {
 }
 
 fn Seen.find_or_add(edit self, id: PlayerId) -> u32 {
+  proved require @is_valid()
+  claim @is_valid()
+  claim result < @players.size and @players[result].id == id
+  claim @players == old @players
+    or (result == old @players.size and @players == old @players + [Player { id }])
+
   early = @players.first_items(searched_players)
   if early.find_where(player => player.id == id) is some(arrival) { return u32(arrival) }
 
