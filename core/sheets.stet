@@ -44,6 +44,9 @@ pub spec fn is_acceptable(game: Game) -> Bool {
 // Refuses a game that isn't acceptable, or else returns its home and away sheets, tidied.
 pub fn accept(game: Game) -> [Tidied; 2] fails Refusal {
   claim succeeds == is_acceptable(game)
+  claim if succeeds {
+    result[0].is_of(game.home.shifts) and result[1].is_of(game.away.shifts)
+  }
 
   validate_sheet(game.home)
   validate_sheet(game.away)

@@ -26,6 +26,38 @@ pub spec fn is_roster_of(roster: [PlayerId], shifts: [Shift]) -> Bool {
     })
 }
 
+// A shift has its last second and not its first, so a goal at a change is the outgoing player's.
+pub spec fn plays(shifts: [Shift], player: PlayerId, second: Int) -> Bool {
+  any shift in shifts {
+    shift.player == player and shift.enter < second <= shift.exit
+  }
+}
+
+pub spec fn is_on(turns: [Turn], slot: Int, second: Int) -> Bool {
+  any turn in turns { turn.slot == slot and turn.enter < second <= turn.exit }
+}
+
+// No turn is empty, and each of a player's turns ends before their next begins.
+pub spec fn are_apart(turns: [Turn]) -> Bool {
+  (every turn in turns { turn.enter < turn.exit }) and every j in 0..turns.size {
+    every i in 0..j {
+      turns[i].slot != turns[j].slot or turns[i].exit <= turns[j].enter
+    }
+  }
+}
+
+// Each player has a turn at just the seconds at which the sheet has a shift for them, and only one.
+pub spec fn Tidied.is_of(self, shifts: [Shift]) -> Bool {
+  is_roster_of(@roster, shifts)
+    and are_apart(@turns)
+    and (every turn in @turns { turn.slot < @roster.size })
+    and every slot in 0..@roster.size {
+      every second: Second {
+        is_on(@turns, slot, second) == plays(shifts, @roster[slot], second)
+      }
+    }
+}
+
 pub fn Tidied.has(self, player: PlayerId) -> Bool {
   claim if is_rising(@roster) { result == @roster.has(player) }
 
@@ -35,19 +67,24 @@ pub fn Tidied.has(self, player: PlayerId) -> Bool {
 // Drops the shifts of no seconds, and joins those of one player that overlap. Otherwise a shift
 // that was written down twice would count as two players.
 pub fn tidy(shifts: [Shift]) -> Tidied {
-  claim is_roster_of(result.roster, shifts)
+  claim result.is_of(shifts)
 
   if tidy_in_order(shifts) is some(tidied) { return tidied }
 
   var sorted = shifts.list()
   sorted.sort_by_int(shift => shift.enter)
-  tidy_in_order(sorted) else panic("the shifts were sorted")
+  tidy_in_order(sorted) else never
 }
 
 // Returns none if it finds a player's shifts out of order. Most sheets have them in order, whether
 // they're written by time or by player.
 fn tidy_in_order(shifts: [Shift]) -> Tidied? {
-  claim if result is some(tidied) { is_roster_of(tidied.roster, shifts) }
+  claim if result is some(tidied) { tidied.is_of(shifts) }
+  claim if every j in 0..shifts.size {
+    every i in 0..j { shifts[i].enter <= shifts[j].enter }
+  } {
+    result is not none
+  }
 
   var seen = Seen {}, turns = List.filled(shifts.size, Turn { slot: 0, enter: 0, exit: 0 })
   var count = 0
@@ -59,6 +96,31 @@ fn tidy_in_order(shifts: [Shift]) -> Tidied? {
 
     invariant every player in seen.players {
       any i in 0..at { player.id == shifts[i].player }
+    }
+
+    invariant 0 <= count <= at and turns.size == shifts.size
+    invariant are_apart(turns[..count])
+    invariant every i in 0..count {
+      turns[i].slot < seen.players.size
+        and turns[i].exit <= seen.players[turns[i].slot].exit
+        and i <= seen.players[turns[i].slot].latest_turn
+    }
+
+    invariant every slot, player in seen.players {
+      player.exit == 0
+        or (player.latest_turn < count
+          and turns[player.latest_turn].slot == slot
+          and turns[player.latest_turn].exit == player.exit)
+    }
+
+    invariant every i in 0..count {
+      any k in 0..at { turns[i].enter == shifts[k].enter }
+    }
+
+    invariant every slot, player in seen.players {
+      every second: Second {
+        is_on(turns[..count], slot, second) == plays(shifts[..at], player.id, second)
+      }
     }
 
     arrival = seen.arrival_of(shift.player)
@@ -78,9 +140,54 @@ fn tidy_in_order(shifts: [Shift]) -> Tidied? {
   }
 
   turns.truncate(count)
-  roster = seen.players.map(player => player.id).sorted()
-  slots = seen.players.map(player => Slot(roster.partition_point(id => id < player.id)))
+  number_by_ids(seen.players, turns, proof_only(shifts))
+}
+
+// Until now a turn's slot was its player's arrival. This makes it their index in the roster.
+inline fn number_by_ids(
+  players: [Player],
+  take turns: List<Turn>,
+  shifts: ProofOnly<List<Shift>>,
+) -> Tidied {
+  proved require every j in 0..players.size {
+    every i in 0..j { players[i].id != players[j].id }
+  }
+
+  proved require every shift in shifts {
+    any player in players { player.id == shift.player }
+  }
+
+  proved require every player in players {
+    any shift in shifts { player.id == shift.player }
+  }
+
+  proved require are_apart(turns), every turn in turns { turn.slot < players.size }
+  proved require every arrival, player in players {
+    every second: Second {
+      is_on(turns, arrival, second) == plays(shifts, player.id, second)
+    }
+  }
+
+  claim result.is_of(shifts)
+
+  roster = players.map(player => player.id).sorted()
+  slots = players.map(player => Slot(roster.partition_point(id => id < player.id)))
+  prove is_roster_of(roster, shifts)
+  prove every i, player in players { slots[i] < roster.size and roster[slots[i]] == player.id }
+  spec before = turns
   for edit turn in turns { turn.slot = slots[turn.slot] }
+  prove turns.size == before.size
+    and every i, turn in before { turns[i] == Turn { ..turn, slot: slots[turn.slot] } }
+  prove every arrival in 0..players.size {
+    every second: Second {
+      is_on(turns, slots[arrival], second) == is_on(before, arrival, second)
+    }
+  }
+
+  prove every slot in 0..roster.size {
+    any arrival in 0..players.size { slots[arrival] == slot }
+  }
+
   Tidied { roster, turns }
 }
 
