@@ -10,10 +10,19 @@ import ./core/standings
 // Some players of one team, in order of their ids, and how they fared outside flagged stretches.
 pub data Lineup { team: TeamId, players: List<PlayerId>, tally: Tally }
 
+// No lineup comes after one with a lower rate, or with the same rate over fewer seconds.
+pub spec fn is_best_first(lineups: [Lineup]) -> Bool {
+  every j in 0..lineups.size {
+    every i in 0..j { not lineups[j].tally.is_better(lineups[i].tally) }
+  }
+}
+
 // Ranks each exact set of players that a team had on the floor for at least `min_seconds`, best
 // first. The best has the most goals for less goals against, for each second played. Ties go to the
 // one with more seconds, and then to the lower ids.
 pub fn League.rank_lineups(self, min_seconds: Int, scope: Scope = Scope {}) -> List<Lineup> {
+  claim is_best_first(result)
+
   @rank(none, min_seconds, scope)
 }
 
@@ -27,11 +36,15 @@ pub fn League.rank_groups(
   min_seconds: Int,
   scope: Scope = Scope {},
 ) -> List<Lineup> {
+  claim is_best_first(result)
+
   @rank(size, min_seconds, scope)
 }
 
 // Ranks groups of a size, or whole lineups if there's none. Pools are added up on several cores.
 fn League.rank(self, size: GroupSize?, min_seconds: Int, scope: Scope) -> List<Lineup> {
+  claim is_best_first(result)
+
   var by_team = Map<TeamId, List<Member>>()
   for squad in @squads.all {
     outings = scope.outings(squad)

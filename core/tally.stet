@@ -29,8 +29,17 @@ internal fn Tally.since(self, earlier: Tally) -> Tally {
 
 pub fn Tally.net_goals(self) -> Int { @goals_for - @goals_against }
 
+// Says whether these players' net goals for each second are higher, or are equal over more seconds.
+pub spec fn Tally.is_better(self, other: Tally) -> Bool {
+  ours = (@goals_for - @goals_against) * other.seconds
+  theirs = (other.goals_for - other.goals_against) * @seconds
+  if ours == theirs { @seconds > other.seconds } else { ours > theirs }
+}
+
 // Compares net goals for each second without rounding, and then seconds played.
 pub fn Tally.outranks(self, other: Tally) -> Bool {
+  claim result == @is_better(other)
+
   // Players who were outscored never rank above players who weren't.
   claim if @goals_for < @goals_against
       and other.goals_for >= other.goals_against
@@ -48,6 +57,17 @@ pub fn Tally.outranks(self, other: Tally) -> Bool {
   ours = i128(@net_goals()) * i128(other.seconds)
   theirs = i128(other.net_goals()) * i128(@seconds)
   ours > theirs or (ours == theirs and @seconds > other.seconds)
+}
+
+// If c is better than a, then b is between them or beyond one of them. So a sort by `outranks` has
+// one answer, apart from ties.
+pub proof fn ranks_are_consistent(a: Tally, b: Tally, c: Tally) {
+  require a.seconds > 0, b.seconds > 0, c.seconds > 0
+
+  about c.is_better(a), b.is_better(a)
+
+  claim if c.is_better(a) { c.is_better(b) or b.is_better(a) }
+  claim not (a.is_better(b) and b.is_better(a))
 }
 
 // `flagged` is the part of `total` that's in flagged stretches.
