@@ -77,6 +77,8 @@ pub fn League.add_game(edit self, game: Game) -> GameId fails Refusal {
 }
 
 fn League.store(edit self, game: Game, tidied: [Tidied; 2]) {
+  proved require tidied[0].is_of(game.home.shifts), tidied[1].is_of(game.away.shifts)
+
   scored = game.home.goals + game.away.goals
   teams = [marks.arrange(tidied[0].turns, scored), marks.arrange(tidied[1].turns, scored)]
   var found = stretches.find(teams[0], teams[1], @max_players), own_squads: [Size; 2] = [0, 0]

@@ -37,11 +37,13 @@ test "counting and sorting give one order" (seed: u32) {
   goals = List.filled_by(20, _ => Second(rng.between(1, 130)))
   counted = arrange(turns, goals)
   expect counted.times.is_sorted()
-  expect arrange(turns.map(slowed), goals.map(second => 100_000 * second)) == Marks {
-    ..counted,
-    times: counted.times.map(time => 100_000 * time),
-    long_shifts: counted.long_shifts.map(shift => LongShift { ..shift, turn: slowed(shift.turn) }),
-  }
+
+  sorted = arrange(turns.map(slowed), goals.map(second => 100_000 * second))
+  expect sorted.size == counted.size and sorted.codes == counted.codes
+  expect sorted.goals == counted.goals
+  expect sorted.times == counted.times.map(time => 100_000 * time)
+  expect sorted.long_shifts
+    == counted.long_shifts.map(shift => LongShift { ..shift, turn: slowed(shift.turn) })
 }
 
 test "a sheet can have more marks than a u16 counts" {
