@@ -7,6 +7,7 @@
 
 part proofs/marks
 
+import cpu/simd512
 import ./sheets { Second }
 import ./tidy { Turn }
 import ./vectors
@@ -169,6 +170,7 @@ pub simd fn arrange(turns: [Turn], goals: [Second]) -> Marks {
     }
   }
 
+  simd512.enable()
   var end = Second(0)
   for at, turn in turns {
     invariant is_end(turns[..at], end)
@@ -283,7 +285,8 @@ inline fn sum_chunk(edit own: [u16], edit before: [u16; 32]) {
 
   var firsts = [u16(0); 32], pairs = [u16(0); 32], earlier = [u16(0); 32]
   for k in 0..32 { firsts[k] = own[2 * k] }
-  for k in 0..32 { pairs[k] = firsts[k] + own[2 * k + 1] }
+  for k in 0..32 { pairs[k] = own[2 * k + 1] }
+  for k in 0..32 { pairs[k] += firsts[k] }
   sums = running_sums(pairs)
   for k in 0..32 {
     earlier[k] = if k > 0 { sums[k - 1] } else { 0 }

@@ -89,22 +89,12 @@ inline fn Graph.long_slots(self, number: Size, second: Second) -> u32 {
   steady = @extents[number].steady
   if steady.slots != 0 and second <= steady.end { return steady.slots }
 
-  var slots = u32(0)
-  @notebook.notes_at(@extents[number].notes).each_long_shift_at(second, slot => {
-    if slot < code_limit { slots |= u32(1) << slot }
-  })
-
-  slots
+  @notebook.notes_at(@extents[number].notes).small_slots_at(second)
 }
 
 // Returns the slots of 32 and more that are on at this second, in order. All their shifts are long.
 pub fn Graph.large_slots(self, number: Size, second: Second) -> List<Slot> {
-  var slots = List<Slot>()
-  @notebook.notes_at(@extents[number].notes).each_long_shift_at(second, slot => {
-    if slot >= code_limit { slots.push(slot) }
-  })
-
-  slots.sorted()
+  @notebook.notes_at(@extents[number].notes).large_slots_at(second).sorted()
 }
 
 // Returns a bit for the slot of each other shift at this second, given the block that was found.

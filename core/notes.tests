@@ -16,11 +16,8 @@ test "notes of every width read back, whatever is beside them" {
   var notebook = Notebook.new()
   for start in List.filled_by(3, _ => notebook.add(shifts, goals, parts)) {
     notes = notebook.notes_at(start)
-    var read_shifts = List<LongShift>(), read_goals = List<Goal>(), read_parts = List<FlaggedPart>()
-    notes.each_long_shift((slot, from, to) => read_shifts.push(long_shift(slot, from, to)))
-    notes.each_goal(goal => read_goals.push(goal))
-    notes.each_flagged_part(part => read_parts.push(part))
-    expect read_shifts == shifts and read_goals == goals and read_parts == parts
+    expect notes.long_shifts().map(((slot, from, to)) => long_shift(slot, from, to)) == shifts
+    expect notes.goals() == goals and notes.flagged_parts() == parts
   }
 }
 
@@ -43,8 +40,9 @@ test "the long shifts at a second are those that cover it" (seed: u32) {
 
   start = notebook.add(shifts, [], [])
   for second in 0..180 {
-    var slots = List<Slot>()
-    notebook.notes_at(start).each_long_shift_at(Second(second), slot => slots.push(slot))
+    notes = notebook.notes_at(start)
+    var slots = notes.large_slots_at(Second(second))
+    vectors.each_bit(notes.small_slots_at(Second(second)), slot => slots.push(Slot(slot)))
     expect slots.sorted()
       == shifts.filter(shift => shift.from < second <= shift.to).map(shift => shift.turn.slot)
   }

@@ -43,3 +43,10 @@ pub inline fn chosen(items: [u32], bits: u32) -> List<u32> {
     items[bit]
   })
 }
+
+pub inline fn with_bit(mask: u32, bit: Int) -> u32 {
+  require 0 <= bit < 32
+  claim every k in 0..32 { has_bit(result, k) == (has_bit(mask, k) or k == bit) }
+
+  mask | (u32(1) << bit)
+}
