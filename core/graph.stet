@@ -3,14 +3,14 @@
 //
 // An *outing* is one team's half of a game. Outings lie end to end, and each starts a new block.
 
-part moments
+part moments, proofs/graph
 
 import masks
 import ./blocks { Block, Row, gap_width }
-import ./marks { Marks, block_size, code_limit }
+import ./marks { Marks, block_size, code_limit, is_long }
 import ./notes { FlaggedPart, Goal, Notebook, Notes }
 import ./sheets { Second }
-import ./tidy { Slot }
+import ./tidy { Slot, Turn }
 
 // Where an outing's part of each list begins. It ends where the next outing's begins.
 type Extent {
@@ -23,6 +23,9 @@ type Extent {
 // This many blocks' times are compared at once.
 const times_at_once = 32
 
+// All that was added for one outing.
+pub spec data Added { marks: Marks, goals: List<Goal>, flagged: List<FlaggedPart> }
+
 // There's an empty block at each end, so that every place has marks on both sides. The extents and
 // the times also have spare items at the end.
 pub type Graph {
@@ -32,9 +35,21 @@ pub type Graph {
   notebook: Notebook,
   extents: List<Extent>,
   paces: List<Pace>,
+  pub readonly added: ProofOnly<List<Added>> = proof_only([]),
 }
+  where blocks.size >= 2,
+    times.size == blocks.size + times_at_once - 1,
+    extents.size == paces.size + 1
+  // Every outing that was ever added is still there, whole.
+  claim @paces.size == @added.size and has_extents(@extents, @blocks, @high_planes)
+  claim every number, outing in @added {
+    is_stored(outing, @extents[number], @extents[number + 1], @blocks, @times, @high_planes)
+      and is_noted(outing, @extents[number], @notebook)
+  }
 
 pub fn Graph.new() -> Graph {
+  claim result.added.size == 0
+
   Graph {
     blocks: [Block {}, Block {}],
     times: List.filled(1 + times_at_once, Second(0)),
@@ -47,37 +62,149 @@ pub fn Graph.new() -> Graph {
 
 // Outings are numbered from 0, in the order that they're added.
 pub simd fn Graph.add(edit self, marks: Marks, goals: [Goal], flagged: [FlaggedPart]) {
+  proved require marks.is_valid()
+  claim @added == old @added + [Added { marks, goals, flagged }]
+
+  spec before = self
+  first: Size = @blocks.size - 1
   count = marks.codes.size / block_size
-  first = @blocks.size - 1
-  @blocks.grow_by(count, Block {})
-  @times.grow_by(count, 0)
+  width = pack_blocks(marks, edit @blocks, edit @times)
+  pack_high_planes(marks, width, edit @high_planes)
+  start = @notebook.add(marks.long_shifts, goals, flagged)
+
+  last = @extents.size - 1
+  @extents[last] = Extent { ..@extents[last], notes: start, steady: Steady.of(marks) }
+  @extents.push(Extent { first_block: first + count, first_high_plane: @high_planes.size })
+  @paces.push(Pace.of(first, marks))
+  @added = proof_only(@added + [Added { marks, goals, flagged }])
+
+  prove @blocks[first..first + count] == @blocks[first..@blocks.size - 1]
+  proof blocks_make_packing(
+    @blocks[first..first + count],
+    @high_planes[before.high_planes.size..],
+    marks,
+    width,
+  )
+  proof if count > 0 { first_block_links_to_itself(@blocks[first], marks) }
+  prove every number, outing in before.added {
+    is_stored(outing, @extents[number], @extents[number + 1], @blocks, @times, @high_planes)
+  } by {
+    prove is_stored(
+      outing,
+      before.extents[number],
+      before.extents[number + 1],
+      before.blocks,
+      before.times,
+      before.high_planes,
+    )
+    stays_stored(
+      outing,
+      before.extents[number],
+      before.extents[number + 1],
+      before,
+      @blocks,
+      @times,
+      @high_planes,
+    )
+  }
+
+  prove is_stored(
+    Added { marks, goals, flagged },
+    @extents[last],
+    @extents[last + 1],
+    @blocks,
+    @times,
+    @high_planes,
+  )
+}
+
+// Puts an outing's blocks before the last empty one, and returns the width of its widest gap.
+inline fn pack_blocks(marks: Marks, edit blocks: List<Block>, edit times: List<Second>) -> Int {
+  spec first = old blocks.size - 1
+  spec count = marks.codes.size / block_size
+
+  require blocks.size >= 1, times.size >= blocks.size
+  claim blocks.size == old blocks.size + count and times.size == old times.size + count
+  claim 0 <= result <= 32
+  claim blocks[..first] == (old blocks)[..first] and times[..first] == (old times)[..first]
+  claim blocks[first + count] == if count == 0 { (old blocks)[first] } else { Block {} }
+  claim every index in 0..count {
+    has_marks(blocks[first + index], marks, index)
+      and times[first + index] == marks.times[block_size * index]
+  }
+
+  claim every place in 0..marks.codes.size { gap(marks, place) < 1 << result }
+
+  start = blocks.size - 1
+  added = marks.codes.size / block_size
+  blocks.grow_by(added, Block {})
+  times.grow_by(added, 0)
 
   var all_gaps = Second(0)
-  for index in 0..count {
-    gaps = gaps_in(marks, index)
-    for k in 0..block_size { all_gaps |= gaps[k] }
-    @blocks[first + index] = Block.pack(marks.codes.chunk(index, block_size), gaps)
-    @times[first + index] = marks.times[index * block_size]
-  }
-
-  width = all_gaps.bit_width()
-  if width > gap_width {
-    for index in 0..count {
-      gaps = gaps_in(marks, index)
-      for bit in gap_width..width {
-        @high_planes.push(masks.bitmask_x64(k => ((gaps[k] >> bit) & 1) == 1))
-      }
+  for index in 0..added {
+    invariant blocks.size == old blocks.size + count and times.size == old times.size + count
+    invariant blocks[..first] == (old blocks)[..first] and times[..first] == (old times)[..first]
+    invariant blocks[first + count] == if count == 0 { (old blocks)[first] } else { Block {} }
+    invariant every done in 0..index {
+      has_marks(blocks[first + done], marks, done)
+        and times[first + done] == marks.times[block_size * done]
     }
+
+    invariant every place in 0..block_size * index { gap(marks, place) <= all_gaps }
+
+    gaps = gaps_in(marks, index)
+    for k in 0..block_size {
+      invariant every place in 0..block_size * index + k { gap(marks, place) <= all_gaps }
+
+      all_gaps |= gaps[k]
+    }
+
+    blocks[start + index] = Block.pack(marks.codes.chunk(index, block_size), gaps)
+    times[start + index] = marks.times[index * block_size]
+    prove has_marks(blocks[start + index], marks, index)
   }
 
-  @paces.push(Pace.of(first, marks))
-  edit extent = @extents[@extents.size - 1]
-  extent.notes = @notebook.add(marks.long_shifts, goals, flagged)
-  extent.steady = Steady.of(marks)
-  @extents.push(Extent { first_block: first + count, first_high_plane: @high_planes.size })
+  all_gaps.bit_width()
+}
+
+inline fn pack_high_planes(marks: Marks, width: Int, edit planes: List<u64>) {
+  spec extra = max(width - gap_width, 0)
+  spec count = marks.codes.size / block_size
+  spec first = old planes.size
+
+  require 0 <= width <= 32
+  claim planes.size == first + count * extra and planes[..first] == old planes
+  claim every index in 0..count { has_high_planes(planes[first..], extra, marks, index) }
+
+  if width <= gap_width { return }
+  for index in 0..marks.codes.size / block_size {
+    invariant planes.size == first + index * extra and planes[..first] == old planes
+    invariant every done in 0..index { has_high_planes(planes[first..], extra, marks, done) }
+
+    spec before = planes
+    gaps = gaps_in(marks, index)
+    for bit in gap_width..width {
+      invariant planes.size == before.size + bit - gap_width and planes[..before.size] == before
+      invariant every i in 0..bit - gap_width {
+        is_plane(planes[before.size + i], gap_width + i, marks, index)
+      }
+
+      planes.push(masks.bitmask_x64(k => ((gaps[k] >> bit) & 1) == 1))
+      prove is_plane(planes[planes.size - 1], bit, marks, index)
+    }
+
+    prove every done in 0..index { has_high_planes(planes[first..], extra, marks, done) } by {
+      prove has_high_planes(before[first..], extra, marks, done)
+    }
+
+    prove has_high_planes(planes[first..], extra, marks, index)
+  }
 }
 
 inline fn gaps_in(marks: Marks, block: Size) -> [Second; block_size] {
+  require block_size * block < marks.codes.size
+  claim every k in 0..block_size { result[k] == gap(marks, block_size * block + k) }
+
   times = marks.times[block * block_size..block * block_size + block_size + 1]
   var gaps = [Second(0); block_size]
   for k in 0..block_size { gaps[k] = times[k + 1] - times[k] }
@@ -89,15 +216,34 @@ pub fn Graph.size_in_bytes(self) -> Int {
   planes + 4 * @times.size + @notebook.size_in_bytes() + 32 * @extents.size + 8 * @paces.size
 }
 
-pub type Outing { pub readonly blocks: [Block], high_planes: [u64], pub readonly notes: Notes }
+pub type Outing {
+  pub readonly blocks: [Block],
+  high_planes: [u64],
+  pub readonly notes: Notes,
+  pub readonly added: ProofOnly<Added>,
+}
+  claim @added.marks.is_valid() and is_packing(@blocks, @high_planes, @added.marks)
+  claim is_page_of(@notes.page, @added)
 
 pub inline fn Graph.outing(self, number: Size) -> Outing {
+  claim number < @added.size and result.added == @added[number]
+
   extent = @extents[number]
   next = @extents[number + 1]
   Outing {
     blocks: @blocks[extent.first_block..next.first_block],
     high_planes: @high_planes[extent.first_high_plane..next.first_high_plane],
     notes: @notebook.notes_at(extent.notes),
+    added: proof_only(@added[number]),
+  }
+}
+
+// The seconds from a mark to the next.
+pub spec fn gap(marks: Marks, place: Int) -> Second {
+  if 0 <= place < marks.codes.size and marks.times[place] <= marks.times[place + 1] {
+    marks.times[place + 1] - marks.times[place]
+  } else {
+    0
   }
 }
 
@@ -130,14 +276,36 @@ pub inline fn Outing.each_high_plane(self, visit: fn(Size, u64, Int)) {
 }
 
 pub inline fn Outing.gaps(self, block: Size) -> [Second; block_size] {
+  spec marks = @added.marks
+
+  require block < @blocks.size
+  claim every k in 0..block_size { result[k] == gap(marks, block_size * block + k) }
+
   low = blocks.spread(@blocks[block].gaps)
   var gaps = [Second(0); block_size]
   for k in 0..block_size { gaps[k] = low[k] }
-  for i, plane in @high_planes.chunk(block, @high_planes.size / @blocks.size) {
+  extra = @high_planes.size / @blocks.size
+  prove has_marks(@blocks[block], marks, block)
+    and has_high_planes(@high_planes, extra, marks, block)
+  for i, plane in @high_planes.chunk(block, extra) {
+    invariant every k in 0..block_size {
+      gaps[k] == low_bits(gap(marks, block_size * block + k), gap_width + i)
+    }
+
+    prove is_plane(plane, gap_width + i, marks, block)
     value = Second(1) << (gap_width + i)
     for k in 0..block_size {
+      invariant every j in 0..block_size {
+        gaps[j] == low_bits(gap(marks, block_size * block + j), gap_width + i + Int(j < k))
+      }
+
+      proof one_more_bit(gap(marks, block_size * block + k), gap_width + i)
       gaps[k] |= if ((plane >> k) & 1) == 1 { value } else { 0 }
     }
+  }
+
+  prove every k in 0..block_size { gaps[k] == gap(marks, block_size * block + k) } by {
+    all_bits(gap(marks, block_size * block + k), gap_width + extra)
   }
 
   gaps

@@ -98,6 +98,12 @@ pub spec fn Marks.has_long_turn(self, shift: LongShift) -> Bool {
 
 // The marks hold all of their turns and nothing else.
 pub spec fn Marks.is_valid(self) -> Bool {
+  opaque
+
+  claim if result {
+    are_in_order(@times) and @size == 2 * @turns.size and @spans.size == @turns.size
+  }
+
   @size == 2 * @turns.size
     and @codes.size < @size + block_size
     and is_order(@turns, @spans)
