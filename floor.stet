@@ -12,9 +12,9 @@ import ./core/marks { Marks }
 import ./core/notes { FlaggedPart, Goal }
 import ./core/sheets
 import ./core/squads { Squad, Squads }
-import ./core/stretches { Crowd }
+import ./core/stretches { Crowd, Found }
 import ./core/tally as tallies
-import ./core/tidy { Slot, Tidied }
+import ./core/tidy { Slot, Tidied, are_playing, are_turns_of }
 import ./core/vectors
 
 pub type PlayerId = sheets.PlayerId
@@ -60,10 +60,28 @@ pub type League {
   squads: Squads,
   crowds: List<Crowd>,
   shifts: Size,
+  pub readonly history: ProofOnly<List<Game>> = proof_only([]),  // Every game, as it was added.
+}
+  claim @games.size == @history.size and @graph.added.size == 2 * @games.size
+  // Each player's stored turns have just the seconds that their shifts did.
+  claim every id, game in @history {
+    is_sheet(@squads.all, @games[id].squads[0], @graph.added[2 * id].marks, game.home)
+      and is_sheet(@squads.all, @games[id].squads[1], @graph.added[2 * id + 1].marks, game.away)
+      and @games[id].season == game.season
+      and @squads.all[@games[id].squads[0]].season == game.season
+      and @squads.all[@games[id].squads[1]].season == game.season
+  }
+
+spec fn is_sheet(squads: [Squad], index: Size, team: Marks, sheet: Sheet) -> Bool {
+  index < squads.size
+    and squads[index].team == sheet.team
+    and are_turns_of(squads[index].players, team.turns, sheet.shifts)
 }
 
 // A stretch is flagged if either team has more than `max_players` on the floor.
 pub fn League.new(max_players: Size = players_in_box_lacrosse) -> League {
+  claim result.history.size == 0 and result.max_players == max_players
+
   League { max_players, games: [], graph: Graph.new(), squads: Squads.new(), crowds: [], shifts: 0 }
 }
 
@@ -71,6 +89,11 @@ pub fn League.new(max_players: Size = players_in_box_lacrosse) -> League {
 pub fn League.add_game(edit self, game: Game) -> GameId fails Refusal {
   claim succeeds == sheets.is_acceptable(game)
   claim if fails { identical(self, old self) }
+  claim if succeeds {
+    @history == old @history + [game] and result == old @history.size
+  }
+
+  claim @max_players == old @max_players
 
   @store(game, sheets.accept(game))
   @games.size - 1
@@ -78,31 +101,51 @@ pub fn League.add_game(edit self, game: Game) -> GameId fails Refusal {
 
 fn League.store(edit self, game: Game, tidied: [Tidied; 2]) {
   proved require tidied[0].is_of(game.home.shifts), tidied[1].is_of(game.away.shifts)
+  claim @history == old @history + [game] and @max_players == old @max_players
 
   scored = game.home.goals + game.away.goals
-  teams = [marks.arrange(tidied[0].turns, scored), marks.arrange(tidied[1].turns, scored)]
-  var found = stretches.find(teams[0], teams[1], @max_players), own_squads: [Size; 2] = [0, 0]
-  for side, team in [game.home.team, game.away.team] {
-    var goals = List<Goal>()
-    goals.reserve(scored.size)
-    for placed in teams[side].goals {
-      is_against = (placed.goal < game.home.goals.size) != (side == 0)
-      goals.push(Goal { place: placed.place, is_against })
-      if found.covers(scored[placed.goal]) {
-        found.parts[side].push(FlaggedPart {
-          place: placed.place,
-          tally: tallies.one_goal(is_against),
-        })
-      }
-    }
+  home = marks.arrange(tidied[0].turns, scored)
+  away = marks.arrange(tidied[1].turns, scored)
+  found = stretches.find(home, away, @max_players)
+  add_outing(edit @graph, home, found, 0, scored, game.home.goals.size)
+  add_outing(edit @graph, away, found, 1, scored, game.home.goals.size)
+  own_squads = [
+    @squads.add(2 * @games.size, game.home.team, game.season, tidied[0].roster),
+    @squads.add(2 * @games.size + 1, game.away.team, game.season, tidied[1].roster),
+  ]
 
-    @graph.add(teams[side], goals, found.parts[side])
-    own_squads[side] = @squads.add(2 * @games.size + side, team, game.season, tidied[side].roster)
-    @shifts += tidied[side].turns.size
-  }
-
+  @shifts += tidied[0].turns.size + tidied[1].turns.size
   @crowds.extend(found.crowds)
   @games.push(StoredGame { season: game.season, squads: own_squads, crowds_end: @crowds.size })
+  @history = proof_only(@history + [game])
+}
+
+// `scored` has the home team's goals first.
+fn add_outing(
+  edit graph: Graph,
+  team: Marks,
+  found: Found,
+  side: Size,
+  scored: [Second],
+  home_goals: Size,
+) {
+  require side < 2
+  proved require team.is_valid()
+  claim graph.added.size == (old graph).added.size + 1
+    and (old graph).added.is_prefix_of(graph.added)
+  claim graph.added[graph.added.size - 1].marks == team
+
+  var goals = List<Goal>(), parts = copy found.parts[side]
+  goals.reserve(scored.size)
+  for placed in team.goals {
+    is_against = (placed.goal < home_goals) != (side == 0)
+    goals.push(Goal { place: placed.place, is_against })
+    if found.covers(scored[placed.goal]) {
+      parts.push(FlaggedPart { place: placed.place, tally: tallies.one_goal(is_against) })
+    }
+  }
+
+  graph.add(team, goals, parts)
 }
 
 pub fn League.game_count(self) -> Size { @games.size }
@@ -118,6 +161,15 @@ pub fn League.size_in_bytes(self) -> Int {
 // Returns the players that a goal at this second would belong to, or none if there's no such game.
 // At the second of a change those are the outgoing players, and a second later the incoming ones.
 pub simd fn League.on_floor(self, game: GameId, second: Second) -> OnFloor? {
+  claim (result is not none) == (0 <= game < @history.size)
+
+  // These are just the players with a shift that began before this second, and hadn't ended.
+  claim if result is some(now) {
+    are_playing(now.home, @history[game].home.shifts, second)
+      and are_playing(now.away, @history[game].away.shifts, second)
+      and now.is_flagged == (now.home.size > @max_players or now.away.size > @max_players)
+  }
+
   stored = try @games.get(game)
   (home_outing, away_outing) = (2 * game, 2 * game + 1)
   @graph.prefetch_second(home_outing, second)
@@ -132,14 +184,81 @@ pub simd fn League.on_floor(self, game: GameId, second: Second) -> OnFloor? {
   // All of that was done while the blocks were on their way.
   home_slots = @graph.finish_search(home_search)
   away_slots = @graph.finish_search(away_search)
-  var home = vectors.chosen(home_roster, home_slots), away = vectors.chosen(away_roster, away_slots)
-  if max(home_roster.size, away_roster.size) > marks.code_limit {
-    for slot in @graph.large_slots(home_outing, second) { home.push(home_roster[slot]) }
-    for slot in @graph.large_slots(away_outing, second) { away.push(away_roster[slot]) }
-  }
-
+  home = players_on(
+    @graph,
+    home_outing,
+    second,
+    home_roster,
+    home_slots,
+    proof_only(@history[game].home),
+  )
+  away = players_on(
+    @graph,
+    away_outing,
+    second,
+    away_roster,
+    away_slots,
+    proof_only(@history[game].away),
+  )
   is_flagged = max(home.size, away.size) > @max_players
   OnFloor { home, away, is_flagged }
+}
+
+// Names the players in these slots, and then any in the slots that have no bit.
+inline fn players_on(
+  graph: Graph,
+  outing: Size,
+  second: Second,
+  roster: [PlayerId],
+  slots: u32,
+  sheet: ProofOnly<Sheet>,
+) -> List<PlayerId> {
+  spec turns = graph.added[outing].marks.turns
+
+  proved require outing < graph.added.size and are_turns_of(roster, turns, sheet.shifts)
+  proved require every slot in 0..marks.code_limit {
+    has_bit(slots, slot) == tidy.is_on(turns, slot, second)
+  }
+
+  claim are_playing(result, sheet.shifts, second)
+
+  var players = vectors.chosen(roster, slots)
+  if roster.size > marks.code_limit {
+    large = graph.large_slots(outing, second)
+    spec small = players
+    for i, slot in large {
+      invariant players == small + large[..i].map(done => roster.get(done) else 0)
+
+      prove large.has(slot)
+      players.push(roster[slot])
+    }
+
+    prove every slot in large {
+      marks.code_limit <= slot < roster.size and tidy.is_on(turns, slot, second)
+    }
+
+    prove every player in small { player < roster[marks.code_limit] }
+    prove every i, slot in large { players[small.size + i] == roster[slot] }
+    prove tidy.is_rising(players)
+    prove every slot in marks.code_limit..roster.size {
+      not tidy.is_on(turns, slot, second) or players.has(roster[slot])
+    }
+
+    prove every player in small { players.has(player) }
+    prove every player in players {
+      small.has(player) or any slot in large { roster[slot] == player }
+    }
+  }
+
+  prove every slot in 0..roster.size {
+    not tidy.is_on(turns, slot, second) or players.has(roster[slot])
+  }
+
+  prove every player in players {
+    any slot in 0..roster.size { roster[slot] == player and tidy.is_on(turns, slot, second) }
+  }
+
+  players
 }
 
 // Returns the stretches with too many players, by game and then by time. A scope's team chooses the

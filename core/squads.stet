@@ -17,11 +17,23 @@ pub type Squads {
   latest: Map<TeamId, Size> = Map(),
   by_player: Map<PlayerId, List<Size>> = Map(),
 }
+  claim every team, index in @latest { index < @all.size and @all[index].team == team }
 
 pub fn Squads.new() -> Squads { Squads {} }
 
 // Records who played in an outing, and returns their squad's index.
 pub fn Squads.add(edit self, outing: Size, team: TeamId, season: Int, roster: [PlayerId]) -> Size {
+  claim result < @all.size
+    and @all[result].players == roster
+    and @all[result].team == team
+    and @all[result].season == season
+  claim @all.size >= old @all.size
+  claim every index, squad in old @all {
+    @all[index].players == squad.players
+      and @all[index].team == squad.team
+      and @all[index].season == squad.season
+  }
+
   if @latest.get(team) is some(index)
       and @all[index].season == season
       and @all[index].players == roster {

@@ -47,15 +47,23 @@ pub spec fn are_apart(turns: [Turn]) -> Bool {
 }
 
 // Each player has a turn at just the seconds at which the sheet has a shift for them, and only one.
-pub spec fn Tidied.is_of(self, shifts: [Shift]) -> Bool {
-  is_roster_of(@roster, shifts)
-    and are_apart(@turns)
-    and (every turn in @turns { turn.slot < @roster.size })
-    and every slot in 0..@roster.size {
+pub spec fn are_turns_of(roster: [PlayerId], turns: [Turn], shifts: [Shift]) -> Bool {
+  is_roster_of(roster, shifts)
+    and are_apart(turns)
+    and (every turn in turns { turn.slot < roster.size })
+    and every slot in 0..roster.size {
       every second: Second {
-        is_on(@turns, slot, second) == plays(shifts, @roster[slot], second)
+        is_on(turns, slot, second) == plays(shifts, roster[slot], second)
       }
     }
+}
+
+pub spec fn Tidied.is_of(self, shifts: [Shift]) -> Bool { are_turns_of(@roster, @turns, shifts) }
+
+// These are the players that a goal at this second belongs to, each once and in order.
+pub spec fn are_playing(players: [PlayerId], shifts: [Shift], second: Second) -> Bool {
+  is_rising(players)
+    and every player: PlayerId { players.has(player) == plays(shifts, player, second) }
 }
 
 pub fn Tidied.has(self, player: PlayerId) -> Bool {

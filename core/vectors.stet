@@ -1,6 +1,7 @@
 // Helpers for code that works on many marks at once.
 
 import masks
+import ./tidy { is_rising }
 
 // Combines each item with all those before it, as in a running sum. `combine` has to be
 // associative, and has to leave an item as it is when the other is `zero`.
@@ -36,12 +37,46 @@ pub inline fn each_bit(mask: u64, visit: fn(Int)) {
 
 // Returns the items whose bits are set.
 pub inline fn chosen(items: [u32], bits: u32) -> List<u32> {
-  var rest = u64(bits)
-  List.filled_by(bits.count_ones(), _ => {
-    bit = rest.trailing_zeros()
+  claim every item: u32 { result.has(item) == is_chosen(items, bits, 32, item) }
+  claim if is_rising(items) { is_rising(result) }
+
+  var rest = u64(bits), found = List.filled(bits.count_ones(), u32(0))
+  spec var done = 0
+  prove rest.count_ones() == bits.count_ones() by bits
+  for i in 0..found.size {
+    invariant found.size == bits.count_ones() and rest.count_ones() == found.size - i
+    invariant 0 <= done <= min(items.size, 32)
+      and every k in 0..64 { has_bit(rest, k) == (k >= done and has_bit(bits, k)) }
+    invariant every item: u32 { found[..i].has(item) == is_chosen(items, bits, done, item) }
+    invariant if is_rising(items) {
+      is_rising(found[..i]) and (i == 0 or (done > 0 and found[i - 1] == items[done - 1]))
+    }
+
+    proof one_bit_fewer(rest)
+    bit = masks.first_set_bit(rest)
+    prove has_bit(bits, bit)
+      and done <= bit < 32
+      and every k in done..bit { not has_bit(rest, k) and not has_bit(bits, k) }
     rest = masks.clear_first_set_bit(rest)
-    items[bit]
-  })
+    spec before = found[..i]
+    found[i] = items[bit]
+    prove found[..i + 1] == before + [items[bit]]
+    spec done = bit + 1
+  }
+
+  proof one_bit_fewer(rest)
+  prove every k in done..32 { not has_bit(rest, k) and not has_bit(bits, k) }
+  found
+}
+
+// Says whether an item has one of the first `count` bits.
+pub spec fn is_chosen(items: [u32], bits: u32, count: Int, item: u32) -> Bool {
+  any k in 0..min(count, items.size) { has_bit(bits, k) and items[k] == item }
+}
+
+proof fn one_bit_fewer(bits: u64) {
+  claim (bits.count_ones() == 0) == (bits == 0) by bits
+  claim bits == 0 or masks.clear_first_set_bit(bits).count_ones() == bits.count_ones() - 1 by bits
 }
 
 pub inline fn with_bit(mask: u32, bit: Int) -> u32 {
