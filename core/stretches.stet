@@ -1,10 +1,13 @@
 // Finds the stretches of a game in which a team has too many players recorded.
 
+part proofs/stretches
+
 import masks
 import ./marks { Marks, block_size, entrance_bit }
 import ./notes { FlaggedPart }
 import ./sheets { Second }
 import ./tally { Tally }
+import ./tidy { Turn, count_on }
 import ./vectors
 
 // `peaks` has the most players that the home and the away team had in it.
@@ -13,13 +16,97 @@ pub data Crowd { from: Second, to: Second, peaks: [Size; 2] = [0, 0] }
 // `parts` has each team's flagged seconds, place by place.
 pub data Found { crowds: List<Crowd>, parts: [List<FlaggedPart>; 2] }
 
+// Like a shift, a stretch has a goal at its last second and not one at its first.
+pub spec fn is_flagged(crowds: [Crowd], second: Int) -> Bool {
+  any crowd in crowds { crowd.from < second <= crowd.to }
+}
+
+// Each stretch has some seconds, and there are some between it and the next.
+pub spec fn are_apart(crowds: [Crowd]) -> Bool {
+  (every crowd in crowds { crowd.from < crowd.to }) and every j in 0..crowds.size {
+    every i in 0..j { crowds[i].to < crowds[j].from }
+  }
+}
+
+// This is the most players that a team had at any of a stretch's seconds.
+pub spec fn is_peak(peak: Int, turns: [Turn], from: Int, to: Int) -> Bool {
+  (every second in from + 1..to + 1 { count_on(turns, second) <= peak })
+    and any second in from + 1..to + 1 { count_on(turns, second) == peak }
+}
+
+// These are all of a game's stretches, each as long as it can be.
+pub spec fn are_crowds_of(crowds: [Crowd], home: [Turn], away: [Turn], max_players: Int) -> Bool {
+  are_apart(crowds)
+    and (every second: Second {
+      is_flagged(crowds, second)
+        == (count_on(home, second) > max_players or count_on(away, second) > max_players)
+    })
+    and every crowd in crowds {
+      is_peak(crowd.peaks[0], home, crowd.from, crowd.to)
+        and is_peak(crowd.peaks[1], away, crowd.from, crowd.to)
+    }
+}
+
+pub spec fn flagged_seconds(crowds: [Crowd], from: Int, to: Int) -> Int {
+  range_list(from + 1, to + 1).count(second => is_flagged(crowds, second))
+}
+
+pub spec fn seconds_at(parts: [FlaggedPart], place: Int) -> Int {
+  parts.sum(part => if part.place == place { Int(part.tally.seconds) } else { 0 })
+}
+
+// The parts at each place add up to its flagged seconds.
+pub spec fn are_seconds_of(parts: [FlaggedPart], team: Marks, crowds: [Crowd]) -> Bool {
+  (every part in parts { part.place + 1 < team.size }) and every place in 0..team.codes.size {
+    seconds_at(parts, place) == flagged_seconds(crowds, team.times[place], team.times[place + 1])
+  }
+}
+
+pub spec fn have_no_goals(parts: [FlaggedPart]) -> Bool {
+  every part in parts { part.tally.goals_for == 0 and part.tally.goals_against == 0 }
+}
+
 // Returns the stretches in order, each as long as it can be.
 pub simd fn find(home: Marks, away: Marks, max_players: Size) -> Found {
-  var pieces = List<Crowd>(), crowds = List<Crowd>()
-  add_crowded_places(home, max_players, edit pieces)
-  add_crowded_places(away, max_players, edit pieces)
+  proved require home.is_valid(), away.is_valid()
+  claim are_crowds_of(result.crowds, home.turns, away.turns, max_players)
+  claim are_seconds_of(result.parts[0], home, result.crowds) and have_no_goals(result.parts[0])
+  claim are_seconds_of(result.parts[1], away, result.crowds) and have_no_goals(result.parts[1])
+
+  var pieces = crowded_places(home, max_players)
+  spec at_home = pieces
+  at_away = crowded_places(away, max_players)
+  pieces.extend(at_away)
+  prove every second: Second {
+    is_flagged(pieces, second) == (is_flagged(at_home, second) or is_flagged(at_away, second))
+  }
+
+  var crowds = join(pieces)
+  spec joined = crowds
+  home_parts = measure(home, 0, edit crowds)
+  spec half_measured = crowds
+  away_parts = measure(away, 1, edit crowds)
+  proof same_times_flag_alike(joined, crowds)
+  proof same_times_flag_alike(half_measured, crowds)
+  Found { crowds, parts: [home_parts, away_parts] }
+}
+
+// Joins the pieces that overlap or touch.
+inline fn join(take pieces: List<Crowd>) -> List<Crowd> {
+  proved require every piece in pieces { piece.from < piece.to }
+  claim are_apart(result)
+    and every second: Second { is_flagged(result, second) == is_flagged(pieces, second) }
+
+  var crowds = List<Crowd>()
   pieces.sort_by(piece => piece.from)
-  for piece in pieces {
+  prove every second: Second { is_flagged(pieces, second) == is_flagged(old pieces, second) }
+  for at, piece in pieces {
+    invariant are_apart(crowds)
+      and (crowds.size == 0 or (at > 0 and crowds[crowds.size - 1].from <= pieces[at - 1].from))
+    invariant every second: Second {
+      is_flagged(crowds, second) == is_flagged(pieces[..at], second)
+    }
+
     if edit crowds.last() is some(last) and piece.from <= last.to {
       last.to = max(last.to, piece.to)
     } else {
@@ -27,59 +114,207 @@ pub simd fn find(home: Marks, away: Marks, max_players: Size) -> Found {
     }
   }
 
-  parts = [measure(home, 0, edit crowds), measure(away, 1, edit crowds)]
-  Found { crowds, parts }
+  crowds
 }
 
-// Like a shift, a stretch has a goal at its last second and not one at its first.
 pub fn Found.covers(self, second: Second) -> Bool {
+  claim if are_apart(@crowds) { result == is_flagged(@crowds, second) }
+
   @crowds.get(@crowds.partition_point(crowd => crowd.to < second)) is some(crowd)
     and crowd.from < second
 }
 
-inline fn add_crowded_places(team: Marks, max_players: Size, edit pieces: List<Crowd>) {
-  var on_floor = 0
-  for index in 0..team.codes.size / block_size {
-    codes = team.codes.chunk(index, block_size)
-    var changes = [i8(0); block_size]
-    for k in 0..block_size {
-      changes[k] = if codes[k] >= entrance_bit { 1 } else { -1 }
-    }
+inline fn crowded_places(team: Marks, max_players: Size) -> List<Crowd> {
+  proved require team.is_valid()
+  claim every piece in result { piece.from < piece.to }
+  claim every second: Second {
+    is_flagged(result, second) == (count_on(team.turns, second) > max_players)
+  }
 
-    gains = vectors.running(changes, 0, (a, b) => a + b)
+  var pieces = List<Crowd>(), on_floor = 0
+  for index in 0..team.codes.size / block_size {
+    invariant on_floor == depth(team.codes, block_size * index)
+    invariant are_pieces(pieces, team, max_players, block_size * index)
+
+    gains = gains_in(team.codes, index)
 
     // A block gains or loses at most 64 players, so more room than that makes no difference.
     room = i8((max_players - on_floor).clamp(-block_size - 1, block_size))
     var crowded = masks.bitmask_x64(k => gains[k] > room)
+    spec all = crowded
+    spec var done = 0
+    prove every place in block_size * index..block_size * index + block_size {
+      has_bit(all, place - block_size * index) == (depth(team.codes, place + 1) > max_players)
+    } by {
+      prove gains[place - block_size * index] == depth(team.codes, place + 1) - on_floor
+    }
+
     while crowded != 0 {
-      place = index * block_size + crowded.trailing_zeros()
+      invariant vectors.is_rest_of(crowded, all, done)
+      invariant are_pieces(pieces, team, max_players, block_size * index + done)
+      decreases crowded
+
+      proof vectors.next_bit(crowded, all, done)
+      place = index * block_size + masks.first_set_bit(crowded)
       (from, to) = (team.times[place], team.times[place + 1])
 
       // A change within a second takes no time, so it crowds nobody.
       if from < to { pieces.push(Crowd { from, to }) }
-      crowded &= crowded - 1
+      crowded = masks.clear_first_set_bit(crowded)
+      spec done = place + 1 - index * block_size
     }
 
-    on_floor += 2 * masks.bitmask_x64(k => codes[k] >= entrance_bit).count_ones() - block_size
+    proof vectors.next_bit(crowded, all, done)
+    on_floor += gains[block_size - 1]
   }
+
+  prove every second: Second {
+    is_flagged(pieces, second) == (count_on(team.turns, second) > max_players)
+  } by {
+    depth_counts_players(team, second)
+  }
+
+  pieces
+}
+
+// Returns how many more players are on after each of a block's marks than were before the block.
+inline fn gains_in(codes: [u8], index: Size) -> [i8; block_size] {
+  spec first = block_size * index
+
+  require block_size * index + block_size <= codes.size
+  claim every k in 0..block_size {
+    -block_size <= result[k] <= block_size
+      and result[k] == depth(codes, first + k + 1) - depth(codes, first)
+  }
+
+  own = codes.chunk(index, block_size)
+  var changes = [i8(0); block_size]
+  for k in 0..block_size {
+    changes[k] = if own[k] >= entrance_bit { 1 } else { -1 }
+  }
+
+  gains = running_gains(changes)
+  prove every k in 0..block_size {
+    changes[k] == depth(codes, first + k + 1) - depth(codes, first + k)
+  } by {
+    one_more_mark(codes, first + k)
+  }
+
+  prove every k in 0..block_size { -1 - k <= gains[k] <= k + 1 }
+  prove every k in 0..block_size {
+    gains[k] == depth(codes, first + k + 1) - depth(codes, first)
+  }
+
+  gains
+}
+
+inline fn running_gains(changes: [i8; block_size]) -> [i8; block_size] {
+  claim result[0] == changes[0],
+    every k in 1..block_size { result[k] == result[k - 1] + changes[k] }
+
+  vectors.running(changes, 0, (a, b) => a + b)
 }
 
 // Sets one side's peaks, and returns its flagged seconds.
 inline fn measure(team: Marks, side: Size, edit crowds: [Crowd]) -> List<FlaggedPart> {
-  var parts = List<FlaggedPart>(), counted = 0, entrances = 0
-  for edit crowd in crowds {
-    first = max(team.times[..team.size].partition_point(time => time <= crowd.from) - 1, 0)
-    for place in first..team.size - 1 {
-      if team.times[place] >= crowd.to { break }
-      seconds = Int(min(team.times[place + 1], crowd.to)) - max(team.times[place], crowd.from)
-      if seconds == 0 { continue }
+  require side < 2
+  proved require team.is_valid(), are_apart(crowds)
+  claim have_same_times(crowds, old crowds)
+    and are_seconds_of(result, team, crowds)
+    and have_no_goals(result)
+  claim every i, crowd in crowds {
+    crowd.peaks[1 - side] == (old crowds)[i].peaks[1 - side]
+      and is_peak(crowd.peaks[side], team.turns, crowd.from, crowd.to)
+  }
 
-      parts.push(FlaggedPart { place, tally: Tally { seconds } })
-      entrances += team.codes[counted..place + 1].count(code => code >= entrance_bit)
-      counted = place + 1
-      crowd.peaks[side] = max(crowd.peaks[side], 2 * entrances - counted)
+  var parts = List<FlaggedPart>(), count = HeadCount {}
+  for at in 0..crowds.size {
+    invariant have_same_times(crowds, old crowds) and count.is_of(team.codes)
+    invariant every i, crowd in crowds { crowd.peaks[1 - side] == (old crowds)[i].peaks[1 - side] }
+    invariant every i in 0..at {
+      is_peak(crowds[i].peaks[side], team.turns, crowds[i].from, crowds[i].to)
     }
+
+    invariant have_no_goals(parts) and every part in parts { part.place + 1 < team.size }
+    invariant every place in 0..team.codes.size {
+      seconds_at(parts, place)
+        == all_overlaps((old crowds)[..at], team.times[place], team.times[place + 1])
+    }
+
+    peak = add_parts(team, crowds[at].from, crowds[at].to, edit parts, edit count)
+    crowds[at].peaks[side] = peak
+    prove (old crowds)[..at + 1] == (old crowds)[..at] + [(old crowds)[at]]
+  }
+
+  proof same_times_flag_alike(old crowds, crowds)
+  prove every place in 0..team.codes.size {
+    seconds_at(parts, place)
+      == flagged_seconds(old crowds, team.times[place], team.times[place + 1])
+  } by {
+    overlaps_add_up(old crowds, team.times[place], team.times[place + 1])
   }
 
   parts
+}
+
+// How many of the first marks are entrances.
+type HeadCount { marks: Size = 0, entrances: Size = 0 }
+
+// Adds a part for each place that a stretch has seconds in, and returns the most players in those.
+inline fn add_parts(
+  team: Marks,
+  from: Second,
+  to: Second,
+  edit parts: List<FlaggedPart>,
+  edit count: HeadCount,
+) -> Size {
+  proved require team.is_valid(), from < to, count.is_of(team.codes)
+  proved require have_no_goals(parts) and every part in parts { part.place + 1 < team.size }
+  claim count.is_of(team.codes) and is_peak(result, team.turns, from, to)
+  claim have_no_goals(parts) and every part in parts { part.place + 1 < team.size }
+  claim every place in 0..team.codes.size {
+    seconds_at(parts, place)
+      == seconds_at(old parts, place) + overlap(from, to, team.times[place], team.times[place + 1])
+  }
+
+  proof padding_takes_no_time(team)
+  var peak: Size = 0
+  var place: Size = max(team.times[..team.size].partition_point(time => time <= from) - 1, 0)
+  prove every earlier in 0..place { team.times[earlier + 1] <= from }
+  while place + 1 < team.size and team.times[place] < to {
+    invariant count.is_of(team.codes)
+      and place <= team.codes.size
+      and is_peak_so_far(peak, team, from, to, place)
+    invariant have_no_goals(parts) and every part in parts { part.place + 1 < team.size }
+    invariant every other in 0..team.codes.size {
+      seconds_at(parts, other)
+        == seconds_at(old parts, other)
+          + if other < place {
+            overlap(from, to, team.times[other], team.times[other + 1])
+          } else {
+            0
+          }
+    }
+
+    decreases team.size - place
+
+    seconds = Int(min(team.times[place + 1], to)) - max(team.times[place], from)
+    if seconds > 0 {
+      parts.push(FlaggedPart { place, tally: Tally { seconds } })
+      prove count.marks > place + 1
+        or team.codes[..place + 1] == team.codes[..count.marks] + team.codes[count.marks..place + 1]
+      count.entrances += team.codes[count.marks..place + 1].count(code => code >= entrance_bit)
+      count.marks = place + 1
+      peak = max(peak, 2 * count.entrances - count.marks)
+    }
+
+    place += 1
+  }
+
+  prove every later in place..team.codes.size {
+    overlap(from, to, team.times[later], team.times[later + 1]) == 0
+  }
+
+  proof peak_of_places_is_peak(peak, team, from, to)
+  peak
 }

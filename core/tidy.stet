@@ -37,6 +37,10 @@ pub spec fn is_on(turns: [Turn], slot: Int, second: Int) -> Bool {
   any turn in turns { turn.slot == slot and turn.enter < second <= turn.exit }
 }
 
+pub spec fn count_on(turns: [Turn], second: Int) -> Int {
+  turns.count(turn => turn.enter < second <= turn.exit)
+}
+
 // No turn is empty, and each of a player's turns ends before their next begins.
 pub spec fn are_apart(turns: [Turn]) -> Bool {
   (every turn in turns { turn.enter < turn.exit }) and every j in 0..turns.size {

@@ -85,3 +85,22 @@ pub inline fn with_bit(mask: u32, bit: Int) -> u32 {
 
   mask | (u32(1) << bit)
 }
+
+// A loop over a mask's bits has visited those below `done`.
+pub spec fn is_rest_of(rest: u64, mask: u64, done: Int) -> Bool {
+  0 <= done <= 64 and every k in 0..64 { has_bit(rest, k) == (k >= done and has_bit(mask, k)) }
+}
+
+// Says how such a loop goes on, and why it has seen every bit when it ends.
+pub proof fn next_bit(rest: u64, mask: u64, done: Int) {
+  spec next = masks.first_set_bit(rest)
+
+  require is_rest_of(rest, mask, done)
+
+  claim done <= next and every k in done..next { not has_bit(mask, k) }
+  claim if rest != 0 {
+    has_bit(mask, next) and is_rest_of(masks.clear_first_set_bit(rest), mask, next + 1)
+  }
+
+  prove every k in 0..next { not has_bit(rest, k) }
+}
