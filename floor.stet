@@ -5,7 +5,7 @@
 
 pub module
 
-part groups, rankings
+part groups, rankings, proofs/floor
 
 import ./core/graph { Graph }
 import ./core/marks { Marks }
@@ -14,7 +14,7 @@ import ./core/sheets
 import ./core/squads { Squad, Squads }
 import ./core/stretches { Crowd, Found }
 import ./core/tally as tallies
-import ./core/tidy { Slot, Tidied, are_playing, are_turns_of }
+import ./core/tidy { Slot, Tidied, are_playing, are_turns_of, head_count }
 import ./core/vectors
 
 pub type PlayerId = sheets.PlayerId
@@ -71,6 +71,18 @@ pub type League {
       and @squads.all[@games[id].squads[0]].season == game.season
       and @squads.all[@games[id].squads[1]].season == game.season
   }
+  // A game's crowds have just the seconds at which a team had too many players.
+  claim first_crowd(@games, @games.size) == @crowds.size
+  claim every id, game in @history {
+    first_crowd(@games, id) <= @games[id].crowds_end <= @crowds.size
+      and are_crowds_in(game, @max_players, @crowds[first_crowd(@games, id)..@games[id].crowds_end])
+  }
+
+// Says whether either team had too many players at this second.
+pub spec fn is_crowded(game: Game, max_players: Int, second: Int) -> Bool {
+  head_count(game.home.shifts, second) > max_players
+    or head_count(game.away.shifts, second) > max_players
+}
 
 spec fn is_sheet(squads: [Squad], index: Size, team: Marks, sheet: Sheet) -> Bool {
   index < squads.size
@@ -114,10 +126,18 @@ fn League.store(edit self, game: Game, tidied: [Tidied; 2]) {
     @squads.add(2 * @games.size + 1, game.away.team, game.season, tidied[1].roster),
   ]
 
+  spec before = @crowds
   @shifts += tidied[0].turns.size + tidied[1].turns.size
   @crowds.extend(found.crowds)
   @games.push(StoredGame { season: game.season, squads: own_squads, crowds_end: @crowds.size })
   @history = proof_only(@history + [game])
+
+  proof crowds_of_turns_are_in_game(game, tidied, @max_players, found.crowds)
+  prove @crowds[before.size..@crowds.size] == found.crowds
+  prove every id in 0..@games.size - 1 {
+    @crowds[first_crowd(@games, id)..@games[id].crowds_end]
+      == before[first_crowd(old @games, id)..(old @games)[id].crowds_end]
+  }
 }
 
 // `scored` has the home team's goals first.
@@ -167,7 +187,7 @@ pub simd fn League.on_floor(self, game: GameId, second: Second) -> OnFloor? {
   claim if result is some(now) {
     are_playing(now.home, @history[game].home.shifts, second)
       and are_playing(now.away, @history[game].away.shifts, second)
-      and now.is_flagged == (now.home.size > @max_players or now.away.size > @max_players)
+      and now.is_flagged == is_crowded(@history[game], @max_players, second)
   }
 
   stored = try @games.get(game)
@@ -221,6 +241,7 @@ inline fn players_on(
   }
 
   claim are_playing(result, sheet.shifts, second)
+    and result.size == head_count(sheet.shifts, second)
 
   var players = vectors.chosen(roster, slots)
   if roster.size > marks.code_limit {
@@ -258,32 +279,145 @@ inline fn players_on(
     any slot in 0..roster.size { roster[slot] == player and tidy.is_on(turns, slot, second) }
   }
 
+  prove are_playing(players, sheet.shifts, second)
+  proof tidy.list_counts_heads(players.map(player => Int(player)), sheet.shifts, second)
   players
 }
 
 // Returns the stretches with too many players, by game and then by time. A scope's team chooses the
 // games that it played in, whichever team had too many.
 pub fn League.flagged(self, scope: Scope = Scope {}) -> List<Stretch> {
+  // A second is in a stretch exactly when its game is in the scope and a team had too many players.
+  claim every stretch in result { @is_stretch(stretch, scope) }
+  claim every id, game in @history {
+    every second: Second {
+      if scope.has_game(id, game) and is_crowded(game, @max_players, second) {
+        has_second(result, id, second)
+      }
+    }
+  }
+
+  // No second is in two stretches, and no two stretches touch.
+  claim are_in_order(result)
+
   var found = List<Stretch>()
   for id, game in @games {
+    invariant are_in_order(found)
+      and every stretch in found { stretch.game < id and @is_stretch(stretch, scope) }
+    invariant every done in 0..id {
+      every second: Second {
+        if scope.has_game(done, @history[done])
+            and is_crowded(@history[done], @max_players, second) {
+          has_second(found, done, second)
+        }
+      }
+    }
+
     if not scope.has_season(game.season) or not (scope.game is none or scope.game == id) {
       continue
     }
 
-    if not game.squads.any(squad => scope.has_squad(@squads.all[squad])) { continue }
-    first = if id == 0 { 0 } else { @games[id - 1].crowds_end }
-    for crowd in @crowds[first..game.crowds_end] {
-      found.push(Stretch {
-        game: id,
-        from: crowd.from,
-        to: crowd.to,
-        most_home: crowd.peaks[0],
-        most_away: crowd.peaks[1],
-      })
+    if not scope.has_squad(@squads.all[game.squads[0]])
+        and not scope.has_squad(@squads.all[game.squads[1]]) {
+      continue
     }
+
+    first = if id == 0 { 0 } else { @games[id - 1].crowds_end }
+    prove scope.has_game(id, @history[id])
+    add_stretches(
+      edit found,
+      id,
+      @crowds[first..game.crowds_end],
+      proof_only(@history[id]),
+      proof_only(@max_players),
+    )
   }
 
   found
+}
+
+inline fn add_stretches(
+  edit found: List<Stretch>,
+  id: GameId,
+  crowds: [Crowd],
+  game: ProofOnly<Game>,
+  max_players: ProofOnly<Size>,
+) {
+  proved require are_crowds_in(game, max_players, crowds)
+  proved require are_in_order(found) and every stretch in found { stretch.game < id }
+  claim (old found).is_prefix_of(found) and are_in_order(found)
+  claim every i in old found.size..found.size {
+    found[i].game == id and is_stretch_in(game, max_players, found[i])
+  }
+
+  claim every second: Second {
+    if is_crowded(game, max_players, second) { has_second(found, id, second) }
+  }
+
+  for at, crowd in crowds {
+    invariant (old found).is_prefix_of(found) and found.size == old found.size + at
+    invariant every i in old found.size..found.size {
+      found[i] == stretch_of(id, crowds[i - old found.size])
+    }
+
+    found.push(stretch_of(id, crowd))
+  }
+
+  proof unfold are_crowds_in(game, max_players, crowds)
+  prove every i, crowd in crowds { found[old found.size + i] == stretch_of(id, crowd) }
+  prove every crowd in crowds { is_stretch_in(game, max_players, stretch_of(id, crowd)) } by {
+    unfold is_stretch_in(game, max_players, stretch_of(id, crowd))
+  }
+}
+
+fn stretch_of(game: GameId, crowd: Crowd) -> Stretch {
+  Stretch {
+    game,
+    from: crowd.from,
+    to: crowd.to,
+    most_home: crowd.peaks[0],
+    most_away: crowd.peaks[1],
+  }
+}
+
+pub spec fn League.is_stretch(self, stretch: Stretch, scope: Scope) -> Bool {
+  0 <= stretch.game < @history.size
+    and scope.has_game(stretch.game, @history[stretch.game])
+    and is_stretch_in(@history[stretch.game], @max_players, stretch)
+}
+
+// Each of its seconds had too many players, and it has the most that each team had.
+pub spec fn is_stretch_in(game: Game, max_players: Int, stretch: Stretch) -> Bool {
+  opaque
+
+  stretch.from < stretch.to
+    and (every second in stretch.from + 1..stretch.to + 1 { is_crowded(game, max_players, second) })
+    and is_most(stretch.most_home, game.home, stretch.from, stretch.to)
+    and is_most(stretch.most_away, game.away, stretch.from, stretch.to)
+}
+
+pub spec fn is_most(most: Int, sheet: Sheet, from: Int, to: Int) -> Bool {
+  (every second in from + 1..to + 1 { head_count(sheet.shifts, second) <= most })
+    and any second in from + 1..to + 1 { head_count(sheet.shifts, second) == most }
+}
+
+pub spec fn has_second(found: [Stretch], game: GameId, second: Int) -> Bool {
+  any stretch in found { stretch.game == game and stretch.from < second <= stretch.to }
+}
+
+pub spec fn are_in_order(found: [Stretch]) -> Bool {
+  every j in 0..found.size {
+    every i in 0..j {
+      found[i].game < found[j].game
+        or (found[i].game == found[j].game and found[i].to < found[j].from)
+    }
+  }
+}
+
+pub spec fn Scope.has_game(self, id: Int, game: Game) -> Bool {
+  @first_season <= game.season <= @last_season
+    and (@game is none or @game == id)
+    and (@team is none or @team == game.home.team or @team == game.away.team)
 }
 
 fn Scope.has_season(self, season: Int) -> Bool { @first_season <= season <= @last_season }

@@ -1,5 +1,7 @@
 // Tidies one team's shifts in a single pass, and numbers its players.
 
+part proofs/tidy
+
 import ./sheets { PlayerId, Second, Shift }
 
 // A player's index in one team's roster for one game.
@@ -27,7 +29,7 @@ pub spec fn is_roster_of(roster: [PlayerId], shifts: [Shift]) -> Bool {
 }
 
 // A shift has its last second and not its first, so a goal at a change is the outgoing player's.
-pub spec fn plays(shifts: [Shift], player: PlayerId, second: Int) -> Bool {
+pub spec fn plays(shifts: [Shift], player: Int, second: Int) -> Bool {
   any shift in shifts {
     shift.player == player and shift.enter < second <= shift.exit
   }
@@ -68,6 +70,11 @@ pub spec fn Tidied.is_of(self, shifts: [Shift]) -> Bool { are_turns_of(@roster, 
 pub spec fn are_playing(players: [PlayerId], shifts: [Shift], second: Second) -> Bool {
   is_rising(players)
     and every player: PlayerId { players.has(player) == plays(shifts, player, second) }
+}
+
+// Counts each player once, however many shifts the sheet has for them at this second.
+pub spec fn head_count(shifts: [Shift], second: Int) -> Int {
+  range_list(0, 1 << 32).count(player => plays(shifts, player, second))
 }
 
 pub fn Tidied.has(self, player: PlayerId) -> Bool {
