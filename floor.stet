@@ -7,13 +7,14 @@ pub module
 
 part groups, rankings, proofs/floor
 
-import ./core/graph { Graph }
+import ./core/graph { Added, Graph }
 import ./core/marks { Marks }
 import ./core/notes { FlaggedPart, Goal }
 import ./core/sheets
 import ./core/squads { Squad, Squads }
 import ./core/stretches { Crowd, Found }
-import ./core/tally as tallies
+import ./core/sums
+import ./core/tally as tallies { Measure }
 import ./core/tidy { Slot, Tidied, are_playing, are_turns_of, head_count }
 import ./core/vectors
 
@@ -77,6 +78,27 @@ pub type League {
     first_crowd(@games, id) <= @games[id].crowds_end <= @crowds.size
       and are_crowds_in(game, @max_players, @crowds[first_crowd(@games, id)..@games[id].crowds_end])
   }
+  // Each place has just its own seconds and goals, and just the flagged ones are noted as flagged.
+  claim every id, game in @history {
+    is_tallied(@graph.added[2 * id], game, 0, @max_players)
+      and is_tallied(@graph.added[2 * id + 1], game, 1, @max_players)
+  }
+
+// Side 0 is the home team's.
+pub spec fn sheet_of(game: Game, side: Int) -> Sheet {
+  if side == 0 { game.home } else { game.away }
+}
+
+// The seconds that count toward one of a team's numbers: all of them, or one for each goal.
+spec fn moments(game: Game, side: Int, max_players: Int, measure: Measure) -> [Int] {
+  all = match measure.count {
+    :seconds => range_list(0, 1 << 32)
+    :goals_for => sheet_of(game, side).goals.map(second => Int(second))
+    :goals_against => sheet_of(game, 1 - side).goals.map(second => Int(second))
+  }
+
+  if measure.is_flagged { all.filter(second => is_crowded(game, max_players, second)) } else { all }
+}
 
 // Says whether either team had too many players at this second.
 pub spec fn is_crowded(game: Game, max_players: Int, second: Int) -> Bool {
@@ -119,8 +141,9 @@ fn League.store(edit self, game: Game, tidied: [Tidied; 2]) {
   home = marks.arrange(tidied[0].turns, scored)
   away = marks.arrange(tidied[1].turns, scored)
   found = stretches.find(home, away, @max_players)
-  add_outing(edit @graph, home, found, 0, scored, game.home.goals.size)
-  add_outing(edit @graph, away, found, 1, scored, game.home.goals.size)
+  proof crowds_of_turns_are_in_game(game, tidied, @max_players, found.crowds)
+  add_outing(edit @graph, game, 0, home, found, scored, proof_only(@max_players))
+  add_outing(edit @graph, game, 1, away, found, scored, proof_only(@max_players))
   own_squads = [
     @squads.add(2 * @games.size, game.home.team, game.season, tidied[0].roster),
     @squads.add(2 * @games.size + 1, game.away.team, game.season, tidied[1].roster),
@@ -132,7 +155,6 @@ fn League.store(edit self, game: Game, tidied: [Tidied; 2]) {
   @games.push(StoredGame { season: game.season, squads: own_squads, crowds_end: @crowds.size })
   @history = proof_only(@history + [game])
 
-  proof crowds_of_turns_are_in_game(game, tidied, @max_players, found.crowds)
   prove @crowds[before.size..@crowds.size] == found.crowds
   prove every id in 0..@games.size - 1 {
     @crowds[first_crowd(@games, id)..@games[id].crowds_end]
@@ -140,31 +162,61 @@ fn League.store(edit self, game: Game, tidied: [Tidied; 2]) {
   }
 }
 
-// `scored` has the home team's goals first.
+// `scored` has the home team's goals and then the away team's.
 fn add_outing(
   edit graph: Graph,
+  game: Game,
+  side: Size,
   team: Marks,
   found: Found,
-  side: Size,
   scored: [Second],
-  home_goals: Size,
+  max_players: ProofOnly<Size>,
 ) {
   require side < 2
-  proved require team.is_valid()
+  proved require scored == game.home.goals + game.away.goals,
+    team.is_valid(),
+    team.has_goals(scored)
+  proved require are_crowds_in(game, max_players, found.crowds)
+  proved require stretches.are_seconds_of(found.parts[side], team, found.crowds)
+    and stretches.have_no_goals(found.parts[side])
   claim graph.added.size == (old graph).added.size + 1
     and (old graph).added.is_prefix_of(graph.added)
   claim graph.added[graph.added.size - 1].marks == team
+  claim is_tallied(graph.added[graph.added.size - 1], game, side, max_players)
 
   var goals = List<Goal>(), parts = copy found.parts[side]
   goals.reserve(scored.size)
-  for placed in team.goals {
-    is_against = (placed.goal < home_goals) != (side == 0)
+  proof unfold are_crowds_in(game, max_players, found.crowds)
+  proof stretches.padding_takes_no_time(team)
+  for at, placed in team.goals {
+    invariant Added { marks: team, goals, flagged: parts }.is_sound()
+    invariant every place in 0..team.codes.size {
+      every measure: Measure {
+        Added { marks: team, goals, flagged: parts }.at(measure, place)
+          == Added { marks: team, goals: [], flagged: found.parts[side] }.at(measure, place)
+            + placed_at(team.goals[..at], game, side, max_players, measure, place)
+      }
+    }
+
+    is_against = (placed.goal < game.home.goals.size) != (side == 0)
     goals.push(Goal { place: placed.place, is_against })
     if found.covers(scored[placed.goal]) {
       parts.push(FlaggedPart { place: placed.place, tally: tallies.one_goal(is_against) })
     }
+
+    prove team.goals[..at + 1] == team.goals[..at] + [placed]
   }
 
+  spec outing = Added { marks: team, goals, flagged: parts }
+  prove every place in 0..team.codes.size {
+    every measure: Measure {
+      is_tallied_at(outing, game, side, max_players, measure, place)
+    }
+  } by {
+    place_is_tallied(team, found.parts[side], found.crowds, game, side, max_players, measure, place)
+  }
+
+  proof unfold is_tallied(outing, game, side, max_players)
   graph.add(team, goals, parts)
 }
 

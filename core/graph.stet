@@ -10,6 +10,7 @@ import ./blocks { Block, Row, gap_width }
 import ./marks { Marks, block_size, code_limit, is_long }
 import ./notes { FlaggedPart, Goal, Notebook, Notes }
 import ./sheets { Second }
+import ./tally { Count, Measure, counted }
 import ./tidy { Slot, Turn }
 
 // Where an outing's part of each list begins. It ends where the next outing's begins.
@@ -25,6 +26,54 @@ const times_at_once = 32
 
 // All that was added for one outing.
 pub spec data Added { marks: Marks, goals: List<Goal>, flagged: List<FlaggedPart> }
+
+// Every goal and flagged part is between two marks.
+pub spec fn Added.is_sound(self) -> Bool {
+  @marks.is_valid()
+    and (every goal in @goals { goal.place + 1 < @marks.size })
+    and every part in @flagged { part.place + 1 < @marks.size }
+}
+
+// What some of the places add up to. `chosen` says which, and any past its end aren't.
+pub spec fn Added.total(self, measure: Measure, chosen: [Bool]) -> Int {
+  if measure.is_flagged {
+    part_total(@flagged, measure.count, chosen)
+  } else if measure.count is :seconds {
+    gap_total(@marks, chosen)
+  } else {
+    goal_total(@goals, measure.count is :goals_against, chosen)
+  }
+}
+
+pub spec fn is_chosen(chosen: [Bool], place: Int) -> Bool {
+  0 <= place < chosen.size and chosen[place]
+}
+
+pub spec fn gap_total(marks: Marks, chosen: [Bool]) -> Int {
+  range_list(0, chosen.size)
+    .sum(place => if is_chosen(chosen, place) { Int(gap(marks, place)) } else { 0 })
+}
+
+pub spec fn goal_total(goals: [Goal], is_against: Bool, chosen: [Bool]) -> Int {
+  goals.count(goal => goal.is_against == is_against and is_chosen(chosen, goal.place))
+}
+
+pub spec fn part_total(parts: [FlaggedPart], count: Count, chosen: [Bool]) -> Int {
+  parts.sum(part => if is_chosen(chosen, part.place) { counted(part.tally, count) } else { 0 })
+}
+
+// The same for one place.
+pub spec fn Added.at(self, measure: Measure, place: Int) -> Int {
+  if measure.is_flagged {
+    @flagged.sum(part => if part.place == place { counted(part.tally, measure.count) } else { 0 })
+  } else if measure.count is :seconds {
+    gap(@marks, place)
+  } else {
+    @goals.count(
+      goal => goal.is_against == (measure.count is :goals_against) and goal.place == place
+    )
+  }
+}
 
 // There's an empty block at each end, so that every place has marks on both sides. The extents and
 // the times also have spare items at the end.
@@ -62,7 +111,7 @@ pub fn Graph.new() -> Graph {
 
 // Outings are numbered from 0, in the order that they're added.
 pub simd fn Graph.add(edit self, marks: Marks, goals: [Goal], flagged: [FlaggedPart]) {
-  proved require marks.is_valid()
+  proved require Added { marks, goals, flagged }.is_sound()
   claim @added == old @added + [Added { marks, goals, flagged }]
 
   spec before = self
@@ -222,7 +271,7 @@ pub type Outing {
   pub readonly notes: Notes,
   pub readonly added: ProofOnly<Added>,
 }
-  claim @added.marks.is_valid() and is_packing(@blocks, @high_planes, @added.marks)
+  claim @added.is_sound() and is_packing(@blocks, @high_planes, @added.marks)
   claim is_page_of(@notes.page, @added)
 
 pub inline fn Graph.outing(self, number: Size) -> Outing {

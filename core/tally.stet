@@ -81,3 +81,21 @@ pub fn Shared.add(edit self, other: Shared) {
 internal fn Shared.since(self, earlier: Shared) -> Shared {
   Shared { total: @total.since(earlier.total), flagged: @flagged.since(earlier.flagged) }
 }
+
+// One of a tally's three numbers, so that a claim can be about each of them.
+pub type Count = seconds | goals_for | goals_against
+
+pub spec fn counted(tally: Tally, count: Count) -> Int {
+  match count {
+    :seconds => tally.seconds
+    :goals_for => tally.goals_for
+    :goals_against => tally.goals_against
+  }
+}
+
+// One of a Shared's six.
+pub spec data Measure { count: Count, is_flagged: Bool }
+
+pub spec fn measured(shared: Shared, measure: Measure) -> Int {
+  counted(if measure.is_flagged { shared.flagged } else { shared.total }, measure.count)
+}

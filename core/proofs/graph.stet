@@ -64,7 +64,7 @@ spec fn is_stored(
 ) -> Bool {
   1 <= extent.first_block <= next.first_block < min(blocks.size, times.size)
     and extent.first_high_plane <= next.first_high_plane <= planes.size
-    and outing.marks.is_valid()
+    and outing.is_sound()
     and is_packing(
       blocks[extent.first_block..next.first_block],
       planes[extent.first_high_plane..next.first_high_plane],

@@ -20,7 +20,7 @@ proof fn one_more_mark(codes: [u8], at: Int) {
   claim depth(codes, at + 1) == depth(codes, at) + if codes[at] >= entrance_bit { 1 } else { -1 }
 }
 
-proof fn padding_takes_no_time(team: Marks) {
+pub proof fn padding_takes_no_time(team: Marks) {
   require team.is_valid()
   claim every position in max(team.size - 1, 0)..team.times.size {
     team.times[position] == team.times[team.codes.size]
