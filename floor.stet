@@ -176,7 +176,7 @@ fn add_outing(
   proved require scored == game.home.goals + game.away.goals,
     team.is_valid(),
     team.has_goals(scored)
-  proved require are_crowds_in(game, max_players, found.crowds)
+  proved require tidy.are_apart(team.turns), are_crowds_in(game, max_players, found.crowds)
   proved require stretches.are_seconds_of(found.parts[side], team, found.crowds)
     and stretches.have_no_goals(found.parts[side])
   claim graph.added.size == (old graph).added.size + 1

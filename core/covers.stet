@@ -81,13 +81,13 @@ inline fn add_up(outing: Outing, cover: [u64]) -> Shared {
     seconds += (plane & cover[index]).count_ones() << bit
   })
 
-  outing.notes.each_goal(goal => {
+  outing.notes.each_goal((_, goal) => {
     is_on = bit_at(cover, goal.place)
     goals += is_on
     against += is_on & Int(goal.is_against)
   })
 
-  outing.notes.each_flagged_part(part => {
+  outing.notes.each_flagged_part((_, part) => {
     if bit_at(cover, part.place) == 1 { shared.flagged.add(part.tally) }
   })
 
@@ -127,14 +127,14 @@ inline fn Scratch.find_covered_notes(edit self, outing: Outing) {
   // Whether a goal is covered can't be predicted, so each is written and only some are kept.
   var kept = 0
   @goals.grow_to(outing.notes.goal_count(), Goal { place: 0, is_against: false })
-  outing.notes.each_goal(goal => {
+  outing.notes.each_goal((_, goal) => {
     @goals[kept] = goal
     kept += bit_at(@cover, goal.place)
   })
 
   @goals.truncate(kept)
   @parts.clear()
-  outing.notes.each_flagged_part(part => {
+  outing.notes.each_flagged_part((_, part) => {
     if bit_at(@cover, part.place) == 1 { @parts.push(part) }
   })
 }

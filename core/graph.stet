@@ -7,7 +7,7 @@ part moments, proofs/graph
 
 import masks
 import ./blocks { Block, Row, gap_width }
-import ./marks { Marks, block_size, code_limit, is_long }
+import ./marks { LongShift, Marks, block_size, code_limit, is_long }
 import ./notes { FlaggedPart, Goal, Notebook, Notes }
 import ./sheets { Second }
 import ./tally { Count, Measure, counted }
@@ -27,9 +27,10 @@ const times_at_once = 32
 // All that was added for one outing.
 pub spec data Added { marks: Marks, goals: List<Goal>, flagged: List<FlaggedPart> }
 
-// Every goal and flagged part is between two marks.
+// No player has two turns at once, and every goal and flagged part is between two marks.
 pub spec fn Added.is_sound(self) -> Bool {
   @marks.is_valid()
+    and tidy.are_apart(@marks.turns)
     and (every goal in @goals { goal.place + 1 < @marks.size })
     and every part in @flagged { part.place + 1 < @marks.size }
 }
@@ -363,18 +364,70 @@ pub inline fn Outing.gaps(self, block: Size) -> [Second; block_size] {
 // This is in a row in place of any slot that's as large.
 pub const large_slot = 255
 
+pub spec fn row_item(rows: [Row], position: Int) -> u8 {
+  if 0 <= position < block_size * rows.size {
+    rows[position / block_size][position % block_size]
+  } else {
+    0
+  }
+}
+
+pub spec fn has_slots(rows: [Row], marks: Marks) -> Bool {
+  marks.codes.size <= block_size * rows.size and every position in 0..marks.size {
+    row_item(rows, position) == min(marks.slot_at(position), large_slot)
+  }
+}
+
 // Makes the first rows hold the slot of each mark.
 pub inline fn Outing.unpack_slots(self, edit rows: List<Row>) {
+  spec marks = @added.marks
+
+  claim rows.size >= @blocks.size and has_slots(rows, marks)
+
   rows.grow_to(@blocks.size, [0; block_size])
+  proof outing_has_blocks(self)
   var earlier = [u8(0); block_size]
   for index, block in @blocks {
+    invariant rows.size >= @blocks.size
+    invariant index == 0
+      or every k in 0..block_size { earlier[k] == marks.codes[block_size * (index - 1) + k] % 32 }
+    invariant every position in 0..block_size * index {
+      is_linked(row_item(rows, position), marks, position)
+    }
+
     codes = blocks.spread(block.codes)
+    prove every k in 0..block_size {
+      block.has_mark(k, marks.codes[block_size * index + k], gap(marks, block_size * index + k))
+    }
+
     rows[index] = blocks.follow_links(block.entrances, codes, earlier)
+    prove every k in 0..block_size { is_linked(rows[index][k], marks, block_size * index + k) }
+    prove every position in block_size * index..block_size * index + block_size {
+      row_item(rows, position) == rows[index][position - block_size * index]
+    }
+
     earlier = codes
   }
 
-  @notes.each_long_shift((slot, from, to) => {
-    rows[from >> 6][from & 63] = u8(min(slot, large_slot))
-    rows[to >> 6][to & 63] = u8(min(slot, large_slot))
+  proof links_name_short_turns(rows, marks)
+  @notes.each_long_shift((_done, slot, from, to) => {
+    invariant rows.size >= @blocks.size and 0 <= _done <= marks.long_shifts.size
+    invariant has_slots_but(rows, marks, marks.long_shifts[_done..])
+
+    prove marks.long_shifts[_done].turn.slot == slot
+      and marks.long_shifts[_done].from == from
+      and marks.long_shifts[_done].to == to
+    proof long_shift_has_slots(marks, _done)
+    put_in_row(edit rows, from, u8(min(slot, large_slot)))
+    put_in_row(edit rows, to, u8(min(slot, large_slot)))
   })
+}
+
+inline fn put_in_row(edit rows: [Row], position: Size, item: u8) {
+  claim rows.size == old rows.size
+  claim every other in 0..block_size * rows.size {
+    row_item(rows, other) == if other == position { item } else { row_item(old rows, other) }
+  }
+
+  rows[position >> 6][position & 63] = item
 }

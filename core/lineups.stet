@@ -165,12 +165,12 @@ inline fn Table.add_places(edit self, outing: Outing, lineups: [[u32; block_size
     @seconds[entry] += u64(1) << bit
   }))
 
-  outing.notes.each_goal(goal => {
+  outing.notes.each_goal((_, goal) => {
     entry = @index_of(lineups[goal.place >> 6][goal.place & 63])
     @goals[entry][Int(goal.is_against)] += 1
   })
 
-  outing.notes.each_flagged_part(part => {
+  outing.notes.each_flagged_part((_, part) => {
     entry = @index_of(lineups[part.place >> 6][part.place & 63])
     @seconds[entry] -= u64(part.tally.seconds)
     @goals[entry][0] -= u64(part.tally.goals_for)

@@ -9,7 +9,7 @@ part proofs/marks
 
 import cpu/simd512
 import ./sheets { Second }
-import ./tidy { Turn }
+import ./tidy { Slot, Turn }
 import ./vectors
 
 // Marks are stored 64 at a time.
@@ -126,6 +126,21 @@ pub spec fn are_in_order(times: [Second]) -> Bool {
 // Says whether a second is in a place. Like a shift, a place has its last second and not its first.
 pub spec fn is_in_place(times: [Second], place: Int, second: Int) -> Bool {
   0 <= place < times.size - 1 and times[place] < second <= times[place + 1]
+}
+
+// Says whether one of a slot's turns covers a place.
+pub spec fn Marks.covers(self, slot: Int, place: Int) -> Bool {
+  any i in 0..min(@turns.size, @spans.size) {
+    @turns[i].slot == slot and @spans[i].from <= place < @spans[i].to
+  }
+}
+
+// Whose mark is at a position.
+pub spec fn Marks.slot_at(self, position: Int) -> Slot {
+  opaque
+
+  i = @spans.find_where(span => span.from == position or span.to == position) else return 0
+  if i < @turns.size { @turns[i].slot } else { 0 }
 }
 
 // Each goal that's in a place is listed once, with that place.

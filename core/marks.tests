@@ -1,5 +1,4 @@
 import random
-import ./tidy { Slot }
 
 fn turn(slot: Slot, enter: Second, exit: Second) -> Turn { Turn { slot, enter, exit } }
 

@@ -227,10 +227,11 @@ inline fn Notes.shift_field(self, shift: Int, field: ShiftField) -> Int {
   @number(count_fields + shift_fields * shift + Int(field))
 }
 
-// Visits each one's slot, and the positions of its entrance and its exit.
-pub inline fn Notes.each_long_shift(self, visit: fn(Slot, Size, Size)) {
+// Visits each one's index, its slot, and the positions of its entrance and its exit.
+pub inline fn Notes.each_long_shift(self, visit: fn(Int, Slot, Size, Size)) {
   for i in 0..@number(0) {
-    visit(Slot(@shift_field(i, :slot)), @shift_field(i, :from), @shift_field(i, :to))
+    prove has_shift(@page.numbers, @page.shifts, i)
+    visit(i, Slot(@shift_field(i, :slot)), @shift_field(i, :from), @shift_field(i, :to))
   }
 }
 
@@ -386,28 +387,29 @@ inline fn Notes.first_goal(self) -> Size { count_fields + shift_fields * @number
 
 pub inline fn Notes.goal_count(self) -> Size { @number(1) }
 
-pub inline fn Notes.each_goal(self, visit: fn(Goal)) {
+pub inline fn Notes.each_goal(self, visit: fn(Int, Goal)) {
   var bit = @first_goal() * @width
-  for _i in 0..@goal_count() {
-    invariant bit == (count_fields + shift_fields * @page.shifts.size + _i) * @width
+  for i in 0..@goal_count() {
+    invariant bit == (count_fields + shift_fields * @page.shifts.size + i) * @width
 
     number = @number_at(bit)
-    prove number == @page.numbers[count_fields + shift_fields * @page.shifts.size + _i]
-    visit(Goal { place: number >> 1, is_against: (number & 1) == 1 })
+    prove number == @page.numbers[count_fields + shift_fields * @page.shifts.size + i]
+    visit(i, Goal { place: number >> 1, is_against: (number & 1) == 1 })
     bit += @width
   }
 }
 
-pub inline fn Notes.each_flagged_part(self, visit: fn(FlaggedPart)) {
+pub inline fn Notes.each_flagged_part(self, visit: fn(Int, FlaggedPart)) {
   first = @first_goal() + @goal_count()
   for i in 0..@number(2) {
     at = first + part_fields * i
+    prove has_part(@page.numbers, at, @page.parts[i])
     tally = Tally {
       seconds: @number(at + 1),
       goals_for: @number(at + 2),
       goals_against: @number(at + 3),
     }
 
-    visit(FlaggedPart { place: @number(at), tally })
+    visit(i, FlaggedPart { place: @number(at), tally })
   }
 }

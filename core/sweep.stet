@@ -27,7 +27,7 @@ simd fn unpack(outing: Outing) -> Unpacked {
   }
 
   slots.truncate(size)
-  outing.notes.each_long_shift((slot, from, to) => {
+  outing.notes.each_long_shift((_, slot, from, to) => {
     slots[from] = slot
     slots[to] = slot
   })
@@ -38,14 +38,14 @@ simd fn unpack(outing: Outing) -> Unpacked {
 // Returns the goals and the flagged parts, in order of their places.
 fn happenings(outing: Outing) -> List<Happening> {
   var all = List<Happening>()
-  outing.notes.each_goal(goal => {
+  outing.notes.each_goal((_, goal) => {
     all.push(Happening {
       place: goal.place,
       shared: Shared { total: tally.one_goal(goal.is_against) },
     })
   })
 
-  outing.notes.each_flagged_part(part => {
+  outing.notes.each_flagged_part((_, part) => {
     all.push(Happening { place: part.place, shared: Shared { flagged: part.tally } })
   })
 

@@ -336,3 +336,54 @@ proof fn short_turns_lead_back(
     }
   }
 }
+
+// Unpacking
+
+proof fn outing_has_blocks(outing: Outing) {
+  claim every index, block in outing.blocks { has_marks(block, outing.added.marks, index) }
+
+  unfold is_packing(outing.blocks, outing.high_planes, outing.added.marks)
+}
+
+// This is the code of the mark, or of the one that it links to.
+spec fn is_linked(item: u8, marks: Marks, position: Int) -> Bool {
+  code = marks.codes.get(position) else return false
+  entrance = if code >= 128 { position } else { position - code % 32 }
+  entrance < 0 or item == marks.codes[entrance] % 32
+}
+
+spec fn has_slots_but(rows: [Row], marks: Marks, shifts: [LongShift]) -> Bool {
+  every position in 0..marks.size {
+    row_item(rows, position) == min(marks.slot_at(position), large_slot)
+      or any shift in shifts { shift.from == position or shift.to == position }
+  }
+}
+
+proof fn links_name_short_turns(rows: [Row], team: Marks) {
+  require team.is_valid(),
+    every position in 0..team.codes.size { is_linked(row_item(rows, position), team, position) }
+  claim has_slots_but(rows, team, team.long_shifts)
+
+  marks.ends_have_slots(team)
+  prove every position in 0..team.size {
+    row_item(rows, position) == min(team.slot_at(position), large_slot)
+      or any shift in team.long_shifts { shift.from == position or shift.to == position }
+  } by {
+    mark_at(team, position)
+    prove is_linked(row_item(rows, position), team, position)
+  }
+}
+
+proof fn long_shift_has_slots(team: Marks, index: Int) {
+  spec shift = team.long_shifts[index]
+
+  require team.is_valid(), 0 <= index < team.long_shifts.size
+
+  claim shift.from < shift.to < team.size
+    and team.slot_at(shift.from) == shift.turn.slot
+    and team.slot_at(shift.to) == shift.turn.slot
+
+  marks.ends_have_slots(team)
+  unfold team.is_valid()
+  prove team.has_long_turn(shift)
+}

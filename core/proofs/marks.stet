@@ -312,3 +312,73 @@ proof fn sorting_gives_order(turns: [Turn], order: [Keyed]) {
 
   all_are_taken(spans)
 }
+
+// Reading the order
+
+pub proof fn ends_have_slots(marks: Marks) {
+  require marks.is_valid()
+  claim every i, span in marks.spans {
+    marks.slot_at(span.from) == marks.turns[i].slot
+      and marks.slot_at(span.to) == marks.turns[i].slot
+  } by {
+    unfold marks.is_valid()
+    unfold marks.slot_at(span.from)
+    unfold marks.slot_at(span.to)
+  }
+}
+
+// A mark puts its player on the floor if they were off, or off if they were on, and moves nobody
+// else.
+pub proof fn mark_moves_one_player(marks: Marks, position: Int) {
+  spec mover = marks.slot_at(position)
+
+  require marks.is_valid(), tidy.are_apart(marks.turns), 0 <= position < marks.size
+
+  claim marks.covers(mover, position) == (marks.codes[position] >= entrance_bit)
+  claim marks.covers(mover, position - 1) == (marks.codes[position] < entrance_bit)
+  claim every slot: Int {
+    slot == mover or marks.covers(slot, position) == marks.covers(slot, position - 1)
+  }
+
+  claim any turn in marks.turns { turn.slot == mover }
+
+  ends_have_slots(marks)
+  unfold marks.is_valid()
+  prove is_taken(marks.spans, position)
+  if marks.spans.find_where(span => span.from == position or span.to == position) is some(i) {
+    prove marks.turns[i].slot == mover and marks.has_turn(marks.turns[i], marks.spans[i])
+    prove every j, span in marks.spans {
+      j == i
+        or marks.turns[j].slot != mover
+        or span.to < marks.spans[i].from
+        or marks.spans[i].to < span.from
+    }
+  }
+}
+
+pub proof fn nobody_covers_the_ends(marks: Marks) {
+  require marks.is_valid()
+  claim every slot: Int {
+    every place: Int {
+      if marks.covers(slot, place) { 0 <= place < marks.size - 1 }
+    }
+  }
+
+  claim marks.codes.size < marks.size + block_size
+
+  unfold marks.is_valid()
+}
+
+// A slot covers a place exactly when it's on for that place's seconds.
+pub proof fn covering_is_playing(marks: Marks, place: Int, second: Int) {
+  require marks.is_valid(), is_in_place(marks.times, place, second)
+  claim every slot: Int {
+    marks.covers(slot, place) == tidy.is_on(marks.turns, slot, second)
+  }
+
+  unfold marks.is_valid()
+  prove every position in 0..marks.size { (position <= place) == (marks.times[position] < second) }
+  prove every i, turn in marks.turns {
+    (turn.enter < second <= turn.exit) == (marks.spans[i].from <= place < marks.spans[i].to)
+  }
+}

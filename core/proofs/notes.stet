@@ -181,7 +181,7 @@ fn Notes.long_shifts(self) -> List<(Slot, Size, Size)> {
   claim result == @page.shifts.map(shift => (shift.turn.slot, shift.from, shift.to))
 
   var all = List<(Slot, Size, Size)>()
-  @each_long_shift((slot, from, to) => {
+  @each_long_shift((_, slot, from, to) => {
     invariant all.size <= @page.shifts.size and every i, item in all {
       item == (@page.shifts[i].turn.slot, @page.shifts[i].from, @page.shifts[i].to)
     }
@@ -197,7 +197,7 @@ fn Notes.goals(self) -> List<Goal> {
   claim result == @page.goals
 
   var all = List<Goal>()
-  @each_goal(goal => {
+  @each_goal((_, goal) => {
     invariant all.size <= @page.goals.size and every i, item in all { item == @page.goals[i] }
 
     all.push(goal)
@@ -210,7 +210,7 @@ fn Notes.flagged_parts(self) -> List<FlaggedPart> {
   claim result == @page.parts
 
   var all = List<FlaggedPart>()
-  @each_flagged_part(part => {
+  @each_flagged_part((_, part) => {
     invariant all.size <= @page.parts.size and every i, item in all { item == @page.parts[i] }
 
     all.push(part)
