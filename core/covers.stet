@@ -3,13 +3,15 @@
 // A player's *cover* has a bit for each place that they were on the floor for. It's the bits of
 // their exits less the bits of their entrances, since a subtraction sets every bit between the two.
 
+part proofs/covers
+
 import masks
 import ./blocks { Row, gap_width }
-import ./graph { Graph, Outing }
-import ./marks { block_size }
+import ./graph as graphs { Graph, Outing, block_total, blocks_total, goal_total, part_total }
+import ./marks { Marks, block_size }
 import ./notes { FlaggedPart, Goal }
 import ./sheets { Second }
-import ./tally { Shared, Tally }
+import ./tally { Count, Measure, Shared, Tally, counted, measured }
 import ./tidy { Slot }
 import ./vectors
 
@@ -27,15 +29,34 @@ type Scratch {
 
 // Returns a block's word of a cover, from the player's marks in it and the word before.
 inline fn next_word(own: u64, entrances: u64, previous: u64) -> u64 {
+  claim has_bit(result, 0) == (has_bit(own, 0) != has_bit(previous, 63)) by bits
+  claim every k in 1..64 {
+    has_bit(result, k)
+      == (has_bit(own, k)
+        != if has_bit(own, k - 1) { has_bit(entrances, k - 1) } else { has_bit(result, k - 1) })
+  } by bits
+
   (own & ~entrances) -% (own & entrances) -% (previous >> 63)
 }
 
 // Adds up the places that all of these slots cover, in each outing.
 pub simd fn together(graph: Graph, outings: [Size], slots: [Slot]) -> Shared {
+  proved require every slot in slots { slot < largest_roster }
+  claim every measure: Measure {
+    measured(result, measure) == graph.shared_in(outings, slots, measure)
+  }
+
   var shared = Shared {}, scratch = Scratch {}
-  graph.each_outing(outings, outing => {
+  graph.each_outing(outings, (_done, outing) => {
+    invariant every measure: Measure {
+      measured(shared, measure) == graph.shared_in(outings[.._done], slots, measure)
+    }
+
     scratch.find_cover(outing, slots)
-    shared.add(add_up(outing, scratch.cover[..outing.blocks.size]))
+    cover = scratch.cover[..outing.blocks.size]
+    shared.add(add_up(outing, cover))
+    proof cover_is_shared_places(outing, cover, slots)
+    prove outings[.._done + 1] == outings[.._done] + [outings[_done]]
   })
 
   shared
@@ -43,59 +64,175 @@ pub simd fn together(graph: Graph, outings: [Size], slots: [Slot]) -> Shared {
 
 // Fills the start of the rows and the cover, which is of the places that all of these slots cover.
 inline fn Scratch.find_cover(edit self, outing: Outing, slots: [Slot]) {
+  spec team = outing.added.marks
+
+  claim @rows.size >= outing.blocks.size and @cover.size >= outing.blocks.size
+  claim if every slot in slots { slot < largest_roster } {
+    is_cover(@cover[..outing.blocks.size], team, slots)
+  }
+
   count = outing.blocks.size
   outing.unpack_slots(edit @rows)
   @cover.grow_to(count, 0)
   @cover[..count].fill(u64.max_value())
-  for slot in slots { narrow(outing, @rows[..count], slot, edit @cover[..count]) }
+  prove every k in 0..64 { has_bit(u64.max_value(), k) } by bits
+  prove graphs.has_slots(@rows[..count], team)
+  for at, slot in slots {
+    invariant @cover.size >= count
+    invariant if every wanted in slots { wanted < largest_roster } {
+      is_cover(@cover[..count], team, slots[..at])
+    }
+
+    narrow(outing, @rows[..count], slot, edit @cover[..count])
+    prove every place: Int {
+      team.all_cover(slots[..at + 1], place)
+        == (team.all_cover(slots[..at], place) and team.covers(slot, place))
+    }
+  }
 }
 
 // Keeps the part of a cover that a slot covers too.
 inline fn narrow(outing: Outing, rows: [Row], slot: Slot, edit cover: [u64]) {
-  require rows.size == cover.size, outing.blocks.size == cover.size
+  spec team = outing.added.marks
 
+  require rows.size == cover.size, outing.blocks.size == cover.size
+  proved require graphs.has_slots(rows, team)
+  claim cover.size == old cover.size
+  claim if slot < largest_roster {
+    every place in 0..team.size {
+      has_place(cover, place) == (has_place(old cover, place) and team.covers(slot, place))
+    }
+  }
+
+  proof marks.nobody_covers_the_ends(team)
   wanted = u8(slot)
   var word = u64(0)
   for index, block in outing.blocks {
-    word = next_word(masks.bitmask_x64(k => rows[index][k] == wanted), block.entrances, word)
+    invariant cover.size == old cover.size
+      and every later in index..cover.size { cover[later] == (old cover)[later] }
+    invariant if slot < largest_roster and block_size * index <= team.size {
+      has_bit(word, 63) == team.covers(slot, block_size * index - 1)
+    }
+
+    invariant if slot < largest_roster {
+      every place in 0..min(block_size * index, team.size) {
+        has_place(cover, place) == (has_place(old cover, place) and team.covers(slot, place))
+      }
+    }
+
+    own = masks.bitmask_x64(k => rows[index][k] == wanted)
+    spec previous = word
+    word = next_word(own, block.entrances, word)
+    proof graphs.block_has_low_gaps(outing, index)
+    proof if slot < largest_roster {
+      prove every k in 0..min(block_size, team.size - block_size * index) {
+        has_bit(own, k) == (team.slot_at(block_size * index + k) == slot)
+      } by {
+        prove graphs.row_item(rows, block_size * index + k) == rows[index][k]
+      }
+
+      word_is_cover(team, slot, block_size * index, own, block.entrances, previous, word)
+    }
+
+    proof both_have_bits(cover[index], word)
     cover[index] &= word
   }
 }
 
 inline fn add_up(outing: Outing, cover: [u64]) -> Shared {
+  spec chosen = places_in(cover)
+
   require outing.blocks.size == cover.size
+  claim every measure: Measure {
+    measured(result, measure) == outing.added.total(measure, chosen)
+  }
+
+  var flagged = Tally {}, goals = 0, against = 0
+  outing.notes.each_goal((_done, goal) => {
+    invariant against == goal_total(outing.added.goals[.._done], true, chosen)
+    invariant goals - against == goal_total(outing.added.goals[.._done], false, chosen)
+
+    prove goal == outing.added.goals[_done]
+      and outing.added.goals[.._done + 1] == outing.added.goals[.._done] + [goal]
+    is_on = bit_at(cover, goal.place)
+    goals += is_on
+    against += is_on & Int(goal.is_against)
+  })
+
+  outing.notes.each_flagged_part((_done, part) => {
+    invariant every count: Count {
+      counted(flagged, count) == part_total(outing.added.flagged[.._done], count, chosen)
+    }
+
+    prove part == outing.added.flagged[_done]
+      and outing.added.flagged[.._done + 1] == outing.added.flagged[.._done] + [part]
+    if bit_at(cover, part.place) == 1 { flagged.add(part.tally) }
+  })
+
+  seconds = seconds_in(outing, cover)
+  Shared { total: Tally { seconds, goals_for: goals - against, goals_against: against }, flagged }
+}
+
+inline fn seconds_in(outing: Outing, cover: [u64]) -> Int {
+  spec team = outing.added.marks
+  spec chosen = places_in(cover)
+
+  require outing.blocks.size == cover.size
+  claim result == graphs.gap_total(team, chosen)
 
   var low_seconds = Second(0)
   for index, block in outing.blocks {
+    invariant low_seconds == blocks_total(team, chosen, index, gap_width)
+
     (gaps, word) = (blocks.spread(block.gaps), cover[index])
     var covered = [u8(0); block_size]
     for k in 0..block_size {
       covered[k] = if ((word >> k) & 1) == 1 { gaps[k] } else { 0 }
     }
 
-    for k in 0..block_size { low_seconds += Second(covered[k]) }
+    proof graphs.block_has_low_gaps(outing, index)
+    prove every k in 0..block_size {
+      covered[k] == graphs.low_gap(team, chosen, block_size * index + k, gap_width)
+    }
+
+    for k in 0..block_size {
+      invariant low_seconds
+        == blocks_total(team, chosen, index, gap_width)
+          + block_total(team, chosen, index, k, gap_width)
+
+      low_seconds += Second(covered[k])
+    }
   }
 
-  var shared = Shared {}, seconds = Int(low_seconds), goals = 0, against = 0
-  outing.each_high_plane((index, plane, bit) => {
-    seconds += (plane & cover[index]).count_ones() << bit
-  })
+  var seconds = Int(low_seconds)
+  for index in 0..outing.long_blocks() {
+    spec before = low_seconds
+      + blocks_total(team, chosen, index, gap_width + outing.high_width)
+      - blocks_total(team, chosen, index, gap_width)
 
-  outing.notes.each_goal((_, goal) => {
-    is_on = bit_at(cover, goal.place)
-    goals += is_on
-    against += is_on & Int(goal.is_against)
-  })
+    invariant seconds == before
 
-  outing.notes.each_flagged_part((_, part) => {
-    if bit_at(cover, part.place) == 1 { shared.flagged.add(part.tally) }
-  })
+    for i, plane in outing.high_planes_of(index) {
+      invariant seconds
+        == before
+          + block_total(team, chosen, index, block_size, gap_width + i)
+          - block_total(team, chosen, index, block_size, gap_width)
 
-  shared.total = Tally { seconds, goals_for: goals - against, goals_against: against }
-  shared
+      proof graphs.plane_adds_its_bit(team, chosen, index, block_size, plane, gap_width + i)
+      proof ones_are_places(plane, cover, index, block_size)
+      seconds += (plane & cover[index]).count_ones() << (gap_width + i)
+    }
+  }
+
+  proof graphs.blocks_have_all_gaps(outing, chosen)
+  seconds
 }
 
-inline fn bit_at(cover: [u64], place: Size) -> Int { Int((cover[place >> 6] >> (place & 63)) & 1) }
+inline fn bit_at(cover: [u64], place: Size) -> Int {
+  claim result == Int(graphs.is_chosen(places_in(cover), place))
+
+  Int((cover[place >> 6] >> (place & 63)) & 1)
+}
 
 // A number for each of eight teammates.
 const lanes = 8
@@ -107,7 +244,7 @@ pub simd fn partners(graph: Graph, outings: [Size], roster_size: Size, own: Slot
 
   var sums = List.filled(roster_size.ceil_div(lanes), Sums {})
   var scratch = Scratch {}, common = List<Lanes>()
-  graph.each_outing(outings, outing => {
+  graph.each_outing(outings, (_, outing) => {
     count = outing.blocks.size
     scratch.find_cover(outing, [own])
     scratch.find_covered_notes(outing)
@@ -190,10 +327,14 @@ inline fn Sums.add_seconds(edit self, outing: Outing, cover: [u64], edit common:
     for k in 0..lanes { seconds[k] += ones[bit][k] << bit }
   }
 
-  outing.each_high_plane((index, plane, bit) => {
+  for index in 0..outing.long_blocks() {
     both = common[index]
-    for k in 0..lanes { seconds[k] += u64((both[k] & plane).count_ones()) << bit }
-  })
+    for i, plane in outing.high_planes_of(index) {
+      for k in 0..lanes {
+        seconds[k] += u64((both[k] & plane).count_ones()) << (gap_width + i)
+      }
+    }
+  }
 
   for k in 0..lanes { @seconds[k] += seconds[k] }
 }

@@ -3,7 +3,7 @@
 //
 // An *outing* is one team's half of a game. Outings lie end to end, and each starts a new block.
 
-part moments, proofs/graph
+part moments, proofs/graph, proofs/totals
 
 import masks
 import ./blocks { Block, Row, gap_width }
@@ -96,6 +96,16 @@ pub type Graph {
     is_stored(outing, @extents[number], @extents[number + 1], @blocks, @times, @high_planes)
       and is_noted(outing, @extents[number], @notebook)
   }
+
+// What some slots shared, over some outings.
+pub spec fn Graph.shared_in(self, numbers: [Size], slots: [Slot], measure: Measure) -> Int {
+  numbers.sum(number => @shared_in_one(number, slots, measure))
+}
+
+pub spec fn Graph.shared_in_one(self, number: Int, slots: [Slot], measure: Measure) -> Int {
+  outing = @added.get(number) else return 0
+  outing.total(measure, outing.marks.shared_places(slots))
+}
 
 pub fn Graph.new() -> Graph {
   claim result.added.size == 0
@@ -269,9 +279,12 @@ pub fn Graph.size_in_bytes(self) -> Int {
 pub type Outing {
   pub readonly blocks: [Block],
   high_planes: [u64],
+  // How many of those each block has.
+  pub readonly high_width: Int where 0 <= it <= 32 - gap_width,
   pub readonly notes: Notes,
   pub readonly added: ProofOnly<Added>,
 }
+  claim @high_width == @high_planes.size / max(@blocks.size, 1)
   claim @added.is_sound() and is_packing(@blocks, @high_planes, @added.marks)
   claim is_page_of(@notes.page, @added)
 
@@ -280,9 +293,13 @@ pub inline fn Graph.outing(self, number: Size) -> Outing {
 
   extent = @extents[number]
   next = @extents[number + 1]
+  own_blocks = @blocks[extent.first_block..next.first_block]
+  high_planes = @high_planes[extent.first_high_plane..next.first_high_plane]
+  proof unfold is_packing(own_blocks, high_planes, @added[number].marks)
   Outing {
-    blocks: @blocks[extent.first_block..next.first_block],
-    high_planes: @high_planes[extent.first_high_plane..next.first_high_plane],
+    blocks: own_blocks,
+    high_planes,
+    high_width: if high_planes.is_empty() { 0 } else { high_planes.size / own_blocks.size },
     notes: @notebook.notes_at(extent.notes),
     added: proof_only(@added[number]),
   }
@@ -297,11 +314,13 @@ pub spec fn gap(marks: Marks, place: Int) -> Second {
   }
 }
 
-// Visits some outings. While it's at one, the next are on their way from memory.
-pub inline fn Graph.each_outing(self, numbers: [Size], visit: fn(Outing)) {
-  for i in 0..numbers.size + outings_ahead {
-    if i < numbers.size { @prefetch(numbers[i]) }
-    if i >= outings_ahead { visit(@outing(numbers[i - outings_ahead])) }
+// Visits some outings, each with its index. While it's at one, the next are on their way from
+// memory.
+pub inline fn Graph.each_outing(self, numbers: [Size], visit: fn(Int, Outing)) {
+  for number in numbers.first_items(outings_ahead) { @prefetch(number) }
+  for i, number in numbers {
+    if i + outings_ahead < numbers.size { @prefetch(numbers[i + outings_ahead]) }
+    visit(i, @outing(number))
   }
 }
 
@@ -316,13 +335,20 @@ inline fn Graph.prefetch(self, number: Size) {
   for index in extent.first_block..end { @blocks.prefetch(index) }
 }
 
-// Visits each plane of gaps that its block has no room for, with that block and the bit that it's
-// for.
-pub inline fn Outing.each_high_plane(self, visit: fn(Size, u64, Int)) {
-  if @high_planes.is_empty() { return }
-  for block, planes in @high_planes.chunks(@high_planes.size / @blocks.size) {
-    for i, plane in planes { visit(block, plane, gap_width + i) }
-  }
+// Returns the planes of gaps that a block has no room for, lowest first.
+pub inline fn Outing.high_planes_of(self, block: Size) -> [u64] {
+  require block < @blocks.size
+  claim result.size == @high_width
+  claim every i, plane in result { is_plane(plane, gap_width + i, @added.marks, block) }
+
+  proof unfold is_packing(@blocks, @high_planes, @added.marks)
+  prove has_high_planes(@high_planes, @high_width, @added.marks, block)
+  @high_planes.chunk(block, @high_width)
+}
+
+// How many blocks have such planes, which is all or none.
+pub inline fn Outing.long_blocks(self) -> Size {
+  if @high_width == 0 { 0 } else { @blocks.size }
 }
 
 pub inline fn Outing.gaps(self, block: Size) -> [Second; block_size] {
@@ -334,10 +360,8 @@ pub inline fn Outing.gaps(self, block: Size) -> [Second; block_size] {
   low = blocks.spread(@blocks[block].gaps)
   var gaps = [Second(0); block_size]
   for k in 0..block_size { gaps[k] = low[k] }
-  extra = @high_planes.size / @blocks.size
-  prove has_marks(@blocks[block], marks, block)
-    and has_high_planes(@high_planes, extra, marks, block)
-  for i, plane in @high_planes.chunk(block, extra) {
+  proof outing_has_blocks(self)
+  for i, plane in @high_planes_of(block) {
     invariant every k in 0..block_size {
       gaps[k] == low_bits(gap(marks, block_size * block + k), gap_width + i)
     }
@@ -355,7 +379,7 @@ pub inline fn Outing.gaps(self, block: Size) -> [Second; block_size] {
   }
 
   prove every k in 0..block_size { gaps[k] == gap(marks, block_size * block + k) } by {
-    all_bits(gap(marks, block_size * block + k), gap_width + extra)
+    all_bits(gap(marks, block_size * block + k), gap_width + @high_width)
   }
 
   gaps

@@ -1,6 +1,6 @@
 // Adds up lineups and groups among at most 32 players, each as a number with a bit for each player.
 
-import ./blocks { Row }
+import ./blocks { Row, gap_width }
 import ./graph { Graph, Outing }
 import ./marks { block_size }
 import ./small_groups
@@ -114,7 +114,7 @@ pub simd fn Table.add_outings(
   bits: [u8; max_players],
   edit scratch: Scratch,
 ) {
-  graph.each_outing(outings, outing => {
+  graph.each_outing(outings, (_, outing) => {
     outing.unpack_slots(edit scratch.rows)
     scratch.lineups.grow_to(outing.blocks.size, [0; block_size])
     edit lineups = scratch.lineups[..outing.blocks.size]
@@ -160,10 +160,14 @@ inline fn Table.add_places(edit self, outing: Outing, lineups: [[u32; block_size
     }
   }
 
-  outing.each_high_plane((index, plane, bit) => vectors.each_bit(plane, k => {
-    entry = @index_of(lineups[index][k])
-    @seconds[entry] += u64(1) << bit
-  }))
+  for index in 0..outing.long_blocks() {
+    for i, plane in outing.high_planes_of(index) {
+      vectors.each_bit(plane, k => {
+        entry = @index_of(lineups[index][k])
+        @seconds[entry] += u64(1) << (gap_width + i)
+      })
+    }
+  }
 
   outing.notes.each_goal((_, goal) => {
     entry = @index_of(lineups[goal.place >> 6][goal.place & 63])

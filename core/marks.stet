@@ -135,6 +135,17 @@ pub spec fn Marks.covers(self, slot: Int, place: Int) -> Bool {
   }
 }
 
+// Says of each place whether all of these slots cover it.
+pub spec fn Marks.shared_places(self, slots: [Slot]) -> [Bool] {
+  claim result.size == @codes.size
+
+  range_list(0, @codes.size).map(place => @all_cover(slots, place))
+}
+
+pub spec fn Marks.all_cover(self, slots: [Slot], place: Int) -> Bool {
+  every slot in slots { @covers(slot, place) }
+}
+
 // Whose mark is at a position.
 pub spec fn Marks.slot_at(self, position: Int) -> Slot {
   opaque

@@ -2,12 +2,15 @@
 // some players then finds their slots once for a squad, and not for every game.
 
 import ./sheets { PlayerId, TeamId }
-import ./tidy { Slot }
+import ./tidy { Slot, is_rising }
 
 // A player's index in `players` is their slot in each of the outings. Both lists are in order.
 pub data Squad { team: TeamId, season: Int, players: List<PlayerId>, outings: List<Size> = [] }
 
 pub fn Squad.slot_of(self, player: PlayerId) -> Slot? {
+  claim if result is some(slot) { slot < @players.size and @players[slot] == player }
+  claim if is_rising(@players) { (result is not none) == @players.has(player) }
+
   slot = @players.partition_point(id => id < player)
   if @players.get(slot) == player { Slot(slot) } else { none }
 }

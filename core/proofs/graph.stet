@@ -8,7 +8,7 @@ spec fn has_marks(block: Block, marks: Marks, index: Int) -> Bool {
   }
 }
 
-spec fn is_plane(plane: u64, bit: Int, marks: Marks, index: Int) -> Bool {
+pub spec fn is_plane(plane: u64, bit: Int, marks: Marks, index: Int) -> Bool {
   every k in 0..block_size {
     has_bit(plane, k) == has_bit(gap(marks, block_size * index + k), bit)
   }
@@ -154,7 +154,7 @@ proof fn mark_at(marks: Marks, position: Int) {
   unfold marks.is_valid()
 }
 
-spec fn low_bits(number: Second, count: Int) -> Second {
+pub spec fn low_bits(number: Second, count: Int) -> Second {
   if 0 <= count < 32 { number & ((Second(1) <<% count) -% 1) } else { number }
 }
 
@@ -340,6 +340,10 @@ proof fn short_turns_lead_back(
 // Unpacking
 
 proof fn outing_has_blocks(outing: Outing) {
+  claim every place in 0..outing.added.marks.codes.size {
+    gap(outing.added.marks, place) < 1 << (gap_width + outing.high_width)
+  }
+
   claim every index, block in outing.blocks { has_marks(block, outing.added.marks, index) }
 
   unfold is_packing(outing.blocks, outing.high_planes, outing.added.marks)
