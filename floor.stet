@@ -64,6 +64,9 @@ pub type League {
   pub readonly history: ProofOnly<List<Game>> = proof_only([]),  // Every game, as it was added.
 }
   claim @games.size == @history.size and @graph.added.size == 2 * @games.size
+  claim @squads.by_outing.size == 2 * @games.size and every id, game in @games {
+    @squads.by_outing[2 * id] == game.squads[0] and @squads.by_outing[2 * id + 1] == game.squads[1]
+  }
   // Each player's stored turns have just the seconds that their shifts did.
   claim every id, game in @history {
     is_sheet(@squads.all, @games[id].squads[0], @graph.added[2 * id].marks, game.home)

@@ -24,6 +24,8 @@ pub fn League.together(self, group: [PlayerId], scope: Scope = Scope {}) -> Shar
 }
 
 fn League.squad_together(self, squad: Squad, outings: [Size], group: [PlayerId]) -> Shared {
+  proved require group.size > 0
+
   var slots = List<Slot>()
   for player in group { slots.push(squad.slot_of(player) else return Shared {}) }
   if squad.players.size <= covers.largest_roster {

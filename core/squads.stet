@@ -19,13 +19,64 @@ pub type Squads {
   pub readonly all: List<Squad> = [],
   latest: Map<TeamId, Size> = Map(),
   by_player: Map<PlayerId, List<Size>> = Map(),
+  pub readonly by_outing: ProofOnly<List<Size>> = proof_only([]),  // Each outing's squad.
 }
+  // Each outing is in one squad, once.
+  claim every outing, index in @by_outing {
+    index < @all.size and any own in @all[index].outings { own == outing }
+  }
+  claim every index, squad in @all {
+    is_rising(squad.players)
+      and are_rising(squad.outings)
+      and every outing in squad.outings { @by_outing.get(outing) == index }
+  }
+  // A player is listed with just the squads that they're in, once each.
+  claim are_listed(@by_player, @all, @all.size, [])
   claim every team, index in @latest { index < @all.size and @all[index].team == team }
 
-pub fn Squads.new() -> Squads { Squads {} }
+pub spec fn are_rising(numbers: [Size]) -> Bool {
+  every j in 0..numbers.size {
+    every i in 0..j { numbers[i] < numbers[j] }
+  }
+}
+
+// The first `count` squads are listed, and so are these players of the next.
+spec fn are_listed(
+  by_player: Map<PlayerId, List<Size>>,
+  all: [Squad],
+  count: Int,
+  next: [PlayerId],
+) -> Bool {
+  count <= all.size
+    and (every player, indexes in by_player {
+      are_rising(indexes) and every index in indexes {
+        if index < count {
+          all[index].players.has(player)
+        } else {
+          index == count and next.has(player)
+        }
+      }
+    })
+    and (every index in 0..count {
+      every player in all[index].players {
+        by_player.get(player) is some(indexes) and indexes.has(index)
+      }
+    })
+    and every player in next {
+      by_player.get(player) is some(indexes) and indexes.has(count)
+    }
+}
+
+pub fn Squads.new() -> Squads {
+  claim result.by_outing.size == 0
+
+  Squads {}
+}
 
 // Records who played in an outing, and returns their squad's index.
 pub fn Squads.add(edit self, outing: Size, team: TeamId, season: Int, roster: [PlayerId]) -> Size {
+  proved require outing == @by_outing.size, is_rising(roster)
+  claim @by_outing == old @by_outing + [result]
   claim result < @all.size
     and @all[result].players == roster
     and @all[result].team == team
@@ -41,17 +92,39 @@ pub fn Squads.add(edit self, outing: Size, team: TeamId, season: Int, roster: [P
       and @all[index].season == season
       and @all[index].players == roster {
     @all[index].outings.push(outing)
+    @by_outing = proof_only(@by_outing + [index])
     return index
   }
 
-  for player in roster { @by_player.get_or_insert(player, []).push(@all.size) }
+  list_players(edit @by_player, @all, roster)
+  @by_outing = proof_only(@by_outing + [@all.size])
   @latest[team] = @all.size
   @all.push(Squad { team, season, players: roster, outings: [outing] })
   @all.size - 1
 }
 
+inline fn list_players(
+  edit by_player: Map<PlayerId, List<Size>>,
+  all: [Squad],
+  roster: [PlayerId],
+) {
+  proved require are_listed(by_player, all, all.size, []), is_rising(roster)
+  claim are_listed(by_player, all, all.size, roster)
+
+  for at, player in roster {
+    invariant are_listed(by_player, all, all.size, roster[..at])
+
+    prove not roster[..at].has(player) and roster[..at + 1] == roster[..at] + [player]
+    by_player.get_or_insert(player, []).push(all.size)
+  }
+}
+
 // Returns the indexes of the squads that a player was in.
 pub fn Squads.with_player(self, player: PlayerId) -> [Size] {
+  claim are_rising(result)
+    and every index in result { index < @all.size and @all[index].players.has(player) }
+  claim every index, squad in @all { result.has(index) or not squad.players.has(player) }
+
   if @by_player.get(player) is some(indexes) { indexes } else { [] }
 }
 

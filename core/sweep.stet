@@ -1,33 +1,59 @@
 // Goes through an outing one mark at a time, with a running score. It works for a roster of any
 // size.
 
+part proofs/sweep
+
 import ./blocks { Row }
-import ./graph { Graph, Outing }
-import ./marks { block_size }
-import ./tally { Shared, Tally }
+import ./graph as graphs { Added, Graph, Outing }
+import ./marks { Marks, block_size }
+import ./stretches
+import ./tally { Measure, Shared, Tally, measured }
 import ./tidy { Slot }
+import ./vectors
 
 // What one place adds to the score, apart from its gap.
 type Happening { place: Size, shared: Shared }
 
-// An outing's marks, unpacked. The last block's padding is left out.
+// An outing's marks, unpacked. The last block's padding has no slots.
 type Unpacked { slots: List<Slot>, gaps: List<u32>, happenings: List<Happening> }
 
 simd fn unpack(outing: Outing) -> Unpacked {
+  spec team = outing.added.marks
+
+  claim result.is_of(outing.added)
+
   var rows = List<Row>(), slots = List<Slot>(), gaps = List<u32>(), size = 0
   outing.unpack_slots(edit rows)
   slots.reserve(rows.size * block_size)
   gaps.reserve(rows.size * block_size)
   for index, block in outing.blocks {
+    invariant slots.size == block_size * index
+      and every position, slot in slots { slot == graphs.row_item(rows, position) }
+    invariant gaps.size == block_size * index
+      and every place, gap in gaps { gap == graphs.gap(team, place) }
+    invariant size == 2 * entrances_in(team.codes, block_size * index)
+
     var block_slots = [Slot(0); block_size]
     for k in 0..block_size { block_slots[k] = rows[index][k] }
     slots.extend(block_slots)
     gaps.extend(outing.gaps(index))
+    proof ones_are_entrances(outing, index, block_size)
     size += 2 * block.entrances.count_ones()
   }
 
+  proof half_are_entrances(team)
   slots.truncate(size)
-  outing.notes.each_long_shift((_, slot, from, to) => {
+  proof large_slots_are_long(team)
+  outing.notes.each_long_shift((_done, slot, from, to) => {
+    invariant slots.size == team.size and every position, known in slots {
+      known == team.slot_at(position)
+        or any shift in team.long_shifts[_done..] { shift.from == position or shift.to == position }
+    }
+
+    prove team.long_shifts[_done].turn.slot == slot
+      and team.long_shifts[_done].from == from
+      and team.long_shifts[_done].to == to
+    proof graphs.long_shift_has_slots(team, _done)
     slots[from] = slot
     slots[to] = slot
   })
@@ -37,20 +63,89 @@ simd fn unpack(outing: Outing) -> Unpacked {
 
 // Returns the goals and the flagged parts, in order of their places.
 fn happenings(outing: Outing) -> List<Happening> {
+  spec added = outing.added
+
+  claim are_happenings_of(result, added)
+
   var all = List<Happening>()
-  outing.notes.each_goal((_, goal) => {
+  outing.notes.each_goal((_done, goal) => {
+    invariant add_up_to(all, Added { ..added, goals: added.goals[.._done], flagged: [] })
+
+    prove goal == added.goals[_done] and added.goals[.._done + 1] == added.goals[.._done] + [goal]
     all.push(Happening {
       place: goal.place,
       shared: Shared { total: tally.one_goal(goal.is_against) },
     })
   })
 
-  outing.notes.each_flagged_part((_, part) => {
+  prove added.goals[..added.goals.size] == added.goals
+  outing.notes.each_flagged_part((_done, part) => {
+    invariant add_up_to(all, Added { ..added, flagged: added.flagged[.._done] })
+
+    prove part == added.flagged[_done]
+      and added.flagged[.._done + 1] == added.flagged[.._done] + [part]
     all.push(Happening { place: part.place, shared: Shared { flagged: part.tally } })
   })
 
+  prove added.flagged[..added.flagged.size] == added.flagged
   all.sort_by_int(happening => happening.place)
   all
+}
+
+// Adds all that happened at a place to the score. `next` is the first happening that's not yet in
+// it.
+inline fn Unpacked.add_place(
+  self,
+  place: Size,
+  edit score: Shared,
+  edit next: Size,
+  added: ProofOnly<Added>,
+) {
+  proved require @is_of(added), place < @slots.size, is_next(@happenings, next, place)
+  claim is_next(@happenings, next, place + 1)
+  claim every measure: Measure {
+    measured(score, measure) == measured(old score, measure) + added.at(measure, place)
+  }
+
+  score.total.seconds += @gaps[place]
+  spec begun = score
+  while @happenings.get(next) is some(happening) and happening.place == place {
+    invariant old next <= next <= @happenings.size
+      and every i in old next..next { @happenings[i].place == place }
+    invariant every measure: Measure {
+      measured(score, measure)
+        == measured(begun, measure)
+          + happened_at(@happenings[..next], measure, place)
+          - happened_at(@happenings[..old next], measure, place)
+    }
+
+    decreases @happenings.size - next
+
+    prove @happenings[..next + 1] == @happenings[..next] + [happening]
+    score.add(happening.shared)
+    next += 1
+  }
+
+  prove every measure: Measure {
+    happened_at(@happenings[..next], measure, place)
+        - happened_at(@happenings[..old next], measure, place)
+      == happened_at(@happenings, measure, place)
+  } by {
+    prove @happenings == @happenings[..next] + @happenings[next..]
+    prove happened_at(@happenings[next..], measure, place) == 0
+      and happened_at(@happenings[..old next], measure, place) == 0
+  }
+}
+
+inline fn is_entrance_at(outing: Outing, position: Size) -> Bool {
+  claim position < outing.added.marks.codes.size
+    and result == (outing.added.marks.codes[position] >= marks.entrance_bit)
+
+  entrances = outing.blocks[position >> 6].entrances
+  proof graphs.block_has_low_gaps(outing, position >> 6)
+  prove has_bit(entrances, position & 63)
+    == (outing.added.marks.codes[position] >= marks.entrance_bit)
+  ((entrances >> (position & 63)) & 1) == 1
 }
 
 // Visits each mark's slot, whether it's an entrance, and all that has happened since the first
@@ -58,31 +153,85 @@ fn happenings(outing: Outing) -> List<Happening> {
 pub inline fn each_mark(graph: Graph, number: Size, visit: fn(Slot, Bool, Shared)) {
   outing = graph.outing(number)
   unpacked = unpack(outing)
-  var score = Shared {}, next = 0
+  var score = Shared {}, next: Size = 0
   for position, slot in unpacked.slots {
-    visit(slot, ((outing.blocks[position >> 6].entrances >> (position & 63)) & 1) == 1, score)
-    score.total.seconds += unpacked.gaps[position]
-    while unpacked.happenings.get(next) is some(happening) and happening.place == position {
-      score.add(happening.shared)
-      next += 1
-    }
+    invariant is_next(unpacked.happenings, next, position)
+
+    visit(slot, is_entrance_at(outing, position), score)
+    unpacked.add_place(position, edit score, edit next, outing.added)
   }
 }
 
 // Adds up the time in which all of these slots were on, in each outing.
 pub fn together(graph: Graph, outings: [Size], roster_size: Size, slots: [Slot]) -> Shared {
-  var is_wanted = List.filled(roster_size, false), shared = Shared {}, began = Shared {}
-  for slot in slots { is_wanted[slot] = true }
-  var missing = is_wanted.count(wanted => wanted)
-  for number in outings {
-    each_mark(graph, number, (slot, is_entrance, score) => {
-      if not is_wanted[slot] { return }
-      if missing == 0 { shared.add(score.since(began)) }
-      missing += if is_entrance { -1 } else { 1 }
-      began = score
-    })
+  proved require slots.size > 0
+  claim every measure: Measure {
+    measured(result, measure) == graph.shared_in(outings, slots, measure)
   }
 
+  var is_wanted = List.filled(roster_size, false), shared = Shared {}
+  for at, slot in slots {
+    invariant are_wanted(is_wanted, slots[..at])
+
+    is_wanted[slot] = true
+  }
+
+  wanted = is_wanted.count(is_in => is_in)
+  for at, number in outings {
+    invariant every measure: Measure {
+      measured(shared, measure) == graph.shared_in(outings[..at], slots, measure)
+    }
+
+    shared.add(together_in(graph.outing(number), is_wanted, wanted, proof_only(slots)))
+    prove outings[..at + 1] == outings[..at] + [number]
+  }
+
+  shared
+}
+
+inline fn together_in(
+  outing: Outing,
+  is_wanted: [Bool],
+  wanted: Int,
+  slots: ProofOnly<List<Slot>>,
+) -> Shared {
+  spec team = outing.added.marks
+  spec chosen = team.shared_places(slots)
+
+  proved require slots.size > 0,
+    are_wanted(is_wanted, slots),
+    wanted == is_wanted.count(is_in => is_in)
+  claim every measure: Measure {
+    measured(result, measure) == outing.added.total(measure, chosen)
+  }
+
+  unpacked = unpack(outing)
+  proof marks.nobody_covers_the_ends(team)
+  proof all_are_missing_at_first(team, is_wanted)
+  var shared = Shared {}, missing = wanted, next: Size = 0
+  for position, slot in unpacked.slots {
+    invariant is_next(unpacked.happenings, next, position)
+      and missing == missing_at(team, is_wanted, position - 1)
+    invariant every measure: Measure {
+      measured(shared, measure) == outing.added.total(measure, chosen[..position])
+    }
+
+    if is_wanted[slot] {
+      missing += if is_entrance_at(outing, position) { -1 } else { 1 }
+    }
+
+    proof mark_changes_missing(team, is_wanted, slots, position)
+    var score = Shared {}
+    unpacked.add_place(position, edit score, edit next, outing.added)
+    if missing == 0 { shared.add(score) }
+    prove every measure: Measure {
+      measured(shared, measure) == outing.added.total(measure, chosen[..position + 1])
+    } by {
+      graphs.one_more_place(outing.added, measure, chosen, position)
+    }
+  }
+
+  proof graphs.padding_adds_nothing(outing.added, chosen[..team.size], chosen)
   shared
 }
 

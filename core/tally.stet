@@ -74,11 +74,19 @@ pub proof fn ranks_are_consistent(a: Tally, b: Tally, c: Tally) {
 pub data Shared { total: Tally = Tally {}, flagged: Tally = Tally {} }
 
 pub fn Shared.add(edit self, other: Shared) {
+  claim every measure: Measure {
+    measured(self, measure) == measured(old self, measure) + measured(other, measure)
+  }
+
   @total.add(other.total)
   @flagged.add(other.flagged)
 }
 
 internal fn Shared.since(self, earlier: Shared) -> Shared {
+  claim every measure: Measure {
+    measured(result, measure) == measured(self, measure) - measured(earlier, measure)
+  }
+
   Shared { total: @total.since(earlier.total), flagged: @flagged.since(earlier.flagged) }
 }
 

@@ -104,3 +104,15 @@ pub proof fn next_bit(rest: u64, mask: u64, done: Int) {
 
   prove every k in 0..next { not has_bit(rest, k) }
 }
+
+pub spec fn first_bits(word: u64, count: Int) -> u64 {
+  if 0 <= count < 64 { word & ((u64(1) <<% count) -% 1) } else { word }
+}
+
+pub proof fn one_more_one(word: u64, count: Int) {
+  require 0 <= count < 64
+  claim first_bits(word, count + 1).count_ones()
+      == first_bits(word, count).count_ones() + Int(has_bit(word, count)) by {
+    cases count
+  }
+}

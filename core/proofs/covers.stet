@@ -69,27 +69,15 @@ proof fn cover_is_shared_places(outing: Outing, cover: [u64], slots: [Slot]) {
   )
 }
 
-spec fn first_bits(word: u64, count: Int) -> u64 {
-  if 0 <= count < 64 { word & ((u64(1) <<% count) -% 1) } else { word }
-}
-
-proof fn one_more_one(word: u64, count: Int) {
-  require 0 <= count < 64
-  claim first_bits(word, count + 1).count_ones()
-      == first_bits(word, count).count_ones() + Int(has_bit(word, count)) by {
-    cases count
-  }
-}
-
 proof fn ones_are_places(plane: u64, cover: [u64], index: Int, count: Int) {
   require 0 <= index < cover.size, 0 <= count <= block_size
   decreases count
-  claim first_bits(plane & cover[index], count).count_ones()
+  claim vectors.first_bits(plane & cover[index], count).count_ones()
     == graphs.plane_total(plane, places_in(cover), index, count)
 
   if count > 0 {
     ones_are_places(plane, cover, index, count - 1)
-    one_more_one(plane & cover[index], count - 1)
+    vectors.one_more_one(plane & cover[index], count - 1)
     both_have_bits(plane, cover[index])
     prove graphs.is_chosen(places_in(cover), block_size * index + count - 1)
       == has_bit(cover[index], count - 1)

@@ -378,7 +378,7 @@ proof fn links_name_short_turns(rows: [Row], team: Marks) {
   }
 }
 
-proof fn long_shift_has_slots(team: Marks, index: Int) {
+pub proof fn long_shift_has_slots(team: Marks, index: Int) {
   spec shift = team.long_shifts[index]
 
   require team.is_valid(), 0 <= index < team.long_shifts.size

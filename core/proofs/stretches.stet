@@ -3,7 +3,7 @@
 part of stretches
 
 // How many more entrances than exits there are among the first marks.
-spec fn depth(codes: [u8], count: Int) -> Int {
+pub spec fn depth(codes: [u8], count: Int) -> Int {
   if 0 <= count <= codes.size {
     2 * codes[..count].count(code => code >= entrance_bit) - count
   } else {
@@ -29,7 +29,7 @@ pub proof fn padding_takes_no_time(team: Marks) {
   unfold team.is_valid()
 }
 
-proof fn depth_counts_spans(team: Marks, count: Int) {
+pub proof fn depth_counts_spans(team: Marks, count: Int) {
   require team.is_valid(), 0 <= count <= team.size
   decreases count
   claim depth(team.codes, count) == team.spans.count(span => span.from < count <= span.to)

@@ -117,13 +117,23 @@ proof fn blocks_are_places(team: Marks, chosen: [Bool], index: Int, count: Int, 
 // Nothing happens after the last mark, so it doesn't matter which of those places are chosen.
 pub proof fn padding_adds_nothing(outing: Added, a: [Bool], b: [Bool]) {
   require outing.is_sound(),
-    a.size == b.size,
+    a.size <= b.size,
     every place in 0..outing.marks.size - 1 { is_chosen(a, place) == is_chosen(b, place) }
   claim every measure: Measure { outing.total(measure, a) == outing.total(measure, b) } by {
     unfold outing.marks.is_valid()
-    prove every place in 0..a.size {
+    prove every place in 0..b.size {
       place < outing.marks.size - 1 or gap(outing.marks, place) == 0
     }
+
+    prove range_list(0, b.size) == range_list(0, a.size) + range_list(a.size, b.size)
+    prove range_list(a.size, b.size)
+        .sum(place => if is_chosen(b, place) { Int(gap(outing.marks, place)) } else { 0 })
+      == 0
+    sum_same(
+      range_list(0, a.size),
+      place => if is_chosen(a, place) { Int(gap(outing.marks, place)) } else { 0 },
+      place => if is_chosen(b, place) { Int(gap(outing.marks, place)) } else { 0 },
+    )
 
     prove gap_total(outing.marks, a) == gap_total(outing.marks, b)
     prove goal_total(outing.goals, measure.count is :goals_against, a)
