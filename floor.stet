@@ -5,7 +5,7 @@
 
 pub module
 
-part groups, rankings, proofs/floor
+part groups, rankings, proofs/floor, proofs/groups
 
 import ./core/graph { Added, Graph }
 import ./core/marks { Marks }
@@ -14,7 +14,7 @@ import ./core/sheets
 import ./core/squads { Squad, Squads }
 import ./core/stretches { Crowd, Found }
 import ./core/sums
-import ./core/tally as tallies { Measure }
+import ./core/tally as tallies { measured }
 import ./core/tidy { Slot, Tidied, are_playing, are_turns_of, head_count }
 import ./core/vectors
 
@@ -27,6 +27,8 @@ pub type Game = sheets.Game
 pub type Refusal = sheets.Refusal
 pub type Tally = tallies.Tally
 pub type Shared = tallies.Shared
+pub type Measure = tallies.Measure
+pub type Count = tallies.Count
 
 // Games are numbered from 0, in the order that they were added.
 pub type GameId = Int
@@ -93,7 +95,7 @@ pub spec fn sheet_of(game: Game, side: Int) -> Sheet {
 }
 
 // The seconds that count toward one of a team's numbers: all of them, or one for each goal.
-spec fn moments(game: Game, side: Int, max_players: Int, measure: Measure) -> [Int] {
+pub spec fn moments(game: Game, side: Int, max_players: Int, measure: Measure) -> [Int] {
   all = match measure.count {
     :seconds => range_list(0, 1 << 32)
     :goals_for => sheet_of(game, side).goals.map(second => Int(second))
@@ -475,6 +477,19 @@ pub spec fn Scope.has_game(self, id: Int, game: Game) -> Bool {
     and (@team is none or @team == game.home.team or @team == game.away.team)
 }
 
+// Side 0 is the home team's.
+pub spec fn Scope.has_sheet(self, id: Int, game: Game, side: Int) -> Bool {
+  @first_season <= game.season <= @last_season
+    and (@game is none or @game == id)
+    and (@team is none or @team == sheet_of(game, side).team)
+}
+
+spec fn Scope.has_outing(self, squad: Squad, outing: Int) -> Bool {
+  @first_season <= squad.season <= @last_season
+    and (@game is none or @game == outing / 2)
+    and (@team is none or @team == squad.team)
+}
+
 fn Scope.has_season(self, season: Int) -> Bool { @first_season <= season <= @last_season }
 
 fn Scope.has_squad(self, squad: Squad) -> Bool {
@@ -483,6 +498,8 @@ fn Scope.has_squad(self, squad: Squad) -> Bool {
 
 // Returns those of a squad's outings that are in the scope.
 fn Scope.outings(self, squad: Squad) -> [Size] {
+  claim if squads.are_rising(squad.outings) { are_outings_of(result, squad, self) }
+
   if not @has_squad(squad) { return [] }
   game = @game else return squad.outings
   later = squad.outings[squad.outings.partition_point(outing => outing / 2 < game)..]

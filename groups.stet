@@ -13,21 +13,90 @@ EmptyGroup is Shown {
   fn text(self) -> Text { "a group needs at least one player" }
 }
 
+pub spec fn all_play(group: [PlayerId], sheet: Sheet, second: Int) -> Bool {
+  every player in group { tidy.plays(sheet.shifts, player, second) }
+}
+
+// One of a group's numbers, found by going through each sheet in the scope a second at a time.
+pub spec fn League.shared_by(self, group: [PlayerId], scope: Scope, measure: Measure) -> Int {
+  range_list(0, 2 * @history.size).sum(outing => @shared_on_sheet(outing, group, scope, measure))
+}
+
+// Game g's sheets are 2g for the home team, and 2g + 1 for the away team.
+pub spec fn League.shared_on_sheet(
+  self,
+  outing: Int,
+  group: [PlayerId],
+  scope: Scope,
+  measure: Measure,
+) -> Int {
+  opaque
+
+  if not (0 <= outing < 2 * @history.size) { return 0 }
+  (game, side) = (@history[outing / 2], outing % 2)
+  if not scope.has_sheet(outing / 2, game, side) { return 0 }
+  moments(game, side, @max_players, measure)
+    .count(second => all_play(group, sheet_of(game, side), second))
+}
+
 // Adds up the time in which all of these players were on the floor for one team, whoever else was.
 pub fn League.together(self, group: [PlayerId], scope: Scope = Scope {}) -> Shared
     fails EmptyGroup {
+  claim fails == group.is_empty()
+  claim if succeeds {
+    every measure: Measure {
+      measured(result, measure) == @shared_by(group, scope, measure)
+    }
+  }
+
   rarest = group.min_by(player => @squads.with_player(player).size) else fail EmptyGroup {}
-  parts = @map_squads(rarest, scope, (squad, outings) => @squad_together(squad, outings, group))
+  wanted = @squads_in_scope(rarest, scope)
+  parts = @map_squads(wanted, scope, index => @squad_together(index, scope, group))
   var shared = Shared {}
-  for part in parts { shared.add(part) }
+  for at, part in parts {
+    invariant every measure: Measure {
+      measured(shared, measure) == @shared_in_squads(wanted[..at], group, scope, measure)
+    }
+
+    prove every measure: Measure {
+      measured(part, measure) == @shared_in_squad(wanted[at], group, scope, measure)
+    }
+
+    prove wanted[..at + 1] == wanted[..at] + [wanted[at]]
+    shared.add(part)
+  }
+
+  prove every measure: Measure {
+    @shared_in_squads(wanted, group, scope, measure) == @shared_by(group, scope, measure)
+  } by {
+    squads_have_all_shared(self, wanted, rarest, group, scope, measure)
+  }
+
   shared
 }
 
-fn League.squad_together(self, squad: Squad, outings: [Size], group: [PlayerId]) -> Shared {
-  proved require group.size > 0
+fn League.squad_together(self, index: Size, scope: Scope, group: [PlayerId]) -> Shared {
+  require index < @squads.all.size, group.size > 0
+  claim every measure: Measure {
+    measured(result, measure) == @shared_in_squad(index, group, scope, measure)
+  }
 
-  var slots = List<Slot>()
-  for player in group { slots.push(squad.slot_of(player) else return Shared {}) }
+  squad = @squads.all[index]
+  outings = scope.outings(squad)
+  slots = squad.slots_of(group) else {
+    prove every measure: Measure { @shared_in_squad(index, group, scope, measure) == 0 } by {
+      strangers_share_nothing(self, index, group, scope, measure)
+    }
+
+    return Shared {}
+  }
+
+  prove every measure: Measure {
+    @graph.shared_in(outings, slots, measure) == @shared_in_squad(index, group, scope, measure)
+  } by {
+    slots_share_as_players(self, index, outings, slots, group, scope, measure)
+  }
+
   if squad.players.size <= covers.largest_roster {
     covers.together(@graph, outings, slots)
   } else {
@@ -38,7 +107,8 @@ fn League.squad_together(self, squad: Squad, outings: [Size], group: [PlayerId])
 // Returns every teammate who shared a second with this player, with the most seconds first and ties
 // in order of their ids.
 pub fn League.partners(self, player: PlayerId, scope: Scope = Scope {}) -> List<Partner> {
-  parts = @map_squads(player, scope, (squad, outings) => @squad_partners(squad, outings, player))
+  wanted = @squads_in_scope(player, scope)
+  parts = @map_squads(wanted, scope, index => @squad_partners(index, scope, player))
   var by_player = Map<PlayerId, Shared>()
   for part in parts {
     for partner in part {
@@ -51,7 +121,9 @@ pub fn League.partners(self, player: PlayerId, scope: Scope = Scope {}) -> List<
   partners
 }
 
-fn League.squad_partners(self, squad: Squad, outings: [Size], player: PlayerId) -> List<Partner> {
+fn League.squad_partners(self, index: Size, scope: Scope, player: PlayerId) -> List<Partner> {
+  squad = @squads.all[index]
+  outings = scope.outings(squad)
   own = squad.slot_of(player) else panic("a player is in each of their squads")
   totals = if squad.players.size <= covers.largest_roster {
     covers.partners(@graph, outings, squad.players.size, own)
@@ -73,18 +145,23 @@ fn League.squad_partners(self, squad: Squad, outings: [Size], player: PlayerId) 
 // Fewer outings than this take less time than it does to share them out.
 const outings_worth_threads = 48
 
-// Asks about each of a player's squads that has outings in the scope.
+// Asks about each of some squads.
 inline fn League.map_squads<T: Owned>(
   self,
-  player: PlayerId,
+  wanted: [Size],
   scope: Scope,
-  ask: pure fn(Squad, [Size]) -> T,
+  ask: pure fn(Size) -> T,
 ) -> List<T> {
-  wanted =
-    @squads.with_player(player).filter(index => not scope.outings(@squads.all[index]).is_empty())
   if wanted.sum(index => Int(scope.outings(@squads.all[index]).size)) < outings_worth_threads {
-    return wanted.map(index => ask(@squads.all[index], scope.outings(@squads.all[index])))
+    return wanted.map(index => ask(index))
   }
 
-  parallel.map(wanted, index => ask(@squads.all[index], scope.outings(@squads.all[index])))
+  parallel.map(wanted, index => ask(index))
+}
+
+// Returns the indexes of a player's squads that have outings in the scope.
+inline fn League.squads_in_scope(self, player: PlayerId, scope: Scope) -> List<Size> {
+  claim @are_squads_of(result, player, scope)
+
+  @squads.with_player(player).filter(index => not scope.outings(@squads.all[index]).is_empty())
 }

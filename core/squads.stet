@@ -15,6 +15,28 @@ pub fn Squad.slot_of(self, player: PlayerId) -> Slot? {
   if @players.get(slot) == player { Slot(slot) } else { none }
 }
 
+pub spec fn are_slots_of(slots: [Slot], group: [PlayerId], roster: [PlayerId]) -> Bool {
+  slots.size == group.size
+    and every i, slot in slots { slot < roster.size and roster[slot] == group[i] }
+}
+
+// Returns none unless all of these players are in the squad.
+pub inline fn Squad.slots_of(self, group: [PlayerId]) -> List<Slot>? {
+  claim if result is some(slots) { are_slots_of(slots, group, @players) }
+  claim if is_rising(@players) and result is none {
+    any player in group { not @players.has(player) }
+  }
+
+  var slots = List<Slot>()
+  for at, player in group {
+    invariant are_slots_of(slots, group[..at], @players)
+
+    slots.push(try @slot_of(player))
+  }
+
+  slots
+}
+
 pub type Squads {
   pub readonly all: List<Squad> = [],
   latest: Map<TeamId, Size> = Map(),

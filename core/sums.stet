@@ -1,5 +1,7 @@
 // Facts about sums that several proofs use.
 
+import ./squads { are_rising }
+
 pub spec fn are_indexes(indexes: [Int], size: Int) -> Bool {
   (every index in indexes { 0 <= index < size }) and every j in 0..indexes.size {
     every i in 0..j { indexes[i] < indexes[j] }
@@ -20,5 +22,33 @@ pub proof fn sum_of_some(indexes: [Int], values: [Int]) {
     sum_same(rest, index => values[..last].get(index) else 0, index => values.get(index) else 0)
     prove every value in values[last + 1..] { value == 0 }
     prove values == values[..last] + [values[last]] + values[last + 1..]
+  }
+}
+
+// The same for a function of the numbers below `count`.
+pub proof fn sum_of_chosen(chosen: [Size], count: Int, own: fn(Size) -> Int, all: fn(Int) -> Int) {
+  require are_rising(chosen),
+    count >= 0,
+    every number in chosen { number < count and own(number) == all(number) }
+  require every number in 0..count {
+    all(number) == 0 or any one in chosen { one == number }
+  }
+
+  claim chosen.sum(own) == range_list(0, count).sum(all)
+
+  (indexes, values) = (chosen.map(number => Int(number)), range_list(0, count).map(all))
+  sum_of_some(indexes, values)
+  sum_same(chosen, own, number => values.get(number) else 0)
+}
+
+pub proof fn sum_of_one(numbers: [Size], wanted: Size, value: Int) {
+  require are_rising(numbers)
+  decreases numbers.size
+  claim numbers.sum(number => if number == wanted { value } else { 0 })
+    == if numbers.has(wanted) { value } else { 0 }
+
+  if numbers.last() is some(last) {
+    sum_of_one(numbers[..numbers.size - 1], wanted, value)
+    prove numbers == numbers[..numbers.size - 1] + [last]
   }
 }

@@ -214,9 +214,11 @@ spec fn is_on_short(marks: Marks, slot: Int, second: Int) -> Bool {
   }
 }
 
-proof fn turns_are_within_times(marks: Marks) {
+pub proof fn turns_are_within_times(marks: Marks) {
   require marks.is_valid()
-  claim every turn in marks.turns { marks.times[0] <= turn.enter }
+  claim every turn in marks.turns {
+    marks.times[0] <= turn.enter and turn.exit <= marks.times[marks.codes.size]
+  }
 
   unfold marks.is_valid()
 }
