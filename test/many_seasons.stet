@@ -1,9 +1,12 @@
 // Loads fifty seasons, 4.6 million shifts, and compares answers with sums taken from the sheets as
-// they went in. The other tests' leagues are too small to show a mistake in a large offset.
+// they went in. The other tests' leagues are too small to show a mistake in a large offset, and
+// only this one runs on real threads.
 
-import floor { Game, League, PlayerId, Second, Sheet, Tally }
+import floor { Game, League, PlayerId, Scope, Second, Sheet, Tally }
+import parallel
 import random
 import ../demo/invented
+import ./plain/ledger { Totals }
 
 data Mismatch { what: Text }
 
@@ -28,11 +31,50 @@ fn credit_goalie(game: Game, ours: Sheet, theirs: Sheet, edit goalies: Map<Playe
   tally.goals_against += theirs.goals.size
 }
 
+// Compares whole rankings, so a row that's missing, repeated or out of order is caught.
+fn confirm_rankings(league: League, scope: Scope, lineups: Totals, name: Str) {
+  for least in [0, 600] {
+    confirm(league.rank_lineups(least, scope) == ledger.ranked(lineups, least), "{name}'s lineups")
+  }
+
+  for size in 1..=4 {
+    groups = ledger.groups(lineups, size)
+    for least in [0, 600] {
+      confirm(
+        league.rank_groups(size, least, scope) == ledger.ranked(groups, least),
+        "{name}'s groups of {size}",
+      )
+    }
+  }
+}
+
+// Several callers ask one League at the same time.
+fn confirm_pairs(league: League, lineups: Totals, edit rng: random.Rng) {
+  pairs = ledger.groups(lineups, 2)
+  ranking = ledger.ranked(pairs, 0)
+  answers = parallel.filled_by(3, _ => league.rank_groups(2, min_seconds: 0))
+  confirm(answers.all(answer => answer == ranking), "pairs, when several callers ask at once")
+  for pair in rng.sample(pairs.keys(), 200) {
+    confirm(league.together(pair.players) == pairs[pair], "the pair {pair.players}")
+  }
+
+  for single in rng.sample(ledger.groups(lineups, 1).keys(), 40) {
+    player = single.players[0]
+    confirm(league.partners(player) == ledger.partners(pairs, player), "{player}'s partners")
+  }
+}
+
 fn main() {
+  var lineups = Totals(), last_lineups = Totals()
   var league = League.new(), rng = random.new(2), goalies = Map<PlayerId, Tally>()
   for year in 1977..=2026 {
     for game in invented.season(year, edit rng) {
       id = league.add_game(game)
+      ledger.add_game(edit lineups, game, invented.game_seconds)
+      if year == 2026 {
+        ledger.add_game(edit last_lineups, game, invented.game_seconds)
+      }
+
       credit_goalie(game, game.home, game.away, edit goalies)
       credit_goalie(game, game.away, game.home, edit goalies)
 
@@ -44,6 +86,14 @@ fn main() {
   }
 
   confirm(league.size_in_bytes() < 4 * league.shift_count(), "the size of a shift")
+
+  confirm_rankings(league, Scope {}, lineups, "the league")
+  confirm_rankings(league, Scope { first_season: 2026 }, last_lineups, "the last season")
+  confirm_pairs(league, lineups, edit rng)
+
+  // With one team, it's that team's pools that are shared among the cores.
+  lineups.retain((lineup, _) => lineup.team == 3)
+  confirm_rankings(league, Scope { team: 3 }, lineups, "one team")
 
   var ranked = Map<PlayerId, Tally>()
   for row in league.rank_groups(1, min_seconds: 0) { ranked[row.players[0]] = row.tally }

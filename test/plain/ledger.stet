@@ -1,0 +1,118 @@
+// A plain version that's quick enough for fifty seasons. It goes through each sheet a second at a
+// time, keeps a total for each lineup, and calls nothing of the package's.
+
+import floor { Game, Lineup, Partner, PlayerId, Shared, Sheet, Tally, TeamId }
+
+pub data Group { team: TeamId, players: List<PlayerId> }
+
+pub type Totals = Map<Group, Shared>
+
+const max_players = 6
+
+// For each second, a bit for each of the roster's players who was on.
+data Presence { roster: List<PlayerId>, by_second: List<u64> }
+
+fn Presence.of(sheet: Sheet, length: Size) -> Presence {
+  roster = Set.of(sheet.shifts.map(shift => shift.player)).keys().sorted()
+  var by_second = List.filled(length + 1, u64(0))
+  for shift in sheet.shifts {
+    bit = roster.find(shift.player) else panic("the roster has everyone")
+    for second in shift.enter + 1..=shift.exit { by_second[second] |= u64(1) << bit }
+  }
+
+  Presence { roster, by_second }
+}
+
+fn chosen(players: [PlayerId], bits: u64) -> List<PlayerId> {
+  var found = List<PlayerId>()
+  for bit, player in players {
+    if ((bits >> bit) & 1) == 1 { found.push(player) }
+  }
+
+  found
+}
+
+fn sum(a: Tally, b: Tally, sign: Int = 1) -> Tally {
+  Tally {
+    seconds: a.seconds + sign * b.seconds,
+    goals_for: a.goals_for + sign * b.goals_for,
+    goals_against: a.goals_against + sign * b.goals_against,
+  }
+}
+
+fn add(edit shared: Shared, more: Shared) {
+  shared = Shared {
+    total: sum(shared.total, more.total),
+    flagged: sum(shared.flagged, more.flagged),
+  }
+}
+
+pub fn add_game(edit lineups: Totals, game: Game, length: Size) {
+  sheets = [game.home, game.away]
+  present = [Presence.of(game.home, length), Presence.of(game.away, length)]
+  flags = List.filled_by(
+    length + 1,
+    second => present.any(team => team.by_second[second].count_ones() > max_players),
+  )
+  for side, sheet in sheets {
+    var ticks = List.filled(length + 1, Tally { seconds: 1 })
+    for goal in sheet.goals { ticks[goal].goals_for += 1 }
+    for goal in sheets[1 - side].goals { ticks[goal].goals_against += 1 }
+
+    on = present[side].by_second
+    var stint = Shared {}
+    for second in 1..=length {
+      add(edit stint, Shared {
+        total: ticks[second],
+        flagged: if flags[second] { ticks[second] } else { Tally {} },
+      })
+
+      if on.get(second + 1) == on[second] { continue }
+
+      lineup = Group { team: sheet.team, players: chosen(present[side].roster, on[second]) }
+      if on[second] != 0 { add(edit lineups.get_or_insert(lineup, Shared {}), stint) }
+      stint = Shared {}
+    }
+  }
+}
+
+pub fn groups(lineups: Totals, size: Size) -> Totals {
+  var totals = Totals()
+  for lineup, shared in lineups {
+    for bits in 0..1 << lineup.players.size {
+      if u64(bits).count_ones() != size { continue }
+      group = Group { team: lineup.team, players: chosen(lineup.players, u64(bits)) }
+      add(edit totals.get_or_insert(group, Shared {}), shared)
+    }
+  }
+
+  totals
+}
+
+pub fn ranked(totals: Totals, min_seconds: Int) -> List<Lineup> {
+  var rows = totals.map((group, shared) => {
+    Lineup {
+      team: group.team,
+      players: group.players,
+      tally: sum(shared.total, shared.flagged, sign: -1),
+    }
+  })
+
+  rows.retain(row => row.tally.seconds > 0 and row.tally.seconds >= min_seconds)
+  rows.sorted_by(row => {
+    // These numbers are small enough that equal fractions, and only those, give equal floats.
+    rate = F64(row.tally.goals_against - row.tally.goals_for) / F64(row.tally.seconds)
+    (rate, -row.tally.seconds, row.team, copy row.players)
+  })
+}
+
+pub fn partners(pairs: Totals, player: PlayerId) -> List<Partner> {
+  var by_player = Map<PlayerId, Shared>()
+  for pair, shared in pairs {
+    own = pair.players.find(player) else continue
+    add(edit by_player.get_or_insert(pair.players[1 - own], Shared {}), shared)
+  }
+
+  found = by_player.map((teammate, shared) => Partner { player: teammate, shared })
+  found.sorted_by(partner => (-partner.shared.total.seconds, partner.player))
+}
