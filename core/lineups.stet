@@ -1,5 +1,7 @@
 // Adds up lineups and groups among at most 32 players, each as a number with a bit for each player.
 
+part proofs/lineups
+
 import ./blocks { Row, gap_width }
 import ./graph { Graph, Outing }
 import ./marks { block_size }
@@ -19,25 +21,20 @@ pub type Table {
   players: List<u32>,
   seconds: List<u64>,
   goals: List<[u64; 2]>,  // For, and then against.
-}
+} where buckets.size >= 2, seconds.size == players.size, goals.size == players.size
+  // No players have two entries, and a lookup finds any that have one.
+  claim are_distinct(@players) and is_indexed(@buckets, @players) and @players.size <= @buckets.size
 
 const buckets_per_entry = 8
 
 // The table grows if it gets more entries than expected.
 pub fn Table.new(expected: Size) -> Table {
   buckets = List.filled(buckets_per_entry << expected.bit_width(), Bucket {})
-  var table = Table { buckets, players: [], seconds: [], goals: [] }
-  table.players.reserve(expected + 1)
-  table.seconds.reserve(expected + 1)
-  table.goals.reserve(expected + 1)
-  table.push(0)
+  var table = Table { buckets, players: [0], seconds: [0], goals: [[0, 0]] }
+  table.players.reserve(expected)
+  table.seconds.reserve(expected)
+  table.goals.reserve(expected)
   table
-}
-
-inline fn Table.push(edit self, players: u32) {
-  @players.push(players)
-  @seconds.push(0)
-  @goals.push([0, 0])
 }
 
 // Visits the entries that have any seconds.
@@ -57,11 +54,14 @@ pub inline fn Table.each_entry(self, visit: fn(u32, Tally)) {
 // The count is a power of two, so this is the top bits of the product.
 inline fn first_bucket(players: u32, bucket_count: Size) -> Int {
   require bucket_count >= 2
+  claim 0 <= result < bucket_count
 
   Int((u64(players) *% 0x9e37_79b9_7f4a_7c15) >> (u64(bucket_count).leading_zeros() + 1))
 }
 
 inline fn Table.index_of(edit self, players: u32) -> u32 {
+  claim result < @players.size and @players[result] == players
+
   bucket = @buckets[first_bucket(players, @buckets.size)]
   if bucket.players == players { return bucket.index }
 
@@ -70,36 +70,68 @@ inline fn Table.index_of(edit self, players: u32) -> u32 {
 
 // It also moves the players to their first bucket, since they're likely to be wanted again soon.
 fn Table.find_or_add(edit self, players: u32) -> u32 {
-  if players == 0 { return 0 }
-  if @players.size * buckets_per_entry > @buckets.size { @grow() }
+  claim result < @players.size and @players[result] == players
 
-  first = first_bucket(players, @buckets.size)
-  found = @probe(first, players)
-  if @buckets[found].players == 0 {
-    @buckets[found] = Bucket { players, index: u32(@players.size) }
-    @push(players)
+  if players == 0 { return 0 }
+  if @players.size * buckets_per_entry > @buckets.size {
+    @buckets = indexed(@players, 2 * @buckets.size)
   }
 
+  first = first_bucket(players, @buckets.size)
+  found = probe(@buckets, first, players)
+  if @buckets[found].players == 0 {
+    proof empty_bucket_takes_players(@buckets, @players, found, Bucket {
+      players,
+      index: u32.wrap(@players.size),
+    })
+
+    @buckets[found] = Bucket { players, index: u32(@players.size) }
+    @players.push(players)
+    @seconds.push(0)
+    @goals.push([0, 0])
+  }
+
+  spec before = @buckets
   @buckets.swap(first, found)
+  proof swap_keeps_index(before, @buckets, @players, first, found)
   @buckets[first].index
 }
 
-fn Table.grow(edit self) {
-  @buckets = List.filled(2 * @buckets.size, Bucket {})
-  for index, players in @players {
-    free = @probe(first_bucket(players, @buckets.size), players)
-    @buckets[free] = Bucket { players, index: u32(index) }
+fn indexed(entries: [u32], bucket_count: Size) -> List<Bucket> {
+  require bucket_count >= 2, 1 <= entries.size
+  proved require entries.size < bucket_count, entries[0] == 0, are_distinct(entries)
+  claim result.size == bucket_count
+  claim is_indexed(result, entries)
+
+  var buckets = List.filled(bucket_count, Bucket {})
+  for index in 1..entries.size {
+    invariant buckets.size == bucket_count
+    invariant is_indexed(buckets, entries[..index])
+
+    bucket = Bucket { players: entries[index], index: u32(index) }
+    free = probe(buckets, first_bucket(bucket.players, buckets.size), bucket.players)
+    proof empty_bucket_takes_players(buckets, entries[..index], free, bucket)
+    prove entries[..index + 1] == entries[..index] + [bucket.players]
+    buckets[free] = bucket
   }
+
+  buckets
 }
 
 // Returns the bucket that has these players, or else the empty one where they belong.
-inline fn Table.probe(self, first: Size, players: u32) -> Size {
-  var at = first
-  while @buckets[at].players != 0 and @buckets[at].players != players {
-    at = if at + 1 < @buckets.size { at + 1 } else { 0 }
+inline fn probe(buckets: [Bucket], first: Size, players: u32) -> Size {
+  require first < buckets.size
+  proved require buckets.count(bucket => bucket.players != 0) < buckets.size
+  claim never panics
+  claim result < buckets.size
+  claim (buckets[result].players == 0 or buckets[result].players == players)
+    and are_others(buckets, first, result, players)
+
+  for at in first..buckets.size {
+    if buckets[at].players == 0 or buckets[at].players == players { return at }
   }
 
-  at
+  buckets[..first].find_where(bucket => bucket.players == 0 or bucket.players == players) else never
 }
 
 // Lists that are kept from one outing to the next.
