@@ -46,6 +46,11 @@ pub spec fn Added.total(self, measure: Measure, chosen: [Bool]) -> Int {
   }
 }
 
+pub spec fn Added.unflagged(self, count: Count, chosen: [Bool]) -> Int {
+  @total(Measure { count, is_flagged: false }, chosen)
+    - @total(Measure { count, is_flagged: true }, chosen)
+}
+
 pub spec fn is_chosen(chosen: [Bool], place: Int) -> Bool {
   0 <= place < chosen.size and chosen[place]
 }

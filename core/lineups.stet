@@ -3,10 +3,11 @@
 part proofs/lineups
 
 import ./blocks { Row, gap_width }
-import ./graph { Graph, Outing }
-import ./marks { block_size }
+import ./graph as graphs { Graph, Outing, block_total, blocks_total, goal_total, part_total }
+import ./marks { Marks, block_size }
+import ./notes
 import ./small_groups
-import ./tally { Tally }
+import ./tally { Count, Tally, counted }
 import ./vectors
 
 pub const max_players = 32
@@ -25,10 +26,34 @@ pub type Table {
   // No players have two entries, and a lookup finds any that have one.
   claim are_distinct(@players) and is_indexed(@buckets, @players) and @players.size <= @buckets.size
 
+// Asks about the lineups that are just these players, or else about all that include them.
+pub spec data Query { players: u32, is_exact: Bool, count: Count }
+
+pub spec fn Query.matches(self, lineup: u32) -> Bool {
+  opaque
+
+  @players != 0 and if @is_exact { lineup == @players } else { (lineup & @players) == @players }
+}
+
+pub spec fn Query.share(self, lineup: u32, amount: Int) -> Int {
+  if @matches(lineup) { amount } else { 0 }
+}
+
+// What the entries that match add up to.
+pub spec fn Table.held(self, query: Query) -> Int {
+  match query.count {
+    :seconds => total_of(@players, @seconds, query)
+    :goals_for => total_of(@players, column(@goals, 0), query)
+    :goals_against => total_of(@players, column(@goals, 1), query)
+  }
+}
+
 const buckets_per_entry = 8
 
 // The table grows if it gets more entries than expected.
 pub fn Table.new(expected: Size) -> Table {
+  claim every query: Query { result.held(query) == 0 }
+
   buckets = List.filled(buckets_per_entry << expected.bit_width(), Bucket {})
   var table = Table { buckets, players: [0], seconds: [0], goals: [[0, 0]] }
   table.players.reserve(expected)
@@ -61,6 +86,7 @@ inline fn first_bucket(players: u32, bucket_count: Size) -> Int {
 
 inline fn Table.index_of(edit self, players: u32) -> u32 {
   claim result < @players.size and @players[result] == players
+  claim every query: Query { @held(query) == (old self).held(query) }
 
   bucket = @buckets[first_bucket(players, @buckets.size)]
   if bucket.players == players { return bucket.index }
@@ -71,6 +97,7 @@ inline fn Table.index_of(edit self, players: u32) -> u32 {
 // It also moves the players to their first bucket, since they're likely to be wanted again soon.
 fn Table.find_or_add(edit self, players: u32) -> u32 {
   claim result < @players.size and @players[result] == players
+  claim every query: Query { @held(query) == (old self).held(query) }
 
   if players == 0 { return 0 }
   if @players.size * buckets_per_entry > @buckets.size {
@@ -89,6 +116,11 @@ fn Table.find_or_add(edit self, players: u32) -> u32 {
     @players.push(players)
     @seconds.push(0)
     @goals.push([0, 0])
+    proof {
+      zero_adds_nothing(old @players, old @seconds, @players, @seconds)
+      zero_adds_nothing(old @players, column(old @goals, 0), @players, column(@goals, 0))
+      zero_adds_nothing(old @players, column(old @goals, 1), @players, column(@goals, 1))
+    }
   }
 
   spec before = @buckets
@@ -174,44 +206,110 @@ inline fn find_lineups(rows: [Row], bits: [u8; max_players], edit lineups: [[u32
   }
 }
 
+// Every place is added whole, and then its flagged parts are taken out again.
 inline fn Table.add_places(edit self, outing: Outing, lineups: [[u32; block_size]]) {
   require outing.blocks.size == lineups.size
-
-  for index, block in outing.blocks {
-    gaps = blocks.spread(block.gaps)
-    var lasting = u64(0)
-    for plane in block.gaps { lasting |= plane }
-    while lasting != 0 {
-      lasting = add_known(@buckets, lineups[index], gaps, lasting, edit @seconds)
-      if lasting == 0 { break }
-
-      k = lasting.trailing_zeros()
-      entry = @find_or_add(lineups[index][k])
-      @seconds[entry] += gaps[k]
-      lasting &= lasting - 1
-    }
+  claim every query: Query {
+    @held(query)
+      == (old self).held(query) + outing.added.unflagged(query.count, places_of(lineups, query))
   }
 
+  @add_gaps(outing, lineups)
+  @add_goals(outing, lineups)
+  @remove_flagged(outing, lineups)
+}
+
+inline fn Table.add_gaps(edit self, outing: Outing, lineups: [[u32; block_size]]) {
+  spec team = outing.added.marks
+
+  require outing.blocks.size == lineups.size
+  claim every query: Query {
+    @has_gained(old self, query, graphs.gap_total(team, places_of(lineups, query)))
+  }
+
+  for index in 0..lineups.size {
+    invariant every query: Query {
+      @has_gained(old self, query, blocks_total(team, places_of(lineups, query), index, gap_width))
+    }
+
+    @add_low_gaps(outing, lineups, index)
+  }
+
+  spec low = self
   for index in 0..outing.long_blocks() {
-    for i, plane in outing.high_planes_of(index) {
-      vectors.each_bit(plane, k => {
-        entry = @index_of(lineups[index][k])
-        @seconds[entry] += u64(1) << (gap_width + i)
-      })
+    invariant every query: Query {
+      @has_gained(
+        low,
+        query,
+        blocks_total(team, places_of(lineups, query), index, gap_width + outing.high_width)
+          - blocks_total(team, places_of(lineups, query), index, gap_width),
+      )
     }
+
+    @add_high_gaps(outing, lineups, index)
   }
 
-  outing.notes.each_goal((_, goal) => {
-    entry = @index_of(lineups[goal.place >> 6][goal.place & 63])
-    @goals[entry][Int(goal.is_against)] += 1
-  })
+  prove every query: Query {
+    blocks_total(team, places_of(lineups, query), lineups.size, gap_width + outing.high_width)
+      == graphs.gap_total(team, places_of(lineups, query))
+  } by {
+    graphs.outing_has_blocks(outing)
+    graphs.blocks_have_all_gaps(outing, places_of(lineups, query))
+  }
+}
 
-  outing.notes.each_flagged_part((_, part) => {
-    entry = @index_of(lineups[part.place >> 6][part.place & 63])
-    @seconds[entry] -= u64(part.tally.seconds)
-    @goals[entry][0] -= u64(part.tally.goals_for)
-    @goals[entry][1] -= u64(part.tally.goals_against)
-  })
+inline fn Table.add_low_gaps(edit self, outing: Outing, lineups: [[u32; block_size]], index: Size) {
+  spec team = outing.added.marks
+
+  require outing.blocks.size == lineups.size, index < lineups.size
+  claim every query: Query {
+    @has_gained(
+      old self,
+      query,
+      block_total(team, places_of(lineups, query), index, block_size, gap_width),
+    )
+  }
+
+  gaps = blocks.spread(outing.blocks[index].gaps)
+  var lasting = lasting_places(outing.blocks[index].gaps)
+  proof graphs.block_has_low_gaps(outing, index)
+  prove every query: Query {
+    pending(query, lineups[index], gaps, lasting, block_size)
+      == block_total(team, places_of(lineups, query), index, block_size, gap_width)
+  } by {
+    pending_is_block(query, lineups, gaps, lasting, team, index, block_size)
+  }
+
+  while lasting != 0 {
+    invariant every query: Query {
+      @has_gained(
+        old self,
+        query,
+        block_total(team, places_of(lineups, query), index, block_size, gap_width)
+          - pending(query, lineups[index], gaps, lasting, block_size),
+      )
+    }
+
+    decreases lasting
+
+    lasting =
+      add_known(@buckets, lineups[index], gaps, lasting, edit @seconds, proof_only(@players))
+    if lasting == 0 { break }
+
+    k = lasting.trailing_zeros()
+    entry = @find_or_add(lineups[index][k])
+    add_to(edit @seconds, entry, gaps[k], proof_only(@players))
+    proof one_place_fewer(lineups[index], gaps, lasting, block_size)
+    lasting &= lasting - 1
+  }
+}
+
+inline fn lasting_places(planes: [u64; gap_width]) -> u64 {
+  claim every k in 0..block_size { has_bit(result, k) or blocks.column(planes, k) == 0 }
+
+  var lasting = u64(0)
+  for plane in planes { lasting |= plane }
+  lasting
 }
 
 // Adds the gaps of some places, up to the first whose lineup isn't in its first bucket. Returns the
@@ -222,17 +320,167 @@ inline fn add_known(
   gaps: Row,
   places: u64,
   edit seconds: [u64],
+  entries: ProofOnly<List<u32>>,
 ) -> u64 {
+  proved require is_indexed(buckets, entries), seconds.size == entries.size
+  claim result <= places and seconds.size == old seconds.size
+  claim every query: Query {
+    total_of(entries, seconds, query) + pending(query, lineups, gaps, result, block_size)
+      == total_of(entries, old seconds, query) + pending(query, lineups, gaps, places, block_size)
+  }
+
   var rest = places
   while rest != 0 {
+    invariant rest <= places and seconds.size == old seconds.size
+    invariant every query: Query {
+      total_of(entries, seconds, query) + pending(query, lineups, gaps, rest, block_size)
+        == total_of(entries, old seconds, query) + pending(query, lineups, gaps, places, block_size)
+    }
+
     k = rest.trailing_zeros()
     bucket = buckets[first_bucket(lineups[k], buckets.size)]
     if bucket.players != lineups[k] { break }
-    seconds[bucket.index] += gaps[k]
+    add_to(edit seconds, bucket.index, gaps[k], entries)
+    proof one_place_fewer(lineups, gaps, rest, block_size)
     rest &= rest - 1
   }
 
   rest
+}
+
+inline fn add_to(edit values: [u64], entry: u32, more: u64, entries: ProofOnly<List<u32>>) {
+  proved require values.size == entries.size
+  claim values.size == old values.size and entry < values.size
+  claim every query: Query {
+    total_of(entries, values, query)
+      == total_of(entries, old values, query) + query.share(entries[entry], more)
+  }
+
+  values[entry] += more
+  proof one_value_changes(entries, old values, values, entry)
+}
+
+inline fn Table.add_high_gaps(
+  edit self,
+  outing: Outing,
+  lineups: [[u32; block_size]],
+  index: Size,
+) {
+  spec team = outing.added.marks
+
+  require outing.blocks.size == lineups.size, index < lineups.size
+  claim every query: Query {
+    @has_gained(
+      old self,
+      query,
+      high_total(team, places_of(lineups, query), index, outing.high_width),
+    )
+  }
+
+  for i, plane in outing.high_planes_of(index) {
+    invariant every query: Query {
+      @has_gained(old self, query, high_total(team, places_of(lineups, query), index, i))
+    }
+
+    @add_plane(lineups[index], plane, u64(1) << (gap_width + i))
+    prove every query: Query {
+      high_total(team, places_of(lineups, query), index, i + 1)
+        == high_total(team, places_of(lineups, query), index, i)
+          + pending(query, lineups[index], [1; block_size], plane, block_size)
+            * (1 << (gap_width + i))
+    } by {
+      pending_is_plane(query, lineups, plane, index, block_size)
+      graphs.plane_adds_its_bit(
+        team,
+        places_of(lineups, query),
+        index,
+        block_size,
+        plane,
+        gap_width + i,
+      )
+    }
+  }
+}
+
+// Adds the same seconds for each of some places.
+inline fn Table.add_plane(edit self, lineups: [u32; block_size], places: u64, seconds: u64) {
+  spec ones = [u8(1); block_size]
+
+  claim every query: Query {
+    @has_gained(old self, query, pending(query, lineups, ones, places, block_size) * seconds)
+  }
+
+  var rest = places
+  while rest != 0 {
+    invariant every query: Query {
+      @has_gained(
+        old self,
+        query,
+        pending(query, lineups, ones, places, block_size) * seconds
+          - pending(query, lineups, ones, rest, block_size) * seconds,
+      )
+    }
+
+    decreases rest
+
+    entry = @index_of(lineups[rest.trailing_zeros()])
+    add_to(edit @seconds, entry, seconds, proof_only(@players))
+    proof one_place_fewer(lineups, ones, rest, block_size)
+    rest &= rest - 1
+  }
+}
+
+inline fn Table.add_goals(edit self, outing: Outing, lineups: [[u32; block_size]]) {
+  spec goals = outing.added.goals
+
+  claim every query: Query {
+    @held(query) == (old self).held(query) + goals_in(goals, lineups, query)
+  }
+
+  outing.notes.each_goal((_done, goal) => {
+    invariant every query: Query {
+      @held(query) == (old self).held(query) + goals_in(goals[.._done], lineups, query)
+    }
+
+    prove goal == goals[_done] and goals[.._done + 1] == goals[.._done] + [goal]
+    entry = @index_of(lineup_in(lineups, goal.place))
+    spec before = self
+    @goals[entry][Int(goal.is_against)] += 1
+    proof one_entry_changes(before, self, entry)
+  })
+}
+
+inline fn Table.remove_flagged(edit self, outing: Outing, lineups: [[u32; block_size]]) {
+  spec parts = outing.added.flagged
+
+  claim every query: Query {
+    @held(query)
+      == (old self).held(query) - part_total(parts, query.count, places_of(lineups, query))
+  }
+
+  outing.notes.each_flagged_part((_done, part) => {
+    invariant every query: Query {
+      @held(query)
+        == (old self).held(query)
+          - part_total(parts[.._done], query.count, places_of(lineups, query))
+    }
+
+    prove part == parts[_done] and parts[.._done + 1] == parts[.._done] + [part]
+    entry = @index_of(lineup_in(lineups, part.place))
+    spec before = self
+    @seconds[entry] -= u64(part.tally.seconds)
+    @goals[entry][0] -= u64(part.tally.goals_for)
+    @goals[entry][1] -= u64(part.tally.goals_against)
+    proof one_entry_changes(before, self, entry)
+  })
+}
+
+inline fn lineup_in(lineups: [[u32; block_size]], place: Size) -> u32 {
+  claim every query: Query {
+    graphs.is_chosen(places_of(lineups, query), place) == query.matches(result)
+  }
+
+  lineups[place >> 6][place & 63]
 }
 
 // Visits what each choice of `size` players adds up to, over the lineups that it's part of. The

@@ -116,3 +116,10 @@ pub proof fn one_more_one(word: u64, count: Int) {
     cases count
   }
 }
+
+pub proof fn lowest_bit_goes(mask: u64) {
+  claim every k in 0..64 {
+    has_bit(mask & (mask -% 1), k) == (has_bit(mask, k) and k != mask.trailing_zeros())
+      and (k > mask.trailing_zeros() or has_bit(mask, k) == (k == mask.trailing_zeros()))
+  } by bits
+}

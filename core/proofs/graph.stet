@@ -341,7 +341,7 @@ proof fn short_turns_lead_back(
 
 // Unpacking
 
-proof fn outing_has_blocks(outing: Outing) {
+pub proof fn outing_has_blocks(outing: Outing) {
   claim every place in 0..outing.added.marks.codes.size {
     gap(outing.added.marks, place) < 1 << (gap_width + outing.high_width)
   }

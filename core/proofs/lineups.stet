@@ -1,4 +1,4 @@
-// Why the table finds each entry that it has.
+// Why the table finds each entry that it has, and what its entries add up to.
 
 part of lineups
 
@@ -86,5 +86,192 @@ proof fn swap_keeps_index(
   prove every at, bucket in before { (bucket.players == 0) == (after[at].players == 0) }
   prove every at, bucket in before {
     after[if at == first { found } else if at == found { first } else { at }] == bucket
+  }
+}
+
+// Totals
+
+spec fn total_of(entries: [u32], values: [u64], query: Query) -> Int {
+  opaque
+
+  range_list(0, entries.size).sum(i => term(entries, values, query, i))
+}
+
+spec fn term(entries: [u32], values: [u64], query: Query, i: Int) -> Int {
+  if 0 <= i < min(entries.size, values.size) { query.share(entries[i], values[i]) } else { 0 }
+}
+
+spec fn column(goals: [[u64; 2]], side: Int) -> [u64] {
+  goals.map(both => if side == 0 { both[0] } else { both[1] })
+}
+
+spec fn Table.value(self, entry: Int, count: Count) -> Int {
+  if not (0 <= entry < @players.size) { return 0 }
+  match count {
+    :seconds => @seconds[entry]
+    :goals_for => @goals[entry][0]
+    :goals_against => @goals[entry][1]
+  }
+}
+
+// It has these seconds more than it had, and the same goals.
+spec fn Table.has_gained(self, before: Table, query: Query, seconds: Int) -> Bool {
+  @held(query) == before.held(query) + if query.count is :seconds { seconds } else { 0 }
+}
+
+proof fn zero_adds_nothing(entries: [u32], values: [u64], more_entries: [u32], more_values: [u64]) {
+  require entries.size == values.size,
+    more_entries.size == entries.size + 1,
+    entries.is_prefix_of(more_entries),
+    more_values == values + [0]
+  claim every query: Query {
+    total_of(more_entries, more_values, query) == total_of(entries, values, query)
+  } by {
+    prove range_list(0, entries.size + 1) == range_list(0, entries.size) + [entries.size]
+    sum_same(
+      range_list(0, entries.size),
+      i => term(entries, values, query, i),
+      i => term(more_entries, more_values, query, i),
+    )
+  }
+}
+
+proof fn one_value_changes(entries: [u32], before: [u64], after: [u64], entry: Int) {
+  require before.size == entries.size, after.size == entries.size, 0 <= entry < entries.size
+  require every i in 0..entries.size { i == entry or after[i] == before[i] }
+  claim every query: Query {
+    total_of(entries, after, query)
+      == total_of(entries, before, query)
+        + query.share(entries[entry], after[entry] - before[entry])
+  } by {
+    sum_differs_at(
+      range_list(0, entries.size),
+      entry,
+      i => term(entries, after, query, i),
+      i => term(entries, before, query, i),
+    )
+  }
+}
+
+proof fn one_entry_changes(before: Table, after: Table, entry: Int) {
+  require after.players == before.players, 0 <= entry < before.players.size
+  require every i in 0..before.players.size {
+    i == entry or (after.seconds[i] == before.seconds[i] and after.goals[i] == before.goals[i])
+  }
+
+  claim every query: Query {
+    after.held(query)
+      == before.held(query) + query.share(
+        before.players[entry],
+        after.value(entry, query.count) - before.value(entry, query.count),
+      )
+  }
+
+  one_value_changes(before.players, before.seconds, after.seconds, entry)
+  one_value_changes(before.players, column(before.goals, 0), column(after.goals, 0), entry)
+  one_value_changes(before.players, column(before.goals, 1), column(after.goals, 1), entry)
+}
+
+// Places
+
+spec fn lineup_item(lineups: [[u32; block_size]], place: Int) -> u32 {
+  if 0 <= place < block_size * lineups.size {
+    lineups[place / block_size][place % block_size]
+  } else {
+    0
+  }
+}
+
+spec fn places_of(lineups: [[u32; block_size]], query: Query) -> [Bool] {
+  claim result.size == block_size * lineups.size
+
+  range_list(0, block_size * lineups.size).map(place => query.matches(lineup_item(lineups, place)))
+}
+
+spec fn goals_in(goals: [notes.Goal], lineups: [[u32; block_size]], query: Query) -> Int {
+  if query.count is :seconds {
+    0
+  } else {
+    goal_total(goals, query.count is :goals_against, places_of(lineups, query))
+  }
+}
+
+spec fn high_total(team: Marks, chosen: [Bool], index: Int, planes: Int) -> Int {
+  block_total(team, chosen, index, block_size, gap_width + planes)
+    - block_total(team, chosen, index, block_size, gap_width)
+}
+
+// The gaps that have yet to be added, among a block's first `count` places.
+spec fn pending(
+  query: Query,
+  lineups: [u32; block_size],
+  gaps: Row,
+  places: u64,
+  count: Int,
+) -> Int {
+  decreases count
+  claim places != 0 or result == 0
+
+  if not (0 < count <= block_size) { return 0 }
+  pending(query, lineups, gaps, places, count - 1)
+    + if has_bit(places, count - 1) { query.share(lineups[count - 1], gaps[count - 1]) } else { 0 }
+}
+
+proof fn one_place_fewer(lineups: [u32; block_size], gaps: Row, places: u64, count: Int) {
+  spec k = places.trailing_zeros()
+
+  require places != 0, 0 <= count <= block_size
+  decreases count
+
+  claim every query: Query {
+    pending(query, lineups, gaps, places, count)
+      == pending(query, lineups, gaps, places & (places -% 1), count)
+        + if k < count { query.share(lineups[k], gaps[k]) } else { 0 }
+  }
+
+  vectors.lowest_bit_goes(places)
+  if count > 0 { one_place_fewer(lineups, gaps, places, count - 1) }
+}
+
+proof fn pending_is_block(
+  query: Query,
+  lineups: [[u32; block_size]],
+  gaps: Row,
+  places: u64,
+  team: Marks,
+  index: Int,
+  count: Int,
+) {
+  require 0 <= index < lineups.size, 0 <= count <= block_size
+  require every k in 0..block_size {
+    gaps[k] == graphs.low_bits(graphs.gap(team, block_size * index + k), gap_width)
+      and (has_bit(places, k) or gaps[k] == 0)
+  }
+
+  decreases count
+  claim pending(query, lineups[index], gaps, places, count)
+    == block_total(team, places_of(lineups, query), index, count, gap_width)
+
+  if count > 0 {
+    pending_is_block(query, lineups, gaps, places, team, index, count - 1)
+    prove lineup_item(lineups, block_size * index + count - 1) == lineups[index][count - 1]
+  }
+}
+
+proof fn pending_is_plane(
+  query: Query,
+  lineups: [[u32; block_size]],
+  plane: u64,
+  index: Int,
+  count: Int,
+) {
+  require 0 <= index < lineups.size, 0 <= count <= block_size
+  decreases count
+  claim pending(query, lineups[index], [1; block_size], plane, count)
+    == graphs.plane_total(plane, places_of(lineups, query), index, count)
+
+  if count > 0 {
+    pending_is_plane(query, lineups, plane, index, count - 1)
+    prove lineup_item(lineups, block_size * index + count - 1) == lineups[index][count - 1]
   }
 }
