@@ -3,6 +3,7 @@
 part of floor
 
 import parallel
+import ./core/credit { Question }
 import ./core/pools { Member }
 import ./core/rows
 import ./core/standings
@@ -45,12 +46,7 @@ pub fn League.rank_groups(
 fn League.rank(self, size: GroupSize?, min_seconds: Int, scope: Scope) -> List<Lineup> {
   claim is_best_first(result)
 
-  var by_team = Map<TeamId, List<Member>>()
-  for squad in @squads.all {
-    outings = scope.outings(squad)
-    if outings.is_empty() { continue }
-    by_team.get_or_insert(squad.team, []).push(Member { players: squad.players, outings })
-  }
+  by_team = @members_by_team(scope)
 
   // A lineup whose seconds were all flagged has no row.
   least = max(min_seconds, 1)
@@ -61,4 +57,25 @@ fn League.rank(self, size: GroupSize?, min_seconds: Int, scope: Scope) -> List<L
     row = all.rows[Int(index)]
     Lineup { team: all.team(row), players: all.players(row), tally: row.tally }
   })
+}
+
+// Returns each team's squads, with their outings that are in the scope.
+inline fn League.members_by_team(self, scope: Scope) -> Map<TeamId, List<Member>> {
+  claim every _, members in result {
+    every member in members { member.is_sound(@graph) }
+  }
+
+  var by_team = Map<TeamId, List<Member>>()
+  for index, squad in @squads.all {
+    invariant every _, members in by_team {
+      every member in members { member.is_sound(@graph) }
+    }
+
+    outings = scope.outings(squad)
+    if outings.is_empty() { continue }
+    proof squad_has_roster(self, index, outings, scope)
+    by_team.get_or_insert(squad.team, []).push(Member { players: squad.players, outings })
+  }
+
+  by_team
 }

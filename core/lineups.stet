@@ -3,11 +3,14 @@
 part proofs/lineups
 
 import ./blocks { Row, gap_width }
+import ./credit { Question }
 import ./graph as graphs { Graph, Outing, block_total, blocks_total, goal_total, part_total }
 import ./marks { Marks, block_size }
 import ./notes
+import ./sheets { PlayerId }
 import ./small_groups
 import ./tally { Count, Tally, counted }
+import ./tidy { is_rising }
 import ./vectors
 
 pub const max_players = 32
@@ -37,6 +40,30 @@ pub spec fn Query.matches(self, lineup: u32) -> Bool {
 
 pub spec fn Query.share(self, lineup: u32, amount: Int) -> Int {
   if @matches(lineup) { amount } else { 0 }
+}
+
+// The same question by ids, where bit k stands for `ids[k]`.
+pub spec fn Query.by_ids(self, ids: [PlayerId]) -> Question {
+  players = if vectors.are_below(@players, ids.size) {
+    vectors.picked(ids, @players, 32)
+  } else {
+    []
+  }
+
+  Question { players, is_exact: @is_exact, count: @count }
+}
+
+// Who each slot of a squad is, and who each bit is.
+pub spec data Names { by_slot: List<PlayerId>, by_bit: List<PlayerId> }
+
+pub spec fn Names.agree_with(self, bits: [u8; max_players]) -> Bool {
+  @by_slot.size <= max_players
+    and @by_bit.size <= max_players
+    and is_rising(@by_slot)
+    and is_rising(@by_bit)
+    and every slot, player in @by_slot {
+      bits[slot] < @by_bit.size and @by_bit[bits[slot]] == player
+    }
 }
 
 // What the entries that match add up to.
@@ -177,13 +204,44 @@ pub simd fn Table.add_outings(
   outings: [Size],
   bits: [u8; max_players],
   edit scratch: Scratch,
+  names: ProofOnly<Names>,
 ) {
-  graph.each_outing(outings, (_, outing) => {
+  proved require names.agree_with(bits), credit.have_roster(graph, outings, names.by_slot.size)
+  claim every query: Query {
+    @held(query)
+      == (old self).held(query)
+        + credit.in_outings(graph, outings, names.by_slot, query.by_ids(names.by_bit))
+  }
+
+  graph.each_outing(outings, (_done, outing) => {
+    invariant every query: Query {
+      @held(query)
+        == (old self).held(query)
+          + credit.in_outings(graph, outings[.._done], names.by_slot, query.by_ids(names.by_bit))
+    }
+
     outing.unpack_slots(edit scratch.rows)
     scratch.lineups.grow_to(outing.blocks.size, [0; block_size])
     edit lineups = scratch.lineups[..outing.blocks.size]
     find_lineups(scratch.rows[..lineups.size], bits, edit lineups)
+    proof graphs.outing_has_blocks(outing)
+    proof flips_give_lineups(
+      outing.added.marks,
+      scratch.rows[..lineups.size],
+      bits,
+      lineups,
+      names,
+      outing.added.marks.size,
+    )
     @add_places(outing, lineups)
+    prove every query: Query {
+      outing.added.unflagged(query.count, places_of(lineups, query))
+        == credit.in_outing(graph, outings[_done], names.by_slot, query.by_ids(names.by_bit))
+    } by {
+      lineups_give_credit(graph, outings[_done], lineups, names, query)
+    }
+
+    prove outings[.._done + 1] == outings[.._done] + [outings[_done]]
   })
 }
 
@@ -191,19 +249,63 @@ pub simd fn Table.add_outings(
 // far.
 inline fn find_lineups(rows: [Row], bits: [u8; max_players], edit lineups: [[u32; block_size]]) {
   require rows.size == lineups.size
+  claim lineups.size == rows.size
+  claim every index in 0..rows.size {
+    are_flips(lineups[index], last_before(lineups, index), rows[index], bits, block_size)
+  }
 
   var before = [u32(0); 16]
   for index in 0..rows.size {
-    var row = [u8(0); block_size]
-    for k in 0..block_size { row[k] = bits[Int(rows[index][k] & 31)] }
-    for quarter in 0..4 {
-      var flips = [u32(0); 16]
-      for k in 0..16 { flips[k] = u32(1) << Int(row[16 * quarter + k] & 31) }
-      flipped = vectors.running(flips, 0, (a, b) => a ^ b)
-      for k in 0..16 { lineups[index][16 * quarter + k] = before[k] ^ flipped[k] }
-      for k in 0..16 { before[k] ^= flipped[15] }
+    invariant lineups.size == rows.size
+      and every k in 0..16 { before[k] == last_before(lineups, index) }
+    invariant every done in 0..index {
+      are_flips(lineups[done], last_before(lineups, done), rows[done], bits, block_size)
     }
+
+    flip_block(rows[index], bits, edit before, edit lineups[index])
   }
+}
+
+// Each lane of `before` has the latest lineup.
+inline fn flip_block(
+  slots: Row,
+  bits: [u8; max_players],
+  edit before: [u32; 16],
+  edit lineups: [u32; block_size],
+) {
+  spec first = (old before)[0]
+
+  proved require every k in 0..16 { before[k] == before[0] }
+  claim are_flips(lineups, first, slots, bits, block_size)
+  claim every k in 0..16 { before[k] == lineups[block_size - 1] }
+
+  var row = [u8(0); block_size]
+  for k in 0..block_size { row[k] = bits[Int(slots[k] & 31)] }
+  for quarter in 0..4 {
+    invariant are_flips(lineups, first, slots, bits, 16 * quarter)
+    invariant every k in 0..16 {
+      before[k] == if quarter == 0 { first } else { lineups[16 * quarter - 1] }
+    }
+
+    var flips = [u32(0); 16]
+    for k in 0..16 { flips[k] = u32(1) << Int(row[16 * quarter + k] & 31) }
+    prove every k in 0..16 { flips[k] == flip_of(slots[16 * quarter + k], bits) }
+    flipped = flip_each(flips, edit before)
+    for k in 0..16 { lineups[16 * quarter + k] = flipped[k] }
+  }
+}
+
+inline fn flip_each(flips: [u32; 16], edit before: [u32; 16]) -> [u32; 16] {
+  proved require every k in 0..16 { before[k] == before[0] }
+  claim result[0] == ((old before)[0] ^ flips[0]),
+    every k in 1..16 { result[k] == (result[k - 1] ^ flips[k]) }
+  claim every k in 0..16 { before[k] == result[15] }
+
+  flipped = vectors.running(flips, 0, (a, b) => a ^ b)
+  var lineups = [u32(0); 16]
+  for k in 0..16 { lineups[k] = before[k] ^ flipped[k] }
+  for k in 0..16 { before[k] ^= flipped[15] }
+  lineups
 }
 
 // Every place is added whole, and then its flagged parts are taken out again.

@@ -1,8 +1,11 @@
 // Gathers a team's squads into pools of at most 32 players, so that a ranking can add up several
 // seasons in one table of lineups.
 
-import ./lineups { max_players }
+import ./credit { Question }
+import ./graph { Graph }
+import ./lineups { Names, max_players }
 import ./sheets { PlayerId, TeamId }
+import ./tidy { is_rising }
 
 // A squad's players, and those of its outings that are wanted.
 pub data Member { players: [PlayerId], outings: [Size] }
@@ -26,18 +29,98 @@ pub fn Pool.may_share(self, players: u32) -> Bool {
 
 // Returns the index in the pool of each of a member's players.
 pub fn Pool.bits_of(self, member: Member) -> [u8; max_players] {
+  proved require @has_member(member), not @is_too_large()
+  claim Names { by_slot: member.players, by_bit: @players }.agree_with(result)
+
   var bits = [u8(0); max_players], bit = 0
   for slot, player in member.players {
-    while @players[bit] < player { bit += 1 }
+    invariant 0 <= bit
+      and slot <= max_players
+      and if slot == 0 { bit == 0 } else { bit == bits[slot - 1] }
+    invariant every done in 0..slot {
+      bits[done] < @players.size and @players[bits[done]] == member.players[done]
+    }
+
+    while @players[bit] < player {
+      invariant 0 <= bit <= @players.size and every earlier in 0..bit { @players[earlier] < player }
+
+      bit += 1
+    }
+
     bits[slot] = u8(bit)
   }
 
   bits
 }
 
+pub spec fn Pool.has_member(self, member: Member) -> Bool {
+  is_rising(@players)
+    and is_rising(member.players)
+    and every player in member.players { @players.has(player) }
+}
+
+pub spec fn Member.is_sound(self, graph: Graph) -> Bool {
+  is_rising(@players) and credit.have_roster(graph, @outings, @players.size)
+}
+
+pub spec fn Pool.is_sound(self, graph: Graph) -> Bool {
+  @has_its_members() and every member in @members { member.is_sound(graph) }
+}
+
+pub spec fn Pool.has_its_members(self) -> Bool {
+  @members.size > 0
+    and is_rising(@players)
+    and (every member in @members { @has_member(member) })
+    and (@players.size <= max_players or (@members.size == 1 and @members[0].players == @players))
+}
+
+pub spec fn owed_by(members: [Member], graph: Graph, question: Question) -> Int {
+  members.sum(member => credit.in_outings(graph, member.outings, member.players, question))
+}
+
+pub spec fn owed_by_all(pools: [Pool], graph: Graph, question: Question) -> Int {
+  pools.sum(pool => owed_by(pool.members, graph, question))
+}
+
+pub spec fn members_of(pools: [Pool]) -> [Member] {
+  decreases pools.size
+  claim every pool in pools {
+    every member in pool.members { result.has(member) }
+  }
+
+  last = pools.last() else return []
+  members_of(pools[..pools.size - 1]) + last.members
+}
+
 pub fn gather(team: TeamId, members: [Member]) -> List<Pool> {
+  proved require every member in members { is_rising(member.players) }
+  claim every pool in result { pool.team == team and pool.has_its_members() }
+  claim members_of(result) == members
+
+  var pools = in_pools(team, members)
+  spec before = pools
+  if pools.size > 1 {
+    var seen = Set<PlayerId>()
+    for edit pool in pools { pool.earlier = note_players(pool.players, edit seen) }
+    seen.clear()
+    for edit pool in reverse pools { pool.later = note_players(pool.players, edit seen) }
+  }
+
+  proof members_stay(before, pools)
+  pools
+}
+
+inline fn in_pools(team: TeamId, members: [Member]) -> List<Pool> {
+  proved require every member in members { is_rising(member.players) }
+  claim every pool in result { pool.team == team and pool.has_its_members() }
+  claim members_of(result) == members
+
   var pools = List<Pool>()
-  for member in members {
+  for at, member in members {
+    invariant every pool in pools { pool.team == team and pool.has_its_members() }
+    invariant members_of(pools) == members[..at]
+
+    prove members[..at + 1] == members[..at] + [member]
     if edit pools.last() is some(pool) and union(pool.players, member.players) is some(both) {
       pool.players = both
       pool.members.push(member)
@@ -46,22 +129,29 @@ pub fn gather(team: TeamId, members: [Member]) -> List<Pool> {
     }
   }
 
-  if pools.size > 1 {
-    var seen = Set<PlayerId>()
-    for edit pool in pools { pool.earlier = note_players(pool.players, edit seen) }
-    seen.clear()
-    for edit pool in reverse pools { pool.later = note_players(pool.players, edit seen) }
-  }
-
   pools
 }
 
 // Merges two lists that are in order, or returns none if that would be too many players.
 fn union(a: [PlayerId], b: [PlayerId]) -> List<PlayerId>? {
+  proved require is_rising(a), is_rising(b)
+  claim if result is some(both) {
+    both.size <= max_players
+      and is_rising(both)
+      and (every player in a { both.has(player) })
+      and every player in b { both.has(player) }
+  }
+
   if max(a.size, b.size) > max_players { return none }
   var both = List<PlayerId>(), i = 0, j = 0
   both.reserve(a.size + b.size)
   while i < a.size and j < b.size {
+    invariant 0 <= i <= a.size and 0 <= j <= b.size
+    invariant is_rising(both) and every player in both {
+      (i == a.size or player < a[i]) and (j == b.size or player < b[j])
+    }
+
+    invariant (every k in 0..i { both.has(a[k]) }) and every k in 0..j { both.has(b[k]) }
     decreases a.size + b.size - i - j
 
     both.push(min(a[i], b[j]))
@@ -81,4 +171,14 @@ fn note_players(players: [PlayerId], edit seen: Set<PlayerId>) -> u32 {
   }
 
   known
+}
+
+proof fn members_stay(before: [Pool], after: [Pool]) {
+  require before.size == after.size, every i, pool in before { after[i].members == pool.members }
+  decreases before.size
+  claim members_of(after) == members_of(before)
+
+  if before.size > 0 {
+    members_stay(before[..before.size - 1], after[..before.size - 1])
+  }
 }

@@ -3,7 +3,7 @@
 import parallel
 import ./graph { Graph }
 import ./large_rosters { Totals }
-import ./lineups { Table }
+import ./lineups { Names, Query, Table }
 import ./pools { Pool }
 import ./sheets { PlayerId, TeamId }
 import ./tally { Tally }
@@ -62,6 +62,8 @@ const pools_at_once = 16
 
 // Returns a team's groups of a size, or its lineups if there's none, that have enough seconds.
 pub fn of_team(graph: Graph, team: [Pool], size: Size?, min_seconds: Int) -> Rows {
+  proved require every pool in team { pool.is_sound(graph) }
+
   var all = Rows { sources: team.map(pool => Source { team: pool.team, players: pool.players }) }
   var merger = Merger {}, swept = Totals()
   for first in 0..team.size by pools_at_once {
@@ -94,16 +96,12 @@ pub fn of_team(graph: Graph, team: [Pool], size: Size?, min_seconds: Int) -> Row
 type Found { complete: List<Row> = [], unmerged: List<Row> = [], swept: Totals = Totals() }
 
 fn of_pool(graph: Graph, pool: Pool, source: u32, size: Size?, min_seconds: Int) -> Found {
+  proved require pool.is_sound(graph)
+
   if pool.is_too_large() { return Found { swept: large_rosters.lineups(graph, pool) } }
 
-  outings = pool.members.sum(member => Int(member.outings.size))
-  var table = Table.new(min(128 + 16 * outings, 2000))
-  var scratch = lineups.Scratch {}
+  table = lineups_of(graph, pool)
   var found = Found {}
-  for member in pool.members {
-    table.add_outings(graph, member.outings, pool.bits_of(member), edit scratch)
-  }
-
   if size is some(players) {
     table.each_group(players, pool.players.size, (bits, tally) => {
       found.add(pool, Row { source, bits, tally }, min_seconds)
@@ -113,6 +111,26 @@ fn of_pool(graph: Graph, pool: Pool, source: u32, size: Size?, min_seconds: Int)
   }
 
   found
+}
+
+fn lineups_of(graph: Graph, pool: Pool) -> Table {
+  proved require pool.is_sound(graph), not pool.is_too_large()
+  claim every query: Query {
+    result.held(query) == pools.owed_by(pool.members, graph, query.by_ids(pool.players))
+  }
+
+  outings = pool.members.sum(member => Int(member.outings.size))
+  var table = Table.new(min(128 + 16 * outings, 2000)), scratch = lineups.Scratch {}
+  for at, member in pool.members {
+    invariant every query: Query {
+      table.held(query) == pools.owed_by(pool.members[..at], graph, query.by_ids(pool.players))
+    }
+
+    spec names = Names { by_slot: member.players, by_bit: pool.players }
+    table.add_outings(graph, member.outings, pool.bits_of(member), edit scratch, proof_only(names))
+  }
+
+  table
 }
 
 inline fn Found.add(edit self, pool: Pool, row: Row, min_seconds: Int) {

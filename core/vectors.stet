@@ -123,3 +123,24 @@ pub proof fn lowest_bit_goes(mask: u64) {
       and (k > mask.trailing_zeros() or has_bit(mask, k) == (k == mask.trailing_zeros()))
   } by bits
 }
+
+// The items whose bits are set, among the first `count`.
+pub spec fn picked(items: [u32], bits: u32, count: Int) -> [u32] {
+  opaque
+
+  decreases count
+  claim every item: u32 { result.has(item) == is_chosen(items, bits, count, item) }
+  claim if is_rising(items) { is_rising(result) }
+
+  if count <= 0 { return [] }
+  earlier = picked(items, bits, count - 1)
+  if count <= items.size and has_bit(bits, count - 1) {
+    earlier + [items[count - 1]]
+  } else {
+    earlier
+  }
+}
+
+pub spec fn are_below(bits: u32, count: Int) -> Bool {
+  every k in 0..32 { k < count or not has_bit(bits, k) }
+}

@@ -275,3 +275,161 @@ proof fn pending_is_plane(
     prove lineup_item(lineups, block_size * index + count - 1) == lineups[index][count - 1]
   }
 }
+
+// Lineups
+
+spec fn flip_of(slot: u8, bits: [u8; max_players]) -> u32 {
+  u32(1) <<% Int(bits[Int(slot & 31)] & 31)
+}
+
+spec fn last_before(lineups: [[u32; block_size]], index: Int) -> u32 {
+  if 0 < index <= lineups.size { lineups[index - 1][block_size - 1] } else { 0 }
+}
+
+spec fn are_flips(
+  lineups: [u32; block_size],
+  before: u32,
+  slots: Row,
+  bits: [u8; max_players],
+  count: Int,
+) -> Bool {
+  every k in 0..min(count, block_size) {
+    lineups[k] == ((if k == 0 { before } else { lineups[k - 1] }) ^ flip_of(slots[k], bits))
+  }
+}
+
+// It has the bits of just the players who cover this place.
+spec fn is_lineup(lineup: u32, team: Marks, names: Names, place: Int) -> Bool {
+  opaque
+
+  every k in 0..32 {
+    has_bit(lineup, k)
+      == (k < names.by_bit.size and credit.is_on(team, names.by_slot, names.by_bit[k], place))
+  }
+}
+
+proof fn one_bit_flips(lineup: u32, bit: Int) {
+  require 0 <= bit < 32
+  claim every k in 0..32 {
+    has_bit(lineup ^ (u32(1) <<% bit), k) == (has_bit(lineup, k) != (k == bit))
+  } by bits
+}
+
+proof fn flips_give_lineups(
+  team: Marks,
+  rows: [Row],
+  bits: [u8; max_players],
+  lineups: [[u32; block_size]],
+  names: Names,
+  count: Int,
+) {
+  require team.is_valid(),
+    tidy.are_apart(team.turns),
+    every turn in team.turns { turn.slot < names.by_slot.size }
+  require names.agree_with(bits),
+    graphs.has_slots(rows, team),
+    rows.size == lineups.size,
+    0 <= count <= team.size
+  require every index in 0..rows.size {
+    are_flips(lineups[index], last_before(lineups, index), rows[index], bits, block_size)
+  }
+
+  decreases count
+  claim every place in -1..count { is_lineup(lineup_item(lineups, place), team, names, place) }
+
+  place = count - 1
+  if count > 0 {
+    (slot, before) = (team.slot_at(place), lineup_item(lineups, place - 1))
+    flips_give_lineups(team, rows, bits, lineups, names, place)
+    marks.mark_moves_one_player(team, place)
+    prove slot < names.by_slot.size and graphs.row_item(rows, place) == slot
+    prove lineup_item(lineups, place) == (before ^ flip_of(graphs.row_item(rows, place), bits))
+    prove flip_of(graphs.row_item(rows, place), bits) == u32(1) <<% Int(bits[slot])
+    one_bit_flips(before, bits[slot])
+    prove is_lineup(before, team, names, place - 1)
+    prove every k, player in names.by_bit {
+      credit.is_on(team, names.by_slot, player, place)
+        == (credit.is_on(team, names.by_slot, player, place - 1) != (k == bits[slot]))
+    }
+
+    unfold is_lineup(before, team, names, place - 1)
+  }
+
+  unfold is_lineup(lineup_item(lineups, place), team, names, place)
+}
+
+proof fn masks_compare_by_bits(a: u32, b: u32) {
+  claim (a == b) == every k in 0..32 { has_bit(a, k) == has_bit(b, k) } by bits
+  claim ((a & b) == b) == every k in 0..32 { has_bit(a, k) or not has_bit(b, k) } by bits
+  claim (b == 0) == every k in 0..32 { not has_bit(b, k) } by bits
+}
+
+proof fn bits_match_as_ids(lineup: u32, team: Marks, names: Names, place: Int, query: Query) {
+  require is_lineup(lineup, team, names, place),
+    is_rising(names.by_bit),
+    names.by_bit.size <= max_players
+  require every player in names.by_slot { names.by_bit.has(player) }
+  claim query.matches(lineup) == query.by_ids(names.by_bit).matches(team, names.by_slot, place)
+
+  question = query.by_ids(names.by_bit)
+  masks_compare_by_bits(lineup, query.players)
+  unfold is_lineup(lineup, team, names, place)
+  unfold query.matches(lineup)
+  unfold question.matches(team, names.by_slot, place)
+  if vectors.are_below(query.players, names.by_bit.size) {
+    prove every k, player in names.by_bit {
+      question.players.has(player) == has_bit(query.players, k)
+    }
+
+    prove every player in question.players {
+      vectors.is_chosen(names.by_bit, query.players, 32, player)
+    } by {
+      prove question.players.has(player)
+    }
+
+    prove (question.players.size > 0) == (query.players != 0) by {
+      prove question.players.size == 0 or question.players.has(question.players[0])
+    }
+
+    prove ((lineup & query.players) == query.players)
+      == every player in question.players { credit.is_on(team, names.by_slot, player, place) }
+  }
+}
+
+proof fn lineups_give_credit(
+  graph: Graph,
+  number: Int,
+  lineups: [[u32; block_size]],
+  names: Names,
+  query: Query,
+) {
+  spec outing = graph.added[number]
+
+  require 0 <= number < graph.added.size,
+    outing.is_sound(),
+    outing.marks.codes.size == block_size * lineups.size
+  require is_rising(names.by_bit),
+    names.by_bit.size <= max_players,
+    every player in names.by_slot { names.by_bit.has(player) }
+  require every place in 0..outing.marks.size {
+    is_lineup(lineup_item(lineups, place), outing.marks, names, place)
+  }
+
+  claim outing.unflagged(query.count, places_of(lineups, query))
+    == credit.in_outing(graph, number, names.by_slot, query.by_ids(names.by_bit))
+
+  question = query.by_ids(names.by_bit)
+  prove every place in 0..outing.marks.size {
+    query.matches(lineup_item(lineups, place))
+      == question.matches(outing.marks, names.by_slot, place)
+  } by {
+    bits_match_as_ids(lineup_item(lineups, place), outing.marks, names, place, query)
+  }
+
+  graphs.padding_adds_nothing(
+    outing,
+    places_of(lineups, query),
+    question.places(outing.marks, names.by_slot),
+  )
+  unfold credit.in_outing(graph, number, names.by_slot, question)
+}

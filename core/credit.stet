@@ -1,0 +1,57 @@
+// What a ranking owes some players, place by place. Every way of adding up a ranking is proved
+// against this, and none of it is built.
+
+import ./graph { Graph }
+import ./marks { Marks }
+import ./sheets { PlayerId }
+import ./tally { Count }
+import ./tidy { is_rising }
+
+// Asks about the time in which just these players were on, or else they and any others.
+pub spec data Question { players: List<PlayerId>, is_exact: Bool, count: Count }
+
+pub spec fn is_on(team: Marks, roster: [PlayerId], player: PlayerId, place: Int) -> Bool {
+  any slot in 0..roster.size { roster[slot] == player and team.covers(slot, place) }
+}
+
+// Some players are only ever named in one way, which is in order of their ids.
+pub spec fn Question.matches(self, team: Marks, roster: [PlayerId], place: Int) -> Bool {
+  opaque
+
+  @players.size > 0
+    and is_rising(@players)
+    and (every player in @players { is_on(team, roster, player, place) })
+    and (not @is_exact or every player in roster {
+      @players.has(player) or not is_on(team, roster, player, place)
+    })
+}
+
+pub spec fn Question.places(self, team: Marks, roster: [PlayerId]) -> [Bool] {
+  claim result.size == team.codes.size
+
+  range_list(0, team.codes.size).map(place => @matches(team, roster, place))
+}
+
+pub spec fn in_outing(graph: Graph, number: Int, roster: [PlayerId], question: Question) -> Int {
+  opaque
+
+  outing = graph.added.get(number) else return 0
+  outing.unflagged(question.count, question.places(outing.marks, roster))
+}
+
+pub spec fn in_outings(
+  graph: Graph,
+  numbers: [Size],
+  roster: [PlayerId],
+  question: Question,
+) -> Int {
+  numbers.sum(number => in_outing(graph, number, roster, question))
+}
+
+// These outings are in the graph, and each of their slots is in a roster of this size.
+pub spec fn have_roster(graph: Graph, numbers: [Size], roster_size: Int) -> Bool {
+  every number in numbers {
+    number < graph.added.size
+      and every turn in graph.added[number].marks.turns { turn.slot < roster_size }
+  }
+}
