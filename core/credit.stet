@@ -4,7 +4,7 @@
 import ./graph { Graph }
 import ./marks { Marks }
 import ./sheets { PlayerId }
-import ./tally { Count }
+import ./tally { Count, Tally, counted }
 import ./tidy { is_rising }
 
 // Asks about the time in which just these players were on, or else they and any others.
@@ -24,6 +24,23 @@ pub spec fn Question.matches(self, team: Marks, roster: [PlayerId], place: Int) 
     and (not @is_exact or every player in roster {
       @players.has(player) or not is_on(team, roster, player, place)
     })
+}
+
+// The same, of a lineup that's given by its ids.
+pub spec fn Question.fits(self, lineup: [PlayerId]) -> Bool {
+  opaque
+
+  @players.size > 0
+    and is_rising(@players)
+    and if @is_exact {
+      @players == lineup
+    } else {
+      every player in @players { lineup.has(player) }
+    }
+}
+
+pub spec fn Question.share(self, lineup: [PlayerId], tally: Tally) -> Int {
+  if @fits(lineup) { counted(tally, @count) } else { 0 }
 }
 
 pub spec fn Question.places(self, team: Marks, roster: [PlayerId]) -> [Bool] {
@@ -53,5 +70,23 @@ pub spec fn have_roster(graph: Graph, numbers: [Size], roster_size: Int) -> Bool
   every number in numbers {
     number < graph.added.size
       and every turn in graph.added[number].marks.turns { turn.slot < roster_size }
+  }
+}
+
+pub proof fn lineup_fits_its_place(
+  lineup: [PlayerId],
+  team: Marks,
+  roster: [PlayerId],
+  place: Int,
+) {
+  require is_rising(lineup),
+    every player: PlayerId { lineup.has(player) == is_on(team, roster, player, place) }
+  claim every question: Question {
+    question.fits(lineup) == question.matches(team, roster, place)
+  } by {
+    unfold question.fits(lineup)
+    unfold question.matches(team, roster, place)
+    tidy.same_ids_are_equal(question.players, lineup)
+    prove every player in lineup { lineup.has(player) and roster.has(player) }
   }
 }

@@ -1,33 +1,169 @@
 // Adds up lineups and groups by their players' ids, for rosters that are too long for a table of
 // bits.
 
-import ./graph { Graph }
+part proofs/large_rosters
+
+import masks
+import ./credit { Question }
+import ./graph as graphs { Graph, Outing }
+import ./marks { Marks }
 import ./pools { Pool }
 import ./sheets { PlayerId }
-import ./sweep
-import ./tally { Tally }
+import ./sweep { Step, Walk }
+import ./tally { Measure, Shared, Tally, measured }
+import ./tidy { Slot, is_choice, is_rising }
 import ./vectors
 
 // A key has players' ids in order.
 pub type Totals = Map<List<PlayerId>, Tally>
 
-pub fn lineups(graph: Graph, pool: Pool) -> Totals {
-  var totals = Totals(), key = List.filled(pool.players.size, PlayerId(0))
-  for outing in pool.members[0].outings {
-    sweep.each_stint(graph, outing, pool.players.size, (is_on, tally) => {
-      var size = 0
-      for index, word in is_on {
-        vectors.each_bit(word, bit => {
-          key[size] = pool.players[64 * index + bit]
-          size += 1
-        })
-      }
+pub spec fn held(totals: Totals, question: Question) -> Int {
+  totals.entry_list().sum(entry => question.share(entry.key, entry.value))
+}
 
-      if size > 0 { totals.get_or_insert(key[..size], Tally {}).add(tally) }
-    })
+pub spec fn has_sound_keys(totals: Totals) -> Bool {
+  every key, _ in totals { key.size > 0 and is_rising(key) }
+}
+
+pub inline fn add(edit totals: Totals, key: [PlayerId], tally: Tally) {
+  proved require has_sound_keys(totals), key.size > 0, is_rising(key)
+  claim has_sound_keys(totals)
+  claim every question: Question {
+    held(totals, question) == held(old totals, question) + question.share(key, tally)
+  }
+
+  totals.get_or_insert(key, Tally {}).add(tally)
+}
+
+// Adds up each lineup's seconds and goals outside flagged stretches.
+pub fn lineups(graph: Graph, pool: Pool) -> Totals {
+  spec outings = pool.members[0].outings
+
+  proved require pool.is_sound(graph), pool.is_too_large()
+  claim has_sound_keys(result)
+  claim every question: Question {
+    held(result, question) == pools.owed_by(pool.members, graph, question)
+  }
+
+  var totals = Totals()
+  for at, number in pool.members[0].outings {
+    invariant has_sound_keys(totals)
+    invariant every question: Question {
+      held(totals, question) == credit.in_outings(graph, outings[..at], pool.players, question)
+    }
+
+    outing = graph.outing(number)
+    add_outing(edit totals, outing, pool.players)
+    prove every question: Question {
+      credit.in_outing(graph, number, pool.players, question)
+        == owed_so_far(outing.added, pool.players, question, outing.added.marks.size)
+    } by {
+      marks_give_credit(graph, number, pool.players, question)
+    }
+
+    prove outings[..at + 1] == outings[..at] + [number]
   }
 
   totals
+}
+
+inline fn add_outing(edit totals: Totals, outing: Outing, roster: [PlayerId]) {
+  spec team = outing.added.marks
+
+  proved require has_sound_keys(totals),
+    is_rising(roster),
+    every turn in team.turns { turn.slot < roster.size }
+  claim has_sound_keys(totals)
+  claim every question: Question {
+    held(totals, question)
+      == held(old totals, question) + owed_so_far(outing.added, roster, question, team.size)
+  }
+
+  var is_on = List.filled(roster.size.ceil_div(64), u64(0))
+  var key = List.filled(roster.size, PlayerId(0))
+  proof marks.nobody_covers_the_ends(team)
+  var walk = Walk.new(outing)
+  for place in 0..walk.size() {
+    invariant walk.outing.added == outing.added and walk.position == place
+    invariant has_sound_keys(totals)
+      and every other: Int { has_slot(is_on, other) == team.covers(other, place - 1) }
+    invariant every question: Question {
+      held(totals, question)
+        == held(old totals, question) + owed_so_far(outing.added, roster, question, place)
+    }
+
+    Step { slot, here, .. } = walk.step()
+    flip(edit is_on, slot)
+    proof marks.mark_moves_one_player(team, place)
+    prove every other: Int { has_slot(is_on, other) == team.covers(other, place) }
+    proof place_is_owed(outing.added, roster, place, here)
+    if here.total != here.flagged {
+      size = name_players(is_on, roster, edit key)
+      proof credit.lineup_fits_its_place(key[..size], team, roster, place)
+      prove size > 0 or every question: Question { not question.fits(key[..size]) }
+      if size > 0 {
+        add(edit totals, key[..size], here.total.since(here.flagged))
+      }
+    }
+  }
+}
+
+inline fn flip(edit words: [u64], slot: Slot) {
+  claim words.size == old words.size
+  claim every other: Int {
+    has_slot(words, other) == (has_slot(old words, other) != (other == slot))
+  }
+
+  proof one_bit_flips(words.get(slot >> 6) else 0, slot & 63)
+  words[slot >> 6] ^= u64(1) << (slot & 63)
+}
+
+// Puts the players who are on at the start of the key, and counts them.
+inline fn name_players(is_on: [u64], roster: [PlayerId], edit key: [PlayerId]) -> Size {
+  proved require is_rising(roster)
+  claim key.size == old key.size and result <= key.size
+  claim is_rising(key[..result])
+  claim every player: PlayerId {
+    key[..result].has(player)
+      == any slot in 0..roster.size { roster[slot] == player and has_slot(is_on, slot) }
+  }
+
+  var size = 0
+  for index, word in is_on {
+    invariant key.size == old key.size and 0 <= size <= key.size
+    invariant are_named(key[..size], is_on, roster, 64 * index)
+
+    var rest = word
+    spec var done = 0
+    while rest != 0 {
+      invariant key.size == old key.size and 0 <= size <= key.size
+      invariant vectors.is_rest_of(rest, word, done)
+        and are_named(key[..size], is_on, roster, 64 * index + done)
+      decreases rest
+
+      proof vectors.next_bit(rest, word, done)
+      bit = masks.first_set_bit(rest)
+      player = roster[64 * index + bit]
+      prove every slot in 64 * index + done..64 * index + bit { not has_slot(is_on, slot) } by {
+        prove not has_bit(word, slot - 64 * index)
+      }
+
+      proof one_more_is_named(key[..size], is_on, roster, 64 * index + done, 64 * index + bit)
+      spec before = key[..size]
+      key[size] = player
+      size += 1
+      prove key[..size] == before + [player]
+      rest = masks.clear_first_set_bit(rest)
+      spec done = bit + 1
+    }
+
+    proof vectors.next_bit(rest, word, done)
+    prove every slot in 64 * index + done..64 * index + 64 { not has_slot(is_on, slot) } by {
+      prove not has_bit(word, slot - 64 * index)
+    }
+  }
+
+  size
 }
 
 // Returns what each choice of `size` players adds up to, over the lineups that it's part of.

@@ -92,22 +92,18 @@ fn happenings(outing: Outing) -> List<Happening> {
   all
 }
 
-// Adds all that happened at a place to the score. `next` is the first happening that's not yet in
-// it.
-inline fn Unpacked.add_place(
+// Returns all that happened at a place. `next` is the first happening that hasn't been read.
+inline fn Unpacked.read_place(
   self,
   place: Size,
-  edit score: Shared,
   edit next: Size,
   added: ProofOnly<Added>,
-) {
+) -> Shared {
   proved require @is_of(added), place < @slots.size, is_next(@happenings, next, place)
   claim is_next(@happenings, next, place + 1)
-  claim every measure: Measure {
-    measured(score, measure) == measured(old score, measure) + added.at(measure, place)
-  }
+  claim every measure: Measure { measured(result, measure) == added.at(measure, place) }
 
-  score.total.seconds += @gaps[place]
+  var score = Shared { total: Tally { seconds: @gaps[place] } }
   spec begun = score
   while @happenings.get(next) is some(happening) and happening.place == place {
     invariant old next <= next <= @happenings.size
@@ -135,6 +131,8 @@ inline fn Unpacked.add_place(
     prove happened_at(@happenings[next..], measure, place) == 0
       and happened_at(@happenings[..old next], measure, place) == 0
   }
+
+  score
 }
 
 inline fn is_entrance_at(outing: Outing, position: Size) -> Bool {
@@ -148,18 +146,44 @@ inline fn is_entrance_at(outing: Outing, position: Size) -> Bool {
   ((entrances >> (position & 63)) & 1) == 1
 }
 
-// Visits each mark's slot, whether it's an entrance, and all that has happened since the first
-// mark.
-pub inline fn each_mark(graph: Graph, number: Size, visit: fn(Slot, Bool, Shared)) {
-  outing = graph.outing(number)
-  unpacked = unpack(outing)
-  var score = Shared {}, next: Size = 0
-  for position, slot in unpacked.slots {
-    invariant is_next(unpacked.happenings, next, position)
+// A mark, and what happened between it and the next.
+pub data Step { slot: Slot, is_entrance: Bool, here: Shared }
 
-    visit(slot, is_entrance_at(outing, position), score)
-    unpacked.add_place(position, edit score, edit next, outing.added)
+pub type Walk {
+  pub readonly outing: Outing,
+  unpacked: Unpacked,
+  pub readonly position: Size = 0,
+  next: Size = 0,
+}
+  claim @unpacked.is_of(@outing.added) and is_next(@unpacked.happenings, @next, @position)
+
+pub inline fn Walk.new(outing: Outing) -> Walk {
+  claim result.outing.added == outing.added and result.position == 0
+
+  Walk { outing, unpacked: unpack(outing) }
+}
+
+pub inline fn Walk.size(self) -> Size {
+  claim result == @outing.added.marks.size
+
+  @unpacked.slots.size
+}
+
+pub inline fn Walk.step(edit self) -> Step {
+  spec added = old @outing.added
+
+  claim @outing.added == added and @position == old @position + 1
+  claim result.slot == added.marks.slot_at(old @position)
+  claim result.is_entrance == (added.marks.codes[old @position] >= marks.entrance_bit)
+  claim every measure: Measure {
+    measured(result.here, measure) == added.at(measure, old @position)
   }
+
+  slot = @unpacked.slots[@position]
+  is_entrance = is_entrance_at(@outing, @position)
+  here = @unpacked.read_place(@position, edit @next, @outing.added)
+  @position += 1
+  Step { slot, is_entrance, here }
 }
 
 // Adds up the time in which all of these slots were on, in each outing.
@@ -205,25 +229,24 @@ inline fn together_in(
     measured(result, measure) == outing.added.total(measure, chosen)
   }
 
-  unpacked = unpack(outing)
   proof marks.nobody_covers_the_ends(team)
   proof all_are_missing_at_first(team, is_wanted)
-  var shared = Shared {}, missing = wanted, next: Size = 0
-  for position, slot in unpacked.slots {
-    invariant is_next(unpacked.happenings, next, position)
+  var shared = Shared {}, missing = wanted, walk = Walk.new(outing)
+  for position in 0..walk.size() {
+    invariant walk.outing.added == outing.added
+      and walk.position == position
       and missing == missing_at(team, is_wanted, position - 1)
     invariant every measure: Measure {
       measured(shared, measure) == outing.added.total(measure, chosen[..position])
     }
 
+    Step { slot, is_entrance, here } = walk.step()
     if is_wanted[slot] {
-      missing += if is_entrance_at(outing, position) { -1 } else { 1 }
+      missing += if is_entrance { -1 } else { 1 }
     }
 
     proof mark_changes_missing(team, is_wanted, slots, position)
-    var score = Shared {}
-    unpacked.add_place(position, edit score, edit next, outing.added)
-    if missing == 0 { shared.add(score) }
+    if missing == 0 { shared.add(here) }
     prove every measure: Measure {
       measured(shared, measure) == outing.added.total(measure, chosen[..position + 1])
     } by {
@@ -240,29 +263,15 @@ pub fn partners(graph: Graph, outings: [Size], roster_size: Size, own: Slot) -> 
   var totals = List.filled(roster_size, Shared {}), entered = copy totals
   for number in outings {
     // This clock only runs while the player is on. A teammate shares what passes during a shift.
-    var clock = Shared {}, previous = Shared {}, is_on = false
-    each_mark(graph, number, (slot, is_entrance, score) => {
-      if is_on { clock.add(score.since(previous)) }
-      previous = score
+    var clock = Shared {}, is_on = false
+    var walk = Walk.new(graph.outing(number))
+    for _ in 0..walk.size() {
+      Step { slot, is_entrance, here } = walk.step()
       if slot == own { is_on = is_entrance }
       if is_entrance { entered[slot] = clock } else { totals[slot].add(clock.since(entered[slot])) }
-    })
+      if is_on { clock.add(here) }
+    }
   }
 
   totals
-}
-
-// Visits a bit for each slot that's on the floor, and how they fared outside flagged stretches, for
-// each time between two changes that has any such seconds.
-pub inline fn each_stint(graph: Graph, number: Size, roster_size: Size, visit: fn([u64], Tally)) {
-  var is_on = List.filled(roster_size.ceil_div(64), u64(0)), began = Tally {}
-  each_mark(graph, number, (slot, _, score) => {
-    if score.total.seconds - score.flagged.seconds > began.seconds {
-      now = score.total.since(score.flagged)
-      visit(is_on, now.since(began))
-      began = now
-    }
-
-    is_on[slot >> 6] ^= u64(1) << (slot & 63)
-  })
 }

@@ -19,6 +19,10 @@ pub spec fn is_rising(ids: [PlayerId]) -> Bool {
   }
 }
 
+pub spec fn is_choice(some_ids: [PlayerId], ids: [PlayerId]) -> Bool {
+  is_rising(some_ids) and every id in some_ids { ids.has(id) }
+}
+
 // The roster has each player on the sheet once, in order, and nobody else.
 pub spec fn is_roster_of(roster: [PlayerId], shifts: [Shift]) -> Bool {
   is_rising(roster)

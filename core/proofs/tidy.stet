@@ -45,3 +45,25 @@ pub proof fn list_counts_heads(ids: [Int], shifts: [Shift], second: Second) {
   pigeonhole(ids, id => id, all)
   pigeonhole(all, id => id, ids)
 }
+
+pub proof fn same_ids_are_equal(a: [PlayerId], b: [PlayerId]) {
+  claim if is_choice(a, b) and is_choice(b, a) { a == b }
+
+  choice_is_no_longer(a, b)
+  choice_is_no_longer(b, a)
+}
+
+pub proof fn choice_is_no_longer(some_ids: [PlayerId], ids: [PlayerId]) {
+  decreases ids.size
+  claim if is_choice(some_ids, ids) and is_rising(ids) {
+    some_ids.size < ids.size or some_ids == ids
+  }
+
+  if some_ids.size > 0 and ids.size > 0 and is_choice(some_ids, ids) and is_rising(ids) {
+    prove ids.has(some_ids[0]) and ids[0] <= some_ids[0]
+    rest = if some_ids[0] == ids[0] { some_ids[1..] } else { some_ids }
+    prove is_choice(rest, ids[1..])
+    choice_is_no_longer(rest, ids[1..])
+    prove ids == [ids[0]] + ids[1..] and some_ids == [some_ids[0]] + some_ids[1..]
+  }
+}

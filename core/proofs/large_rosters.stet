@@ -1,0 +1,95 @@
+// Why a bit for each slot names a place's lineup.
+
+part of large_rosters
+
+// What an outing's first `count` places owe.
+spec fn owed_so_far(
+  outing: graphs.Added,
+  roster: [PlayerId],
+  question: Question,
+  count: Int,
+) -> Int {
+  opaque
+
+  claim count != 0 or result == 0
+
+  places = question.places(outing.marks, roster)
+  if 0 <= count <= places.size { outing.unflagged(question.count, places[..count]) } else { 0 }
+}
+
+proof fn place_is_owed(outing: graphs.Added, roster: [PlayerId], place: Int, here: Shared) {
+  require 0 <= place < outing.marks.size,
+    every measure: Measure { measured(here, measure) == outing.at(measure, place) }
+  claim every question: Question {
+    owed_so_far(outing, roster, question, place + 1)
+      == owed_so_far(outing, roster, question, place)
+        + if question.matches(outing.marks, roster, place) {
+          tally.counted(here.total, question.count) - tally.counted(here.flagged, question.count)
+        } else {
+          0
+        }
+  } by {
+    unfold owed_so_far(outing, roster, question, place + 1)
+    unfold owed_so_far(outing, roster, question, place)
+    graphs.one_more_place(
+      outing,
+      Measure { count: question.count, is_flagged: false },
+      question.places(outing.marks, roster),
+      place,
+    )
+    graphs.one_more_place(
+      outing,
+      Measure { count: question.count, is_flagged: true },
+      question.places(outing.marks, roster),
+      place,
+    )
+  }
+}
+
+proof fn marks_give_credit(graph: Graph, number: Int, roster: [PlayerId], question: Question) {
+  spec outing = graph.added[number]
+
+  require 0 <= number < graph.added.size, outing.is_sound()
+
+  claim credit.in_outing(graph, number, roster, question)
+    == owed_so_far(outing, roster, question, outing.marks.size)
+
+  places = question.places(outing.marks, roster)
+  graphs.padding_adds_nothing(outing, places[..outing.marks.size], places)
+}
+
+spec fn has_slot(words: [u64], slot: Int) -> Bool {
+  0 <= slot < 64 * words.size and has_bit(words[slot / 64], slot % 64)
+}
+
+proof fn one_bit_flips(word: u64, bit: Int) {
+  require 0 <= bit < 64
+  claim every k in 0..64 {
+    has_bit(word ^ (u64(1) <<% bit), k) == (has_bit(word, k) != (k == bit))
+  } by bits
+}
+
+// These are the players who are on, among the first `count` slots.
+spec fn are_named(players: [PlayerId], is_on: [u64], roster: [PlayerId], count: Int) -> Bool {
+  is_rising(players) and every player: PlayerId {
+    players.has(player) == any slot in 0..roster.size {
+      slot < count and roster[slot] == player and has_slot(is_on, slot)
+    }
+  }
+}
+
+proof fn one_more_is_named(
+  players: [PlayerId],
+  is_on: [u64],
+  roster: [PlayerId],
+  count: Int,
+  next: Int,
+) {
+  require is_rising(roster),
+    are_named(players, is_on, roster, count),
+    0 <= count <= next < roster.size
+  require has_slot(is_on, next), every slot in count..next { not has_slot(is_on, slot) }
+  claim are_named(players + [roster[next]], is_on, roster, next + 1)
+
+  prove every player in players { player < roster[next] } by { prove players.has(player) }
+}
