@@ -43,6 +43,17 @@ pub spec fn Question.share(self, lineup: [PlayerId], tally: Tally) -> Int {
   if @fits(lineup) { counted(tally, @count) } else { 0 }
 }
 
+// What a row for just these players should have, in a ranking of groups of a size, or of lineups
+// if there's none.
+pub spec fn Question.for_size(self, size: Size?) -> Question {
+  wanted = size else return self
+  Question {
+    players: if @players.size == wanted { @players } else { [] },
+    is_exact: false,
+    count: @count,
+  }
+}
+
 pub spec fn Question.places(self, team: Marks, roster: [PlayerId]) -> [Bool] {
   claim result.size == team.codes.size
 

@@ -168,31 +168,95 @@ inline fn name_players(is_on: [u64], roster: [PlayerId], edit key: [PlayerId]) -
 
 // Returns what each choice of `size` players adds up to, over the lineups that it's part of.
 pub fn groups(by_lineup: Totals, size: Size) -> Totals {
-  var totals = Totals()
+  proved require has_sound_keys(by_lineup), size > 0
+  claim has_sound_keys(result)
+  claim every question: Question {
+    if question.is_exact {
+      held(result, question) == held(by_lineup, question.for_size(size))
+    }
+  }
+
+  var totals = Totals(), chosen = List<PlayerId>()
+  spec var done = 0
   for lineup, tally in by_lineup {
-    each_subset(lineup, size, subset => totals.get_or_insert(subset, Tally {}).add(tally))
+    invariant has_sound_keys(totals) and chosen.size == 0
+    invariant 0 <= done <= by_lineup.size and _rest.entry_list() == by_lineup.entry_list()[done..]
+    invariant every question: Question {
+      if question.is_exact {
+        held(totals, question) == by_lineup.entry_list()[..done]
+          .sum(entry => question.for_size(size).share(entry.key, entry.value))
+      }
+    }
+
+    if size <= lineup.size { add_choices(edit totals, edit chosen, lineup, size, tally) }
+    proof if size > lineup.size { too_few_are_left([], lineup, size, tally) }
+    proof choices_are_groups(lineup, size, tally)
+    spec done += 1
   }
 
   totals
 }
 
-fn each_subset(players: [PlayerId], size: Size, visit: fn([PlayerId])) {
-  if size > players.size { return }
-
-  // These are indexes into the players, in order.
-  var chosen = List.filled_by(size, i => i), subset = copy players[..size]
-  spare = players.size - size
-  loop {
-    visit(subset)
-
-    // The last index that has room moves on by one, and those after it close up behind it.
-    var moved = size - 1
-    while moved >= 0 and chosen[moved] == moved + spare { moved -= 1 }
-    if moved < 0 { return }
-    next = chosen[moved] + 1
-    for i in moved..size {
-      chosen[i] = next + i - moved
-      subset[i] = players[chosen[i]]
+// Adds the tally to `chosen` with each choice of `count` more players from `from`.
+fn add_choices(
+  edit totals: Totals,
+  edit chosen: List<PlayerId>,
+  from: [PlayerId],
+  count: Size,
+  tally: Tally,
+) {
+  require count <= from.size
+  proved require has_sound_keys(totals), is_rising(chosen + from), chosen.size + count > 0
+  decreases count
+  claim has_sound_keys(totals) and chosen == old chosen
+  claim every question: Question {
+    if question.is_exact {
+      held(totals, question)
+        == held(old totals, question) + choice_share(question, chosen, from, count, tally)
     }
   }
+
+  spec first = chosen
+  spare = from.size - count
+  for taken in 0..count {
+    invariant has_sound_keys(totals) and chosen == first + from[..taken]
+    invariant every question: Question {
+      if question.is_exact {
+        held(totals, question) + choice_share(question, chosen, from[taken..], count - taken, tally)
+          == held(old totals, question) + choice_share(question, first, from, count, tally)
+      }
+    }
+
+    (rest, left) = (from[taken..], count - taken)
+    spec before = totals
+    prove is_rising(chosen + rest)
+    for skipped in 1..spare + 1 {
+      invariant has_sound_keys(totals) and chosen == first + from[..taken]
+      invariant every question: Question {
+        if question.is_exact {
+          held(totals, question) + choice_share(question, chosen, rest[skipped..], left, tally)
+            == held(before, question) + choice_share(question, chosen, rest[1..], left, tally)
+        }
+      }
+
+      prove is_rising(chosen + rest[skipped..])
+        and chosen + [rest[skipped]] + rest[skipped + 1..] == chosen + rest[skipped..]
+        and rest[skipped..][1..] == rest[skipped + 1..]
+      proof first_is_chosen_or_not(chosen, rest[skipped..], left, tally)
+      chosen.push(rest[skipped])
+
+      // allow(deep-input): each call takes a player and skips one, so n levels need 2^n groups.
+      add_choices(edit totals, edit chosen, rest[skipped + 1..], left - 1, tally)
+      chosen.truncate(chosen.size - 1)
+    }
+
+    proof too_few_are_left(chosen, rest[spare + 1..], left, tally)
+    proof first_is_chosen_or_not(chosen, rest, left, tally)
+    prove rest[1..] == from[taken + 1..]
+    chosen.push(rest[0])
+  }
+
+  proof nobody_is_left_to_choose(chosen, from[count..], tally)
+  add(edit totals, chosen, tally)
+  chosen.truncate(chosen.size - count)
 }

@@ -62,7 +62,7 @@ const pools_at_once = 16
 
 // Returns a team's groups of a size, or its lineups if there's none, that have enough seconds.
 pub fn of_team(graph: Graph, team: [Pool], size: Size?, min_seconds: Int) -> Rows {
-  proved require every pool in team { pool.is_sound(graph) }
+  proved require size != 0, every pool in team { pool.is_sound(graph) }
 
   var all = Rows { sources: team.map(pool => Source { team: pool.team, players: pool.players }) }
   var merger = Merger {}, swept = Totals()

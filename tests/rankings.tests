@@ -70,3 +70,12 @@ test "a roster can be longer than a word has bits" {
   expect league_of(games).rank_lineups(min_seconds: 0)
     == model.rank_lineups(model.ticks(games, 6, floor.Scope {}), 0)
 }
+
+test "a group can be nearly all of a huge lineup" {
+  home = List.filled_by(300, i => shift(PlayerId(i), 0, 10))
+  league = league_of([game(home, scored: [10])], max_players: 300)
+  everyone = home.map(own => own.player)
+  expect league.rank_groups(300, min_seconds: 0) == [lineup(1, everyone, tally(10, 1, 0))]
+  expect league.rank_groups(299, min_seconds: 0)
+    == everyone.reversed().map(out => lineup(1, everyone.filter(id => id != out), tally(10, 1, 0)))
+}

@@ -1,4 +1,4 @@
-// Why a bit for each slot names a place's lineup.
+// Why a bit for each slot names a place's lineup, and why each group is chosen once.
 
 part of large_rosters
 
@@ -92,4 +92,76 @@ proof fn one_more_is_named(
   claim are_named(players + [roster[next]], is_on, roster, next + 1)
 
   prove every player in players { player < roster[next] } by { prove players.has(player) }
+}
+
+// The tally, if the question is about `chosen` and `count` more players from `from`.
+spec fn choice_share(
+  question: Question,
+  chosen: [PlayerId],
+  from: [PlayerId],
+  count: Int,
+  whole: Tally,
+) -> Int {
+  opaque
+
+  if question.players.size == chosen.size + count
+      and chosen.is_prefix_of(question.players)
+      and is_choice(question.players[chosen.size..], from) {
+    tally.counted(whole, question.count)
+  } else {
+    0
+  }
+}
+
+proof fn choices_are_groups(lineup: [PlayerId], size: Size, whole: Tally) {
+  require size > 0
+  claim every question: Question {
+    choice_share(question, [], lineup, size, whole) == question.for_size(size).share(lineup, whole)
+  } by {
+    unfold choice_share(question, [], lineup, size, whole)
+    unfold question.for_size(size).fits(lineup)
+  }
+}
+
+proof fn too_few_are_left(chosen: [PlayerId], from: [PlayerId], count: Int, whole: Tally) {
+  require is_rising(from), from.size < count
+  claim every question: Question { choice_share(question, chosen, from, count, whole) == 0 } by {
+    tidy.choice_is_no_longer(question.players[min(chosen.size, question.players.size)..], from)
+  }
+}
+
+proof fn nobody_is_left_to_choose(chosen: [PlayerId], from: [PlayerId], whole: Tally) {
+  require is_rising(chosen), chosen.size > 0
+  claim every question: Question {
+    if question.is_exact {
+      choice_share(question, chosen, from, 0, whole) == question.share(chosen, whole)
+    }
+  } by {
+    unfold choice_share(question, chosen, from, 0, whole)
+    unfold question.fits(chosen)
+  }
+}
+
+proof fn first_is_chosen_or_not(chosen: [PlayerId], from: [PlayerId], count: Int, whole: Tally) {
+  require is_rising(from), from.size > 0, count > 0
+  claim every question: Question {
+    choice_share(question, chosen, from, count, whole)
+      == choice_share(question, chosen + [from[0]], from[1..], count - 1, whole)
+        + choice_share(question, chosen, from[1..], count, whole)
+  } by {
+    unfold choice_share(question, chosen, from, count, whole)
+    unfold choice_share(question, chosen + [from[0]], from[1..], count - 1, whole)
+    unfold choice_share(question, chosen, from[1..], count, whole)
+    if question.players.size > chosen.size {
+      choice_has_first_or_not(question.players[chosen.size..], from)
+      prove question.players[chosen.size..][1..] == question.players[chosen.size + 1..]
+    }
+  }
+}
+
+proof fn choice_has_first_or_not(players: [PlayerId], from: [PlayerId]) {
+  require is_rising(from), from.size > 0, players.size > 0
+  claim is_choice(players, from)
+    == is_choice(if players[0] == from[0] { players[1..] } else { players }, from[1..])
+  claim players[0] != from[0] or not is_choice(players, from[1..])
 }
