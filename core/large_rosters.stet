@@ -35,6 +35,28 @@ pub inline fn add(edit totals: Totals, key: [PlayerId], tally: Tally) {
   totals.get_or_insert(key, Tally {}).add(tally)
 }
 
+pub fn add_all(edit totals: Totals, more: Totals) {
+  proved require has_sound_keys(totals), has_sound_keys(more)
+  claim has_sound_keys(totals)
+  claim every question: Question {
+    held(totals, question) == held(old totals, question) + held(more, question)
+  }
+
+  spec var done = 0
+  for lineup, tally in more {
+    invariant has_sound_keys(totals)
+    invariant 0 <= done <= more.size and _rest.entry_list() == more.entry_list()[done..]
+    invariant every question: Question {
+      held(totals, question)
+        == held(old totals, question)
+          + more.entry_list()[..done].sum(entry => question.share(entry.key, entry.value))
+    }
+
+    add(edit totals, lineup, tally)
+    spec done += 1
+  }
+}
+
 // Adds up each lineup's seconds and goals outside flagged stretches.
 pub fn lineups(graph: Graph, pool: Pool) -> Totals {
   spec outings = pool.members[0].outings

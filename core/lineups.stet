@@ -35,6 +35,8 @@ pub spec data Query { players: u32, is_exact: Bool, count: Count }
 pub spec fn Query.matches(self, lineup: u32) -> Bool {
   opaque
 
+  claim lineup != 0 or not result
+
   @players != 0 and if @is_exact { lineup == @players } else { (lineup & @players) == @players }
 }
 
@@ -89,18 +91,47 @@ pub fn Table.new(expected: Size) -> Table {
   table
 }
 
-// Visits the entries that have any seconds.
-pub inline fn Table.each_entry(self, visit: fn(u32, Tally)) {
-  for index in 1..@players.size {
-    if @seconds[index] == 0 { continue }
+pub data Entry { players: u32, tally: Tally }
+
+// What the entries that match add up to.
+pub spec fn listed(entries: [Entry], query: Query) -> Int {
+  entries.sum(entry => query.share(entry.players, counted(entry.tally, query.count)))
+}
+
+// Each is for different players, and none is empty.
+pub spec fn are_entries(entries: [Entry]) -> Bool {
+  (every entry in entries { entry.players != 0 and entry.tally != Tally {} })
+    and every j in 0..entries.size {
+      every i in 0..j { entries[i].players != entries[j].players }
+    }
+}
+
+pub fn Table.entries(self) -> List<Entry> {
+  claim are_entries(result)
+  claim every query: Query { listed(result, query) == @held(query) }
+
+  var entries = List<Entry>()
+  entries.reserve(@players.size)
+  for index, players in @players {
+    invariant are_entries(entries)
+      and every entry in entries { @players[..index].has(entry.players) }
+    invariant every query: Query { listed(entries, query) == @held_by_first(index, query) }
+
     goals = @goals[index]
-    seconds = Int(@seconds[index])
-    visit(@players[index], Tally {
-      seconds,
+    tally = Tally {
+      seconds: Int(@seconds[index]),
       goals_for: Int(goals[0]),
       goals_against: Int(goals[1]),
-    })
+    }
+
+    if players != 0 and tally != Tally {} { entries.push(Entry { players, tally }) }
   }
+
+  prove every query: Query { @held_by_first(@players.size, query) == @held(query) } by {
+    entries_hold_all(self, query, @players.size)
+  }
+
+  entries
 }
 
 // The count is a power of two, so this is the top bits of the product.
@@ -585,37 +616,87 @@ inline fn lineup_in(lineups: [[u32; block_size]], place: Size) -> u32 {
   lineups[place >> 6][place & 63]
 }
 
-// Visits what each choice of `size` players adds up to, over the lineups that it's part of. The
-// players' bits are all below `player_count`.
-pub simd fn Table.each_group(self, size: Size, player_count: Size, visit: fn(u32, Tally)) {
-  require size >= 1
+pub spec fn Query.for_size(self, size: Size?) -> Query {
+  wanted = size else return self
+  Query {
+    players: if @players.count_ones() == wanted { @players } else { 0 },
+    is_exact: false,
+    count: @count,
+  }
+}
+
+// Returns what each choice of `size` players adds up to, over the lineups that it's part of.
+pub simd fn groups(lineups: [Entry], size: Size, player_count: Size) -> List<Entry> {
+  require size >= 1, player_count <= max_players
 
   if size <= small_groups.largest {
-    var sums = small_groups.Sums.new(size, player_count)
-    @each_entry((players, tally) => sums.add_lineup(players, tally))
-    sums.each_group(visit)
+    small_groups.of_lineups(lineups, size, player_count)
   } else {
-    var groups = Table.new(2 * @players.size)
-    @each_entry((players, tally) => groups.add_choices(0, players, size, tally))
-    groups.each_entry(visit)
+    hashed_groups(lineups, size)
   }
+}
+
+inline fn hashed_groups(lineups: [Entry], size: Size) -> List<Entry> {
+  require size >= 1
+  claim are_entries(result)
+  claim every query: Query {
+    if query.is_exact {
+      listed(result, query) == listed(lineups, query.for_size(size))
+    }
+  }
+
+  var table = Table.new(2 * lineups.size)
+  for at, lineup in lineups {
+    invariant every query: Query {
+      if query.is_exact {
+        table.held(query) == listed(lineups[..at], query.for_size(size))
+      }
+    }
+
+    table.add_choices(0, lineup.players, size, lineup.tally)
+    proof choices_are_groups(lineup, size)
+  }
+
+  table.entries()
 }
 
 // Adds the tally to `chosen` with each choice of `count` more players from `from`.
 fn Table.add_choices(edit self, chosen: u32, from: u32, count: Size, tally: Tally) {
+  proved require (chosen & from) == 0, count >= 1
   decreases count
+  claim every query: Query {
+    if query.is_exact {
+      @held(query) == (old self).held(query) + choice_share(query, chosen, from, count, tally)
+    }
+  }
 
   var rest = from
-  for _ in count..=from.count_ones() {
+  while rest != 0 and rest.count_ones() >= count {
+    invariant (chosen & rest) == 0
+    invariant every query: Query {
+      if query.is_exact {
+        @held(query) + choice_share(query, chosen, rest, count, tally)
+          == (old self).held(query) + choice_share(query, chosen, from, count, tally)
+      }
+    }
+
+    decreases rest
+
+    proof lowest_is_chosen_or_not(chosen, rest, count, tally)
     players = chosen | (rest & ~(rest - 1))
     rest &= rest - 1
     if count > 1 {
       @add_choices(players, rest, count - 1, tally)
     } else {
       entry = @index_of(players)
+      spec before = self
       @seconds[entry] += u64(tally.seconds)
       @goals[entry][0] += u64(tally.goals_for)
       @goals[entry][1] += u64(tally.goals_against)
+      proof one_entry_changes(before, self, entry)
+      proof nobody_is_left_to_choose(players, rest, tally)
     }
   }
+
+  proof too_few_are_left(chosen, rest, count, tally)
 }

@@ -67,14 +67,18 @@ pub fn of_team(graph: Graph, team: [Pool], size: Size?, min_seconds: Int) -> Row
   var all = Rows { sources: team.map(pool => Source { team: pool.team, players: pool.players }) }
   var merger = Merger {}, swept = Totals()
   for first in 0..team.size by pools_at_once {
+    invariant large_rosters.has_sound_keys(swept)
+
     var wave = parallel.filled_by(min(pools_at_once, team.size - first), i => {
       of_pool(graph, team[first + i], u32(first + i), size, min_seconds)
     })
 
     for edit found in wave {
+      invariant large_rosters.has_sound_keys(swept)
+
       all.rows.append(found.complete.take())
       merger.add(all, found.unmerged.take())
-      for lineup, tally in found.swept { swept.get_or_insert(lineup, Tally {}).add(tally) }
+      large_rosters.add_all(edit swept, found.swept)
     }
   }
 
@@ -94,20 +98,20 @@ pub fn of_team(graph: Graph, team: [Pool], size: Size?, min_seconds: Int) -> Row
 
 // What one pool adds up to. `unmerged` has the players who may have met in another pool too.
 type Found { complete: List<Row> = [], unmerged: List<Row> = [], swept: Totals = Totals() }
+  claim large_rosters.has_sound_keys(@swept)
 
 fn of_pool(graph: Graph, pool: Pool, source: u32, size: Size?, min_seconds: Int) -> Found {
   proved require pool.is_sound(graph)
 
   if pool.is_too_large() { return Found { swept: large_rosters.lineups(graph, pool) } }
 
-  table = lineups_of(graph, pool)
-  var found = Found {}
+  var entries = lineups_of(graph, pool).entries(), found = Found {}
   if size is some(players) {
-    table.each_group(players, pool.players.size, (bits, tally) => {
-      found.add(pool, Row { source, bits, tally }, min_seconds)
-    })
-  } else {
-    table.each_entry((bits, tally) => found.add(pool, Row { source, bits, tally }, min_seconds))
+    entries = lineups.groups(entries, players, pool.players.size)
+  }
+
+  for entry in entries {
+    found.add(pool, Row { source, bits: entry.players, tally: entry.tally }, min_seconds)
   }
 
   found

@@ -4,6 +4,7 @@
 // come before it in the order of their masks. Pairs and players leave out the last terms.
 
 import masks
+import ./lineups { Entry }
 import ./tally { Tally }
 import ./vectors
 
@@ -16,16 +17,22 @@ const trios_below: List<Int> = List.filled_by(33, bit => bit * (bit - 1) * (bit 
 // A tally's three numbers, and a spare one that makes them a vector.
 type Sum = [u64; 4]
 
-pub type Sums { size: Int where 1 <= it <= largest, sums: List<Sum> }
+type Sums { size: Int where 1 <= it <= largest, sums: List<Sum> }
 
-pub fn Sums.new(size: Size, player_count: Size) -> Sums {
+pub inline fn of_lineups(all: [Entry], size: Size, player_count: Size) -> List<Entry> {
+  var sums = Sums.new(size, player_count)
+  for lineup in all { sums.add_lineup(lineup.players, lineup.tally) }
+  sums.entries()
+}
+
+fn Sums.new(size: Size, player_count: Size) -> Sums {
   require 1 <= size <= largest, player_count <= 32
 
   count = [player_count, pairs_below(player_count), trios_below[player_count]][size - 1]
   Sums { size, sums: List.filled(count, [u64(0); 4]) }
 }
 
-pub inline fn Sums.add_lineup(edit self, players: u32, tally: Tally) {
+inline fn Sums.add_lineup(edit self, players: u32, tally: Tally) {
   sum = [u64(tally.seconds), u64(tally.goals_for), u64(tally.goals_against), 0]
   match @size {
     1 => add_players(players, sum, 0, edit @sums)
@@ -60,17 +67,18 @@ inline fn each_highest(bits: u64, visit: fn(Int, u64)) {
   }
 }
 
-// Visits the groups that have any seconds.
-pub inline fn Sums.each_group(self, visit: fn(u32, Tally)) {
-  var players = (u64(1) << @size) - 1
+inline fn Sums.entries(self) -> List<Entry> {
+  var players = (u64(1) << @size) - 1, entries = List<Entry>()
   for sum in @sums {
     if sum[0] > 0 {
       tally = Tally { seconds: Int(sum[0]), goals_for: Int(sum[1]), goals_against: Int(sum[2]) }
-      visit(u32(players), tally)
+      entries.push(Entry { players: u32(players), tally })
     }
 
     // This is the next number with as many bits.
     carried = players + (u64(1) << players.trailing_zeros())
     players = carried | (((players ^ carried) >> 2) >> players.trailing_zeros())
   }
+
+  entries
 }

@@ -433,3 +433,102 @@ proof fn lineups_give_credit(
   )
   unfold credit.in_outing(graph, number, names.by_slot, question)
 }
+
+// Entries and groups
+
+spec fn Table.held_by_first(self, count: Int, query: Query) -> Int {
+  decreases count
+
+  if not (0 < count <= @players.size) { return 0 }
+  @held_by_first(count - 1, query)
+    + query.share(@players[count - 1], @value(count - 1, query.count))
+}
+
+proof fn entries_hold_all(table: Table, query: Query, count: Int) {
+  spec values = match query.count {
+    :seconds => table.seconds
+    :goals_for => column(table.goals, 0)
+    :goals_against => column(table.goals, 1)
+  }
+
+  require 0 <= count <= table.players.size
+  decreases count
+
+  claim table.held_by_first(count, query)
+    == range_list(0, count).sum(i => term(table.players, values, query, i))
+  claim count < table.players.size or table.held_by_first(count, query) == table.held(query)
+
+  unfold total_of(table.players, values, query)
+  if count > 0 {
+    entries_hold_all(table, query, count - 1)
+    prove range_list(0, count) == range_list(0, count - 1) + [count - 1]
+  }
+}
+
+spec fn is_choice(players: u32, chosen: u32, from: u32, count: Int) -> Bool {
+  (players & ~from) == chosen and (players & from).count_ones() == count
+}
+
+spec fn choice_share(query: Query, chosen: u32, from: u32, count: Int, whole: Tally) -> Int {
+  opaque
+
+  if is_choice(query.players, chosen, from, count) { counted(whole, query.count) } else { 0 }
+}
+
+proof fn choices_are_groups(lineup: Entry, size: Size) {
+  require size >= 1
+  claim every query: Query {
+    choice_share(query, 0, lineup.players, size, lineup.tally)
+      == query.for_size(size).share(lineup.players, counted(lineup.tally, query.count))
+  } by {
+    prove ((query.players & ~lineup.players) == 0)
+      == ((lineup.players & query.players) == query.players) by bits
+    unfold choice_share(query, 0, lineup.players, size, lineup.tally)
+    unfold query.for_size(size).matches(lineup.players)
+  }
+}
+
+proof fn too_few_are_left(chosen: u32, from: u32, count: Int, whole: Tally) {
+  require from.count_ones() < count
+  claim every query: Query { choice_share(query, chosen, from, count, whole) == 0 } by {
+    prove (query.players & from).count_ones() <= from.count_ones() by bits
+  }
+}
+
+proof fn nobody_is_left_to_choose(chosen: u32, from: u32, whole: Tally) {
+  require chosen != 0, (chosen & from) == 0
+  claim every query: Query {
+    if query.is_exact {
+      choice_share(query, chosen, from, 0, whole)
+        == query.share(chosen, counted(whole, query.count))
+    }
+  } by {
+    prove is_choice(query.players, chosen, from, 0) == (query.players == chosen) by bits
+    unfold choice_share(query, chosen, from, 0, whole)
+    unfold query.matches(chosen)
+  }
+}
+
+proof fn lowest_is_chosen_or_not(chosen: u32, from: u32, count: Int, whole: Tally) {
+  spec lowest = from & ~(from -% 1)
+  spec rest = from & (from -% 1)
+
+  require from != 0, (chosen & from) == 0
+
+  claim (chosen | lowest) != 0 and ((chosen | lowest) & rest) == 0 and (chosen & rest) == 0 by bits
+  claim every query: Query {
+    choice_share(query, chosen, from, count, whole)
+      == choice_share(query, chosen | lowest, rest, count - 1, whole)
+        + choice_share(query, chosen, rest, count, whole)
+  } by {
+    prove (query.players & from).count_ones()
+      == (query.players & rest).count_ones() + Int((query.players & lowest) != 0) by bits
+    prove ((query.players & ~rest) == chosen)
+      == ((query.players & ~from) == chosen and (query.players & lowest) == 0) by bits
+    prove ((query.players & ~rest) == (chosen | lowest))
+      == ((query.players & ~from) == chosen and (query.players & lowest) != 0) by bits
+    unfold choice_share(query, chosen, from, count, whole)
+    unfold choice_share(query, chosen | lowest, rest, count - 1, whole)
+    unfold choice_share(query, chosen, rest, count, whole)
+  }
+}
