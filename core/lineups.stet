@@ -628,6 +628,12 @@ pub spec fn Query.for_size(self, size: Size?) -> Query {
 // Returns what each choice of `size` players adds up to, over the lineups that it's part of.
 pub simd fn groups(lineups: [Entry], size: Size, player_count: Size) -> List<Entry> {
   require size >= 1, player_count <= max_players
+  claim are_entries(result)
+  claim every query: Query {
+    if query.is_exact {
+      listed(result, query) == listed(lineups, query.for_size(size))
+    }
+  }
 
   if size <= small_groups.largest {
     small_groups.of_lineups(lineups, size, player_count)
