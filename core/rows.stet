@@ -1,27 +1,65 @@
 // A ranking's rows before they're sorted. None has a list of its own, since most never leave here.
 
+part proofs/merger
+
 import parallel
 import ./graph { Graph }
 import ./large_rosters { Totals }
-import ./lineups { Names, Query, Table }
+import ./lineups { Entry, Names, Query, Table }
 import ./pools { Pool }
 import ./sheets { PlayerId, TeamId }
-import ./tally { Tally }
+import ./tally { Count, Tally, counted }
+import ./tidy { is_rising }
 import ./vectors
 
 // A pool's players, or those of one row of a large roster.
 type Source { team: TeamId, players: List<PlayerId> }
 
 // `bits` chooses from a source's players, and is 0 for all of them.
-pub type Row { source: u32, bits: u32, pub readonly tally: Tally }
+pub type Row {
+  source: u32,
+  bits: u32,
+  pub readonly tally: Tally,
+  pub readonly team: ProofOnly<TeamId>,
+  pub readonly players: ProofOnly<List<PlayerId>>,
+}
+
+// Its source and its bits name its team and its players.
+spec fn Row.is_in(self, sources: [Source]) -> Bool {
+  source = sources.get(@source) else return false
+  source.team == @team
+    and is_rising(source.players)
+    and @players
+      == if @bits == 0 { source.players } else { vectors.picked(source.players, @bits, 32) }
+}
+
+spec fn are_in(rows: [Row], sources: [Source]) -> Bool {
+  every row in rows { row.is_in(sources) }
+}
+
+// What the rows for just these players add up to.
+pub spec fn credited(rows: [Row], players: [PlayerId], count: Count) -> Int {
+  rows.sum(row => if row.players == players { counted(row.tally, count) } else { 0 })
+}
 
 pub type Rows { sources: List<Source> = [], pub readonly rows: List<Row> = [] }
 
-pub inline fn Rows.team(self, row: Row) -> TeamId { @sources[row.source].team }
+pub spec fn Rows.can_name(self, row: Row) -> Bool { row.is_in(@sources) }
+
+pub inline fn Rows.team(self, row: Row) -> TeamId {
+  claim if @can_name(row) { result == row.team }
+
+  @sources[row.source].team
+}
 
 pub inline fn Rows.players(self, row: Row) -> List<PlayerId> {
+  claim if @can_name(row) { result == row.players }
+
   players = @sources[row.source].players
-  if row.bits == 0 { players } else { vectors.chosen(players, row.bits) }
+  if row.bits == 0 { return players }
+  chosen = vectors.chosen(players, row.bits)
+  proof vectors.chosen_are_picked(chosen, players, row.bits)
+  chosen
 }
 
 pub fn Rows.has_lower_ids(self, a: Row, b: Row) -> Bool {
@@ -64,36 +102,68 @@ const pools_at_once = 16
 pub fn of_team(graph: Graph, team: [Pool], size: Size?, min_seconds: Int) -> Rows {
   proved require size != 0, every pool in team { pool.is_sound(graph) }
 
-  var all = Rows { sources: team.map(pool => Source { team: pool.team, players: pool.players }) }
-  var merger = Merger {}, swept = Totals()
+  var sources = team.map(pool => Source { team: pool.team, players: pool.players })
+  var complete = List<Row>(), merger = Merger {}, swept = Totals()
   for first in 0..team.size by pools_at_once {
-    invariant large_rosters.has_sound_keys(swept)
+    invariant large_rosters.has_sound_keys(swept) and are_in(merger.rows, sources)
 
-    var wave = parallel.filled_by(min(pools_at_once, team.size - first), i => {
+    wave = parallel.filled_by(min(pools_at_once, team.size - first), i => {
       of_pool(graph, team[first + i], u32(first + i), size, min_seconds)
     })
 
-    for edit found in wave {
-      invariant large_rosters.has_sound_keys(swept)
+    for found in wave {
+      invariant large_rosters.has_sound_keys(swept) and are_in(merger.rows, sources)
 
-      all.rows.append(found.complete.take())
-      merger.add(all, found.unmerged.take())
+      complete.extend(found.complete)
+      merger.add(sources, found.unmerged)
       large_rosters.add_all(edit swept, found.swept)
     }
   }
 
   if size is some(players) { swept = large_rosters.groups(swept, players) }
-  swept_rows = swept.map((players, tally) => {
-    all.sources.push(Source { team: team[0].team, players })
-    Row { source: u32(all.sources.size - 1), bits: 0, tally }
-  })
-
-  merger.add(all, swept_rows)
-  for row in merger.rows {
-    if row.tally.seconds >= min_seconds { all.rows.push(row) }
+  if not swept.is_empty() {
+    swept_rows = rows_of(swept, team[0].team, edit sources)
+    merger.add(sources, swept_rows)
   }
 
-  all
+  for row in merger.rows {
+    if row.tally.seconds >= min_seconds { complete.push(row) }
+  }
+
+  Rows { sources, rows: complete }
+}
+
+// Each of a large roster's rows gets a source of its own.
+fn rows_of(totals: Totals, team: TeamId, edit sources: List<Source>) -> List<Row> {
+  proved require large_rosters.has_sound_keys(totals)
+  claim (old sources).is_prefix_of(sources) and are_in(result, sources)
+  claim every i in old sources.size..sources.size { sources[i].team == team }
+  claim result.size == totals.size and every i, entry in totals.entry_list() {
+    result[i].players == entry.key and result[i].tally == entry.value
+  }
+
+  var rows = List<Row>()
+  rows.reserve(totals.size)
+  for players, tally in totals {
+    invariant (old sources).is_prefix_of(sources) and are_in(rows, sources)
+    invariant every i in old sources.size..sources.size { sources[i].team == team }
+    invariant rows.size <= totals.size and _rest.entry_list() == totals.entry_list()[rows.size..]
+    invariant every i, row in rows {
+      row.players == totals.entry_list()[i].key and row.tally == totals.entry_list()[i].value
+    }
+
+    rows.push(Row {
+      source: u32(sources.size),
+      bits: 0,
+      tally,
+      team: proof_only(team),
+      players: proof_only(players),
+    })
+
+    sources.push(Source { team, players })
+  }
+
+  rows
 }
 
 // What one pool adds up to. `unmerged` has the players who may have met in another pool too.
@@ -102,6 +172,7 @@ type Found { complete: List<Row> = [], unmerged: List<Row> = [], swept: Totals =
 
 fn of_pool(graph: Graph, pool: Pool, source: u32, size: Size?, min_seconds: Int) -> Found {
   proved require pool.is_sound(graph)
+  claim result.is_from(pool, source)
 
   if pool.is_too_large() { return Found { swept: large_rosters.lineups(graph, pool) } }
 
@@ -111,10 +182,33 @@ fn of_pool(graph: Graph, pool: Pool, source: u32, size: Size?, min_seconds: Int)
   }
 
   for entry in entries {
-    found.add(pool, Row { source, bits: entry.players, tally: entry.tally }, min_seconds)
+    invariant found.is_from(pool, source)
+
+    spec players = vectors.picked(pool.players, entry.players, 32)
+    row = Row {
+      source,
+      bits: entry.players,
+      tally: entry.tally,
+      team: proof_only(pool.team),
+      players: proof_only(players),
+    }
+
+    found.add(pool, row, min_seconds)
   }
 
   found
+}
+
+spec fn Found.is_from(self, pool: Pool, source: u32) -> Bool {
+  (every row in @complete { row.is_from(pool, source) })
+    and every row in @unmerged { row.is_from(pool, source) }
+}
+
+spec fn Row.is_from(self, pool: Pool, source: u32) -> Bool {
+  @source == source
+    and @team == pool.team
+    and @bits != 0
+    and @players == vectors.picked(pool.players, @bits, 32)
 }
 
 fn lineups_of(graph: Graph, pool: Pool) -> Table {
@@ -148,56 +242,173 @@ inline fn Found.add(edit self, pool: Pool, row: Row, min_seconds: Int) {
 // A hash table that adds together the rows that are about the same players. A bucket has a row's
 // index plus 1, or 0 if it's empty.
 type Merger { rows: List<Row> = [], hashes: List<u64> = [], buckets: List<u32> = [] }
+  where hashes.size == rows.size
+  claim are_distinct(@rows) and is_indexed(@buckets, @hashes)
+  claim every i, row in @rows { @hashes[i] == hash_of(row.players) }
 
-fn Merger.add(edit self, all: Rows, rows: [Row]) {
-  @make_room(rows.size)
+fn Merger.add(edit self, sources: [Source], rows: [Row]) {
+  proved require are_in(@rows, sources), are_in(rows, sources)
+  claim are_in(@rows, sources)
+  claim every players: List<PlayerId> {
+    every count: Count {
+      credited(@rows, players, count)
+        == credited(old @rows, players, count) + credited(rows, players, count)
+    }
+  }
+
+  // The table is kept at most half full.
+  needed = 2 * (@rows.size + rows.size)
+  if needed > @buckets.size { @buckets = indexed(@hashes, 2 << needed.bit_width()) }
+
   var ours = List<PlayerId>(), theirs = List<PlayerId>()
-  for row in rows {
-    all.load_players(row, edit ours)
-    var hash = u64(0)
-    for player in ours {
-      hash = (hash.rotate_left(32) ^ (u64(player) + 1)) *% 0x9e37_79b9_7f4a_7c15
-    }
-
-    var bucket = @first_bucket(hash)
-    while @buckets[bucket] != 0 {
-      index = @buckets[bucket] - 1
-      if @hashes[index] == hash {
-        all.load_players(@rows[index], edit theirs)
-        if theirs == ours { break }
+  for at, row in rows {
+    invariant are_in(@rows, sources)
+      and @rows.size <= old @rows.size + at
+      and needed <= @buckets.size
+    invariant every players: List<PlayerId> {
+      every count: Count {
+        credited(@rows, players, count)
+          == credited(old @rows, players, count) + credited(rows[..at], players, count)
       }
-
-      bucket = (bucket + 1) & (@buckets.size - 1)
     }
 
+    @add_row(sources, row, edit ours, edit theirs)
+  }
+}
+
+// The two lists are only kept to save making new ones.
+inline fn Merger.add_row(
+  edit self,
+  sources: [Source],
+  row: Row,
+  edit ours: List<PlayerId>,
+  edit theirs: List<PlayerId>,
+) {
+  proved require are_in(@rows, sources), row.is_in(sources), @rows.size < @buckets.size
+  claim are_in(@rows, sources)
+    and @rows.size <= old @rows.size + 1
+    and @buckets.size == old @buckets.size
+  claim every players: List<PlayerId> {
+    every count: Count {
+      credited(@rows, players, count)
+        == credited(old @rows, players, count) + credited([row], players, count)
+    }
+  }
+
+  load_players(sources, row, edit ours)
+  hash = hashed(ours)
+  bucket = @probe(sources, hash, ours, edit theirs)
+  if @buckets[bucket] == 0 {
+    number = u32(@rows.size + 1)
+    proof empty_bucket_takes_row(@buckets, @hashes, bucket, hash, number)
+    @buckets[bucket] = number
+    @rows.push(row)
+    @hashes.push(hash)
+  } else {
+    @rows[@buckets[bucket] - 1].tally.add(row.tally)
+  }
+}
+
+// Returns the bucket of the row that has these players, or else the empty one where it belongs.
+inline fn Merger.probe(
+  self,
+  sources: [Source],
+  hash: u64,
+  ours: [PlayerId],
+  edit theirs: List<PlayerId>,
+) -> Size {
+  proved require are_in(@rows, sources), hash == hash_of(ours), @rows.size < @buckets.size
+  claim result < @buckets.size and @buckets[result] <= @rows.size
+  claim if @buckets[result] == 0 {
+    are_full(@buckets, home(hash, @buckets.size), result)
+      and every row in @rows { row.players != ours }
+  } else {
+    @rows[@buckets[result] - 1].players == ours
+  }
+
+  first = first_bucket(hash, @buckets.size)
+  for step in first..first + @buckets.size {
+    invariant every at, number in @buckets {
+      (if at < first { at + @buckets.size } else { at }) >= step
+        or (number != 0 and @rows[number - 1].players != ours)
+    }
+
+    bucket = if step < @buckets.size { step } else { step - @buckets.size }
     if @buckets[bucket] == 0 {
-      @rows.push(row)
-      @hashes.push(hash)
-      @buckets[bucket] = u32(@rows.size)
-    } else {
-      @rows[@buckets[bucket] - 1].tally.add(row.tally)
+      proof unfold are_reachable(@buckets, @hashes)
+      return bucket
+    }
+
+    index = @buckets[bucket] - 1
+    if @hashes[index] == hash {
+      load_players(sources, @rows[index], edit theirs)
+      if theirs == ours { return bucket }
     }
   }
+
+  never
 }
 
-inline fn Merger.first_bucket(self, hash: u64) -> Int { Int(hash.mul_high(u64(@buckets.size))) }
+inline fn hashed(players: [PlayerId]) -> u64 {
+  claim result == hash_of(players)
 
-// Keeps the table at most half full.
-fn Merger.make_room(edit self, more: Size) {
-  needed = 2 * (@rows.size + more)
-  if needed <= @buckets.size { return }
+  var hash = u64(0)
+  for at, player in players {
+    invariant hash == hash_of(players[..at])
 
-  @buckets = List.filled(2 << needed.bit_width(), u32(0))
-  for index, hash in @hashes {
-    var bucket = @first_bucket(hash)
-    while @buckets[bucket] != 0 { bucket = (bucket + 1) & (@buckets.size - 1) }
-    @buckets[bucket] = u32(index + 1)
+    hash = mixed(hash, player)
   }
+
+  hash
 }
 
-inline fn Rows.load_players(self, row: Row, edit ids: List<PlayerId>) {
-  players = @sources[row.source].players
+inline fn mixed(hash: u64, player: PlayerId) -> u64 {
+  (hash.rotate_left(32) ^ (u64(player) + 1)) *% 0x9e37_79b9_7f4a_7c15
+}
+
+inline fn first_bucket(hash: u64, bucket_count: Size) -> Int {
+  claim 0 <= result and (result < bucket_count or bucket_count == 0)
+
+  Int(hash.mul_high(u64(bucket_count)))
+}
+
+fn indexed(hashes: [u64], bucket_count: Size) -> List<u32> {
+  proved require hashes.size < bucket_count
+  claim result.size == bucket_count
+  claim is_indexed(result, hashes)
+
+  var buckets = List.filled(bucket_count, u32(0))
+  for index, hash in hashes {
+    invariant buckets.size == bucket_count
+    invariant is_indexed(buckets, hashes[..index])
+
+    (free, number) = (next_empty(buckets, first_bucket(hash, bucket_count)), u32(index + 1))
+    proof empty_bucket_takes_row(buckets, hashes[..index], free, hash, number)
+    prove hashes[..index + 1] == hashes[..index] + [hash]
+    buckets[free] = number
+  }
+
+  buckets
+}
+
+inline fn next_empty(buckets: [u32], first: Size) -> Size {
+  proved require first < buckets.size, buckets.count(number => number != 0) < buckets.size
+  claim never panics
+  claim result < buckets.size
+  claim buckets[result] == 0 and are_full(buckets, first, result)
+
+  for at in first..buckets.size {
+    if buckets[at] == 0 { return at }
+  }
+
+  buckets.find(0) else never
+}
+
+inline fn load_players(sources: [Source], row: Row, edit ids: List<PlayerId>) {
+  proved require row.is_in(sources)
+  claim ids == row.players
+
+  players = sources[row.source].players
   ids.clear()
-  if row.bits == 0 { ids.extend(players) }
-  vectors.each_bit(row.bits, bit => ids.push(players[bit]))
+  if row.bits == 0 { ids.extend(players) } else { vectors.add_chosen(players, row.bits, edit ids) }
 }

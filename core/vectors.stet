@@ -69,6 +69,30 @@ pub inline fn chosen(items: [u32], bits: u32) -> List<u32> {
   found
 }
 
+// The same, in an empty list that the caller already has.
+pub inline fn add_chosen(items: [u32], bits: u32, edit found: List<u32>) {
+  proved require found.size == 0
+  claim found == picked(items, bits, 32)
+
+  var rest = u64(bits)
+  spec var done = 0
+  while rest != 0 {
+    invariant done <= 32 and is_rest_of(rest, bits, done) and found == picked(items, bits, done)
+    decreases rest
+
+    bit = masks.first_set_bit(rest)
+    proof next_bit(rest, bits, done)
+    proof zeros_pick_nothing(items, bits, done, bit)
+    proof unfold picked(items, bits, bit + 1)
+    found.push(items[bit])
+    rest = masks.clear_first_set_bit(rest)
+    spec done = bit + 1
+  }
+
+  proof next_bit(rest, bits, done)
+  proof zeros_pick_nothing(items, bits, done, 32)
+}
+
 // Says whether an item has one of the first `count` bits.
 pub spec fn is_chosen(items: [u32], bits: u32, count: Int, item: u32) -> Bool {
   any k in 0..min(count, items.size) { has_bit(bits, k) and items[k] == item }
@@ -143,4 +167,27 @@ pub spec fn picked(items: [u32], bits: u32, count: Int) -> [u32] {
 
 pub spec fn are_below(bits: u32, count: Int) -> Bool {
   every k in 0..32 { k < count or not has_bit(bits, k) }
+}
+
+pub proof fn chosen_are_picked(found: [u32], items: [u32], bits: u32) {
+  require every item: u32 { found.has(item) == is_chosen(items, bits, 32, item) }
+  claim if is_rising(items) and is_rising(found) { found == picked(items, bits, 32) }
+
+  prove every item in found { picked(items, bits, 32).has(item) } by { prove found.has(item) }
+  prove every item in picked(items, bits, 32) { found.has(item) } by {
+    prove picked(items, bits, 32).has(item)
+  }
+
+  tidy.same_ids_are_equal(found, picked(items, bits, 32))
+}
+
+pub proof fn zeros_pick_nothing(items: [u32], bits: u32, from: Int, to: Int) {
+  require 0 <= from <= to <= 32, every k in from..to { not has_bit(bits, k) }
+  decreases to
+  claim picked(items, bits, to) == picked(items, bits, from)
+
+  if from < to {
+    zeros_pick_nothing(items, bits, from, to - 1)
+    unfold picked(items, bits, to)
+  }
 }
