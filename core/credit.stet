@@ -4,7 +4,7 @@
 import ./graph { Graph }
 import ./marks { Marks }
 import ./sheets { PlayerId }
-import ./tally { Count, Tally, counted }
+import ./tally { Count, Measure, Tally, counted }
 import ./tidy { is_rising }
 
 // Asks about the time in which just these players were on, or else they and any others.
@@ -100,4 +100,25 @@ pub proof fn lineup_fits_its_place(
     tidy.same_ids_are_equal(question.players, lineup)
     prove every player in lineup { lineup.has(player) and roster.has(player) }
   }
+}
+
+pub proof fn strangers_have_no_places(
+  graph: Graph,
+  number: Int,
+  roster: [PlayerId],
+  question: Question,
+) {
+  require question.players.size == 0 or not tidy.is_choice(question.players, roster)
+  claim in_outing(graph, number, roster, question) == 0
+
+  if graph.added.get(number) is some(outing) {
+    places = question.places(outing.marks, roster)
+    prove every place in 0..places.size { not places[place] } by {
+      unfold question.matches(outing.marks, roster, place)
+    }
+
+    prove every measure: Measure { outing.total(measure, places) == 0 }
+  }
+
+  unfold in_outing(graph, number, roster, question)
 }

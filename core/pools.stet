@@ -1,11 +1,14 @@
 // Gathers a team's squads into pools of at most 32 players, so that a ranking can add up several
 // seasons in one table of lineups.
 
+part proofs/pools
+
 import ./credit { Question }
 import ./graph { Graph }
 import ./lineups { Names, max_players }
 import ./sheets { PlayerId, TeamId }
-import ./tidy { is_rising }
+import ./tidy { is_choice, is_rising }
+import ./vectors
 
 // A squad's players, and those of its outings that are wanted.
 pub data Member { players: [PlayerId], outings: [Size] }
@@ -22,8 +25,24 @@ pub data Pool {
 
 pub fn Pool.is_too_large(self) -> Bool { @players.size > max_players }
 
+// One of these players is in no earlier pool, and one is in no later pool.
+pub spec fn Pool.owns(self, players: [PlayerId]) -> Bool {
+  opaque
+
+  @players.size <= max_players
+    and has_unmarked(@players, @earlier, players)
+    and has_unmarked(@players, @later, players)
+}
+
 // If this is false, these players never all played for the team outside this pool.
 pub fn Pool.may_share(self, players: u32) -> Bool {
+  claim if is_rising(@players)
+      and vectors.are_below(players, @players.size)
+      and not @is_too_large() {
+    result != @owns(vectors.picked(@players, players, 32))
+  }
+
+  proof unmarked_bits_are_owned(self, players)
   ((players & ~@earlier) == 0) | ((players & ~@later) == 0)
 }
 
@@ -96,18 +115,61 @@ pub fn gather(team: TeamId, members: [Member]) -> List<Pool> {
   proved require every member in members { is_rising(member.players) }
   claim every pool in result { pool.team == team and pool.has_its_members() }
   claim members_of(result) == members
+  claim are_marked(result)
 
   var pools = in_pools(team, members)
   spec before = pools
-  if pools.size > 1 {
-    var seen = Set<PlayerId>()
-    for edit pool in pools { pool.earlier = note_players(pool.players, edit seen) }
-    seen.clear()
-    for edit pool in reverse pools { pool.later = note_players(pool.players, edit seen) }
-  }
-
+  if pools.size > 1 { mark(edit pools) }
   proof members_stay(before, pools)
   pools
+}
+
+// A player who's in two pools has a bit in each.
+pub spec fn are_marked(pools: [Pool]) -> Bool {
+  every j in 0..pools.size {
+    every i in 0..j {
+      has_marks(pools[j].players, pools[j].earlier, pools[i].players)
+        and has_marks(pools[i].players, pools[i].later, pools[j].players)
+    }
+  }
+}
+
+inline fn mark(edit pools: [Pool]) {
+  claim differ_in_marks(old pools, pools) and are_marked(pools)
+
+  var seen = Set<PlayerId>()
+  for at in 0..pools.size {
+    invariant differ_in_marks(old pools, pools)
+    invariant every i in 0..at {
+      every player in (old pools)[i].players { seen.has(player) }
+    }
+
+    invariant every j in 0..at {
+      every i in 0..j {
+        has_marks((old pools)[j].players, pools[j].earlier, (old pools)[i].players)
+      }
+    }
+
+    pools[at].earlier = note_players(pools[at].players, edit seen)
+  }
+
+  seen.clear()
+  spec halfway = pools
+  for at in reverse 0..pools.size {
+    invariant differ_in_marks(old pools, pools)
+      and every i, pool in halfway { pools[i].earlier == pool.earlier }
+    invariant every j in at..pools.size {
+      every player in (old pools)[j].players { seen.has(player) }
+    }
+
+    invariant every j in at..pools.size {
+      every i in at..j {
+        has_marks((old pools)[i].players, pools[i].later, (old pools)[j].players)
+      }
+    }
+
+    pools[at].later = note_players(pools[at].players, edit seen)
+  }
 }
 
 inline fn in_pools(team: TeamId, members: [Member]) -> List<Pool> {
@@ -165,20 +227,26 @@ fn union(a: [PlayerId], b: [PlayerId]) -> List<PlayerId>? {
 
 // Adds players to `seen`, and returns a bit for each of the first 32 who was there already.
 fn note_players(players: [PlayerId], edit seen: Set<PlayerId>) -> u32 {
+  claim every player: PlayerId {
+    seen.has(player) == ((old seen).has(player) or players.has(player))
+  }
+
+  claim every k in 0..min(players.size, max_players) {
+    has_bit(result, k) or not (old seen).has(players[k])
+  }
+
   var known = u32(0)
   for bit, player in players {
-    if not seen.add(player) and bit < max_players { known |= u32(1) << bit }
+    invariant every other: PlayerId {
+      seen.has(other) == ((old seen).has(other) or players[..bit].has(other))
+    }
+
+    invariant every k in 0..min(bit, max_players) {
+      has_bit(known, k) or not (old seen).has(players[k])
+    }
+
+    if not seen.add(player) and bit < max_players { known = vectors.with_bit(known, bit) }
   }
 
   known
-}
-
-proof fn members_stay(before: [Pool], after: [Pool]) {
-  require before.size == after.size, every i, pool in before { after[i].members == pool.members }
-  decreases before.size
-  claim members_of(after) == members_of(before)
-
-  if before.size > 0 {
-    members_stay(before[..before.size - 1], after[..before.size - 1])
-  }
 }
