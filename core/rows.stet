@@ -1,15 +1,16 @@
 // A ranking's rows before they're sorted. None has a list of its own, since most never leave here.
 
-part proofs/merger
+part proofs/rows, proofs/merger
 
 import parallel
+import ./credit { Question }
 import ./graph { Graph }
 import ./large_rosters { Totals }
 import ./lineups { Entry, Names, Query, Table }
-import ./pools { Pool }
+import ./pools { Member, Pool }
 import ./sheets { PlayerId, TeamId }
 import ./tally { Count, Tally, counted }
-import ./tidy { is_rising }
+import ./tidy { is_choice, is_rising }
 import ./vectors
 
 // A pool's players, or those of one row of a large roster.
@@ -40,6 +41,31 @@ spec fn are_in(rows: [Row], sources: [Source]) -> Bool {
 // What the rows for just these players add up to.
 pub spec fn credited(rows: [Row], players: [PlayerId], count: Count) -> Int {
   rows.sum(row => if row.players == players { counted(row.tally, count) } else { 0 })
+}
+
+// Players with at least this many seconds have one row, with what's due to them. Others have none.
+pub spec fn are_ranked(
+  rows: [Row],
+  players: [PlayerId],
+  least: Int,
+  due: fn(Count) -> Int,
+) -> Bool {
+  rows.count(row => row.players == players) == Int(due(:seconds) >= least) and every count: Count {
+    credited(rows, players, count) == if due(:seconds) >= least { due(count) } else { 0 }
+  }
+}
+
+// A ranking that has been asked for.
+pub spec data Job { graph: Graph, size: Size?, least: Int }
+
+pub spec fn Job.question(self, players: [PlayerId], count: Count) -> Question {
+  Question { players, is_exact: true, count }.for_size(@size)
+}
+
+pub spec fn Job.due(self, members: [Member], players: [PlayerId], count: Count) -> Int {
+  opaque
+
+  pools.owed_by(members, @graph, @question(players, count))
 }
 
 pub type Rows { sources: List<Source> = [], pub readonly rows: List<Row> = [] }
@@ -100,7 +126,7 @@ const pools_at_once = 16
 
 // Returns a team's groups of a size, or its lineups if there's none, that have enough seconds.
 pub fn of_team(graph: Graph, team: [Pool], size: Size?, min_seconds: Int) -> Rows {
-  proved require size != 0, every pool in team { pool.is_sound(graph) }
+  proved require size != 0, min_seconds > 0, every pool in team { pool.is_sound(graph) }
 
   var sources = team.map(pool => Source { team: pool.team, players: pool.players })
   var complete = List<Row>(), merger = Merger {}, swept = Totals()
@@ -171,44 +197,61 @@ type Found { complete: List<Row> = [], unmerged: List<Row> = [], swept: Totals =
   claim large_rosters.has_sound_keys(@swept)
 
 fn of_pool(graph: Graph, pool: Pool, source: u32, size: Size?, min_seconds: Int) -> Found {
-  proved require pool.is_sound(graph)
+  spec job = Job { graph, size, least: min_seconds }
+
+  proved require pool.is_sound(graph), size != 0, min_seconds > 0
   claim result.is_from(pool, source)
+  claim every players: List<PlayerId> { job.has_found(pool, players, result) }
 
-  if pool.is_too_large() { return Found { swept: large_rosters.lineups(graph, pool) } }
+  if pool.is_too_large() {
+    swept = Found { swept: large_rosters.lineups(graph, pool) }
+    prove every players: List<PlayerId> { job.has_found(pool, players, swept) } by {
+      unfold pool.owns(players)
+    }
 
-  var entries = lineups_of(graph, pool).entries(), found = Found {}
+    return swept
+  }
+
+  var entries = lineups_of(graph, pool).entries()
   if size is some(players) {
     entries = lineups.groups(entries, players, pool.players.size)
   }
 
-  for entry in entries {
-    invariant found.is_from(pool, source)
+  proof entries_are_due(job, pool, entries)
+  sorted_out(entries, pool, source, min_seconds)
+}
 
-    spec players = vectors.picked(pool.players, entry.players, 32)
+inline fn sorted_out(entries: [Entry], pool: Pool, source: u32, min_seconds: Int) -> Found {
+  proved require are_named(entries, pool.players), not pool.is_too_large(), min_seconds > 0
+  claim result.is_from(pool, source) and result.swept.size == 0
+  claim every players: List<PlayerId> { result.has_entries(entries, pool, players, min_seconds) }
+
+  var found = Found {}
+  for at, entry in entries {
+    invariant found.is_from(pool, source) and found.swept.size == 0
+    invariant every players: List<PlayerId> {
+      found.has_entries(entries[..at], pool, players, min_seconds)
+    }
+
+    spec own = vectors.picked(pool.players, entry.players, 32)
     row = Row {
       source,
       bits: entry.players,
       tally: entry.tally,
       team: proof_only(pool.team),
-      players: proof_only(players),
+      players: proof_only(own),
     }
 
-    found.add(pool, row, min_seconds)
+    prove every count: Count { named(entries[..at], pool.players, own, count) == 0 }
+    prove entries[..at + 1] == entries[..at] + [entry]
+    if pool.may_share(row.bits) {
+      found.unmerged.push(row)
+    } else if row.tally.seconds >= min_seconds {
+      found.complete.push(row)
+    }
   }
 
   found
-}
-
-spec fn Found.is_from(self, pool: Pool, source: u32) -> Bool {
-  (every row in @complete { row.is_from(pool, source) })
-    and every row in @unmerged { row.is_from(pool, source) }
-}
-
-spec fn Row.is_from(self, pool: Pool, source: u32) -> Bool {
-  @source == source
-    and @team == pool.team
-    and @bits != 0
-    and @players == vectors.picked(pool.players, @bits, 32)
 }
 
 fn lineups_of(graph: Graph, pool: Pool) -> Table {
@@ -229,14 +272,6 @@ fn lineups_of(graph: Graph, pool: Pool) -> Table {
   }
 
   table
-}
-
-inline fn Found.add(edit self, pool: Pool, row: Row, min_seconds: Int) {
-  if pool.may_share(row.bits) {
-    @unmerged.push(row)
-  } else if row.tally.seconds >= min_seconds {
-    @complete.push(row)
-  }
 }
 
 // A hash table that adds together the rows that are about the same players. A bucket has a row's

@@ -358,7 +358,7 @@ proof fn flips_give_lineups(
   unfold is_lineup(lineup_item(lineups, place), team, names, place)
 }
 
-proof fn masks_compare_by_bits(a: u32, b: u32) {
+pub proof fn masks_compare_by_bits(a: u32, b: u32) {
   claim (a == b) == every k in 0..32 { has_bit(a, k) == has_bit(b, k) } by bits
   claim ((a & b) == b) == every k in 0..32 { has_bit(a, k) or not has_bit(b, k) } by bits
   claim (b == 0) == every k in 0..32 { not has_bit(b, k) } by bits

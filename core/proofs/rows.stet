@@ -1,0 +1,245 @@
+// Why a team's rows have what's due to each set of players, whichever pools they played in.
+
+part of rows
+
+spec fn Found.is_from(self, pool: Pool, source: u32) -> Bool {
+  (every row in @complete { row.is_from(pool, source) })
+    and every row in @unmerged { row.is_from(pool, source) }
+}
+
+spec fn Row.is_from(self, pool: Pool, source: u32) -> Bool {
+  @source == source
+    and @team == pool.team
+    and @bits != 0
+    and @players == vectors.picked(pool.players, @bits, 32)
+}
+
+// A pool's own players are ranked at once, and all that's due to any others is left to be merged.
+spec fn Job.has_found(self, pool: Pool, players: [PlayerId], found: Found) -> Bool {
+  are_ranked(found.complete, players, @least, count => @own_part(pool, players, count))
+    and every count: Count {
+      @left_over(found.unmerged, found.swept, players, count) == @shared_part(pool, players, count)
+    }
+}
+
+spec fn Job.own_part(self, pool: Pool, players: [PlayerId], count: Count) -> Int {
+  if pool.owns(players) { @due(pool.members, players, count) } else { 0 }
+}
+
+spec fn Job.shared_part(self, pool: Pool, players: [PlayerId], count: Count) -> Int {
+  if pool.owns(players) { 0 } else { @due(pool.members, players, count) }
+}
+
+spec fn Job.left_over(
+  self,
+  unmerged: [Row],
+  swept: Totals,
+  players: [PlayerId],
+  count: Count,
+) -> Int {
+  credited(unmerged, players, count) + large_rosters.held(swept, @question(players, count))
+}
+
+// One pool
+
+spec fn named(entries: [Entry], ids: [PlayerId], players: [PlayerId], count: Count) -> Int {
+  entries.sum(entry => if vectors.picked(ids, entry.players, 32) == players {
+    counted(entry.tally, count)
+  } else {
+    0
+  })
+}
+
+spec fn are_named(entries: [Entry], ids: [PlayerId]) -> Bool {
+  is_rising(ids)
+    and (every entry in entries {
+      entry.players != 0 and vectors.are_below(entry.players, ids.size)
+    })
+    and every j in 0..entries.size {
+      every i in 0..j {
+        vectors.picked(ids, entries[i].players, 32) != vectors.picked(ids, entries[j].players, 32)
+      }
+    }
+}
+
+spec fn Found.has_entries(
+  self,
+  entries: [Entry],
+  pool: Pool,
+  players: [PlayerId],
+  least: Int,
+) -> Bool {
+  are_ranked(@complete, players, least, count => if pool.owns(players) {
+    named(entries, pool.players, players, count)
+  } else {
+    0
+  })
+    and every count: Count {
+      credited(@unmerged, players, count)
+        == if pool.owns(players) { 0 } else { named(entries, pool.players, players, count) }
+    }
+}
+
+// The bits of these players, among the first `count` ids.
+spec fn bits_for(ids: [PlayerId], players: [PlayerId], count: Int) -> u32 {
+  opaque
+
+  require 0 <= count <= min(ids.size, 32)
+  decreases count
+  claim every k in 0..32 { has_bit(result, k) == (k < count and players.has(ids[k])) }
+
+  if count == 0 { return 0 }
+  earlier = bits_for(ids, players, count - 1)
+  if players.has(ids[count - 1]) { vectors.with_bit(earlier, count - 1) } else { earlier }
+}
+
+proof fn other_bits_are_other_players(ids: [PlayerId], a: u32, b: u32) {
+  require is_rising(ids), vectors.are_below(a, ids.size), vectors.are_below(b, ids.size)
+  claim a == b or vectors.picked(ids, a, 32) != vectors.picked(ids, b, 32)
+
+  lineups.masks_compare_by_bits(a, b)
+  prove every k in 0..min(ids.size, 32) {
+    vectors.picked(ids, a, 32).has(ids[k]) == has_bit(a, k)
+      and vectors.picked(ids, b, 32).has(ids[k]) == has_bit(b, k)
+  }
+}
+
+proof fn ones_are_players(ids: [PlayerId], bits: u32, count: Int) {
+  require vectors.are_below(bits, ids.size), 0 <= count <= 32
+  decreases count
+  claim vectors.picked(ids, bits, count).size == vectors.first_bits(bits, count).count_ones()
+
+  unfold vectors.picked(ids, bits, count)
+  if count > 0 {
+    ones_are_players(ids, bits, count - 1)
+    vectors.one_more_one(bits, count - 1)
+  }
+}
+
+proof fn bits_are_a_choice(ids: [PlayerId], bits: u32) {
+  spec players = vectors.picked(ids, bits, 32)
+
+  require is_rising(ids), vectors.are_below(bits, ids.size)
+
+  claim players.size == bits.count_ones()
+    and (players.size == 0) == (bits == 0)
+    and is_choice(players, ids)
+
+  ones_are_players(ids, bits, 32)
+  prove vectors.first_bits(bits, 32).count_ones() == bits.count_ones()
+    and (bits.count_ones() == 0) == (bits == 0) by bits
+  prove every player in players { ids.has(player) } by { prove players.has(player) }
+}
+
+proof fn entry_is_listed_once(entries: [Entry], at: Int, count: Count) {
+  spec query = Query { players: entries[at].players, is_exact: true, count }
+
+  require lineups.are_entries(entries), 0 <= at < entries.size
+
+  claim lineups.listed(entries, query) == counted(entries[at].tally, count)
+
+  prove every i, entry in entries { query.matches(entry.players) == (i == at) } by {
+    unfold query.matches(entry.players)
+  }
+
+  sum_differs_at(
+    entries,
+    at,
+    entry => query.share(entry.players, counted(entry.tally, count)),
+    _ => 0,
+  )
+}
+
+spec fn Job.is_listed(self, pool: Pool, entries: [Entry], query: Query) -> Bool {
+  lineups.listed(entries, query)
+    == pools.owed_by(pool.members, @graph, query.for_size(@size).by_ids(pool.players))
+}
+
+proof fn entries_are_due(job: Job, pool: Pool, entries: [Entry]) {
+  require pool.has_its_members(), pool.players.size <= 32, lineups.are_entries(entries)
+  require every query: Query {
+    if query.is_exact { job.is_listed(pool, entries, query) }
+  }
+
+  claim are_named(entries, pool.players)
+  claim every players: List<PlayerId> {
+    every count: Count {
+      named(entries, pool.players, players, count) == job.due(pool.members, players, count)
+    }
+  } by {
+    players_have_their_entry(job, pool, entries, players, count)
+  }
+
+  bits_are_a_choice(pool.players, 0)
+  prove every at, entry in entries {
+    every count: Count {
+      vectors.are_below(entry.players, pool.players.size) or counted(entry.tally, count) == 0
+    }
+  } by {
+    query = Query { players: entry.players, is_exact: true, count }
+    prove job.is_listed(pool, entries, query)
+    entry_is_listed_once(entries, at, count)
+    pools.strangers_are_owed_nothing(pool, job.graph, query.for_size(job.size).by_ids(pool.players))
+  }
+
+  prove every entry in entries { vectors.are_below(entry.players, pool.players.size) } by {
+    prove counted(entry.tally, :seconds) != 0
+      or counted(entry.tally, :goals_for) != 0
+      or counted(entry.tally, :goals_against) != 0
+  }
+
+  prove every j in 0..entries.size {
+    every i in 0..j {
+      vectors.picked(pool.players, entries[i].players, 32)
+        != vectors.picked(pool.players, entries[j].players, 32)
+    }
+  } by {
+    other_bits_are_other_players(pool.players, entries[i].players, entries[j].players)
+  }
+}
+
+proof fn players_have_their_entry(
+  job: Job,
+  pool: Pool,
+  entries: [Entry],
+  players: [PlayerId],
+  count: Count,
+) {
+  spec ids = pool.players
+
+  require pool.has_its_members(),
+    ids.size <= 32,
+    every entry in entries {
+      entry.players != 0 and vectors.are_below(entry.players, ids.size)
+    }
+
+  require every query: Query {
+    if query.is_exact { job.is_listed(pool, entries, query) }
+  }
+
+  claim named(entries, ids, players, count) == job.due(pool.members, players, count)
+
+  unfold job.due(pool.members, players, count)
+  if players.size > 0 and is_choice(players, ids) {
+    bits = bits_for(ids, players, ids.size)
+    query = Query { players: bits, is_exact: true, count }
+    vectors.chosen_are_picked(players, ids, bits)
+    bits_are_a_choice(ids, bits)
+    bits_are_a_choice(ids, 0)
+    prove query.for_size(job.size).by_ids(ids) == job.question(players, count)
+      and job.is_listed(pool, entries, query)
+    prove every entry in entries {
+      query.matches(entry.players) == (vectors.picked(ids, entry.players, 32) == players)
+    } by {
+      other_bits_are_other_players(ids, entry.players, bits)
+      unfold query.matches(entry.players)
+    }
+
+    prove named(entries, ids, players, count) == lineups.listed(entries, query)
+  } else {
+    pools.strangers_are_owed_nothing(pool, job.graph, job.question(players, count))
+    prove every entry in entries { vectors.picked(ids, entry.players, 32) != players } by {
+      bits_are_a_choice(ids, entry.players)
+    }
+  }
+}
