@@ -126,37 +126,102 @@ const pools_at_once = 16
 
 // Returns a team's groups of a size, or its lineups if there's none, that have enough seconds.
 pub fn of_team(graph: Graph, team: [Pool], size: Size?, min_seconds: Int) -> Rows {
-  proved require size != 0, min_seconds > 0, every pool in team { pool.is_sound(graph) }
+  spec job = Job { graph, size, least: min_seconds }
+
+  require team.size > 0
+  proved require size != 0, min_seconds > 0, pools.are_marked(team)
+  proved require every pool in team { pool.is_sound(graph) and pool.team == team[0].team }
+  claim every row in result.rows { result.can_name(row) and row.team == team[0].team }
+  claim every players: List<PlayerId> {
+    are_ranked(
+      result.rows,
+      players,
+      min_seconds,
+      count => job.due(pools.members_of(team), players, count),
+    )
+  }
 
   var sources = team.map(pool => Source { team: pool.team, players: pool.players })
-  var complete = List<Row>(), merger = Merger {}, swept = Totals()
-  for first in 0..team.size by pools_at_once {
-    invariant large_rosters.has_sound_keys(swept) and are_in(merger.rows, sources)
+  var sums = Sums {}
+  for wave_number in 0..team.size.ceil_div(pools_at_once) {
+    invariant sums.are_in(sources)
+      and job.has_added(team[..min(wave_number * pools_at_once, team.size)], sums)
 
+    first = wave_number * pools_at_once
     wave = parallel.filled_by(min(pools_at_once, team.size - first), i => {
       of_pool(graph, team[first + i], u32(first + i), size, min_seconds)
     })
 
-    for found in wave {
-      invariant large_rosters.has_sound_keys(swept) and are_in(merger.rows, sources)
+    for i, found in wave {
+      invariant sums.are_in(sources) and job.has_added(team[..first + i], sums)
 
-      complete.extend(found.complete)
-      merger.add(sources, found.unmerged)
-      large_rosters.add_all(edit swept, found.swept)
+      spec before = sums
+      prove every players: List<PlayerId> { job.has_found(team[first + i], players, found) }
+      sums.add(sources, found)
+      proof one_more_pool(job, team, first + i, before, found, sums)
     }
   }
 
+  spec added = sums
+  rows = sums.into_rows(team[0].team, edit sources, size, min_seconds)
+  prove every players: List<PlayerId> {
+    are_ranked(rows, players, min_seconds, count => job.due(pools.members_of(team), players, count))
+  } by {
+    all_pools_give_all_due(job, team, added, rows, players)
+  }
+
+  Rows { sources, rows }
+}
+
+// What some of a team's pools add up to.
+type Sums { complete: List<Row> = [], merger: Merger = Merger {}, swept: Totals = Totals() }
+  claim large_rosters.has_sound_keys(@swept)
+
+inline fn Sums.add(edit self, sources: [Source], found: Found) {
+  proved require @are_in(sources), are_in(found.complete, sources), are_in(found.unmerged, sources)
+  claim @are_in(sources) and @is_sum_of(old self, found)
+
+  @complete.extend(found.complete)
+  @merger.add(sources, found.unmerged)
+  large_rosters.add_all(edit @swept, found.swept)
+}
+
+// Adds the merged rows that have enough seconds to the complete ones.
+inline fn Sums.into_rows(
+  take self,
+  team: TeamId,
+  edit sources: List<Source>,
+  size: Size?,
+  min_seconds: Int,
+) -> List<Row> {
+  proved require @are_in(sources),
+    size != 0,
+    min_seconds > 0,
+    every source in sources { source.team == team }
+  claim every row in result { row.is_in(sources) and row.team == team }
+  claim every players: List<PlayerId> { (old self).gives(result, players, size, min_seconds) }
+
+  var rows = take @complete, merger = take @merger, swept = take @swept
   if size is some(players) { swept = large_rosters.groups(swept, players) }
-  if not swept.is_empty() {
-    swept_rows = rows_of(swept, team[0].team, edit sources)
-    merger.add(sources, swept_rows)
+  swept_rows = rows_of(swept, team, edit sources)
+  proof rows_hold_totals(swept_rows, swept)
+  merger.add(sources, swept_rows)
+  prove every players: List<PlayerId> {
+    every count: Count {
+      credited(merger.rows, players, count) == (old self).left_over(players, count, size)
+    }
   }
 
-  for row in merger.rows {
-    if row.tally.seconds >= min_seconds { complete.push(row) }
+  spec complete = rows
+  for at, row in merger.rows {
+    invariant rows == complete + with_enough(merger.rows[..at], min_seconds)
+
+    if row.tally.seconds >= min_seconds { rows.push(row) }
   }
 
-  Rows { sources, rows: complete }
+  prove rows[complete.size..] == with_enough(merger.rows, min_seconds)
+  proof enough_are_ranked(merger.rows, min_seconds)
+  rows
 }
 
 // Each of a large roster's rows gets a source of its own.

@@ -243,3 +243,181 @@ proof fn players_have_their_entry(
     }
   }
 }
+
+// Several pools
+
+spec fn Sums.are_in(self, sources: [Source]) -> Bool {
+  are_in(@complete, sources) and are_in(@merger.rows, sources)
+}
+
+spec fn Sums.left_over(self, players: [PlayerId], count: Count, size: Size?) -> Int {
+  credited(@merger.rows, players, count)
+    + large_rosters.held(@swept, Question { players, is_exact: true, count }.for_size(size))
+}
+
+spec fn Sums.is_sum_of(self, before: Sums, found: Found) -> Bool {
+  @complete == before.complete + found.complete
+    and (every players: List<PlayerId> {
+      every count: Count {
+        credited(@merger.rows, players, count)
+          == credited(before.merger.rows, players, count) + credited(found.unmerged, players, count)
+      }
+    })
+    and every question: Question {
+      large_rosters.held(@swept, question)
+        == large_rosters.held(before.swept, question) + large_rosters.held(found.swept, question)
+    }
+}
+
+spec fn Sums.gives(self, rows: [Row], players: [PlayerId], size: Size?, least: Int) -> Bool {
+  @complete.is_prefix_of(rows)
+    and are_ranked(
+      rows[@complete.size..],
+      players,
+      least,
+      count => @left_over(players, count, size),
+    )
+}
+
+spec fn Job.own_total(self, team: [Pool], players: [PlayerId], count: Count) -> Int {
+  team.sum(pool => @own_part(pool, players, count))
+}
+
+spec fn Job.shared_total(self, team: [Pool], players: [PlayerId], count: Count) -> Int {
+  team.sum(pool => @shared_part(pool, players, count))
+}
+
+spec fn Job.has_added_for(self, team: [Pool], sums: Sums, players: [PlayerId]) -> Bool {
+  are_ranked(sums.complete, players, @least, count => @own_total(team, players, count))
+    and every count: Count {
+      sums.left_over(players, count, @size) == @shared_total(team, players, count)
+    }
+}
+
+spec fn Job.has_added(self, team: [Pool], sums: Sums) -> Bool {
+  opaque
+
+  every players: List<PlayerId> { @has_added_for(team, sums, players) }
+}
+
+proof fn owner_has_all_due(job: Job, team: [Pool], owner: Int, players: [PlayerId]) {
+  require pools.are_marked(team),
+    (every pool in team { pool.has_its_members() }),
+    0 <= owner < team.size,
+    team[owner].owns(players)
+  claim every i, pool in team {
+    every count: Count { i == owner or job.due(pool.members, players, count) == 0 }
+  } by {
+    pools.others_lack_a_player(team, owner, players)
+    pools.strangers_are_owed_nothing(pool, job.graph, job.question(players, count))
+    unfold job.due(pool.members, players, count)
+  }
+}
+
+proof fn one_more_pool(job: Job, team: [Pool], at: Int, before: Sums, found: Found, after: Sums) {
+  require pools.are_marked(team),
+    (every pool in team { pool.has_its_members() }),
+    0 <= at < team.size,
+    job.least > 0
+  require job.has_added(team[..at], before), after.is_sum_of(before, found)
+  require every players: List<PlayerId> { job.has_found(team[at], players, found) }
+  claim job.has_added(team[..at + 1], after)
+
+  prove team[..at + 1] == team[..at] + [team[at]]
+  prove every players: List<PlayerId> { job.has_added_for(team[..at + 1], after, players) } by {
+    prove job.has_added_for(team[..at], before, players) by {
+      unfold job.has_added(team[..at], before)
+    }
+
+    prove job.has_found(team[at], players, found)
+    if team[at].owns(players) {
+      owner_has_all_due(job, team, at, players)
+      prove every count: Count { job.own_total(team[..at], players, count) == 0 }
+    }
+  }
+
+  unfold job.has_added(team[..at + 1], after)
+}
+
+proof fn all_pools_give_all_due(
+  job: Job,
+  team: [Pool],
+  sums: Sums,
+  rows: [Row],
+  players: [PlayerId],
+) {
+  require pools.are_marked(team), (every pool in team { pool.has_its_members() }), job.least > 0
+  require job.has_added(team, sums), sums.gives(rows, players, job.size, job.least)
+  claim are_ranked(
+    rows,
+    players,
+    job.least,
+    count => job.due(pools.members_of(team), players, count),
+  )
+
+  prove job.has_added_for(team, sums, players) by { unfold job.has_added(team, sums) }
+  prove rows == sums.complete + rows[sums.complete.size..]
+  prove every count: Count {
+    job.due(pools.members_of(team), players, count)
+      == job.own_total(team, players, count) + job.shared_total(team, players, count)
+  } by {
+    pools.pools_owe_as_members(team, job.graph, job.question(players, count))
+    unfold job.due(pools.members_of(team), players, count)
+    prove every pool in team {
+      job.own_part(pool, players, count) + job.shared_part(pool, players, count)
+        == pools.owed_by(pool.members, job.graph, job.question(players, count))
+    } by {
+      unfold job.due(pool.members, players, count)
+    }
+  }
+
+  if team.find_where(pool => pool.owns(players)) is some(owner) {
+    owner_has_all_due(job, team, owner, players)
+    prove every count: Count { job.shared_total(team, players, count) == 0 }
+  } else {
+    prove every count: Count { job.own_total(team, players, count) == 0 }
+  }
+}
+
+proof fn rows_hold_totals(rows: [Row], totals: Totals) {
+  require large_rosters.has_sound_keys(totals), rows.size == totals.size
+  require every i, entry in totals.entry_list() {
+    rows[i].players == entry.key and rows[i].tally == entry.value
+  }
+
+  claim every players: List<PlayerId> {
+    every count: Count {
+      credited(rows, players, count)
+        == large_rosters.held(totals, Question { players, is_exact: true, count })
+    }
+  } by {
+    question = Question { players, is_exact: true, count }
+    prove every entry in totals.entry_list() {
+      question.fits(entry.key) == (entry.key == players)
+    } by {
+      unfold question.fits(entry.key)
+    }
+
+    prove rows.map(row => if row.players == players { counted(row.tally, count) } else { 0 })
+      == totals.entry_list().map(entry => question.share(entry.key, entry.value))
+  }
+}
+
+spec fn with_enough(rows: [Row], least: Int) -> [Row] {
+  rows.filter(row => row.tally.seconds >= least)
+}
+
+proof fn enough_are_ranked(rows: [Row], least: Int) {
+  require are_distinct(rows), least > 0
+  decreases rows.size
+  claim every players: List<PlayerId> {
+    are_ranked(with_enough(rows, least), players, least, count => credited(rows, players, count))
+  }
+
+  if rows.last() is some(last) {
+    earlier = rows[..rows.size - 1]
+    enough_are_ranked(earlier, least)
+    prove rows == earlier + [last]
+    prove every count: Count { credited(earlier, last.players, count) == 0 }
+  }
+}
