@@ -107,18 +107,77 @@ pub fn Rows.has_lower_ids(self, a: Row, b: Row) -> Bool {
   theirs != 0
 }
 
+pub spec fn rows_for(rows: [Row], team: TeamId, players: [PlayerId]) -> Int {
+  rows.count(row => row.team == team and row.players == players)
+}
+
+pub spec fn Row.is_like(self, other: Row) -> Bool {
+  @team == other.team and @players == other.players and @tally == other.tally
+}
+
+pub spec fn Rows.are_joined(self, parts: [Rows]) -> Bool {
+  (every row in @rows {
+    @can_name(row) and any part in parts {
+      any own in part.rows { row.is_like(own) }
+    }
+  })
+    and every team: TeamId {
+      every players: List<PlayerId> {
+        rows_for(@rows, team, players) == parts.sum(part => rows_for(part.rows, team, players))
+      }
+    }
+}
+
 pub fn join(take parts: List<Rows>) -> Rows {
+  proved require every part in parts { are_in(part.rows, part.sources) }
+  claim result.are_joined(old parts)
+
   if parts.size == 1 { return parts.remove(0) }
 
   var all = Rows {}
   all.rows.reserve_exact(parts.sum(part => Int(part.rows.size)))
-  for edit part in parts {
-    first = u32(all.sources.size)
-    for row in part.rows.take() { all.rows.push(Row { ..row, source: first + row.source }) }
-    all.sources.append(part.sources.take())
+  for at, part in take parts {
+    invariant all.are_joined((old parts)[..at])
+
+    all.append(part)
   }
 
   all
+}
+
+inline fn Rows.append(edit self, take part: Rows) {
+  spec more = (old part).rows
+
+  proved require are_in(@rows, @sources), are_in(part.rows, part.sources)
+  claim are_in(@rows, @sources)
+    and (old @rows).is_prefix_of(@rows)
+    and @rows.size == old @rows.size + more.size
+  claim every i in old @rows.size..@rows.size { @rows[i].is_like(more[i - old @rows.size]) }
+  claim every team: TeamId {
+    every players: List<PlayerId> {
+      rows_for(@rows, team, players)
+        == rows_for(old @rows, team, players) + rows_for(more, team, players)
+    }
+  }
+
+  first = u32(@sources.size)
+  @sources.append(take part.sources)
+  spec sources = @sources
+  for at, row in part.rows {
+    invariant @sources == sources
+      and are_in(@rows, sources)
+      and (old @rows).is_prefix_of(@rows)
+      and @rows.size == old @rows.size + at
+    invariant every i in old @rows.size..@rows.size { @rows[i].is_like(more[i - old @rows.size]) }
+    invariant every team: TeamId {
+      every players: List<PlayerId> {
+        rows_for(@rows, team, players)
+          == rows_for(old @rows, team, players) + rows_for(more[..at], team, players)
+      }
+    }
+
+    @rows.push(Row { ..row, source: first + row.source })
+  }
 }
 
 // This many pools are added up at a time, which bounds the memory that waits to be merged.

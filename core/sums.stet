@@ -25,20 +25,20 @@ pub proof fn sum_of_some(indexes: [Int], values: [Int]) {
   }
 }
 
-// The same for a function of the numbers below `count`.
-pub proof fn sum_of_chosen(chosen: [Size], count: Int, own: fn(Size) -> Int, all: fn(Int) -> Int) {
+// The same, where `own` has the chosen items.
+pub proof fn sum_of_chosen(chosen: [Size], own: [Int], all: [Int]) {
   require are_rising(chosen),
-    count >= 0,
-    every number in chosen { number < count and own(number) == all(number) }
-  require every number in 0..count {
-    all(number) == 0 or any one in chosen { one == number }
+    own.size == chosen.size,
+    every i, index in chosen { index < all.size and own[i] == all[index] }
+  require every index, value in all {
+    value == 0 or any one in chosen { one == index }
   }
 
-  claim chosen.sum(own) == range_list(0, count).sum(all)
+  claim own.sum() == all.sum()
 
-  (indexes, values) = (chosen.map(number => Int(number)), range_list(0, count).map(all))
-  sum_of_some(indexes, values)
-  sum_same(chosen, own, number => values.get(number) else 0)
+  indexes = chosen.map(index => Int(index))
+  sum_of_some(indexes, all)
+  prove own == indexes.map(index => all.get(index) else 0)
 }
 
 pub proof fn sum_of_one(numbers: [Size], wanted: Size, value: Int) {

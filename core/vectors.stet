@@ -153,6 +153,7 @@ pub spec fn picked(items: [u32], bits: u32, count: Int) -> [u32] {
   opaque
 
   decreases count
+  claim result.size <= max(count, 0)
   claim every item: u32 { result.has(item) == is_chosen(items, bits, count, item) }
   claim if is_rising(items) { is_rising(result) }
 

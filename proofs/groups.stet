@@ -282,13 +282,12 @@ proof fn slots_share_as_players(
 
   sums.sum_of_chosen(
     outings,
-    count,
-    outing => league.graph.shared_in_one(outing, slots, measure),
-    outing => if league.squads.by_outing.get(outing) == index {
+    outings.map(outing => league.graph.shared_in_one(outing, slots, measure)),
+    range_list(0, count).map(outing => if league.squads.by_outing.get(outing) == index {
       league.shared_on_sheet(outing, group, scope, measure)
     } else {
       0
-    },
+    }),
   )
   unfold league.shared_in_squad(index, group, scope, measure)
 }

@@ -15,3 +15,354 @@ proof fn squad_has_roster(league: League, index: Size, outings: [Size], scope: S
     outing_is_sheet(league, outing)
   }
 }
+
+spec fn Cell.question(self) -> Question {
+  Question { players: @players, is_exact: true, count: @count }.for_size(@size)
+}
+
+proof fn place_matches_its_seconds(
+  team: Marks,
+  roster: [PlayerId],
+  sheet: Sheet,
+  cell: Cell,
+  place: Int,
+  second: Int,
+) {
+  require team.is_valid(),
+    are_turns_of(roster, team.turns, sheet.shifts),
+    marks.is_in_place(team.times, place, second)
+  claim cell.question().matches(team, roster, place) == cell.has_second(sheet, second)
+
+  playing_is_covering(team, roster, sheet.shifts)
+  prove every player: PlayerId {
+    credit.is_on(team, roster, player, place) == tidy.plays(sheet.shifts, player, second)
+  }
+
+  unfold cell.question().matches(team, roster, place)
+}
+
+// Taking the flagged parts from some places leaves just their moments that aren't crowded.
+proof fn outing_owes_what_was_earned(league: League, outing: Int, cell: Cell, scope: Scope) {
+  spec squad = league.squads.all[league.squads.by_outing[outing]]
+
+  require 0 <= outing < 2 * league.history.size
+
+  claim league.earned_on_sheet(outing, cell, scope)
+    == if scope.has_outing(squad, outing) and squad.team == cell.team {
+      credit.in_outing(league.graph, outing, squad.players, cell.question())
+    } else {
+      0
+    }
+
+  (game, side, added) = (league.history[outing / 2], outing % 2, league.graph.added[outing])
+  outing_is_sheet(league, outing)
+  matching_places_count_moments(added, squad.players, game, side, league.max_players, cell, false)
+  matching_places_count_moments(added, squad.players, game, side, league.max_players, cell, true)
+  all = moments(game, side, league.max_players, Measure { count: cell.count, is_flagged: false })
+  prove moments(game, side, league.max_players, Measure { count: cell.count, is_flagged: true })
+    == all.filter(second => is_crowded(game, league.max_players, second))
+  unfold credit.in_outing(league.graph, outing, squad.players, cell.question())
+  unfold league.earned_on_sheet(outing, cell, scope)
+}
+
+proof fn matching_places_count_moments(
+  added: Added,
+  roster: [PlayerId],
+  game: Game,
+  side: Int,
+  max_players: Int,
+  cell: Cell,
+  is_flagged: Bool,
+) {
+  spec measure = Measure { count: cell.count, is_flagged }
+  spec sheet = sheet_of(game, side)
+  spec chosen = cell.question().places(added.marks, roster)
+  spec seconds = moments(game, side, max_players, measure)
+
+  require added.marks.is_valid(),
+    are_turns_of(roster, added.marks.turns, sheet.shifts),
+    is_tallied(added, game, side, max_players)
+
+  claim added.total(measure, chosen) == seconds.count(second => cell.has_second(sheet, second))
+
+  team = added.marks
+  playing_is_covering(team, roster, sheet.shifts)
+  unfold is_tallied(added, game, side, max_players)
+  prove every place in 0..chosen.size {
+    is_tallied_at(added, game, side, max_players, measure, place)
+  }
+
+  prove every place in 0..chosen.size {
+    every second in seconds {
+      if marks.is_in_place(team.times, place, second) {
+        cell.has_second(sheet, second) == chosen[place]
+      }
+    }
+  } by {
+    place_matches_its_seconds(team, roster, sheet, cell, place, second)
+  }
+
+  places_count_moments(
+    added,
+    measure,
+    seconds,
+    chosen,
+    chosen.size,
+    second => cell.has_second(sheet, second),
+  )
+  prove every second in seconds {
+    if cell.has_second(sheet, second) { tidy.plays(sheet.shifts, cell.players[0], second) }
+  }
+
+  count_same(
+    seconds,
+    second => cell.has_second(sheet, second) and team.times[0] < second <= team.times[chosen.size],
+    second => cell.has_second(sheet, second),
+  )
+}
+
+// The part of a cell that's from the first `count` squads.
+spec fn League.earned_in_squads(self, count: Int, cell: Cell, scope: Scope) -> Int {
+  opaque
+
+  claim count > 0 or result == 0
+
+  range_list(0, 2 * @history.size).sum(outing => if (@squads.by_outing.get(outing) else 0) < count {
+    @earned_on_sheet(outing, cell, scope)
+  } else {
+    0
+  })
+}
+
+proof fn one_more_squad(league: League, index: Size, outings: [Size], cell: Cell, scope: Scope) {
+  spec squad = league.squads.all[index]
+
+  require index < league.squads.all.size, are_outings_of(outings, squad, scope)
+
+  claim league.earned_in_squads(index + 1, cell, scope)
+    == league.earned_in_squads(index, cell, scope)
+      + if squad.team == cell.team {
+        credit.in_outings(league.graph, outings, squad.players, cell.question())
+      } else {
+        0
+      }
+
+  (count, by_outing) = (2 * league.history.size, league.squads.by_outing)
+  own = range_list(0, count).sum(outing => if by_outing.get(outing) == index {
+    league.earned_on_sheet(outing, cell, scope)
+  } else {
+    0
+  })
+
+  prove league.earned_in_squads(index + 1, cell, scope)
+      == league.earned_in_squads(index, cell, scope) + own by {
+    unfold league.earned_in_squads(index + 1, cell, scope)
+    unfold league.earned_in_squads(index, cell, scope)
+  }
+
+  prove every outing in 0..count {
+    by_outing[outing] != index
+      or league.earned_on_sheet(outing, cell, scope)
+        == if outings.has(outing) and squad.team == cell.team {
+          credit.in_outing(league.graph, outing, squad.players, cell.question())
+        } else {
+          0
+        }
+  } by {
+    outing_owes_what_was_earned(league, outing, cell, scope)
+  }
+
+  if squad.team == cell.team {
+    prove every outing in outings {
+      outings.has(outing) and outing < count and by_outing[outing] == index
+    }
+
+    sums.sum_of_chosen(
+      outings,
+      outings.map(outing => credit.in_outing(league.graph, outing, squad.players, cell.question())),
+      range_list(0, count).map(outing => if by_outing.get(outing) == index {
+        league.earned_on_sheet(outing, cell, scope)
+      } else {
+        0
+      }),
+    )
+  } else {
+    prove own == 0
+  }
+}
+
+spec fn Team.is_sound(self, graph: Graph) -> Bool {
+  @members.size > 0 and every member in @members { member.is_sound(graph) }
+}
+
+spec fn owed_to(teams: [Team], graph: Graph, cell: Cell) -> Int {
+  teams.sum(team => if team.id == cell.team {
+    pools.owed_by(team.members, graph, cell.question())
+  } else {
+    0
+  })
+}
+
+spec fn League.are_teams(self, teams: [Team], squad_count: Int, scope: Scope) -> Bool {
+  (every team in teams { team.is_sound(@graph) })
+    and (every j in 0..teams.size {
+      every i in 0..j { teams[i].id != teams[j].id }
+    })
+    and every cell: Cell {
+      owed_to(teams, @graph, cell) == @earned_in_squads(squad_count, cell, scope)
+    }
+}
+
+spec fn has_team(part: Rows, team: Team, job: Job) -> Bool {
+  (every row in part.rows { part.can_name(row) and row.team == team.id })
+    and every players: List<PlayerId> {
+      rows.are_ranked(part.rows, players, job.least, count => job.due(team.members, players, count))
+    }
+}
+
+proof fn team_is_due_what_it_earned(
+  league: League,
+  teams: [Team],
+  job: Job,
+  cell: Cell,
+  scope: Scope,
+) {
+  require league.are_teams(teams, league.squads.all.size, scope),
+    identical(job.graph, league.graph),
+    job.size == cell.size
+  claim every team in teams {
+    team.id != cell.team
+      or job.due(team.members, cell.players, cell.count) == league.earned(cell, scope)
+  }
+
+  claim league.earned(cell, scope) == 0 or any team in teams { team.id == cell.team }
+
+  prove league.earned(cell, scope) == owed_to(teams, league.graph, cell) by {
+    unfold league.earned(cell, scope)
+    unfold league.earned_in_squads(league.squads.all.size, cell, scope)
+  }
+
+  if teams.find_where(team => team.id == cell.team) is some(at) {
+    sum_differs_at(
+      teams,
+      at,
+      team => if team.id == cell.team {
+        pools.owed_by(team.members, league.graph, cell.question())
+      } else {
+        0
+      },
+      _ => 0,
+    )
+    unfold job.due(teams[at].members, cell.players, cell.count)
+  }
+}
+
+spec fn League.row_is_earned(self, row: Row, size: Size?, scope: Scope) -> Bool {
+  every count: Count {
+    tallies.counted(row.tally, count)
+      == @earned(Cell { team: row.team, players: row.players, size, count }, scope)
+  }
+}
+
+proof fn teams_make_ranking(
+  league: League,
+  teams: [Team],
+  parts: [Rows],
+  all: Rows,
+  size: Size?,
+  least: Int,
+  scope: Scope,
+) {
+  spec job = Job { graph: league.graph, size, least }
+
+  require league.are_teams(teams, league.squads.all.size, scope), least > 0, all.are_joined(parts)
+  require parts.size == teams.size, every i, team in teams { has_team(parts[i], team, job) }
+
+  claim every row in all.rows { league.row_is_earned(row, size, scope) }
+  claim every team: TeamId {
+    every players: List<PlayerId> {
+      rows.rows_for(all.rows, team, players)
+        == Int(league.earned(Cell { team, players, size, count: :seconds }, scope) >= least)
+    }
+  } by {
+    team_is_due_what_it_earned(
+      league,
+      teams,
+      job,
+      Cell { team, players, size, count: :seconds },
+      scope,
+    )
+    prove every i, part in parts {
+      teams[i].id == team or rows.rows_for(part.rows, team, players) == 0
+    }
+
+    if teams.find_where(own => own.id == team) is some(at) {
+      sum_differs_at(parts, at, part => rows.rows_for(part.rows, team, players), _ => 0)
+      prove rows.rows_for(parts[at].rows, team, players)
+        == parts[at].rows.count(row => row.players == players)
+    }
+  }
+
+  prove every i, part in parts {
+    every at, row in part.rows { league.row_is_earned(row, size, scope) }
+  } by {
+    team_row_is_earned(league, teams, teams[i], part, at, job, scope)
+  }
+}
+
+proof fn team_row_is_earned(
+  league: League,
+  teams: [Team],
+  team: Team,
+  part: Rows,
+  at: Int,
+  job: Job,
+  scope: Scope,
+) {
+  spec row = part.rows[at]
+
+  require league.are_teams(teams, league.squads.all.size, scope), identical(job.graph, league.graph)
+  require teams.has(team), has_team(part, team, job), 0 <= at < part.rows.size
+
+  claim league.row_is_earned(row, job.size, scope)
+
+  prove part.can_name(row) and row.players.size <= 1 << 48
+  rows.only_row_has_all_credit(part.rows, at)
+  prove every count: Count {
+    job.due(team.members, row.players, count)
+      == league.earned(Cell { team: row.team, players: row.players, size: job.size, count }, scope)
+  } by {
+    team_is_due_what_it_earned(
+      league,
+      teams,
+      job,
+      Cell { team: row.team, players: row.players, size: job.size, count },
+      scope,
+    )
+  }
+}
+
+spec fn is_row(lineup: Lineup, row: Row) -> Bool {
+  lineup.team == row.team and lineup.players == row.players and lineup.tally == row.tally
+}
+
+spec fn is_for(all: [Row], index: Int, team: TeamId, players: [PlayerId]) -> Int {
+  Int(all.get(index) is some(row) and row.team == team and row.players == players)
+}
+
+proof fn order_keeps_rows(ranked: [Lineup], all: [Row], order: [Int]) {
+  require is_permutation(order, range_list(0, all.size)), ranked.size == order.size
+  require every i, index in order { 0 <= index < all.size and is_row(ranked[i], all[index]) }
+  claim every team: TeamId {
+    every players: List<PlayerId> {
+      ranked.count(row => row.team == team and row.players == players)
+        == rows.rows_for(all, team, players)
+    }
+  } by {
+    permutation_sum(order, range_list(0, all.size), index => is_for(all, index, team, players))
+    prove ranked.map(row => Int(row.team == team and row.players == players))
+      == order.map(index => is_for(all, index, team, players))
+    prove all.map(row => Int(row.team == team and row.players == players))
+      == range_list(0, all.size).map(index => is_for(all, index, team, players))
+  }
+}

@@ -421,3 +421,20 @@ proof fn enough_are_ranked(rows: [Row], least: Int) {
     prove every count: Count { credited(earlier, last.players, count) == 0 }
   }
 }
+
+pub proof fn only_row_has_all_credit(rows: [Row], at: Int) {
+  spec players = rows[at].players
+
+  require 0 <= at < rows.size
+
+  claim rows.count(row => row.players == players) >= 1
+  claim if rows.count(row => row.players == players) == 1 {
+    every count: Count {
+      counted(rows[at].tally, count) == credited(rows, players, count)
+    }
+  }
+
+  prove rows == rows[..at] + [rows[at]] + rows[at + 1..]
+  count_range(rows[..at], row => row.players == players)
+  count_range(rows[at + 1..], row => row.players == players)
+}
