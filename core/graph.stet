@@ -10,7 +10,7 @@ import ./blocks { Block, Row, gap_width }
 import ./marks { LongShift, Marks, block_size, code_limit, is_long }
 import ./notes { FlaggedPart, Goal, Notebook, Notes }
 import ./sheets { Second }
-import ./tally { Count, Measure, counted }
+import ./tally { Count, Measure, Shared, counted, measured }
 import ./tidy { Slot, Turn }
 
 // Where an outing's part of each list begins. It ends where the next outing's begins.
@@ -110,6 +110,22 @@ pub spec fn Graph.shared_in(self, numbers: [Size], slots: [Slot], measure: Measu
 pub spec fn Graph.shared_in_one(self, number: Int, slots: [Slot], measure: Measure) -> Int {
   outing = @added.get(number) else return 0
   outing.total(measure, outing.marks.shared_places(slots))
+}
+
+// Each slot's item is what it shared with `own`.
+pub spec fn Graph.are_partners(
+  self,
+  totals: [Shared],
+  numbers: [Size],
+  roster_size: Int,
+  own: Slot,
+) -> Bool {
+  totals.size == roster_size and every slot: Slot {
+    every measure: Measure {
+      slot >= roster_size
+        or measured(totals[slot], measure) == @shared_in(numbers, [own, slot], measure)
+    }
+  }
 }
 
 pub fn Graph.new() -> Graph {

@@ -260,18 +260,64 @@ inline fn together_in(
 
 // Returns what each slot of a squad shared with one of them.
 pub fn partners(graph: Graph, outings: [Size], roster_size: Size, own: Slot) -> List<Shared> {
+  claim graph.are_partners(result, outings, roster_size, own)
+
   var totals = List.filled(roster_size, Shared {}), entered = copy totals
-  for number in outings {
-    // This clock only runs while the player is on. A teammate shares what passes during a shift.
-    var clock = Shared {}, is_on = false
-    var walk = Walk.new(graph.outing(number))
-    for _ in 0..walk.size() {
-      Step { slot, is_entrance, here } = walk.step()
-      if slot == own { is_on = is_entrance }
-      if is_entrance { entered[slot] = clock } else { totals[slot].add(clock.since(entered[slot])) }
-      if is_on { clock.add(here) }
-    }
+  for at, number in outings {
+    invariant graph.are_partners(totals, outings[..at], roster_size, own)
+      and entered.size == roster_size
+
+    add_partners(graph.outing(number), own, edit totals, edit entered)
+    prove outings[..at + 1] == outings[..at] + [number]
   }
 
   totals
+}
+
+// `entered` has the clock at each slot's latest entrance.
+inline fn add_partners(outing: Outing, own: Slot, edit totals: [Shared], edit entered: [Shared]) {
+  spec team = outing.added.marks
+
+  proved require entered.size == totals.size
+  claim totals.size == old totals.size and entered.size == totals.size
+  claim every slot: Slot {
+    every measure: Measure {
+      slot >= totals.size
+        or measured(totals[slot], measure)
+          == measured((old totals)[slot], measure)
+            + outing.added.total(measure, team.shared_places([own, slot]))
+    }
+  }
+
+  // This clock only runs while the player is on. A teammate shares what passes during a shift.
+  var clock = Shared {}, is_on = false, walk = Walk.new(outing)
+  proof marks.nobody_covers_the_ends(team)
+  for position in 0..walk.size() {
+    invariant walk.outing.added == outing.added
+      and walk.position == position
+      and is_on == team.covers(own, position - 1)
+    invariant totals.size == old totals.size and entered.size == totals.size
+    invariant every other: Slot {
+      every measure: Measure {
+        other >= totals.size
+          or measured(totals[other], measure)
+              + (if team.covers(other, position - 1) {
+                measured(clock, measure) - measured(entered[other], measure)
+              } else {
+                0
+              })
+            == measured((old totals)[other], measure)
+              + pair_so_far(outing.added, own, other, measure, position)
+      }
+    }
+
+    Step { slot, is_entrance, here } = walk.step()
+    proof marks.mark_moves_one_player(team, position)
+    proof pairs_share_a_place(outing.added, own, position)
+    if slot == own { is_on = is_entrance }
+    if is_entrance { entered[slot] = clock } else { totals[slot].add(clock.since(entered[slot])) }
+    if is_on { clock.add(here) }
+  }
+
+  proof pairs_share_no_padding(outing.added, own)
 }

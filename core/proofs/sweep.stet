@@ -141,3 +141,46 @@ proof fn mark_changes_missing(team: Marks, is_wanted: [Bool], slots: [Slot], pos
   count_range(all, slot => is_missing(team, is_wanted, slot, position))
   prove every slot in slots { all[slot] == slot }
 }
+
+// What two slots shared in the first `count` places.
+spec fn pair_so_far(outing: Added, own: Slot, other: Slot, measure: Measure, count: Int) -> Int {
+  opaque
+
+  claim count != 0 or result == 0
+
+  chosen = outing.marks.shared_places([own, other])
+  if 0 <= count <= chosen.size { outing.total(measure, chosen[..count]) } else { 0 }
+}
+
+proof fn pairs_share_a_place(outing: Added, own: Slot, place: Int) {
+  require 0 <= place < outing.marks.size
+  claim every other: Slot {
+    every measure: Measure {
+      pair_so_far(outing, own, other, measure, place + 1)
+        == pair_so_far(outing, own, other, measure, place)
+          + if outing.marks.covers(own, place) and outing.marks.covers(other, place) {
+            outing.at(measure, place)
+          } else {
+            0
+          }
+    }
+  } by {
+    unfold pair_so_far(outing, own, other, measure, place + 1)
+    unfold pair_so_far(outing, own, other, measure, place)
+    graphs.one_more_place(outing, measure, outing.marks.shared_places([own, other]), place)
+  }
+}
+
+proof fn pairs_share_no_padding(outing: Added, own: Slot) {
+  require outing.is_sound()
+  claim every other: Slot {
+    every measure: Measure {
+      pair_so_far(outing, own, other, measure, outing.marks.size)
+        == outing.total(measure, outing.marks.shared_places([own, other]))
+    }
+  } by {
+    chosen = outing.marks.shared_places([own, other])
+    unfold pair_so_far(outing, own, other, measure, outing.marks.size)
+    graphs.padding_adds_nothing(outing, chosen[..outing.marks.size], chosen)
+  }
+}
