@@ -3,7 +3,7 @@
 // A player's *cover* has a bit for each place that they were on the floor for. It's the bits of
 // their exits less the bits of their entrances, since a subtraction sets every bit between the two.
 
-part proofs/covers
+part proofs/covers, proofs/partners
 
 import masks
 import ./blocks { Row, gap_width }
@@ -67,6 +67,7 @@ inline fn Scratch.find_cover(edit self, outing: Outing, slots: [Slot]) {
   spec team = outing.added.marks
 
   claim @rows.size >= outing.blocks.size and @cover.size >= outing.blocks.size
+  claim graphs.has_slots(@rows[..outing.blocks.size], team)
   claim if every slot in slots { slot < largest_roster } {
     is_cover(@cover[..outing.blocks.size], team, slots)
   }
@@ -241,50 +242,171 @@ type Lanes = [u64; lanes]
 // Returns what each slot of a squad shared with one of them. Teammates go side by side in a vector.
 pub simd fn partners(graph: Graph, outings: [Size], roster_size: Size, own: Slot) -> List<Shared> {
   require roster_size <= largest_roster
+  proved require own < roster_size
+  claim graph.are_partners(result, outings, roster_size, own)
 
   var sums = List.filled(roster_size.ceil_div(lanes), Sums {})
   var scratch = Scratch {}, common = List<Lanes>()
-  graph.each_outing(outings, (_, outing) => {
-    count = outing.blocks.size
-    scratch.find_cover(outing, [own])
-    scratch.find_covered_notes(outing)
-    common.grow_to(count, [0; lanes])
-    for i, edit eight in sums {
-      find_marks(scratch.rows[..count], u8(i * lanes), edit common[..count])
-      eight.add_seconds(outing, scratch.cover[..count], edit common[..count])
-      eight.add_notes(scratch.goals, scratch.parts, common[..count])
+  graph.each_outing(outings, (_done, outing) => {
+    invariant sums.size == roster_size.ceil_div(lanes)
+    invariant every slot: Slot {
+      every measure: Measure {
+        slot >= lanes * sums.size
+          or summed(sums, slot, measure) == graph.shared_in(outings[.._done], [own, slot], measure)
+      }
     }
+
+    add_partners(outing, own, edit sums, edit scratch, edit common)
+    prove outings[.._done + 1] == outings[.._done] + [outings[_done]]
   })
 
   List.filled_by(roster_size, slot => sums[slot / lanes].shared(slot % lanes))
 }
 
+inline fn add_partners(
+  outing: Outing,
+  own: Slot,
+  edit sums: [Sums],
+  edit scratch: Scratch,
+  edit common: List<Lanes>,
+) {
+  proved require own < largest_roster, lanes * sums.size <= largest_roster
+  claim sums.size == old sums.size
+  claim every slot: Slot {
+    every measure: Measure {
+      slot >= lanes * sums.size
+        or summed(sums, slot, measure)
+          == summed(old sums, slot, measure) + pair_total(outing.added, own, slot, measure)
+    }
+  }
+
+  count = outing.blocks.size
+  scratch.find_cover(outing, [own])
+  find_covered_notes(outing, scratch.cover[..count], edit scratch.goals, edit scratch.parts)
+  common.grow_to(count, [0; lanes])
+  for i in 0..sums.size {
+    invariant sums.size == old sums.size and common.size >= count
+    invariant every slot: Slot {
+      every measure: Measure {
+        summed(sums, slot, measure)
+          == summed(old sums, slot, measure)
+            + if slot < lanes * i { pair_total(outing.added, own, slot, measure) } else { 0 }
+      }
+    }
+
+    sums[i].add_eight(outing, scratch, u8(i * lanes), edit common[..count], proof_only(own))
+  }
+}
+
+inline fn Sums.add_eight(
+  edit self,
+  outing: Outing,
+  scratch: Scratch,
+  first: u8,
+  edit common: [Lanes],
+  own: ProofOnly<Slot>,
+) {
+  spec team = outing.added.marks
+  spec cover = scratch.cover[..outing.blocks.size]
+
+  require common.size == outing.blocks.size,
+    common.size <= min(scratch.rows.size, scratch.cover.size),
+    first <= largest_roster - lanes
+  proved require graphs.has_slots(scratch.rows[..common.size], team), is_cover(cover, team, [own])
+  proved require are_covered_notes(scratch.goals, scratch.parts, outing.added, cover)
+  claim every k in 0..lanes {
+    every measure: Measure {
+      @value(k, measure)
+        == (old self).value(k, measure) + pair_total(outing.added, own, Slot(first + k), measure)
+    }
+  }
+
+  find_marks(scratch.rows[..common.size], first, edit common)
+  spec found = common
+  @add_seconds(outing, scratch.cover[..common.size], edit common)
+  @add_notes(scratch.goals, scratch.parts, common)
+  prove every k in 0..lanes {
+    every measure: Measure {
+      @value(k, measure)
+        == (old self).value(k, measure) + pair_total(outing.added, own, Slot(first + k), measure)
+    }
+  } by {
+    lane_is_cover(outing, scratch.rows[..common.size], cover, found, k, own, Slot(first + k))
+    prove lane_of(common, k) == common_cover(outing, cover, found, k)
+    covered_notes_are_enough(
+      scratch.goals,
+      scratch.parts,
+      outing.added,
+      cover,
+      lane_of(common, k),
+      measure,
+    )
+    cover_is_shared_places(outing, lane_of(common, k), [own, Slot(first + k)])
+    unfold pair_total(outing.added, own, Slot(first + k), measure)
+  }
+}
+
 // Keeps just the goals and the flagged parts that are in the cover.
-inline fn Scratch.find_covered_notes(edit self, outing: Outing) {
+inline fn find_covered_notes(
+  outing: Outing,
+  cover: [u64],
+  edit goals: List<Goal>,
+  edit parts: List<FlaggedPart>,
+) {
+  spec added = outing.added
+
+  claim are_covered_notes(goals, parts, added, cover)
+
   // Whether a goal is covered can't be predicted, so each is written and only some are kept.
   var kept = 0
-  @goals.grow_to(outing.notes.goal_count(), Goal { place: 0, is_against: false })
-  outing.notes.each_goal((_, goal) => {
-    @goals[kept] = goal
-    kept += bit_at(@cover, goal.place)
+  goals.grow_to(outing.notes.goal_count(), Goal { place: 0, is_against: false })
+  outing.notes.each_goal((_done, goal) => {
+    invariant 0 <= kept <= goals.size
+    invariant goals[..kept] == covered_goals(added.goals[.._done], cover)
+
+    prove goal == added.goals[_done] and added.goals[.._done + 1] == added.goals[.._done] + [goal]
+    goals[kept] = goal
+    kept += bit_at(cover, goal.place)
   })
 
-  @goals.truncate(kept)
-  @parts.clear()
-  outing.notes.each_flagged_part((_, part) => {
-    if bit_at(@cover, part.place) == 1 { @parts.push(part) }
+  goals.truncate(kept)
+  parts.clear()
+  outing.notes.each_flagged_part((_done, part) => {
+    invariant parts == covered_parts(added.flagged[.._done], cover)
+
+    prove part == added.flagged[_done]
+      and added.flagged[.._done + 1] == added.flagged[.._done] + [part]
+    if bit_at(cover, part.place) == 1 { parts.push(part) }
   })
 }
 
 // Finds the marks of eight slots in a row.
 inline fn find_marks(rows: [Row], first: u8, edit marks: [Lanes]) {
   require rows.size == marks.size, first <= 256 - lanes
+  claim marks.size == rows.size
+  claim every index in 0..rows.size {
+    every lane in 0..lanes { are_marks(marks[index][lane], rows[index], first + lane) }
+  }
 
   for index in 0..rows.size {
-    for lane in 0..lanes {
-      slot = first + u8(lane)
-      marks[index][lane] = masks.bitmask_x64(k => rows[index][k] == slot)
+    invariant marks.size == rows.size
+    invariant every done in 0..index {
+      every lane in 0..lanes { are_marks(marks[done][lane], rows[done], first + lane) }
     }
+
+    find_marks_in(rows[index], first, edit marks[index])
+  }
+}
+
+inline fn find_marks_in(row: Row, first: u8, edit found: Lanes) {
+  require first <= 256 - lanes
+  claim every lane in 0..lanes { are_marks(found[lane], row, first + lane) }
+
+  for lane in 0..lanes {
+    invariant every done in 0..lane { are_marks(found[done], row, first + done) }
+
+    slot = first + u8(lane)
+    found[lane] = masks.bitmask_x64(k => row[k] == slot)
   }
 }
 
@@ -296,6 +418,8 @@ type Sums {
 }
 
 fn Sums.shared(self, lane: Size) -> Shared {
+  claim every measure: Measure { measured(result, measure) == @value(lane, measure) }
+
   total = Tally {
     seconds: Int(@seconds[lane]),
     goals_for: Int(@goals[lane] - @against[lane]),
@@ -308,57 +432,293 @@ fn Sums.shared(self, lane: Size) -> Shared {
 // Turns each teammate's marks into the part of their cover that's in this one, and adds that up.
 inline fn Sums.add_seconds(edit self, outing: Outing, cover: [u64], edit common: [Lanes]) {
   require outing.blocks.size == cover.size, common.size == cover.size
+  claim common.size == cover.size
+  claim every k in 0..lanes {
+    lane_of(common, k) == common_cover(outing, cover, old common, k)
+  }
 
-  // These count the ones in each plane.
-  var words = [u64(0); lanes], ones = [[u64(0); lanes]; gap_width], seconds = [u64(0); lanes]
+  claim every k in 0..lanes {
+    @seconds[k]
+      == (old @seconds)[k] + graphs.gap_total(outing.added.marks, places_in(lane_of(common, k)))
+  }
+
+  claim self == Sums { ..old self, seconds: @seconds }
+
+  ones = count_ones(outing, cover, edit common)
+  var seconds = low_seconds_of(ones, outing, proof_only(common))
+  add_high_seconds(outing, common, edit seconds)
+  @seconds = added_lanes(@seconds, seconds)
+}
+
+inline fn added_lanes(a: Lanes, b: Lanes) -> Lanes {
+  claim every k in 0..lanes { result[k] == a[k] + b[k] }
+
+  var sums = a
+  for k in 0..lanes { sums[k] += b[k] }
+  sums
+}
+
+// Makes those covers, and counts the ones that each has in each plane of gaps.
+inline fn count_ones(outing: Outing, cover: [u64], edit common: [Lanes]) -> [Lanes; gap_width] {
+  spec found = old common
+
+  require outing.blocks.size == cover.size, common.size == cover.size
+  claim common.size == cover.size
+  claim every k in 0..lanes { lane_of(common, k) == common_cover(outing, cover, found, k) }
+  claim every bit in 0..gap_width {
+    every k in 0..lanes {
+      result[bit][k] == ones_in(outing, common_cover(outing, cover, found, k), bit, cover.size)
+    }
+  }
+
+  var words = [u64(0); lanes], ones = [[u64(0); lanes]; gap_width]
   for index, block in outing.blocks {
-    (entrances, own) = (block.entrances, cover[index])
-    var both = [u64(0); lanes]
-    for k in 0..lanes { words[k] = next_word(common[index][k], entrances, words[k]) }
-    for k in 0..lanes { both[k] = words[k] & own }
+    invariant common.size == cover.size
+      and every later in index..cover.size { common[later] == found[later] }
+    invariant every k in 0..lanes { words[k] == word_at(outing, found, k, index - 1) }
+    invariant every done in 0..index {
+      every k in 0..lanes {
+        common[done][k] == common_cover(outing, cover, found, k)[done]
+      }
+    }
+
+    invariant every bit in 0..gap_width {
+      every k in 0..lanes {
+        ones[bit][k] == ones_in(outing, common_cover(outing, cover, found, k), bit, index)
+      }
+    }
+
+    both = next_words(common[index], block.entrances, cover[index], edit words)
+    prove every k in 0..lanes { words[k] == word_at(outing, found, k, index) } by {
+      unfold word_at(outing, found, k, index)
+    }
+
+    prove every k in 0..lanes { both[k] == common_cover(outing, cover, found, k)[index] }
     common[index] = both
-    for bit in 0..gap_width {
-      plane = block.gaps[bit]
-      for k in 0..lanes { ones[bit][k] += u64((both[k] & plane).count_ones()) }
+    add_ones(both, block.gaps, edit ones)
+  }
+
+  ones
+}
+
+// Moves each lane on to its next word, and returns the parts of those that are in `own`.
+inline fn next_words(found: Lanes, entrances: u64, own: u64, edit words: Lanes) -> Lanes {
+  claim every k in 0..lanes {
+    words[k] == next_word(found[k], entrances, (old words)[k]) and result[k] == (words[k] & own)
+  }
+
+  var both = [u64(0); lanes]
+  for k in 0..lanes { words[k] = next_word(found[k], entrances, words[k]) }
+  for k in 0..lanes { both[k] = words[k] & own }
+  both
+}
+
+inline fn add_ones(both: Lanes, planes: [u64; gap_width], edit ones: [Lanes; gap_width]) {
+  claim every bit in 0..gap_width {
+    every k in 0..lanes {
+      ones[bit][k] == (old ones)[bit][k] + (planes[bit] & both[k]).count_ones()
     }
   }
 
   for bit in 0..gap_width {
-    for k in 0..lanes { seconds[k] += ones[bit][k] << bit }
+    invariant every other in 0..gap_width {
+      every k in 0..lanes {
+        ones[other][k]
+          == (old ones)[other][k]
+            + if other < bit { (planes[other] & both[k]).count_ones() } else { 0 }
+      }
+    }
+
+    ones[bit] = added_lanes(ones[bit], ones_of(planes[bit], both))
+  }
+}
+
+inline fn ones_of(plane: u64, both: Lanes) -> Lanes {
+  claim every k in 0..lanes { result[k] == (plane & both[k]).count_ones() }
+
+  var ones = [u64(0); lanes]
+  for k in 0..lanes { ones[k] = u64((plane & both[k]).count_ones()) }
+  ones
+}
+
+inline fn shifted_lanes(numbers: Lanes, bit: Int) -> Lanes {
+  require 0 <= bit < 32
+  claim every k in 0..lanes { result[k] == numbers[k] * (1 << bit) }
+
+  var shifted = [u64(0); lanes]
+  for k in 0..lanes { shifted[k] = numbers[k] << bit }
+  shifted
+}
+
+inline fn low_seconds_of(
+  ones: [Lanes; gap_width],
+  outing: Outing,
+  common: ProofOnly<List<Lanes>>,
+) -> Lanes {
+  proved require common.size == outing.blocks.size
+  proved require every bit in 0..gap_width {
+    every k in 0..lanes {
+      ones[bit][k] == ones_in(outing, lane_of(common, k), bit, common.size)
+    }
+  }
+
+  claim every k in 0..lanes {
+    result[k]
+      == blocks_total(outing.added.marks, places_in(lane_of(common, k)), common.size, gap_width)
+  }
+
+  var seconds = [u64(0); lanes]
+  prove every k in 0..lanes {
+    blocks_total(outing.added.marks, places_in(lane_of(common, k)), common.size, 0) == 0
+  } by {
+    ones_add_their_bit(outing, lane_of(common, k), 0, common.size)
+  }
+
+  for bit in 0..gap_width {
+    invariant every k in 0..lanes {
+      seconds[k]
+        == blocks_total(outing.added.marks, places_in(lane_of(common, k)), common.size, bit)
+    }
+
+    seconds = added_lanes(seconds, shifted_lanes(ones[bit], bit))
+    prove every k in 0..lanes {
+      seconds[k]
+        == blocks_total(outing.added.marks, places_in(lane_of(common, k)), common.size, bit + 1)
+    } by {
+      ones_add_their_bit(outing, lane_of(common, k), bit, common.size)
+    }
+  }
+
+  seconds
+}
+
+inline fn add_high_seconds(outing: Outing, common: [Lanes], edit seconds: Lanes) {
+  spec team = outing.added.marks
+
+  require common.size == outing.blocks.size
+  proved require every k in 0..lanes {
+    seconds[k] == blocks_total(team, places_in(lane_of(common, k)), common.size, gap_width)
+  }
+
+  claim every k in 0..lanes {
+    seconds[k] == graphs.gap_total(team, places_in(lane_of(common, k)))
   }
 
   for index in 0..outing.long_blocks() {
+    invariant every k in 0..lanes {
+      seconds[k] == seconds_so_far(outing, lane_of(common, k), index, 0)
+    }
+
     both = common[index]
     for i, plane in outing.high_planes_of(index) {
-      for k in 0..lanes {
-        seconds[k] += u64((both[k] & plane).count_ones()) << (gap_width + i)
+      invariant every k in 0..lanes {
+        seconds[k] == seconds_so_far(outing, lane_of(common, k), index, i)
+      }
+
+      seconds = added_lanes(seconds, shifted_lanes(ones_of(plane, both), gap_width + i))
+      prove every k in 0..lanes {
+        seconds[k] == seconds_so_far(outing, lane_of(common, k), index, i + 1)
+      } by {
+        graphs.plane_adds_its_bit(
+          team,
+          places_in(lane_of(common, k)),
+          index,
+          block_size,
+          plane,
+          gap_width + i,
+        )
+        ones_are_places(plane, lane_of(common, k), index, block_size)
       }
     }
   }
 
-  for k in 0..lanes { @seconds[k] += seconds[k] }
+  prove every k in 0..lanes {
+    seconds[k] == graphs.gap_total(team, places_in(lane_of(common, k)))
+  } by {
+    graphs.outing_has_blocks(outing)
+    graphs.blocks_have_all_gaps(outing, places_in(lane_of(common, k)))
+  }
 }
 
 inline fn Sums.add_notes(edit self, goals: [Goal], parts: [FlaggedPart], common: [Lanes]) {
-  var all = [u64(0); lanes], against = [u64(0); lanes]
-  for goal in goals {
-    (both, bit) = (common[goal.place >> 6], goal.place & 63)
-    is_against = u64(Int(goal.is_against))
-    var is_on = [u64(0); lanes]
-    for k in 0..lanes { is_on[k] = (both[k] >> bit) & 1 }
-    for k in 0..lanes { all[k] += is_on[k] }
-    for k in 0..lanes { against[k] += is_on[k] & is_against }
+  claim every k in 0..lanes {
+    every measure: Measure {
+      @value(k, measure)
+        == (old self).value(k, measure) + noted(goals, parts, lane_of(common, k), measure)
+    }
   }
 
-  for k in 0..lanes { @goals[k] += all[k] }
-  for k in 0..lanes { @against[k] += against[k] }
-  for part in parts {
-    (both, bit) = (common[part.place >> 6], part.place & 63)
-    var sharing = u8(0)
-    for k in 0..lanes {
-      sharing |= if ((both[k] >> bit) & 1) == 1 { u8(1) << k } else { 0 }
+  var all = [u64(0); lanes], against = [u64(0); lanes]
+  for at, goal in goals {
+    invariant every k in 0..lanes {
+      against[k] == goal_total(goals[..at], true, places_in(lane_of(common, k)))
+        and all[k] - against[k] == goal_total(goals[..at], false, places_in(lane_of(common, k)))
     }
 
-    vectors.each_bit(sharing, lane => @flagged[lane].add(part.tally))
+    prove goals[..at + 1] == goals[..at] + [goal]
+    is_on = bits_at(common, goal.place)
+    all = added_lanes(all, is_on)
+    against = added_lanes(against, lanes_if(goal.is_against, is_on))
+  }
+
+  @goals = added_lanes(@goals, all)
+  @against = added_lanes(@against, against)
+  add_flagged(parts, common, edit @flagged)
+}
+
+inline fn bits_at(common: [Lanes], place: Size) -> Lanes {
+  claim every k in 0..lanes {
+    result[k] == Int(graphs.is_chosen(places_in(lane_of(common, k)), place))
+  }
+
+  (both, bit) = (common[place >> 6], place & 63)
+  var is_on = [u64(0); lanes]
+  for k in 0..lanes { is_on[k] = (both[k] >> bit) & 1 }
+  is_on
+}
+
+inline fn lanes_if(is_kept: Bool, bits: Lanes) -> Lanes {
+  claim every k in 0..lanes {
+    result[k] == if is_kept { bits[k] & 1 } else { 0 }
+  }
+
+  mask = u64(Int(is_kept))
+  var kept = bits
+  for k in 0..lanes { kept[k] &= mask }
+  kept
+}
+
+inline fn add_flagged(parts: [FlaggedPart], common: [Lanes], edit flagged: [Tally; lanes]) {
+  claim every k in 0..lanes {
+    every count: Count {
+      counted(flagged[k], count)
+        == counted((old flagged)[k], count)
+          + part_total(parts, count, places_in(lane_of(common, k)))
+    }
+  }
+
+  for at, part in parts {
+    invariant every k in 0..lanes {
+      every count: Count {
+        counted(flagged[k], count)
+          == counted((old flagged)[k], count)
+            + part_total(parts[..at], count, places_in(lane_of(common, k)))
+      }
+    }
+
+    prove parts[..at + 1] == parts[..at] + [part]
+    spec before = flagged
+    is_on = bits_at(common, part.place)
+    for lane in 0..lanes {
+      invariant every k in 0..lanes {
+        every count: Count {
+          counted(flagged[k], count)
+            == counted(before[k], count)
+              + if k < lane and is_on[k] == 1 { counted(part.tally, count) } else { 0 }
+        }
+      }
+
+      if is_on[lane] == 1 { flagged[lane].add(part.tally) }
+    }
   }
 }
