@@ -104,27 +104,128 @@ fn League.squad_together(self, index: Size, scope: Scope, group: [PlayerId]) -> 
   }
 }
 
+pub spec fn League.is_partner(self, partner: Partner, player: PlayerId, scope: Scope) -> Bool {
+  partner.player != player and partner.shared.total.seconds > 0 and every measure: Measure {
+    measured(partner.shared, measure) == @shared_by([player, partner.player], scope, measure)
+  }
+}
+
+pub spec fn are_most_shared_first(partners: [Partner]) -> Bool {
+  every j in 0..partners.size {
+    every i in 0..j {
+      partners[i].shared.total.seconds > partners[j].shared.total.seconds
+        or (partners[i].shared.total.seconds == partners[j].shared.total.seconds
+          and partners[i].player < partners[j].player)
+    }
+  }
+}
+
 // Returns every teammate who shared a second with this player, with the most seconds first and ties
 // in order of their ids.
 pub fn League.partners(self, player: PlayerId, scope: Scope = Scope {}) -> List<Partner> {
-  wanted = @squads_in_scope(player, scope)
-  parts = @map_squads(wanted, scope, index => @squad_partners(index, scope, player))
-  var by_player = Map<PlayerId, Shared>()
-  for part in parts {
-    for partner in part {
-      by_player.get_or_insert(partner.player, Shared {}).add(partner.shared)
+  claim every partner in result { @is_partner(partner, player, scope) }
+  claim every other: PlayerId {
+    if other != player
+        and @shared_by([player, other], scope, Measure { count: :seconds, is_flagged: false }) > 0 {
+      any partner in result { partner.player == other }
     }
   }
 
-  var partners = by_player.map((teammate, shared) => Partner { player: teammate, shared })
+  claim are_most_shared_first(result)
+
+  by_player = @shared_with(player, scope)
+  prove kept_for(by_player, player, Measure { count: :seconds, is_flagged: false }) == 0
+  most_shared_first(by_player)
+}
+
+inline fn League.shared_with(self, player: PlayerId, scope: Scope) -> Map<PlayerId, Shared> {
+  claim every other: PlayerId {
+    every measure: Measure {
+      kept_for(result, other, measure)
+        == if other == player { 0 } else { @shared_by([player, other], scope, measure) }
+    }
+  }
+
+  wanted = @squads_in_scope(player, scope)
+  parts = @map_squads(wanted, scope, index => @squad_partners(index, scope, player))
+  var by_player = Map<PlayerId, Shared>()
+  for at, part in parts {
+    invariant every other: PlayerId {
+      every measure: Measure {
+        kept_for(by_player, other, measure)
+          == if other == player {
+            0
+          } else {
+            @shared_in_squads(wanted[..at], [player, other], scope, measure)
+          }
+      }
+    }
+
+    prove @are_partners_in(part, wanted[at], player, scope)
+    prove wanted[..at + 1] == wanted[..at] + [wanted[at]]
+    add_partners(edit by_player, part)
+  }
+
+  prove every other: PlayerId {
+    every measure: Measure {
+      @shared_in_squads(wanted, [player, other], scope, measure)
+        == @shared_by([player, other], scope, measure)
+    }
+  } by {
+    squads_have_all_shared(self, wanted, player, [player, other], scope, measure)
+  }
+
+  by_player
+}
+
+inline fn add_partners(edit by_player: Map<PlayerId, Shared>, partners: [Partner]) {
+  claim every other: PlayerId {
+    every measure: Measure {
+      kept_for(by_player, other, measure)
+        == kept_for(old by_player, other, measure) + listed_for(partners, other, measure)
+    }
+  }
+
+  for at, partner in partners {
+    invariant every other: PlayerId {
+      every measure: Measure {
+        kept_for(by_player, other, measure)
+          == kept_for(old by_player, other, measure) + listed_for(partners[..at], other, measure)
+      }
+    }
+
+    by_player.get_or_insert(partner.player, Shared {}).add(partner.shared)
+  }
+}
+
+inline fn most_shared_first(by_player: Map<PlayerId, Shared>) -> List<Partner> {
+  claim every partner in result {
+    partner.shared.total.seconds > 0 and by_player.get(partner.player) == partner.shared
+  }
+
+  claim every player, shared in by_player {
+    shared.total.seconds == 0 or result.has(Partner { player, shared })
+  }
+
+  claim are_most_shared_first(result)
+
+  var partners = by_player.map((player, shared) => Partner { player, shared })
+  partners.retain(partner => partner.shared.total.seconds > 0)
+  prove partners.all_distinct(partner => partner.player)
   partners.sort_by(partner => (-partner.shared.total.seconds, partner.player))
   partners
 }
 
 fn League.squad_partners(self, index: Size, scope: Scope, player: PlayerId) -> List<Partner> {
+  claim @are_partners_in(result, index, player, scope)
+
   squad = @squads.all[index]
   outings = scope.outings(squad)
-  own = squad.slot_of(player) else panic("a player is in each of their squads")
+  own = squad.slot_of(player) else {
+    proof stranger_has_no_partners(self, index, player, scope)
+    return []
+  }
+
   totals = if squad.players.size <= covers.largest_roster {
     covers.partners(@graph, outings, squad.players.size, own)
   } else {
@@ -134,11 +235,14 @@ fn League.squad_partners(self, index: Size, scope: Scope, player: PlayerId) -> L
   var partners = List<Partner>()
   partners.reserve(totals.size)
   for slot, shared in totals {
-    if slot != own and shared.total.seconds > 0 {
+    invariant are_listed(partners, squad.players, totals, own, slot)
+
+    if slot != own and shared != Shared {} {
       partners.push(Partner { player: squad.players[slot], shared })
     }
   }
 
+  proof slots_are_partners(self, index, outings, own, totals, partners, scope)
   partners
 }
 

@@ -344,3 +344,115 @@ proof fn squads_have_all_shared(
     outing => league.shared_on_sheet(outing, group, scope, measure),
   )
 }
+
+// Partners
+
+spec fn kept_for(by_player: Map<PlayerId, Shared>, player: PlayerId, measure: Measure) -> Int {
+  if by_player.get(player) is some(shared) { measured(shared, measure) } else { 0 }
+}
+
+spec fn listed_for(partners: [Partner], player: PlayerId, measure: Measure) -> Int {
+  partners.sum(partner => if partner.player == player {
+    measured(partner.shared, measure)
+  } else {
+    0
+  })
+}
+
+spec fn League.are_partners_in(
+  self,
+  partners: [Partner],
+  index: Int,
+  player: PlayerId,
+  scope: Scope,
+) -> Bool {
+  every other: PlayerId {
+    every measure: Measure {
+      listed_for(partners, other, measure)
+        == if other == player {
+          0
+        } else {
+          @shared_in_squad(index, [player, other], scope, measure)
+        }
+    }
+  }
+}
+
+// These partners have the totals of the first `count` slots, apart from the player's own.
+spec fn are_listed(
+  partners: [Partner],
+  roster: [PlayerId],
+  totals: [Shared],
+  own: Slot,
+  count: Int,
+) -> Bool {
+  totals.size == roster.size
+    and (every partner in partners { roster.has(partner.player) })
+    and every slot, player in roster {
+      every measure: Measure {
+        listed_for(partners, player, measure)
+          == if slot < count and slot != own { measured(totals[slot], measure) } else { 0 }
+      }
+    }
+}
+
+proof fn stranger_has_no_partners(league: League, index: Size, player: PlayerId, scope: Scope) {
+  require index < league.squads.all.size, not league.squads.all[index].players.has(player)
+  claim league.are_partners_in([], index, player, scope)
+
+  prove every other: PlayerId {
+    every measure: Measure {
+      league.shared_in_squad(index, [player, other], scope, measure) == 0
+    }
+  } by {
+    strangers_share_nothing(league, index, [player, other], scope, measure)
+  }
+}
+
+proof fn slots_are_partners(
+  league: League,
+  index: Size,
+  outings: [Size],
+  own: Slot,
+  totals: [Shared],
+  partners: [Partner],
+  scope: Scope,
+) {
+  spec roster = league.squads.all[index].players
+
+  require index < league.squads.all.size,
+    own < roster.size,
+    are_outings_of(outings, league.squads.all[index], scope)
+  require league.graph.are_partners(totals, outings, roster.size, own),
+    are_listed(partners, roster, totals, own, totals.size)
+
+  claim league.are_partners_in(partners, index, roster[own], scope)
+
+  pigeonhole_in_range(roster, id => Int(id), 0, 1 << 32)
+  prove every other: PlayerId {
+    every measure: Measure {
+      listed_for(partners, other, measure)
+        == if other == roster[own] {
+          0
+        } else {
+          league.shared_in_squad(index, [roster[own], other], scope, measure)
+        }
+    }
+  } by {
+    if roster.find_where(id => id == other) is some(slot) {
+      slots_share_as_players(
+        league,
+        index,
+        outings,
+        [own, Slot(slot)],
+        [roster[own], other],
+        scope,
+        measure,
+      )
+      prove measured(totals[Slot(slot)], measure)
+        == league.graph.shared_in(outings, [own, Slot(slot)], measure)
+    } else {
+      strangers_share_nothing(league, index, [roster[own], other], scope, measure)
+    }
+  }
+}
