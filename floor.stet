@@ -344,6 +344,8 @@ inline fn players_on(
 // Returns the stretches with too many players, by game and then by time. A scope's team chooses the
 // games that it played in, whichever team had too many.
 pub fn League.flagged(self, scope: Scope = Scope {}) -> List<Stretch> {
+  claim never panics
+
   // A second is in a stretch exactly when its game is in the scope and a team had too many players.
   claim every stretch in result { @is_stretch(stretch, scope) }
   claim every id, game in @history {

@@ -146,7 +146,7 @@ inline fn best_first(all: Rows) -> List<Lineup> {
 
   order = standings.order(all.rows, row => row.tally, (a, b) => all.has_lower_ids(a, b))
   ranked = order.map(index => {
-    row = all.rows[Int(index)]
+    row = all.rows[index]
     Lineup { team: all.team(row), players: all.players(row), tally: row.tally }
   })
 

@@ -418,14 +418,10 @@ type Sums {
 }
 
 fn Sums.shared(self, lane: Size) -> Shared {
+  require lane < lanes
   claim every measure: Measure { measured(result, measure) == @value(lane, measure) }
 
-  total = Tally {
-    seconds: Int(@seconds[lane]),
-    goals_for: Int(@goals[lane] - @against[lane]),
-    goals_against: Int(@against[lane]),
-  }
-
+  total = Tally.of_sums(@seconds[lane], @goals[lane] - @against[lane], @against[lane])
   Shared { total, flagged: @flagged[lane] }
 }
 

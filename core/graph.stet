@@ -312,8 +312,8 @@ pub type Outing {
 pub inline fn Graph.outing(self, number: Size) -> Outing {
   claim number < @added.size and result.added == @added[number]
 
-  extent = @extents[number]
   next = @extents[number + 1]
+  extent = @extents[number]
   own_blocks = @blocks[extent.first_block..next.first_block]
   high_planes = @high_planes[extent.first_high_plane..next.first_high_plane]
   proof unfold is_packing(own_blocks, high_planes, @added[number].marks)
@@ -348,6 +348,8 @@ pub inline fn Graph.each_outing(self, numbers: [Size], visit: fn(Int, Outing)) {
 const outings_ahead = 2
 
 inline fn Graph.prefetch(self, number: Size) {
+  require number < @paces.size
+
   extent = @extents[number]
   @notebook.prefetch(extent.notes)
 

@@ -117,13 +117,7 @@ pub fn Table.entries(self) -> List<Entry> {
       and every entry in entries { @players[..index].has(entry.players) }
     invariant every query: Query { listed(entries, query) == @held_by_first(index, query) }
 
-    goals = @goals[index]
-    tally = Tally {
-      seconds: Int(@seconds[index]),
-      goals_for: Int(goals[0]),
-      goals_against: Int(goals[1]),
-    }
-
+    tally = Tally.of_sums(@seconds[index], @goals[index][0], @goals[index][1])
     if players != 0 and tally != Tally {} { entries.push(Entry { players, tally }) }
   }
 

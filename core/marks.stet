@@ -412,6 +412,7 @@ fn sorted_marks(turns: [Turn]) -> List<Keyed> {
 }
 
 inline fn Marks.put_turn(edit self, turn: Turn, from: Size, to: Size, so_far: ProofOnly<Progress>) {
+  require from < to < @size
   proved require @has_some_turns(so_far.end, so_far.done)
   proved require 0 <= so_far.next < @turns.size and not so_far.done.has(so_far.next)
   proved require @turns[so_far.next] == turn and @spans[so_far.next] == Span { from, to }

@@ -206,8 +206,7 @@ pub inline fn Notebook.notes_at(self, start: Size) -> Notes {
   Notes { bytes: @bytes[start + 1..], width: Int(@bytes[start]), page: proof_only(@pages[start]) }
 }
 
-inline fn Notes.number(self, index: Int) -> Int {
-  claim result >= 0
+inline fn Notes.number(self, index: Int) -> Size {
   claim if 0 <= index < @page.numbers.size { result == @page.numbers[index] }
 
   @number_at(index * @width)
@@ -223,7 +222,7 @@ inline fn Notes.number_at(self, bit: Int) -> Int {
   Int(word & ((u64(1) << @width) - 1))
 }
 
-inline fn Notes.shift_field(self, shift: Int, field: ShiftField) -> Int {
+inline fn Notes.shift_field(self, shift: Int, field: ShiftField) -> Size {
   @number(count_fields + shift_fields * shift + Int(field))
 }
 

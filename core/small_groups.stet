@@ -136,10 +136,7 @@ inline fn entries_of(sums: [Sum], size: Size) -> List<Entry> {
       }
     }
 
-    entry = Entry {
-      players: u32(players),
-      tally: Tally { seconds: Int(sum[0]), goals_for: Int(sum[1]), goals_against: Int(sum[2]) },
-    }
+    entry = Entry { players: u32(players), tally: Tally.of_sums(sum[0], sum[1], sum[2]) }
 
     proof entry_is_its_sum(sums, size, entry)
     if entry.tally != Tally {} { entries.push(entry) }

@@ -173,8 +173,8 @@ inline fn settle<Row: Any>(
   if run.size < 2 { return }
 
   // The second sort keeps ties as the first left them.
-  run.sort_with((i, j) => is_before(rows[Int(i)], rows[Int(j)]))
-  run.sort_with((i, j) => tally_of(rows[Int(i)]).outranks(tally_of(rows[Int(j)])))
+  run.sort_with((i, j) => is_before(rows[i], rows[j]))
+  run.sort_with((i, j) => tally_of(rows[i]).outranks(tally_of(rows[j])))
 }
 
 const grade_width = 61

@@ -12,6 +12,12 @@ pub fn Tally.add_goal(edit self, is_ours: Bool) {
   if is_ours { @goals_for += 1 } else { @goals_against += 1 }
 }
 
+internal inline fn Tally.of_sums(seconds: u64, goals_for: u64, goals_against: u64) -> Tally {
+  require max(seconds, max(goals_for, goals_against)) <= 1 << 56
+
+  Tally { seconds: Int(seconds), goals_for: Int(goals_for), goals_against: Int(goals_against) }
+}
+
 pub fn one_goal(is_against: Bool) -> Tally {
   var tally = Tally {}
   tally.add_goal(is_ours: not is_against)
