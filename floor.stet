@@ -238,6 +238,7 @@ pub fn League.size_in_bytes(self) -> Int {
 // Returns the players that a goal at this second would belong to, or none if there's no such game.
 // At the second of a change those are the outgoing players, and a second later the incoming ones.
 pub simd fn League.on_floor(self, game: GameId, second: Second) -> OnFloor? {
+  claim never panics
   claim (result is not none) == (0 <= game < @history.size)
 
   // These are just the players with a shift that began before this second, and hadn't ended.
@@ -297,6 +298,7 @@ inline fn players_on(
     has_bit(slots, slot) == tidy.is_on(turns, slot, second)
   }
 
+  claim never panics
   claim are_playing(result, sheet.shifts, second)
     and result.size == head_count(sheet.shifts, second)
 

@@ -84,6 +84,7 @@ inline fn Graph.find_block(self, number: Size, second: Second) -> Size? {
   spec end = @extents[number + 1].first_block
 
   proved require number < @added.size
+  claim never panics
   claim if result is some(block) {
     @is_block_of(number, block, second)
   } else {
@@ -166,6 +167,7 @@ fn Steady.of(marks: Marks) -> Steady {
 // first mark.
 inline fn Graph.long_slots(self, number: Size, second: Second) -> u32 {
   proved require number < @added.size and @added[number].marks.times[0] < second
+  claim never panics
   claim has_long_slots(result, @added[number].marks, second)
 
   proof long_shifts_are_turns(@added[number].marks, second)
@@ -180,6 +182,7 @@ pub fn Graph.large_slots(self, number: Size, second: Second) -> List<Slot> {
   spec turns = @added[number].marks.turns
 
   proved require number < @added.size
+  claim never panics
   claim every slot: Slot {
     result.has(slot) == (slot >= code_limit and tidy.is_on(turns, slot, second))
   }
@@ -197,6 +200,7 @@ inline fn Graph.short_slots(self, number: Size, block: Size, second: Second) -> 
   spec index = block - @extents[number].first_block
 
   proved require number < @added.size and @is_block_of(number, block, second)
+  claim never panics
   claim every slot in 0..code_limit { has_bit(result, slot) == is_on_short(marks, slot, second) }
 
   proof blocks_around(self, number, block)
@@ -234,12 +238,13 @@ simd fn Graph.find_place_among_long_gaps(self, number: Size, block: Size, elapse
 
   proved require number < @added.size and elapsed > 0
   proved require @extents[number].first_block <= block < @extents[number + 1].first_block
+  claim never panics
   claim 0 <= result < block_size
   claim times[first + result] - times[first] < elapsed
     and (result == block_size - 1 or elapsed <= times[first + result + 1] - times[first])
 
   gaps = @outing(number).gaps(block - @extents[number].first_block)
-  ends = running_times(gaps)
+  ends = running_times(gaps, proof_only(times[first..first + block_size + 1]))
   prove every k in 0..block_size { ends[k] == times[first + k + 1] - times[first] }
   passed = masks.bitmask_x64(k => ends[k] < elapsed)
   proof ones_are_a_run(passed)
@@ -249,7 +254,13 @@ simd fn Graph.find_place_among_long_gaps(self, number: Size, block: Size, elapse
   place
 }
 
-inline fn running_times(gaps: [Second; block_size]) -> [Second; block_size] {
+inline fn running_times(
+  gaps: [Second; block_size],
+  times: ProofOnly<List<Second>>,
+) -> [Second; block_size] {
+  proved require times.size > block_size,
+    every k in 0..block_size { gaps[k] == times[k + 1] - times[k] }
+  claim never panics
   claim result[0] == gaps[0], every k in 1..block_size { result[k] == result[k - 1] + gaps[k] }
 
   vectors.running(gaps, 0, (a, b) => a + b)

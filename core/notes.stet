@@ -197,6 +197,7 @@ pub fn Notebook.size_in_bytes(self) -> Int { @bytes.size }
 // One team's notes on one game.
 pub type Notes { bytes: [u8], width: Width, pub readonly page: ProofOnly<Page> }
   claim is_spelled(@page) and has_numbers(@bytes, 0, @width, @page.numbers)
+  claim @page.numbers.size * @width <= 8 * (@bytes.size - spare_bytes)
 
 pub inline fn Notebook.notes_at(self, start: Size) -> Notes {
   proved require @pages.has(start)
@@ -207,8 +208,11 @@ pub inline fn Notebook.notes_at(self, start: Size) -> Notes {
 }
 
 inline fn Notes.number(self, index: Int) -> Size {
-  claim if 0 <= index < @page.numbers.size { result == @page.numbers[index] }
+  proved require 0 <= index < @page.numbers.size
+  claim never panics
+  claim result == @page.numbers[index]
 
+  prove 0 <= index * @width <= @page.numbers.size * @width
   @number_at(index * @width)
 }
 
