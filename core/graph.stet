@@ -429,6 +429,7 @@ pub spec fn has_slots(rows: [Row], marks: Marks) -> Bool {
 pub inline fn Outing.unpack_slots(self, edit rows: List<Row>) {
   spec marks = @added.marks
 
+  claim never panics
   claim rows.size >= @blocks.size and has_slots(rows, marks)
 
   rows.grow_to(@blocks.size, [0; block_size])

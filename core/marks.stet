@@ -342,6 +342,7 @@ type Keyed { key: Int, turn: Size }
 
 fn Marks.fill_by_sorting(edit self, turns: [Turn], goals: [Second], end: ProofOnly<Second>) {
   proved require @is_blank(turns, end)
+  claim never panics
   claim @turns == turns and @is_filled(end) and @has_cuts(goals)
 
   order = sorted_marks(turns)

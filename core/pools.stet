@@ -49,8 +49,10 @@ pub fn Pool.may_share(self, players: u32) -> Bool {
 // Returns the index in the pool of each of a member's players.
 pub fn Pool.bits_of(self, member: Member) -> [u8; max_players] {
   proved require @has_member(member), not @is_too_large()
+  claim never panics
   claim Names { by_slot: member.players, by_bit: @players }.agree_with(result)
 
+  proof tidy.choice_is_no_longer(member.players, @players)
   var bits = [u8(0); max_players], bit = 0
   for slot, player in member.players {
     invariant 0 <= bit

@@ -30,6 +30,7 @@ spec fn Row.is_in(self, sources: [Source]) -> Bool {
   source = sources.get(@source) else return false
   source.team == @team
     and is_rising(source.players)
+    and vectors.are_below(@bits, source.players.size)
     and @players
       == if @bits == 0 { source.players } else { vectors.picked(source.players, @bits, 32) }
 }
@@ -477,6 +478,7 @@ inline fn Merger.probe(
   edit theirs: List<PlayerId>,
 ) -> Size {
   proved require are_in(@rows, sources), hash == hash_of(ours), @rows.size < @buckets.size
+  claim never panics
   claim result < @buckets.size and @buckets[result] <= @rows.size
   claim if @buckets[result] == 0 {
     are_full(@buckets, home(hash, @buckets.size), result)

@@ -20,6 +20,7 @@ type Unpacked { slots: List<Slot>, gaps: List<u32>, happenings: List<Happening> 
 simd fn unpack(outing: Outing) -> Unpacked {
   spec team = outing.added.marks
 
+  claim never panics
   claim result.is_of(outing.added)
 
   var rows = List<Row>(), slots = List<Slot>(), gaps = List<u32>(), size = 0

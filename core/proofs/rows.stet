@@ -11,6 +11,7 @@ spec fn Row.is_from(self, pool: Pool, source: u32) -> Bool {
   @source == source
     and @team == pool.team
     and @bits != 0
+    and vectors.are_below(@bits, pool.players.size)
     and @players == vectors.picked(pool.players, @bits, 32)
 }
 
