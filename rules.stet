@@ -1,0 +1,121 @@
+// The spec's two tie rules, from a player's side. They name only the sheets and the League's real
+// calls, so a slip in a definition that the other claims share would show up here.
+
+part of floor
+
+pub spec fn only_take_turns(sheet: Sheet, a: PlayerId, b: PlayerId) -> Bool {
+  every ours in sheet.shifts {
+    every theirs in sheet.shifts {
+      ours.player != a
+        or theirs.player != b
+        or ours.exit <= theirs.enter
+        or theirs.exit <= ours.enter
+    }
+  }
+}
+
+// Two players who only ever relieve each other share no second and no goal.
+pub proof fn relief_shares_nothing(
+  league: League,
+  a: PlayerId,
+  b: PlayerId,
+  scope: Scope,
+  measure: Measure,
+) {
+  require every game in league.history {
+    only_take_turns(game.home, a, b) and only_take_turns(game.away, a, b)
+  }
+
+  claim if league.together([a, b], scope) returns shared { measured(shared, measure) == 0 }
+
+  prove every outing in 0..2 * league.history.size {
+    league.shared_on_sheet(outing, [a, b], scope, measure) == 0
+  } by {
+    (game, side) = (league.history[outing / 2], outing % 2)
+    count_range(
+      moments(game, side, league.max_players, measure),
+      second => all_play([a, b], sheet_of(game, side), second),
+    )
+    unfold league.shared_on_sheet(outing, [a, b], scope, measure)
+  }
+}
+
+pub spec fn misses_every_goal(game: Game, player: PlayerId) -> Bool {
+  every shift in game.home.shifts + game.away.shifts {
+    every goal in game.home.goals + game.away.goals {
+      shift.player != player or goal <= shift.enter or goal > shift.exit
+    }
+  }
+}
+
+// A player gets neither credit nor blame for a goal at the second that they enter.
+pub proof fn incoming_gets_no_goal(
+  league: League,
+  player: PlayerId,
+  scope: Scope,
+  measure: Measure,
+) {
+  require measure.count is not :seconds,
+    every game in league.history { misses_every_goal(game, player) }
+  claim if league.together([player], scope) returns shared { measured(shared, measure) == 0 }
+
+  prove every outing in 0..2 * league.history.size {
+    league.shared_on_sheet(outing, [player], scope, measure) == 0
+  } by {
+    (game, side) = (league.history[outing / 2], outing % 2)
+    prove every shift in sheet_of(game, side).shifts {
+      (game.home.shifts + game.away.shifts).has(shift)
+    }
+
+    prove every second in moments(game, side, league.max_players, measure) {
+      any goal in game.home.goals + game.away.goals { goal == second }
+    }
+
+    count_range(
+      moments(game, side, league.max_players, measure),
+      second => all_play([player], sheet_of(game, side), second),
+    )
+    unfold league.shared_on_sheet(outing, [player], scope, measure)
+  }
+}
+
+// A player gets a goal at the second that they leave, whichever team scored it.
+pub proof fn outgoing_gets_the_goal(
+  league: League,
+  id: GameId,
+  side: Size,
+  shift: Shift,
+  is_ours: Bool,
+) {
+  spec game = league.history[id]
+  spec measure = Measure {
+    count: if is_ours { Count.goals_for } else { Count.goals_against },
+    is_flagged: false,
+  }
+
+  spec goals = sheet_of(game, if is_ours { side } else { 1 - side }).goals
+
+  require 0 <= id < league.history.size, side < 2
+  require sheet_of(game, side).shifts.has(shift), shift.enter < shift.exit, goals.has(shift.exit)
+
+  claim if league.together([shift.player]) returns shared { measured(shared, measure) > 0 }
+
+  (all, own) = (range_list(0, 2 * league.history.size), 2 * id + side)
+  prove every outing in all {
+    league.shared_on_sheet(outing, [shift.player], Scope {}, measure) >= 0
+  } by {
+    unfold league.shared_on_sheet(outing, [shift.player], Scope {}, measure)
+  }
+
+  prove league.shared_on_sheet(own, [shift.player], Scope {}, measure) > 0 by {
+    prove moments(game, side, league.max_players, measure).has(Int(shift.exit))
+      and all_play([shift.player], sheet_of(game, side), shift.exit)
+    count_range(
+      moments(game, side, league.max_players, measure),
+      second => all_play([shift.player], sheet_of(game, side), second),
+    )
+    unfold league.shared_on_sheet(own, [shift.player], Scope {}, measure)
+  }
+
+  prove all == all[..own] + [own] + all[own + 1..]
+}
