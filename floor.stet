@@ -191,10 +191,7 @@ fn add_outing(
 
   var goals = List<Goal>(), parts = copy found.parts[side]
   goals.reserve(scored.size)
-  proof unfold are_crowds_in(game, max_players, found.crowds)
-  proof stretches.padding_takes_no_time(team)
   for at, placed in team.goals {
-    invariant Added { marks: team, goals, flagged: parts }.is_sound()
     invariant every place in 0..team.codes.size {
       every measure: Measure {
         Added { marks: team, goals, flagged: parts }.at(measure, place)
@@ -221,7 +218,6 @@ fn add_outing(
     place_is_tallied(team, found.parts[side], found.crowds, game, side, max_players, measure, place)
   }
 
-  proof unfold is_tallied(outing, game, side, max_players)
   graph.add(team, goals, parts)
 }
 
@@ -318,24 +314,10 @@ inline fn players_on(
     }
 
     prove every player in small { player < roster[marks.code_limit] }
-    prove every i, slot in large { players[small.size + i] == roster[slot] }
-    prove tidy.is_rising(players)
-    prove every slot in marks.code_limit..roster.size {
-      not tidy.is_on(turns, slot, second) or players.has(roster[slot])
-    }
-
-    prove every player in small { players.has(player) }
-    prove every player in players {
-      small.has(player) or any slot in large { roster[slot] == player }
-    }
   }
 
   prove every slot in 0..roster.size {
     not tidy.is_on(turns, slot, second) or players.has(roster[slot])
-  }
-
-  prove every player in players {
-    any slot in 0..roster.size { roster[slot] == player and tidy.is_on(turns, slot, second) }
   }
 
   prove are_playing(players, sheet.shifts, second)
@@ -363,17 +345,6 @@ pub fn League.flagged(self, scope: Scope = Scope {}) -> List<Stretch> {
 
   var found = List<Stretch>()
   for id, game in @games {
-    invariant are_in_order(found)
-      and every stretch in found { stretch.game < id and @is_stretch(stretch, scope) }
-    invariant every done in 0..id {
-      every second: Second {
-        if scope.has_game(done, @history[done])
-            and is_crowded(@history[done], @max_players, second) {
-          has_second(found, done, second)
-        }
-      }
-    }
-
     if not scope.has_season(game.season) or not (scope.game is none or scope.game == id) {
       continue
     }
@@ -384,7 +355,6 @@ pub fn League.flagged(self, scope: Scope = Scope {}) -> List<Stretch> {
     }
 
     first = if id == 0 { 0 } else { @games[id - 1].crowds_end }
-    prove scope.has_game(id, @history[id])
     add_stretches(
       edit found,
       id,
@@ -422,12 +392,6 @@ inline fn add_stretches(
     }
 
     found.push(stretch_of(id, crowd))
-  }
-
-  proof unfold are_crowds_in(game, max_players, crowds)
-  prove every i, crowd in crowds { found[old found.size + i] == stretch_of(id, crowd) }
-  prove every crowd in crowds { is_stretch_in(game, max_players, stretch_of(id, crowd)) } by {
-    unfold is_stretch_in(game, max_players, stretch_of(id, crowd))
   }
 }
 

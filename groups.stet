@@ -62,7 +62,6 @@ pub fn League.together(self, group: [PlayerId], scope: Scope = Scope {}) -> Shar
       measured(part, measure) == @shared_in_squad(wanted[at], group, scope, measure)
     }
 
-    prove wanted[..at + 1] == wanted[..at] + [wanted[at]]
     shared.add(part)
   }
 
@@ -162,7 +161,6 @@ inline fn League.shared_with(self, player: PlayerId, scope: Scope) -> Map<Player
     }
 
     prove @are_partners_in(part, wanted[at], player, scope)
-    prove wanted[..at + 1] == wanted[..at] + [wanted[at]]
     add_partners(edit by_player, part)
   }
 
@@ -211,7 +209,6 @@ inline fn most_shared_first(by_player: Map<PlayerId, Shared>) -> List<Partner> {
 
   var partners = by_player.map((player, shared) => Partner { player, shared })
   partners.retain(partner => partner.shared.total.seconds > 0)
-  prove partners.all_distinct(partner => partner.player)
   partners.sort_by(partner => (-partner.shared.total.seconds, partner.player))
   partners
 }
@@ -221,10 +218,7 @@ fn League.squad_partners(self, index: Size, scope: Scope, player: PlayerId) -> L
 
   squad = @squads.all[index]
   outings = scope.outings(squad)
-  own = squad.slot_of(player) else {
-    proof stranger_has_no_partners(self, index, player, scope)
-    return []
-  }
+  own = squad.slot_of(player) else return []
 
   totals = if squad.players.size <= covers.largest_roster {
     covers.partners(@graph, outings, squad.players.size, own)

@@ -36,7 +36,6 @@ pub proof fn relief_shares_nothing(
       moments(game, side, league.max_players, measure),
       second => all_play([a, b], sheet_of(game, side), second),
     )
-    unfold league.shared_on_sheet(outing, [a, b], scope, measure)
   }
 }
 
@@ -63,9 +62,6 @@ pub proof fn incoming_gets_no_goal(
     league.shared_on_sheet(outing, [player], scope, measure) == 0
   } by {
     (game, side) = (league.history[outing / 2], outing % 2)
-    prove every shift in sheet_of(game, side).shifts {
-      (game.home.shifts + game.away.shifts).has(shift)
-    }
 
     prove every second in moments(game, side, league.max_players, measure) {
       any goal in game.home.goals + game.away.goals { goal == second }
@@ -75,7 +71,6 @@ pub proof fn incoming_gets_no_goal(
       moments(game, side, league.max_players, measure),
       second => all_play([player], sheet_of(game, side), second),
     )
-    unfold league.shared_on_sheet(outing, [player], scope, measure)
   }
 }
 
@@ -103,19 +98,9 @@ pub proof fn outgoing_gets_the_goal(
   (all, own) = (range_list(0, 2 * league.history.size), 2 * id + side)
   prove every outing in all {
     league.shared_on_sheet(outing, [shift.player], Scope {}, measure) >= 0
-  } by {
-    unfold league.shared_on_sheet(outing, [shift.player], Scope {}, measure)
   }
 
-  prove league.shared_on_sheet(own, [shift.player], Scope {}, measure) > 0 by {
-    prove moments(game, side, league.max_players, measure).has(Int(shift.exit))
-      and all_play([shift.player], sheet_of(game, side), shift.exit)
-    count_range(
-      moments(game, side, league.max_players, measure),
-      second => all_play([shift.player], sheet_of(game, side), second),
-    )
-    unfold league.shared_on_sheet(own, [shift.player], Scope {}, measure)
-  }
+  prove league.shared_on_sheet(own, [shift.player], Scope {}, measure) > 0
 
   prove all == all[..own] + [own] + all[own + 1..]
 }

@@ -90,15 +90,8 @@ pub inline fn spread<n>(planes: [u64; n]) -> Row {
         row[j] == before[j] + if j < k and has_bit(plane, j) { 1 << bit } else { 0 }
       }
 
-      prove (row[k] | u8(1 << bit)) == row[k] + (1 << bit) by { cases bit }
+      prove (row[k] | u8(1 << bit)) == row[k] + (1 << bit)
       row[k] |= if ((plane >> k) & 1) == 1 { u8(1 << bit) } else { 0 }
-    }
-
-    prove every k in 0..block_size {
-      column(planes[..bit + 1], k)
-        == column(planes[..bit], k) + if has_bit(plane, k) { 1 << bit } else { 0 }
-    } by {
-      cases bit
     }
   }
 
@@ -113,8 +106,6 @@ pub inline fn follow_links(entrances: u64, codes: Row, earlier: Row) -> Row {
 
   var slots = [u8(0); block_size]
   for k in 0..block_size {
-    invariant every j in 0..k { slots[j] == linked(entrances, codes, earlier, j) }
-
     link = if ((entrances >> k) & 1) == 1 { u8(0) } else { codes[k] }
     entrance = u8(k) -% link
     here = codes[Int(entrance & 63)]
@@ -167,7 +158,6 @@ pub inline fn Block.find_place(self, elapsed: Second, times: ProofOnly<List<Seco
   for _dropped in 0..min((elapsed - 1) >> 8, block_size) {
     invariant are_laps_left(places, laps, _dropped)
 
-    proof first_lap_left(places, laps, _dropped, masks.first_set_bit(places))
     places = masks.clear_first_set_bit(places)
   }
 
@@ -211,9 +201,6 @@ pub inline fn slots_around(first: Block, second: Block, offset: Int) -> u32 {
     & ~window(first.entrances, second.entrances, offset)
     & 0xffff_ffff_0000_0000
 
-  spec links = masks.bitmask_x64(k => u8(k) -% codes[k] < 32)
-  spec entrances = window(first.entrances, second.entrances, offset)
-  proof second_half_exits(links, entrances)
   prove every k in 0..block_size {
     has_bit(exits, k)
       == (k >= 32 and k - codes[k] < 32 and not is_entrance_in(first, second, offset + k))
@@ -233,7 +220,6 @@ pub inline fn slots_around(first: Block, second: Block, offset: Int) -> u32 {
     decreases exits
 
     exit = masks.first_set_bit(exits)
-    prove leads_back(first, second, offset + 32, offset + exit, codes[exit - codes[exit]])
     prove every at in offset + done..offset + exit {
       every slot in 0..32 { not leads_back(first, second, offset + 32, at, slot) }
     } by {

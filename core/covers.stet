@@ -56,7 +56,6 @@ pub simd fn together(graph: Graph, outings: [Size], slots: [Slot]) -> Shared {
     cover = scratch.cover[..outing.blocks.size]
     shared.add(add_up(outing, cover))
     proof cover_is_shared_places(outing, cover, slots)
-    prove outings[.._done + 1] == outings[.._done] + [outings[_done]]
   })
 
   shared
@@ -77,19 +76,7 @@ inline fn Scratch.find_cover(edit self, outing: Outing, slots: [Slot]) {
   @cover.grow_to(count, 0)
   @cover[..count].fill(u64.max_value())
   prove every k in 0..64 { has_bit(u64.max_value(), k) } by bits
-  prove graphs.has_slots(@rows[..count], team)
-  for at, slot in slots {
-    invariant @cover.size >= count
-    invariant if every wanted in slots { wanted < largest_roster } {
-      is_cover(@cover[..count], team, slots[..at])
-    }
-
-    narrow(outing, @rows[..count], slot, edit @cover[..count])
-    prove every place: Int {
-      team.all_cover(slots[..at + 1], place)
-        == (team.all_cover(slots[..at], place) and team.covers(slot, place))
-    }
-  }
+  for slot in slots { narrow(outing, @rows[..count], slot, edit @cover[..count]) }
 }
 
 // Keeps the part of a cover that a slot covers too.
@@ -124,18 +111,10 @@ inline fn narrow(outing: Outing, rows: [Row], slot: Slot, edit cover: [u64]) {
     own = masks.bitmask_x64(k => rows[index][k] == wanted)
     spec previous = word
     word = next_word(own, block.entrances, word)
-    proof graphs.block_has_low_gaps(outing, index)
     proof if slot < largest_roster {
-      prove every k in 0..min(block_size, team.size - block_size * index) {
-        has_bit(own, k) == (team.slot_at(block_size * index + k) == slot)
-      } by {
-        prove graphs.row_item(rows, block_size * index + k) == rows[index][k]
-      }
-
       word_is_cover(team, slot, block_size * index, own, block.entrances, previous, word)
     }
 
-    proof both_have_bits(cover[index], word)
     cover[index] &= word
   }
 }
@@ -191,7 +170,6 @@ inline fn seconds_in(outing: Outing, cover: [u64]) -> Int {
       covered[k] = if ((word >> k) & 1) == 1 { gaps[k] } else { 0 }
     }
 
-    proof graphs.block_has_low_gaps(outing, index)
     prove every k in 0..block_size {
       covered[k] == graphs.low_gap(team, chosen, block_size * index + k, gap_width)
     }
@@ -285,15 +263,6 @@ inline fn add_partners(
   find_covered_notes(outing, scratch.cover[..count], edit scratch.goals, edit scratch.parts)
   common.grow_to(count, [0; lanes])
   for i in 0..sums.size {
-    invariant sums.size == old sums.size and common.size >= count
-    invariant every slot: Slot {
-      every measure: Measure {
-        summed(sums, slot, measure)
-          == summed(old sums, slot, measure)
-            + if slot < lanes * i { pair_total(outing.added, own, slot, measure) } else { 0 }
-      }
-    }
-
     sums[i].add_eight(outing, scratch, u8(i * lanes), edit common[..count], proof_only(own))
   }
 }
@@ -332,7 +301,6 @@ inline fn Sums.add_eight(
     }
   } by {
     lane_is_cover(outing, scratch.rows[..common.size], cover, found, k, own, Slot(first + k))
-    prove lane_of(common, k) == common_cover(outing, cover, found, k)
     covered_notes_are_enough(
       scratch.goals,
       scratch.parts,
@@ -342,7 +310,6 @@ inline fn Sums.add_eight(
       measure,
     )
     cover_is_shared_places(outing, lane_of(common, k), [own, Slot(first + k)])
-    unfold pair_total(outing.added, own, Slot(first + k), measure)
   }
 }
 
@@ -388,14 +355,7 @@ inline fn find_marks(rows: [Row], first: u8, edit marks: [Lanes]) {
     every lane in 0..lanes { are_marks(marks[index][lane], rows[index], first + lane) }
   }
 
-  for index in 0..rows.size {
-    invariant marks.size == rows.size
-    invariant every done in 0..index {
-      every lane in 0..lanes { are_marks(marks[done][lane], rows[done], first + lane) }
-    }
-
-    find_marks_in(rows[index], first, edit marks[index])
-  }
+  for index in 0..rows.size { find_marks_in(rows[index], first, edit marks[index]) }
 }
 
 inline fn find_marks_in(row: Row, first: u8, edit found: Lanes) {
@@ -403,8 +363,6 @@ inline fn find_marks_in(row: Row, first: u8, edit found: Lanes) {
   claim every lane in 0..lanes { are_marks(found[lane], row, first + lane) }
 
   for lane in 0..lanes {
-    invariant every done in 0..lane { are_marks(found[done], row, first + done) }
-
     slot = first + u8(lane)
     found[lane] = masks.bitmask_x64(k => row[k] == slot)
   }
@@ -472,11 +430,6 @@ inline fn count_ones(outing: Outing, cover: [u64], edit common: [Lanes]) -> [Lan
     invariant common.size == cover.size
       and every later in index..cover.size { common[later] == found[later] }
     invariant every k in 0..lanes { words[k] == word_at(outing, found, k, index - 1) }
-    invariant every done in 0..index {
-      every k in 0..lanes {
-        common[done][k] == common_cover(outing, cover, found, k)[done]
-      }
-    }
 
     invariant every bit in 0..gap_width {
       every k in 0..lanes {
@@ -485,9 +438,7 @@ inline fn count_ones(outing: Outing, cover: [u64], edit common: [Lanes]) -> [Lan
     }
 
     both = next_words(common[index], block.entrances, cover[index], edit words)
-    prove every k in 0..lanes { words[k] == word_at(outing, found, k, index) } by {
-      unfold word_at(outing, found, k, index)
-    }
+    prove every k in 0..lanes { words[k] == word_at(outing, found, k, index) }
 
     prove every k in 0..lanes { both[k] == common_cover(outing, cover, found, k)[index] }
     common[index] = both
@@ -517,14 +468,6 @@ inline fn add_ones(both: Lanes, planes: [u64; gap_width], edit ones: [Lanes; gap
   }
 
   for bit in 0..gap_width {
-    invariant every other in 0..gap_width {
-      every k in 0..lanes {
-        ones[other][k]
-          == (old ones)[other][k]
-            + if other < bit { (planes[other] & both[k]).count_ones() } else { 0 }
-      }
-    }
-
     ones[bit] = added_lanes(ones[bit], ones_of(planes[bit], both))
   }
 }
@@ -571,11 +514,6 @@ inline fn low_seconds_of(
   }
 
   for bit in 0..gap_width {
-    invariant every k in 0..lanes {
-      seconds[k]
-        == blocks_total(outing.added.marks, places_in(lane_of(common, k)), common.size, bit)
-    }
-
     seconds = added_lanes(seconds, shifted_lanes(ones[bit], bit))
     prove every k in 0..lanes {
       seconds[k]
@@ -607,10 +545,6 @@ inline fn add_high_seconds(outing: Outing, common: [Lanes], edit seconds: Lanes)
 
     both = common[index]
     for i, plane in outing.high_planes_of(index) {
-      invariant every k in 0..lanes {
-        seconds[k] == seconds_so_far(outing, lane_of(common, k), index, i)
-      }
-
       seconds = added_lanes(seconds, shifted_lanes(ones_of(plane, both), gap_width + i))
       prove every k in 0..lanes {
         seconds[k] == seconds_so_far(outing, lane_of(common, k), index, i + 1)
@@ -631,7 +565,6 @@ inline fn add_high_seconds(outing: Outing, common: [Lanes], edit seconds: Lanes)
   prove every k in 0..lanes {
     seconds[k] == graphs.gap_total(team, places_in(lane_of(common, k)))
   } by {
-    graphs.outing_has_blocks(outing)
     graphs.blocks_have_all_gaps(outing, places_in(lane_of(common, k)))
   }
 }
@@ -651,7 +584,6 @@ inline fn Sums.add_notes(edit self, goals: [Goal], parts: [FlaggedPart], common:
         and all[k] - against[k] == goal_total(goals[..at], false, places_in(lane_of(common, k)))
     }
 
-    prove goals[..at + 1] == goals[..at] + [goal]
     is_on = bits_at(common, goal.place)
     all = added_lanes(all, is_on)
     against = added_lanes(against, lanes_if(goal.is_against, is_on))
@@ -702,7 +634,6 @@ inline fn add_flagged(parts: [FlaggedPart], common: [Lanes], edit flagged: [Tall
       }
     }
 
-    prove parts[..at + 1] == parts[..at] + [part]
     spec before = flagged
     is_on = bits_at(common, part.place)
     for lane in 0..lanes {

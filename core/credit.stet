@@ -30,6 +30,8 @@ pub spec fn Question.matches(self, team: Marks, roster: [PlayerId], place: Int) 
 pub spec fn Question.fits(self, lineup: [PlayerId]) -> Bool {
   opaque
 
+  claim lineup.size > 0 or not result
+
   @players.size > 0
     and is_rising(@players)
     and if @is_exact {
@@ -95,10 +97,7 @@ pub proof fn lineup_fits_its_place(
   claim every question: Question {
     question.fits(lineup) == question.matches(team, roster, place)
   } by {
-    unfold question.fits(lineup)
-    unfold question.matches(team, roster, place)
     tidy.same_ids_are_equal(question.players, lineup)
-    prove every player in lineup { lineup.has(player) and roster.has(player) }
   }
 }
 
@@ -113,12 +112,8 @@ pub proof fn strangers_have_no_places(
 
   if graph.added.get(number) is some(outing) {
     places = question.places(outing.marks, roster)
-    prove every place in 0..places.size { not places[place] } by {
-      unfold question.matches(outing.marks, roster, place)
-    }
+    prove every place in 0..places.size { not places[place] }
 
     prove every measure: Measure { outing.total(measure, places) == 0 }
   }
-
-  unfold in_outing(graph, number, roster, question)
 }

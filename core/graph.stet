@@ -159,7 +159,6 @@ pub simd fn Graph.add(edit self, marks: Marks, goals: [Goal], flagged: [FlaggedP
   @paces.push(Pace.of(first, marks))
   @added = proof_only(@added + [Added { marks, goals, flagged }])
 
-  prove @blocks[first..first + count] == @blocks[first..@blocks.size - 1]
   proof blocks_make_packing(
     @blocks[first..first + count],
     @high_planes[before.high_planes.size..],
@@ -169,24 +168,6 @@ pub simd fn Graph.add(edit self, marks: Marks, goals: [Goal], flagged: [FlaggedP
   proof if count > 0 { first_block_links_to_itself(@blocks[first], marks) }
   prove every number, outing in before.added {
     is_stored(outing, @extents[number], @extents[number + 1], @blocks, @times, @high_planes)
-  } by {
-    prove is_stored(
-      outing,
-      before.extents[number],
-      before.extents[number + 1],
-      before.blocks,
-      before.times,
-      before.high_planes,
-    )
-    stays_stored(
-      outing,
-      before.extents[number],
-      before.extents[number + 1],
-      before,
-      @blocks,
-      @times,
-      @high_planes,
-    )
   }
 
   prove is_stored(
@@ -223,16 +204,6 @@ inline fn pack_blocks(marks: Marks, edit blocks: List<Block>, edit times: List<S
 
   var all_gaps = Second(0)
   for index in 0..added {
-    invariant blocks.size == old blocks.size + count and times.size == old times.size + count
-    invariant blocks[..first] == (old blocks)[..first] and times[..first] == (old times)[..first]
-    invariant blocks[first + count] == if count == 0 { (old blocks)[first] } else { Block {} }
-    invariant every done in 0..index {
-      has_marks(blocks[first + done], marks, done)
-        and times[first + done] == marks.times[block_size * done]
-    }
-
-    invariant every place in 0..block_size * index { gap(marks, place) <= all_gaps }
-
     gaps = gaps_in(marks, index)
     for k in 0..block_size {
       invariant every place in 0..block_size * index + k { gap(marks, place) <= all_gaps }
@@ -242,7 +213,6 @@ inline fn pack_blocks(marks: Marks, edit blocks: List<Block>, edit times: List<S
 
     blocks[start + index] = Block.pack(marks.codes.chunk(index, block_size), gaps)
     times[start + index] = marks.times[index * block_size]
-    prove has_marks(blocks[start + index], marks, index)
   }
 
   all_gaps.bit_width()
@@ -265,20 +235,12 @@ inline fn pack_high_planes(marks: Marks, width: Int, edit planes: List<u64>) {
     spec before = planes
     gaps = gaps_in(marks, index)
     for bit in gap_width..width {
-      invariant planes.size == before.size + bit - gap_width and planes[..before.size] == before
       invariant every i in 0..bit - gap_width {
         is_plane(planes[before.size + i], gap_width + i, marks, index)
       }
 
       planes.push(masks.bitmask_x64(k => ((gaps[k] >> bit) & 1) == 1))
-      prove is_plane(planes[planes.size - 1], bit, marks, index)
     }
-
-    prove every done in 0..index { has_high_planes(planes[first..], extra, marks, done) } by {
-      prove has_high_planes(before[first..], extra, marks, done)
-    }
-
-    prove has_high_planes(planes[first..], extra, marks, index)
   }
 }
 
@@ -316,7 +278,6 @@ pub inline fn Graph.outing(self, number: Size) -> Outing {
   extent = @extents[number]
   own_blocks = @blocks[extent.first_block..next.first_block]
   high_planes = @high_planes[extent.first_high_plane..next.first_high_plane]
-  proof unfold is_packing(own_blocks, high_planes, @added[number].marks)
   Outing {
     blocks: own_blocks,
     high_planes,
@@ -364,8 +325,6 @@ pub inline fn Outing.high_planes_of(self, block: Size) -> [u64] {
   claim result.size == @high_width
   claim every i, plane in result { is_plane(plane, gap_width + i, @added.marks, block) }
 
-  proof unfold is_packing(@blocks, @high_planes, @added.marks)
-  prove has_high_planes(@high_planes, @high_width, @added.marks, block)
   @high_planes.chunk(block, @high_width)
 }
 
@@ -389,13 +348,8 @@ pub inline fn Outing.gaps(self, block: Size) -> [Second; block_size] {
       gaps[k] == low_bits(gap(marks, block_size * block + k), gap_width + i)
     }
 
-    prove is_plane(plane, gap_width + i, marks, block)
     value = Second(1) << (gap_width + i)
     for k in 0..block_size {
-      invariant every j in 0..block_size {
-        gaps[j] == low_bits(gap(marks, block_size * block + j), gap_width + i + Int(j < k))
-      }
-
       proof one_more_bit(gap(marks, block_size * block + k), gap_width + i)
       gaps[k] |= if ((plane >> k) & 1) == 1 { value } else { 0 }
     }
@@ -436,7 +390,6 @@ pub inline fn Outing.unpack_slots(self, edit rows: List<Row>) {
   proof outing_has_blocks(self)
   var earlier = [u8(0); block_size]
   for index, block in @blocks {
-    invariant rows.size >= @blocks.size
     invariant index == 0
       or every k in 0..block_size { earlier[k] == marks.codes[block_size * (index - 1) + k] % 32 }
     invariant every position in 0..block_size * index {
@@ -444,27 +397,16 @@ pub inline fn Outing.unpack_slots(self, edit rows: List<Row>) {
     }
 
     codes = blocks.spread(block.codes)
-    prove every k in 0..block_size {
-      block.has_mark(k, marks.codes[block_size * index + k], gap(marks, block_size * index + k))
-    }
 
     rows[index] = blocks.follow_links(block.entrances, codes, earlier)
-    prove every k in 0..block_size { is_linked(rows[index][k], marks, block_size * index + k) }
-    prove every position in block_size * index..block_size * index + block_size {
-      row_item(rows, position) == rows[index][position - block_size * index]
-    }
 
     earlier = codes
   }
 
   proof links_name_short_turns(rows, marks)
   @notes.each_long_shift((_done, slot, from, to) => {
-    invariant rows.size >= @blocks.size and 0 <= _done <= marks.long_shifts.size
     invariant has_slots_but(rows, marks, marks.long_shifts[_done..])
 
-    prove marks.long_shifts[_done].turn.slot == slot
-      and marks.long_shifts[_done].from == from
-      and marks.long_shifts[_done].to == to
     proof long_shift_has_slots(marks, _done)
     put_in_row(edit rows, from, u8(min(slot, large_slot)))
     put_in_row(edit rows, to, u8(min(slot, large_slot)))

@@ -44,7 +44,6 @@ pub fn add_all(edit totals: Totals, more: Totals) {
 
   spec var done = 0
   for lineup, tally in more {
-    invariant has_sound_keys(totals)
     invariant 0 <= done <= more.size and _rest.entry_list() == more.entry_list()[done..]
     invariant every question: Question {
       held(totals, question)
@@ -69,7 +68,6 @@ pub fn lineups(graph: Graph, pool: Pool) -> Totals {
 
   var totals = Totals()
   for at, number in pool.members[0].outings {
-    invariant has_sound_keys(totals)
     invariant every question: Question {
       held(totals, question) == credit.in_outings(graph, outings[..at], pool.players, question)
     }
@@ -82,8 +80,6 @@ pub fn lineups(graph: Graph, pool: Pool) -> Totals {
     } by {
       marks_give_credit(graph, number, pool.players, question)
     }
-
-    prove outings[..at + 1] == outings[..at] + [number]
   }
 
   totals
@@ -136,7 +132,6 @@ inline fn flip(edit words: [u64], slot: Slot) {
     has_slot(words, other) == (has_slot(old words, other) != (other == slot))
   }
 
-  proof one_bit_flips(words.get(slot >> 6) else 0, slot & 63)
   words[slot >> 6] ^= u64(1) << (slot & 63)
 }
 
@@ -152,36 +147,22 @@ inline fn name_players(is_on: [u64], roster: [PlayerId], edit key: [PlayerId]) -
 
   var size = 0
   for index, word in is_on {
-    invariant key.size == old key.size and 0 <= size <= key.size
-    invariant are_named(key[..size], is_on, roster, 64 * index)
-
     var rest = word
     spec var done = 0
     while rest != 0 {
-      invariant key.size == old key.size and 0 <= size <= key.size
       invariant vectors.is_rest_of(rest, word, done)
         and are_named(key[..size], is_on, roster, 64 * index + done)
       decreases rest
 
-      proof vectors.next_bit(rest, word, done)
       bit = masks.first_set_bit(rest)
       player = roster[64 * index + bit]
-      prove every slot in 64 * index + done..64 * index + bit { not has_slot(is_on, slot) } by {
-        prove not has_bit(word, slot - 64 * index)
-      }
+      prove every slot in 64 * index + done..64 * index + bit { not has_slot(is_on, slot) }
 
       proof one_more_is_named(key[..size], is_on, roster, 64 * index + done, 64 * index + bit)
-      spec before = key[..size]
       key[size] = player
       size += 1
-      prove key[..size] == before + [player]
       rest = masks.clear_first_set_bit(rest)
       spec done = bit + 1
-    }
-
-    proof vectors.next_bit(rest, word, done)
-    prove every slot in 64 * index + done..64 * index + 64 { not has_slot(is_on, slot) } by {
-      prove not has_bit(word, slot - 64 * index)
     }
   }
 
@@ -251,7 +232,6 @@ fn add_choices(
 
     (rest, left) = (from[taken..], count - taken)
     spec before = totals
-    prove is_rising(chosen + rest)
     for skipped in 1..spare + 1 {
       invariant has_sound_keys(totals) and chosen == first + from[..taken]
       invariant every question: Question {
@@ -261,9 +241,6 @@ fn add_choices(
         }
       }
 
-      prove is_rising(chosen + rest[skipped..])
-        and chosen + [rest[skipped]] + rest[skipped + 1..] == chosen + rest[skipped..]
-        and rest[skipped..][1..] == rest[skipped + 1..]
       proof first_is_chosen_or_not(chosen, rest[skipped..], left, tally)
       chosen.push(rest[skipped])
 
@@ -274,7 +251,6 @@ fn add_choices(
 
     proof too_few_are_left(chosen, rest[spare + 1..], left, tally)
     proof first_is_chosen_or_not(chosen, rest, left, tally)
-    prove rest[1..] == from[taken + 1..]
     chosen.push(rest[0])
   }
 

@@ -189,13 +189,9 @@ fn indexed(entries: [u32], bucket_count: Size) -> List<Bucket> {
 
   var buckets = List.filled(bucket_count, Bucket {})
   for index in 1..entries.size {
-    invariant buckets.size == bucket_count
-    invariant is_indexed(buckets, entries[..index])
-
     bucket = Bucket { players: entries[index], index: u32(index) }
     free = probe(buckets, first_bucket(bucket.players, buckets.size), bucket.players)
     proof empty_bucket_takes_players(buckets, entries[..index], free, bucket)
-    prove entries[..index + 1] == entries[..index] + [bucket.players]
     buckets[free] = bucket
   }
 
@@ -283,9 +279,6 @@ inline fn find_lineups(rows: [Row], bits: [u8; max_players], edit lineups: [[u32
   for index in 0..rows.size {
     invariant lineups.size == rows.size
       and every k in 0..16 { before[k] == last_before(lineups, index) }
-    invariant every done in 0..index {
-      are_flips(lineups[done], last_before(lineups, done), rows[done], bits, block_size)
-    }
 
     flip_block(rows[index], bits, edit before, edit lineups[index])
   }
@@ -314,7 +307,6 @@ inline fn flip_block(
 
     var flips = [u32(0); 16]
     for k in 0..16 { flips[k] = u32(1) << Int(row[16 * quarter + k] & 31) }
-    prove every k in 0..16 { flips[k] == flip_of(slots[16 * quarter + k], bits) }
     flipped = flip_each(flips, edit before)
     for k in 0..16 { lineups[16 * quarter + k] = flipped[k] }
   }
@@ -380,7 +372,6 @@ inline fn Table.add_gaps(edit self, outing: Outing, lineups: [[u32; block_size]]
     blocks_total(team, places_of(lineups, query), lineups.size, gap_width + outing.high_width)
       == graphs.gap_total(team, places_of(lineups, query))
   } by {
-    graphs.outing_has_blocks(outing)
     graphs.blocks_have_all_gaps(outing, places_of(lineups, query))
   }
 }
@@ -458,7 +449,7 @@ inline fn add_known(
 
   var rest = places
   while rest != 0 {
-    invariant rest <= places and seconds.size == old seconds.size
+    // Each gap moves from the pending places to its lineup's entry, so none is lost or added twice.
     invariant every query: Query {
       total_of(entries, seconds, query) + pending(query, lineups, gaps, rest, block_size)
         == total_of(entries, old seconds, query) + pending(query, lineups, gaps, places, block_size)
@@ -505,10 +496,6 @@ inline fn Table.add_high_gaps(
   }
 
   for i, plane in outing.high_planes_of(index) {
-    invariant every query: Query {
-      @has_gained(old self, query, high_total(team, places_of(lineups, query), index, i))
-    }
-
     @add_plane(lineups[index], plane, u64(1) << (gap_width + i))
     prove every query: Query {
       high_total(team, places_of(lineups, query), index, i + 1)
@@ -592,7 +579,6 @@ inline fn Table.remove_flagged(edit self, outing: Outing, lineups: [[u32; block_
           - part_total(parts[.._done], query.count, places_of(lineups, query))
     }
 
-    prove part == parts[_done] and parts[.._done + 1] == parts[.._done] + [part]
     entry = @index_of(lineup_in(lineups, part.place))
     spec before = self
     @seconds[entry] -= u64(part.tally.seconds)
@@ -646,13 +632,7 @@ inline fn hashed_groups(lineups: [Entry], size: Size) -> List<Entry> {
   }
 
   var table = Table.new(2 * lineups.size)
-  for at, lineup in lineups {
-    invariant every query: Query {
-      if query.is_exact {
-        table.held(query) == listed(lineups[..at], query.for_size(size))
-      }
-    }
-
+  for lineup in lineups {
     table.add_choices(0, lineup.players, size, lineup.tally)
     proof choices_are_groups(lineup, size)
   }
@@ -672,7 +652,6 @@ fn Table.add_choices(edit self, chosen: u32, from: u32, count: Size, tally: Tall
 
   var rest = from
   while rest != 0 and rest.count_ones() >= count {
-    invariant (chosen & rest) == 0
     invariant every query: Query {
       if query.is_exact {
         @held(query) + choice_share(query, chosen, rest, count, tally)

@@ -204,11 +204,7 @@ pub simd fn arrange(turns: [Turn], goals: [Second]) -> Marks {
 
   simd512.enable()
   var end = Second(0)
-  for at, turn in turns {
-    invariant is_end(turns[..at], end)
-
-    end = max(end, turn.exit)
-  }
+  for turn in turns { end = max(end, turn.exit) }
 
   size = 2 * turns.size
   padded = size.round_up(block_size)
@@ -295,9 +291,6 @@ inline fn sum_earlier(edit counts: [u16]) {
 
     invariant counts.size == old counts.size
       and every i in done..counts.size { counts[i] == (old counts)[i] }
-    invariant every i in 0..done {
-      counts[i] == if i == 0 { 0 } else { counts[i - 1] + (old counts)[i - 1] }
-    }
 
     invariant every k in 0..32 {
       before[k] == if chunk == 0 { 0 } else { counts[done - 1] + (old counts)[done - 1] }

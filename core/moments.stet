@@ -70,9 +70,6 @@ pub inline fn Graph.finish_search(self, search: Search?) -> u32 {
   Search { number, second, block, long_slots } = search else return 0
   short_slots = @short_slots(number, block, second)
   proof turns_are_long_or_short(@added[number].marks, second)
-  prove every k in 0..32 {
-    has_bit(long_slots | short_slots, k) == (has_bit(long_slots, k) or has_bit(short_slots, k))
-  } by bits
 
   long_slots | short_slots
 }
@@ -99,7 +96,6 @@ inline fn Graph.find_block(self, number: Size, second: Second) -> Size? {
     @times,
     @high_planes,
   )
-  prove every block in first..end { @times[block] == marks.times[block_size * (block - first)] }
   prove every j in first..end {
     every i in first..j { @times[i] <= @times[j] }
   }
@@ -117,7 +113,6 @@ inline fn Graph.find_block(self, number: Size, second: Second) -> Size? {
   times = @times[low..low + times_at_once]
   passed = u64(masks.bitmask_x32(k => times[k] < second))
   earlier = passed & ((u64(1) << (high - low)) - 1)
-  proof first_bits(passed, high - low)
   prove every k in 0..64 {
     has_bit(earlier, k) == (low + k < high and @times[low + k] < second)
   }
@@ -190,7 +185,6 @@ pub fn Graph.large_slots(self, number: Size, second: Second) -> List<Slot> {
   claim if tidy.are_apart(turns) { tidy.is_rising(result) }
 
   proof long_shifts_are_turns(@added[number].marks, second)
-  proof turns_are_long_or_short(@added[number].marks, second)
   @notebook.notes_at(@extents[number].notes).large_slots_at(second).sorted()
 }
 
@@ -216,10 +210,6 @@ inline fn Graph.short_slots(self, number: Size, block: Size, second: Second) -> 
     place = @find_place_among_long_gaps(number, block, elapsed)
   }
 
-  spec cut = block_size * index + place + 1
-  prove 0 <= place < block_size
-    and marks.times[cut - 1] < second
-    and (cut == marks.codes.size or second <= marks.times[cut])
   start = block_size + place + 1 - code_limit
   proof short_turns_lead_back(
     marks,

@@ -85,11 +85,8 @@ inline fn spell(shifts: [LongShift], goals: [Goal], parts: [FlaggedPart]) -> Lis
 
     var earlier = i
     while earlier > 0 and shifts[earlier - 1].turn.exit <= shift.turn.exit {
-      invariant 0 <= earlier <= i
-        and every k in earlier..i { shifts[k].turn.exit <= shift.turn.exit }
       decreases earlier
 
-      prove has_shift(numbers, shifts, earlier - 1)
       earlier -= 1 + numbers[count_fields + shift_fields * earlier - 1]
     }
 
@@ -105,8 +102,6 @@ inline fn spell(shifts: [LongShift], goals: [Goal], parts: [FlaggedPart]) -> Lis
 
   spec first_goal = count_fields + shift_fields * shifts.size
   for i, goal in goals {
-    invariant numbers.size == first_goal + i and has_counts(numbers, page)
-    invariant every k in 0..shifts.size { has_shift(numbers, shifts, k) }
     invariant every k in 0..i { has_goal(numbers, first_goal + k, goals[k]) }
 
     numbers.push(2 * goal.place + Int(goal.is_against))
@@ -115,8 +110,6 @@ inline fn spell(shifts: [LongShift], goals: [Goal], parts: [FlaggedPart]) -> Lis
   for i, part in parts {
     invariant numbers.size == first_goal + goals.size + part_fields * i
       and has_counts(numbers, page)
-    invariant every k in 0..shifts.size { has_shift(numbers, shifts, k) }
-    invariant every k in 0..goals.size { has_goal(numbers, first_goal + k, goals[k]) }
     invariant every k in 0..i {
       has_part(numbers, first_goal + goals.size + part_fields * k, parts[k])
     }
@@ -142,7 +135,6 @@ fn pack(edit bytes: List<u8>, numbers: [Size]) -> Size {
   }
 
   width: Width = all_bits.bit_width()
-  prove all_bits < 1 << width
   start = bytes.size - spare_bytes
   bytes.grow_by(1 + (numbers.size * width).ceil_div(8), 0)
   bytes[start] = u8(width)
@@ -153,15 +145,12 @@ fn pack(edit bytes: List<u8>, numbers: [Size]) -> Size {
     invariant writer.is_in(bytes)
       and writer.at > start
       and writer.position() == 8 * (start + 1) + i * width
-    invariant has_numbers(bytes, 8 * (start + 1), width, numbers[..i])
 
     spec before = bytes
     writer.put(edit bytes, u64(number), width)
     proof numbers_are_kept(before, bytes, 8 * (start + 1), width, numbers[..i])
-    prove numbers[..i + 1] == numbers[..i] + [number]
   }
 
-  prove bytes[start] == begun[..start + 1][start]
   start
 }
 
@@ -269,9 +258,7 @@ pub inline fn Notes.small_slots_at(self, second: Second) -> u32 {
 
     slot = @slot_of(left - 1)
     if slot < code_limit { slots = vectors.with_bit(slots, slot) }
-    spec last = left - 1
     left = @up_to_last_on(second, left - 1)
-    proof one_more_is_on(@page.shifts, left, last, second)
   }
 
   slots
@@ -299,12 +286,6 @@ pub inline fn Notes.large_slots_at(self, second: Second) -> List<Slot> {
       slots.has(slot) == (slot >= code_limit and is_on_long(shifts[left..], slot, second))
     }
 
-    invariant if are_apart_at(shifts, second) {
-      every j in 0..slots.size {
-        every i in 0..j { slots[i] != slots[j] }
-      }
-    }
-
     decreases left
 
     slot = @slot_of(left - 1)
@@ -313,9 +294,7 @@ pub inline fn Notes.large_slots_at(self, second: Second) -> List<Slot> {
     }
 
     if slot >= code_limit { slots.push(slot) }
-    spec last = left - 1
     left = @up_to_last_on(second, left - 1)
-    proof one_more_is_on(shifts, left, last, second)
   }
 
   slots
@@ -336,7 +315,6 @@ inline fn Notes.slot_of(self, shift: Size) -> Slot {
   proved require shift < @page.shifts.size
   claim result == @page.shifts[shift].turn.slot
 
-  prove has_shift(@page.numbers, @page.shifts, shift)
   Slot(@shift_field(shift, :slot))
 }
 
@@ -356,7 +334,6 @@ inline fn Notes.entered_before(self, second: Second) -> Int {
     decreases high - entered
 
     middle = (entered + high) >> 1
-    prove has_shift(@page.numbers, shifts, middle)
     if @shift_field(middle, :enter) < second { entered = middle + 1 } else { high = middle }
   }
 
@@ -374,7 +351,6 @@ inline fn Notes.up_to_last_on(self, second: Second, count: Int) -> Int {
 
   var left = count
   while left > 0 and @shift_field(left - 1, :exit) < second {
-    invariant 0 <= left <= count and every i in left..count { shifts[i].turn.exit < second }
     decreases left
 
     // This shift is over, and so is each one that it outlasted.
@@ -382,7 +358,6 @@ inline fn Notes.up_to_last_on(self, second: Second, count: Int) -> Int {
     left -= 1 + @shift_field(left - 1, :outlasted)
   }
 
-  prove left == 0 or has_shift(@page.numbers, shifts, left - 1)
   left
 }
 

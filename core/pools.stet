@@ -62,11 +62,7 @@ pub fn Pool.bits_of(self, member: Member) -> [u8; max_players] {
       bits[done] < @players.size and @players[bits[done]] == member.players[done]
     }
 
-    while @players[bit] < player {
-      invariant 0 <= bit <= @players.size and every earlier in 0..bit { @players[earlier] < player }
-
-      bit += 1
-    }
+    while @players[bit] < player { bit += 1 }
 
     bits[slot] = u8(bit)
   }
@@ -120,9 +116,7 @@ pub fn gather(team: TeamId, members: [Member]) -> List<Pool> {
   claim are_marked(result)
 
   var pools = in_pools(team, members)
-  spec before = pools
   if pools.size > 1 { mark(edit pools) }
-  proof members_stay(before, pools)
   pools
 }
 
@@ -141,7 +135,6 @@ inline fn mark(edit pools: [Pool]) {
 
   var seen = Set<PlayerId>()
   for at in 0..pools.size {
-    invariant differ_in_marks(old pools, pools)
     invariant every i in 0..at {
       every player in (old pools)[i].players { seen.has(player) }
     }
@@ -180,11 +173,7 @@ inline fn in_pools(team: TeamId, members: [Member]) -> List<Pool> {
   claim members_of(result) == members
 
   var pools = List<Pool>()
-  for at, member in members {
-    invariant every pool in pools { pool.team == team and pool.has_its_members() }
-    invariant members_of(pools) == members[..at]
-
-    prove members[..at + 1] == members[..at] + [member]
+  for member in members {
     if edit pools.last() is some(pool) and union(pool.players, member.players) is some(both) {
       pool.players = both
       pool.members.push(member)
@@ -210,12 +199,6 @@ fn union(a: [PlayerId], b: [PlayerId]) -> List<PlayerId>? {
   var both = List<PlayerId>(), i = 0, j = 0
   both.reserve(a.size + b.size)
   while i < a.size and j < b.size {
-    invariant 0 <= i <= a.size and 0 <= j <= b.size
-    invariant is_rising(both) and every player in both {
-      (i == a.size or player < a[i]) and (j == b.size or player < b[j])
-    }
-
-    invariant (every k in 0..i { both.has(a[k]) }) and every k in 0..j { both.has(b[k]) }
     decreases a.size + b.size - i - j
 
     both.push(min(a[i], b[j]))

@@ -169,13 +169,6 @@ inline fn Rows.append(edit self, take part: Rows) {
       and are_in(@rows, sources)
       and (old @rows).is_prefix_of(@rows)
       and @rows.size == old @rows.size + at
-    invariant every i in old @rows.size..@rows.size { @rows[i].is_like(more[i - old @rows.size]) }
-    invariant every team: TeamId {
-      every players: List<PlayerId> {
-        rows_for(@rows, team, players)
-          == rows_for(old @rows, team, players) + rows_for(more[..at], team, players)
-      }
-    }
 
     @rows.push(Row { ..row, source: first + row.source })
   }
@@ -273,9 +266,7 @@ inline fn Sums.into_rows(
   }
 
   spec complete = rows
-  for at, row in merger.rows {
-    invariant rows == complete + with_enough(merger.rows[..at], min_seconds)
-
+  for row in merger.rows {
     if row.tally.seconds >= min_seconds { rows.push(row) }
   }
 
@@ -296,13 +287,6 @@ fn rows_of(totals: Totals, team: TeamId, edit sources: List<Source>) -> List<Row
   var rows = List<Row>()
   rows.reserve(totals.size)
   for players, tally in totals {
-    invariant (old sources).is_prefix_of(sources) and are_in(rows, sources)
-    invariant every i in old sources.size..sources.size { sources[i].team == team }
-    invariant rows.size <= totals.size and _rest.entry_list() == totals.entry_list()[rows.size..]
-    invariant every i, row in rows {
-      row.players == totals.entry_list()[i].key and row.tally == totals.entry_list()[i].value
-    }
-
     rows.push(Row {
       source: u32(sources.size),
       bits: 0,
@@ -330,9 +314,6 @@ fn of_pool(graph: Graph, pool: Pool, source: u32, size: Size?, min_seconds: Int)
 
   if pool.is_too_large() {
     swept = Found { swept: large_rosters.lineups(graph, pool) }
-    prove every players: List<PlayerId> { job.has_found(pool, players, swept) } by {
-      unfold pool.owns(players)
-    }
 
     return swept
   }
@@ -387,11 +368,7 @@ fn lineups_of(graph: Graph, pool: Pool) -> Table {
 
   outings = pool.members.sum(member => Int(member.outings.size))
   var table = Table.new(min(128 + 16 * outings, 2000)), scratch = lineups.Scratch {}
-  for at, member in pool.members {
-    invariant every query: Query {
-      table.held(query) == pools.owed_by(pool.members[..at], graph, query.by_ids(pool.players))
-    }
-
+  for member in pool.members {
     spec names = Names { by_slot: member.players, by_bit: pool.players }
     table.add_outings(graph, member.outings, pool.bits_of(member), edit scratch, proof_only(names))
   }
@@ -421,19 +398,7 @@ fn Merger.add(edit self, sources: [Source], rows: [Row]) {
   if needed > @buckets.size { @buckets = indexed(@hashes, 2 << needed.bit_width()) }
 
   var ours = List<PlayerId>(), theirs = List<PlayerId>()
-  for at, row in rows {
-    invariant are_in(@rows, sources)
-      and @rows.size <= old @rows.size + at
-      and needed <= @buckets.size
-    invariant every players: List<PlayerId> {
-      every count: Count {
-        credited(@rows, players, count)
-          == credited(old @rows, players, count) + credited(rows[..at], players, count)
-      }
-    }
-
-    @add_row(sources, row, edit ours, edit theirs)
-  }
+  for row in rows { @add_row(sources, row, edit ours, edit theirs) }
 }
 
 // The two lists are only kept to save making new ones.
@@ -495,10 +460,7 @@ inline fn Merger.probe(
     }
 
     bucket = if step < @buckets.size { step } else { step - @buckets.size }
-    if @buckets[bucket] == 0 {
-      proof unfold are_reachable(@buckets, @hashes)
-      return bucket
-    }
+    if @buckets[bucket] == 0 { return bucket }
 
     index = @buckets[bucket] - 1
     if @hashes[index] == hash {
@@ -514,11 +476,7 @@ inline fn hashed(players: [PlayerId]) -> u64 {
   claim result == hash_of(players)
 
   var hash = u64(0)
-  for at, player in players {
-    invariant hash == hash_of(players[..at])
-
-    hash = mixed(hash, player)
-  }
+  for player in players { hash = mixed(hash, player) }
 
   hash
 }
@@ -540,12 +498,8 @@ fn indexed(hashes: [u64], bucket_count: Size) -> List<u32> {
 
   var buckets = List.filled(bucket_count, u32(0))
   for index, hash in hashes {
-    invariant buckets.size == bucket_count
-    invariant is_indexed(buckets, hashes[..index])
-
     (free, number) = (next_empty(buckets, first_bucket(hash, bucket_count)), u32(index + 1))
     proof empty_bucket_takes_row(buckets, hashes[..index], free, hash, number)
-    prove hashes[..index + 1] == hashes[..index] + [hash]
     buckets[free] = number
   }
 

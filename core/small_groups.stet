@@ -88,7 +88,6 @@ inline fn add_players(players: u32, sum: Sum, start: Int, edit sums: [Sum]) {
   var rest = players
   proof too_few_make_no_group(sums, sum, start, 1, 0)
   while rest != 0 {
-    invariant is_top_of(rest, players) and has_added(old sums, sums, sum, start, 1, players ^ rest)
     decreases rest
 
     spec before = sums

@@ -28,11 +28,7 @@ pub inline fn Squad.slots_of(self, group: [PlayerId]) -> List<Slot>? {
   }
 
   var slots = List<Slot>()
-  for at, player in group {
-    invariant are_slots_of(slots, group[..at], @players)
-
-    slots.push(try @slot_of(player))
-  }
+  for player in group { slots.push(try @slot_of(player)) }
 
   slots
 }

@@ -123,8 +123,6 @@ inline fn sorted_keys<Row: Any>(
     seconds: grade_width - most_seconds.bit_width(),
   }
 
-  prove most_seconds << scale.seconds <= 1 << grade_width by { cases scale.seconds }
-  prove every tally in tallies { tally.seconds << scale.seconds <= 1 << grade_width }
   var keys =
     List.filled_by(rows.size, i => key_of(grade(tally_of(rows[i]), scale), u64(i), index_mask))
   prove every i, key in keys { (key & index_mask) == i }
@@ -212,18 +210,7 @@ proof fn grades_agree(better: Tally, worse: Tally, scale: Scale) {
   theirs = worse.goals_for - worse.goals_against
   unit = 1 << scale.net
   if better.is_better(worse) {
-    prove ours * worse.seconds >= theirs * better.seconds
-    prove (ours * unit) * worse.seconds >= (theirs * unit) * better.seconds
-    prove ours << scale.net == ours * unit and theirs << scale.net == theirs * unit
     quotients_keep_order(ours * unit, better.seconds, theirs * unit, worse.seconds)
-    prove (ours <= 0 or theirs > 0 or true)
-      and (ours > 0 or theirs <= 0)
-      and (ours >= 0 or theirs < 0)
-    prove ours < 0 or (ours * unit) / better.seconds >= 0
-    prove theirs > 0 or (theirs * unit) / worse.seconds <= 0
-    prove ours != 0
-      or theirs != 0
-      or better.seconds << scale.seconds >= worse.seconds << scale.seconds
   }
 }
 
@@ -233,13 +220,7 @@ proof fn quotients_keep_order(a: Int, b: Int, c: Int, d: Int) {
 
   if c >= 0 {
     prove (c / d) * d <= c
-    prove (c / d) * d * b <= a * d
-    prove (c / d) * b <= a
   } else {
-    if a < 0 {
-      prove (a / b) * b >= a
-      prove (a / b) * b * d >= c * b
-      prove (a / b) * d >= c
-    }
+    if a < 0 { prove (a / b) * b >= a }
   }
 }

@@ -74,20 +74,14 @@ pub simd fn find(home: Marks, away: Marks, max_players: Size) -> Found {
   claim are_seconds_of(result.parts[1], away, result.crowds) and have_no_goals(result.parts[1])
 
   var pieces = crowded_places(home, max_players)
-  spec at_home = pieces
   at_away = crowded_places(away, max_players)
   pieces.extend(at_away)
-  prove every second: Second {
-    is_flagged(pieces, second) == (is_flagged(at_home, second) or is_flagged(at_away, second))
-  }
 
   var crowds = join(pieces)
   spec joined = crowds
   home_parts = measure(home, 0, edit crowds)
-  spec half_measured = crowds
   away_parts = measure(away, 1, edit crowds)
   proof same_times_flag_alike(joined, crowds)
-  proof same_times_flag_alike(half_measured, crowds)
   Found { crowds, parts: [home_parts, away_parts] }
 }
 
@@ -99,7 +93,6 @@ inline fn join(take pieces: List<Crowd>) -> List<Crowd> {
 
   var crowds = List<Crowd>()
   pieces.sort_by(piece => piece.from)
-  prove every second: Second { is_flagged(pieces, second) == is_flagged(old pieces, second) }
   for at, piece in pieces {
     invariant are_apart(crowds)
       and (crowds.size == 0 or (at > 0 and crowds[crowds.size - 1].from <= pieces[at - 1].from))
@@ -134,7 +127,6 @@ inline fn crowded_places(team: Marks, max_players: Size) -> List<Crowd> {
   var pieces = List<Crowd>(), on_floor = 0
   for index in 0..team.codes.size / block_size {
     invariant on_floor == depth(team.codes, block_size * index)
-    invariant are_pieces(pieces, team, max_players, block_size * index)
 
     gains = gains_in(team.codes, index)
 
@@ -145,8 +137,6 @@ inline fn crowded_places(team: Marks, max_players: Size) -> List<Crowd> {
     spec var done = 0
     prove every place in block_size * index..block_size * index + block_size {
       has_bit(all, place - block_size * index) == (depth(team.codes, place + 1) > max_players)
-    } by {
-      prove gains[place - block_size * index] == depth(team.codes, place + 1) - on_floor
     }
 
     while crowded != 0 {
@@ -164,7 +154,6 @@ inline fn crowded_places(team: Marks, max_players: Size) -> List<Crowd> {
       spec done = place + 1 - index * block_size
     }
 
-    proof vectors.next_bit(crowded, all, done)
     on_floor += gains[block_size - 1]
   }
 
@@ -194,16 +183,8 @@ inline fn gains_in(codes: [u8], index: Size) -> [i8; block_size] {
   }
 
   gains = running_gains(changes)
-  prove every k in 0..block_size {
-    changes[k] == depth(codes, first + k + 1) - depth(codes, first + k)
-  } by {
-    one_more_mark(codes, first + k)
-  }
 
   prove every k in 0..block_size { -1 - k <= gains[k] <= k + 1 }
-  prove every k in 0..block_size {
-    gains[k] == depth(codes, first + k + 1) - depth(codes, first)
-  }
 
   gains
 }
@@ -229,13 +210,6 @@ inline fn measure(team: Marks, side: Size, edit crowds: [Crowd]) -> List<Flagged
 
   var parts = List<FlaggedPart>(), count = HeadCount {}
   for at in 0..crowds.size {
-    invariant have_same_times(crowds, old crowds) and count.is_of(team.codes)
-    invariant every i, crowd in crowds { crowd.peaks[1 - side] == (old crowds)[i].peaks[1 - side] }
-    invariant every i in 0..at {
-      is_peak(crowds[i].peaks[side], team.turns, crowds[i].from, crowds[i].to)
-    }
-
-    invariant have_no_goals(parts) and every part in parts { part.place + 1 < team.size }
     invariant every place in 0..team.codes.size {
       seconds_at(parts, place)
         == all_overlaps((old crowds)[..at], team.times[place], team.times[place + 1])
@@ -243,7 +217,6 @@ inline fn measure(team: Marks, side: Size, edit crowds: [Crowd]) -> List<Flagged
 
     peak = add_parts(team, crowds[at].from, crowds[at].to, edit parts, edit count)
     crowds[at].peaks[side] = peak
-    prove (old crowds)[..at + 1] == (old crowds)[..at] + [(old crowds)[at]]
   }
 
   proof same_times_flag_alike(old crowds, crowds)
@@ -280,12 +253,10 @@ inline fn add_parts(
   proof padding_takes_no_time(team)
   var peak: Size = 0
   var place: Size = max(team.times[..team.size].partition_point(time => time <= from) - 1, 0)
-  prove every earlier in 0..place { team.times[earlier + 1] <= from }
   while place + 1 < team.size and team.times[place] < to {
     invariant count.is_of(team.codes)
       and place <= team.codes.size
       and is_peak_so_far(peak, team, from, to, place)
-    invariant have_no_goals(parts) and every part in parts { part.place + 1 < team.size }
     invariant every other in 0..team.codes.size {
       seconds_at(parts, other)
         == seconds_at(old parts, other)

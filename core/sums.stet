@@ -17,11 +17,7 @@ pub proof fn sum_of_some(indexes: [Int], values: [Int]) {
 
   if indexes.last() is some(last) {
     rest = indexes[..indexes.size - 1]
-    prove every i in 0..last { values[i] == 0 or rest.has(i) }
     sum_of_some(rest, values[..last])
-    sum_same(rest, index => values[..last].get(index) else 0, index => values.get(index) else 0)
-    prove every value in values[last + 1..] { value == 0 }
-    prove values == values[..last] + [values[last]] + values[last + 1..]
   }
 }
 
@@ -38,7 +34,6 @@ pub proof fn sum_of_chosen(chosen: [Size], own: [Int], all: [Int]) {
 
   indexes = chosen.map(index => Int(index))
   sum_of_some(indexes, all)
-  prove own == indexes.map(index => all.get(index) else 0)
 }
 
 pub proof fn sum_of_one(numbers: [Size], wanted: Size, value: Int) {
@@ -47,8 +42,5 @@ pub proof fn sum_of_one(numbers: [Size], wanted: Size, value: Int) {
   claim numbers.sum(number => if number == wanted { value } else { 0 })
     == if numbers.has(wanted) { value } else { 0 }
 
-  if numbers.last() is some(last) {
-    sum_of_one(numbers[..numbers.size - 1], wanted, value)
-    prove numbers == numbers[..numbers.size - 1] + [last]
-  }
+  if numbers.last() is some(last) { sum_of_one(numbers[..numbers.size - 1], wanted, value) }
 }

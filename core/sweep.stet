@@ -107,8 +107,6 @@ inline fn Unpacked.read_place(
   var score = Shared { total: Tally { seconds: @gaps[place] } }
   spec begun = score
   while @happenings.get(next) is some(happening) and happening.place == place {
-    invariant old next <= next <= @happenings.size
-      and every i in old next..next { @happenings[i].place == place }
     invariant every measure: Measure {
       measured(score, measure)
         == measured(begun, measure)
@@ -118,19 +116,8 @@ inline fn Unpacked.read_place(
 
     decreases @happenings.size - next
 
-    prove @happenings[..next + 1] == @happenings[..next] + [happening]
     score.add(happening.shared)
     next += 1
-  }
-
-  prove every measure: Measure {
-    happened_at(@happenings[..next], measure, place)
-        - happened_at(@happenings[..old next], measure, place)
-      == happened_at(@happenings, measure, place)
-  } by {
-    prove @happenings == @happenings[..next] + @happenings[next..]
-    prove happened_at(@happenings[next..], measure, place) == 0
-      and happened_at(@happenings[..old next], measure, place) == 0
   }
 
   score
@@ -141,9 +128,6 @@ inline fn is_entrance_at(outing: Outing, position: Size) -> Bool {
     and result == (outing.added.marks.codes[position] >= marks.entrance_bit)
 
   entrances = outing.blocks[position >> 6].entrances
-  proof graphs.block_has_low_gaps(outing, position >> 6)
-  prove has_bit(entrances, position & 63)
-    == (outing.added.marks.codes[position] >= marks.entrance_bit)
   ((entrances >> (position & 63)) & 1) == 1
 }
 
@@ -195,11 +179,7 @@ pub fn together(graph: Graph, outings: [Size], roster_size: Size, slots: [Slot])
   }
 
   var is_wanted = List.filled(roster_size, false), shared = Shared {}
-  for at, slot in slots {
-    invariant are_wanted(is_wanted, slots[..at])
-
-    is_wanted[slot] = true
-  }
+  for slot in slots { is_wanted[slot] = true }
 
   wanted = is_wanted.count(is_in => is_in)
   for at, number in outings {
@@ -208,7 +188,6 @@ pub fn together(graph: Graph, outings: [Size], roster_size: Size, slots: [Slot])
     }
 
     shared.add(together_in(graph.outing(number), is_wanted, wanted, proof_only(slots)))
-    prove outings[..at + 1] == outings[..at] + [number]
   }
 
   shared
@@ -231,7 +210,6 @@ inline fn together_in(
   }
 
   proof marks.nobody_covers_the_ends(team)
-  proof all_are_missing_at_first(team, is_wanted)
   var shared = Shared {}, missing = wanted, walk = Walk.new(outing)
   for position in 0..walk.size() {
     invariant walk.outing.added == outing.added
@@ -264,12 +242,8 @@ pub fn partners(graph: Graph, outings: [Size], roster_size: Size, own: Slot) -> 
   claim graph.are_partners(result, outings, roster_size, own)
 
   var totals = List.filled(roster_size, Shared {}), entered = copy totals
-  for at, number in outings {
-    invariant graph.are_partners(totals, outings[..at], roster_size, own)
-      and entered.size == roster_size
-
+  for number in outings {
     add_partners(graph.outing(number), own, edit totals, edit entered)
-    prove outings[..at + 1] == outings[..at] + [number]
   }
 
   totals
@@ -297,7 +271,6 @@ inline fn add_partners(outing: Outing, own: Slot, edit totals: [Shared], edit en
     invariant walk.outing.added == outing.added
       and walk.position == position
       and is_on == team.covers(own, position - 1)
-    invariant totals.size == old totals.size and entered.size == totals.size
     invariant every other: Slot {
       every measure: Measure {
         other >= totals.size

@@ -112,17 +112,10 @@ fn tidy_in_order(shifts: [Shift]) -> Tidied? {
   var seen = Seen {}, turns = List.filled(shifts.size, Turn { slot: 0, enter: 0, exit: 0 })
   var count = 0
   for at, shift in shifts {
-    invariant seen.is_valid()
     invariant every i in 0..at {
       any player in seen.players { player.id == shifts[i].player }
     }
 
-    invariant every player in seen.players {
-      any i in 0..at { player.id == shifts[i].player }
-    }
-
-    invariant 0 <= count <= at and turns.size == shifts.size
-    invariant are_apart(turns[..count])
     invariant every i in 0..count {
       turns[i].slot < seen.players.size
         and turns[i].exit <= seen.players[turns[i].slot].exit
@@ -205,10 +198,6 @@ inline fn number_by_ids(
     every second: Second {
       is_on(turns, slots[arrival], second) == is_on(before, arrival, second)
     }
-  }
-
-  prove every slot in 0..roster.size {
-    any arrival in 0..players.size { slots[arrival] == slot }
   }
 
   Tidied { roster, turns }

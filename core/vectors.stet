@@ -42,7 +42,6 @@ pub inline fn chosen(items: [u32], bits: u32) -> List<u32> {
 
   var rest = u64(bits), found = List.filled(bits.count_ones(), u32(0))
   spec var done = 0
-  prove rest.count_ones() == bits.count_ones() by bits
   for i in 0..found.size {
     invariant found.size == bits.count_ones() and rest.count_ones() == found.size - i
     invariant 0 <= done <= min(items.size, 32)
@@ -58,13 +57,10 @@ pub inline fn chosen(items: [u32], bits: u32) -> List<u32> {
       and done <= bit < 32
       and every k in done..bit { not has_bit(rest, k) and not has_bit(bits, k) }
     rest = masks.clear_first_set_bit(rest)
-    spec before = found[..i]
     found[i] = items[bit]
-    prove found[..i + 1] == before + [items[bit]]
     spec done = bit + 1
   }
 
-  proof one_bit_fewer(rest)
   prove every k in done..32 { not has_bit(rest, k) and not has_bit(bits, k) }
   found
 }
@@ -81,15 +77,12 @@ pub inline fn add_chosen(items: [u32], bits: u32, edit found: List<u32>) {
     decreases rest
 
     bit = masks.first_set_bit(rest)
-    proof next_bit(rest, bits, done)
     proof zeros_pick_nothing(items, bits, done, bit)
-    proof unfold picked(items, bits, bit + 1)
     found.push(items[bit])
     rest = masks.clear_first_set_bit(rest)
     spec done = bit + 1
   }
 
-  proof next_bit(rest, bits, done)
   proof zeros_pick_nothing(items, bits, done, 32)
 }
 
@@ -125,8 +118,6 @@ pub proof fn next_bit(rest: u64, mask: u64, done: Int) {
   claim if rest != 0 {
     has_bit(mask, next) and is_rest_of(masks.clear_first_set_bit(rest), mask, next + 1)
   }
-
-  prove every k in 0..next { not has_bit(rest, k) }
 }
 
 pub spec fn first_bits(word: u64, count: Int) -> u64 {
@@ -174,11 +165,6 @@ pub proof fn chosen_are_picked(found: [u32], items: [u32], bits: u32) {
   require every item: u32 { found.has(item) == is_chosen(items, bits, 32, item) }
   claim if is_rising(items) and is_rising(found) { found == picked(items, bits, 32) }
 
-  prove every item in found { picked(items, bits, 32).has(item) } by { prove found.has(item) }
-  prove every item in picked(items, bits, 32) { found.has(item) } by {
-    prove picked(items, bits, 32).has(item)
-  }
-
   tidy.same_ids_are_equal(found, picked(items, bits, 32))
 }
 
@@ -187,8 +173,5 @@ pub proof fn zeros_pick_nothing(items: [u32], bits: u32, from: Int, to: Int) {
   decreases to
   claim picked(items, bits, to) == picked(items, bits, from)
 
-  if from < to {
-    zeros_pick_nothing(items, bits, from, to - 1)
-    unfold picked(items, bits, to)
-  }
+  if from < to { zeros_pick_nothing(items, bits, from, to - 1) }
 }

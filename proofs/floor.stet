@@ -30,8 +30,6 @@ proof fn crowds_of_turns_are_in_game(
   claim are_crowds_in(game, max_players, crowds)
 
   tidy.turns_count_heads(tidied[0].roster, tidied[0].turns, game.home.shifts)
-  tidy.turns_count_heads(tidied[1].roster, tidied[1].turns, game.away.shifts)
-  unfold are_crowds_in(game, max_players, crowds)
 }
 
 spec fn moments_in(seconds: [Int], team: Marks, place: Int) -> Int {
@@ -137,7 +135,6 @@ proof fn seconds_are_tallied(
   claim moments_in(moments(game, side, max_players, measure), team, place)
     == if measure.is_flagged { stretches.flagged_seconds(crowds, from, to) } else { to - from }
 
-  unfold are_crowds_in(game, max_players, crowds)
   inside = range_list(from + 1, to + 1)
   (earlier, later) = (range_list(0, from + 1), range_list(to + 1, 1 << 32))
   prove range_list(0, 1 << 32) == earlier + inside + later
@@ -158,7 +155,6 @@ proof fn seconds_are_tallied(
     )
   } else {
     prove moments_in(earlier, team, place) == 0 and moments_in(later, team, place) == 0
-    prove moments_in(inside, team, place) == inside.size
   }
 }
 
@@ -195,19 +191,8 @@ proof fn goals_are_tallied(
   }
 
   indexes = team.goals.map(placed => Int(placed.goal))
-  prove every i in 0..scored.size { values[i] == 0 or indexes.has(i) }
   sums.sum_of_some(indexes, values)
-  prove every placed in team.goals {
-    (placed.place == place) == marks.is_in_place(team.times, place, scored[placed.goal])
-  }
 
-  sum_same(
-    team.goals,
-    placed => Int(
-      placed.place == place and counts_toward(placed.goal, game, side, max_players, measure)
-    ),
-    placed => values.get(placed.goal) else 0,
-  )
   prove placed_at(team.goals, game, side, max_players, measure, place) == values.sum()
   counted = if counts_home { game.home.goals } else { game.away.goals }
   prove values.sum()

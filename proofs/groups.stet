@@ -63,8 +63,6 @@ proof fn outing_is_sheet(league: League, outing: Int) {
   )
   claim league.graph.added[outing].is_sound()
   claim is_tallied(league.graph.added[outing], game, outing % 2, league.max_players)
-
-  prove league.squads.by_outing[outing] == league.games[outing / 2].squads[outing % 2]
 }
 
 // If the chosen places are those whose seconds pass a test, the first `count` of them add up to
@@ -102,11 +100,6 @@ proof fn places_count_moments(
     prove seconds.count(second => passes(second) and times[0] < second <= times[count])
       == seconds.count(second => passes(second) and times[0] < second <= times[count - 1])
         + seconds.count(second => passes(second) and marks.is_in_place(times, count - 1, second))
-    count_same(
-      seconds,
-      second => passes(second) and marks.is_in_place(times, count - 1, second),
-      second => chosen[count - 1] and marks.is_in_place(times, count - 1, second),
-    )
   }
 }
 
@@ -129,11 +122,7 @@ proof fn playing_is_covering(team: Marks, roster: [PlayerId], shifts: [Shift]) {
         }
       }
     }
-  } by {
-    marks.covering_is_playing(team, place, second)
   }
-
-  graph.turns_are_within_times(team)
 }
 
 proof fn shared_places_count_moments(
@@ -158,10 +147,6 @@ proof fn shared_places_count_moments(
   chosen = team.shared_places(slots)
   outing_is_sheet(league, outing)
   playing_is_covering(team, squad.players, sheet.shifts)
-  unfold is_tallied(added, game, side, league.max_players)
-  prove every place in 0..chosen.size {
-    is_tallied_at(added, game, side, league.max_players, measure, place)
-  }
 
   prove every place in 0..chosen.size {
     every second in seconds {
@@ -192,7 +177,6 @@ proof fn shared_places_count_moments(
     second => all_play(group, sheet, second) and team.times[0] < second <= team.times[chosen.size],
     second => all_play(group, sheet, second),
   )
-  unfold league.shared_on_sheet(outing, group, scope, measure)
 }
 
 proof fn sheet_adds_nothing(
@@ -212,12 +196,10 @@ proof fn sheet_adds_nothing(
   }
 
   (game, side) = (league.history[outing / 2], outing % 2)
-  outing_is_sheet(league, outing)
   count_range(
     moments(game, side, league.max_players, measure),
     second => all_play(group, sheet_of(game, side), second),
   )
-  unfold league.shared_on_sheet(outing, group, scope, measure)
 }
 
 proof fn strangers_share_nothing(
@@ -237,8 +219,6 @@ proof fn strangers_share_nothing(
   } by {
     sheet_adds_nothing(league, outing, group, scope, measure)
   }
-
-  unfold league.shared_in_squad(index, group, scope, measure)
 }
 
 proof fn slots_share_as_players(
@@ -261,8 +241,6 @@ proof fn slots_share_as_players(
     outing < count
       and league.squads.by_outing[outing] == index
       and scope.has_outing(league.squads.all[index], outing)
-  } by {
-    prove outings.has(outing)
   }
 
   prove every outing in outings {
@@ -276,8 +254,6 @@ proof fn slots_share_as_players(
     league.squads.by_outing[outing] != index
       or league.shared_on_sheet(outing, group, scope, measure) == 0
       or outings.has(outing)
-  } by {
-    sheet_adds_nothing(league, outing, group, scope, measure)
   }
 
   sums.sum_of_chosen(
@@ -289,7 +265,6 @@ proof fn slots_share_as_players(
       0
     }),
   )
-  unfold league.shared_in_squad(index, group, scope, measure)
 }
 
 proof fn squads_have_all_shared(
@@ -314,22 +289,6 @@ proof fn squads_have_all_shared(
       })
   } by {
     sheet_adds_nothing(league, outing, group, scope, measure)
-    sums.sum_of_one(
-      indexes,
-      league.squads.by_outing[outing],
-      league.shared_on_sheet(outing, group, scope, measure),
-    )
-  }
-
-  prove every index in indexes {
-    league.shared_in_squad(index, group, scope, measure)
-      == all.sum(outing => if league.squads.by_outing.get(outing) == index {
-        league.shared_on_sheet(outing, group, scope, measure)
-      } else {
-        0
-      })
-  } by {
-    unfold league.shared_in_squad(index, group, scope, measure)
   }
 
   sum_by_rows_or_columns(
@@ -396,19 +355,6 @@ spec fn are_listed(
     }
 }
 
-proof fn stranger_has_no_partners(league: League, index: Size, player: PlayerId, scope: Scope) {
-  require index < league.squads.all.size, not league.squads.all[index].players.has(player)
-  claim league.are_partners_in([], index, player, scope)
-
-  prove every other: PlayerId {
-    every measure: Measure {
-      league.shared_in_squad(index, [player, other], scope, measure) == 0
-    }
-  } by {
-    strangers_share_nothing(league, index, [player, other], scope, measure)
-  }
-}
-
 proof fn slots_are_partners(
   league: League,
   index: Size,
@@ -449,8 +395,6 @@ proof fn slots_are_partners(
         scope,
         measure,
       )
-      prove measured(totals[Slot(slot)], measure)
-        == league.graph.shared_in(outings, [own, Slot(slot)], measure)
     } else {
       strangers_share_nothing(league, index, [roster[own], other], scope, measure)
     }

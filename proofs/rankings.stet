@@ -32,13 +32,6 @@ proof fn place_matches_its_seconds(
     are_turns_of(roster, team.turns, sheet.shifts),
     marks.is_in_place(team.times, place, second)
   claim cell.question().matches(team, roster, place) == cell.has_second(sheet, second)
-
-  playing_is_covering(team, roster, sheet.shifts)
-  prove every player: PlayerId {
-    credit.is_on(team, roster, player, place) == tidy.plays(sheet.shifts, player, second)
-  }
-
-  unfold cell.question().matches(team, roster, place)
 }
 
 // Taking the flagged parts from some places leaves just their moments that aren't crowded.
@@ -61,7 +54,6 @@ proof fn outing_owes_what_was_earned(league: League, outing: Int, cell: Cell, sc
   all = moments(game, side, league.max_players, Measure { count: cell.count, is_flagged: false })
   prove moments(game, side, league.max_players, Measure { count: cell.count, is_flagged: true })
     == all.filter(second => is_crowded(game, league.max_players, second))
-  unfold credit.in_outing(league.graph, outing, squad.players, cell.question())
   unfold league.earned_on_sheet(outing, cell, scope)
 }
 
@@ -87,10 +79,6 @@ proof fn matching_places_count_moments(
 
   team = added.marks
   playing_is_covering(team, roster, sheet.shifts)
-  unfold is_tallied(added, game, side, max_players)
-  prove every place in 0..chosen.size {
-    is_tallied_at(added, game, side, max_players, measure, place)
-  }
 
   prove every place in 0..chosen.size {
     every second in seconds {
@@ -155,10 +143,7 @@ proof fn one_more_squad(league: League, index: Size, outings: [Size], cell: Cell
   })
 
   prove league.earned_in_squads(index + 1, cell, scope)
-      == league.earned_in_squads(index, cell, scope) + own by {
-    unfold league.earned_in_squads(index + 1, cell, scope)
-    unfold league.earned_in_squads(index, cell, scope)
-  }
+    == league.earned_in_squads(index, cell, scope) + own
 
   prove every outing in 0..count {
     by_outing[outing] != index
@@ -173,10 +158,6 @@ proof fn one_more_squad(league: League, index: Size, outings: [Size], cell: Cell
   }
 
   if squad.team == cell.team {
-    prove every outing in outings {
-      outings.has(outing) and outing < count and by_outing[outing] == index
-    }
-
     sums.sum_of_chosen(
       outings,
       outings.map(outing => credit.in_outing(league.graph, outing, squad.players, cell.question())),
@@ -186,8 +167,6 @@ proof fn one_more_squad(league: League, index: Size, outings: [Size], cell: Cell
         0
       }),
     )
-  } else {
-    prove own == 0
   }
 }
 
@@ -237,24 +216,7 @@ proof fn team_is_due_what_it_earned(
 
   claim league.earned(cell, scope) == 0 or any team in teams { team.id == cell.team }
 
-  prove league.earned(cell, scope) == owed_to(teams, league.graph, cell) by {
-    unfold league.earned(cell, scope)
-    unfold league.earned_in_squads(league.squads.all.size, cell, scope)
-  }
-
-  if teams.find_where(team => team.id == cell.team) is some(at) {
-    sum_differs_at(
-      teams,
-      at,
-      team => if team.id == cell.team {
-        pools.owed_by(team.members, league.graph, cell.question())
-      } else {
-        0
-      },
-      _ => 0,
-    )
-    unfold job.due(teams[at].members, cell.players, cell.count)
-  }
+  prove league.earned(cell, scope) == owed_to(teams, league.graph, cell)
 }
 
 spec fn League.row_is_earned(self, row: Row, size: Size?, scope: Scope) -> Bool {
@@ -326,7 +288,6 @@ proof fn team_row_is_earned(
 
   claim league.row_is_earned(row, job.size, scope)
 
-  prove part.can_name(row) and row.players.size <= 1 << 48
   rows.only_row_has_all_credit(part.rows, at)
   prove every count: Count {
     job.due(team.members, row.players, count)
@@ -362,7 +323,5 @@ proof fn order_keeps_rows(ranked: [Lineup], all: [Row], order: [Int]) {
     permutation_sum(order, range_list(0, all.size), index => is_for(all, index, team, players))
     prove ranked.map(row => Int(row.team == team and row.players == players))
       == order.map(index => is_for(all, index, team, players))
-    prove all.map(row => Int(row.team == team and row.players == players))
-      == range_list(0, all.size).map(index => is_for(all, index, team, players))
   }
 }

@@ -33,8 +33,6 @@ proof fn first_lap_left(places: u64, laps: [Int], dropped: Int, first: Int) {
   require are_laps_left(places, laps, dropped), laps[0] <= dropped, 0 <= first <= block_size
   require every k in 0..first { not has_bit(places, k) }
   claim laps[first] <= dropped
-
-  prove every k in 0..first + 1 { laps[k] <= dropped }
 }
 
 proof fn first_or_last_bit(places: u64) {
@@ -42,11 +40,4 @@ proof fn first_or_last_bit(places: u64) {
 
   claim first < 64 and (first == 63 or has_bit(places, first)) by bits
   claim every k in 0..64 { k >= first or not has_bit(places, k) } by bits
-}
-
-proof fn second_half_exits(links: u64, entrances: u64) {
-  claim every k in 0..64 {
-    has_bit(links & ~entrances & 0xffff_ffff_0000_0000, k)
-      == (k >= 32 and has_bit(links, k) and not has_bit(entrances, k))
-  } by bits
 }

@@ -17,10 +17,6 @@ spec fn is_cover(cover: [u64], team: Marks, slots: [Slot]) -> Bool {
   every place in 0..team.size { has_place(cover, place) == team.all_cover(slots, place) }
 }
 
-proof fn both_have_bits(a: u64, b: u64) {
-  claim every k in 0..64 { has_bit(a & b, k) == (has_bit(a, k) and has_bit(b, k)) } by bits
-}
-
 // `first` is the position of the block's first mark.
 proof fn word_is_cover(
   team: Marks,
@@ -78,7 +74,6 @@ proof fn ones_are_places(plane: u64, cover: [u64], index: Int, count: Int) {
   if count > 0 {
     ones_are_places(plane, cover, index, count - 1)
     vectors.one_more_one(plane & cover[index], count - 1)
-    both_have_bits(plane, cover[index])
     prove graphs.is_chosen(places_in(cover), block_size * index + count - 1)
       == has_bit(cover[index], count - 1)
   }

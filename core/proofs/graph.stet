@@ -48,10 +48,6 @@ proof fn blocks_make_packing(blocks: [Block], planes: [u64], marks: Marks, width
   }
 
   claim is_packing(blocks, planes, marks)
-
-  unfold is_packing(blocks, planes, marks)
-  prove blocks.size == 0 or planes.size / blocks.size == extra
-  prove 1 << width <= 1 << (gap_width + extra)
 }
 
 spec fn is_stored(
@@ -73,29 +69,6 @@ spec fn is_stored(
     and every block in extent.first_block..next.first_block {
       times[block] == outing.marks.times[block_size * (block - extent.first_block)]
     }
-}
-
-proof fn stays_stored(
-  outing: Added,
-  extent: Extent,
-  next: Extent,
-  before: Graph,
-  blocks: [Block],
-  times: [Second],
-  planes: [u64],
-) {
-  spec kept = before.blocks.size - 1
-
-  require is_stored(outing, extent, next, before.blocks, before.times, before.high_planes)
-  require blocks.size > kept, times.size > kept, before.high_planes.is_prefix_of(planes)
-  require blocks[..kept] == before.blocks[..kept], times[..kept] == before.times[..kept]
-
-  claim is_stored(outing, extent, next, blocks, times, planes)
-
-  prove blocks[extent.first_block..next.first_block]
-    == before.blocks[extent.first_block..next.first_block]
-  prove planes[extent.first_high_plane..next.first_high_plane]
-    == before.high_planes[extent.first_high_plane..next.first_high_plane]
 }
 
 spec fn is_page_of(page: notes.Page, outing: Added) -> Bool {
@@ -130,13 +103,6 @@ spec fn links_to_itself(block: Block) -> Bool {
 proof fn first_block_links_to_itself(block: Block, marks: Marks) {
   require marks.is_valid(), has_marks(block, marks, 0)
   claim links_to_itself(block)
-
-  prove every k in 0..block_size {
-    has_bit(block.entrances, k) or blocks.column(block.codes, k) <= k
-  } by {
-    prove block.has_mark(k, marks.codes[k], gap(marks, k))
-    mark_at(marks, k)
-  }
 }
 
 // A position is padding, or else it's one end of a turn.
@@ -170,13 +136,6 @@ proof fn all_bits(number: Second, count: Int) {
 }
 
 // Searching
-
-proof fn first_bits(mask: u64, count: Int) {
-  require 0 <= count <= 32
-  claim every k in 0..64 {
-    has_bit(mask & ((u64(1) <<% count) -% 1), k) == (k < count and has_bit(mask, k))
-  } by bits
-}
 
 proof fn ones_are_a_run(mask: u64) {
   require every k in 1..64 { has_bit(mask, k - 1) or not has_bit(mask, k) }
@@ -219,8 +178,6 @@ pub proof fn turns_are_within_times(marks: Marks) {
   claim every turn in marks.turns {
     marks.times[0] <= turn.enter and turn.exit <= marks.times[marks.codes.size]
   }
-
-  unfold marks.is_valid()
 }
 
 proof fn turns_are_long_or_short(marks: Marks, second: Second) {
@@ -229,19 +186,12 @@ proof fn turns_are_long_or_short(marks: Marks, second: Second) {
     tidy.is_on(marks.turns, slot, second)
       == (is_on_short(marks, slot, second) or notes.is_on_long(marks.long_shifts, slot, second))
   }
-
-  unfold marks.is_valid()
 }
 
 proof fn long_shifts_are_turns(marks: Marks, second: Second) {
   require marks.is_valid()
   claim notes.are_by_entrance(marks.long_shifts)
   claim if tidy.are_apart(marks.turns) { notes.are_apart_at(marks.long_shifts, second) }
-
-  unfold marks.is_valid()
-  prove every shift in marks.long_shifts {
-    shift.from < marks.size and marks.times[shift.from] == shift.turn.enter
-  }
 }
 
 // A block is one of the outing's, or is before it, or is the first one after it.
@@ -273,8 +223,6 @@ proof fn blocks_around(graph: Graph, number: Size, block: Int) {
 
   own = graph.blocks[extent.first_block..next.first_block]
   unfold is_packing(own, graph.high_planes[extent.first_high_plane..next.first_high_plane], marks)
-  prove has_marks(own[index], marks, index)
-  prove index == 0 or has_marks(own[index - 1], marks, index - 1)
   prove index + 1 == own.size or has_marks(own[index + 1], marks, index + 1)
 }
 
@@ -305,18 +253,6 @@ proof fn short_turns_lead_back(
       blocks.code_in(first, next, at) == marks.codes[origin + at] % 32
         and blocks.is_entrance_in(first, next, at) == (marks.codes[origin + at] >= 128)
     }
-  } by {
-    if 0 <= origin + at < marks.codes.size {
-      if at < block_size {
-        prove first.has_mark(at, marks.codes[origin + at], gap(marks, origin + at))
-      } else {
-        prove next.has_mark(at - block_size, marks.codes[origin + at], gap(marks, origin + at))
-      }
-    }
-  }
-
-  prove every position in 0..marks.codes.size {
-    (position < cut) == (marks.times[position] < second)
   }
 
   prove every exit in offset + 32..offset + 64 {
@@ -326,11 +262,9 @@ proof fn short_turns_lead_back(
       }
     }
   } by {
-    prove origin + exit < marks.codes.size
     mark_at(marks, origin + exit)
   }
 
-  unfold marks.is_valid()
   prove every i, turn in marks.turns {
     if turn.enter < second <= turn.exit and not is_long(turn, marks.spans[i]) {
       cut <= marks.spans[i].to < cut + 32
@@ -347,8 +281,6 @@ pub proof fn outing_has_blocks(outing: Outing) {
   }
 
   claim every index, block in outing.blocks { has_marks(block, outing.added.marks, index) }
-
-  unfold is_packing(outing.blocks, outing.high_planes, outing.added.marks)
 }
 
 // This is the code of the mark, or of the one that it links to.
@@ -369,15 +301,6 @@ proof fn links_name_short_turns(rows: [Row], team: Marks) {
   require team.is_valid(),
     every position in 0..team.codes.size { is_linked(row_item(rows, position), team, position) }
   claim has_slots_but(rows, team, team.long_shifts)
-
-  marks.ends_have_slots(team)
-  prove every position in 0..team.size {
-    row_item(rows, position) == min(team.slot_at(position), large_slot)
-      or any shift in team.long_shifts { shift.from == position or shift.to == position }
-  } by {
-    mark_at(team, position)
-    prove is_linked(row_item(rows, position), team, position)
-  }
 }
 
 pub proof fn long_shift_has_slots(team: Marks, index: Int) {
@@ -388,8 +311,4 @@ pub proof fn long_shift_has_slots(team: Marks, index: Int) {
   claim shift.from < shift.to < team.size
     and team.slot_at(shift.from) == shift.turn.slot
     and team.slot_at(shift.to) == shift.turn.slot
-
-  marks.ends_have_slots(team)
-  unfold team.is_valid()
-  prove team.has_long_turn(shift)
 }

@@ -29,17 +29,9 @@ proof fn place_is_owed(outing: graphs.Added, roster: [PlayerId], place: Int, her
           0
         }
   } by {
-    unfold owed_so_far(outing, roster, question, place + 1)
-    unfold owed_so_far(outing, roster, question, place)
     graphs.one_more_place(
       outing,
       Measure { count: question.count, is_flagged: false },
-      question.places(outing.marks, roster),
-      place,
-    )
-    graphs.one_more_place(
-      outing,
-      Measure { count: question.count, is_flagged: true },
       question.places(outing.marks, roster),
       place,
     )
@@ -60,13 +52,6 @@ proof fn marks_give_credit(graph: Graph, number: Int, roster: [PlayerId], questi
 
 spec fn has_slot(words: [u64], slot: Int) -> Bool {
   0 <= slot < 64 * words.size and has_bit(words[slot / 64], slot % 64)
-}
-
-proof fn one_bit_flips(word: u64, bit: Int) {
-  require 0 <= bit < 64
-  claim every k in 0..64 {
-    has_bit(word ^ (u64(1) <<% bit), k) == (has_bit(word, k) != (k == bit))
-  } by bits
 }
 
 // These are the players who are on, among the first `count` slots.
@@ -90,8 +75,6 @@ proof fn one_more_is_named(
     0 <= count <= next < roster.size
   require has_slot(is_on, next), every slot in count..next { not has_slot(is_on, slot) }
   claim are_named(players + [roster[next]], is_on, roster, next + 1)
-
-  prove every player in players { player < roster[next] } by { prove players.has(player) }
 }
 
 // The tally, if the question is about `chosen` and `count` more players from `from`.
@@ -117,9 +100,6 @@ proof fn choices_are_groups(lineup: [PlayerId], size: Size, whole: Tally) {
   require size > 0
   claim every question: Question {
     choice_share(question, [], lineup, size, whole) == question.for_size(size).share(lineup, whole)
-  } by {
-    unfold choice_share(question, [], lineup, size, whole)
-    unfold question.for_size(size).fits(lineup)
   }
 }
 
@@ -136,9 +116,6 @@ proof fn nobody_is_left_to_choose(chosen: [PlayerId], from: [PlayerId], whole: T
     if question.is_exact {
       choice_share(question, chosen, from, 0, whole) == question.share(chosen, whole)
     }
-  } by {
-    unfold choice_share(question, chosen, from, 0, whole)
-    unfold question.fits(chosen)
   }
 }
 
@@ -148,20 +125,5 @@ proof fn first_is_chosen_or_not(chosen: [PlayerId], from: [PlayerId], count: Int
     choice_share(question, chosen, from, count, whole)
       == choice_share(question, chosen + [from[0]], from[1..], count - 1, whole)
         + choice_share(question, chosen, from[1..], count, whole)
-  } by {
-    unfold choice_share(question, chosen, from, count, whole)
-    unfold choice_share(question, chosen + [from[0]], from[1..], count - 1, whole)
-    unfold choice_share(question, chosen, from[1..], count, whole)
-    if question.players.size > chosen.size {
-      choice_has_first_or_not(question.players[chosen.size..], from)
-      prove question.players[chosen.size..][1..] == question.players[chosen.size + 1..]
-    }
   }
-}
-
-proof fn choice_has_first_or_not(players: [PlayerId], from: [PlayerId]) {
-  require is_rising(from), from.size > 0, players.size > 0
-  claim is_choice(players, from)
-    == is_choice(if players[0] == from[0] { players[1..] } else { players }, from[1..])
-  claim players[0] != from[0] or not is_choice(players, from[1..])
 }

@@ -60,11 +60,6 @@ proof fn empty_bucket_takes_players(buckets: [Bucket], entries: [u32], free: Int
   claim if added.index == entries.size {
     is_indexed(buckets.with_item_at(free, added), entries + [added.players])
   }
-
-  after = buckets.with_item_at(free, added)
-  unfold are_reachable(buckets, entries)
-  unfold are_reachable(after, entries + [added.players])
-  prove after[free] == added and every at, bucket in buckets { at == free or after[at] == bucket }
 }
 
 proof fn swap_keeps_index(
@@ -80,13 +75,6 @@ proof fn swap_keeps_index(
     are_full(before, first, found)
   require after == before.with_item_at(first, before[found]).with_item_at(found, before[first])
   claim is_indexed(after, entries)
-
-  unfold are_reachable(before, entries)
-  unfold are_reachable(after, entries)
-  prove every at, bucket in before { (bucket.players == 0) == (after[at].players == 0) }
-  prove every at, bucket in before {
-    after[if at == first { found } else if at == found { first } else { at }] == bucket
-  }
 }
 
 // Totals
@@ -128,11 +116,6 @@ proof fn zero_adds_nothing(entries: [u32], values: [u64], more_entries: [u32], m
     total_of(more_entries, more_values, query) == total_of(entries, values, query)
   } by {
     prove range_list(0, entries.size + 1) == range_list(0, entries.size) + [entries.size]
-    sum_same(
-      range_list(0, entries.size),
-      i => term(entries, values, query, i),
-      i => term(more_entries, more_values, query, i),
-    )
   }
 }
 
@@ -254,7 +237,6 @@ proof fn pending_is_block(
 
   if count > 0 {
     pending_is_block(query, lineups, gaps, places, team, index, count - 1)
-    prove lineup_item(lineups, block_size * index + count - 1) == lineups[index][count - 1]
   }
 }
 
@@ -270,10 +252,7 @@ proof fn pending_is_plane(
   claim pending(query, lineups[index], [1; block_size], plane, count)
     == graphs.plane_total(plane, places_of(lineups, query), index, count)
 
-  if count > 0 {
-    pending_is_plane(query, lineups, plane, index, count - 1)
-    prove lineup_item(lineups, block_size * index + count - 1) == lineups[index][count - 1]
-  }
+  if count > 0 { pending_is_plane(query, lineups, plane, index, count - 1) }
 }
 
 // Lineups
@@ -308,13 +287,6 @@ spec fn is_lineup(lineup: u32, team: Marks, names: Names, place: Int) -> Bool {
   }
 }
 
-proof fn one_bit_flips(lineup: u32, bit: Int) {
-  require 0 <= bit < 32
-  claim every k in 0..32 {
-    has_bit(lineup ^ (u32(1) <<% bit), k) == (has_bit(lineup, k) != (k == bit))
-  } by bits
-}
-
 proof fn flips_give_lineups(
   team: Marks,
   rows: [Row],
@@ -342,20 +314,12 @@ proof fn flips_give_lineups(
     (slot, before) = (team.slot_at(place), lineup_item(lineups, place - 1))
     flips_give_lineups(team, rows, bits, lineups, names, place)
     marks.mark_moves_one_player(team, place)
-    prove slot < names.by_slot.size and graphs.row_item(rows, place) == slot
     prove lineup_item(lineups, place) == (before ^ flip_of(graphs.row_item(rows, place), bits))
-    prove flip_of(graphs.row_item(rows, place), bits) == u32(1) <<% Int(bits[slot])
-    one_bit_flips(before, bits[slot])
-    prove is_lineup(before, team, names, place - 1)
     prove every k, player in names.by_bit {
       credit.is_on(team, names.by_slot, player, place)
         == (credit.is_on(team, names.by_slot, player, place - 1) != (k == bits[slot]))
     }
-
-    unfold is_lineup(before, team, names, place - 1)
   }
-
-  unfold is_lineup(lineup_item(lineups, place), team, names, place)
 }
 
 pub proof fn masks_compare_by_bits(a: u32, b: u32) {
@@ -373,8 +337,6 @@ proof fn bits_match_as_ids(lineup: u32, team: Marks, names: Names, place: Int, q
 
   question = query.by_ids(names.by_bit)
   masks_compare_by_bits(lineup, query.players)
-  unfold is_lineup(lineup, team, names, place)
-  unfold query.matches(lineup)
   unfold question.matches(team, names.by_slot, place)
   if vectors.are_below(query.players, names.by_bit.size) {
     prove every k, player in names.by_bit {
@@ -383,16 +345,9 @@ proof fn bits_match_as_ids(lineup: u32, team: Marks, names: Names, place: Int, q
 
     prove every player in question.players {
       vectors.is_chosen(names.by_bit, query.players, 32, player)
-    } by {
-      prove question.players.has(player)
     }
 
-    prove (question.players.size > 0) == (query.players != 0) by {
-      prove question.players.size == 0 or question.players.has(question.players[0])
-    }
-
-    prove ((lineup & query.players) == query.players)
-      == every player in question.players { credit.is_on(team, names.by_slot, player, place) }
+    prove (question.players.size > 0) == (query.players != 0)
   }
 }
 
@@ -431,7 +386,6 @@ proof fn lineups_give_credit(
     places_of(lineups, query),
     question.places(outing.marks, names.by_slot),
   )
-  unfold credit.in_outing(graph, number, names.by_slot, question)
 }
 
 // Entries and groups
@@ -458,11 +412,7 @@ proof fn entries_hold_all(table: Table, query: Query, count: Int) {
     == range_list(0, count).sum(i => term(table.players, values, query, i))
   claim count < table.players.size or table.held_by_first(count, query) == table.held(query)
 
-  unfold total_of(table.players, values, query)
-  if count > 0 {
-    entries_hold_all(table, query, count - 1)
-    prove range_list(0, count) == range_list(0, count - 1) + [count - 1]
-  }
+  if count > 0 { entries_hold_all(table, query, count - 1) }
 }
 
 spec fn is_choice(players: u32, chosen: u32, from: u32, count: Int) -> Bool {
@@ -480,19 +430,12 @@ proof fn choices_are_groups(lineup: Entry, size: Size) {
   claim every query: Query {
     choice_share(query, 0, lineup.players, size, lineup.tally)
       == query.for_size(size).share(lineup.players, counted(lineup.tally, query.count))
-  } by {
-    prove ((query.players & ~lineup.players) == 0)
-      == ((lineup.players & query.players) == query.players) by bits
-    unfold choice_share(query, 0, lineup.players, size, lineup.tally)
-    unfold query.for_size(size).matches(lineup.players)
   }
 }
 
 proof fn too_few_are_left(chosen: u32, from: u32, count: Int, whole: Tally) {
   require from.count_ones() < count
-  claim every query: Query { choice_share(query, chosen, from, count, whole) == 0 } by {
-    prove (query.players & from).count_ones() <= from.count_ones() by bits
-  }
+  claim every query: Query { choice_share(query, chosen, from, count, whole) == 0 }
 }
 
 proof fn nobody_is_left_to_choose(chosen: u32, from: u32, whole: Tally) {
@@ -504,8 +447,6 @@ proof fn nobody_is_left_to_choose(chosen: u32, from: u32, whole: Tally) {
     }
   } by {
     prove is_choice(query.players, chosen, from, 0) == (query.players == chosen) by bits
-    unfold choice_share(query, chosen, from, 0, whole)
-    unfold query.matches(chosen)
   }
 }
 
@@ -527,8 +468,5 @@ proof fn lowest_is_chosen_or_not(chosen: u32, from: u32, count: Int, whole: Tall
       == ((query.players & ~from) == chosen and (query.players & lowest) == 0) by bits
     prove ((query.players & ~rest) == (chosen | lowest))
       == ((query.players & ~from) == chosen and (query.players & lowest) != 0) by bits
-    unfold choice_share(query, chosen, from, count, whole)
-    unfold choice_share(query, chosen | lowest, rest, count - 1, whole)
-    unfold choice_share(query, chosen, rest, count, whole)
   }
 }

@@ -58,19 +58,10 @@ proof fn filled_marks_are_valid(filled: Marks, marks: Marks, end: Second) {
 
   claim marks.is_valid()
 
-  prove every i, turn in marks.turns { filled.has_turn(turn, marks.spans[i]) } by {
-    prove range_list(0, marks.turns.size)[i] == i
-  }
-
-  prove every i, turn in marks.turns { marks.has_turn(turn, marks.spans[i]) }
   prove every x in 0..marks.size { marks.times[x] <= end } by { prove is_taken(marks.spans, x) }
   prove every y in 0..marks.size {
     every x in 0..y { marks.times[x] <= marks.times[y] }
-  } by {
-    prove is_taken(marks.spans, x) and is_taken(marks.spans, y)
   }
-
-  prove are_in_order(marks.times)
 }
 
 // Just the first `count` marks are before this second.
@@ -167,8 +158,6 @@ proof fn buckets_rise(turns: [Turn], low: Int, high: Int) {
 proof fn is_in_bucket(turns: [Turn], i: Int, j: Int, key: Int) {
   require 0 <= i < j <= turns.size, key == 2 * turns[i].enter + 1 or key == 2 * turns[i].exit
   claim with_key(turns[..i], key) < with_key(turns[..j], key)
-
-  prove turns[..j] == turns[..i] + [turns[i]] + turns[i + 1..j]
 }
 
 proof fn positions_rise(turns: [Turn], i: Int, key: Int, j: Int, other: Int) {
@@ -180,7 +169,6 @@ proof fn positions_rise(turns: [Turn], i: Int, key: Int, j: Int, other: Int) {
     counted_position(turns, i, key) < counted_position(turns, j, other)
   }
 
-  is_in_bucket(turns, i, turns.size, key)
   buckets_rise(turns, key, other)
   if i < j { is_in_bucket(turns, i, j, key) }
 }
@@ -211,7 +199,6 @@ proof fn counting_gives_order(turns: [Turn]) {
     positions_rise(turns, j, 2 * turns[j].enter + 1, i, 2 * turns[i].exit)
   }
 
-  prove every i in 0..turns.size { spans[i].from < spans[i].to }
   all_are_taken(spans)
 }
 
@@ -240,7 +227,6 @@ proof fn counting_gives_cut(turns: [Turn], second: Second) {
 
   spans = counted_spans(turns)
   count = below_key(turns, 2 * second)
-  prove count == counted_position(turns, 0, 2 * second)
   prove every i, turn in turns {
     (spans[i].from < count) == (turn.enter < second)
       and (spans[i].to < count) == (turn.exit < second)
@@ -248,8 +234,6 @@ proof fn counting_gives_cut(turns: [Turn], second: Second) {
   } by {
     positions_rise(turns, i, 2 * turn.enter + 1, 0, 2 * second)
     positions_rise(turns, i, 2 * turn.exit, 0, 2 * second)
-    buckets_rise(turns, 2 * second, 2 * turn.enter + 1)
-    buckets_rise(turns, 2 * second, 2 * turn.exit)
   }
 }
 
@@ -309,8 +293,6 @@ proof fn sorting_gives_order(turns: [Turn], order: [Keyed]) {
       and order[span.from] == entrance_of(turns, i)
       and order[span.to] == exit_of(turns, i)
   }
-
-  all_are_taken(spans)
 }
 
 // Reading the order
@@ -320,10 +302,6 @@ pub proof fn ends_have_slots(marks: Marks) {
   claim every i, span in marks.spans {
     marks.slot_at(span.from) == marks.turns[i].slot
       and marks.slot_at(span.to) == marks.turns[i].slot
-  } by {
-    unfold marks.is_valid()
-    unfold marks.slot_at(span.from)
-    unfold marks.slot_at(span.to)
   }
 }
 
@@ -342,18 +320,7 @@ pub proof fn mark_moves_one_player(marks: Marks, position: Int) {
 
   claim any turn in marks.turns { turn.slot == mover }
 
-  ends_have_slots(marks)
-  unfold marks.is_valid()
   prove is_taken(marks.spans, position)
-  if marks.spans.find_where(span => span.from == position or span.to == position) is some(i) {
-    prove marks.turns[i].slot == mover and marks.has_turn(marks.turns[i], marks.spans[i])
-    prove every j, span in marks.spans {
-      j == i
-        or marks.turns[j].slot != mover
-        or span.to < marks.spans[i].from
-        or marks.spans[i].to < span.from
-    }
-  }
 }
 
 pub proof fn nobody_covers_the_ends(marks: Marks) {
@@ -365,8 +332,6 @@ pub proof fn nobody_covers_the_ends(marks: Marks) {
   }
 
   claim marks.codes.size < marks.size + block_size
-
-  unfold marks.is_valid()
 }
 
 // A slot covers a place exactly when it's on for that place's seconds.
@@ -374,11 +339,5 @@ pub proof fn covering_is_playing(marks: Marks, place: Int, second: Int) {
   require marks.is_valid(), is_in_place(marks.times, place, second)
   claim every slot: Int {
     marks.covers(slot, place) == tidy.is_on(marks.turns, slot, second)
-  }
-
-  unfold marks.is_valid()
-  prove every position in 0..marks.size { (position <= place) == (marks.times[position] < second) }
-  prove every i, turn in marks.turns {
-    (turn.enter < second <= turn.exit) == (marks.spans[i].from <= place < marks.spans[i].to)
   }
 }

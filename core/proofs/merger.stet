@@ -53,9 +53,4 @@ proof fn empty_bucket_takes_row(buckets: [u32], hashes: [u64], free: Int, hash: 
     number == hashes.size + 1
   require are_full(buckets, home(hash, buckets.size), free)
   claim is_indexed(buckets.with_item_at(free, number), hashes + [hash])
-
-  after = buckets.with_item_at(free, number)
-  unfold are_reachable(buckets, hashes)
-  unfold are_reachable(after, hashes + [hash])
-  prove after[free] == number and every at, other in buckets { at == free or after[at] == other }
 }

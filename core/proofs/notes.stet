@@ -64,19 +64,6 @@ proof fn numbers_are_kept(before: [u8], after: [u8], first_bit: Int, width: Int,
   }
 
   claim has_numbers(after, first_bit, width, numbers)
-
-  prove every i, number in numbers {
-    low_bits.number_at(after, first_bit + i * width, width) == number
-  } by {
-    prove 0 <= i * width and i * width + width <= numbers.size * width
-    low_bits.same_bits_give_same_number(
-      after,
-      first_bit + i * width,
-      before,
-      first_bit + i * width,
-      width,
-    )
-  }
 }
 
 proof fn stays_packed(before: [u8], after: [u8], start: Int, numbers: [Size]) {
@@ -84,10 +71,7 @@ proof fn stays_packed(before: [u8], after: [u8], start: Int, numbers: [Size]) {
   require after[..max(before.size - spare_bytes, 0)] == before[..max(before.size - spare_bytes, 0)]
   claim start < before.size - spare_bytes and is_packed(after, start, numbers)
 
-  prove numbers.size * before[start] >= 0
   prove every i in 0..before.size - spare_bytes { after[i] == before[i] }
-
-  numbers_are_kept(before, after, 8 * (start + 1), before[start], numbers)
 }
 
 proof fn slice_has_numbers(bytes: [u8], start: Int, numbers: [Size]) {
@@ -144,18 +128,6 @@ proof fn word_is_stored(
   prove every k in 0..8 {
     filled == 64 or has_bit(rest, k) == has_bit(word, 8 * (filled >> 3) + k)
   } by bits
-
-  prove rest >> (filled & 7) == 0 by bits
-  prove every i in 0..writer.at { after[i] == before[i] }
-  prove every bit in 0..8 * writer.at {
-    low_bits.bit_at(after, bit) == low_bits.bit_at(before, bit)
-  }
-
-  prove every bit in 8 * writer.at..writer.position() {
-    low_bits.bit_at(after, bit) == low_bits.bit_at(before, bit)
-  } by {
-    prove has_bit(word, bit - 8 * writer.at) == has_bit(writer.pending, bit - 8 * writer.at)
-  }
 }
 
 spec fn has_second(shift: LongShift, second: Int) -> Bool {
@@ -167,28 +139,12 @@ spec fn Notes.is_left(self, left: Int, second: Int) -> Bool {
   0 <= left <= @page.shifts.size and (left == 0 or has_second(@page.shifts[left - 1], second))
 }
 
-proof fn one_more_is_on(shifts: [LongShift], left: Int, last: Int, second: Int) {
-  require 0 <= left <= last < shifts.size, has_second(shifts[last], second)
-  require every i in left..last { shifts[i].turn.exit < second }
-  claim every slot: Int {
-    is_on_long(shifts[left..], slot, second)
-      == (slot == shifts[last].turn.slot or is_on_long(shifts[last + 1..], slot, second))
-  }
-}
-
 // These read back what was added, by the calls that the queries use.
 fn Notes.long_shifts(self) -> List<(Slot, Size, Size)> {
   claim result == @page.shifts.map(shift => (shift.turn.slot, shift.from, shift.to))
 
   var all = List<(Slot, Size, Size)>()
-  @each_long_shift((_, slot, from, to) => {
-    invariant all.size <= @page.shifts.size and every i, item in all {
-      item == (@page.shifts[i].turn.slot, @page.shifts[i].from, @page.shifts[i].to)
-    }
-
-    prove has_shift(@page.numbers, @page.shifts, all.size)
-    all.push((slot, from, to))
-  })
+  @each_long_shift((_, slot, from, to) => { all.push((slot, from, to)) })
 
   all
 }
@@ -210,11 +166,7 @@ fn Notes.flagged_parts(self) -> List<FlaggedPart> {
   claim result == @page.parts
 
   var all = List<FlaggedPart>()
-  @each_flagged_part((_, part) => {
-    invariant all.size <= @page.parts.size and every i, item in all { item == @page.parts[i] }
-
-    all.push(part)
-  })
+  @each_flagged_part((_, part) => { all.push(part) })
 
   all
 }

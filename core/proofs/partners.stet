@@ -73,18 +73,8 @@ proof fn words_are_cover(
     has_bit(word_at(outing, found, lane, index), place - first) == team.covers(slot, place)
   }
 
-  marks.nobody_covers_the_ends(team)
-  graphs.outing_has_blocks(outing)
-  graphs.block_has_low_gaps(outing, index)
   if index > 0 { words_are_cover(outing, rows, found, lane, slot, index - 1) }
-  prove has_bit(word_at(outing, found, lane, index - 1), 63) == team.covers(slot, first - 1)
-  prove every k in 0..min(block_size, team.size - first) {
-    has_bit(found[index][lane], k) == (team.slot_at(first + k) == slot)
-  } by {
-    prove graphs.row_item(rows, first + k) == rows[index][k]
-  }
 
-  unfold word_at(outing, found, lane, index)
   word_is_cover(
     team,
     slot,
@@ -123,14 +113,6 @@ proof fn lane_is_cover(
 
   claim is_cover(both, team, [own, slot]) and is_within(both, cover)
 
-  prove every place in 0..block_size * cover.size {
-    has_place(both, place)
-      == (has_place(cover, place)
-        and has_bit(word_at(outing, found, lane, place / block_size), place % block_size))
-  } by {
-    both_have_bits(word_at(outing, found, lane, place / block_size), cover[place / block_size])
-  }
-
   prove every place in 0..team.size {
     has_place(both, place) == (team.covers(own, place) and team.covers(slot, place))
   } by {
@@ -147,13 +129,6 @@ spec fn ones_in(outing: Outing, cover: [u64], bit: Int, count: Int) -> Int {
   if not (0 < count <= min(cover.size, outing.blocks.size) and 0 <= bit < gap_width) { return 0 }
   ones_in(outing, cover, bit, count - 1)
     + (outing.blocks[count - 1].gaps[bit] & cover[count - 1]).count_ones()
-}
-
-proof fn no_bits_add_nothing(team: Marks, chosen: [Bool], index: Int, count: Int) {
-  decreases count
-  claim block_total(team, chosen, index, count, 0) == 0
-
-  if count > 0 { no_bits_add_nothing(team, chosen, index, count - 1) }
 }
 
 proof fn column_has_bits(planes: [u64; gap_width], k: Int, gap: Second, bit: Int) {
@@ -177,7 +152,6 @@ proof fn ones_add_their_bit(outing: Outing, cover: [u64], bit: Int, count: Int) 
   if count > 0 {
     (index, planes) = (count - 1, outing.blocks[count - 1].gaps)
     ones_add_their_bit(outing, cover, bit, index)
-    no_bits_add_nothing(team, chosen, index, block_size)
     graphs.block_has_low_gaps(outing, index)
     prove every k in 0..block_size {
       has_bit(planes[bit], k) == has_bit(graphs.gap(team, block_size * index + k), bit)
@@ -239,8 +213,4 @@ proof fn covered_notes_are_enough(
 ) {
   require are_covered_notes(goals, parts, outing, cover), is_within(inner, cover)
   claim noted(goals, parts, inner, measure) == noted(outing.goals, outing.flagged, inner, measure)
-
-  prove every place: Int {
-    has_place(cover, place) or not graphs.is_chosen(places_in(inner), place)
-  }
 }

@@ -2,24 +2,11 @@
 
 part of pools
 
-proof fn members_stay(before: [Pool], after: [Pool]) {
-  require before.size == after.size, every i, pool in before { after[i].members == pool.members }
-  decreases before.size
-  claim members_of(after) == members_of(before)
-
-  if before.size > 0 {
-    members_stay(before[..before.size - 1], after[..before.size - 1])
-  }
-}
-
 pub proof fn pools_owe_as_members(all: [Pool], graph: Graph, question: Question) {
   decreases all.size
   claim owed_by_all(all, graph, question) == owed_by(members_of(all), graph, question)
 
-  if all.last() is some(last) {
-    pools_owe_as_members(all[..all.size - 1], graph, question)
-    prove all == all[..all.size - 1] + [last]
-  }
+  if all.last() is some(last) { pools_owe_as_members(all[..all.size - 1], graph, question) }
 }
 
 spec fn differ_in_marks(before: [Pool], after: [Pool]) -> Bool {
@@ -52,9 +39,7 @@ proof fn unmarked_bits_are_owned(pool: Pool, bits: u32) {
     pool.owns(players) == ((bits & ~pool.earlier) != 0 and (bits & ~pool.later) != 0)
   } by {
     some_bit_is_unmarked(bits, pool.earlier)
-    some_bit_is_unmarked(bits, pool.later)
     prove every k, player in pool.players { players.has(player) == has_bit(bits, k) }
-    unfold pool.owns(players)
   }
 }
 
@@ -78,6 +63,4 @@ pub proof fn strangers_are_owed_nothing(pool: Pool, graph: Graph, question: Ques
 pub proof fn others_lack_a_player(all: [Pool], owner: Int, players: [PlayerId]) {
   require are_marked(all), 0 <= owner < all.size, all[owner].owns(players)
   claim every i, pool in all { i == owner or not is_choice(players, pool.players) }
-
-  unfold all[owner].owns(players)
 }

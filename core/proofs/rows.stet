@@ -98,7 +98,6 @@ proof fn other_bits_are_other_players(ids: [PlayerId], a: u32, b: u32) {
   require is_rising(ids), vectors.are_below(a, ids.size), vectors.are_below(b, ids.size)
   claim a == b or vectors.picked(ids, a, 32) != vectors.picked(ids, b, 32)
 
-  lineups.masks_compare_by_bits(a, b)
   prove every k in 0..min(ids.size, 32) {
     vectors.picked(ids, a, 32).has(ids[k]) == has_bit(a, k)
       and vectors.picked(ids, b, 32).has(ids[k]) == has_bit(b, k)
@@ -110,7 +109,6 @@ proof fn ones_are_players(ids: [PlayerId], bits: u32, count: Int) {
   decreases count
   claim vectors.picked(ids, bits, count).size == vectors.first_bits(bits, count).count_ones()
 
-  unfold vectors.picked(ids, bits, count)
   if count > 0 {
     ones_are_players(ids, bits, count - 1)
     vectors.one_more_one(bits, count - 1)
@@ -127,8 +125,6 @@ proof fn bits_are_a_choice(ids: [PlayerId], bits: u32) {
     and is_choice(players, ids)
 
   ones_are_players(ids, bits, 32)
-  prove vectors.first_bits(bits, 32).count_ones() == bits.count_ones()
-    and (bits.count_ones() == 0) == (bits == 0) by bits
   prove every player in players { ids.has(player) } by { prove players.has(player) }
 }
 
@@ -138,17 +134,6 @@ proof fn entry_is_listed_once(entries: [Entry], at: Int, count: Count) {
   require lineups.are_entries(entries), 0 <= at < entries.size
 
   claim lineups.listed(entries, query) == counted(entries[at].tally, count)
-
-  prove every i, entry in entries { query.matches(entry.players) == (i == at) } by {
-    unfold query.matches(entry.players)
-  }
-
-  sum_differs_at(
-    entries,
-    at,
-    entry => query.share(entry.players, counted(entry.tally, count)),
-    _ => 0,
-  )
 }
 
 spec fn Job.is_listed(self, pool: Pool, entries: [Entry], query: Query) -> Bool {
@@ -178,15 +163,8 @@ proof fn entries_are_due(job: Job, pool: Pool, entries: [Entry]) {
     }
   } by {
     query = Query { players: entry.players, is_exact: true, count }
-    prove job.is_listed(pool, entries, query)
     entry_is_listed_once(entries, at, count)
     pools.strangers_are_owed_nothing(pool, job.graph, query.for_size(job.size).by_ids(pool.players))
-  }
-
-  prove every entry in entries { vectors.are_below(entry.players, pool.players.size) } by {
-    prove counted(entry.tally, :seconds) != 0
-      or counted(entry.tally, :goals_for) != 0
-      or counted(entry.tally, :goals_against) != 0
   }
 
   prove every j in 0..entries.size {
@@ -309,9 +287,7 @@ proof fn owner_has_all_due(job: Job, team: [Pool], owner: Int, players: [PlayerI
   claim every i, pool in team {
     every count: Count { i == owner or job.due(pool.members, players, count) == 0 }
   } by {
-    pools.others_lack_a_player(team, owner, players)
     pools.strangers_are_owed_nothing(pool, job.graph, job.question(players, count))
-    unfold job.due(pool.members, players, count)
   }
 }
 
@@ -391,16 +367,6 @@ proof fn rows_hold_totals(rows: [Row], totals: Totals) {
       credited(rows, players, count)
         == large_rosters.held(totals, Question { players, is_exact: true, count })
     }
-  } by {
-    question = Question { players, is_exact: true, count }
-    prove every entry in totals.entry_list() {
-      question.fits(entry.key) == (entry.key == players)
-    } by {
-      unfold question.fits(entry.key)
-    }
-
-    prove rows.map(row => if row.players == players { counted(row.tally, count) } else { 0 })
-      == totals.entry_list().map(entry => question.share(entry.key, entry.value))
   }
 }
 
@@ -435,7 +401,6 @@ pub proof fn only_row_has_all_credit(rows: [Row], at: Int) {
     }
   }
 
-  prove rows == rows[..at] + [rows[at]] + rows[at + 1..]
   count_range(rows[..at], row => row.players == players)
   count_range(rows[at + 1..], row => row.players == players)
 }

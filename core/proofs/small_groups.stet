@@ -23,9 +23,7 @@ proof fn formulas_count_choices(count: Int) {
   claim choices(count, 0) == 1
     and choices(count, 1) == count
     and choices(count, 2) == pairs_below(count)
-  claim choices(count, 3) == trios_below[count] by { cases count }
-
-  choices_are_products(count)
+  claim choices(count, 3) == trios_below[count]
 }
 
 proof fn choices_are_products(count: Int) {
@@ -78,8 +76,6 @@ proof fn index_is_in_range(players: u64, size: Int) {
   claim size == 0 or choices(top(players), size) <= index_of(players, size)
 
   top_comes_off(players)
-  unfold index_of(players, size)
-  unfold choices(players.bit_width(), size)
   if size > 0 {
     index_is_in_range(below_top(players), size - 1)
     choices_rise(below_top(players).bit_width(), top(players), size - 1)
@@ -100,8 +96,6 @@ proof fn indexes_differ(a: u64, b: u64, size: Int) {
     choices_rise(b.bit_width(), top(a), size)
     indexes_differ(below_top(a), below_top(b), size - 1)
     prove a == 0 or b == 0 or top(a) != top(b) or below_top(a) != below_top(b) or a == b by bits
-    unfold index_of(a, size)
-    unfold index_of(b, size)
   }
 }
 
@@ -168,16 +162,6 @@ spec fn is_top_of(rest: u32, players: u32) -> Bool { (players & (rest | (0 -% re
 proof fn too_few_make_no_group(sums: [Sum], sum: Sum, start: Int, size: Int, players: u32) {
   require players.count_ones() < size
   claim has_added(sums, sums, sum, start, size, players)
-
-  prove every group: u64 {
-    every count: Count {
-      has_added_to(sums, sums, sum, start, size, players, group, count)
-    }
-  } by {
-    prove (group & ~u64(players)) != 0 or group.count_ones() <= players.count_ones() by bits
-  }
-
-  unfold has_added(sums, sums, sum, start, size, players)
 }
 
 proof fn lowest_makes_no_group(sums: [Sum], sum: Sum, start: Int, size: Int, players: u32) {
@@ -189,7 +173,6 @@ proof fn lowest_makes_no_group(sums: [Sum], sum: Sum, start: Int, size: Int, pla
   claim has_added(sums, sums, sum, start, size, players ^ rest)
 
   prove (players ^ rest).count_ones() <= 1 by bits
-  too_few_make_no_group(sums, sum, start, size, players ^ rest)
 }
 
 proof fn one_sum_is_added(before: [Sum], after: [Sum], sum: Sum, start: Int, players: u32) {
@@ -207,11 +190,7 @@ proof fn one_sum_is_added(before: [Sum], after: [Sum], sum: Sum, start: Int, pla
     }
   } by {
     top_comes_off(group)
-    unfold index_of(group, 0)
   }
-
-  unfold choices(u64(players).bit_width(), 0)
-  unfold has_added(before, after, sum, start, 0, players)
 }
 
 proof fn bit_joins_lower(players: u32, rest: u32, group: u64) {
@@ -253,12 +232,8 @@ proof fn one_more_player(
 
   claim is_top_of(rest & (rest -% 1), players) and has_added(first, after, sum, start, size, both)
 
-  bit_joins_lower(players, rest, 0)
   choices_rise(u64(lower).bit_width(), bit, size)
   choices_rise(u64(lower).bit_width(), bit, size - 1)
-  unfold choices(bit + 1, size)
-  unfold has_added(first, before, sum, start, size, lower)
-  unfold has_added(before, after, sum, next, size - 1, lower)
   prove every group: u64 {
     every count: Count {
       has_added_to(first, after, sum, start, size, both, group, count)
@@ -270,14 +245,11 @@ proof fn one_more_player(
       index_is_in_range(group, size)
       choices_rise(group.bit_width(), bit, size)
       choices_rise(bit + 1, top(group), size)
-      unfold index_of(group, size)
       prove has_added_to(first, before, sum, start, size, lower, group, count)
       prove has_added_to(before, after, sum, next, size - 1, lower, below_top(group), count)
       prove top(group) == bit or gain(before, after, start + index_of(group, size), count) == 0
     }
   }
-
-  unfold has_added(first, after, sum, start, size, both)
 }
 
 spec fn summed(sums: [Sum], size: Int, query: Query) -> Int {
@@ -297,12 +269,10 @@ proof fn lineup_is_summed(before: [Sum], after: [Sum], sum: Sum, size: Size, lin
       == summed(before, size, query)
         + query.for_size(size).share(lineup.players, counted(lineup.tally, query.count))
   } by {
-    unfold has_added(before, after, sum, 0, size, lineup.players)
     prove has_added_to(before, after, sum, 0, size, lineup.players, query.players, query.count)
     prove u64(query.players).count_ones() == query.players.count_ones() by bits
     prove ((u64(query.players) & ~u64(lineup.players)) == 0)
       == ((lineup.players & query.players) == query.players) by bits
-    unfold query.for_size(size).matches(lineup.players)
   }
 }
 
@@ -325,8 +295,6 @@ proof fn entry_is_its_sum(sums: [Sum], size: Int, entry: Entry) {
     if u64(query.players).count_ones() == size {
       indexes_differ(query.players, entry.players, size)
     }
-
-    unfold query.matches(entry.players)
   }
 }
 
@@ -369,7 +337,6 @@ proof fn group_has_index(low: Int, middle: Int, high: Int, size: Int) {
       + (if size > 1 { choices(middle, size - 1) } else { 0 })
       + if size > 2 { low } else { 0 }
 
-  unfold index_of(0, 0)
   if size == 1 {
     top_goes_on(0, high, 1)
   } else if size == 2 {
@@ -387,12 +354,9 @@ proof fn first_group_is_first(players: u64, size: Int) {
   require 1 <= size <= largest, players == (1 << size) - 1
   claim players.count_ones() == size and index_of(players, size) == 0
 
-  prove players == group_of(0, size - 2, size - 1, size) by { cases size }
+  prove players == group_of(0, size - 2, size - 1, size)
 
   group_has_index(0, size - 2, size - 1, size)
-  choices_are_products(0)
-  choices_are_products(1)
-  choices_are_products(2)
 }
 
 // The lowest bit that has room moves up by one, and those below it go back to the bottom.
@@ -460,6 +424,4 @@ proof fn moved_bit_adds_one(low: Int, middle: Int, high: Int, size: Int, players
   choices_are_products(1)
   choices_are_products(max(middle, 0))
   choices_are_products(high)
-  unfold choices(high + 1, size)
-  unfold choices(middle + 1, size - 1)
 }

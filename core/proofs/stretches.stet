@@ -15,18 +15,11 @@ spec fn HeadCount.is_of(self, codes: [u8]) -> Bool {
   @marks <= codes.size and 2 * @entrances - @marks == depth(codes, @marks)
 }
 
-proof fn one_more_mark(codes: [u8], at: Int) {
-  require 0 <= at < codes.size
-  claim depth(codes, at + 1) == depth(codes, at) + if codes[at] >= entrance_bit { 1 } else { -1 }
-}
-
 pub proof fn padding_takes_no_time(team: Marks) {
   require team.is_valid()
   claim every position in max(team.size - 1, 0)..team.times.size {
     team.times[position] == team.times[team.codes.size]
   }
-
-  unfold team.is_valid()
 }
 
 pub proof fn depth_counts_spans(team: Marks, count: Int) {
@@ -36,36 +29,7 @@ pub proof fn depth_counts_spans(team: Marks, count: Int) {
 
   if count > 0 {
     depth_counts_spans(team, count - 1)
-    one_more_mark(team.codes, count - 1)
-    unfold team.is_valid()
     prove marks.is_taken(team.spans, count - 1)
-    if team.spans.find_where(span => span.from == count - 1 or span.to == count - 1) is some(i) {
-      prove team.has_turn(team.turns[i], team.spans[i])
-      prove every j, span in team.spans {
-        j == i or (span.from != count - 1 and span.to != count - 1)
-      }
-
-      count_differs_at(
-        team.spans,
-        i,
-        span => span.from < count <= span.to,
-        span => span.from < count - 1 <= span.to,
-      )
-    }
-  }
-}
-
-proof fn counts_match(turns: [Turn], spans: [marks.Span], second: Int, count: Int) {
-  require turns.size == spans.size
-  require every i, turn in turns {
-    (turn.enter < second <= turn.exit) == (spans[i].from < count <= spans[i].to)
-  }
-
-  decreases turns.size
-  claim count_on(turns, second) == spans.count(span => span.from < count <= span.to)
-
-  if turns.size > 0 {
-    counts_match(turns[..turns.size - 1], spans[..turns.size - 1], second, count)
   }
 }
 
@@ -73,11 +37,7 @@ proof fn place_counts_players(team: Marks, place: Int, second: Int) {
   require team.is_valid(), marks.is_in_place(team.times, place, second)
   claim count_on(team.turns, second) == depth(team.codes, place + 1)
 
-  padding_takes_no_time(team)
   depth_counts_spans(team, place + 1)
-  unfold team.is_valid()
-  prove every position in 0..team.size { (position <= place) == (team.times[position] < second) }
-  counts_match(team.turns, team.spans, second, place + 1)
 }
 
 // A second with anyone on the floor is in a place, and the depth there is how many are on.
@@ -91,18 +51,8 @@ proof fn depth_counts_players(team: Marks, second: Int) {
     if marks.is_in_place(team.times, place, second) { place_counts_players(team, place, second) }
   }
 
-  claim count_on(team.turns, second) == 0 or any place in 0..team.codes.size {
-    team.times[place] < second <= team.times[place + 1]
-  } by {
-    unfold team.is_valid()
-    if team.times[0] < second <= team.times[team.codes.size] {
-      if team.times.find_where(time => time >= second) is some(end) {
-        prove team.times[end - 1] < second <= team.times[end]
-      }
-    } else {
-      prove every turn in team.turns { not (turn.enter < second <= turn.exit) }
-    }
-  }
+  claim count_on(team.turns, second) == 0
+    or any place in 0..team.codes.size { team.times[place] < second <= team.times[place + 1] }
 }
 
 // There's a piece for just those of the first places that have too many players and take some time.
@@ -153,7 +103,6 @@ proof fn overlaps_add_up(crowds: [Crowd], start: Int, end: Int) {
   if start < end {
     overlaps_add_up(crowds, start, end - 1)
     one_more_second(crowds, start, end)
-    prove range_list(start + 1, end + 1) == range_list(start + 1, end) + [end]
   }
 }
 
@@ -165,10 +114,7 @@ proof fn one_more_second(crowds: [Crowd], start: Int, end: Int) {
 
   if crowds.size > 0 {
     rest = crowds[..crowds.size - 1]
-    last = crowds[crowds.size - 1]
     one_more_second(rest, start, end)
-    prove is_flagged(crowds, end) == (is_flagged(rest, end) or last.from < end <= last.to)
-    prove not (is_flagged(rest, end) and last.from < end)
   }
 }
 
@@ -192,7 +138,6 @@ proof fn peak_of_places_is_peak(peak: Size, team: Marks, from: Int, to: Int) {
     depth_counts_players(team, second)
   }
 
-  prove count_on(team.turns, to) >= 0
   prove every place in 0..team.codes.size {
     if overlap(from, to, team.times[place], team.times[place + 1]) > 0 {
       count_on(team.turns, min(to, Int(team.times[place + 1]))) == depth(team.codes, place + 1)

@@ -63,8 +63,6 @@ proof fn ones_are_entrances(outing: Outing, index: Int, count: Int) {
     ones_are_entrances(outing, index, count - 1)
     vectors.one_more_one(outing.blocks[index].entrances, count - 1)
     graphs.block_has_low_gaps(outing, index)
-    prove has_bit(outing.blocks[index].entrances, count - 1)
-      == (codes[block_size * index + count - 1] >= 128)
   }
 }
 
@@ -73,10 +71,6 @@ proof fn half_are_entrances(team: Marks) {
   claim 2 * entrances_in(team.codes, team.codes.size) == team.size
 
   stretches.depth_counts_spans(team, team.size)
-  unfold team.is_valid()
-  prove team.spans.count(span => span.from < team.size <= span.to) == 0
-  prove team.codes[team.size..].count(code => code >= marks.entrance_bit) == 0
-  prove team.codes[..team.codes.size] == team.codes[..team.size] + team.codes[team.size..]
 }
 
 proof fn large_slots_are_long(team: Marks) {
@@ -84,10 +78,6 @@ proof fn large_slots_are_long(team: Marks) {
   claim every position in 0..team.size {
     team.slot_at(position) < marks.code_limit
       or any shift in team.long_shifts { shift.from == position or shift.to == position }
-  } by {
-    marks.ends_have_slots(team)
-    unfold team.is_valid()
-    prove marks.is_taken(team.spans, position)
   }
 }
 
@@ -104,13 +94,6 @@ spec fn is_missing(team: Marks, is_wanted: [Bool], slot: Int, place: Int) -> Boo
 
 spec fn missing_at(team: Marks, is_wanted: [Bool], place: Int) -> Int {
   range_list(0, is_wanted.size).count(slot => is_missing(team, is_wanted, slot, place))
-}
-
-proof fn all_are_missing_at_first(team: Marks, is_wanted: [Bool]) {
-  claim missing_at(team, is_wanted, -1) == is_wanted.count(is_in => is_in)
-
-  prove range_list(0, is_wanted.size).map(slot => is_missing(team, is_wanted, slot, -1))
-    == is_wanted
 }
 
 proof fn mark_changes_missing(team: Marks, is_wanted: [Bool], slots: [Slot], position: Int) {
@@ -165,8 +148,6 @@ proof fn pairs_share_a_place(outing: Added, own: Slot, place: Int) {
           }
     }
   } by {
-    unfold pair_so_far(outing, own, other, measure, place + 1)
-    unfold pair_so_far(outing, own, other, measure, place)
     graphs.one_more_place(outing, measure, outing.marks.shared_places([own, other]), place)
   }
 }
@@ -180,7 +161,6 @@ proof fn pairs_share_no_padding(outing: Added, own: Slot) {
     }
   } by {
     chosen = outing.marks.shared_places([own, other])
-    unfold pair_so_far(outing, own, other, measure, outing.marks.size)
     graphs.padding_adds_nothing(outing, chosen[..outing.marks.size], chosen)
   }
 }

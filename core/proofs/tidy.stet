@@ -14,11 +14,7 @@ proof fn turns_count_heads_at(roster: [PlayerId], turns: [Turn], shifts: [Shift]
   claim count_on(turns, second) == head_count(shifts, second)
 
   on = turns.filter(turn => turn.enter < second <= turn.exit)
-  prove every j in 0..on.size {
-    every i in 0..j { on[i].slot != on[j].slot }
-  }
 
-  prove every turn in on { turn.slot < roster.size and is_on(turns, turn.slot, second) }
   ids = on.map(turn => Int(roster.get(turn.slot) else 0))
   prove every slot in 0..roster.size { not is_on(turns, slot, second) or ids.has(roster[slot]) }
   list_counts_heads(ids, shifts, second)
@@ -38,9 +34,6 @@ pub proof fn list_counts_heads(ids: [Int], shifts: [Shift], second: Second) {
 
   all = range_list(0, 1 << 32).filter(player => plays(shifts, player, second))
   prove every id in ids { all.has(id) } by { prove range_list(0, 1 << 32)[id] == id }
-  prove every j in 0..all.size {
-    every i in 0..j { all[i] < all[j] }
-  }
 
   pigeonhole(ids, id => id, all)
   pigeonhole(all, id => id, ids)
@@ -60,10 +53,7 @@ pub proof fn choice_is_no_longer(some_ids: [PlayerId], ids: [PlayerId]) {
   }
 
   if some_ids.size > 0 and ids.size > 0 and is_choice(some_ids, ids) and is_rising(ids) {
-    prove ids.has(some_ids[0]) and ids[0] <= some_ids[0]
     rest = if some_ids[0] == ids[0] { some_ids[1..] } else { some_ids }
-    prove is_choice(rest, ids[1..])
     choice_is_no_longer(rest, ids[1..])
-    prove ids == [ids[0]] + ids[1..] and some_ids == [some_ids[0]] + some_ids[1..]
   }
 }

@@ -41,17 +41,12 @@ pub proof fn block_has_low_gaps(outing: Outing, index: Int) {
       and has_bit(outing.blocks[index].entrances, k)
         == (outing.added.marks.codes[block_size * index + k] >= 128)
   }
-
-  outing_has_blocks(outing)
-  prove has_marks(outing.blocks[index], outing.added.marks, index)
 }
 
 proof fn bit_adds_its_value(number: Second, bit: Int) {
   require 0 <= bit < 32
   claim low_bits(number, bit + 1)
-      == low_bits(number, bit) + if has_bit(number, bit) { 1 << bit } else { 0 } by {
-    cases bit
-  }
+    == low_bits(number, bit) + if has_bit(number, bit) { 1 << bit } else { 0 }
 }
 
 pub proof fn plane_adds_its_bit(
@@ -71,7 +66,6 @@ pub proof fn plane_adds_its_bit(
   if count > 0 {
     plane_adds_its_bit(team, chosen, index, count - 1, plane, bit)
     bit_adds_its_value(gap(team, block_size * index + count - 1), bit)
-    prove has_bit(plane, count - 1) == has_bit(gap(team, block_size * index + count - 1), bit)
   }
 }
 
@@ -82,7 +76,6 @@ pub proof fn blocks_have_all_gaps(outing: Outing, chosen: [Bool]) {
 
   team = outing.added.marks
   width = gap_width + outing.high_width
-  outing_has_blocks(outing)
   prove every place in 0..chosen.size { low_bits(gap(team, place), width) == gap(team, place) } by {
     all_bits(gap(team, place), width)
   }
@@ -106,7 +99,6 @@ proof fn blocks_are_places(team: Marks, chosen: [Bool], index: Int, count: Int, 
 
   if count > 0 {
     blocks_are_places(team, chosen, index, count - 1, width)
-    prove range_list(0, end) == range_list(0, end - 1) + [end - 1]
   } else {
     if index > 0 {
       blocks_are_places(team, chosen, index - 1, block_size, width)
@@ -120,26 +112,10 @@ pub proof fn padding_adds_nothing(outing: Added, a: [Bool], b: [Bool]) {
     a.size <= b.size,
     every place in 0..outing.marks.size - 1 { is_chosen(a, place) == is_chosen(b, place) }
   claim every measure: Measure { outing.total(measure, a) == outing.total(measure, b) } by {
-    unfold outing.marks.is_valid()
-    prove every place in 0..b.size {
-      place < outing.marks.size - 1 or gap(outing.marks, place) == 0
-    }
-
     prove range_list(0, b.size) == range_list(0, a.size) + range_list(a.size, b.size)
     prove range_list(a.size, b.size)
         .sum(place => if is_chosen(b, place) { Int(gap(outing.marks, place)) } else { 0 })
       == 0
-    sum_same(
-      range_list(0, a.size),
-      place => if is_chosen(a, place) { Int(gap(outing.marks, place)) } else { 0 },
-      place => if is_chosen(b, place) { Int(gap(outing.marks, place)) } else { 0 },
-    )
-
-    prove gap_total(outing.marks, a) == gap_total(outing.marks, b)
-    prove goal_total(outing.goals, measure.count is :goals_against, a)
-      == goal_total(outing.goals, measure.count is :goals_against, b)
-    prove part_total(outing.flagged, measure.count, a)
-      == part_total(outing.flagged, measure.count, b)
   }
 }
 
@@ -152,18 +128,5 @@ pub proof fn one_more_place(outing: Added, measure: Measure, chosen: [Bool], pla
   prove every other: Int {
     is_chosen(chosen[..place + 1], other)
       == (is_chosen(chosen[..place], other) or (other == place and chosen[place]))
-  }
-
-  if not measure.is_flagged and measure.count is :seconds {
-    prove range_list(0, place + 1) == range_list(0, place) + [place]
-    sum_same(
-      range_list(0, place),
-      other => if is_chosen(chosen[..place + 1], other) {
-        Int(gap(outing.marks, other))
-      } else {
-        0
-      },
-      other => if is_chosen(chosen[..place], other) { Int(gap(outing.marks, other)) } else { 0 },
-    )
   }
 }
