@@ -635,17 +635,43 @@ inline fn add_flagged(parts: [FlaggedPart], common: [Lanes], edit flagged: [Tall
     }
 
     spec before = flagged
-    is_on = bits_at(common, part.place)
-    for lane in 0..lanes {
+    sharing = sharing_lanes(common, part.place)
+    var rest = sharing
+    spec var done = 0
+    while rest != 0 {
+      invariant vectors.is_rest_of(rest, sharing, done)
       invariant every k in 0..lanes {
         every count: Count {
           counted(flagged[k], count)
             == counted(before[k], count)
-              + if k < lane and is_on[k] == 1 { counted(part.tally, count) } else { 0 }
+              + if k < done and has_bit(sharing, k) { counted(part.tally, count) } else { 0 }
         }
       }
 
-      if is_on[lane] == 1 { flagged[lane].add(part.tally) }
+      decreases rest
+
+      proof vectors.next_bit(rest, sharing, done)
+      lane = masks.first_set_bit(rest)
+      flagged[lane].add(part.tally)
+      rest = masks.clear_first_set_bit(rest)
+      spec done = lane + 1
     }
   }
+}
+
+// Returns a bit for each lane that covers a place.
+inline fn sharing_lanes(common: [Lanes], place: Size) -> u64 {
+  claim every k in 0..lanes {
+    has_bit(result, k) == graphs.is_chosen(places_in(lane_of(common, k)), place)
+  }
+
+  (both, bit) = (common[place >> 6], place & 63)
+  var sharing = u8(0)
+  for k in 0..lanes {
+    invariant every j in 0..lanes { has_bit(sharing, j) == (j < k and has_bit(both[j], bit)) }
+
+    sharing |= if ((both[k] >> bit) & 1) == 1 { u8(1) << k } else { 0 }
+  }
+
+  sharing
 }
