@@ -69,9 +69,26 @@ Each team's half of a game is stored by itself, in blocks of 64 entrances and ex
 - **Times are gaps,** in bit planes. A goal is stored only as a place in the order.
 
 ## What's proved, and what's tested
-Proved, for every input:
-- A game is never accepted if a shift ends before it starts or a goal is at second 0. A refused game changes nothing. It's only tested that a game with a player on both teams is refused, and that every other game is accepted.
-- The keys that a team's entrances, exits and goals are ordered by make two shifts overlap exactly when they share a second, and put a goal before any change in its own second. Sorting and storing by those keys are only tested.
-- `Tally.outranks` puts players who outscored their opponents above those who didn't, and never puts those who were outscored above those who weren't. Rankings sort by a faster key, and it's only tested that this gives the same order.
+The claims are on the calls that you make, and compare each answer with the sheets that you gave `add_game`, read a second at a time. So they cover the joining of repeated shifts, the packing and the sums, for any roster, times and scope.
 
-Everything else is only tested, including the packing, the flags and every query's answer. Each query is compared with a plain version that goes through messy random games a second at a time (tests/model.tests), with rosters of up to 300 and times near the largest (tests/shapes.tests). test/many_seasons.stet checks totals over 50 seasons, on real threads. Indexes and sums that the compiler can't prove safe are checked at run time.
+Proved, for every call that returns:
+
+| Call | What's proved | Where |
+|-|-|-|
+| `add_game` | It refuses a game exactly when a shift ends before it starts, a goal is at second 0 or a player is on both teams. A refused game changes nothing, and an accepted one gets the next number. | floor.stet |
+| `on_floor` | It names just the players with a shift that began before that second and ended no earlier, once each and in order. It's flagged exactly when a team had too many. It's none only if there's no such game. | floor.stet |
+| `flagged` | The stretches have every second at which a team had too many players, and no other. They're in order, never touch, and give the most that each team had. | floor.stet |
+| `together` | Its seconds, goals for and goals against are just those for which the whole group was on, and so is their flagged part. It fails only for an empty group. | groups.stet |
+| `partners` | Each teammate who shared a second is there once, with the same numbers, by most seconds and then by id. Nobody else is. | groups.stet |
+| `rank_lineups`, `rank_groups` | Each lineup or group with enough unflagged seconds has one row, and no other has any. A row has all of its unflagged seconds and goals, and no flagged ones. Rows are in order of rate, and then of seconds. | rankings.stet |
+
+rules.stet proves the two tie rules again, of `together`, without the definitions that those claims share. Players who only relieve each other share nothing, a player gets a goal at the second they leave, and they don't get one at the second they enter.
+
+**Where the proofs stop.** Every loop is proved to end, and `on_floor` and `flagged` are proved never to panic. The other calls aren't. The package has no call of `panic`, but `stet add` reports about 165 guards: indexes, sums and conversions that are checked at run time, and would panic sooner than give a wrong answer. Some are real limits, such as a total of 2^56 seconds or 2^32 lineups. It's only tested that the rest never fail.
+
+Only tested:
+- That rows with the same rate and seconds come in order of their ids.
+- Which mistake a `Refusal` names.
+- `game_count`, `shift_count`, `size_in_bytes`, and that a shift takes under four bytes.
+
+The tests also compare each query with a plain version, on messy random games (tests/model.tests) and on rosters of up to 300 (tests/shapes.tests). tests/extremes.tests tries the largest ids, times and counts. test/many_seasons.stet runs 50 seasons on real threads, and compares every row of the rankings, in order, with a second plain version.

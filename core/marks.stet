@@ -1,5 +1,6 @@
-// Puts one team's entrances and exits in a game into one order. Ties are settled here and nowhere
-// else: the queries only compare positions in this order.
+// Puts one team's entrances and exits in a game into one order, which settles the ties for every
+// total. `on_floor` and the flagged stretches compare seconds too, and their claims hold them to
+// the same rule, which is `tidy.plays`.
 //
 // A *mark* is an entrance or an exit, and its *position* is its index in the order. *Place* p is
 // the time from mark p to the next. So a shift covers the places from its entrance's position up to
