@@ -82,7 +82,7 @@ Proved, for every call that returns:
 | `partners` | Each teammate who shared a second is there once, with the same numbers, by most seconds and then by id. Nobody else is. | groups.stet |
 | `rank_lineups`, `rank_groups` | Each lineup or group with enough unflagged seconds has one row, and no other has any. A row has all of its unflagged seconds and goals, and no flagged ones. Rows are in order of rate, and then of seconds. | rankings.stet |
 
-rules.stet proves the two tie rules again, of `together`, without the definitions that those claims share. Players who only relieve each other share nothing, a player gets a goal at the second they leave, and they don't get one at the second they enter.
+rules.stet proves the two tie rules again, of `together`, without the definition of who's playing that those claims share. Players who only relieve each other share nothing, a player gets a goal at the second they leave, and they don't get one at the second they enter.
 
 **Where the proofs stop.** Every loop is proved to end, and `on_floor` and `flagged` are proved never to panic. The other calls aren't. The package has no call of `panic`, but `stet add` reports about 165 guards: indexes, sums and conversions that are checked at run time, and would panic sooner than give a wrong answer. Some are real limits, such as a total of 2^56 seconds or 2^32 lineups. It's only tested that the rest never fail.
 

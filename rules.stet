@@ -1,5 +1,5 @@
-// The spec's two tie rules, from a player's side. They name only the sheets and the League's real
-// calls, so a slip in a definition that the other claims share would show up here.
+// The spec's two tie rules, from a player's side. They compare the sheets' seconds themselves, so a
+// slip in `tidy.plays`, which the other claims share, would show up here.
 
 part of floor
 
