@@ -75,7 +75,7 @@ Proved, for every call that returns:
 
 | Call | What's proved | Where |
 |-|-|-|
-| `add_game` | It refuses a game exactly when a shift ends before it starts, a goal is at second 0 or a player is on both teams. A refused game changes nothing, and an accepted one gets the next number. | floor.stet |
+| `add_game` | It refuses a game exactly when a shift ends before it starts, a goal is at second 0 or a player is on both teams. The mistake that a `Refusal` names is really on the sheets. A refused game changes nothing, and an accepted one gets the next number, which is what `game_count` was. | floor.stet |
 | `on_floor` | It names just the players with a shift that began before that second and ended no earlier, once each and in order. It's flagged exactly when a team had too many. It's none only if there's no such game. | floor.stet |
 | `flagged` | The stretches have every second at which a team had too many players, and no other. They're in order, never touch, and give the most that each team had. | floor.stet |
 | `together` | Its seconds, goals for and goals against are just those for which the whole group was on, and so is their flagged part. It fails only for an empty group. | groups.stet |
@@ -88,7 +88,7 @@ rules.stet proves the two tie rules again, of `together`, without the definition
 
 Only tested:
 - That rows with the same rate and seconds come in order of their ids.
-- Which mistake a `Refusal` names.
-- `game_count`, `shift_count`, `size_in_bytes`, and that a shift takes under four bytes.
+- A `Refusal`'s wording.
+- `shift_count`, `size_in_bytes`, and that a shift takes under four bytes.
 
 The tests also compare each query with a plain version, on messy random games (tests/model.tests) and on rosters of up to 300 (tests/shapes.tests). tests/extremes.tests tries the largest ids, times and counts. test/many_seasons.stet runs 50 seasons on real threads, and compares every row of the rankings, in order, with a second plain version.

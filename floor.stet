@@ -128,6 +128,7 @@ pub fn League.new(max_players: Size = players_in_box_lacrosse) -> League {
 pub fn League.add_game(edit self, game: Game) -> GameId fails Refusal {
   claim succeeds == sheets.is_acceptable(game)
   claim if fails { identical(self, old self) }
+  claim if fails Refusal(refusal) { refusal.is_true_of(game) }
   claim if succeeds {
     @history == old @history + [game] and result == old @history.size
   }
@@ -221,7 +222,11 @@ fn add_outing(
   graph.add(team, goals, parts)
 }
 
-pub fn League.game_count(self) -> Size { @games.size }
+pub fn League.game_count(self) -> Size {
+  claim result == @history.size
+
+  @games.size
+}
 
 pub fn League.shift_count(self) -> Size { @shifts }
 

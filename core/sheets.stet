@@ -41,9 +41,22 @@ pub spec fn is_acceptable(game: Game) -> Bool {
     })
 }
 
+// The mistake that it names is really on the game's sheets.
+pub spec fn Refusal.is_true_of(self, game: Game) -> Bool {
+  match self {
+    :exit_before_entrance(shift) =>
+      shift.exit < shift.enter and (game.home.shifts.has(shift) or game.away.shifts.has(shift))
+    :goal_before_play(team) => (team == game.home.team and game.home.goals.has(0))
+      or (team == game.away.team and game.away.goals.has(0))
+    :on_both_teams(player) => (any shift in game.home.shifts { shift.player == player })
+      and any shift in game.away.shifts { shift.player == player }
+  }
+}
+
 // Refuses a game that isn't acceptable, or else returns its home and away sheets, tidied.
 pub fn accept(game: Game) -> [Tidied; 2] fails Refusal {
   claim succeeds == is_acceptable(game)
+  claim if fails Refusal(refusal) { refusal.is_true_of(game) }
   claim if succeeds {
     result[0].is_of(game.home.shifts) and result[1].is_of(game.away.shifts)
   }
