@@ -80,14 +80,13 @@ Proved, for every call that returns:
 | `flagged` | The stretches have every second at which a team had too many players, and no other. They're in order, never touch, and give the most that each team had. | floor.stet |
 | `together` | Its seconds, goals for and goals against are just those for which the whole group was on, and so is their flagged part. It fails only for an empty group. | groups.stet |
 | `partners` | Each teammate who shared a second is there once, with the same numbers, by most seconds and then by id. Nobody else is. | groups.stet |
-| `rank_lineups`, `rank_groups` | Each lineup or group with enough unflagged seconds has one row, and no other has any. A row has all of its unflagged seconds and goals, and no flagged ones. Rows are in order of rate, and then of seconds. | rankings.stet |
+| `rank_lineups`, `rank_groups` | Each lineup or group with enough unflagged seconds has one row, and no other has any. A row has all of its unflagged seconds and goals, and no flagged ones. Rows are in order of rate, then of seconds, and then of their team's and players' ids. | rankings.stet |
 
 rules.stet proves the two tie rules again, of `together`, without the definition of who's playing that those claims share. Players who only relieve each other share nothing, a player gets a goal at the second they leave, and they don't get one at the second they enter.
 
 **Where the proofs stop.** Every loop is proved to end, and `on_floor` and `flagged` are proved never to panic. The other calls aren't. The package has no call of `panic`, but `stet add` reports about 165 guards: indexes, sums and conversions that are checked at run time, and would panic sooner than give a wrong answer. Some are real limits, such as a total of 2^56 seconds or 2^32 lineups. It's only tested that the rest never fail.
 
 Only tested:
-- That rows with the same rate and seconds come in order of their ids.
 - A `Refusal`'s wording.
 - `shift_count`, `size_in_bytes`, and that a shift takes under four bytes.
 

@@ -18,6 +18,25 @@ pub spec fn is_best_first(lineups: [Lineup]) -> Bool {
   }
 }
 
+// Lineups with the same seconds and net goals go by their team's id, and then by their players'.
+pub spec fn are_ties_by_ids(lineups: [Lineup]) -> Bool {
+  every j in 0..lineups.size {
+    every i in 0..j {
+      if fared_alike(lineups[i].tally, lineups[j].tally) {
+        are_ids_in_order(lineups[i], lineups[j])
+      }
+    }
+  }
+}
+
+pub spec fn fared_alike(a: Tally, b: Tally) -> Bool {
+  a.seconds == b.seconds and a.goals_for - a.goals_against == b.goals_for - b.goals_against
+}
+
+pub spec fn are_ids_in_order(a: Lineup, b: Lineup) -> Bool {
+  a.team < b.team or (a.team == b.team and a.players <= b.players)
+}
+
 // One number of one row, in a ranking of groups of a size, or of whole lineups if there's none.
 pub spec data Cell { team: TeamId, players: List<PlayerId>, size: Size?, count: Count }
 
@@ -84,7 +103,8 @@ pub spec fn League.is_ranking(
 // first. The best has the most goals for less goals against, for each second played. Ties go to the
 // one with more seconds, and then to the lower ids.
 pub fn League.rank_lineups(self, min_seconds: Int, scope: Scope = Scope {}) -> List<Lineup> {
-  claim is_best_first(result) and @is_ranking(result, none, min_seconds, scope)
+  claim is_best_first(result) and are_ties_by_ids(result)
+  claim @is_ranking(result, none, min_seconds, scope)
 
   @rank(none, min_seconds, scope)
 }
@@ -99,7 +119,8 @@ pub fn League.rank_groups(
   min_seconds: Int,
   scope: Scope = Scope {},
 ) -> List<Lineup> {
-  claim is_best_first(result) and @is_ranking(result, size, min_seconds, scope)
+  claim is_best_first(result) and are_ties_by_ids(result)
+  claim @is_ranking(result, size, min_seconds, scope)
 
   @rank(size, min_seconds, scope)
 }
@@ -107,7 +128,8 @@ pub fn League.rank_groups(
 // Ranks groups of a size, or whole lineups if there's none. Pools are added up on several cores.
 fn League.rank(self, size: Size?, min_seconds: Int, scope: Scope) -> List<Lineup> {
   proved require size != 0
-  claim is_best_first(result) and @is_ranking(result, size, min_seconds, scope)
+  claim is_best_first(result) and are_ties_by_ids(result)
+  claim @is_ranking(result, size, min_seconds, scope)
 
   // A lineup whose seconds were all flagged has no row.
   least = max(min_seconds, 1)
@@ -117,7 +139,9 @@ fn League.rank(self, size: Size?, min_seconds: Int, scope: Scope) -> List<Lineup
   spec each_team = parts
   all = rows.join(parts)
   proof teams_make_ranking(self, teams, each_team, all, size, least, scope)
-  best_first(all)
+  var ranked = best_first(all)
+  break_ties(edit ranked)
+  ranked
 }
 
 // A team's squads, each with its outings that are in the scope.
@@ -134,7 +158,7 @@ inline fn best_first(all: Rows) -> List<Lineup> {
   proved require every row in all.rows { all.can_name(row) }
   claim is_best_first(result)
   claim every lineup in result {
-    any row in all.rows { is_row(lineup, row) }
+    lineup.tally.seconds > 0 and any row in all.rows { is_row(lineup, row) }
   }
 
   claim every team: TeamId {
@@ -144,7 +168,7 @@ inline fn best_first(all: Rows) -> List<Lineup> {
     }
   }
 
-  order = standings.order(all.rows, row => row.tally, (a, b) => all.has_lower_ids(a, b))
+  order = standings.order(all.rows, row => row.tally)
   ranked = order.map(index => {
     row = all.rows[index]
     Lineup { team: all.team(row), players: all.players(row), tally: row.tally }
@@ -152,6 +176,56 @@ inline fn best_first(all: Rows) -> List<Lineup> {
 
   proof order_keeps_rows(ranked, all.rows, order.map(index => Int(index)))
   ranked
+}
+
+// Puts each run of tied rows in order of their ids.
+fn break_ties(edit ranked: [Lineup]) {
+  proved require is_best_first(ranked), every row in ranked { row.tally.seconds > 0 }
+  claim is_permutation(ranked, old ranked)
+  claim is_best_first(ranked) and are_ties_by_ids(ranked)
+
+  var start: Size = 0
+  for end in 1..ranked.size + 1 {
+    invariant start < end
+      and ranked.size == old ranked.size
+      and ranked[start..] == (old ranked)[start..]
+    invariant start == ranked.size or end <= ranked.size
+    invariant is_permutation(ranked[..start], (old ranked)[..start])
+    invariant every i in 0..start { fared_alike(ranked[i].tally, (old ranked)[i].tally) }
+    invariant every i in start..min(end, ranked.size) {
+      fared_alike((old ranked)[start].tally, (old ranked)[i].tally)
+    }
+
+    invariant splits_no_tie(old ranked, start)
+    invariant are_ties_by_ids(ranked[..start])
+
+    if end < ranked.size and ranked[start].ties_with(ranked[end]) { continue }
+    spec before = ranked
+    proof ties_are_adjacent(old ranked, start, end)
+    prove ranked[start..end] == (old ranked)[start..end]
+    sort_by_ids(edit ranked[start..end])
+    prove ranked[..end] == before[..start] + ranked[start..end]
+    prove (old ranked)[..end] == (old ranked)[..start] + (old ranked)[start..end]
+    prove every i in start..end {
+      any k in start..end { ranked[i] == (old ranked)[k] }
+    }
+
+    start = end
+  }
+}
+
+inline fn Lineup.ties_with(self, other: Lineup) -> Bool {
+  @tally.seconds == other.tally.seconds and @tally.net_goals() == other.tally.net_goals()
+}
+
+inline fn sort_by_ids(edit run: [Lineup]) {
+  claim is_permutation(run, old run)
+  claim every j in 0..run.size {
+    every i in 0..j { are_ids_in_order(run[i], run[j]) }
+  }
+
+  if run.size < 2 { return }
+  run.sort_with((a, b) => if a.team == b.team { a.players < b.players } else { a.team < b.team })
 }
 
 inline fn League.members_by_team(self, scope: Scope) -> List<Team> {

@@ -89,25 +89,6 @@ pub inline fn Rows.players(self, row: Row) -> List<PlayerId> {
   chosen
 }
 
-pub fn Rows.has_lower_ids(self, a: Row, b: Row) -> Bool {
-  if @team(a) != @team(b) { return @team(a) < @team(b) }
-  if a.bits == 0 or b.bits == 0 { return @players(a) < @players(b) }
-
-  // This gives the same answer without making the lists.
-  var ours = a.bits, theirs = b.bits
-  while ours != 0 and theirs != 0 {
-    decreases ours
-
-    our_next = @sources[a.source].players[ours.trailing_zeros()]
-    their_next = @sources[b.source].players[theirs.trailing_zeros()]
-    if our_next != their_next { return our_next < their_next }
-    ours &= ours - 1
-    theirs &= theirs - 1
-  }
-
-  theirs != 0
-}
-
 pub spec fn rows_for(rows: [Row], team: TeamId, players: [PlayerId]) -> Int {
   rows.count(row => row.team == team and row.players == players)
 }

@@ -4,17 +4,13 @@
 import sorted/numbers
 import ./tally { Tally }
 
-// Returns the rows' indexes, best first. Every row needs some seconds. `is_before` breaks the ties
-// between rows of which neither outranks the other.
-pub inline fn order<Row: Any>(
-  rows: [Row],
-  tally_of: fn(Row) -> Tally,
-  is_before: fn(Row, Row) -> Bool,
-) -> List<u64> {
+// Returns the rows' indexes, best first. Every row needs some seconds.
+pub inline fn order<Row: Any>(rows: [Row], tally_of: fn(Row) -> Tally) -> List<u64> {
   spec tallies = rows.map(tally_of)
 
   claim is_permutation(result.map(index => Int(index)), range_list(0, rows.size))
   claim is_best_first(result, tallies)
+  claim every tally in tallies { tally.seconds > 0 }
 
   index_mask = (u64(1) << rows.size.bit_width()) - 1
   var keys = sorted_keys(rows, tally_of, index_mask), start: Size = 0
@@ -40,7 +36,7 @@ pub inline fn order<Row: Any>(
     }
 
     prove keys[start..end] == sorted[start..end]
-    settle(edit keys[start..end], index_mask, rows, tally_of, is_before)
+    settle(edit keys[start..end], index_mask, rows, tally_of)
     prove keys[..end] == before[..start] + keys[start..end]
     prove sorted[..end].map(key => key & index_mask)
       == sorted[..start].map(key => key & index_mask)
@@ -157,7 +153,6 @@ inline fn settle<Row: Any>(
   index_mask: u64,
   rows: [Row],
   tally_of: fn(Row) -> Tally,
-  is_before: fn(Row, Row) -> Bool,
 ) {
   spec tallies = rows.map(tally_of)
 
@@ -170,8 +165,6 @@ inline fn settle<Row: Any>(
   prove run == (old run).map(key => key & index_mask)
   if run.size < 2 { return }
 
-  // The second sort keeps ties as the first left them.
-  run.sort_with((i, j) => is_before(rows[i], rows[j]))
   run.sort_with((i, j) => tally_of(rows[i]).outranks(tally_of(rows[j])))
 }
 

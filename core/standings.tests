@@ -20,8 +20,8 @@ test "grades give the order of the exact comparison, for numbers of any size" (s
   })
 
   rng.shuffle(edit rows)
-  indexes = order(rows, row => row.tally, (a, b) => a.name < b.name)
-  var expected = rows.sorted_by(row => row.name)
+  indexes = order(rows, row => row.tally)
+  var expected = copy rows
   expected.sort_with((a, b) => a.tally.outranks(b.tally))
   expect indexes.map(index => rows[Int(index)]) == expected
 }

@@ -325,3 +325,29 @@ proof fn order_keeps_rows(ranked: [Lineup], all: [Row], order: [Int]) {
       == order.map(index => is_for(all, index, team, players))
   }
 }
+
+spec fn splits_no_tie(ranked: [Lineup], at: Int) -> Bool {
+  0 <= at <= ranked.size and every i in 0..at {
+    every j in at..ranked.size { not fared_alike(ranked[i].tally, ranked[j].tally) }
+  }
+}
+
+proof fn between_ties_is_tied(first: Tally, middle: Tally, last: Tally) {
+  require first.seconds > 0
+  claim if fared_alike(first, last) and not middle.is_better(first) and not last.is_better(middle) {
+    fared_alike(first, middle)
+  }
+}
+
+// Once a run of ties has ended, no later row ties with an earlier one.
+proof fn ties_are_adjacent(ranked: [Lineup], start: Int, end: Int) {
+  require is_best_first(ranked), every row in ranked { row.tally.seconds > 0 }
+  require splits_no_tie(ranked, start), start < end <= ranked.size
+  require every i in start..end { fared_alike(ranked[start].tally, ranked[i].tally) }
+  require end == ranked.size or not fared_alike(ranked[start].tally, ranked[end].tally)
+  claim splits_no_tie(ranked, end)
+
+  prove every j in end..ranked.size { not fared_alike(ranked[start].tally, ranked[j].tally) } by {
+    between_ties_is_tied(ranked[start].tally, ranked[end].tally, ranked[j].tally)
+  }
+}

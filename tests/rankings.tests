@@ -31,6 +31,17 @@ test "the rate decides, then seconds, then ids, and min_seconds is included" {
   expect league.rank_lineups(min_seconds: 6).map(row => row.players[0]) == [2, 1, 5]
 }
 
+test "tied rows go by team and then by players, however many goals made their net" {
+  home = [shift(8, 0, 10), shift(7, 10, 30), shift(9, 10, 20)]
+  league = league_of([game(home, [shift(1, 0, 10)], scored: [15], allowed: [16])])
+  expect league.rank_lineups(min_seconds: 0) == [
+    lineup(1, [7], tally(10, 0, 0)),
+    lineup(1, [7, 9], tally(10, 1, 1)),
+    lineup(1, [8], tally(10, 0, 0)),
+    lineup(2, [1], tally(10, 0, 0)),
+  ]
+}
+
 test "lineups agree with the sheets" (seed: u32) {
   var rng = random.new(seed)
   games = samples.random_games(edit rng)
