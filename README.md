@@ -84,6 +84,8 @@ Proved, for every call that returns:
 
 rules.stet proves the two tie rules again, of `together`, without the definition of who's playing that those claims share. Players who only relieve each other share nothing, a player gets a goal at the second they leave, and they don't get one at the second they enter.
 
+It also proves the rule on too many players, without those claims' way of counting them. A second is in a flagged stretch exactly when `on_floor` names more than `max_players` for a team, and no row of a ranking has that many.
+
 **Where the proofs stop.** Every loop is proved to end, and `on_floor` and `flagged` are proved never to panic. The other calls aren't. The package has no call of `panic`, but `stet add` reports about 165 guards: indexes, sums and conversions that are checked at run time, and would panic sooner than give a wrong answer. Some are real limits, such as a total of 2^56 seconds or 2^32 lineups. It's only tested that the rest never fail.
 
 Only tested:

@@ -249,6 +249,10 @@ pub simd fn League.on_floor(self, game: GameId, second: Second) -> OnFloor? {
       and now.is_flagged == is_crowded(@history[game], @max_players, second)
   }
 
+  claim if result is some(now) {
+    now.is_flagged == (now.home.size > @max_players or now.away.size > @max_players)
+  }
+
   stored = try @games.get(game)
   (home_outing, away_outing) = (2 * game, 2 * game + 1)
   @graph.prefetch_second(home_outing, second)

@@ -1,5 +1,6 @@
-// The spec's two tie rules, from a player's side. They compare the sheets' seconds themselves, so a
-// slip in `tidy.plays`, which the other claims share, would show up here.
+// The spec's rules, from a player's and a statistician's side. They compare the sheets' seconds and
+// count players themselves, so a slip in `tidy.plays` or `is_crowded`, which the other claims
+// share, would show up here.
 
 part of floor
 
@@ -103,4 +104,35 @@ pub proof fn outgoing_gets_the_goal(
   prove league.shared_on_sheet(own, [shift.player], Scope {}, measure) > 0
 
   prove all == all[..own] + [own] + all[own + 1..]
+}
+
+// A second is in a flagged stretch exactly when `on_floor` names too many players for a team.
+pub proof fn flag_means_too_many(league: League, id: GameId, second: Second) {
+  claim if league.on_floor(id, second) returns some(now) {
+    if league.flagged() returns found {
+      has_second(found, id, second) == (max(now.home.size, now.away.size) > league.max_players)
+    }
+  }
+}
+
+// No ranking has a row with more players than a team may have on the floor.
+pub proof fn too_many_are_never_ranked(
+  league: League,
+  size: GroupSize,
+  min_seconds: Int,
+  scope: Scope,
+) {
+  claim if league.rank_lineups(min_seconds, scope) returns ranked {
+    every row in ranked { row.players.size <= league.max_players }
+  }
+
+  claim if league.rank_groups(size, min_seconds, scope) returns ranked {
+    every row in ranked { row.players.size <= league.max_players }
+  }
+
+  prove every cell: Cell {
+    cell.players.size <= league.max_players or league.earned(cell, scope) == 0
+  } by {
+    too_many_earn_nothing(league, cell, scope)
+  }
 }

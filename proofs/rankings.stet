@@ -351,3 +351,39 @@ proof fn ties_are_adjacent(ranked: [Lineup], start: Int, end: Int) {
     between_ties_is_tied(ranked[start].tally, ranked[end].tally, ranked[j].tally)
   }
 }
+
+proof fn cell_has_no_more_than_are_on(cell: Cell, sheet: Sheet, second: Int) {
+  claim if cell.has_second(sheet, second) { cell.players.size <= head_count(sheet.shifts, second) }
+
+  if cell.has_second(sheet, second) {
+    all = range_list(0, 1 << 32).filter(player => tidy.plays(sheet.shifts, player, second))
+    prove every id in cell.players { all.has(id) } by { prove range_list(0, 1 << 32)[id] == id }
+    pigeonhole(cell.players, id => Int(id), all)
+  }
+}
+
+proof fn too_many_earn_nothing(league: League, cell: Cell, scope: Scope) {
+  claim if cell.players.size > league.max_players { league.earned(cell, scope) == 0 }
+
+  if cell.players.size > league.max_players {
+    prove every outing in 0..2 * league.history.size {
+      league.earned_on_sheet(outing, cell, scope) == 0
+    } by {
+      (game, side) = (league.history[outing / 2], outing % 2)
+      seconds =
+        moments(game, side, league.max_players, Measure { count: cell.count, is_flagged: false })
+      prove every second in seconds {
+        is_crowded(game, league.max_players, second)
+          or not cell.has_second(sheet_of(game, side), second)
+      } by {
+        cell_has_no_more_than_are_on(cell, sheet_of(game, side), second)
+      }
+
+      count_range(
+        seconds,
+        second => not is_crowded(game, league.max_players, second)
+          and cell.has_second(sheet_of(game, side), second),
+      )
+    }
+  }
+}
