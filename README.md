@@ -82,7 +82,7 @@ Proved, for every call that returns:
 | `partners` | Each teammate who shared a second is there once, with the same numbers, by most seconds and then by id. Nobody else is. | groups.stet |
 | `rank_lineups`, `rank_groups` | Each lineup or group with enough unflagged seconds has one row, and no other has any. A row has all of its unflagged seconds and goals, and no flagged ones. Rows are in order of rate, then of seconds, and then of their team's and players' ids. | rankings.stet |
 
-rules.stet proves the two tie rules again, of `together`, without the definition of who's playing that those claims share. Players who only relieve each other share nothing, a player gets a goal at the second they leave, and they don't get one at the second they enter.
+rules.stet proves the two tie rules again, of `together`, without the definition of who's playing that those claims share. In any scope, players who only relieve each other share nothing. A player gets every goal at the second they leave, on top of those during the shift, and gets none if the only goals came as they entered or while they were off.
 
 It also proves the rule on too many players, without those claims' way of counting them. A second is in a flagged stretch exactly when `on_floor` names more than `max_players` for a team, and no row of a ranking has that many.
 

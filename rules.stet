@@ -15,7 +15,7 @@ pub spec fn only_take_turns(sheet: Sheet, a: PlayerId, b: PlayerId) -> Bool {
   }
 }
 
-// Two players who only ever relieve each other share no second and no goal.
+// Two players who only relieve each other in a scope's games share no second and no goal in them.
 pub proof fn relief_shares_nothing(
   league: League,
   a: PlayerId,
@@ -23,8 +23,10 @@ pub proof fn relief_shares_nothing(
   scope: Scope,
   measure: Measure,
 ) {
-  require every game in league.history {
-    only_take_turns(game.home, a, b) and only_take_turns(game.away, a, b)
+  require every id, game in league.history {
+    if scope.has_game(id, game) {
+      only_take_turns(game.home, a, b) and only_take_turns(game.away, a, b)
+    }
   }
 
   claim if league.together([a, b], scope) returns shared { measured(shared, measure) == 0 }
@@ -56,7 +58,10 @@ pub proof fn incoming_gets_no_goal(
   measure: Measure,
 ) {
   require measure.count is not :seconds,
-    every game in league.history { misses_every_goal(game, player) }
+    every id, game in league.history {
+      if scope.has_game(id, game) { misses_every_goal(game, player) }
+    }
+
   claim if league.together([player], scope) returns shared { measured(shared, measure) == 0 }
 
   prove every outing in 0..2 * league.history.size {
@@ -75,13 +80,14 @@ pub proof fn incoming_gets_no_goal(
   }
 }
 
-// A player gets a goal at the second that they leave, whichever team scored it.
+// A player gets every goal at the second that they leave, on top of those during the shift.
 pub proof fn outgoing_gets_the_goal(
   league: League,
   id: GameId,
   side: Size,
   shift: Shift,
   is_ours: Bool,
+  scope: Scope,
 ) {
   spec game = league.history[id]
   spec measure = Measure {
@@ -90,18 +96,25 @@ pub proof fn outgoing_gets_the_goal(
   }
 
   spec goals = sheet_of(game, if is_ours { side } else { 1 - side }).goals
+  spec during = goals.count(goal => shift.enter < goal < shift.exit)
+  spec on_leaving = goals.count(goal => goal == shift.exit)
 
   require 0 <= id < league.history.size, side < 2
-  require sheet_of(game, side).shifts.has(shift), shift.enter < shift.exit, goals.has(shift.exit)
+  require sheet_of(game, side).shifts.has(shift), shift.enter < shift.exit
+  require scope.has_sheet(id, game, side)
 
-  claim if league.together([shift.player]) returns shared { measured(shared, measure) > 0 }
+  claim if league.together([shift.player], scope) returns shared {
+    measured(shared, measure) >= during + on_leaving
+  }
 
   (all, own) = (range_list(0, 2 * league.history.size), 2 * id + side)
   prove every outing in all {
-    league.shared_on_sheet(outing, [shift.player], Scope {}, measure) >= 0
+    league.shared_on_sheet(outing, [shift.player], scope, measure) >= 0
   }
 
-  prove league.shared_on_sheet(own, [shift.player], Scope {}, measure) > 0
+  prove during + on_leaving
+    <= goals.count(goal => all_play([shift.player], sheet_of(game, side), goal))
+  prove league.shared_on_sheet(own, [shift.player], scope, measure) >= during + on_leaving
 
   prove all == all[..own] + [own] + all[own + 1..]
 }
