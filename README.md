@@ -86,7 +86,9 @@ rules.stet proves the two tie rules again, of `together`, without the definition
 
 It also proves the rule on too many players, without those claims' way of counting them. A second is in a flagged stretch exactly when `on_floor` names more than `max_players` for a team, and no row of a ranking has that many.
 
-**Where the proofs stop.** Every loop is proved to end, and `on_floor` and `flagged` are proved never to panic. The other calls aren't. The package has no call of `panic`, but `stet add` reports about 165 guards: indexes, sums and conversions that are checked at run time, and would panic sooner than give a wrong answer. Some are real limits, such as a total of 2^56 seconds or 2^32 lineups. It's only tested that the rest never fail.
+**Where the proofs stop.** `add_game`, `on_floor` and `flagged` are proved to end. The other calls use threads, and have no such claim, though `stet review --guards` finds no loop in them that may not end.
+
+`on_floor` and `flagged` are proved never to panic. The other calls aren't. The package has no call of `panic`, but `stet add` reports about 165 guards: indexes, sums and conversions that are checked at run time, and would panic sooner than give a wrong answer. Some are real limits, such as a total of 2^56 seconds or 2^32 lineups. It's only tested that the rest never fail.
 
 Only tested:
 - A `Refusal`'s wording.

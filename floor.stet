@@ -126,6 +126,7 @@ pub fn League.new(max_players: Size = players_in_box_lacrosse) -> League {
 
 // Adds a game, at any time and in any order of seasons, and returns its number.
 pub fn League.add_game(edit self, game: Game) -> GameId fails Refusal {
+  claim terminates
   claim succeeds == sheets.is_acceptable(game)
   claim if fails { identical(self, old self) }
   claim if fails Refusal(refusal) { refusal.is_true_of(game) }
@@ -239,6 +240,7 @@ pub fn League.size_in_bytes(self) -> Int {
 // Returns the players that a goal at this second would belong to, or none if there's no such game.
 // At the second of a change those are the outgoing players, and a second later the incoming ones.
 pub simd fn League.on_floor(self, game: GameId, second: Second) -> OnFloor? {
+  claim terminates
   claim never panics
   claim (result is not none) == (0 <= game < @history.size)
 
@@ -337,6 +339,7 @@ inline fn players_on(
 // Returns the stretches with too many players, by game and then by time. A scope's team chooses the
 // games that it played in, whichever team had too many.
 pub fn League.flagged(self, scope: Scope = Scope {}) -> List<Stretch> {
+  claim terminates
   claim never panics
 
   // A second is in a stretch exactly when its game is in the scope and a team had too many players.
