@@ -24,4 +24,5 @@
 - A player with no shifts has shared nothing, and a group of no players is refused.
 - A lineup is whoever one team had recorded, goalie included, so a short-handed one has its own row. The same players on another team are another row. An empty floor isn't a lineup.
 - Players with no unflagged second have no row in a ranking, even if `min_seconds` is 0.
+- `Tally.outranks` puts a group that never played below any that did, even one that was outscored.
 - Rows with the same rate go by most seconds, then by team id, and then by their players' ids.

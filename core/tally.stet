@@ -46,19 +46,23 @@ pub spec fn Tally.is_better(self, other: Tally) -> Bool {
 pub fn Tally.outranks(self, other: Tally) -> Bool {
   claim result == @is_better(other)
 
-  // Players who were outscored never rank above players who weren't.
+  // Players who were outscored never rank above players who played and weren't.
   claim if @goals_for < @goals_against
       and other.goals_for >= other.goals_against
       and other.seconds > 0 {
     not result
   }
 
-  // Players who outscored their opponents always rank above players who didn't.
+  // Players who outscored their opponents always rank above players who played and didn't.
   claim if @goals_for > @goals_against
       and other.goals_for <= other.goals_against
       and other.seconds > 0 {
     result
   }
+
+  // Players who never played have no rate, and go below all who did.
+  claim if self == Tally {} { not result }
+  claim if other == Tally {} and @seconds > 0 { result }
 
   ours = i128(@net_goals()) * i128(other.seconds)
   theirs = i128(other.net_goals()) * i128(@seconds)
