@@ -94,4 +94,4 @@ Only tested:
 - A `Refusal`'s wording.
 - `shift_count`, `size_in_bytes`, and that a shift takes under four bytes.
 
-The tests also compare each query with a plain version, on messy random games (tests/model.tests) and on rosters of up to 300 (tests/shapes.tests). tests/extremes.tests tries the largest ids, times and counts. test/many_seasons.stet runs 50 seasons on real threads, and compares every row of the rankings, in order, with a second plain version.
+The tests also compare each query with a plain version, on messy random games (tests/model.tests) and on rosters of up to 300 (tests/shapes.tests). tests/extremes.tests tries the largest ids, times and counts, and uneven games with dozens on the floor. test/many_seasons.stet runs 50 seasons on real threads, and compares every row of the rankings, in order, with a second plain version.

@@ -2,6 +2,7 @@
 // ids, times and counts, where a guard would be likeliest to fail.
 
 import floor { Game, Lineup, Partner, PlayerId, Scope, Second, Shared, Sheet, Shift, Stretch }
+import random
 import ./samples { game, league_of, shift, tally }
 
 const most = u32.max_value()
@@ -39,6 +40,54 @@ test "any acceptable games can be asked anything" (
       player = single.players[0]
       for partner in league.partners(player, asked) {
         expect partner.shared == league.together([player, partner.player], asked)
+      }
+    }
+  }
+}
+
+// The sheet's players change in any order, after waits of no time, seconds or years.
+fn uneven_sheet(team: u32, roster_size: Size, edit rng: random.Rng) -> Sheet {
+  var sheet = Sheet { team, shifts: [] }
+  widest_wait = rng.between(1, 32)
+  for _ in 0..[1, 6, 33, 70][rng.below(4)] {
+    var enter = Second(0)
+    for _ in 0..4 {
+      exit = Second(min(enter + rng.below(1 << rng.between(1, widest_wait)), most))
+      sheet.shifts.push(shift(PlayerId(2 * rng.below(roster_size)) + team, enter, exit))
+      if exit > 0 and rng.chance(0.2) { sheet.goals.push(exit) }
+      enter = exit
+    }
+  }
+
+  sheet
+}
+
+test "rankings and groups agree on uneven games, with dozens on the floor" (seed: u32) {
+  set_time_limit(120s)
+  var rng = random.new(seed)
+  roster_size = [7, 32, 33, 2000][rng.below(4)]
+  games = List.filled_by(rng.between(1, 3), season => {
+    home = uneven_sheet(1, roster_size, edit rng)
+    Game { season, home, away: uneven_sheet(2, roster_size, edit rng) }
+  })
+
+  league = league_of(games, [6, 20, 33, 70][rng.below(4)])
+  lineups = league.rank_lineups(0)
+  widest = lineups.map(row => row.players.size).max() else 0
+  for size in [1, 2, max(widest - 1, 1)] {
+    for row in rng.sample(league.rank_groups(size, 0), 5) {
+      var summed = tally(0, 0, 0)
+      for lineup in lineups {
+        if row.players.all(player => lineup.players.has(player)) { summed.add(lineup.tally) }
+      }
+
+      expect row.tally == summed
+
+      shared = league.together(row.players)
+      summed.add(shared.flagged)
+      expect shared.total == summed
+      if row.players is [one, other] {
+        expect league.partners(one).has(Partner { player: other, shared })
       }
     }
   }
