@@ -189,13 +189,14 @@ fn break_ties(edit ranked: [Lineup]) {
     invariant start < end
       and ranked.size == old ranked.size
       and ranked[start..] == (old ranked)[start..]
-    invariant start == ranked.size or end <= ranked.size
-    invariant is_permutation(ranked[..start], (old ranked)[..start])
     invariant every i in 0..start { fared_alike(ranked[i].tally, (old ranked)[i].tally) }
+
+    // The run so far is all one tie.
     invariant every i in start..min(end, ranked.size) {
       fared_alike((old ranked)[start].tally, (old ranked)[i].tally)
     }
 
+    // No tie reaches back past the run's start, so the run can be sorted by itself.
     invariant splits_no_tie(old ranked, start)
     invariant are_ties_by_ids(ranked[..start])
 

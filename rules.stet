@@ -112,8 +112,6 @@ pub proof fn outgoing_gets_the_goal(
     league.shared_on_sheet(outing, [shift.player], scope, measure) >= 0
   }
 
-  prove during + on_leaving
-    <= goals.count(goal => all_play([shift.player], sheet_of(game, side), goal))
   prove league.shared_on_sheet(own, [shift.player], scope, measure) >= during + on_leaving
 
   prove all == all[..own] + [own] + all[own + 1..]

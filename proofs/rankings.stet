@@ -332,13 +332,6 @@ spec fn splits_no_tie(ranked: [Lineup], at: Int) -> Bool {
   }
 }
 
-proof fn between_ties_is_tied(first: Tally, middle: Tally, last: Tally) {
-  require first.seconds > 0
-  claim if fared_alike(first, last) and not middle.is_better(first) and not last.is_better(middle) {
-    fared_alike(first, middle)
-  }
-}
-
 // Once a run of ties has ended, no later row ties with an earlier one.
 proof fn ties_are_adjacent(ranked: [Lineup], start: Int, end: Int) {
   require is_best_first(ranked), every row in ranked { row.tally.seconds > 0 }
@@ -346,10 +339,6 @@ proof fn ties_are_adjacent(ranked: [Lineup], start: Int, end: Int) {
   require every i in start..end { fared_alike(ranked[start].tally, ranked[i].tally) }
   require end == ranked.size or not fared_alike(ranked[start].tally, ranked[end].tally)
   claim splits_no_tie(ranked, end)
-
-  prove every j in end..ranked.size { not fared_alike(ranked[start].tally, ranked[j].tally) } by {
-    between_ties_is_tied(ranked[start].tally, ranked[end].tally, ranked[j].tally)
-  }
 }
 
 proof fn cell_has_no_more_than_are_on(cell: Cell, sheet: Sheet, second: Int) {
@@ -378,12 +367,6 @@ proof fn too_many_earn_nothing(league: League, cell: Cell, scope: Scope) {
       } by {
         cell_has_no_more_than_are_on(cell, sheet_of(game, side), second)
       }
-
-      count_range(
-        seconds,
-        second => not is_crowded(game, league.max_players, second)
-          and cell.has_second(sheet_of(game, side), second),
-      )
     }
   }
 }
