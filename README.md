@@ -1,5 +1,5 @@
 # floor: who shared the floor
-A Stet package for box lacrosse statisticians. Give it shift times and goals for many seasons, and it says who was on the floor at any second, how long a group played together, and how each lineup fared. It keeps a typical shift in under four bytes, and stores no overlap.
+A Stet package for box lacrosse statisticians. Give it shift times and goals for many seasons, and it says who was on the floor at any second, how long a group played together, and how each lineup fared. It keeps a typical shift in about four bytes, and stores no overlap.
 
 Add it to a program with `stet add PATH/TO/THIS/FOLDER league/floor`, and then:
 
@@ -45,7 +45,8 @@ Players and teams are your own u32 ids. Times are whole seconds since the game b
 | `partners(player, scope)` | The same for that player with each teammate, most seconds first. | 27 µs |
 | `flagged(scope)` | The stretches in which a team had too many players. | 6 µs a season |
 | `rank_lineups(min_seconds, scope)` | Each exact lineup, best first by net goals for each second played. | 5 ms |
-| `rank_groups(size, min_seconds, scope)` | The same for every pair, trio or larger group, whoever else was on. | 5 ms for pairs or trios |
+| `rank_groups(size, min_seconds, scope)` | The same for every pair, trio or larger group, whoever else was on. A `size` below 1 panics. | 5 ms for pairs or trios |
+| `game_count()`, `shift_count()`, `size_in_bytes()` | How much is stored. Shifts are counted after those that overlap are joined. | |
 
 A scope is optional, and narrows a question, as in `Scope { team: 1, first_season: 2024 }` or `Scope { game: 17 }`. A League lives in memory, and isn't saved.
 
@@ -60,7 +61,9 @@ The times above are from bench/main.stet, on four cores with AVX-512. It adds 4.
 
 - The rankings, and `together` and `partners` over many games, use every core. Set `STET_CORES=1` to stop that. The answers are the same.
 - Any game that's acceptable works, but the fastest has at most 32 players on a sheet, and each player's shifts in order.
-- A team's half of a game takes at least 150 bytes or so, however few shifts it has.
+- A shift takes 3.5 bytes if a team's roster is the same all season. It takes just over 4 if the roster changes every game, and 6.3 with 46 players on a sheet. A team's half of a game takes at least 150 bytes or so, however few shifts it has.
+- `flagged` and the rankings look through the whole league to find a scope, even of one game. Ranking each of 4,500 games by itself takes 0.1 to 0.2 s, and each of 18,000 takes 1 to 2 s.
+- `rank_groups` adds up every group before it applies `min_seconds`. A lineup of six has at most 20 groups of one size, but a high `max_players` allows millions: groups of 8 from one lineup of 30 take about 900 MB.
 
 ## How it's stored
 Each team's half of a game is stored by itself, in blocks of 64 entrances and exits (core/graph.stet).
@@ -88,10 +91,10 @@ It also proves the rule on too many players, without those claims' way of counti
 
 **Where the proofs stop.** `add_game`, `on_floor` and `flagged` are proved to end. The other calls use threads, and have no such claim, though `stet review --guards` finds no loop in them that may not end.
 
-`on_floor` and `flagged` are proved never to panic. The other calls aren't. The package has no call of `panic`, but `stet add` reports about 165 guards: indexes, sums and conversions that are checked at run time, and would panic sooner than give a wrong answer. Some are real limits, such as a total of 2^56 seconds or 2^32 lineups. It's only tested that the rest never fail.
+`on_floor` and `flagged` are proved never to panic. The other calls aren't. The package has no call of `panic`, but `stet add` reports about 160 guards: indexes, sums and conversions that are checked at run time, and would panic sooner than give a wrong answer. Some are real limits, such as a total of 2^56 seconds or 2^32 lineups. It's only tested that the rest never fail.
 
 Only tested:
 - A `Refusal`'s wording.
-- `shift_count`, `size_in_bytes`, and that a shift takes under four bytes.
+- `shift_count`, `size_in_bytes`, and that a shift takes under four bytes when rosters last a season.
 
 The tests also compare each query with a plain version, on messy random games (tests/model.tests) and on rosters of up to 300 (tests/shapes.tests). tests/extremes.tests tries the largest ids, times and counts, and uneven games with dozens on the floor. test/many_seasons.stet runs 50 seasons on real threads, and compares every row of the rankings, in order, with a second plain version.
