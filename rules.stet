@@ -117,6 +117,11 @@ pub proof fn outgoing_gets_the_goal(
   prove all == all[..own] + [own] + all[own + 1..]
 }
 
+// A question with no scope leaves out no season, game or team.
+pub proof fn default_scope_has_everything(id: GameId, game: Game, side: Size) {
+  claim Scope {}.has_game(id, game) and Scope {}.has_sheet(id, game, side)
+}
+
 // A second is in a flagged stretch exactly when `on_floor` names too many players for a team.
 pub proof fn flag_means_too_many(league: League, id: GameId, second: Second) {
   claim if league.on_floor(id, second) returns some(now) {
