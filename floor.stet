@@ -22,6 +22,7 @@ pub type PlayerId = sheets.PlayerId
 pub type TeamId = sheets.TeamId
 pub type Second = sheets.Second
 pub type Shift = sheets.Shift
+pub type Penalty = sheets.Penalty
 pub type Sheet = sheets.Sheet
 pub type Game = sheets.Game
 pub type Refusal = sheets.Refusal

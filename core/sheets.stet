@@ -10,12 +10,26 @@ pub type Second = u32
 
 pub data Shift { player: PlayerId, enter: Second, exit: Second }
 
-// One team's record of a game. Its shifts and the goals that it scored may be in any order.
-pub data Sheet { team: TeamId, shifts: List<Shift>, goals: List<Second> = [] }
+// A penalty that made its team short, as it was served. Like a shift, it has its last second and
+// not its first.
+pub data Penalty { player: PlayerId, start: Second, end: Second }
+
+// One team's record of a game. Its shifts, the goals that it scored and the penalties that it
+// served may be in any order.
+pub data Sheet {
+  team: TeamId,
+  shifts: List<Shift>,
+  goals: List<Second> = [],
+  penalties: List<Penalty> = [],
+}
 
 pub data Game { season: Int, home: Sheet, away: Sheet }
 
-pub type Refusal = exit_before_entrance(Shift) | goal_before_play(TeamId) | on_both_teams(PlayerId)
+pub type Refusal =
+  | exit_before_entrance(Shift)
+  | goal_before_play(TeamId)
+  | on_both_teams(PlayerId)
+  | end_before_start(Penalty)
 
 pub Refusal is Shown {
   fn text(self) -> Text {
@@ -23,7 +37,10 @@ pub Refusal is Shown {
       :exit_before_entrance(shift) =>
         "player {shift.player} leaves at second {shift.exit}, before entering at {shift.enter}"
       :goal_before_play(team) => "team {team} has a goal at second 0, before anyone has played"
-      :on_both_teams(player) => "player {player} has shifts for both teams"
+      :on_both_teams(player) => "player {player} is on both teams"
+      :end_before_start(penalty) =>
+        "player {penalty.player}'s penalty ends at second {penalty.end}, "
+          + "before starting at {penalty.start}"
     }
   }
 }
@@ -31,14 +48,18 @@ pub Refusal is Shown {
 pub spec fn has_sound_times(sheet: Sheet) -> Bool {
   (every shift in sheet.shifts { shift.enter <= shift.exit })
     and (every goal in sheet.goals { goal > 0 })
+    and (every penalty in sheet.penalties { penalty.start <= penalty.end })
+}
+
+pub spec fn is_named(sheet: Sheet, player: PlayerId) -> Bool {
+  (any shift in sheet.shifts { shift.player == player })
+    or any penalty in sheet.penalties { penalty.player == player }
 }
 
 pub spec fn is_acceptable(game: Game) -> Bool {
-  has_sound_times(game.home)
-    and has_sound_times(game.away)
-    and (every home in game.home.shifts {
-      every away in game.away.shifts { home.player != away.player }
-    })
+  has_sound_times(game.home) and has_sound_times(game.away) and every player: PlayerId {
+    not (is_named(game.home, player) and is_named(game.away, player))
+  }
 }
 
 // The mistake that it names is really on the game's sheets.
@@ -48,12 +69,13 @@ pub spec fn Refusal.is_true_of(self, game: Game) -> Bool {
       shift.exit < shift.enter and (game.home.shifts.has(shift) or game.away.shifts.has(shift))
     :goal_before_play(team) => (team == game.home.team and game.home.goals.has(0))
       or (team == game.away.team and game.away.goals.has(0))
-    :on_both_teams(player) => (any shift in game.home.shifts { shift.player == player })
-      and any shift in game.away.shifts { shift.player == player }
+    :on_both_teams(player) => is_named(game.home, player) and is_named(game.away, player)
+    :end_before_start(penalty) => penalty.end < penalty.start
+      and (game.home.penalties.has(penalty) or game.away.penalties.has(penalty))
   }
 }
 
-// Refuses a game that isn't acceptable, or else returns its home and away sheets, tidied.
+// Refuses a game that isn't acceptable, or else returns its home and away shifts, tidied.
 pub fn accept(game: Game) -> [Tidied; 2] fails Refusal {
   claim succeeds == is_acceptable(game)
   claim if fails Refusal(refusal) { refusal.is_true_of(game) }
@@ -74,6 +96,18 @@ pub fn accept(game: Game) -> [Tidied; 2] fails Refusal {
     }
   }
 
+  var served_at_home = Set<PlayerId>()
+  for penalty in game.home.penalties {
+    if away.has(penalty.player) { fail :on_both_teams(penalty.player) }
+    served_at_home.add(penalty.player)
+  }
+
+  for penalty in game.away.penalties {
+    if home.has(penalty.player) or served_at_home.has(penalty.player) {
+      fail :on_both_teams(penalty.player)
+    }
+  }
+
   [home, away]
 }
 
@@ -86,4 +120,7 @@ fn validate_sheet(sheet: Sheet) fails Refusal {
 
   // No shift could be credited with this goal, so it would vanish from every answer.
   if sheet.goals.has(0) { fail :goal_before_play(sheet.team) }
+  for penalty in sheet.penalties {
+    if penalty.end < penalty.start { fail :end_before_start(penalty) }
+  }
 }

@@ -21,7 +21,9 @@ test "a refusal names what to look for on the sheet" {
 
   expect "{Refusal.goal_before_play(2)}"
     == "team 2 has a goal at second 0, before anyone has played"
-  expect "{Refusal.on_both_teams(7)}" == "player 7 has shifts for both teams"
+  expect "{Refusal.on_both_teams(7)}" == "player 7 is on both teams"
+  expect "{Refusal.end_before_start(Penalty { player: 6, start: 150, end: 60 })}"
+    == "player 6's penalty ends at second 60, before starting at 150"
 }
 
 test "the away sheet's first player who is on both teams is named, even for a shift of no seconds" {

@@ -1,6 +1,6 @@
 // Games for the tests.
 
-import floor { Game, League, PlayerId, Scope, Second, Sheet, Shift, Tally, TeamId }
+import floor { Game, League, Penalty, PlayerId, Scope, Second, Sheet, Shift, Tally, TeamId }
 import random
 
 // No random game goes on past this second.
@@ -8,6 +8,10 @@ pub const last_second = 90
 
 pub fn shift(player: PlayerId, enter: Second, exit: Second) -> Shift {
   Shift { player, enter, exit }
+}
+
+pub fn penalty(player: PlayerId, start: Second, end: Second) -> Penalty {
+  Penalty { player, start, end }
 }
 
 pub fn tally(seconds: Size, goals_for: Size, goals_against: Size) -> Tally {
