@@ -12,6 +12,7 @@ import ./core/marks { Marks }
 import ./core/notes { FlaggedPart, Goal }
 import ./core/sheets
 import ./core/squads { Squad, Squads }
+import ./core/strengths { Timeline, short_by }
 import ./core/stretches { Crowd, Found }
 import ./core/sums
 import ./core/tally as tallies { measured }
@@ -34,8 +35,14 @@ pub type Count = tallies.Count
 // Games are numbered from 0, in the order that they were added.
 pub type GameId = Int
 
-// Each team's players, in order of their ids.
-pub data OnFloor { home: List<PlayerId>, away: List<PlayerId>, is_flagged: Bool }
+// Each team's players, in order of their ids, and how many players short it is.
+pub data OnFloor {
+  home: List<PlayerId>,
+  away: List<PlayerId>,
+  is_flagged: Bool,
+  home_short: Size = 0,
+  away_short: Size = 0,
+}
 
 // A time in which one team or both had too many players, with the most that each had. Like a shift,
 // it has a goal at its last second and not one at its first.
@@ -54,7 +61,7 @@ pub data Scope {
 const players_in_box_lacrosse = 6
 
 // A game's squads are its home team's and its away team's, and its crowds end at `crowds_end`.
-type StoredGame { season: Int, squads: [Size; 2], crowds_end: Size }
+type StoredGame { season: Int, squads: [Size; 2], crowds_end: Size, timeline: Timeline }
 
 // Game g's outings in the graph are 2g for the home team, and 2g + 1 for the away team.
 pub type League {
@@ -78,6 +85,7 @@ pub type League {
       and @squads.all[@games[id].squads[0]].season == game.season
       and @squads.all[@games[id].squads[1]].season == game.season
   }
+  claim every id, game in @history { @games[id].timeline.game == game }
   // A game's crowds have just the seconds at which a team had too many players.
   claim first_crowd(@games, @games.size) == @crowds.size
   claim every id, game in @history {
@@ -145,6 +153,7 @@ fn League.store(edit self, game: Game, tidied: [Tidied; 2]) {
   proved require tidied[0].is_of(game.home.shifts), tidied[1].is_of(game.away.shifts)
   claim @history == old @history + [game] and @max_players == old @max_players
 
+  timeline = Timeline.of(game)
   scored = game.home.goals + game.away.goals
   home = marks.arrange(tidied[0].turns, scored)
   away = marks.arrange(tidied[1].turns, scored)
@@ -160,7 +169,13 @@ fn League.store(edit self, game: Game, tidied: [Tidied; 2]) {
   spec before = @crowds
   @shifts += tidied[0].turns.size + tidied[1].turns.size
   @crowds.extend(found.crowds)
-  @games.push(StoredGame { season: game.season, squads: own_squads, crowds_end: @crowds.size })
+  @games.push(StoredGame {
+    season: game.season,
+    squads: own_squads,
+    crowds_end: @crowds.size,
+    timeline,
+  })
+
   @history = proof_only(@history + [game])
 
   prove @crowds[before.size..@crowds.size] == found.crowds
@@ -235,7 +250,8 @@ pub fn League.shift_count(self) -> Size { @shifts }
 // Estimates the memory that's in use, apart from the room that lists keep for growing.
 pub fn League.size_in_bytes(self) -> Int {
   // These are the sizes of a StoredGame and a Crowd.
-  @graph.size_in_bytes() + @squads.size_in_bytes() + 32 * @games.size + 24 * @crowds.size
+  records = @games.sum(game => 56 + game.timeline.size_in_bytes()) + 24 * @crowds.size
+  @graph.size_in_bytes() + @squads.size_in_bytes() + records
 }
 
 // Returns the players that a goal at this second would belong to, or none if there's no such game.
@@ -250,6 +266,11 @@ pub simd fn League.on_floor(self, game: GameId, second: Second) -> OnFloor? {
     are_playing(now.home, @history[game].home.shifts, second)
       and are_playing(now.away, @history[game].away.shifts, second)
       and now.is_flagged == is_crowded(@history[game], @max_players, second)
+  }
+
+  claim if result is some(now) {
+    now.home_short == short_by(@history[game].home, second)
+      and now.away_short == short_by(@history[game].away, second)
   }
 
   claim if result is some(now) {
@@ -287,7 +308,8 @@ pub simd fn League.on_floor(self, game: GameId, second: Second) -> OnFloor? {
     proof_only(@history[game].away),
   )
   is_flagged = max(home.size, away.size) > @max_players
-  OnFloor { home, away, is_flagged }
+  short = stored.timeline.short_at(second)
+  OnFloor { home, away, is_flagged, home_short: short[0], away_short: short[1] }
 }
 
 // Names the players in these slots, and then any in the slots that have no bit.

@@ -3,7 +3,7 @@
 
 import floor { Game, Lineup, Partner, PlayerId, Scope, Second, Shared, Sheet, Shift, Stretch }
 import random
-import ./samples { game, league_of, shift, tally }
+import ./samples { game, league_of, penalty, shift, tally }
 
 const most = u32.max_value()
 
@@ -12,7 +12,10 @@ fn acceptable(sheet: Sheet, parity: u32) -> Sheet {
   shifts = sheet.shifts.map(
     own => shift((own.player & ~1) | parity, min(own.enter, own.exit), max(own.enter, own.exit))
   )
-  Sheet { team: sheet.team, shifts, goals: sheet.goals.map(goal => max(goal, 1)) }
+  penalties = sheet.penalties.map(
+    own => penalty((own.player & ~1) | parity, min(own.start, own.end), max(own.start, own.end))
+  )
+  Sheet { team: sheet.team, shifts, goals: sheet.goals.map(goal => max(goal, 1)), penalties }
 }
 
 test "any acceptable games can be asked anything" (

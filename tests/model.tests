@@ -11,10 +11,17 @@ fn players(sheet: Sheet, second: Int) -> List<PlayerId> {
   Set.of(playing.map(shift => shift.player)).keys().sorted()
 }
 
+fn short(sheet: Sheet, second: Int) -> Size {
+  serving = sheet.penalties.filter(penalty => penalty.start < second and second <= penalty.end)
+  min(Set.of(serving.map(penalty => penalty.player)).size, 2)
+}
+
 pub fn on_floor(game: Game, second: Int, max_players: Int) -> OnFloor {
   home = players(game.home, second)
   away = players(game.away, second)
-  OnFloor { home, away, is_flagged: home.size > max_players or away.size > max_players }
+  (home_short, away_short) = (short(game.home, second), short(game.away, second))
+  is_flagged = home.size > max_players or away.size > max_players
+  OnFloor { home, away, is_flagged, home_short, away_short }
 }
 
 fn length(game: Game) -> Int {

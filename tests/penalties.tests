@@ -1,4 +1,4 @@
-import floor { Game, PlayerId, Second, Shift }
+import floor { Game, OnFloor, PlayerId, Second, Shift }
 import ./samples { game, league_of, penalty, shift }
 
 fn players(first: PlayerId, last: PlayerId) -> List<PlayerId> {
@@ -14,6 +14,21 @@ fn game_a(back_on: Second = 150) -> Game {
   home = line(1, 5, 300) + [shift(6, 0, 60), shift(6, back_on, 300)]
   var played = game(home, line(21, 26, 300), scored: [151, 200], allowed: [60, 150])
   played.home.penalties = [penalty(6, 60, 150)]
+  played
+}
+
+// Player 6's penalty is written twice, with another inside it, and player 5 has one of no seconds.
+fn untidy_game_a() -> Game {
+  var played = game_a()
+  played.home.penalties += [penalty(6, 60, 150), penalty(6, 100, 130), penalty(5, 80, 80)]
+  played
+}
+
+// The players who serve these have no shifts, and at second 115 there are five of them.
+fn rough_game() -> Game {
+  var played = game(line(1, 4, 200), line(21, 24, 200))
+  played.home.penalties = [penalty(7, 0, 120), penalty(8, 20, 140), penalty(9, 40, 160)]
+  played.away.penalties = [penalty(27, 100, 200), penalty(28, 110, 150)]
   played
 }
 
@@ -48,4 +63,29 @@ test "a player is on both teams by any shift or penalty, even one of no seconds"
   }
 
   expect league.add_game(both) fails :on_both_teams(7)
+}
+
+test "a team is short at the second a penalty ends, and not at the one it starts" {
+  league = league_of([each(game_a(), untidy_game_a())])
+  full = OnFloor { home: players(1, 6), away: players(21, 26), is_flagged: false }
+  for second in [60, 151] { expect league.on_floor(0, Second(second)) == full }
+  for second in 61..=150 {
+    expect league.on_floor(0, Second(second))
+      == OnFloor { ..full, home: players(1, 5), home_short: 1 }
+  }
+
+  expect league.flagged() == []
+}
+
+test "a team is never more than two short" {
+  league = league_of([rough_game()])
+  expect league.on_floor(0, 115) == OnFloor {
+    home: players(1, 4),
+    away: players(21, 24),
+    is_flagged: false,
+    home_short: 2,
+    away_short: 2,
+  }
+
+  expect league.flagged() == []
 }

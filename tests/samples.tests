@@ -58,7 +58,22 @@ fn random_sheet(players: [PlayerId], edit rng: random.Rng) -> Sheet {
   })
 
   goals = List.filled_by(rng.below(20), _ => Second(rng.between(1, last_second)))
-  Sheet { team: TeamId(rng.between(1, 3)), shifts, goals }
+  Sheet {
+    team: TeamId(rng.between(1, 3)),
+    shifts,
+    goals,
+    penalties: random_penalties(players, edit rng),
+  }
+}
+
+// Half of all sheets have none. The rest have some that overlap, touch or take no time.
+pub fn random_penalties(players: [PlayerId], edit rng: random.Rng) -> List<Penalty> {
+  count = if rng.chance(0.5) { 0 } else { rng.between(1, 10) }
+  List.filled_by(count, _ => {
+    start = rng.below(last_second)
+    end = min(start + rng.below(30), last_second)
+    penalty(players[rng.below(players.size)], Second(start), Second(end))
+  })
 }
 
 pub fn random_scope(edit rng: random.Rng) -> Scope {

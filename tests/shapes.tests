@@ -5,7 +5,7 @@ import floor { Game, League, Lineup, PlayerId, Scope, Second, Shared, Sheet, Shi
 import random
 import ../demo/invented
 import ./model
-import ./samples { last_second, league_of, shift }
+import ./samples { last_second, league_of, penalty, shift }
 
 // Each of a few spots on the floor is filled by one player after another, with some slips.
 fn rolling_sheet(team: u32, players: [PlayerId], edit rng: random.Rng) -> Sheet {
@@ -28,7 +28,7 @@ fn rolling_sheet(team: u32, players: [PlayerId], edit rng: random.Rng) -> Sheet 
 
   if rng.chance(0.7) { shifts.sort_by(each_shift => each_shift.enter) }
   goals = List.filled_by(rng.below(20), _ => Second(rng.between(1, last_second)))
-  Sheet { team, shifts, goals }
+  Sheet { team, shifts, goals, penalties: samples.random_penalties(players, edit rng) }
 }
 
 // The home team's ids are even. Each roster is drawn from a few more players than it needs.
@@ -49,6 +49,9 @@ fn slowed_sheet(sheet: Sheet, factor: u32) -> Sheet {
     team: sheet.team,
     shifts: sheet.shifts.map(own => shift(own.player, own.enter * factor, own.exit * factor)),
     goals: sheet.goals.map(goal => goal * factor),
+    penalties: sheet.penalties.map(
+      own => penalty(own.player, own.start * factor, own.end * factor)
+    ),
   }
 }
 
