@@ -10,9 +10,9 @@ part groups, rankings, rules, proofs/floor, proofs/groups, proofs/rankings
 import ./core/graph { Added, Graph }
 import ./core/marks { Marks }
 import ./core/notes { FlaggedPart, Goal }
-import ./core/sheets
+import ./core/sheets { sheet_of }
 import ./core/squads { Squad, Squads }
-import ./core/strengths { Timeline, short_by }
+import ./core/strengths { Timeline, limit_of, short_by }
 import ./core/stretches { Crowd, Found }
 import ./core/sums
 import ./core/tally as tallies { measured }
@@ -44,9 +44,19 @@ pub data OnFloor {
   away_short: Size = 0,
 }
 
+// Which teams were over their limit at some second of a stretch.
+pub type TooMany = home | away | both
+
 // A time in which one team or both had too many players, with the most that each had. Like a shift,
 // it has a goal at its last second and not one at its first.
-pub data Stretch { game: GameId, from: Second, to: Second, most_home: Size, most_away: Size }
+pub data Stretch {
+  game: GameId,
+  from: Second,
+  to: Second,
+  most_home: Size,
+  most_away: Size,
+  too_many: TooMany,
+}
 
 // Which games a question is about. Each part that's given narrows it, and both seasons are
 // included.
@@ -98,11 +108,6 @@ pub type League {
       and is_tallied(@graph.added[2 * id + 1], game, 1, @max_players)
   }
 
-// Side 0 is the home team's.
-pub spec fn sheet_of(game: Game, side: Int) -> Sheet {
-  if side == 0 { game.home } else { game.away }
-}
-
 // The seconds that count toward one of a team's numbers: all of them, or one for each goal.
 pub spec fn moments(game: Game, side: Int, max_players: Int, measure: Measure) -> [Int] {
   all = match measure.count {
@@ -116,8 +121,15 @@ pub spec fn moments(game: Game, side: Int, max_players: Int, measure: Measure) -
 
 // Says whether either team had too many players at this second.
 pub spec fn is_crowded(game: Game, max_players: Int, second: Int) -> Bool {
-  head_count(game.home.shifts, second) > max_players
-    or head_count(game.away.shifts, second) > max_players
+  has_too_many(game.home, max_players, second) or has_too_many(game.away, max_players, second)
+}
+
+pub spec fn has_too_many(sheet: Sheet, max_players: Int, second: Int) -> Bool {
+  head_count(sheet.shifts, second) > limit_of(sheet, max_players, second)
+}
+
+pub spec fn ever_has_too_many(sheet: Sheet, max_players: Int, from: Int, to: Int) -> Bool {
+  any second in from + 1..to + 1 { has_too_many(sheet, max_players, second) }
 }
 
 spec fn is_sheet(squads: [Squad], index: Size, team: Marks, sheet: Sheet) -> Bool {
@@ -126,7 +138,8 @@ spec fn is_sheet(squads: [Squad], index: Size, team: Marks, sheet: Sheet) -> Boo
     and are_turns_of(squads[index].players, team.turns, sheet.shifts)
 }
 
-// A stretch is flagged if either team has more than `max_players` on the floor.
+// A stretch is flagged if either team has more on the floor than `max_players`, less the number
+// that it's short.
 pub fn League.new(max_players: Size = players_in_box_lacrosse) -> League {
   claim result.history.size == 0 and result.max_players == max_players
 
@@ -157,7 +170,7 @@ fn League.store(edit self, game: Game, tidied: [Tidied; 2]) {
   scored = game.home.goals + game.away.goals
   home = marks.arrange(tidied[0].turns, scored)
   away = marks.arrange(tidied[1].turns, scored)
-  found = stretches.find(home, away, @max_players)
+  found = stretches.find(home, away, timeline, @max_players)
   proof crowds_of_turns_are_in_game(game, tidied, @max_players, found.crowds)
   add_outing(edit @graph, game, 0, home, found, scored, proof_only(@max_players))
   add_outing(edit @graph, game, 1, away, found, scored, proof_only(@max_players))
@@ -250,7 +263,7 @@ pub fn League.shift_count(self) -> Size { @shifts }
 // Estimates the memory that's in use, apart from the room that lists keep for growing.
 pub fn League.size_in_bytes(self) -> Int {
   // These are the sizes of a StoredGame and a Crowd.
-  records = @games.sum(game => 56 + game.timeline.size_in_bytes()) + 24 * @crowds.size
+  records = @games.sum(game => 56 + game.timeline.size_in_bytes()) + 32 * @crowds.size
   @graph.size_in_bytes() + @squads.size_in_bytes() + records
 }
 
@@ -274,7 +287,9 @@ pub simd fn League.on_floor(self, game: GameId, second: Second) -> OnFloor? {
   }
 
   claim if result is some(now) {
-    now.is_flagged == (now.home.size > @max_players or now.away.size > @max_players)
+    now.is_flagged
+      == (now.home.size > max(@max_players - now.home_short, 0)
+        or now.away.size > max(@max_players - now.away_short, 0))
   }
 
   stored = try @games.get(game)
@@ -307,8 +322,9 @@ pub simd fn League.on_floor(self, game: GameId, second: Second) -> OnFloor? {
     away_slots,
     proof_only(@history[game].away),
   )
-  is_flagged = max(home.size, away.size) > @max_players
   short = stored.timeline.short_at(second)
+  is_flagged = home.size > strengths.limit(@max_players, short[0])
+    or away.size > strengths.limit(@max_players, short[1])
   OnFloor { home, away, is_flagged, home_short: short[0], away_short: short[1] }
 }
 
@@ -437,6 +453,13 @@ fn stretch_of(game: GameId, crowd: Crowd) -> Stretch {
     to: crowd.to,
     most_home: crowd.peaks[0],
     most_away: crowd.peaks[1],
+    too_many: if not crowd.too_many[1] {
+      :home
+    } else if not crowd.too_many[0] {
+      :away
+    } else {
+      :both
+    },
   }
 }
 
@@ -446,7 +469,8 @@ pub spec fn League.is_stretch(self, stretch: Stretch, scope: Scope) -> Bool {
     and is_stretch_in(@history[stretch.game], @max_players, stretch)
 }
 
-// Each of its seconds had too many players, and it has the most that each team had.
+// Each of its seconds had too many players, and it has the most that each team had, and which had
+// too many.
 pub spec fn is_stretch_in(game: Game, max_players: Int, stretch: Stretch) -> Bool {
   opaque
 
@@ -454,6 +478,10 @@ pub spec fn is_stretch_in(game: Game, max_players: Int, stretch: Stretch) -> Boo
     and (every second in stretch.from + 1..stretch.to + 1 { is_crowded(game, max_players, second) })
     and is_most(stretch.most_home, game.home, stretch.from, stretch.to)
     and is_most(stretch.most_away, game.away, stretch.from, stretch.to)
+    and (stretch.too_many != :away)
+      == ever_has_too_many(game.home, max_players, stretch.from, stretch.to)
+    and (stretch.too_many != :home)
+      == ever_has_too_many(game.away, max_players, stretch.from, stretch.to)
 }
 
 pub spec fn is_most(most: Int, sheet: Sheet, from: Int, to: Int) -> Bool {

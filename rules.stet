@@ -122,11 +122,14 @@ pub proof fn default_scope_has_everything(id: GameId, game: Game, side: Size) {
   claim Scope {}.has_game(id, game) and Scope {}.has_sheet(id, game, side)
 }
 
-// A second is in a flagged stretch exactly when `on_floor` names too many players for a team.
+// A second is in a flagged stretch exactly when `on_floor` names some players for a team, and
+// with the number that it's short they come to more than the league's limit.
 pub proof fn flag_means_too_many(league: League, id: GameId, second: Second) {
   claim if league.on_floor(id, second) returns some(now) {
     if league.flagged() returns found {
-      has_second(found, id, second) == (max(now.home.size, now.away.size) > league.max_players)
+      has_second(found, id, second)
+        == ((now.home.size > 0 and now.home.size + now.home_short > league.max_players)
+          or (now.away.size > 0 and now.away.size + now.away_short > league.max_players))
     }
   }
 }

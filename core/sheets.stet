@@ -25,6 +25,11 @@ pub data Sheet {
 
 pub data Game { season: Int, home: Sheet, away: Sheet }
 
+// Side 0 is the home team's.
+pub spec fn sheet_of(game: Game, side: Int) -> Sheet {
+  if side == 0 { game.home } else { game.away }
+}
+
 pub type Refusal =
   | exit_before_entrance(Shift)
   | goal_before_play(TeamId)

@@ -20,6 +20,13 @@ pub spec fn short_by(sheet: Sheet, second: Int) -> Int {
   min(range_list(0, 1 << 32).count(player => serves(sheet.penalties, player, second)), 2)
 }
 
+// The most players that a team may have on the floor at this second.
+pub spec fn limit_of(sheet: Sheet, max_players: Int, second: Int) -> Int {
+  max(max_players - short_by(sheet, second), 0)
+}
+
+pub inline fn limit(max_players: Size, short: u8) -> Size { max(max_players - short, 0) }
+
 const most_short = 2
 
 // A time in which a team is short. `short` says by how many the home and the away team are, all

@@ -5,13 +5,20 @@ part proofs/stretches
 import masks
 import ./marks { Marks, block_size, entrance_bit }
 import ./notes { FlaggedPart }
-import ./sheets { Second }
+import ./sheets { Game, Second, Sheet, sheet_of }
+import ./strengths { Timeline, limit_of }
 import ./tally { Tally }
 import ./tidy { Turn, count_on }
 import ./vectors
 
-// `peaks` has the most players that the home and the away team had in it.
-pub data Crowd { from: Second, to: Second, peaks: [Size; 2] = [0, 0] }
+// `peaks` has the most players that the home and the away team had in it, and `too_many` says
+// whether each was ever over its limit.
+pub data Crowd {
+  from: Second,
+  to: Second,
+  peaks: [Size; 2] = [0, 0],
+  too_many: [Bool; 2] = [false, false],
+}
 
 // `parts` has each team's flagged seconds, place by place.
 pub data Found { crowds: List<Crowd>, parts: [List<FlaggedPart>; 2] }
@@ -34,16 +41,33 @@ pub spec fn is_peak(peak: Int, turns: [Turn], from: Int, to: Int) -> Bool {
     and any second in from + 1..to + 1 { count_on(turns, second) == peak }
 }
 
+pub spec fn is_over(turns: [Turn], sheet: Sheet, max_players: Int, second: Int) -> Bool {
+  count_on(turns, second) > limit_of(sheet, max_players, second)
+}
+
 // These are all of a game's stretches, each as long as it can be.
-pub spec fn are_crowds_of(crowds: [Crowd], home: [Turn], away: [Turn], max_players: Int) -> Bool {
+pub spec fn are_crowds_of(
+  crowds: [Crowd],
+  home: [Turn],
+  away: [Turn],
+  game: Game,
+  max_players: Int,
+) -> Bool {
   are_apart(crowds)
     and (every second: Second {
       is_flagged(crowds, second)
-        == (count_on(home, second) > max_players or count_on(away, second) > max_players)
+        == (is_over(home, game.home, max_players, second)
+          or is_over(away, game.away, max_players, second))
     })
     and every crowd in crowds {
       is_peak(crowd.peaks[0], home, crowd.from, crowd.to)
         and is_peak(crowd.peaks[1], away, crowd.from, crowd.to)
+        and crowd.too_many[0] == (any second in crowd.from + 1..crowd.to + 1 {
+          is_over(home, game.home, max_players, second)
+        })
+        and crowd.too_many[1] == (any second in crowd.from + 1..crowd.to + 1 {
+          is_over(away, game.away, max_players, second)
+        })
     }
 }
 
@@ -67,22 +91,57 @@ pub spec fn have_no_goals(parts: [FlaggedPart]) -> Bool {
 }
 
 // Returns the stretches in order, each as long as it can be.
-pub simd fn find(home: Marks, away: Marks, max_players: Size) -> Found {
+pub simd fn find(home: Marks, away: Marks, timeline: Timeline, max_players: Size) -> Found {
   proved require home.is_valid(), away.is_valid()
-  claim are_crowds_of(result.crowds, home.turns, away.turns, max_players)
+  claim are_crowds_of(result.crowds, home.turns, away.turns, timeline.game, max_players)
   claim are_seconds_of(result.parts[0], home, result.crowds) and have_no_goals(result.parts[0])
   claim are_seconds_of(result.parts[1], away, result.crowds) and have_no_goals(result.parts[1])
 
-  var pieces = crowded_places(home, max_players)
-  at_away = crowded_places(away, max_players)
-  pieces.extend(at_away)
+  at_home = over_limit(home, 0, timeline, max_players)
+  at_away = over_limit(away, 1, timeline, max_players)
+  var crowds = join(at_home + at_away)
+  for edit crowd in crowds {
+    crowd.too_many = [overlaps(at_home, crowd), overlaps(at_away, crowd)]
+  }
 
-  var crowds = join(pieces)
   spec joined = crowds
   home_parts = measure(home, 0, edit crowds)
   away_parts = measure(away, 1, edit crowds)
   proof same_times_flag_alike(joined, crowds)
   Found { crowds, parts: [home_parts, away_parts] }
+}
+
+// Returns the stretches in which one team was over its limit.
+inline fn over_limit(
+  team: Marks,
+  side: Size,
+  timeline: Timeline,
+  max_players: Size,
+) -> List<Crowd> {
+  require side < 2
+  proved require team.is_valid()
+  claim are_apart(result) and every second: Second {
+    is_flagged(result, second)
+      == is_over(team.turns, sheet_of(timeline.game, side), max_players, second)
+  }
+
+  var pieces = crowded_places(team, max_players), count = HeadCount {}
+  for spell in timeline.spells {
+    if spell.short[side] > 0 {
+      limit = strengths.limit(max_players, spell.short[side])
+      add_crowded(team, spell.from, spell.to, limit, edit pieces, edit count)
+    }
+  }
+
+  join(pieces)
+}
+
+inline fn overlaps(crowds: [Crowd], other: Crowd) -> Bool {
+  proved require are_apart(crowds), other.from < other.to
+  claim result == any second in other.from + 1..other.to + 1 { is_flagged(crowds, second) }
+
+  crowds.get(crowds.partition_point(crowd => crowd.to <= other.from)) is some(crowd)
+    and crowd.from < other.to
 }
 
 // Joins the pieces that overlap or touch.
@@ -166,6 +225,29 @@ inline fn crowded_places(team: Marks, max_players: Size) -> List<Crowd> {
   pieces
 }
 
+// Adds a piece for each place that has more than `limit` players between these two times.
+inline fn add_crowded(
+  team: Marks,
+  from: Second,
+  to: Second,
+  limit: Size,
+  edit pieces: List<Crowd>,
+  edit count: HeadCount,
+) {
+  var place = first_place_after(team, from)
+  while place + 1 < team.size and team.times[place] < to {
+    decreases team.size - place
+
+    piece = Crowd { from: max(team.times[place], from), to: min(team.times[place + 1], to) }
+    if piece.from < piece.to and count.on_in(team, place) > limit { pieces.push(piece) }
+    place += 1
+  }
+}
+
+inline fn first_place_after(team: Marks, second: Second) -> Size {
+  max(team.times[..team.size].partition_point(time => time <= second) - 1, 0)
+}
+
 // Returns how many more players are on after each of a block's marks than were before the block.
 inline fn gains_in(codes: [u8], index: Size) -> [i8; block_size] {
   spec first = block_size * index
@@ -233,6 +315,19 @@ inline fn measure(team: Marks, side: Size, edit crowds: [Crowd]) -> List<Flagged
 // How many of the first marks are entrances.
 type HeadCount { marks: Size = 0, entrances: Size = 0 }
 
+// Moves on to a place, and returns how many players are on in it.
+inline fn HeadCount.on_in(edit self, team: Marks, place: Size) -> Int {
+  proved require @is_of(team.codes)
+  claim @is_of(team.codes) and result == depth(team.codes, place + 1)
+
+  prove @marks > place + 1
+    or place >= team.codes.size
+    or team.codes[..place + 1] == team.codes[..@marks] + team.codes[@marks..place + 1]
+  @entrances += team.codes[@marks..place + 1].count(code => code >= entrance_bit)
+  @marks = place + 1
+  2 * @entrances - @marks
+}
+
 // Adds a part for each place that a stretch has seconds in, and returns the most players in those.
 inline fn add_parts(
   team: Marks,
@@ -252,7 +347,7 @@ inline fn add_parts(
 
   proof padding_takes_no_time(team)
   var peak: Size = 0
-  var place: Size = max(team.times[..team.size].partition_point(time => time <= from) - 1, 0)
+  var place = first_place_after(team, from)
   while place + 1 < team.size and team.times[place] < to {
     invariant count.is_of(team.codes)
       and place <= team.codes.size
@@ -272,11 +367,7 @@ inline fn add_parts(
     seconds = Int(min(team.times[place + 1], to)) - max(team.times[place], from)
     if seconds > 0 {
       parts.push(FlaggedPart { place, tally: Tally { seconds } })
-      prove count.marks > place + 1
-        or team.codes[..place + 1] == team.codes[..count.marks] + team.codes[count.marks..place + 1]
-      count.entrances += team.codes[count.marks..place + 1].count(code => code >= entrance_bit)
-      count.marks = place + 1
-      peak = max(peak, 2 * count.entrances - count.marks)
+      peak = max(peak, count.on_in(team, place))
     }
 
     place += 1

@@ -8,13 +8,18 @@ fn team(times: [(Second, Second)]) -> Marks {
   )
 }
 
+fn no_penalties() -> Timeline {
+  nobody = Sheet { team: 1, shifts: [] }
+  Timeline.of(Game { season: 2026, home: nobody, away: nobody })
+}
+
 fn seconds_by_place(parts: [FlaggedPart]) -> List<(Int, Int)> {
   parts.map(part => (Int(part.place), Int(part.tally.seconds)))
 }
 
 test "one team's stretch takes part of the other's places" {
-  found = find(team([(0, 60), (20, 30)]), team([(22, 25), (25, 60)]), 1)
-  expect found.crowds == [Crowd { from: 20, to: 30, peaks: [2, 1] }]
+  found = find(team([(0, 60), (20, 30)]), team([(22, 25), (25, 60)]), no_penalties(), 1)
+  expect found.crowds == [Crowd { from: 20, to: 30, peaks: [2, 1], too_many: [true, false] }]
   expect seconds_by_place(found.parts[0]) == [(1, 10)]
   expect seconds_by_place(found.parts[1]) == [(0, 3), (2, 5)]
   expect [20, 21, 30, 31].map(second => found.covers(Second(second))) == [false, true, true, false]
@@ -23,8 +28,14 @@ test "one team's stretch takes part of the other's places" {
 test "a crowd can be larger than a block" {
   nested = team(List.filled_by(200, i => (Second(i), Second(400 - i))))
   limit = each(0, 63, 64, 65, 130, 199)
-  expect find(team([]), nested, limit).crowds
-    == [Crowd { from: Second(limit), to: Second(400 - limit), peaks: [0, 200] }]
+  expect find(team([]), nested, no_penalties(), limit).crowds == [
+    Crowd {
+      from: Second(limit),
+      to: Second(400 - limit),
+      peaks: [0, 200],
+      too_many: [false, true],
+    },
+  ]
 
-  expect find(nested, nested, each(200, 1 << 56)).crowds == []
+  expect find(nested, nested, no_penalties(), each(200, 1 << 56)).crowds == []
 }

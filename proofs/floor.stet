@@ -16,6 +16,8 @@ spec fn are_crowds_in(game: Game, max_players: Int, crowds: [Crowd]) -> Bool {
     and every crowd in crowds {
       is_most(crowd.peaks[0], game.home, crowd.from, crowd.to)
         and is_most(crowd.peaks[1], game.away, crowd.from, crowd.to)
+        and crowd.too_many[0] == ever_has_too_many(game.home, max_players, crowd.from, crowd.to)
+        and crowd.too_many[1] == ever_has_too_many(game.away, max_players, crowd.from, crowd.to)
     }
 }
 
@@ -26,7 +28,7 @@ proof fn crowds_of_turns_are_in_game(
   crowds: [Crowd],
 ) {
   require tidied[0].is_of(game.home.shifts), tidied[1].is_of(game.away.shifts)
-  require stretches.are_crowds_of(crowds, tidied[0].turns, tidied[1].turns, max_players)
+  require stretches.are_crowds_of(crowds, tidied[0].turns, tidied[1].turns, game, max_players)
   claim are_crowds_in(game, max_players, crowds)
 
   tidy.turns_count_heads(tidied[0].roster, tidied[0].turns, game.home.shifts)

@@ -108,7 +108,7 @@ test "totals go past what a u32 holds, with a roster of any length" {
   expect league.together(line) == shared
   expect league.partners(most)[0] == Partner { player: 0, shared }
   expect league.flagged(Scope { game: 2 })
-    == [Stretch { game: 2, from: 0, to: 1 << 31, most_home: 6, most_away: 0 }]
+    == [Stretch { game: 2, from: 0, to: 1 << 31, most_home: 6, most_away: 0, too_many: :home }]
   expect league.rank_lineups(0) == [Lineup { team: 1, players: line, tally: ranked }]
   for i, count in [5, 10, 10, 5, 1] {
     expect league.rank_groups(i + 1, 0).map(row => row.tally) == List.filled(count, ranked)

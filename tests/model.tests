@@ -3,6 +3,7 @@
 
 import floor {
   Game, Lineup, OnFloor, Partner, PlayerId, Scope, Second, Shared, Sheet, Stretch, Tally, TeamId,
+  TooMany,
 }
 
 // Who played the second that ends as the clock reaches `second`.
@@ -16,11 +17,15 @@ fn short(sheet: Sheet, second: Int) -> Size {
   min(Set.of(serving.map(penalty => penalty.player)).size, 2)
 }
 
+fn is_over(sheet: Sheet, second: Int, max_players: Int) -> Bool {
+  players(sheet, second).size > max(max_players - short(sheet, second), 0)
+}
+
 pub fn on_floor(game: Game, second: Int, max_players: Int) -> OnFloor {
   home = players(game.home, second)
   away = players(game.away, second)
   (home_short, away_short) = (short(game.home, second), short(game.away, second))
-  is_flagged = home.size > max_players or away.size > max_players
+  is_flagged = is_over(game.home, second, max_players) or is_over(game.away, second, max_players)
   OnFloor { home, away, is_flagged, home_short, away_short }
 }
 
@@ -44,6 +49,15 @@ pub fn flagged(games: [Game], max_players: Int, scope: Scope) -> List<Stretch> {
     for second in 1..=length(game) {
       now = on_floor(game, second, max_players)
       if not now.is_flagged { continue }
+      too_many: TooMany = match (
+        is_over(game.home, second, max_players),
+        is_over(game.away, second, max_players),
+      ) {
+        (true, true) => :both
+        (true, false) => :home
+        else => :away
+      }
+
       if not on_floor(game, second - 1, max_players).is_flagged {
         stretches.push(Stretch {
           game: id,
@@ -51,6 +65,7 @@ pub fn flagged(games: [Game], max_players: Int, scope: Scope) -> List<Stretch> {
           to: 0,
           most_home: 0,
           most_away: 0,
+          too_many,
         })
       }
 
@@ -58,6 +73,7 @@ pub fn flagged(games: [Game], max_players: Int, scope: Scope) -> List<Stretch> {
       stretch.to = Second(second)
       stretch.most_home = max(stretch.most_home, now.home.size)
       stretch.most_away = max(stretch.most_away, now.away.size)
+      if stretch.too_many != too_many { stretch.too_many = :both }
     }
   }
 

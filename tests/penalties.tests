@@ -1,4 +1,4 @@
-import floor { Game, OnFloor, PlayerId, Second, Shift }
+import floor { Game, OnFloor, PlayerId, Second, Shift, Stretch }
 import ./samples { game, league_of, penalty, shift }
 
 fn players(first: PlayerId, last: PlayerId) -> List<PlayerId> {
@@ -88,4 +88,23 @@ test "a team is never more than two short" {
   }
 
   expect league.flagged() == []
+}
+
+test "six players on a penalty kill are flagged" {
+  expect league_of([game_a(back_on: 140)]).flagged()
+    == [Stretch { game: 0, from: 140, to: 150, most_home: 6, most_away: 6, too_many: :home }]
+}
+
+test "a stretch goes on from a penalty kill into too many at even strength" {
+  var played = game_a(back_on: 140)
+  played.away.shifts.push(shift(27, 150, 155))
+  expect league_of([played]).flagged()
+    == [Stretch { game: 0, from: 140, to: 155, most_home: 6, most_away: 7, too_many: :both }]
+}
+
+test "a limit stops at zero, so an empty floor is never too many" {
+  var played = game([shift(1, 10, 20)])
+  played.home.penalties = [penalty(7, 0, 30), penalty(8, 0, 30)]
+  expect league_of([played], max_players: each(0, 1, 2)).flagged()
+    == [Stretch { game: 0, from: 10, to: 20, most_home: 1, most_away: 0, too_many: :home }]
 }
