@@ -322,7 +322,7 @@ pub simd fn League.on_floor(self, game: GameId, second: Second) -> OnFloor? {
     away_slots,
     proof_only(@history[game].away),
   )
-  short = stored.timeline.short_at(second)
+  short = stored.timeline.at(second).short
   is_flagged = home.size > strengths.limit(@max_players, short[0])
     or away.size > strengths.limit(@max_players, short[1])
   OnFloor { home, away, is_flagged, home_short: short[0], away_short: short[1] }

@@ -1,7 +1,22 @@
 // Works out how many players short each team is, from the penalties that they served.
+//
+// Each of the home team's three strengths has a *clock*, which only runs while it's at that
+// strength.
 
-import ./sheets { Game, Penalty, Second, Sheet, Shift }
-import ./tidy
+import ./sheets { Game, Penalty, Second, Sheet, Shift, sheet_of }
+import ./tidy { Turn }
+
+// Whether a team is as short as its opponent, less short, or more so.
+pub type Strength = even | power_play | short_handed
+
+// The opponent's.
+pub fn Strength.opposite(self) -> Strength {
+  match self {
+    :even => :even
+    :power_play => :short_handed
+    :short_handed => :power_play
+  }
+}
 
 // A penalty has its last second and not its first, so a goal at either has the strength from
 // before.
@@ -25,13 +40,39 @@ pub spec fn limit_of(sheet: Sheet, max_players: Int, second: Int) -> Int {
   max(max_players - short_by(sheet, second), 0)
 }
 
+// Side 0 is the home team's.
+pub spec fn strength_of(game: Game, side: Int, second: Int) -> Strength {
+  (ours, theirs) =
+    (short_by(sheet_of(game, side), second), short_by(sheet_of(game, 1 - side), second))
+  if ours == theirs { :even } else if ours < theirs { :power_play } else { :short_handed }
+}
+
+// How many of the seconds so far the home team has spent at a strength.
+pub spec fn clock(game: Game, strength: Strength, second: Int) -> Int {
+  decreases second
+  claim 0 <= result <= max(second, 0)
+
+  if second <= 0 { return 0 }
+  clock(game, strength, second - 1) + Int(strength_of(game, 0, second) == strength)
+}
+
 pub inline fn limit(max_players: Size, short: u8) -> Size { max(max_players - short, 0) }
 
 const most_short = 2
 
 // A time in which a team is short. `short` says by how many the home and the away team are, all
-// through it. Like a penalty, it has its last second and not its first.
-pub data Spell { from: Second, to: Second, short: [u8; 2] }
+// through it. Like a penalty, it has its last second and not its first. `power_plays` has the
+// seconds that each had spent on the power play before it.
+pub data Spell { from: Second, to: Second, short: [u8; 2], power_plays: [Second; 2] }
+
+// The same seconds, up to a time that isn't before the spell.
+inline fn Spell.power_plays_by(self, second: Second) -> [Second; 2] {
+  passed = min(second, @to) - @from
+  [
+    @power_plays[0] + if @short[0] < @short[1] { passed } else { 0 },
+    @power_plays[1] + if @short[1] < @short[0] { passed } else { 0 },
+  ]
+}
 
 // A game's spells, in order. Neither team is short outside them.
 pub type Timeline { pub readonly spells: List<Spell>, pub readonly game: ProofOnly<Game> }
@@ -49,9 +90,12 @@ pub fn Timeline.of(game: Game) -> Timeline {
   for at in 1..times.size {
     (from, to) = (times[at - 1], times[at])
     short = [home.short_at(to), away.short_at(to)]
-    if from < to and short != [0, 0] { spells.push(Spell { from, to, short }) }
+    if from == to or short == [0, 0] { continue }
+    power_plays = if spells.last() is some(last) { last.power_plays_by(from) } else { [0, 0] }
+    spells.push(Spell { from, to, short, power_plays })
   }
 
+  spells.shrink_to_fit()
   Timeline { spells, game: proof_only(game) }
 }
 
@@ -77,13 +121,57 @@ fn Served.short_at(self, second: Second) -> u8 {
   u8(min(begun - over, most_short))
 }
 
-// Returns how many players short the home and the away team are.
-pub inline fn Timeline.short_at(self, second: Second) -> [u8; 2] {
-  claim result[0] == short_by(@game.home, second) and result[1] == short_by(@game.away, second)
+// How many players short the home and the away team are at a second, and what each clock shows.
+pub data Reading { short: [u8; 2], clocks: [Second; 3] }
 
-  begun = @spells[..@spells.partition_point(spell => spell.from < second)]
-  if begun.last() is some(spell) and second <= spell.to { spell.short } else { [0, 0] }
+// The home team's.
+pub inline fn Reading.strength(self) -> Strength {
+  if @short[0] == @short[1] {
+    :even
+  } else if @short[0] < @short[1] {
+    :power_play
+  } else {
+    :short_handed
+  }
 }
 
-// A Spell takes 12 bytes.
-pub fn Timeline.size_in_bytes(self) -> Int { 12 * @spells.size }
+pub inline fn Timeline.at(self, second: Second) -> Reading {
+  claim result.short[0] == short_by(@game.home, second)
+    and result.short[1] == short_by(@game.away, second)
+  claim every strength: Strength {
+    result.clocks[Int(strength)] == clock(@game, strength, second)
+  }
+
+  begun = @spells[..@spells.partition_point(spell => spell.from < second)]
+  spell = begun.last() else return Reading { short: [0, 0], clocks: [second, 0, 0] }
+  [home, away] = spell.power_plays_by(second)
+  Reading {
+    short: if second <= spell.to { spell.short } else { [0, 0] },
+    clocks: [second - home - away, home, away],
+  }
+}
+
+pub inline fn Timeline.clock_at(self, strength: Strength, second: Second) -> Second {
+  @at(second).clocks[Int(strength)]
+}
+
+// Returns the turns that have some time at a strength, by its clock. A turn stays in one piece,
+// however often the strength changes during it.
+pub fn Timeline.turns_at(self, strength: Strength, turns: [Turn]) -> List<Turn> {
+  var timed = turns.map(turn => Turn {
+    slot: turn.slot,
+    enter: @clock_at(strength, turn.enter),
+    exit: @clock_at(strength, turn.exit),
+  })
+
+  timed.retain(turn => turn.enter < turn.exit)
+  timed
+}
+
+// Returns the goals that were scored at a strength, by its clock.
+pub fn Timeline.goals_at(self, strength: Strength, goals: [Second]) -> List<Second> {
+  goals.filter(goal => @at(goal).strength() == strength).map(goal => @clock_at(strength, goal))
+}
+
+// A Spell takes 20 bytes.
+pub fn Timeline.size_in_bytes(self) -> Int { 20 * @spells.size }
