@@ -9,11 +9,11 @@ part groups, rankings, rules, proofs/floor, proofs/groups, proofs/rankings
 
 import ./core/graph { Added, Graph }
 import ./core/marks { Marks }
-import ./core/notes { FlaggedPart, Goal }
+import ./core/phases { Phase }
 import ./core/sheets { sheet_of }
 import ./core/squads { Squad, Squads }
 import ./core/strengths { Timeline, limit_of, short_by }
-import ./core/stretches { Crowd, Found }
+import ./core/stretches { Crowd }
 import ./core/sums
 import ./core/tally as tallies { measured }
 import ./core/tidy { Slot, Tidied, are_playing, are_turns_of, head_count }
@@ -167,13 +167,10 @@ fn League.store(edit self, game: Game, tidied: [Tidied; 2]) {
   claim @history == old @history + [game] and @max_players == old @max_players
 
   timeline = Timeline.of(game)
-  scored = game.home.goals + game.away.goals
-  home = marks.arrange(tidied[0].turns, scored)
-  away = marks.arrange(tidied[1].turns, scored)
-  found = stretches.find(home, away, timeline, @max_players)
-  proof crowds_of_turns_are_in_game(game, tidied, @max_players, found.crowds)
-  add_outing(edit @graph, game, 0, home, found, scored, proof_only(@max_players))
-  add_outing(edit @graph, game, 1, away, found, scored, proof_only(@max_players))
+  whole = Phase.whole(game, tidied, timeline, @max_players)
+  proof crowds_of_turns_are_in_game(game, tidied, @max_players, whole.found.crowds)
+  whole.add_outing(0, edit @graph)
+  whole.add_outing(1, edit @graph)
   own_squads = [
     @squads.add(2 * @games.size, game.home.team, game.season, tidied[0].roster),
     @squads.add(2 * @games.size + 1, game.away.team, game.season, tidied[1].roster),
@@ -181,7 +178,7 @@ fn League.store(edit self, game: Game, tidied: [Tidied; 2]) {
 
   spec before = @crowds
   @shifts += tidied[0].turns.size + tidied[1].turns.size
-  @crowds.extend(found.crowds)
+  @crowds.extend(whole.found.crowds)
   @games.push(StoredGame {
     season: game.season,
     squads: own_squads,
@@ -191,65 +188,11 @@ fn League.store(edit self, game: Game, tidied: [Tidied; 2]) {
 
   @history = proof_only(@history + [game])
 
-  prove @crowds[before.size..@crowds.size] == found.crowds
+  prove @crowds[before.size..@crowds.size] == whole.found.crowds
   prove every id in 0..@games.size - 1 {
     @crowds[first_crowd(@games, id)..@games[id].crowds_end]
       == before[first_crowd(old @games, id)..(old @games)[id].crowds_end]
   }
-}
-
-// `scored` has the home team's goals and then the away team's.
-fn add_outing(
-  edit graph: Graph,
-  game: Game,
-  side: Size,
-  team: Marks,
-  found: Found,
-  scored: [Second],
-  max_players: ProofOnly<Size>,
-) {
-  require side < 2
-  proved require scored == game.home.goals + game.away.goals,
-    team.is_valid(),
-    team.has_goals(scored)
-  proved require tidy.are_apart(team.turns), are_crowds_in(game, max_players, found.crowds)
-  proved require stretches.are_seconds_of(found.parts[side], team, found.crowds)
-    and stretches.have_no_goals(found.parts[side])
-  claim graph.added.size == (old graph).added.size + 1
-    and (old graph).added.is_prefix_of(graph.added)
-  claim graph.added[graph.added.size - 1].marks == team
-  claim is_tallied(graph.added[graph.added.size - 1], game, side, max_players)
-
-  var goals = List<Goal>(), parts = copy found.parts[side]
-  goals.reserve(scored.size)
-  for at, placed in team.goals {
-    invariant every place in 0..team.codes.size {
-      every measure: Measure {
-        Added { marks: team, goals, flagged: parts }.at(measure, place)
-          == Added { marks: team, goals: [], flagged: found.parts[side] }.at(measure, place)
-            + placed_at(team.goals[..at], game, side, max_players, measure, place)
-      }
-    }
-
-    is_against = (placed.goal < game.home.goals.size) != (side == 0)
-    goals.push(Goal { place: placed.place, is_against })
-    if found.covers(scored[placed.goal]) {
-      parts.push(FlaggedPart { place: placed.place, tally: tallies.one_goal(is_against) })
-    }
-
-    prove team.goals[..at + 1] == team.goals[..at] + [placed]
-  }
-
-  spec outing = Added { marks: team, goals, flagged: parts }
-  prove every place in 0..team.codes.size {
-    every measure: Measure {
-      is_tallied_at(outing, game, side, max_players, measure, place)
-    }
-  } by {
-    place_is_tallied(team, found.parts[side], found.crowds, game, side, max_players, measure, place)
-  }
-
-  graph.add(team, goals, parts)
 }
 
 pub fn League.game_count(self) -> Size {
