@@ -12,7 +12,7 @@ import ./core/marks { Marks }
 import ./core/phases { Phase }
 import ./core/sheets { sheet_of }
 import ./core/squads { Squad, Squads }
-import ./core/strengths { Timeline, limit_of, short_by }
+import ./core/strengths { Timeline, limit_of, short_by, strength_of }
 import ./core/stretches { Crowd }
 import ./core/sums
 import ./core/tally as tallies { measured }
@@ -27,6 +27,7 @@ pub type Penalty = sheets.Penalty
 pub type Sheet = sheets.Sheet
 pub type Game = sheets.Game
 pub type Refusal = sheets.Refusal
+pub type Strength = strengths.Strength
 pub type Tally = tallies.Tally
 pub type Shared = tallies.Shared
 pub type Measure = tallies.Measure
@@ -59,21 +60,39 @@ pub data Stretch {
 }
 
 // Which games a question is about. Each part that's given narrows it, and both seasons are
-// included.
+// included. A strength is seen from the counted players' side, and leaves just its seconds and
+// goals.
 pub data Scope {
   first_season: Int = Int.min_value(),
   last_season: Int = Int.max_value(),
   team: TeamId? = none,
   game: GameId? = none,
+  strength: Strength? = none,
 }
 
 // Five runners and a goalie, or six runners when the goalie is pulled.
 const players_in_box_lacrosse = 6
 
 // A game's squads are its home team's and its away team's, and its crowds end at `crowds_end`.
-type StoredGame { season: Int, squads: [Size; 2], crowds_end: Size, timeline: Timeline }
+type StoredGame {
+  season: Int,
+  squads: [Size; 2],
+  first_outing: Size,
+  crowds_end: Size,
+  timeline: Timeline,
+}
 
-// Game g's outings in the graph are 2g for the home team, and 2g + 1 for the away team.
+// A game has two outings for each of the home team's strengths: that team's, and then the away
+// team's.
+inline fn StoredGame.home_outing(self, strength: Strength) -> Int {
+  @first_outing + 2 * Int(strength)
+}
+
+// If nobody was ever short, it only has those at even strength.
+inline fn StoredGame.outings_end(self) -> Int {
+  @first_outing + if @timeline.spells.is_empty() { 2 } else { 6 }
+}
+
 pub type League {
   pub readonly max_players: Size,
   games: List<StoredGame>,
@@ -166,15 +185,20 @@ fn League.store(edit self, game: Game, tidied: [Tidied; 2]) {
   proved require tidied[0].is_of(game.home.shifts), tidied[1].is_of(game.away.shifts)
   claim @history == old @history + [game] and @max_players == old @max_players
 
-  timeline = Timeline.of(game)
+  (first_outing, timeline) = (@graph.outing_count(), Timeline.of(game))
   whole = Phase.whole(game, tidied, timeline, @max_players)
   proof crowds_of_turns_are_in_game(game, tidied, @max_players, whole.found.crowds)
-  whole.add_outing(0, edit @graph)
-  whole.add_outing(1, edit @graph)
-  own_squads = [
-    @squads.add(2 * @games.size, game.home.team, game.season, tidied[0].roster),
-    @squads.add(2 * @games.size + 1, game.away.team, game.season, tidied[1].roster),
-  ]
+  own_squads = if timeline.spells.is_empty() {
+    add_phase(edit @graph, edit @squads, whole, :even, game, tidied)
+  } else {
+    var latest: [Size; 2] = [0, 0]
+    for strength in Strength.all {
+      phase = whole.at(strength, tidied, timeline)
+      latest = add_phase(edit @graph, edit @squads, phase, strength, game, tidied)
+    }
+
+    latest
+  }
 
   spec before = @crowds
   @shifts += tidied[0].turns.size + tidied[1].turns.size
@@ -182,6 +206,7 @@ fn League.store(edit self, game: Game, tidied: [Tidied; 2]) {
   @games.push(StoredGame {
     season: game.season,
     squads: own_squads,
+    first_outing,
     crowds_end: @crowds.size,
     timeline,
   })
@@ -195,6 +220,24 @@ fn League.store(edit self, game: Game, tidied: [Tidied; 2]) {
   }
 }
 
+// Adds both teams' outings at one of the home team's strengths, and returns their squads.
+fn add_phase(
+  edit graph: Graph,
+  edit all: Squads,
+  phase: Phase,
+  strength: Strength,
+  game: Game,
+  tidied: [Tidied; 2],
+) -> [Size; 2] {
+  first = graph.outing_count()
+  phase.add_outing(0, edit graph)
+  phase.add_outing(1, edit graph)
+  [
+    all.add(first, game.home.team, strength, game.season, tidied[0].roster),
+    all.add(first + 1, game.away.team, strength.opposite(), game.season, tidied[1].roster),
+  ]
+}
+
 pub fn League.game_count(self) -> Size {
   claim result == @history.size
 
@@ -206,7 +249,7 @@ pub fn League.shift_count(self) -> Size { @shifts }
 // Estimates the memory that's in use, apart from the room that lists keep for growing.
 pub fn League.size_in_bytes(self) -> Int {
   // These are the sizes of a StoredGame and a Crowd.
-  records = @games.sum(game => 56 + game.timeline.size_in_bytes()) + 32 * @crowds.size
+  records = @games.sum(game => 64 + game.timeline.size_in_bytes()) + 32 * @crowds.size
   @graph.size_in_bytes() + @squads.size_in_bytes() + records
 }
 
@@ -236,11 +279,14 @@ pub simd fn League.on_floor(self, game: GameId, second: Second) -> OnFloor? {
   }
 
   stored = try @games.get(game)
-  (home_outing, away_outing) = (2 * game, 2 * game + 1)
-  @graph.prefetch_second(home_outing, second)
-  @graph.prefetch_second(away_outing, second)
-  home_search = @graph.start_search(home_outing, second)
-  away_search = @graph.start_search(away_outing, second)
+  reading = stored.timeline.at(second)
+  (short, time) = (reading.short, reading.clocks[Int(reading.strength())])
+  home_outing = stored.home_outing(reading.strength())
+  away_outing = home_outing + 1
+  @graph.prefetch_second(home_outing, time)
+  @graph.prefetch_second(away_outing, time)
+  home_search = @graph.start_search(home_outing, time)
+  away_search = @graph.start_search(away_outing, time)
   home_roster = @squads.all[stored.squads[0]].players
   away_roster = @squads.all[stored.squads[1]].players
   home_roster.prefetch(8)
@@ -249,23 +295,10 @@ pub simd fn League.on_floor(self, game: GameId, second: Second) -> OnFloor? {
   // All of that was done while the blocks were on their way.
   home_slots = @graph.finish_search(home_search)
   away_slots = @graph.finish_search(away_search)
-  home = players_on(
-    @graph,
-    home_outing,
-    second,
-    home_roster,
-    home_slots,
-    proof_only(@history[game].home),
-  )
-  away = players_on(
-    @graph,
-    away_outing,
-    second,
-    away_roster,
-    away_slots,
-    proof_only(@history[game].away),
-  )
-  short = stored.timeline.at(second).short
+  home =
+    players_on(@graph, home_outing, time, home_roster, home_slots, proof_only(@history[game].home))
+  away =
+    players_on(@graph, away_outing, time, away_roster, away_slots, proof_only(@history[game].away))
   is_flagged = home.size > strengths.limit(@max_players, short[0])
     or away.size > strengths.limit(@max_players, short[1])
   OnFloor { home, away, is_flagged, home_short: short[0], away_short: short[1] }
@@ -319,7 +352,7 @@ inline fn players_on(
 }
 
 // Returns the stretches with too many players, by game and then by time. A scope's team chooses the
-// games that it played in, whichever team had too many.
+// games that it played in, whichever team had too many. Its strength makes no difference.
 pub fn League.flagged(self, scope: Scope = Scope {}) -> List<Stretch> {
   claim terminates
   claim never panics
@@ -458,6 +491,10 @@ pub spec fn Scope.has_sheet(self, id: Int, game: Game, side: Int) -> Bool {
     and (@team is none or @team == sheet_of(game, side).team)
 }
 
+pub spec fn Scope.has_strength(self, game: Game, side: Int, second: Int) -> Bool {
+  @strength is none or @strength == strength_of(game, side, second)
+}
+
 spec fn Scope.has_outing(self, squad: Squad, outing: Int) -> Bool {
   @first_season <= squad.season <= @last_season
     and (@game is none or @game == outing / 2)
@@ -471,11 +508,16 @@ fn Scope.has_squad(self, squad: Squad) -> Bool {
 }
 
 // Returns those of a squad's outings that are in the scope.
-fn Scope.outings(self, squad: Squad) -> [Size] {
-  claim if squads.are_rising(squad.outings) { are_outings_of(result, squad, self) }
+fn League.outings(self, squad: Squad, scope: Scope) -> [Size] {
+  claim if squads.are_rising(squad.outings) { are_outings_of(result, squad, scope) }
 
-  if not @has_squad(squad) { return [] }
-  game = @game else return squad.outings
-  later = squad.outings[squad.outings.partition_point(outing => outing / 2 < game)..]
-  later[..later.partition_point(outing => outing / 2 == game)]
+  if not scope.has_squad(squad)
+      or not (scope.strength is none or scope.strength == squad.strength) {
+    return []
+  }
+
+  id = scope.game else return squad.outings
+  game = @games.get(id) else return []
+  later = squad.outings[squad.outings.partition_point(outing => outing < game.first_outing)..]
+  later[..later.partition_point(outing => outing < game.outings_end())]
 }

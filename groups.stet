@@ -35,8 +35,10 @@ pub spec fn League.shared_on_sheet(
   if not (0 <= outing < 2 * @history.size) { return 0 }
   (game, side) = (@history[outing / 2], outing % 2)
   if not scope.has_sheet(outing / 2, game, side) { return 0 }
-  moments(game, side, @max_players, measure)
-    .count(second => all_play(group, sheet_of(game, side), second))
+  moments(game, side, @max_players, measure).count(
+    second => scope.has_strength(game, side, second)
+      and all_play(group, sheet_of(game, side), second)
+  )
 }
 
 // Adds up the time in which all of these players were on the floor for one team, whoever else was.
@@ -81,7 +83,7 @@ fn League.squad_together(self, index: Size, scope: Scope, group: [PlayerId]) -> 
   }
 
   squad = @squads.all[index]
-  outings = scope.outings(squad)
+  outings = @outings(squad, scope)
   slots = squad.slots_of(group) else {
     prove every measure: Measure { @shared_in_squad(index, group, scope, measure) == 0 } by {
       strangers_share_nothing(self, index, group, scope, measure)
@@ -217,7 +219,7 @@ fn League.squad_partners(self, index: Size, scope: Scope, player: PlayerId) -> L
   claim @are_partners_in(result, index, player, scope)
 
   squad = @squads.all[index]
-  outings = scope.outings(squad)
+  outings = @outings(squad, scope)
   own = squad.slot_of(player) else return []
 
   totals = if squad.players.size <= covers.largest_roster {
@@ -250,7 +252,7 @@ inline fn League.map_squads<T: Owned>(
   scope: Scope,
   ask: pure fn(Size) -> T,
 ) -> List<T> {
-  if wanted.sum(index => Int(scope.outings(@squads.all[index]).size)) < outings_worth_threads {
+  if wanted.sum(index => Int(@outings(@squads.all[index], scope).size)) < outings_worth_threads {
     return wanted.map(index => ask(index))
   }
 
@@ -261,5 +263,5 @@ inline fn League.map_squads<T: Owned>(
 inline fn League.squads_in_scope(self, player: PlayerId, scope: Scope) -> List<Size> {
   claim @are_squads_of(result, player, scope)
 
-  @squads.with_player(player).filter(index => not scope.outings(@squads.all[index]).is_empty())
+  @squads.with_player(player).filter(index => not @outings(@squads.all[index], scope).is_empty())
 }

@@ -72,6 +72,7 @@ pub spec fn League.earned_on_sheet(self, outing: Int, cell: Cell, scope: Scope) 
 
   moments(game, side, @max_players, Measure { count: cell.count, is_flagged: false }).count(
     second => not is_crowded(game, @max_players, second)
+      and scope.has_strength(game, side, second)
       and cell.has_second(sheet_of(game, side), second)
   )
 }
@@ -238,7 +239,7 @@ inline fn League.members_by_team(self, scope: Scope) -> List<Team> {
     invariant (every i, team in teams { numbers.get(team.id) == i })
       and every id, i in numbers { i < teams.size and teams[i].id == id }
 
-    member = Member { players: squad.players, outings: scope.outings(squad) }
+    member = Member { players: squad.players, outings: @outings(squad, scope) }
     if not member.outings.is_empty() {
       number = numbers.get_or_insert(squad.team, teams.size)
       if number == teams.size {

@@ -1,7 +1,8 @@
 // A succinct interval graph of shifts: one bit string of entrances and exits, a packed link from
 // each exit to its entrance, and the gaps between their times. No overlap is stored.
 //
-// An *outing* is one team's half of a game. Outings lie end to end, and each starts a new block.
+// An *outing* is one team's time at one strength in a game. Outings lie end to end, and each starts
+// a new block.
 
 part moments, proofs/graph, proofs/totals
 
@@ -252,6 +253,12 @@ inline fn gaps_in(marks: Marks, block: Size) -> [Second; block_size] {
   var gaps = [Second(0); block_size]
   for k in 0..block_size { gaps[k] = times[k + 1] - times[k] }
   gaps
+}
+
+pub fn Graph.outing_count(self) -> Size {
+  claim result == @added.size
+
+  @paces.size
 }
 
 pub fn Graph.size_in_bytes(self) -> Int {

@@ -9,7 +9,7 @@ import ./graph { Added, Graph }
 import ./marks { Marks }
 import ./notes { FlaggedPart, Goal }
 import ./sheets { Game, Second }
-import ./strengths { Timeline }
+import ./strengths { Strength, Timeline }
 import ./stretches { Found }
 import ./sums
 import ./tally as tallies { Count, Measure }
@@ -43,6 +43,16 @@ pub fn Phase.whole(
   away = marks.arrange(tidied[1].turns, scored)
   found = stretches.find(home, away, timeline, max_players)
   Phase { teams: [home, away], goals: [game.home.goals, game.away.goals], found }
+}
+
+// The part of a whole game that's at one strength.
+pub fn Phase.at(self, strength: Strength, tidied: [Tidied; 2], timeline: Timeline) -> Phase {
+  goals = [timeline.goals_at(strength, @goals[0]), timeline.goals_at(strength, @goals[1])]
+  scored = goals[0] + goals[1]
+  home = marks.arrange(timeline.turns_at(strength, tidied[0].turns), scored)
+  away = marks.arrange(timeline.turns_at(strength, tidied[1].turns), scored)
+  found = stretches.at_strength(home, away, @found.crowds, timeline, strength)
+  Phase { teams: [home, away], goals, found }
 }
 
 // Adds one team's outing to the graph.

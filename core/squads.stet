@@ -1,11 +1,19 @@
-// Keeps each roster once for all the games in a row that a team played with it. A question about
-// some players then finds their slots once for a squad, and not for every game.
+// Keeps each roster once for all the games in a row that a team played with it, at each
+// strength. A question about some players then finds their slots once for a squad, and not for
+// every game.
 
 import ./sheets { PlayerId, TeamId }
+import ./strengths { Strength }
 import ./tidy { Slot, is_rising }
 
 // A player's index in `players` is their slot in each of the outings. Both lists are in order.
-pub data Squad { team: TeamId, season: Int, players: List<PlayerId>, outings: List<Size> = [] }
+pub data Squad {
+  team: TeamId,
+  strength: Strength,
+  season: Int,
+  players: List<PlayerId>,
+  outings: List<Size> = [],
+}
 
 pub fn Squad.slot_of(self, player: PlayerId) -> Slot? {
   claim if result is some(slot) { slot < @players.size and @players[slot] == player }
@@ -35,7 +43,7 @@ pub inline fn Squad.slots_of(self, group: [PlayerId]) -> List<Slot>? {
 
 pub type Squads {
   pub readonly all: List<Squad> = [],
-  latest: Map<TeamId, Size> = Map(),
+  latest: Map<(TeamId, Strength), Size> = Map(),
   by_player: Map<PlayerId, List<Size>> = Map(),
   pub readonly by_outing: ProofOnly<List<Size>> = proof_only([]),  // Each outing's squad.
 }
@@ -50,7 +58,9 @@ pub type Squads {
   }
   // A player is listed with just the squads that they're in, once each.
   claim are_listed(@by_player, @all, @all.size, [])
-  claim every team, index in @latest { index < @all.size and @all[index].team == team }
+  claim every key, index in @latest {
+    index < @all.size and @all[index].team == key.0 and @all[index].strength == key.1
+  }
 
 pub spec fn are_rising(numbers: [Size]) -> Bool {
   every j in 0..numbers.size {
@@ -92,21 +102,30 @@ pub fn Squads.new() -> Squads {
 }
 
 // Records who played in an outing, and returns their squad's index.
-pub fn Squads.add(edit self, outing: Size, team: TeamId, season: Int, roster: [PlayerId]) -> Size {
+pub fn Squads.add(
+  edit self,
+  outing: Size,
+  team: TeamId,
+  strength: Strength,
+  season: Int,
+  roster: [PlayerId],
+) -> Size {
   proved require outing == @by_outing.size, is_rising(roster)
   claim @by_outing == old @by_outing + [result]
   claim result < @all.size
     and @all[result].players == roster
     and @all[result].team == team
+    and @all[result].strength == strength
     and @all[result].season == season
   claim @all.size >= old @all.size
   claim every index, squad in old @all {
     @all[index].players == squad.players
       and @all[index].team == squad.team
+      and @all[index].strength == squad.strength
       and @all[index].season == squad.season
   }
 
-  if @latest.get(team) is some(index)
+  if @latest.get((team, strength)) is some(index)
       and @all[index].season == season
       and @all[index].players == roster {
     @all[index].outings.push(outing)
@@ -116,8 +135,8 @@ pub fn Squads.add(edit self, outing: Size, team: TeamId, season: Int, roster: [P
 
   list_players(edit @by_player, @all, roster)
   @by_outing = proof_only(@by_outing + [@all.size])
-  @latest[team] = @all.size
-  @all.push(Squad { team, season, players: roster, outings: [outing] })
+  @latest[(team, strength)] = @all.size
+  @all.push(Squad { team, strength, season, players: roster, outings: [outing] })
   @all.size - 1
 }
 

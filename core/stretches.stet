@@ -6,7 +6,7 @@ import masks
 import ./marks { Marks, block_size, entrance_bit }
 import ./notes { FlaggedPart }
 import ./sheets { Game, Second, Sheet, sheet_of }
-import ./strengths { Timeline, limit_of }
+import ./strengths { Strength, Timeline, limit_of }
 import ./tally { Tally }
 import ./tidy { Turn, count_on }
 import ./vectors
@@ -108,6 +108,26 @@ pub simd fn find(home: Marks, away: Marks, timeline: Timeline, max_players: Size
   home_parts = measure(home, 0, edit crowds)
   away_parts = measure(away, 1, edit crowds)
   proof same_times_flag_alike(joined, crowds)
+  Found { crowds, parts: [home_parts, away_parts] }
+}
+
+// Returns what's left of a game's stretches at one strength, by the clock that these marks go by.
+pub simd fn at_strength(
+  home: Marks,
+  away: Marks,
+  whole: [Crowd],
+  timeline: Timeline,
+  strength: Strength,
+) -> Found {
+  var pieces = whole.map(crowd => Crowd {
+    from: timeline.clock_at(strength, crowd.from),
+    to: timeline.clock_at(strength, crowd.to),
+  })
+
+  pieces.retain(piece => piece.from < piece.to)
+  var crowds = join(pieces)
+  home_parts = measure(home, 0, edit crowds)
+  away_parts = measure(away, 1, edit crowds)
   Found { crowds, parts: [home_parts, away_parts] }
 }
 

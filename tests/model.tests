@@ -2,8 +2,8 @@
 // package's.
 
 import floor {
-  Game, Lineup, OnFloor, Partner, PlayerId, Scope, Second, Shared, Sheet, Stretch, Tally, TeamId,
-  TooMany,
+  Game, Lineup, OnFloor, Partner, PlayerId, Scope, Second, Shared, Sheet, Strength, Stretch, Tally,
+  TeamId, TooMany,
 }
 
 // Who played the second that ends as the clock reaches `second`.
@@ -15,6 +15,11 @@ fn players(sheet: Sheet, second: Int) -> List<PlayerId> {
 fn short(sheet: Sheet, second: Int) -> Size {
   serving = sheet.penalties.filter(penalty => penalty.start < second and second <= penalty.end)
   min(Set.of(serving.map(penalty => penalty.player)).size, 2)
+}
+
+fn strength(ours: Sheet, theirs: Sheet, second: Int) -> Strength {
+  if short(ours, second) < short(theirs, second) { return :power_play }
+  if short(ours, second) > short(theirs, second) { :short_handed } else { :even }
 }
 
 fn is_over(sheet: Sheet, second: Int, max_players: Int) -> Bool {
@@ -95,6 +100,7 @@ pub fn ticks(games: [Game], max_players: Int, scope: Scope) -> List<Tick> {
     for (ours, theirs) in [(game.home, game.away), (game.away, game.home)] {
       if not is_wanted(scope, id, game, ours) { continue }
       for second in 1..=length(game) {
+        if scope.strength is some(only) and only != strength(ours, theirs, second) { continue }
         all.push(Tick {
           team: ours.team,
           players: players(ours, second),

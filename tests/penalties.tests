@@ -1,5 +1,12 @@
-import floor { Game, OnFloor, PlayerId, Second, Shift, Stretch }
-import ./samples { game, league_of, penalty, shift }
+import floor {
+  Game, Lineup, OnFloor, Partner, PlayerId, Scope, Second, Shared, Shift, Strength, Stretch, Tally,
+}
+import random
+import ./samples { game, league_of, penalty, shift, tally }
+
+const even = Scope { strength: :even }
+const power_play = Scope { strength: :power_play }
+const short_handed = Scope { strength: :short_handed }
 
 fn players(first: PlayerId, last: PlayerId) -> List<PlayerId> {
   List.filled_by(last - first + 1, i => first + PlayerId(i))
@@ -91,7 +98,7 @@ test "a team is never more than two short" {
 }
 
 test "six players on a penalty kill are flagged" {
-  expect league_of([game_a(back_on: 140)]).flagged()
+  expect league_of([game_a(back_on: 140)]).flagged(each(Scope {}, even, power_play, short_handed))
     == [Stretch { game: 0, from: 140, to: 150, most_home: 6, most_away: 6, too_many: :home }]
 }
 
@@ -107,4 +114,84 @@ test "a limit stops at zero, so an empty floor is never too many" {
   played.home.penalties = [penalty(7, 0, 30), penalty(8, 0, 30)]
   expect league_of([played], max_players: each(0, 1, 2)).flagged()
     == [Stretch { game: 0, from: 10, to: 20, most_home: 1, most_away: 0, too_many: :home }]
+}
+
+test "a group's time and goals are split by strength, as its own side saw it" {
+  league = league_of([each(game_a(), untidy_game_a())])
+  expect league.together([2, 3]) == Shared { total: tally(300, 2, 2) }
+  expect league.together([2, 3], even) == Shared { total: tally(210, 2, 1) }
+  expect league.together([2, 3], short_handed) == Shared { total: tally(90, 0, 1) }
+  expect league.together([2, 3], power_play) == Shared {}
+  expect league.together([21, 22], power_play) == Shared { total: tally(90, 1, 0) }
+  expect league.together([21, 22], even) == Shared { total: tally(210, 1, 2) }
+  expect league.partners(2, short_handed) == [1, 3, 4, 5].map(id => Partner {
+    player: PlayerId(id),
+    shared: Shared { total: tally(90, 0, 1) },
+  })
+}
+
+fn lineup(team: u32, first: PlayerId, last: PlayerId, fared: Tally) -> Lineup {
+  Lineup { team, players: players(first, last), tally: fared }
+}
+
+test "a ranking and its minimum count just the seconds at its strength" {
+  league = league_of([each(game_a(), untidy_game_a())])
+  expect league.rank_lineups(0, even)
+    == [lineup(1, 1, 6, tally(210, 2, 1)), lineup(2, 21, 26, tally(210, 1, 2))]
+  expect league.rank_lineups(each(0, 90), power_play) == [lineup(2, 21, 26, tally(90, 1, 0))]
+  expect league.rank_lineups(91, power_play) == []
+  expect league.rank_groups(2, 0, short_handed).map(row => row.tally)
+    == List.filled(10, tally(90, 0, 1))
+  expect league.rank_lineups(0) == [
+    lineup(1, 1, 6, tally(210, 2, 1)),
+    lineup(2, 21, 26, tally(300, 2, 2)),
+    lineup(1, 1, 5, tally(90, 0, 1)),
+  ]
+}
+
+test "a flag on a penalty kill is shown in shared time, and left out of both teams' rankings" {
+  league = league_of([game_a(back_on: 140)])
+  expect league.together([2, 3], short_handed)
+    == Shared { total: tally(90, 0, 1), flagged: tally(10, 0, 1) }
+  expect league.rank_lineups(0, power_play) == [lineup(2, 21, 26, tally(80, 0, 0))]
+}
+
+test "teams that are equally short are at even strength" {
+  league = league_of([rough_game()])
+  expect [short_handed, even, power_play].map(scope => league.together([1], scope).total)
+    == [tally(110, 0, 0), tally(40, 0, 0), tally(50, 0, 0)]
+}
+
+test "each side of a team that plays itself has its own strength" {
+  var played = game_a()
+  played.away.team = 1
+  league = league_of([played])
+  expect league.rank_lineups(0, Scope { ..power_play, team: 1 })
+    == [lineup(1, 21, 26, tally(90, 1, 0))]
+  expect league.rank_lineups(0, Scope { ..short_handed, team: 1 })
+    == [lineup(1, 1, 5, tally(90, 0, 1))]
+}
+
+test "a game with no penalties is all at even strength" {
+  league = league_of([game_a(), game(line(1, 6, 50), scored: [50]), game_a()])
+  expect league.together([1], Scope { ..even, game: 1 }).total == tally(50, 1, 0)
+  expect league.together([1], Scope { ..each(power_play, short_handed), game: 1 }) == Shared {}
+}
+
+test "the three strengths add up to the answer with none named" (seed: u32) {
+  var rng = random.new(seed)
+  league = league_of(samples.random_games(edit rng), rng.between(0, 5))
+  whole = Scope { ..samples.random_scope(edit rng), strength: none }
+  group = List.filled_by(rng.between(1, 2), _ => PlayerId(rng.below(10)))
+  var shared = Shared {}, rows = Map<(u32, List<PlayerId>), Tally>()
+  for strength in Strength.all {
+    shared.add(league.together(group, Scope { ..whole, strength }))
+    for row in league.rank_groups(group.size, 0, Scope { ..whole, strength }) {
+      rows.get_or_insert((row.team, row.players), Tally {}).add(row.tally)
+    }
+  }
+
+  expect shared == league.together(group, whole)
+  expect rows
+    == Map.of(league.rank_groups(group.size, 0, whole), row => ((row.team, row.players), row.tally))
 }

@@ -1,6 +1,8 @@
 // Games for the tests.
 
-import floor { Game, League, Penalty, PlayerId, Scope, Second, Sheet, Shift, Tally, TeamId }
+import floor {
+  Game, League, Penalty, PlayerId, Scope, Second, Sheet, Shift, Strength, Tally, TeamId,
+}
 import random
 
 // No random game goes on past this second.
@@ -82,5 +84,6 @@ pub fn random_scope(edit rng: random.Rng) -> Scope {
   if rng.chance(0.2) { scope.last_season = rng.between(2024, 2026) }
   if rng.chance(0.3) { scope.team = TeamId(rng.between(1, 3)) }
   if rng.chance(0.2) { scope.game = rng.between(-1, 3) }
+  if rng.chance(0.5) { scope.strength = Strength.all[rng.below(3)] }
   scope
 }
