@@ -1,7 +1,7 @@
 // Times the load in TICKET.md: a statistician adds 50 seasons, and then asks about them. An
 // argument can choose another shape of league, from shapes.stet.
 
-import floor { League, Lineup, PlayerId, Scope, Second, Shared, Tally, TeamId }
+import floor { League, Lineup, PlayerId, Scope, Second, Shared, Strength, Tally, TeamId }
 import random
 import ../demo/invented
 import ./shapes { Shape }
@@ -68,7 +68,15 @@ fn ask(league: League, shape: Shape, edit rng: random.Rng) -> Duration {
     rank(league, Scope { team: TeamId(i + 1) }, edit digest)
   })
 
-  spent + time("rankings of the league", 1, (_, edit digest) => rank(league, Scope {}, edit digest))
+  spent += time(
+    "rankings of the league",
+    1,
+    (_, edit digest) => rank(league, Scope {}, edit digest),
+  )
+  if shape != :penalties { return spent }
+  spent + time("rankings by strength", Strength.all.size, (i, edit digest) => {
+    rank(league, Scope { strength: Strength.all[i] }, edit digest)
+  })
 }
 
 fn season(year: Int) -> Scope { Scope { first_season: year, last_season: year } }

@@ -9,6 +9,7 @@ import ../demo/invented
 // - `tenths` counts tenths of a second, so its gaps are long.
 // - `call_ups` dresses three of 20 spare runners in each game, so no two rosters are alike.
 // - `crowded` has three sets of runners take turns, which makes a roster of 46.
+// - `penalties` has a dozen in each game.
 pub table Shape | seasons: Int | ticks: Int {
   usual         | 50           | 1
   tiny          | 1            | 1
@@ -16,9 +17,11 @@ pub table Shape | seasons: Int | ticks: Int {
   tenths        | 10           | 10
   call_ups      | 10           | 1
   crowded       | 10           | 1
+  penalties     | 50           | 1
 }
 
 pub fn Shape.season(self, year: Int, edit rng: random.Rng) -> List<Game> {
+  if self == :penalties { return invented.season_with_penalties(year, edit rng) }
   var games = invented.season(year, edit rng)
   if self == :tiny { games.truncate(1) }
   for edit game in games {
@@ -31,7 +34,7 @@ pub fn Shape.season(self, year: Int, edit rng: random.Rng) -> List<Game> {
 
 fn Shape.reshape(self, edit sheet: Sheet, edit rng: random.Rng) {
   match self {
-    :usual => {}
+    :usual | :penalties => {}
     :tiny => sheet.shifts.retain(shift => shift.enter < 120)
     :shuffled => rng.shuffle(edit sheet.shifts)
     :tenths => {

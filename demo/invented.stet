@@ -1,7 +1,7 @@
 // Invents seasons of box lacrosse, for the demo and the benchmark. Each game is four quarters of 15
 // minutes. Five runners change often and one at a time, in front of a goalie who stays on.
 
-import floor { Game, PlayerId, Second, Sheet, Shift, TeamId }
+import floor { Game, Penalty, PlayerId, Second, Sheet, Shift, TeamId }
 import random
 
 pub const team_count = 10
@@ -33,6 +33,56 @@ pub fn season(year: Int, edit rng: random.Rng) -> List<Game> {
   }
 
   games
+}
+
+const penalties_per_team = 6
+const penalty_seconds = 120
+
+// The same kind of season, with a dozen penalties in each game.
+pub fn season_with_penalties(year: Int, edit rng: random.Rng) -> List<Game> {
+  var games = season(year, edit rng)
+  for edit game in games {
+    penalize(edit game.home, year, edit game.away.goals, edit rng)
+    penalize(edit game.away, year, edit game.home.goals, edit rng)
+  }
+
+  games
+}
+
+// Each penalty leaves one of the runners' spots empty, and may overlap the next.
+fn penalize(edit ours: Sheet, year: Int, edit allowed: List<Second>, edit rng: random.Rng) {
+  window = (game_seconds - penalty_seconds) / penalties_per_team
+  first_spot = rng.below(spots)
+  for i in 0..penalties_per_team {
+    spot = (first_spot + i) % spots
+    start = Second(i * window + rng.below(window))
+    var end = start + penalty_seconds
+
+    // A goal sets the player free early.
+    if rng.chance(0.4) {
+      end = start + Second(rng.between(1, penalty_seconds))
+      allowed.push(end)
+    }
+
+    ours.penalties.push(Penalty { player: player(ours.team, year, 2 + spot), start, end })
+    ours.shifts = without(ours.shifts, spot, start, end)
+  }
+}
+
+// Cuts a time out of the shifts of one spot's runners.
+fn without(shifts: [Shift], spot: Int, start: Second, end: Second) -> List<Shift> {
+  var kept = List<Shift>()
+  for shift in shifts {
+    if number(shift.player) == 1 or (number(shift.player) - 2) % spots != spot {
+      kept.push(shift)
+      continue
+    }
+
+    if shift.enter < start { kept.push(Shift { ..shift, exit: min(shift.exit, start) }) }
+    if shift.exit > end { kept.push(Shift { ..shift, enter: max(shift.enter, end) }) }
+  }
+
+  kept
 }
 
 fn sheet(team: TeamId, year: Int, edit rng: random.Rng) -> Sheet {

@@ -8,3 +8,15 @@ test "an invented season takes under four bytes a shift, and its best pair is fo
   best = league.rank_groups(2, min_seconds: 3 * 3600, scope: Scope { team: 1 })[0]
   expect best.players.map(number) == [4, 6]
 }
+
+test "with penalties, a team scores faster on the power play than it allows" {
+  var league = League.new(), rng = random.new(1)
+  for game in season_with_penalties(2026, edit rng) {
+    expect game.home.penalties.size + game.away.penalties.size == 12
+    _ = league.add_game(game)
+  }
+
+  goalie = league.together([player(1, 2026, 1)], Scope { strength: :power_play })
+  expect goalie.total.goals_for > goalie.total.goals_against
+  expect 10 * goalie.flagged.seconds < goalie.total.seconds
+}

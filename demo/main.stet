@@ -1,6 +1,6 @@
 // Loads three invented seasons, and asks what a team's statistician would.
 
-import floor { League, Lineup, PlayerId, Scope, Tally }
+import floor { League, Lineup, PlayerId, Scope, Strength, Tally }
 import random
 import ./invented
 
@@ -9,7 +9,7 @@ const team = 1
 fn main() {
   var league = League.new(), rng = random.new(1)
   for year in 2024..=2026 {
-    for game in invented.season(year, edit rng) { _ = league.add_game(game) }
+    for game in invented.season_with_penalties(year, edit rng) { _ = league.add_game(game) }
   }
 
   Console.print(
@@ -18,16 +18,27 @@ fn main() {
   )
 
   ours = Scope { team }
-  Console.print("\nTeam {team}'s best pairs, with ten hours or more:")
-  print_rows(league.rank_groups(2, min_seconds: 10 * 3600, scope: ours).first_items(3))
+  Console.print("\nTeam {team}'s best pairs at even strength, with five hours or more:")
+  even = Scope { ..ours, strength: :even }
+  print_rows(league.rank_groups(2, min_seconds: 5 * 3600, scope: even).first_items(3))
+
+  Console.print("\nIts best penalty killers, with an hour or more:")
+  killing = Scope { ..ours, strength: :short_handed }
+  print_rows(league.rank_groups(2, min_seconds: 3600, scope: killing).first_items(3))
 
   Console.print("\nIts best whole lineups, with half an hour or more:")
   print_rows(league.rank_lineups(min_seconds: 1800, scope: ours).first_items(3))
 
   pair = [invented.player(team, 2025, 4), invented.player(team, 2025, 6)]
-  shared = league.together(pair, Scope { first_season: 2025, last_season: 2025 })
+  season = Scope { first_season: 2025, last_season: 2025 }
+  shared = league.together(pair, season)
   Console.print("\n{numbers(pair)} in 2025: {summary(shared.total)}")
-  Console.print("Of that, flagged:  {summary(shared.flagged)}")
+  for strength in Strength.all {
+    part = league.together(pair, Scope { ..season, strength })
+    Console.print("  {strength.name.replace("_", " ").pad_end(13)}{summary(part.total)}")
+  }
+
+  Console.print("Of it, flagged:{summary(shared.flagged)}")
 
   Console.print("\n{numbers(pair[..1])} played most with:")
   for partner in league.partners(pair[0]).first_items(3) {
@@ -38,8 +49,11 @@ fn main() {
   Console.print("\n{stretches.size} stretches of its games had too many players. The first:")
   for stretch in stretches.first_items(1) {
     seen = league.on_floor(stretch.game, stretch.to) else panic("a stretch is in a game")
-    Console.print("  game {stretch.game}, {clock(stretch.from)} to {clock(stretch.to)}")
-    Console.print("  home  {numbers(seen.home)}\n  away  {numbers(seen.away)}")
+    Console.print(
+      "  game {stretch.game}, {clock(stretch.from)} to {clock(stretch.to)}, too many: {stretch.too_many.name}"
+    )
+    Console.print("  home, {seen.home_short} short: {numbers(seen.home)}")
+    Console.print("  away, {seen.away_short} short: {numbers(seen.away)}")
   }
 }
 
