@@ -191,9 +191,10 @@ fn League.store(edit self, game: Game, tidied: [Tidied; 2]) {
   own_squads = if timeline.spells.is_empty() {
     add_phase(edit @graph, edit @squads, whole, :even, game, tidied)
   } else {
+    (home, away) = (timeline.split(tidied[0].turns), timeline.split(tidied[1].turns))
     var latest: [Size; 2] = [0, 0]
     for strength in Strength.all {
-      phase = whole.at(strength, tidied, timeline)
+      phase = whole.at(strength, home[Int(strength)], away[Int(strength)], timeline)
       latest = add_phase(edit @graph, edit @squads, phase, strength, game, tidied)
     }
 

@@ -13,7 +13,7 @@ import ./strengths { Strength, Timeline }
 import ./stretches { Found }
 import ./sums
 import ./tally as tallies { Count, Measure }
-import ./tidy { Tidied }
+import ./tidy { Tidied, Turn }
 
 // Each pair has the home team's and then the away team's.
 pub data Phase { teams: [Marks; 2], goals: [List<Second>; 2], found: Found }
@@ -45,12 +45,18 @@ pub fn Phase.whole(
   Phase { teams: [home, away], goals: [game.home.goals, game.away.goals], found }
 }
 
-// The part of a whole game that's at one strength.
-pub fn Phase.at(self, strength: Strength, tidied: [Tidied; 2], timeline: Timeline) -> Phase {
+// The part of a whole game that's at one strength, given the turns that are.
+pub fn Phase.at(
+  self,
+  strength: Strength,
+  home_turns: [Turn],
+  away_turns: [Turn],
+  timeline: Timeline,
+) -> Phase {
   goals = [timeline.goals_at(strength, @goals[0]), timeline.goals_at(strength, @goals[1])]
   scored = goals[0] + goals[1]
-  home = marks.arrange(timeline.turns_at(strength, tidied[0].turns), scored)
-  away = marks.arrange(timeline.turns_at(strength, tidied[1].turns), scored)
+  home = marks.arrange(home_turns, scored)
+  away = marks.arrange(away_turns, scored)
   found = stretches.at_strength(home, away, @found.crowds, timeline, strength)
   Phase { teams: [home, away], goals, found }
 }

@@ -155,17 +155,21 @@ pub inline fn Timeline.clock_at(self, strength: Strength, second: Second) -> Sec
   @at(second).clocks[Int(strength)]
 }
 
-// Returns the turns that have some time at a strength, by its clock. A turn stays in one piece,
+// Returns the turns that have some time at each strength, by its clock. A turn stays in one piece,
 // however often the strength changes during it.
-pub fn Timeline.turns_at(self, strength: Strength, turns: [Turn]) -> List<Turn> {
-  var timed = turns.map(turn => Turn {
-    slot: turn.slot,
-    enter: @clock_at(strength, turn.enter),
-    exit: @clock_at(strength, turn.exit),
-  })
+pub fn Timeline.split(self, turns: [Turn]) -> [List<Turn>; 3] {
+  var parts = [List<Turn>(), List<Turn>(), List<Turn>()]
+  for edit part in parts { part.reserve(turns.size) }
+  for turn in turns {
+    (enters, exits) = (@at(turn.enter).clocks, @at(turn.exit).clocks)
+    for k in 0..3 {
+      if enters[k] < exits[k] {
+        parts[k].push(Turn { slot: turn.slot, enter: enters[k], exit: exits[k] })
+      }
+    }
+  }
 
-  timed.retain(turn => turn.enter < turn.exit)
-  timed
+  parts
 }
 
 // Returns the goals that were scored at a strength, by its clock.

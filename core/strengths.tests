@@ -31,10 +31,11 @@ test "a clock can run for as long as a game" {
 test "a turn stays whole on each clock that ran during it" {
   line = timeline([(10, 20), (30, 40)], [])
   turns = [Turn { slot: 0, enter: 5, exit: 50 }, Turn { slot: 1, enter: 20, exit: 30 }]
-  expect line.turns_at(:even, turns)
+  parts = line.split(turns)
+  expect parts[Int(Strength.even)]
     == [Turn { slot: 0, enter: 5, exit: 30 }, Turn { slot: 1, enter: 10, exit: 20 }]
-  expect line.turns_at(:short_handed, turns) == [Turn { slot: 0, enter: 0, exit: 20 }]
-  expect line.turns_at(:power_play, turns) == []
+  expect parts[Int(Strength.short_handed)] == [Turn { slot: 0, enter: 0, exit: 20 }]
+  expect parts[Int(Strength.power_play)] == []
 }
 
 test "a goal as a penalty starts or ends is on the clock that was running" {
