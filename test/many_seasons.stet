@@ -2,7 +2,7 @@
 // they went in. The other tests' leagues are too small to show a mistake in a large offset, and
 // only this one runs on real threads.
 
-import floor { Game, League, PlayerId, Scope, Second, Sheet, Tally }
+import floor { Game, League, PlayerId, Scope, Second, Sheet, Strength, Tally }
 import parallel
 import random
 import ../demo/invented
@@ -49,22 +49,54 @@ fn confirm_rankings(league: League, scope: Scope, lineups: Totals, name: Str) {
 }
 
 // Several callers ask one League at the same time.
-fn confirm_pairs(league: League, lineups: Totals, edit rng: random.Rng) {
+fn confirm_pairs(league: League, scope: Scope, lineups: Totals, edit rng: random.Rng) {
   pairs = ledger.groups(lineups, 2)
   ranking = ledger.ranked(pairs, 0)
-  answers = parallel.filled_by(3, _ => league.rank_groups(2, min_seconds: 0))
+  answers = parallel.filled_by(3, _ => league.rank_groups(2, min_seconds: 0, scope: scope))
   confirm(answers.all(answer => answer == ranking), "pairs, when several callers ask at once")
   for pair in rng.sample(pairs.keys(), 200) {
-    confirm(league.together(pair.players) == pairs[pair], "the pair {pair.players}")
+    confirm(league.together(pair.players, scope) == pairs[pair], "the pair {pair.players}")
   }
 
   for single in rng.sample(ledger.groups(lineups, 1).keys(), 40) {
     player = single.players[0]
-    confirm(league.partners(player) == ledger.partners(pairs, player), "{player}'s partners")
+    confirm(league.partners(player, scope) == ledger.partners(pairs, player), "{player}'s partners")
+  }
+}
+
+// Fifty more seasons, with a dozen penalties in each game.
+fn confirm_strengths() {
+  scopes = [Scope {}].list() + Strength.all.map(strength => Scope { strength })
+  var league = League.new(), rng = random.new(3), lineups = scopes.map(_ => Totals())
+  for year in 1977..=2026 {
+    for game in invented.season_with_penalties(year, edit rng) {
+      id = league.add_game(game)
+      for i, scope in scopes {
+        ledger.add_game(edit lineups[i], game, invented.game_seconds, scope.strength)
+      }
+
+      end = game.home.penalties[rng.below(game.home.penalties.size)].end
+      for second in [end, end + 1] {
+        seen = league.on_floor(id, second)
+        confirm(seen?.home == playing(game.home, second), "the home team in game {id}")
+        confirm(seen?.away == playing(game.away, second), "the away team in game {id}")
+      }
+    }
+  }
+
+  confirm(
+    league.size_in_bytes() < 11 * league.shift_count() / 2,
+    "the size of a shift with penalties",
+  )
+  for i, scope in scopes {
+    confirm_rankings(league, scope, lineups[i], scope.strength?.name else "every strength")
+    confirm_pairs(league, scope, lineups[i], edit rng)
   }
 }
 
 fn main() {
+  confirm_strengths()
+
   var lineups = Totals(), last_lineups = Totals()
   var league = League.new(), rng = random.new(2), goalies = Map<PlayerId, Tally>()
   for year in 1977..=2026 {
@@ -89,7 +121,7 @@ fn main() {
 
   confirm_rankings(league, Scope {}, lineups, "the league")
   confirm_rankings(league, Scope { first_season: 2026 }, last_lineups, "the last season")
-  confirm_pairs(league, lineups, edit rng)
+  confirm_pairs(league, Scope {}, lineups, edit rng)
 
   // With one team, it's that team's pools that are shared among the cores.
   lineups.retain((lineup, _) => lineup.team == 3)

@@ -57,6 +57,10 @@ fn uneven_sheet(team: u32, roster_size: Size, edit rng: random.Rng) -> Sheet {
     for _ in 0..4 {
       exit = Second(min(enter + rng.below(1 << rng.between(1, widest_wait)), most))
       sheet.shifts.push(shift(PlayerId(2 * rng.below(roster_size)) + team, enter, exit))
+      if rng.chance(0.02) {
+        sheet.penalties.push(penalty(PlayerId(2 * rng.below(4)) + team, enter, exit))
+      }
+
       if exit > 0 and rng.chance(0.2) { sheet.goals.push(exit) }
       enter = exit
     }
@@ -120,4 +124,14 @@ test "one second can have more goals than a u16 counts" {
   league = league_of([game([shift(1, 0, 30), shift(2, 30, 60)], scored: goals)])
   expect league.together([1]).total == tally(30, 70_000, 0)
   expect league.rank_lineups(0).map(row => row.tally) == [tally(30, 70_000, 0), tally(30, 0, 0)]
+}
+
+test "a penalty can last as long as a game, and be served by hundreds at once" {
+  var longest = game([shift(1, 0, most)], [shift(most, 0, most)], scored: [1, most - 1, most])
+  longest.away.penalties = List.filled_by(300, i => penalty(PlayerId(2 + i), 1, most))
+  league = league_of([longest, longest])
+  expect league.on_floor(1, most)?.away_short == 2
+  expect league.together([1], Scope { strength: :even }).total == tally(2, 2, 0)
+  expect league.rank_lineups(0, Scope { strength: :short_handed })
+    == [Lineup { team: 2, players: [most], tally: tally(2 * Int(most - 1), 0, 4) }]
 }

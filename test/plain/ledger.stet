@@ -1,7 +1,7 @@
 // A plain version that's quick enough for fifty seasons. It goes through each sheet a second at a
 // time, keeps a total for each lineup, and calls nothing of the package's.
 
-import floor { Game, Lineup, Partner, PlayerId, Shared, Sheet, Tally, TeamId }
+import floor { Game, Lineup, Partner, PlayerId, Shared, Sheet, Strength, Tally, TeamId }
 
 pub data Group { team: TeamId, players: List<PlayerId> }
 
@@ -9,8 +9,8 @@ pub type Totals = Map<Group, Shared>
 
 const max_players = 6
 
-// For each second, a bit for each of the roster's players who was on.
-data Presence { roster: List<PlayerId>, by_second: List<u64> }
+// For each second, a bit for each of the roster's players who was on, and how short they were.
+data Presence { roster: List<PlayerId>, by_second: List<u64>, short: List<Int> }
 
 fn Presence.of(sheet: Sheet, length: Size) -> Presence {
   roster = Set.of(sheet.shifts.map(shift => shift.player)).keys().sorted()
@@ -20,7 +20,13 @@ fn Presence.of(sheet: Sheet, length: Size) -> Presence {
     for second in shift.enter + 1..=shift.exit { by_second[second] |= u64(1) << bit }
   }
 
-  Presence { roster, by_second }
+  // No player of an invented game serves two penalties at once.
+  var short = List.filled(length + 1, 0)
+  for penalty in sheet.penalties {
+    for second in penalty.start + 1..=penalty.end { short[second] = min(short[second] + 1, 2) }
+  }
+
+  Presence { roster, by_second, short }
 }
 
 fn chosen(players: [PlayerId], bits: u64) -> List<PlayerId> {
@@ -47,12 +53,18 @@ fn add(edit shared: Shared, more: Shared) {
   }
 }
 
-pub fn add_game(edit lineups: Totals, game: Game, length: Size) {
+fn strength(ours: Int, theirs: Int) -> Strength {
+  if ours < theirs { :power_play } else if ours > theirs { :short_handed } else { :even }
+}
+
+pub fn add_game(edit lineups: Totals, game: Game, length: Size, only: Strength? = none) {
   sheets = [game.home, game.away]
   present = [Presence.of(game.home, length), Presence.of(game.away, length)]
   flags = List.filled_by(
     length + 1,
-    second => present.any(team => team.by_second[second].count_ones() > max_players),
+    second => present.any(
+      team => team.by_second[second].count_ones() > max_players - team.short[second]
+    ),
   )
   for side, sheet in sheets {
     var ticks = List.filled(length + 1, Tally { seconds: 1 })
@@ -62,15 +74,21 @@ pub fn add_game(edit lineups: Totals, game: Game, length: Size) {
     on = present[side].by_second
     var stint = Shared {}
     for second in 1..=length {
-      add(edit stint, Shared {
-        total: ticks[second],
-        flagged: if flags[second] { ticks[second] } else { Tally {} },
-      })
+      if only is none
+          or only == strength(present[side].short[second], present[1 - side].short[second]) {
+        add(edit stint, Shared {
+          total: ticks[second],
+          flagged: if flags[second] { ticks[second] } else { Tally {} },
+        })
+      }
 
       if on.get(second + 1) == on[second] { continue }
 
       lineup = Group { team: sheet.team, players: chosen(present[side].roster, on[second]) }
-      if on[second] != 0 { add(edit lineups.get_or_insert(lineup, Shared {}), stint) }
+      if on[second] != 0 and stint != Shared {} {
+        add(edit lineups.get_or_insert(lineup, Shared {}), stint)
+      }
+
       stint = Shared {}
     }
   }
