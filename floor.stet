@@ -12,11 +12,11 @@ import ./core/marks { Marks }
 import ./core/phases { Phase }
 import ./core/sheets { sheet_of }
 import ./core/squads { Squad, Squads }
-import ./core/strengths { Timeline, limit_of, short_by, strength_of }
+import ./core/strengths { Timeline, clock, limit_of, short_by, strength_of }
 import ./core/stretches { Crowd }
 import ./core/sums
 import ./core/tally as tallies { measured }
-import ./core/tidy { Slot, Tidied, are_playing, are_turns_of, head_count }
+import ./core/tidy { Slot, Tidied, Turn, are_playing, head_count }
 import ./core/vectors
 
 pub type PlayerId = sheets.PlayerId
@@ -101,30 +101,35 @@ pub type League {
   crowds: List<Crowd>,
   shifts: Size,
   pub readonly history: ProofOnly<List<Game>> = proof_only([]),  // Every game, as it was added.
+  origins: ProofOnly<List<Origin>> = proof_only([]),
 }
-  claim @games.size == @history.size and @graph.added.size == 2 * @games.size
-  claim @squads.by_outing.size == 2 * @games.size and every id, game in @games {
-    @squads.by_outing[2 * id] == game.squads[0] and @squads.by_outing[2 * id + 1] == game.squads[1]
-  }
-  // Each player's stored turns have just the seconds that their shifts did.
+  claim @games.size == @history.size and @origins.size == outings_before(@games, @games.size)
+  claim @graph.added.size == @origins.size and @squads.by_outing.size == @origins.size
+  claim are_origins(@origins, @games)
   claim every id, game in @history {
-    is_sheet(@squads.all, @games[id].squads[0], @graph.added[2 * id].marks, game.home)
-      and is_sheet(@squads.all, @games[id].squads[1], @graph.added[2 * id + 1].marks, game.away)
+    is_sheet(@squads.all, @games[id].squads[0], game.season, game.home)
+      and is_sheet(@squads.all, @games[id].squads[1], game.season, game.away)
       and @games[id].season == game.season
-      and @squads.all[@games[id].squads[0]].season == game.season
-      and @squads.all[@games[id].squads[1]].season == game.season
+      and @games[id].timeline.game == game
   }
-  claim every id, game in @history { @games[id].timeline.game == game }
+  // At an outing's strength, each player's stored turns have just the seconds that their shifts
+  // did. Each place has just its own seconds and goals, and just the flagged ones are noted as
+  // flagged.
+  claim every outing, origin in @origins {
+    is_outing(
+      @squads.all,
+      @squads.by_outing[outing],
+      @graph.added[outing],
+      @history[origin.game],
+      origin.number,
+      @max_players,
+    )
+  }
   // A game's crowds have just the seconds at which a team had too many players.
   claim first_crowd(@games, @games.size) == @crowds.size
   claim every id, game in @history {
     first_crowd(@games, id) <= @games[id].crowds_end <= @crowds.size
       and are_crowds_in(game, @max_players, @crowds[first_crowd(@games, id)..@games[id].crowds_end])
-  }
-  // Each place has just its own seconds and goals, and just the flagged ones are noted as flagged.
-  claim every id, game in @history {
-    is_tallied(@graph.added[2 * id], game, 0, @max_players)
-      and is_tallied(@graph.added[2 * id + 1], game, 1, @max_players)
   }
 
 // The seconds that count toward one of a team's numbers: all of them, or one for each goal.
@@ -149,12 +154,6 @@ pub spec fn has_too_many(sheet: Sheet, max_players: Int, second: Int) -> Bool {
 
 pub spec fn ever_has_too_many(sheet: Sheet, max_players: Int, from: Int, to: Int) -> Bool {
   any second in from + 1..to + 1 { has_too_many(sheet, max_players, second) }
-}
-
-spec fn is_sheet(squads: [Squad], index: Size, team: Marks, sheet: Sheet) -> Bool {
-  index < squads.size
-    and squads[index].team == sheet.team
-    and are_turns_of(squads[index].players, team.turns, sheet.shifts)
 }
 
 // A stretch is flagged if either team has more on the floor than `max_players`, less the number
@@ -188,18 +187,8 @@ fn League.store(edit self, game: Game, tidied: [Tidied; 2]) {
   (first_outing, timeline) = (@graph.outing_count(), Timeline.of(game))
   whole = Phase.whole(game, tidied, timeline, @max_players)
   proof crowds_of_turns_are_in_game(game, tidied, @max_players, whole.found.crowds)
-  own_squads = if timeline.spells.is_empty() {
-    add_phase(edit @graph, edit @squads, whole, :even, game, tidied)
-  } else {
-    (home, away) = (timeline.split(tidied[0].turns), timeline.split(tidied[1].turns))
-    var latest: [Size; 2] = [0, 0]
-    for strength in Strength.all {
-      phase = whole.at(strength, home[Int(strength)], away[Int(strength)], timeline)
-      latest = add_phase(edit @graph, edit @squads, phase, strength, game, tidied)
-    }
-
-    latest
-  }
+  own_squads =
+    add_phases(edit @graph, edit @squads, whole, timeline, game, tidied, proof_only(@max_players))
 
   spec before = @crowds
   @shifts += tidied[0].turns.size + tidied[1].turns.size
@@ -213,12 +202,59 @@ fn League.store(edit self, game: Game, tidied: [Tidied; 2]) {
   })
 
   @history = proof_only(@history + [game])
+  @origins = proof_only(@origins + origins_of(@games.size - 1, @graph.added.size - first_outing))
+  proof one_more_game(old @origins, old @games, @origins, @games)
 
   prove @crowds[before.size..@crowds.size] == whole.found.crowds
   prove every id in 0..@games.size - 1 {
     @crowds[first_crowd(@games, id)..@games[id].crowds_end]
       == before[first_crowd(old @games, id)..(old @games)[id].crowds_end]
   }
+}
+
+// Adds all of a game's outings, and returns a squad that has each team's roster.
+inline fn add_phases(
+  edit graph: Graph,
+  edit all: Squads,
+  whole: Phase,
+  timeline: Timeline,
+  game: Game,
+  tidied: [Tidied; 2],
+  max_players: ProofOnly<Size>,
+) -> [Size; 2] {
+  proved require timeline.game == game,
+    is_whole(whole, game, tidied, max_players),
+    graph.added.size == all.by_outing.size
+  claim is_growth(old graph, old all, graph, all)
+  claim graph.added.size == (old graph).added.size + if timeline.spells.size == 0 { 2 } else { 6 }
+  claim are_outings(graph, all, (old graph).added.size, 0, game, max_players)
+  claim is_sheet(all.all, result[0], game.season, game.home)
+    and is_sheet(all.all, result[1], game.season, game.away)
+
+  if timeline.spells.is_empty() {
+    proof whole_is_even(whole, timeline, tidied, max_players)
+    return add_phase(edit graph, edit all, whole, :even, game, tidied, max_players)
+  }
+
+  (home, away) = (timeline.split(tidied[0].turns), timeline.split(tidied[1].turns))
+  var latest: [Size; 2] = [0, 0]
+  for at, strength in Strength.all {
+    invariant is_growth(old graph, old all, graph, all)
+      and graph.added.size == (old graph).added.size + 2 * at
+    invariant are_outings(graph, all, (old graph).added.size, 0, game, max_players)
+    invariant at == 0
+      or (is_sheet(all.all, latest[0], game.season, game.home)
+        and is_sheet(all.all, latest[1], game.season, game.away))
+
+    prove Int(strength) == at
+    proof strengths.turns_keep_their_seconds(game, strength, tidied[0].turns)
+    proof strengths.turns_keep_their_seconds(game, strength, tidied[1].turns)
+    phase = whole.at(strength, home[Int(strength)], away[Int(strength)], timeline)
+    proof part_is_phase(phase, whole, game, strength, tidied, max_players)
+    latest = add_phase(edit graph, edit all, phase, strength, game, tidied, max_players)
+  }
+
+  latest
 }
 
 // Adds both teams' outings at one of the home team's strengths, and returns their squads.
@@ -229,10 +265,20 @@ fn add_phase(
   strength: Strength,
   game: Game,
   tidied: [Tidied; 2],
+  max_players: ProofOnly<Size>,
 ) -> [Size; 2] {
+  proved require is_phase(phase, game, strength, tidied, max_players),
+    graph.added.size == all.by_outing.size
+  claim is_growth(old graph, old all, graph, all) and graph.added.size == (old graph).added.size + 2
+  claim are_outings(graph, all, (old graph).added.size, 2 * Int(strength), game, max_players)
+  claim is_sheet(all.all, result[0], game.season, game.home)
+    and is_sheet(all.all, result[1], game.season, game.away)
+
   first = graph.outing_count()
   phase.add_outing(0, edit graph)
   phase.add_outing(1, edit graph)
+  proof phase_is_tallied(graph.added[first], phase, game, 0, strength, tidied, max_players)
+  proof phase_is_tallied(graph.added[first + 1], phase, game, 1, strength, tidied, max_players)
   [
     all.add(first, game.home.team, strength, game.season, tidied[0].roster),
     all.add(first + 1, game.away.team, strength.opposite(), game.season, tidied[1].roster),
@@ -284,6 +330,8 @@ pub simd fn League.on_floor(self, game: GameId, second: Second) -> OnFloor? {
   (short, time) = (reading.short, reading.clocks[Int(reading.strength())])
   home_outing = stored.home_outing(reading.strength())
   away_outing = home_outing + 1
+  proof second_is_in_outing(self, game, 0, second)
+  proof second_is_in_outing(self, game, 1, second)
   @graph.prefetch_second(home_outing, time)
   @graph.prefetch_second(away_outing, time)
   home_search = @graph.start_search(home_outing, time)
@@ -296,29 +344,46 @@ pub simd fn League.on_floor(self, game: GameId, second: Second) -> OnFloor? {
   // All of that was done while the blocks were on their way.
   home_slots = @graph.finish_search(home_search)
   away_slots = @graph.finish_search(away_search)
-  home =
-    players_on(@graph, home_outing, time, home_roster, home_slots, proof_only(@history[game].home))
-  away =
-    players_on(@graph, away_outing, time, away_roster, away_slots, proof_only(@history[game].away))
+  home = players_on(
+    @graph,
+    home_outing,
+    time,
+    home_roster,
+    home_slots,
+    proof_only(@history[game].home),
+    proof_only(second),
+  )
+  away = players_on(
+    @graph,
+    away_outing,
+    time,
+    away_roster,
+    away_slots,
+    proof_only(@history[game].away),
+    proof_only(second),
+  )
   is_flagged = home.size > strengths.limit(@max_players, short[0])
     or away.size > strengths.limit(@max_players, short[1])
   OnFloor { home, away, is_flagged, home_short: short[0], away_short: short[1] }
 }
 
-// Names the players in these slots, and then any in the slots that have no bit.
+// Names the players in these slots, and then any in the slots that have no bit. `time` is the
+// second by the outing's clock.
 inline fn players_on(
   graph: Graph,
   outing: Size,
-  second: Second,
+  time: Second,
   roster: [PlayerId],
   slots: u32,
   sheet: ProofOnly<Sheet>,
+  second: ProofOnly<Second>,
 ) -> List<PlayerId> {
   spec turns = graph.added[outing].marks.turns
 
-  proved require outing < graph.added.size and are_turns_of(roster, turns, sheet.shifts)
+  proved require outing < graph.added.size
+    and are_on_as_written(roster, turns, time, sheet.shifts, second)
   proved require every slot in 0..marks.code_limit {
-    has_bit(slots, slot) == tidy.is_on(turns, slot, second)
+    has_bit(slots, slot) == tidy.is_on(turns, slot, time)
   }
 
   claim never panics
@@ -327,7 +392,7 @@ inline fn players_on(
 
   var players = vectors.chosen(roster, slots)
   if roster.size > marks.code_limit {
-    large = graph.large_slots(outing, second)
+    large = graph.large_slots(outing, time)
     spec small = players
     for i, slot in large {
       invariant players == small + large[..i].map(done => roster.get(done) else 0)
@@ -337,14 +402,14 @@ inline fn players_on(
     }
 
     prove every slot in large {
-      marks.code_limit <= slot < roster.size and tidy.is_on(turns, slot, second)
+      marks.code_limit <= slot < roster.size and tidy.is_on(turns, slot, time)
     }
 
     prove every player in small { player < roster[marks.code_limit] }
   }
 
   prove every slot in 0..roster.size {
-    not tidy.is_on(turns, slot, second) or players.has(roster[slot])
+    not tidy.is_on(turns, slot, time) or players.has(roster[slot])
   }
 
   prove are_playing(players, sheet.shifts, second)
@@ -496,10 +561,11 @@ pub spec fn Scope.has_strength(self, game: Game, side: Int, second: Int) -> Bool
   @strength is none or @strength == strength_of(game, side, second)
 }
 
-spec fn Scope.has_outing(self, squad: Squad, outing: Int) -> Bool {
-  @first_season <= squad.season <= @last_season
-    and (@game is none or @game == outing / 2)
-    and (@team is none or @team == squad.team)
+spec fn League.has_outing(self, scope: Scope, squad: Squad, outing: Int) -> Bool {
+  scope.first_season <= squad.season <= scope.last_season
+    and (scope.game is none or (@origins.get(outing) is some(origin) and scope.game == origin.game))
+    and (scope.team is none or scope.team == squad.team)
+    and (scope.strength is none or scope.strength == squad.strength)
 }
 
 fn Scope.has_season(self, season: Int) -> Bool { @first_season <= season <= @last_season }
@@ -510,7 +576,7 @@ fn Scope.has_squad(self, squad: Squad) -> Bool {
 
 // Returns those of a squad's outings that are in the scope.
 fn League.outings(self, squad: Squad, scope: Scope) -> [Size] {
-  claim if squads.are_rising(squad.outings) { are_outings_of(result, squad, scope) }
+  claim if squads.are_rising(squad.outings) { @are_outings_of(result, squad, scope) }
 
   if not scope.has_squad(squad)
       or not (scope.strength is none or scope.strength == squad.strength) {
@@ -519,6 +585,11 @@ fn League.outings(self, squad: Squad, scope: Scope) -> [Size] {
 
   id = scope.game else return squad.outings
   game = @games.get(id) else return []
+  prove every outing: Size {
+    (@origins.get(outing) is some(origin) and origin.game == id)
+      == (game.first_outing <= outing < game.outings_end())
+  }
+
   later = squad.outings[squad.outings.partition_point(outing => outing < game.first_outing)..]
   later[..later.partition_point(outing => outing < game.outings_end())]
 }

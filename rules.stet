@@ -37,7 +37,8 @@ pub proof fn relief_shares_nothing(
     (game, side) = (league.history[outing / 2], outing % 2)
     count_range(
       moments(game, side, league.max_players, measure),
-      second => all_play([a, b], sheet_of(game, side), second),
+      second => scope.has_strength(game, side, second)
+        and all_play([a, b], sheet_of(game, side), second),
     )
   }
 }
@@ -75,12 +76,14 @@ pub proof fn incoming_gets_no_goal(
 
     count_range(
       moments(game, side, league.max_players, measure),
-      second => all_play([player], sheet_of(game, side), second),
+      second => scope.has_strength(game, side, second)
+        and all_play([player], sheet_of(game, side), second),
     )
   }
 }
 
-// A player gets every goal at the second that they leave, on top of those during the shift.
+// A player gets every goal at the second that they leave, on top of those during the shift,
+// unless the scope names a strength that it wasn't scored at.
 pub proof fn outgoing_gets_the_goal(
   league: League,
   id: GameId,
@@ -96,8 +99,9 @@ pub proof fn outgoing_gets_the_goal(
   }
 
   spec goals = sheet_of(game, if is_ours { side } else { 1 - side }).goals
-  spec during = goals.count(goal => shift.enter < goal < shift.exit)
-  spec on_leaving = goals.count(goal => goal == shift.exit)
+  spec during =
+    goals.count(goal => shift.enter < goal < shift.exit and scope.has_strength(game, side, goal))
+  spec on_leaving = goals.count(goal => goal == shift.exit and scope.has_strength(game, side, goal))
 
   require 0 <= id < league.history.size, side < 2
   require sheet_of(game, side).shifts.has(shift), shift.enter < shift.exit
@@ -117,9 +121,10 @@ pub proof fn outgoing_gets_the_goal(
   prove all == all[..own] + [own] + all[own + 1..]
 }
 
-// A question with no scope leaves out no season, game or team.
+// A question with no scope leaves out no season, game, team or strength.
 pub proof fn default_scope_has_everything(id: GameId, game: Game, side: Size) {
   claim Scope {}.has_game(id, game) and Scope {}.has_sheet(id, game, side)
+  claim every second: Second { Scope {}.has_strength(game, side, second) }
 }
 
 // A second is in a flagged stretch exactly when `on_floor` names some players for a team, and

@@ -53,6 +53,14 @@ pub fn Phase.at(
   away_turns: [Turn],
   timeline: Timeline,
 ) -> Phase {
+  proved require tidy.are_apart(home_turns), tidy.are_apart(away_turns)
+  claim result.is_valid()
+    and result.teams[0].turns == home_turns
+    and result.teams[1].turns == away_turns
+  claim result.goals[0] == strengths.goals_on_clock(timeline.game, strength, @goals[0])
+  claim result.goals[1] == strengths.goals_on_clock(timeline.game, strength, @goals[1])
+  claim stretches.are_flagged_alike(result.found.crowds, @found.crowds, timeline.game, strength)
+
   goals = [timeline.goals_at(strength, @goals[0]), timeline.goals_at(strength, @goals[1])]
   scored = goals[0] + goals[1]
   home = marks.arrange(home_turns, scored)

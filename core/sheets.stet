@@ -62,9 +62,10 @@ pub spec fn is_named(sheet: Sheet, player: PlayerId) -> Bool {
 }
 
 pub spec fn is_acceptable(game: Game) -> Bool {
-  has_sound_times(game.home) and has_sound_times(game.away) and every player: PlayerId {
-    not (is_named(game.home, player) and is_named(game.away, player))
-  }
+  has_sound_times(game.home)
+    and has_sound_times(game.away)
+    and (every shift in game.away.shifts { not is_named(game.home, shift.player) })
+    and (every penalty in game.away.penalties { not is_named(game.home, penalty.player) })
 }
 
 // The mistake that it names is really on the game's sheets.
@@ -102,7 +103,11 @@ pub fn accept(game: Game) -> [Tidied; 2] fails Refusal {
   }
 
   var served_at_home = Set<PlayerId>()
-  for penalty in game.home.penalties {
+  for at, penalty in game.home.penalties {
+    invariant every player: PlayerId {
+      served_at_home.has(player) == any done in game.home.penalties[..at] { done.player == player }
+    }
+
     if away.has(penalty.player) { fail :on_both_teams(penalty.player) }
     served_at_home.add(penalty.player)
   }

@@ -3,6 +3,9 @@
 // Each of the home team's three strengths has a *clock*, which only runs while it's at that
 // strength.
 
+part proofs/strengths
+
+import ./marks
 import ./sheets { Game, Penalty, Second, Sheet, Shift, sheet_of }
 import ./tidy { Turn }
 
@@ -76,21 +79,50 @@ inline fn Spell.power_plays_by(self, second: Second) -> [Second; 2] {
 
 // A game's spells, in order. Neither team is short outside them.
 pub type Timeline { pub readonly spells: List<Spell>, pub readonly game: ProofOnly<Game> }
+  claim are_spells_until(@spells, @game, u32.max_value())
 
 pub fn Timeline.of(game: Game) -> Timeline {
   claim result.game == game
 
   var spells = List<Spell>()
   if game.home.penalties.is_empty() and game.away.penalties.is_empty() {
+    prove every second: Second {
+      short_by(game.home, second) == 0 and short_by(game.away, second) == 0
+    } by {
+      nobody_serves(game.home, second)
+      nobody_serves(game.away, second)
+    }
+
     return Timeline { spells, game: proof_only(game) }
   }
 
   (home, away) = (Served.of(game.home), Served.of(game.away))
   times = (home.starts + home.ends + away.starts + away.ends).sorted()
+  prove home.is_among(times) and away.is_among(times)
+  prove every second: Second {
+    if times.size == 0 or second <= times[0] or second > times[times.size - 1] {
+      short_by(game.home, second) == 0 and short_by(game.away, second) == 0
+    }
+  } by {
+    nobody_is_short_outside(home, game.home, times, second)
+    nobody_is_short_outside(away, game.away, times, second)
+  }
+
   for at in 1..times.size {
+    invariant times.size == 0 or are_spells_until(spells, game, times[at - 1])
+    invariant times.size > 0 or spells.size == 0
+
     (from, to) = (times[at - 1], times[at])
     short = [home.short_at(to), away.short_at(to)]
+    prove every second in from + 1..to + 1 {
+      short[0] == short_by(game.home, second) and short[1] == short_by(game.away, second)
+    } by {
+      nothing_changes_between(home, game.home, times, at, second)
+      nothing_changes_between(away, game.away, times, at, second)
+    }
+
     if from == to or short == [0, 0] { continue }
+    proof latest_spell_gives_clocks(spells, game, from, spells.size, from)
     power_plays = if spells.last() is some(last) { last.power_plays_by(from) } else { [0, 0] }
     spells.push(Spell { from, to, short, power_plays })
   }
@@ -104,11 +136,21 @@ type Served { starts: List<Second>, ends: List<Second> }
 
 // Penalties are tidied as shifts are, so a player is never serving two at once.
 fn Served.of(sheet: Sheet) -> Served {
-  turns = tidy.tidy(sheet.penalties.map(as_shift)).turns
-  Served {
-    starts: turns.map(turn => turn.enter).sorted(),
-    ends: turns.map(turn => turn.exit).sorted(),
+  claim result.is_of(sheet)
+
+  shifts = sheet.penalties.map(as_shift)
+  tidied = tidy.tidy(shifts)
+  starts = tidied.turns.map(turn => turn.enter).sorted()
+  ends = tidied.turns.map(turn => turn.exit).sorted()
+  proof tidy.turns_count_heads(tidied.roster, tidied.turns, shifts)
+  prove every second: Second {
+    short_by(sheet, second) == min(before(starts, second) - before(ends, second), 2)
+  } by {
+    shifts_count_those_serving(sheet, shifts, second)
+    times_count_turns(tidied.turns, starts, ends, second)
   }
+
+  Served { starts, ends }
 }
 
 fn as_shift(penalty: Penalty) -> Shift {
@@ -116,8 +158,13 @@ fn as_shift(penalty: Penalty) -> Shift {
 }
 
 fn Served.short_at(self, second: Second) -> u8 {
+  proved require marks.are_in_order(@starts), marks.are_in_order(@ends)
+  claim result == min(before(@starts, second) - before(@ends, second), 2)
+
   begun = @starts.partition_point(start => start < second)
   over = @ends.partition_point(end => end < second)
+  proof first_are_before(@starts, begun, second)
+  proof first_are_before(@ends, over, second)
   u8(min(begun - over, most_short))
 }
 
@@ -136,6 +183,8 @@ pub inline fn Reading.strength(self) -> Strength {
 }
 
 pub inline fn Timeline.at(self, second: Second) -> Reading {
+  claim never panics
+  claim result.strength() == strength_of(@game, 0, second)
   claim result.short[0] == short_by(@game.home, second)
     and result.short[1] == short_by(@game.away, second)
   claim every strength: Strength {
@@ -143,6 +192,8 @@ pub inline fn Timeline.at(self, second: Second) -> Reading {
   }
 
   begun = @spells[..@spells.partition_point(spell => spell.from < second)]
+  proof latest_spell_gives_clocks(@spells, @game, u32.max_value(), begun.size, second)
+  proof clocks_add_up(@game, second)
   spell = begun.last() else return Reading { short: [0, 0], clocks: [second, 0, 0] }
   [home, away] = spell.power_plays_by(second)
   Reading {
@@ -152,15 +203,23 @@ pub inline fn Timeline.at(self, second: Second) -> Reading {
 }
 
 pub inline fn Timeline.clock_at(self, strength: Strength, second: Second) -> Second {
+  claim result == clock(@game, strength, second)
+
   @at(second).clocks[Int(strength)]
 }
 
 // Returns the turns that have some time at each strength, by its clock. A turn stays in one piece,
 // however often the strength changes during it.
 pub fn Timeline.split(self, turns: [Turn]) -> [List<Turn>; 3] {
+  claim every strength: Strength { result[Int(strength)] == turns_at(@game, strength, turns) }
+
   var parts = [List<Turn>(), List<Turn>(), List<Turn>()]
   for edit part in parts { part.reserve(turns.size) }
-  for turn in turns {
+  for at, turn in turns {
+    invariant parts[0] == turns_at(@game, :even, turns[..at])
+      and parts[1] == turns_at(@game, :power_play, turns[..at])
+      and parts[2] == turns_at(@game, :short_handed, turns[..at])
+
     (enters, exits) = (@at(turn.enter).clocks, @at(turn.exit).clocks)
     for k in 0..3 {
       if enters[k] < exits[k] {
@@ -174,6 +233,8 @@ pub fn Timeline.split(self, turns: [Turn]) -> [List<Turn>; 3] {
 
 // Returns the goals that were scored at a strength, by its clock.
 pub fn Timeline.goals_at(self, strength: Strength, goals: [Second]) -> List<Second> {
+  claim result == goals_on_clock(@game, strength, goals)
+
   goals.filter(goal => @at(goal).strength() == strength).map(goal => @clock_at(strength, goal))
 }
 

@@ -3,10 +3,11 @@
 part proofs/stretches
 
 import masks
+import ./graph
 import ./marks { Marks, block_size, entrance_bit }
 import ./notes { FlaggedPart }
 import ./sheets { Game, Second, Sheet, sheet_of }
-import ./strengths { Strength, Timeline, limit_of }
+import ./strengths { Strength, Timeline, clock, limit_of, strength_of }
 import ./tally { Tally }
 import ./tidy { Turn, count_on }
 import ./vectors
@@ -100,15 +101,31 @@ pub simd fn find(home: Marks, away: Marks, timeline: Timeline, max_players: Size
   at_home = over_limit(home, 0, timeline, max_players)
   at_away = over_limit(away, 1, timeline, max_players)
   var crowds = join(at_home + at_away)
-  for edit crowd in crowds {
-    crowd.too_many = [overlaps(at_home, crowd), overlaps(at_away, crowd)]
+  spec joined = crowds
+  prove every second: Second {
+    is_flagged(joined, second) == (is_flagged(at_home, second) or is_flagged(at_away, second))
   }
 
-  spec joined = crowds
+  note_too_many(at_home, at_away, edit crowds)
+  proof same_times_flag_alike(joined, crowds)
   home_parts = measure(home, 0, edit crowds)
   away_parts = measure(away, 1, edit crowds)
   proof same_times_flag_alike(joined, crowds)
   Found { crowds, parts: [home_parts, away_parts] }
+}
+
+// Each second at a strength is flagged on its clock exactly when it's flagged in the whole game.
+pub spec fn are_flagged_alike(
+  timed: [Crowd],
+  whole: [Crowd],
+  game: Game,
+  strength: Strength,
+) -> Bool {
+  every second: Second {
+    if strength_of(game, 0, second) == strength {
+      is_flagged(timed, clock(game, strength, second)) == is_flagged(whole, second)
+    }
+  }
 }
 
 // Returns what's left of a game's stretches at one strength, by the clock that these marks go by.
@@ -119,15 +136,25 @@ pub simd fn at_strength(
   timeline: Timeline,
   strength: Strength,
 ) -> Found {
+  proved require home.is_valid(), away.is_valid()
+  claim are_apart(result.crowds)
+    and are_flagged_alike(result.crowds, whole, timeline.game, strength)
+  claim are_seconds_of(result.parts[0], home, result.crowds) and have_no_goals(result.parts[0])
+  claim are_seconds_of(result.parts[1], away, result.crowds) and have_no_goals(result.parts[1])
+
   var pieces = whole.map(crowd => Crowd {
     from: timeline.clock_at(strength, crowd.from),
     to: timeline.clock_at(strength, crowd.to),
   })
 
+  proof pieces_are_flagged_alike(pieces, whole, timeline.game, strength)
   pieces.retain(piece => piece.from < piece.to)
+  prove are_flagged_alike(pieces, whole, timeline.game, strength)
   var crowds = join(pieces)
+  spec joined = crowds
   home_parts = measure(home, 0, edit crowds)
   away_parts = measure(away, 1, edit crowds)
+  proof same_times_flag_alike(joined, crowds)
   Found { crowds, parts: [home_parts, away_parts] }
 }
 
@@ -146,7 +173,17 @@ inline fn over_limit(
   }
 
   var pieces = crowded_places(team, max_players), count = HeadCount {}
-  for spell in timeline.spells {
+  for at, spell in timeline.spells {
+    invariant count.is_of(team.codes) and every piece in pieces { piece.from < piece.to }
+    invariant every second: Second {
+      is_flagged(pieces, second)
+        == if at > 0 and second <= timeline.spells[at - 1].to {
+          is_over(team.turns, sheet_of(timeline.game, side), max_players, second)
+        } else {
+          count_on(team.turns, second) > max_players
+        }
+    }
+
     if spell.short[side] > 0 {
       limit = strengths.limit(max_players, spell.short[side])
       add_crowded(team, spell.from, spell.to, limit, edit pieces, edit count)
@@ -156,9 +193,26 @@ inline fn over_limit(
   join(pieces)
 }
 
+inline fn note_too_many(at_home: [Crowd], at_away: [Crowd], edit crowds: [Crowd]) {
+  proved require are_apart(at_home), are_apart(at_away), are_apart(crowds)
+  claim have_same_times(crowds, old crowds)
+  claim every crowd in crowds {
+    crowd.too_many[0] == flags_any(at_home, crowd.from, crowd.to)
+      and crowd.too_many[1] == flags_any(at_away, crowd.from, crowd.to)
+  }
+
+  for edit crowd in crowds {
+    crowd.too_many = [overlaps(at_home, crowd), overlaps(at_away, crowd)]
+  }
+}
+
 inline fn overlaps(crowds: [Crowd], other: Crowd) -> Bool {
   proved require are_apart(crowds), other.from < other.to
-  claim result == any second in other.from + 1..other.to + 1 { is_flagged(crowds, second) }
+  claim result == flags_any(crowds, other.from, other.to)
+
+  prove every crowd in crowds {
+    crowd.to <= other.from or is_flagged(crowds, max(crowd.from, other.from) + 1)
+  }
 
   crowds.get(crowds.partition_point(crowd => crowd.to <= other.from)) is some(crowd)
     and crowd.from < other.to
@@ -254,11 +308,38 @@ inline fn add_crowded(
   edit pieces: List<Crowd>,
   edit count: HeadCount,
 ) {
+  proved require team.is_valid(),
+    count.is_of(team.codes),
+    every piece in pieces { piece.from < piece.to }
+  claim count.is_of(team.codes) and every piece in pieces { piece.from < piece.to }
+  claim every second: Second {
+    is_flagged(pieces, second)
+      == (is_flagged(old pieces, second)
+        or (from < second <= to and count_on(team.turns, second) > limit))
+  }
+
+  proof padding_takes_no_time(team)
+  proof graph.turns_are_within_times(team)
   var place = first_place_after(team, from)
   while place + 1 < team.size and team.times[place] < to {
+    invariant count.is_of(team.codes)
+      and place <= team.codes.size
+      and every piece in pieces { piece.from < piece.to }
+    invariant every second: Second {
+      is_flagged(pieces, second)
+        == (is_flagged(old pieces, second)
+          or (from < second <= min(to, team.times[place]) and count_on(team.turns, second) > limit))
+    }
+
     decreases team.size - place
 
     piece = Crowd { from: max(team.times[place], from), to: min(team.times[place + 1], to) }
+    prove every second in piece.from + 1..piece.to + 1 {
+      count_on(team.turns, second) == depth(team.codes, place + 1)
+    } by {
+      place_counts_players(team, place, second)
+    }
+
     if piece.from < piece.to and count.on_in(team, place) > limit { pieces.push(piece) }
     place += 1
   }
@@ -307,6 +388,7 @@ inline fn measure(team: Marks, side: Size, edit crowds: [Crowd]) -> List<Flagged
     and have_no_goals(result)
   claim every i, crowd in crowds {
     crowd.peaks[1 - side] == (old crowds)[i].peaks[1 - side]
+      and crowd.too_many == (old crowds)[i].too_many
       and is_peak(crowd.peaks[side], team.turns, crowd.from, crowd.to)
   }
 

@@ -3,7 +3,8 @@
 part of floor
 
 proof fn squad_has_roster(league: League, index: Size, outings: [Size], scope: Scope) {
-  require index < league.squads.all.size, are_outings_of(outings, league.squads.all[index], scope)
+  require index < league.squads.all.size,
+    league.are_outings_of(outings, league.squads.all[index], scope)
   claim credit.have_roster(league.graph, outings, league.squads.all[index].players.size)
 
   prove every outing in outings {
@@ -23,38 +24,157 @@ spec fn Cell.question(self) -> Question {
 proof fn place_matches_its_seconds(
   team: Marks,
   roster: [PlayerId],
-  sheet: Sheet,
+  game: Game,
+  side: Int,
+  strength: Strength,
   cell: Cell,
   place: Int,
   second: Int,
 ) {
-  require team.is_valid(),
-    are_turns_of(roster, team.turns, sheet.shifts),
-    marks.is_in_place(team.times, place, second)
-  claim cell.question().matches(team, roster, place) == cell.has_second(sheet, second)
+  require team.is_valid(), are_turns_at(roster, team.turns, game, side, strength)
+  require 0 <= second <= u32.max_value(),
+    strength_of(game, 0, second) == strength,
+    marks.is_in_place(team.times, place, clock(game, strength, second))
+  claim cell.question().matches(team, roster, place)
+    == cell.has_second(sheet_of(game, side), second)
+
+  playing_is_covering(team, roster, game, side, strength, second)
+  prove every player: PlayerId {
+    credit.is_on(team, roster, player, place)
+      == tidy.plays(sheet_of(game, side).shifts, player, second)
+  }
+}
+
+spec fn earns(cell: Cell, game: Game, side: Int, max_players: Int, second: Int) -> Bool {
+  not is_crowded(game, max_players, second) and cell.has_second(sheet_of(game, side), second)
+}
+
+// The part of a sheet's earnings that's at one of the home team's strengths.
+spec fn League.earned_at(
+  self,
+  id: Int,
+  side: Int,
+  strength: Strength,
+  cell: Cell,
+  scope: Scope,
+) -> Int {
+  opaque
+
+  game = @history.get(id) else return 0
+  if not scope.has_sheet(id, game, side) or sheet_of(game, side).team != cell.team { return 0 }
+  max_players = @max_players
+  seconds = moments(game, side, max_players, Measure { count: cell.count, is_flagged: false })
+  count_at(
+    seconds,
+    game,
+    side,
+    scope,
+    strength,
+    second => earns(cell, game, side, max_players, second),
+  )
+}
+
+spec fn League.earned_in_outing(self, outing: Int, cell: Cell, scope: Scope) -> Int {
+  origin = @origins.get(outing) else return 0
+  @earned_at(origin.game, origin.side(), origin.strength(), cell, scope)
+}
+
+proof fn strengths_have_all_earned(league: League, sheet: Int, cell: Cell, scope: Scope) {
+  spec id = sheet / 2
+  spec side = sheet % 2
+
+  require 0 <= sheet < 2 * league.games.size
+
+  claim league.earned_on_sheet(sheet, cell, scope)
+    == league.earned_at(id, side, :even, cell, scope)
+      + league.earned_at(id, side, :power_play, cell, scope)
+      + league.earned_at(id, side, :short_handed, cell, scope)
+  claim every strength: Strength {
+    strength == :even
+      or league.games[id].timeline.spells.size > 0
+      or league.earned_at(id, side, strength, cell, scope) == 0
+  }
+
+  (game, max_players) = (league.history[id], league.max_players)
+  measure = Measure { count: cell.count, is_flagged: false }
+  seconds = moments(game, side, max_players, measure)
+  no_spells_leave_only_even(league.games[id].timeline, side, max_players, measure)
+  strengths_share_out(
+    seconds,
+    game,
+    side,
+    scope,
+    second => earns(cell, game, side, max_players, second),
+  )
+  count_same(
+    seconds,
+    second => not is_crowded(game, max_players, second)
+      and scope.has_strength(game, side, second)
+      and cell.has_second(sheet_of(game, side), second),
+    second => scope.has_strength(game, side, second)
+      and earns(cell, game, side, max_players, second),
+  )
+}
+
+proof fn outings_have_all_earned(league: League, cell: Cell, scope: Scope) {
+  claim league.earned(cell, scope) == range_list(0, league.origins.size)
+    .sum(outing => league.earned_in_outing(outing, cell, scope))
+
+  prove every sheet in 0..2 * league.games.size {
+    league.is_split(
+      sheet,
+      own => league.earned_on_sheet(own, cell, scope),
+      outing => league.earned_in_outing(outing, cell, scope),
+    )
+  } by {
+    sheet_has_origins(league, sheet)
+    strengths_have_all_earned(league, sheet, cell, scope)
+  }
+
+  outings_make_sheets(
+    league,
+    league.games.size,
+    own => league.earned_on_sheet(own, cell, scope),
+    outing => league.earned_in_outing(outing, cell, scope),
+  )
 }
 
 // Taking the flagged parts from some places leaves just their moments that aren't crowded.
 proof fn outing_owes_what_was_earned(league: League, outing: Int, cell: Cell, scope: Scope) {
   spec squad = league.squads.all[league.squads.by_outing[outing]]
 
-  require 0 <= outing < 2 * league.history.size
+  require 0 <= outing < league.origins.size
 
-  claim league.earned_on_sheet(outing, cell, scope)
-    == if scope.has_outing(squad, outing) and squad.team == cell.team {
+  claim league.earned_in_outing(outing, cell, scope)
+    == if league.has_outing(scope, squad, outing) and squad.team == cell.team {
       credit.in_outing(league.graph, outing, squad.players, cell.question())
     } else {
       0
     }
 
-  (game, side, added) = (league.history[outing / 2], outing % 2, league.graph.added[outing])
   outing_is_sheet(league, outing)
-  matching_places_count_moments(added, squad.players, game, side, league.max_players, cell, false)
-  matching_places_count_moments(added, squad.players, game, side, league.max_players, cell, true)
-  all = moments(game, side, league.max_players, Measure { count: cell.count, is_flagged: false })
-  prove moments(game, side, league.max_players, Measure { count: cell.count, is_flagged: true })
-    == all.filter(second => is_crowded(game, league.max_players, second))
-  unfold league.earned_on_sheet(outing, cell, scope)
+  (origin, added) = (league.origins[outing], league.graph.added[outing])
+  (game, side, strength) = (league.history[origin.game], origin.side(), origin.strength())
+  matching_places_count_moments(
+    added, squad.players, game, side, strength, league.max_players, cell, false,
+  )
+  matching_places_count_moments(
+    added, squad.players, game, side, strength, league.max_players, cell, true,
+  )
+  all = moments_at(game, side, strength, league.max_players, Measure {
+    count: cell.count,
+    is_flagged: false,
+  })
+
+  flagged = moments_at(game, side, strength, league.max_players, Measure {
+    count: cell.count,
+    is_flagged: true,
+  })
+
+  prove all.count(second => earns(cell, game, side, league.max_players, second))
+    == all.count(second => cell.has_second(sheet_of(game, side), second))
+      - flagged.count(second => cell.has_second(sheet_of(game, side), second))
+  unfold league.earned_at(origin.game, side, strength, cell, scope)
 }
 
 proof fn matching_places_count_moments(
@@ -62,6 +182,7 @@ proof fn matching_places_count_moments(
   roster: [PlayerId],
   game: Game,
   side: Int,
+  strength: Strength,
   max_players: Int,
   cell: Cell,
   is_flagged: Bool,
@@ -69,25 +190,23 @@ proof fn matching_places_count_moments(
   spec measure = Measure { count: cell.count, is_flagged }
   spec sheet = sheet_of(game, side)
   spec chosen = cell.question().places(added.marks, roster)
-  spec seconds = moments(game, side, max_players, measure)
+  spec seconds = moments_at(game, side, strength, max_players, measure)
 
   require added.marks.is_valid(),
-    are_turns_of(roster, added.marks.turns, sheet.shifts),
-    is_tallied(added, game, side, max_players)
+    are_turns_at(roster, added.marks.turns, game, side, strength),
+    is_tallied(added, game, side, strength, max_players)
 
   claim added.total(measure, chosen) == seconds.count(second => cell.has_second(sheet, second))
 
   team = added.marks
-  playing_is_covering(team, roster, sheet.shifts)
-
   prove every place in 0..chosen.size {
     every second in seconds {
-      if marks.is_in_place(team.times, place, second) {
+      if marks.is_in_place(team.times, place, clock(game, strength, second)) {
         cell.has_second(sheet, second) == chosen[place]
       }
     }
   } by {
-    place_matches_its_seconds(team, roster, sheet, cell, place, second)
+    place_matches_its_seconds(team, roster, game, side, strength, cell, place, second)
   }
 
   places_count_moments(
@@ -96,15 +215,22 @@ proof fn matching_places_count_moments(
     seconds,
     chosen,
     chosen.size,
+    second => clock(game, strength, second),
     second => cell.has_second(sheet, second),
   )
   prove every second in seconds {
-    if cell.has_second(sheet, second) { tidy.plays(sheet.shifts, cell.players[0], second) }
+    if cell.has_second(sheet, second) {
+      team.times[0] < clock(game, strength, second) <= team.times[chosen.size]
+    }
+  } by {
+    playing_is_covering(team, roster, game, side, strength, second)
+    prove tidy.plays(sheet.shifts, cell.players[0], second)
   }
 
   count_same(
     seconds,
-    second => cell.has_second(sheet, second) and team.times[0] < second <= team.times[chosen.size],
+    second => cell.has_second(sheet, second)
+      and team.times[0] < clock(game, strength, second) <= team.times[chosen.size],
     second => cell.has_second(sheet, second),
   )
 }
@@ -115,8 +241,8 @@ spec fn League.earned_in_squads(self, count: Int, cell: Cell, scope: Scope) -> I
 
   claim count > 0 or result == 0
 
-  range_list(0, 2 * @history.size).sum(outing => if (@squads.by_outing.get(outing) else 0) < count {
-    @earned_on_sheet(outing, cell, scope)
+  range_list(0, @origins.size).sum(outing => if (@squads.by_outing.get(outing) else 0) < count {
+    @earned_in_outing(outing, cell, scope)
   } else {
     0
   })
@@ -125,7 +251,7 @@ spec fn League.earned_in_squads(self, count: Int, cell: Cell, scope: Scope) -> I
 proof fn one_more_squad(league: League, index: Size, outings: [Size], cell: Cell, scope: Scope) {
   spec squad = league.squads.all[index]
 
-  require index < league.squads.all.size, are_outings_of(outings, squad, scope)
+  require index < league.squads.all.size, league.are_outings_of(outings, squad, scope)
 
   claim league.earned_in_squads(index + 1, cell, scope)
     == league.earned_in_squads(index, cell, scope)
@@ -135,9 +261,9 @@ proof fn one_more_squad(league: League, index: Size, outings: [Size], cell: Cell
         0
       }
 
-  (count, by_outing) = (2 * league.history.size, league.squads.by_outing)
+  (count, by_outing) = (league.origins.size, league.squads.by_outing)
   own = range_list(0, count).sum(outing => if by_outing.get(outing) == index {
-    league.earned_on_sheet(outing, cell, scope)
+    league.earned_in_outing(outing, cell, scope)
   } else {
     0
   })
@@ -147,7 +273,7 @@ proof fn one_more_squad(league: League, index: Size, outings: [Size], cell: Cell
 
   prove every outing in 0..count {
     by_outing[outing] != index
-      or league.earned_on_sheet(outing, cell, scope)
+      or league.earned_in_outing(outing, cell, scope)
         == if outings.has(outing) and squad.team == cell.team {
           credit.in_outing(league.graph, outing, squad.players, cell.question())
         } else {
@@ -162,7 +288,7 @@ proof fn one_more_squad(league: League, index: Size, outings: [Size], cell: Cell
       outings,
       outings.map(outing => credit.in_outing(league.graph, outing, squad.players, cell.question())),
       range_list(0, count).map(outing => if by_outing.get(outing) == index {
-        league.earned_on_sheet(outing, cell, scope)
+        league.earned_in_outing(outing, cell, scope)
       } else {
         0
       }),
@@ -216,6 +342,7 @@ proof fn team_is_due_what_it_earned(
 
   claim league.earned(cell, scope) == 0 or any team in teams { team.id == cell.team }
 
+  outings_have_all_earned(league, cell, scope)
   prove league.earned(cell, scope) == owed_to(teams, league.graph, cell)
 }
 

@@ -145,7 +145,13 @@ proof fn goals_are_tallied(team: Marks, phase: Phase, side: Int, measure: Measur
   prove values.sum() == counted.count(second => is_counted(team, phase, measure, place, second))
 }
 
-spec fn is_counted(team: Marks, phase: Phase, measure: Measure, place: Int, second: Int) -> Bool {
+pub spec fn is_counted(
+  team: Marks,
+  phase: Phase,
+  measure: Measure,
+  place: Int,
+  second: Int,
+) -> Bool {
   marks.is_in_place(team.times, place, second)
     and (not measure.is_flagged or stretches.is_flagged(phase.found.crowds, second))
 }

@@ -146,3 +146,25 @@ proof fn peak_of_places_is_peak(peak: Size, team: Marks, from: Int, to: Int) {
     place_counts_players(team, place, min(to, Int(team.times[place + 1])))
   }
 }
+
+proof fn pieces_are_flagged_alike(pieces: [Crowd], whole: [Crowd], game: Game, strength: Strength) {
+  require pieces.size == whole.size,
+    every i, crowd in whole {
+      pieces[i].from == clock(game, strength, crowd.from)
+        and pieces[i].to == clock(game, strength, crowd.to)
+    }
+
+  claim are_flagged_alike(pieces, whole, game, strength)
+
+  prove every second: Second {
+    if strength_of(game, 0, second) == strength {
+      is_flagged(pieces, clock(game, strength, second)) == is_flagged(whole, second)
+    }
+  } by {
+    strengths.clock_keeps_order(game, strength, second)
+  }
+}
+
+spec fn flags_any(crowds: [Crowd], from: Int, to: Int) -> Bool {
+  any second in from + 1..to + 1 { is_flagged(crowds, second) }
+}
