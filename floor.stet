@@ -5,7 +5,7 @@
 
 pub module
 
-part groups, rankings, rules, proofs/floor, proofs/groups, proofs/rankings
+part groups, rankings, rules, proofs/floor, proofs/groups, proofs/rankings, proofs/rules
 
 import ./core/graph { Added, Graph }
 import ./core/marks { Marks }

@@ -1,6 +1,6 @@
 // The spec's rules, from a player's and a statistician's side. They compare the sheets' seconds and
-// count players themselves, so a slip in `tidy.plays` or `is_crowded`, which the other claims
-// share, would show up here.
+// count players themselves, so a slip in `tidy.plays`, `short_by` or `is_crowded`, which the other
+// claims share, would show up here.
 
 part of floor
 
@@ -158,5 +158,158 @@ pub proof fn too_many_are_never_ranked(
     cell.players.size <= league.max_players or league.earned(cell, scope) == 0
   } by {
     too_many_earn_nothing(league, cell, scope)
+  }
+}
+
+// Nor has a short-handed ranking a row with as many as that.
+pub proof fn full_lineups_never_kill_penalties(
+  league: League,
+  size: GroupSize,
+  min_seconds: Int,
+  scope: Scope,
+) {
+  require scope.strength == Strength.short_handed
+
+  claim if league.rank_lineups(min_seconds, scope) returns ranked {
+    every row in ranked { row.players.size < league.max_players }
+  }
+
+  claim if league.rank_groups(size, min_seconds, scope) returns ranked {
+    every row in ranked { row.players.size < league.max_players }
+  }
+
+  prove every cell: Cell {
+    cell.players.size < league.max_players or league.earned(cell, scope) == 0
+  } by {
+    too_many_earn_nothing(league, cell, scope)
+  }
+}
+
+// A team is one short if one player was in the box just before this second, and two if more were.
+pub spec fn was_short(short: Int, sheet: Sheet, second: Int) -> Bool {
+  0 <= short <= 2
+    and (short >= 1) == (any one in sheet.penalties { one.start <= second - 1 < one.end })
+    and (short == 2) == any one in sheet.penalties {
+      any other in sheet.penalties {
+        one.player != other.player
+          and max(one.start, other.start) <= second - 1 < min(one.end, other.end)
+      }
+    }
+}
+
+// A penalty that starts at a second makes no difference to it, and one that ends at it still
+// counts.
+pub proof fn short_is_from_just_before(league: League, id: GameId, second: Second) {
+  claim if league.on_floor(id, second) returns some(now) {
+    was_short(now.home_short, league.history[id].home, second)
+      and was_short(now.away_short, league.history[id].away, second)
+  }
+
+  if league.history.get(id) is some(game) {
+    short_counts_the_box(game.home, second)
+    short_counts_the_box(game.away, second)
+  }
+}
+
+// A goal counts at the strength that held just before it, from the player's own side, and at no
+// other.
+pub proof fn goal_has_strength_from_before(
+  game: Game,
+  side: Size,
+  goal: Second,
+  ours: Int,
+  theirs: Int,
+  strength: Strength,
+) {
+  require side < 2,
+    was_short(ours, sheet_of(game, side), goal),
+    was_short(theirs, sheet_of(game, 1 - side), goal)
+  claim Scope { strength }.has_strength(game, side, goal) == match strength {
+    :even => ours == theirs
+    :power_play => ours < theirs
+    :short_handed => ours > theirs
+  }
+
+  short_counts_the_box(game.home, goal)
+  short_counts_the_box(game.away, goal)
+}
+
+// A group's numbers at the three strengths add up to those with none named, and so do their flagged
+// parts.
+pub proof fn strengths_add_up(league: League, group: [PlayerId], scope: Scope, measure: Measure) {
+  require scope.strength is none
+
+  claim if league.together(group, scope) returns whole
+      and league.together(group, Scope { ..scope, strength: :even }) returns even
+      and league.together(group, Scope { ..scope, strength: :power_play }) returns power_play
+      and league.together(group, Scope { ..scope, strength: :short_handed }) returns short_handed {
+    measured(whole, measure)
+      == measured(even, measure) + measured(power_play, measure) + measured(short_handed, measure)
+  }
+
+  shared_adds_up(league, group, scope, measure)
+}
+
+// One of the numbers in some players' row, or 0 if they have none.
+pub spec fn in_row(ranked: [Lineup], team: TeamId, players: [PlayerId], count: Count) -> Int {
+  ranked.sum(row => if row.team == team and row.players == players {
+    tallies.counted(row.tally, count)
+  } else {
+    0
+  })
+}
+
+pub spec fn rows_add_up(
+  whole: [Lineup],
+  even: [Lineup],
+  power_play: [Lineup],
+  short_handed: [Lineup],
+) -> Bool {
+  every team: TeamId {
+    every players: List<PlayerId> {
+      every count: Count {
+        in_row(whole, team, players, count)
+          == in_row(even, team, players, count)
+            + in_row(power_play, team, players, count)
+            + in_row(short_handed, team, players, count)
+      }
+    }
+  }
+}
+
+// So do its rows in either ranking, when there's no minimum.
+pub proof fn rankings_add_up(league: League, size: GroupSize, scope: Scope) {
+  spec at_even = Scope { ..scope, strength: :even }
+  spec at_power_play = Scope { ..scope, strength: :power_play }
+  spec at_short_handed = Scope { ..scope, strength: :short_handed }
+
+  require scope.strength is none
+
+  claim if league.rank_lineups(0, scope) returns whole
+      and league.rank_lineups(0, at_even) returns even
+      and league.rank_lineups(0, at_power_play) returns power_play
+      and league.rank_lineups(0, at_short_handed) returns short_handed {
+    rows_add_up(whole, even, power_play, short_handed)
+  }
+
+  claim if league.rank_groups(size, 0, scope) returns whole
+      and league.rank_groups(size, 0, at_even) returns even
+      and league.rank_groups(size, 0, at_power_play) returns power_play
+      and league.rank_groups(size, 0, at_short_handed) returns short_handed {
+    rows_add_up(whole, even, power_play, short_handed)
+  }
+
+  if league.rank_lineups(0, scope) returns whole
+      and league.rank_lineups(0, at_even) returns even
+      and league.rank_lineups(0, at_power_play) returns power_play
+      and league.rank_lineups(0, at_short_handed) returns short_handed {
+    earned_rows_add_up(league, whole, even, power_play, short_handed, none, scope)
+  }
+
+  if league.rank_groups(size, 0, scope) returns whole
+      and league.rank_groups(size, 0, at_even) returns even
+      and league.rank_groups(size, 0, at_power_play) returns power_play
+      and league.rank_groups(size, 0, at_short_handed) returns short_handed {
+    earned_rows_add_up(league, whole, even, power_play, short_handed, size, scope)
   }
 }

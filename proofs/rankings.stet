@@ -479,9 +479,11 @@ proof fn cell_has_no_more_than_are_on(cell: Cell, sheet: Sheet, second: Int) {
 }
 
 proof fn too_many_earn_nothing(league: League, cell: Cell, scope: Scope) {
-  claim if cell.players.size > league.max_players { league.earned(cell, scope) == 0 }
+  spec most = league.max_players - Int(scope.strength == Strength.short_handed)
 
-  if cell.players.size > league.max_players {
+  claim if cell.players.size > most { league.earned(cell, scope) == 0 }
+
+  if cell.players.size > most {
     prove every outing in 0..2 * league.history.size {
       league.earned_on_sheet(outing, cell, scope) == 0
     } by {
@@ -490,6 +492,7 @@ proof fn too_many_earn_nothing(league: League, cell: Cell, scope: Scope) {
         moments(game, side, league.max_players, Measure { count: cell.count, is_flagged: false })
       prove every second in seconds {
         is_crowded(game, league.max_players, second)
+          or not scope.has_strength(game, side, second)
           or not cell.has_second(sheet_of(game, side), second)
       } by {
         cell_has_no_more_than_are_on(cell, sheet_of(game, side), second)

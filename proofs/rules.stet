@@ -1,0 +1,152 @@
+// Why the rules on penalties follow from the claims on each call.
+
+part of floor
+
+proof fn short_counts_the_box(sheet: Sheet, second: Int) {
+  claim was_short(short_by(sheet, second), sheet, second)
+
+  serving =
+    range_list(0, 1 << 32).filter(player => strengths.serves(sheet.penalties, player, second))
+  prove short_by(sheet, second) == min(serving.size, 2)
+  prove every one in sheet.penalties {
+    not (one.start < second <= one.end) or serving.has(one.player)
+  } by {
+    prove range_list(0, 1 << 32)[one.player] == one.player
+  }
+
+  prove serving.size < 1 or strengths.serves(sheet.penalties, serving[0], second)
+  prove serving.size < 2
+    or (serving[0] != serving[1] and strengths.serves(sheet.penalties, serving[1], second))
+}
+
+spec fn Scope.at(self, strength: Strength) -> Scope { Scope { ..self, strength } }
+
+proof fn shared_adds_up(league: League, group: [PlayerId], scope: Scope, measure: Measure) {
+  require scope.strength is none
+  claim league.shared_by(group, scope, measure)
+    == league.shared_by(group, scope.at(:even), measure)
+      + league.shared_by(group, scope.at(:power_play), measure)
+      + league.shared_by(group, scope.at(:short_handed), measure)
+
+  prove every sheet in 0..2 * league.history.size {
+    league.shared_on_sheet(sheet, group, scope, measure)
+      == league.shared_on_sheet(sheet, group, scope.at(:even), measure)
+        + league.shared_on_sheet(sheet, group, scope.at(:power_play), measure)
+        + league.shared_on_sheet(sheet, group, scope.at(:short_handed), measure)
+  }
+}
+
+proof fn earned_adds_up(league: League, cell: Cell, scope: Scope) {
+  require scope.strength is none
+  claim league.earned(cell, scope)
+    == league.earned(cell, scope.at(:even))
+      + league.earned(cell, scope.at(:power_play))
+      + league.earned(cell, scope.at(:short_handed))
+
+  prove every sheet in 0..2 * league.history.size {
+    league.earned_on_sheet(sheet, cell, scope)
+      == league.earned_on_sheet(sheet, cell, scope.at(:even))
+        + league.earned_on_sheet(sheet, cell, scope.at(:power_play))
+        + league.earned_on_sheet(sheet, cell, scope.at(:short_handed))
+  }
+}
+
+// A goal's second counts too, so no goal is lost with the rows that have no seconds.
+proof fn no_seconds_earn_no_goals(league: League, cell: Cell, scope: Scope) {
+  spec played = Cell { ..cell, count: :seconds }
+
+  claim league.earned(played, scope) > 0 or league.earned(cell, scope) == 0
+
+  all = range_list(0, 2 * league.history.size)
+  prove every sheet in all {
+    league.earned_on_sheet(sheet, played, scope) >= 0
+      and (league.earned_on_sheet(sheet, played, scope) > 0
+        or league.earned_on_sheet(sheet, cell, scope) == 0)
+  } by {
+    (game, side, max_players) = (league.history[sheet / 2], sheet % 2, league.max_players)
+    seconds = moments(game, side, max_players, Measure { count: cell.count, is_flagged: false })
+    prove every second in seconds { range_list(0, 1 << 32)[second] == second }
+    count_range(
+      seconds,
+      second => not is_crowded(game, max_players, second)
+        and scope.has_strength(game, side, second)
+        and cell.has_second(sheet_of(game, side), second),
+    )
+    count_range(
+      range_list(0, 1 << 32),
+      second => not is_crowded(game, max_players, second)
+        and scope.has_strength(game, side, second)
+        and played.has_second(sheet_of(game, side), second),
+    )
+  }
+}
+
+proof fn rows_have_what_was_earned(league: League, ranked: [Lineup], size: Size?, scope: Scope) {
+  require league.is_ranking(ranked, size, 0, scope)
+  claim every team: TeamId {
+    every players: List<PlayerId> {
+      every count: Count {
+        in_row(ranked, team, players, count)
+          == league.earned(Cell { team, players, size, count }, scope)
+      }
+    }
+  } by {
+    cell = Cell { team, players, size, count }
+    no_seconds_earn_no_goals(league, cell, scope)
+    prove ranked.count(row => row.team == team and row.players == players)
+      == Int(league.earned(Cell { team, players, size, count: :seconds }, scope) >= 1)
+    rows_hold_the_same(ranked, cell, league.earned(cell, scope))
+  }
+}
+
+proof fn rows_hold_the_same(ranked: [Lineup], cell: Cell, value: Int) {
+  spec own = ranked.count(row => row.team == cell.team and row.players == cell.players)
+
+  require every row in ranked {
+    row.team != cell.team
+      or row.players != cell.players
+      or tallies.counted(row.tally, cell.count) == value
+  }
+
+  decreases ranked.size
+
+  claim if own <= 1 {
+    in_row(ranked, cell.team, cell.players, cell.count) == if own == 1 { value } else { 0 }
+  }
+
+  if ranked.size > 0 { rows_hold_the_same(ranked[..ranked.size - 1], cell, value) }
+}
+
+proof fn earned_rows_add_up(
+  league: League,
+  whole: [Lineup],
+  even: [Lineup],
+  power_play: [Lineup],
+  short_handed: [Lineup],
+  size: Size?,
+  scope: Scope,
+) {
+  require scope.strength is none,
+    league.is_ranking(whole, size, 0, scope),
+    league.is_ranking(even, size, 0, scope.at(:even)),
+    league.is_ranking(power_play, size, 0, scope.at(:power_play)),
+    league.is_ranking(short_handed, size, 0, scope.at(:short_handed))
+  claim rows_add_up(whole, even, power_play, short_handed)
+
+  rows_have_what_was_earned(league, whole, size, scope)
+  rows_have_what_was_earned(league, even, size, scope.at(:even))
+  rows_have_what_was_earned(league, power_play, size, scope.at(:power_play))
+  rows_have_what_was_earned(league, short_handed, size, scope.at(:short_handed))
+  prove every team: TeamId {
+    every players: List<PlayerId> {
+      every count: Count {
+        in_row(whole, team, players, count)
+          == in_row(even, team, players, count)
+            + in_row(power_play, team, players, count)
+            + in_row(short_handed, team, players, count)
+      }
+    }
+  } by {
+    earned_adds_up(league, Cell { team, players, size, count }, scope)
+  }
+}
