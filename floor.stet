@@ -585,11 +585,6 @@ fn League.outings(self, squad: Squad, scope: Scope) -> [Size] {
 
   id = scope.game else return squad.outings
   game = @games.get(id) else return []
-  prove every outing: Size {
-    (@origins.get(outing) is some(origin) and origin.game == id)
-      == (game.first_outing <= outing < game.outings_end())
-  }
-
   later = squad.outings[squad.outings.partition_point(outing => outing < game.first_outing)..]
   later[..later.partition_point(outing => outing < game.outings_end())]
 }

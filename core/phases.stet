@@ -95,8 +95,6 @@ pub fn Phase.add_outing(self, side: Size, edit graph: Graph) {
     if @found.covers(@scored_at(placed.goal)) {
       parts.push(FlaggedPart { place: placed.place, tally: tallies.one_goal(is_against) })
     }
-
-    prove team.goals[..at + 1] == team.goals[..at] + [placed]
   }
 
   spec outing = Added { marks: team, goals, flagged: parts }

@@ -86,19 +86,11 @@ pub fn Timeline.of(game: Game) -> Timeline {
 
   var spells = List<Spell>()
   if game.home.penalties.is_empty() and game.away.penalties.is_empty() {
-    prove every second: Second {
-      short_by(game.home, second) == 0 and short_by(game.away, second) == 0
-    } by {
-      nobody_serves(game.home, second)
-      nobody_serves(game.away, second)
-    }
-
     return Timeline { spells, game: proof_only(game) }
   }
 
   (home, away) = (Served.of(game.home), Served.of(game.away))
   times = (home.starts + home.ends + away.starts + away.ends).sorted()
-  prove home.is_among(times) and away.is_among(times)
   prove every second: Second {
     if times.size == 0 or second <= times[0] or second > times[times.size - 1] {
       short_by(game.home, second) == 0 and short_by(game.away, second) == 0
@@ -110,7 +102,6 @@ pub fn Timeline.of(game: Game) -> Timeline {
 
   for at in 1..times.size {
     invariant times.size == 0 or are_spells_until(spells, game, times[at - 1])
-    invariant times.size > 0 or spells.size == 0
 
     (from, to) = (times[at - 1], times[at])
     short = [home.short_at(to), away.short_at(to)]
@@ -163,8 +154,6 @@ fn Served.short_at(self, second: Second) -> u8 {
 
   begun = @starts.partition_point(start => start < second)
   over = @ends.partition_point(end => end < second)
-  proof first_are_before(@starts, begun, second)
-  proof first_are_before(@ends, over, second)
   u8(min(begun - over, most_short))
 }
 
@@ -215,11 +204,7 @@ pub fn Timeline.split(self, turns: [Turn]) -> [List<Turn>; 3] {
 
   var parts = [List<Turn>(), List<Turn>(), List<Turn>()]
   for edit part in parts { part.reserve(turns.size) }
-  for at, turn in turns {
-    invariant parts[0] == turns_at(@game, :even, turns[..at])
-      and parts[1] == turns_at(@game, :power_play, turns[..at])
-      and parts[2] == turns_at(@game, :short_handed, turns[..at])
-
+  for turn in turns {
     (enters, exits) = (@at(turn.enter).clocks, @at(turn.exit).clocks)
     for k in 0..3 {
       if enters[k] < exits[k] {

@@ -3,7 +3,6 @@
 part proofs/stretches
 
 import masks
-import ./graph
 import ./marks { Marks, block_size, entrance_bit }
 import ./notes { FlaggedPart }
 import ./sheets { Game, Second, Sheet, sheet_of }
@@ -102,12 +101,7 @@ pub simd fn find(home: Marks, away: Marks, timeline: Timeline, max_players: Size
   at_away = over_limit(away, 1, timeline, max_players)
   var crowds = join(at_home + at_away)
   spec joined = crowds
-  prove every second: Second {
-    is_flagged(joined, second) == (is_flagged(at_home, second) or is_flagged(at_away, second))
-  }
-
   note_too_many(at_home, at_away, edit crowds)
-  proof same_times_flag_alike(joined, crowds)
   home_parts = measure(home, 0, edit crowds)
   away_parts = measure(away, 1, edit crowds)
   proof same_times_flag_alike(joined, crowds)
@@ -174,7 +168,6 @@ inline fn over_limit(
 
   var pieces = crowded_places(team, max_players), count = HeadCount {}
   for at, spell in timeline.spells {
-    invariant count.is_of(team.codes) and every piece in pieces { piece.from < piece.to }
     invariant every second: Second {
       is_flagged(pieces, second)
         == if at > 0 and second <= timeline.spells[at - 1].to {
@@ -318,13 +311,8 @@ inline fn add_crowded(
         or (from < second <= to and count_on(team.turns, second) > limit))
   }
 
-  proof padding_takes_no_time(team)
-  proof graph.turns_are_within_times(team)
   var place = first_place_after(team, from)
   while place + 1 < team.size and team.times[place] < to {
-    invariant count.is_of(team.codes)
-      and place <= team.codes.size
-      and every piece in pieces { piece.from < piece.to }
     invariant every second: Second {
       is_flagged(pieces, second)
         == (is_flagged(old pieces, second)
@@ -422,9 +410,6 @@ inline fn HeadCount.on_in(edit self, team: Marks, place: Size) -> Int {
   proved require @is_of(team.codes)
   claim @is_of(team.codes) and result == depth(team.codes, place + 1)
 
-  prove @marks > place + 1
-    or place >= team.codes.size
-    or team.codes[..place + 1] == team.codes[..@marks] + team.codes[@marks..place + 1]
   @entrances += team.codes[@marks..place + 1].count(code => code >= entrance_bit)
   @marks = place + 1
   2 * @entrances - @marks
@@ -473,10 +458,6 @@ inline fn add_parts(
     }
 
     place += 1
-  }
-
-  prove every later in place..team.codes.size {
-    overlap(from, to, team.times[later], team.times[later + 1]) == 0
   }
 
   proof peak_of_places_is_peak(peak, team, from, to)

@@ -267,8 +267,6 @@ proof fn second_is_in_outing(league: League, id: Int, side: Int, second: Second)
 
   prove league.origins[outing] == Origin { game: id, number: 2 * Int(strength) + side }
   own = league.squads.all[league.squads.by_outing[outing]].players
-  prove are_turns_at(own, league.graph.added[outing].marks.turns, game, side, strength)
-  unfold are_turns_at(own, league.graph.added[outing].marks.turns, game, side, strength)
   tidy.same_ids_are_equal(own, league.squads.all[league.games[id].squads[side]].players)
 }
 
@@ -312,9 +310,6 @@ proof fn whole_is_even(whole: Phase, timeline: Timeline, tidied: [Tidied; 2], ma
   claim is_phase(whole, timeline.game, :even, tidied, max_players)
 
   strengths.no_spells_means_even(timeline)
-  unfold are_crowds_in(timeline.game, max_players, whole.found.crowds)
-  unfold are_turns_at(tidied[0].roster, whole.teams[0].turns, timeline.game, 0, :even)
-  unfold are_turns_at(tidied[1].roster, whole.teams[1].turns, timeline.game, 1, :even)
 }
 
 proof fn timed_turns_are_at_strength(tidied: Tidied, game: Game, side: Int, strength: Strength) {
@@ -325,11 +320,6 @@ proof fn timed_turns_are_at_strength(tidied: Tidied, game: Game, side: Int, stre
   claim are_turns_at(tidied.roster, timed, game, side, strength)
 
   strengths.turns_keep_their_seconds(game, strength, tidied.turns)
-  prove every turn in tidied.turns {
-    clock(game, strength, turn.exit) <= clock(game, strength, u32.max_value())
-  } by {
-    strengths.clock_never_goes_back(game, strength, turn.exit, u32.max_value())
-  }
 
   prove every second: Second {
     every slot in 0..tidied.roster.size {
@@ -363,7 +353,6 @@ proof fn part_is_phase(
 
   timed_turns_are_at_strength(tidied[0], game, 0, strength)
   timed_turns_are_at_strength(tidied[1], game, 1, strength)
-  unfold are_crowds_in(game, max_players, whole.found.crowds)
 }
 
 proof fn phase_is_tallied(
@@ -379,8 +368,6 @@ proof fn phase_is_tallied(
   require outing.marks == phase.teams[side], phases.is_tallied(outing, phase, side)
   claim is_tallied(outing, game, side, strength, max_players)
 
-  unfold are_turns_at(tidied[side].roster, phase.teams[side].turns, game, side, strength)
-  unfold phases.is_tallied(outing, phase, side)
   marks_end_with_turns(outing.marks, clock(game, strength, u32.max_value()))
   prove every place in 0..outing.marks.codes.size {
     every measure: Measure {
@@ -394,9 +381,6 @@ proof fn phase_is_tallied(
 proof fn marks_end_with_turns(team: Marks, end: Int) {
   require team.is_valid(), every turn in team.turns { turn.exit <= end }
   claim every place in 0..team.codes.size { team.times[place + 1] <= end }
-
-  unfold team.is_valid()
-  prove team.size == 0 or marks.is_taken(team.spans, team.size - 1)
 }
 
 proof fn place_has_its_moments(
@@ -439,13 +423,11 @@ proof fn place_has_its_moments(
       and phases.is_counted(team, phase, measure, place, clock(game, strength, second)),
   )
   prove moments_at(game, side, strength, max_players, measure)
-        .count(second => marks.is_in_place(team.times, place, clock(game, strength, second)))
-      == real.count(
-        second => strength_of(game, 0, second) == strength
-          and phases.is_counted(team, phase, measure, place, clock(game, strength, second))
-      ) by {
-    cases measure.is_flagged
-  }
+      .count(second => marks.is_in_place(team.times, place, clock(game, strength, second)))
+    == real.count(
+      second => strength_of(game, 0, second) == strength
+        and phases.is_counted(team, phase, measure, place, clock(game, strength, second))
+    )
 
   if measure.count is :seconds {
     strengths.clock_counts_its_seconds(
@@ -455,10 +437,6 @@ proof fn place_has_its_moments(
       time => phases.is_counted(team, phase, measure, place, time),
     )
     prove range_list(0, 1 << 32) == range_list(0, end + 1) + range_list(end + 1, 1 << 32)
-    count_range(
-      range_list(end + 1, 1 << 32),
-      time => phases.is_counted(team, phase, measure, place, time),
-    )
     prove timed.count(time => phases.is_counted(team, phase, measure, place, time))
       == range_list(0, end + 1).count(time => phases.is_counted(team, phase, measure, place, time))
   } else {
@@ -468,8 +446,6 @@ proof fn place_has_its_moments(
       game.away.goals
     }
 
-    prove real == goals.map(second => Int(second))
-    prove timed == strengths.goals_on_clock(game, strength, goals).map(second => Int(second))
     strengths.clock_counts_its_goals(
       game,
       strength,
@@ -477,9 +453,4 @@ proof fn place_has_its_moments(
       time => phases.is_counted(team, phase, measure, place, time),
     )
   }
-
-  prove timed.count(time => phases.is_counted(team, phase, measure, place, time)) == real.count(
-    second => strength_of(game, 0, second) == strength
-      and phases.is_counted(team, phase, measure, place, clock(game, strength, second))
-  )
 }

@@ -51,8 +51,6 @@ proof fn no_spells_leave_only_even(
     or every second in moments(timeline.game, side, max_players, measure) {
       strength_of(timeline.game, 0, second) == :even
     }
-
-  if timeline.spells.size == 0 { strengths.no_spells_means_even(timeline) }
 }
 
 spec fn League.is_split(
@@ -83,9 +81,6 @@ proof fn outings_make_sheets(
   if count > 0 {
     outings_make_sheets(league, count - 1, by_sheet, by_outing)
     first = league.games[count - 1].first_outing
-    prove first == outings_before(league.games, count - 1)
-    prove league.is_split(2 * count - 2, by_sheet, by_outing)
-      and league.is_split(2 * count - 1, by_sheet, by_outing)
     two_more(2 * count - 2, by_sheet)
     two_more(first, by_outing)
     two_more(first + 2, by_outing)
@@ -99,19 +94,6 @@ proof fn two_more(count: Int, value: fn(Int) -> Int) {
     == range_list(0, count).sum(i => value(i)) + value(count) + value(count + 1)
 
   prove range_list(0, count + 2) == range_list(0, count) + [count, count + 1]
-}
-
-proof fn sheet_has_origins(league: League, sheet: Int) {
-  spec stored = league.games[sheet / 2]
-  spec first = stored.first_outing + sheet % 2
-
-  require 0 <= sheet < 2 * league.games.size
-
-  claim league.origins.get(first) == Origin { game: sheet / 2, number: sheet % 2 }
-  claim if stored.timeline.spells.size > 0 {
-    league.origins.get(first + 2) == Origin { game: sheet / 2, number: 2 + sheet % 2 }
-      and league.origins.get(first + 4) == Origin { game: sheet / 2, number: 4 + sheet % 2 }
-  }
 }
 
 // The part of a sheet's answer that's at one of the home team's strengths.
@@ -198,7 +180,6 @@ proof fn outings_have_all_shared(
       outing => league.shared_in_outing(outing, group, scope, measure),
     )
   } by {
-    sheet_has_origins(league, sheet)
     strengths_have_all_shared(league, sheet, group, scope, measure)
   }
 
@@ -430,7 +411,6 @@ proof fn sheet_adds_nothing(
     league.shared_in_outing(outing, group, scope, measure) == 0
   }
 
-  outing_is_sheet(league, outing)
   origin = league.origins[outing]
   game = league.history[origin.game]
   count_range(

@@ -13,7 +13,6 @@ proof fn squad_has_roster(league: League, index: Size, outings: [Size], scope: S
     }
   } by {
     prove outings.has(outing)
-    outing_is_sheet(league, outing)
   }
 }
 
@@ -39,10 +38,6 @@ proof fn place_matches_its_seconds(
     == cell.has_second(sheet_of(game, side), second)
 
   playing_is_covering(team, roster, game, side, strength, second)
-  prove every player: PlayerId {
-    credit.is_on(team, roster, player, place)
-      == tidy.plays(sheet_of(game, side).shifts, player, second)
-  }
 }
 
 spec fn earns(cell: Cell, game: Game, side: Int, max_players: Int, second: Int) -> Bool {
@@ -127,7 +122,6 @@ proof fn outings_have_all_earned(league: League, cell: Cell, scope: Scope) {
       outing => league.earned_in_outing(outing, cell, scope),
     )
   } by {
-    sheet_has_origins(league, sheet)
     strengths_have_all_earned(league, sheet, cell, scope)
   }
 
@@ -174,7 +168,6 @@ proof fn outing_owes_what_was_earned(league: League, outing: Int, cell: Cell, sc
   prove all.count(second => earns(cell, game, side, league.max_players, second))
     == all.count(second => cell.has_second(sheet_of(game, side), second))
       - flagged.count(second => cell.has_second(sheet_of(game, side), second))
-  unfold league.earned_at(origin.game, side, strength, cell, scope)
 }
 
 proof fn matching_places_count_moments(
@@ -226,13 +219,6 @@ proof fn matching_places_count_moments(
     playing_is_covering(team, roster, game, side, strength, second)
     prove tidy.plays(sheet.shifts, cell.players[0], second)
   }
-
-  count_same(
-    seconds,
-    second => cell.has_second(sheet, second)
-      and team.times[0] < clock(game, strength, second) <= team.times[chosen.size],
-    second => cell.has_second(sheet, second),
-  )
 }
 
 // The part of a cell that's from the first `count` squads.

@@ -7,16 +7,11 @@ proof fn short_counts_the_box(sheet: Sheet, second: Int) {
 
   serving =
     range_list(0, 1 << 32).filter(player => strengths.serves(sheet.penalties, player, second))
-  prove short_by(sheet, second) == min(serving.size, 2)
   prove every one in sheet.penalties {
     not (one.start < second <= one.end) or serving.has(one.player)
   } by {
     prove range_list(0, 1 << 32)[one.player] == one.player
   }
-
-  prove serving.size < 1 or strengths.serves(sheet.penalties, serving[0], second)
-  prove serving.size < 2
-    or (serving[0] != serving[1] and strengths.serves(sheet.penalties, serving[1], second))
 }
 
 spec fn Scope.at(self, strength: Strength) -> Scope { Scope { ..self, strength } }
@@ -93,8 +88,6 @@ proof fn rows_have_what_was_earned(league: League, ranked: [Lineup], size: Size?
   } by {
     cell = Cell { team, players, size, count }
     no_seconds_earn_no_goals(league, cell, scope)
-    prove ranked.count(row => row.team == team and row.players == players)
-      == Int(league.earned(Cell { team, players, size, count: :seconds }, scope) >= 1)
     rows_hold_the_same(ranked, cell, league.earned(cell, scope))
   }
 }

@@ -109,8 +109,6 @@ proof fn seconds_are_tallied(team: Marks, phase: Phase, side: Int, measure: Meas
         and marks.is_in_place(team.times, place, second),
       second => stretches.is_flagged(crowds, second),
     )
-  } else {
-    prove moments_in(earlier, team, place) == 0 and moments_in(later, team, place) == 0
   }
 }
 
@@ -130,12 +128,6 @@ proof fn goals_are_tallied(team: Marks, phase: Phase, side: Int, measure: Measur
     + phase.goals[1].map(
       second => Int(not counts_home and is_counted(team, phase, measure, place, second))
     )
-
-  prove every i, second in scored {
-    values[i] == Int(
-      marks.is_in_place(team.times, place, second) and counts_toward(i, phase, side, measure)
-    )
-  }
 
   indexes = team.goals.map(placed => Int(placed.goal))
   sums.sum_of_some(indexes, values)

@@ -41,23 +41,10 @@ spec fn Served.is_among(self, times: [Second]) -> Bool {
     and every time in @ends { times.has(time) }
 }
 
-proof fn nobody_serves(sheet: Sheet, second: Int) {
-  require sheet.penalties.size == 0
-  claim short_by(sheet, second) == 0
-
-  count_range(range_list(0, 1 << 32), player => serves(sheet.penalties, player, second))
-}
-
 proof fn shifts_count_those_serving(sheet: Sheet, shifts: [Shift], second: Int) {
   require shifts.size == sheet.penalties.size,
     every i, penalty in sheet.penalties { shifts[i] == as_shift(penalty) }
   claim short_by(sheet, second) == min(tidy.head_count(shifts, second), 2)
-
-  count_same(
-    range_list(0, 1 << 32),
-    player => serves(sheet.penalties, player, second),
-    player => tidy.plays(shifts, player, second),
-  )
 }
 
 proof fn times_count_turns(turns: [Turn], starts: [Second], ends: [Second], second: Int) {
@@ -70,22 +57,10 @@ proof fn times_count_turns(turns: [Turn], starts: [Second], ends: [Second], seco
   prove before(ends, second) == turns.count(turn => turn.exit < second)
 }
 
-proof fn first_are_before(times: [Second], count: Int, second: Int) {
-  require 0 <= count <= times.size, every i, time in times { (time < second) == (i < count) }
-  claim before(times, second) == count
-
-  prove times == times[..count] + times[count..]
-  prove before(times[..count], second) == count and before(times[count..], second) == 0
-}
-
 proof fn nobody_is_short_outside(served: Served, sheet: Sheet, times: [Second], second: Second) {
   require served.is_of(sheet), served.is_among(times)
   require times.size == 0 or second <= times[0] or second > times[times.size - 1]
   claim short_by(sheet, second) == 0
-
-  count = if times.size == 0 or second <= times[0] { 0 } else { served.starts.size }
-  first_are_before(served.starts, count, second)
-  first_are_before(served.ends, count, second)
 }
 
 proof fn nothing_changes_between(
@@ -101,7 +76,6 @@ proof fn nothing_changes_between(
     times[at - 1] < second <= times[at]
   claim short_by(sheet, second) == short_by(sheet, times[at])
 
-  count_same(served.starts, time => time < second, time => time < times[at])
   count_same(served.ends, time => time < second, time => time < times[at])
 }
 
@@ -153,6 +127,7 @@ proof fn latest_spell_gives_clocks(
   claim clock(game, :short_handed, second)
     == if count == 0 { 0 } else { spells[count - 1].power_play_by(1, second) }
 
+  // One clock runs all through a spell, and only the even one runs between spells.
   if count == 0 {
     one_clock_runs(game, :even, 0, second)
   } else {
@@ -166,9 +141,7 @@ proof fn latest_spell_gives_clocks(
 pub proof fn no_spells_means_even(timeline: Timeline) {
   require timeline.spells.size == 0
   claim every second: Second { strength_of(timeline.game, 0, second) == :even }
-  claim every second: Second { clock(timeline.game, :even, second) == second } by {
-    one_clock_runs(timeline.game, :even, 0, second)
-  }
+  claim every second: Second { clock(timeline.game, :even, second) == second }
 }
 
 pub proof fn clock_never_goes_back(game: Game, strength: Strength, from: Int, to: Int) {
@@ -185,6 +158,7 @@ pub proof fn clock_keeps_order(game: Game, strength: Strength, second: Int) {
   claim every time: Second {
     (time < second) == (clock(game, strength, time) < clock(game, strength, second))
   } by {
+    // The clock moves on at this second, and never goes back before it or after it.
     clock_never_goes_back(game, strength, time, second - 1)
     clock_never_goes_back(game, strength, second, time)
   }
@@ -271,11 +245,5 @@ pub proof fn turns_keep_their_seconds(game: Game, strength: Strength, turns: [Tu
   if turns.last() is some(last) {
     rest = turns[..turns.size - 1]
     turns_keep_their_seconds(game, strength, rest)
-    prove every turn in rest {
-      turn.slot != last.slot
-        or clock(game, strength, turn.exit) <= clock(game, strength, last.enter)
-    } by {
-      clock_never_goes_back(game, strength, turn.exit, last.enter)
-    }
   }
 }

@@ -155,14 +155,6 @@ proof fn pieces_are_flagged_alike(pieces: [Crowd], whole: [Crowd], game: Game, s
     }
 
   claim are_flagged_alike(pieces, whole, game, strength)
-
-  prove every second: Second {
-    if strength_of(game, 0, second) == strength {
-      is_flagged(pieces, clock(game, strength, second)) == is_flagged(whole, second)
-    }
-  } by {
-    strengths.clock_keeps_order(game, strength, second)
-  }
 }
 
 spec fn flags_any(crowds: [Crowd], from: Int, to: Int) -> Bool {
