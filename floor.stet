@@ -10,7 +10,7 @@ part groups, rankings, rules, proofs/floor, proofs/groups, proofs/rankings, proo
 import ./core/graph { Added, Graph }
 import ./core/marks { Marks }
 import ./core/phases { Phase }
-import ./core/sheets { sheet_of }
+import ./core/sheets
 import ./core/squads { Squad, Squads }
 import ./core/strengths { Timeline, clock, limit_of, short_by, strength_of }
 import ./core/stretches { Crowd }
@@ -131,6 +131,9 @@ pub type League {
     first_crowd(@games, id) <= @games[id].crowds_end <= @crowds.size
       and are_crowds_in(game, @max_players, @crowds[first_crowd(@games, id)..@games[id].crowds_end])
   }
+
+// Side 0 is the home team's.
+pub spec fn sheet_of(game: Game, side: Int) -> Sheet { sheets.sheet_of(game, side) }
 
 // The seconds that count toward one of a team's numbers: all of them, or one for each goal.
 pub spec fn moments(game: Game, side: Int, max_players: Int, measure: Measure) -> [Int] {
