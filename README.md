@@ -1,10 +1,10 @@
 # floor: who shared the floor
-A Stet package for box lacrosse statisticians. Give it shift times and goals for many seasons, and it says who was on the floor at any second, how long a group played together, and how each lineup fared. It keeps a typical shift in about four bytes, and stores no overlap.
+A Stet package for box lacrosse statisticians. Give it shift times, goals and penalties for many seasons, and it says who was on the floor at any second, how long a group played together, and how each lineup fared, at even strength, on the power play or short-handed. It keeps a typical shift in about four bytes, or five with penalties, and stores no overlap.
 
 Add it to a program with `stet add PATH/TO/THIS/FOLDER league/floor`, and then:
 
 ```stet
-import league/floor { Game, League, Sheet, Shift }
+import league/floor { Game, League, Penalty, Scope, Sheet, Shift }
 
 fn main() {
   home = Sheet {
@@ -17,7 +17,12 @@ fn main() {
     goals: [30],
   }
 
-  away = Sheet { team: 2, shifts: [Shift { player: 21, enter: 0, exit: 60 }], goals: [45] }
+  away = Sheet {
+    team: 2,
+    shifts: [Shift { player: 21, enter: 0, exit: 60 }],
+    goals: [45],
+    penalties: [Penalty { player: 22, start: 10, end: 30 }],
+  }
 
   var league = League.new()
   game = league.add_game(Game { season: 2026, home, away })
@@ -26,42 +31,55 @@ fn main() {
   Console.print("{league.together([4, 6]).total.goals_for}")  // 1
   Console.print("{league.together([6, 9]).total.seconds}")    // 0
 
+  power_play = league.together([4, 6], Scope { strength: :power_play }).total
+  Console.print("{power_play.goals_for} in {power_play.seconds} s")  // 1 in 20 s
+
   best = league.rank_lineups(min_seconds: 30)[0]
   Console.print("{best.players} in {best.tally.seconds} s")  // [4, 6] in 30 s
 }
 ```
 
-demo/main.stet asks every question of three invented seasons. Build it with `stet build demo/main.stet -o tmp/demo`, and run `tmp/demo`.
+demo/main.stet asks every question of three invented seasons with penalties. Build it with `stet build demo/main.stet -o tmp/demo`, and run `tmp/demo`.
 
 ## Calls
 Players and teams are your own u32 ids. Times are whole seconds since the game began, counting up through every period.
 
-| Call | What it does | On 50 seasons |
-|-|-|-:|
-| `League.new(max_players)` | Starts a league. A team may have 6 on the floor unless you say otherwise, so pass 5 if you don't record goalies. | |
-| `add_game(game)` | Stores a game and returns its number, or fails with a `Refusal` that names the mistake. | 50 ms for all |
-| `on_floor(game, second)` | Both teams' players, and whether that second is flagged. | 0.2 µs |
-| `together(players, scope)` | A group's shared seconds and goals for and against, and how much of that was flagged. | 8 µs |
-| `partners(player, scope)` | The same for that player with each teammate, most seconds first. | 27 µs |
-| `flagged(scope)` | The stretches in which a team had too many players. | 6 µs a season |
-| `rank_lineups(min_seconds, scope)` | Each exact lineup, best first by net goals for each second played. | 5 ms |
-| `rank_groups(size, min_seconds, scope)` | The same for every pair, trio or larger group, whoever else was on. A `size` below 1 panics. | 5 ms for pairs or trios |
-| `game_count()`, `shift_count()`, `size_in_bytes()` | How much is stored. Shifts are counted after those that overlap are joined. | |
+| Call | What it does | On 50 seasons | With 12 penalties a game |
+|-|-|-:|-:|
+| `League.new(max_players)` | Starts a league. A team may have 6 on the floor unless you say otherwise, so pass 5 if you don't record goalies. | | |
+| `add_game(game)` | Stores a game and returns its number, or fails with a `Refusal` that names the mistake. | 50 ms for all | 170 ms for all |
+| `on_floor(game, second)` | Both teams' players, how many short each is, and whether that second is flagged. | 0.2 µs | 0.3 µs |
+| `together(players, scope)` | A group's shared seconds and goals for and against, and how much of that was flagged. | 8 µs | 10 µs |
+| `partners(player, scope)` | The same for that player with each teammate, most seconds first. | 27 µs | 45 µs |
+| `flagged(scope)` | The stretches in which a team had too many players, and whether it was `:home`, `:away` or `:both`. | 6 µs a season | 6 µs a season |
+| `rank_lineups(min_seconds, scope)` | Each exact lineup, best first by net goals for each second played. | 5 ms | 7 ms |
+| `rank_groups(size, min_seconds, scope)` | The same for every pair, trio or larger group, whoever else was on. A `size` below 1 panics. | 5 ms for pairs or trios | 7 ms |
+| `game_count()`, `shift_count()`, `size_in_bytes()` | How much is stored. Shifts are counted after those that overlap are joined. | 16.5 MB | 22.5 MB |
 
-A scope is optional, and narrows a question, as in `Scope { team: 1, first_season: 2024 }` or `Scope { game: 17 }`. A League lives in memory, and isn't saved.
+A scope is optional, and narrows a question, as in `Scope { team: 1, first_season: 2024 }`, `Scope { game: 17 }` or `Scope { strength: :even }`. A League lives in memory, and isn't saved.
 
 - A player who leaves at the second another enters never plays with them.
 - A goal at that second belongs to the outgoing player, and `on_floor` names that player too. Ask about the next second for the incoming one.
 - A flagged stretch and its goals are left out of both teams' rankings.
 
-NOTES.md has the smaller rules, and the questions that the spec left open.
+## Penalties
+A sheet may list its penalties, each with the player who served it and its start and end as served. Leave out any that don't make a team short. The package never ends or delays one, and a penalty changes no shift.
+
+- A team is short by the number of its players who are serving a penalty, but never by more than two.
+- It's at `:even` strength if both teams are equally short, on the `:power_play` if it's less short, and `:short_handed` if it's more so. A goal at the second a penalty starts or ends has the strength that held just before.
+- A team's limit is `max_players` less the number that it's short, and never below zero. So six players on a penalty kill are flagged.
+- A scope's strength is seen from the counted players' side. `together`, `partners` and the rankings then count only its seconds and goals, and `min_seconds` applies to those. `flagged` ignores it.
+
+NOTES.md has the smaller rules.
 
 ## Speed
-The times above are from bench/main.stet, on four cores with AVX-512. It adds 4.6 million shifts in 4,500 games, which take 16 MB, and asks some 500,000 questions. That takes about 0.25 s in all and peaks at 37 MB, or 0.36 s and 30 MB on one core. `on_floor` mostly waits for memory, so it can take half or twice as long on a shared machine. Build the benchmark with `stet build bench/main.stet -o tmp/bench`, and see bench/shapes.stet for other leagues to time.
+The times above are from bench/main.stet, on four cores with AVX-512. It adds 4.6 million shifts in 4,500 games, which take 16.5 MB, and asks some 500,000 questions. That takes about 0.25 s in all and peaks at 37 MB, or 0.36 s and 31 MB on one core. `on_floor` mostly waits for memory, so it can take half or twice as long on a shared machine. Build the benchmark with `stet build bench/main.stet -o tmp/bench`, and see bench/shapes.stet for other leagues to time.
+
+`tmp/bench penalties` does the same with a dozen penalties in each game, and also ranks the league at each strength. Its 4.5 million shifts take 22.5 MB, or five bytes each. It takes about 0.5 s in all, and peaks at 47 MB. The three strengths' rankings together take about as long as one with no strength named.
 
 - The rankings, and `together` and `partners` over many games, use every core. Set `STET_CORES=1` to stop that. The answers are the same.
 - Any game that's acceptable works, but the fastest has at most 32 players on a sheet, and each player's shifts in order.
-- A shift takes 3.5 bytes if a team's roster is the same all season. It takes just over 4 if the roster changes every game, and 6.3 with 46 players on a sheet. A team's half of a game takes at least 150 bytes or so, however few shifts it has.
+- With no penalties, a shift takes 3.6 bytes if a team's roster is the same all season. It takes just over 4 if the roster changes every game, and 6.3 with 46 players on a sheet. A team's half of a game takes at least 170 bytes or so, however few shifts it has, and about that for each strength that it played at.
 - `flagged` and the rankings look through the whole league to find a scope, even of one game. Ranking each of 4,500 games by itself takes 0.1 to 0.2 s, and each of 18,000 takes 1 to 2 s.
 - `rank_groups` adds up every group before it applies `min_seconds`. A lineup of six has at most 20 groups of one size, but a high `max_players` allows millions: groups of 8 from one lineup of 30 take about 900 MB.
 
@@ -70,31 +88,36 @@ Each team's half of a game is stored by itself, in blocks of 64 entrances and ex
 - **One bit string** has a 1 for each entrance and a 0 for each exit, in order. Subtracting a player's entrances from their exits gives a bit for each place that they were on for, and a group's time is where all of its players have one.
 - **Packed links** lead from each exit back to its entrance, which names the player. Each takes five bits, and the few that don't fit, such as a goalie's, are kept in a list beside the blocks.
 - **Times are gaps,** in bit planes. A goal is stored only as a place in the order.
+- **Each strength has its own clock,** which only runs while it holds (core/strengths.stet). A game with penalties is stored as three shorter ones, one on each clock (core/phases.stet), so a scope's strength just chooses which to read. A shift is stored once for each strength that it had time at.
 
 ## What's proved, and what's tested
-The claims are on the calls that you make, and compare each answer with the sheets that you gave `add_game`, read a second at a time. So they cover the joining of repeated shifts, the packing and the sums, for any roster, times and scope.
+The claims are on the calls that you make, and compare each answer with the sheets that you gave `add_game`, read a second at a time. So they cover the joining of repeated shifts and penalties, the strengths, the packing and the sums, for any roster, times and scope.
 
 Proved, for every call that returns:
 
 | Call | What's proved | Where |
 |-|-|-|
-| `add_game` | It refuses a game exactly when a shift ends before it starts, a goal is at second 0 or a player is on both teams. The mistake that a `Refusal` names is really on the sheets. A refused game changes nothing, and an accepted one gets the next number, which is what `game_count` was. | floor.stet |
-| `on_floor` | It names just the players with a shift that began before that second and ended no earlier, once each and in order. It's flagged exactly when a team had too many. It's none only if there's no such game. | floor.stet |
-| `flagged` | The stretches have every second at which a team had too many players, and no other. They're in order, never touch, and give the most that each team had. | floor.stet |
-| `together` | Its seconds, goals for and goals against are just those for which the whole group was on, and so is their flagged part. It fails only for an empty group. | groups.stet |
+| `add_game` | It refuses a game exactly when a shift or a penalty ends before it starts, a goal is at second 0 or a player is on both sheets. The mistake that a `Refusal` names is really on the sheets. A refused game changes nothing, and an accepted one gets the next number, which is what `game_count` was. | floor.stet |
+| `on_floor` | It names just the players with a shift that began before that second and ended no earlier, once each and in order. It says how many short each team is, and it's flagged exactly when a team was over its limit. It's none only if there's no such game. | floor.stet |
+| `flagged` | The stretches have every second at which a team was over its limit, and no other, whatever strength the scope names. They're in order, never touch, give the most that each team had, and name just the teams that were over. | floor.stet |
+| `together` | Its seconds, goals for and goals against are just those for which the whole group was on, at the scope's strength if it names one, and so is their flagged part. It fails only for an empty group. | groups.stet |
 | `partners` | Each teammate who shared a second is there once, with the same numbers, by most seconds and then by id. Nobody else is. | groups.stet |
-| `rank_lineups`, `rank_groups` | Each lineup or group with enough unflagged seconds has one row, and no other has any. A row has all of its unflagged seconds and goals, and no flagged ones. Rows are in order of rate, then of seconds, and then of their team's and players' ids. | rankings.stet |
+| `rank_lineups`, `rank_groups` | Each lineup or group with enough unflagged seconds has one row, and no other has any. A row has all of its unflagged seconds and goals at the scope's strength, and no others. Rows are in order of rate, then of seconds, and then of their team's and players' ids. | rankings.stet |
 
-rules.stet proves the two tie rules again, of `together`, without the definition of who's playing that those claims share. In any scope, players who only relieve each other share nothing. A player gets every goal at the second they leave, on top of those during the shift, and gets none if the only goals came as they entered or while they were off.
+rules.stet proves the two tie rules again, of `together`, without the definition of who's playing that those claims share. In any scope, players who only relieve each other share nothing. A player gets every goal at the second they leave, on top of those during the shift, unless it's at another strength than the scope names. They get none if the only goals came as they entered or while they were off.
 
-It also proves the rule on too many players, without those claims' way of counting them. A second is in a flagged stretch exactly when `on_floor` names more than `max_players` for a team, and no row of a ranking has that many.
+It also proves the rule on too many players, without those claims' way of counting them. A second is in a flagged stretch exactly when `on_floor` names some players for a team, and with the number that it's short they come to more than `max_players`. No row of a ranking has more than `max_players`, and no short-handed row has as many.
+
+And it proves the rules on penalties:
+- A group's seconds and goals at the three strengths add up exactly to those with none named. So do their flagged parts, and its rows in either ranking when `min_seconds` is 0.
+- At any second, a team is one short if one of its players was serving just before, and two if more were. A goal's strength goes by those numbers, so a penalty that starts at its second makes no difference, and one that ends at it still counts.
 
 **Where the proofs stop.** `add_game`, `on_floor` and `flagged` are proved to end. The other calls use threads, and have no such claim, though `stet review --guards` finds no loop in them that may not end.
 
-`on_floor` and `flagged` are proved never to panic. The other calls aren't. The package has no call of `panic`, but `stet add` reports about 160 guards: indexes, sums and conversions that are checked at run time, and would panic sooner than give a wrong answer. Some are real limits, such as a total of 2^56 seconds or 2^32 lineups. It's only tested that the rest never fail.
+`on_floor` and `flagged` are proved never to panic. The other calls aren't. The package has no call of `panic`, but `stet add` reports about 170 guards: indexes, sums and conversions that are checked at run time, and would panic sooner than give a wrong answer. Some are real limits, such as a total of 2^56 seconds or 2^32 lineups. It's only tested that the rest never fail.
 
 Only tested:
 - A `Refusal`'s wording.
-- `shift_count`, `size_in_bytes`, and that a shift takes under four bytes when rosters last a season.
+- `shift_count`, `size_in_bytes`, and that a shift takes under four bytes when rosters last a season, or under 5.5 with a dozen penalties a game.
 
-The tests also compare each query with a plain version, on messy random games (tests/model.tests) and on rosters of up to 300 (tests/shapes.tests). tests/extremes.tests tries the largest ids, times and counts, and uneven games with dozens on the floor. test/many_seasons.stet runs 50 seasons on real threads, and compares every row of the rankings, in order, with a second plain version.
+The tests also compare each query with a plain version, on messy random games (tests/model.tests) and on rosters of up to 300 (tests/shapes.tests). tests/extremes.tests tries the largest ids, times and counts, and uneven games with dozens on the floor. All of those have penalties, and tests/penalties.tests has worked examples. test/many_seasons.stet runs 50 seasons on real threads, without penalties and then with them at each strength, and compares every row of the rankings, in order, with a second plain version.

@@ -1,7 +1,7 @@
 // Finds who shared the floor in box lacrosse, and how each lineup fared.
 //
-// Add games to a League as shift times and goals, and then ask it questions. It keeps them as a
-// succinct interval graph, in a few bytes for each shift.
+// Add games to a League as shift times, goals and penalties, and then ask it questions. It keeps
+// them as a succinct interval graph, in a few bytes for each shift.
 
 pub module
 
