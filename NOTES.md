@@ -12,6 +12,8 @@ None.
 6. A game that's refused changes nothing.
 7. A group's seconds and goals at the three strengths add up exactly to its answer with no strength named. So do their flagged parts, and its ranking rows when there's no minimum.
 8. A goal at the second a penalty starts or ends has the strength that held just before.
+9. No row of a ranking has a player who was left out, and no two rows have the same team and players.
+10. Each row has all the seconds and goals that count for its players, and none twice.
 
 ## Other rules
 The owner has settled these eight:
@@ -32,13 +34,19 @@ Penalties:
 - A scope's strength is seen from the counted players' own side. It narrows shared time, partners, both rankings, their flagged parts and a ranking's minimum, but not the list of flagged stretches.
 - Flagged stretches that touch are one, even if the strength or the team that's over its limit changes. It names each team that was over at any of its seconds.
 
+Leaving players out of a ranking:
+- Either ranking may be given any players to leave out, for that question alone and in any scope. They're left out for every team, in every game. The order of the names makes no difference, nor does naming someone twice, or someone who never played.
+- Lineups that differ only in those players are one row, with their seconds and goals added up. The minimum and the order go by that row. A lineup with nobody else in it has no row.
+- A group's size counts only the other players. A group with none of those named has the same row as if nobody were.
+- A player who's left out still counts toward their team's limit, and their penalties still make it short. So no flag or strength changes.
+
 The rest:
 - A group is made of teammates. Players share nothing in a game in which they're opponents.
 - Shifts of one player that overlap are joined into one, and a shift of no seconds is dropped.
 - A game is refused if a shift or a penalty ends before it starts, a goal is at second 0, or a player is on both sheets, whether for shifts or penalties, even those of no seconds.
 - A goal scored while none of a team's players is recorded counts for none of them.
 - A player with no shifts has shared nothing, and `together` refuses a group of no players.
-- A lineup is whoever one team had recorded, goalie included, so a short-handed one has its own row. The same players on another team are another row. An empty floor isn't a lineup.
+- A lineup is whoever one team had recorded, goalie included, less any who are left out, so a short-handed one has its own row. The same players on another team are another row. An empty floor isn't a lineup.
 - Players with no unflagged second in the scope have no row in a ranking, even if `min_seconds` is 0. With no strength named, a lineup has one row for all three.
 - `Tally.outranks` puts a group that never played below any that did, even one that was outscored.
 - Rows with the same rate go by most seconds, then by team id, and then by their players' ids.
