@@ -103,38 +103,54 @@ pub spec fn League.is_ranking(
 // Ranks each exact set of players that a team had on the floor for at least `min_seconds`, best
 // first. The best has the most goals for less goals against, for each second played. Ties go to the
 // one with more seconds, and then to the lower ids.
-pub fn League.rank_lineups(self, min_seconds: Int, scope: Scope = Scope {}) -> List<Lineup> {
+//
+// The players in `without`, such as the goalies, are left out of every lineup. So lineups that
+// differ only in them are one row. They still count toward a team's limit.
+pub fn League.rank_lineups(
+  self,
+  min_seconds: Int,
+  scope: Scope = Scope {},
+  without: [PlayerId] = [],
+) -> List<Lineup> {
   claim is_best_first(result) and are_ties_by_ids(result)
   claim @is_ranking(result, none, min_seconds, scope)
 
-  @rank(none, min_seconds, scope)
+  @rank(none, min_seconds, scope, without)
 }
 
 pub type GroupSize = Size where it >= 1
 
 // Ranks every pair, trio or other group of `size` teammates in the same way, whoever was on the
-// floor with them.
+// floor with them. No group has a player who's in `without`.
 pub fn League.rank_groups(
   self,
   size: GroupSize,
   min_seconds: Int,
   scope: Scope = Scope {},
+  without: [PlayerId] = [],
 ) -> List<Lineup> {
   claim is_best_first(result) and are_ties_by_ids(result)
   claim @is_ranking(result, size, min_seconds, scope)
 
-  @rank(size, min_seconds, scope)
+  @rank(size, min_seconds, scope, without)
 }
 
 // Ranks groups of a size, or whole lineups if there's none. Pools are added up on several cores.
-fn League.rank(self, size: Size?, min_seconds: Int, scope: Scope) -> List<Lineup> {
+fn League.rank(
+  self,
+  size: Size?,
+  min_seconds: Int,
+  scope: Scope,
+  without: [PlayerId],
+) -> List<Lineup> {
   proved require size != 0
   claim is_best_first(result) and are_ties_by_ids(result)
   claim @is_ranking(result, size, min_seconds, scope)
 
   // A lineup whose seconds were all flagged has no row.
   least = max(min_seconds, 1)
-  teams = @members_by_team(scope)
+  left_out = without.sorted()
+  teams = @members_by_team(scope, left_out)
   parts = parallel.map(teams, team => rows_of_team(@graph, team, size, least))
   prove every i, team in teams { has_team(parts[i], team, Job { graph: @graph, size, least }) }
   spec each_team = parts
@@ -230,7 +246,7 @@ inline fn sort_by_ids(edit run: [Lineup]) {
   run.sort_with((a, b) => if a.team == b.team { a.players < b.players } else { a.team < b.team })
 }
 
-inline fn League.members_by_team(self, scope: Scope) -> List<Team> {
+inline fn League.members_by_team(self, scope: Scope, left_out: [PlayerId]) -> List<Team> {
   claim @are_teams(result, @squads.all.size, scope)
 
   var teams = List<Team>(), numbers = Map<TeamId, Size>()
@@ -239,7 +255,7 @@ inline fn League.members_by_team(self, scope: Scope) -> List<Team> {
     invariant (every i, team in teams { numbers.get(team.id) == i })
       and every id, i in numbers { i < teams.size and teams[i].id == id }
 
-    member = Member { players: squad.players, outings: @outings(squad, scope) }
+    member = Member { players: squad.players, outings: @outings(squad, scope), left_out }
     if not member.outings.is_empty() {
       number = numbers.get_or_insert(squad.team, teams.size)
       if number == teams.size {

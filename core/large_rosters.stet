@@ -66,6 +66,7 @@ pub fn lineups(graph: Graph, pool: Pool) -> Totals {
     held(result, question) == pools.owed_by(pool.members, graph, question)
   }
 
+  is_kept = pool.players.map(player => not pool.members[0].leaves_out(player))
   var totals = Totals()
   for at, number in pool.members[0].outings {
     invariant every question: Question {
@@ -73,7 +74,7 @@ pub fn lineups(graph: Graph, pool: Pool) -> Totals {
     }
 
     outing = graph.outing(number)
-    add_outing(edit totals, outing, pool.players)
+    add_outing(edit totals, outing, pool.players, is_kept)
     prove every question: Question {
       credit.in_outing(graph, number, pool.players, question)
         == owed_so_far(outing.added, pool.players, question, outing.added.marks.size)
@@ -85,7 +86,7 @@ pub fn lineups(graph: Graph, pool: Pool) -> Totals {
   totals
 }
 
-inline fn add_outing(edit totals: Totals, outing: Outing, roster: [PlayerId]) {
+inline fn add_outing(edit totals: Totals, outing: Outing, roster: [PlayerId], is_kept: [Bool]) {
   spec team = outing.added.marks
 
   proved require has_sound_keys(totals),
@@ -111,7 +112,7 @@ inline fn add_outing(edit totals: Totals, outing: Outing, roster: [PlayerId]) {
     }
 
     Step { slot, here, .. } = walk.step()
-    flip(edit is_on, slot)
+    if is_kept[slot] { flip(edit is_on, slot) }
     proof marks.mark_moves_one_player(team, place)
     prove every other: Int { has_slot(is_on, other) == team.covers(other, place) }
     proof place_is_owed(outing.added, roster, place, here)

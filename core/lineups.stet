@@ -218,12 +218,13 @@ inline fn probe(buckets: [Bucket], first: Size, players: u32) -> Size {
 pub data Scratch { rows: List<Row> = [], lineups: List<[u32; block_size]> = [] }
 
 // Adds each lineup's seconds and goals outside flagged stretches. `bits` has each slot's bit
-// number.
+// number, and a lineup only has the bits that are in `kept`.
 pub simd fn Table.add_outings(
   edit self,
   graph: Graph,
   outings: [Size],
   bits: [u8; max_players],
+  kept: u32,
   edit scratch: Scratch,
   names: ProofOnly<Names>,
 ) {
@@ -244,7 +245,7 @@ pub simd fn Table.add_outings(
     outing.unpack_slots(edit scratch.rows)
     scratch.lineups.grow_to(outing.blocks.size, [0; block_size])
     edit lineups = scratch.lineups[..outing.blocks.size]
-    find_lineups(scratch.rows[..lineups.size], bits, edit lineups)
+    find_lineups(scratch.rows[..lineups.size], bits, kept, edit lineups)
     proof graphs.outing_has_blocks(outing)
     proof flips_give_lineups(
       outing.added.marks,
@@ -268,7 +269,12 @@ pub simd fn Table.add_outings(
 
 // Each mark flips its player's bit, so a place's lineup is the exclusive or of all the marks so
 // far.
-inline fn find_lineups(rows: [Row], bits: [u8; max_players], edit lineups: [[u32; block_size]]) {
+inline fn find_lineups(
+  rows: [Row],
+  bits: [u8; max_players],
+  kept: u32,
+  edit lineups: [[u32; block_size]],
+) {
   require rows.size == lineups.size
   claim lineups.size == rows.size
   claim every index in 0..rows.size {
@@ -280,7 +286,7 @@ inline fn find_lineups(rows: [Row], bits: [u8; max_players], edit lineups: [[u32
     invariant lineups.size == rows.size
       and every k in 0..16 { before[k] == last_before(lineups, index) }
 
-    flip_block(rows[index], bits, edit before, edit lineups[index])
+    flip_block(rows[index], bits, kept, edit before, edit lineups[index])
   }
 }
 
@@ -288,6 +294,7 @@ inline fn find_lineups(rows: [Row], bits: [u8; max_players], edit lineups: [[u32
 inline fn flip_block(
   slots: Row,
   bits: [u8; max_players],
+  kept: u32,
   edit before: [u32; 16],
   edit lineups: [u32; block_size],
 ) {
@@ -306,7 +313,10 @@ inline fn flip_block(
     }
 
     var flips = [u32(0); 16]
-    for k in 0..16 { flips[k] = u32(1) << Int(row[16 * quarter + k] & 31) }
+    for k in 0..16 {
+      flips[k] = (u32(1) << Int(row[16 * quarter + k] & 31)) & kept
+    }
+
     flipped = flip_each(flips, edit before)
     for k in 0..16 { lineups[16 * quarter + k] = flipped[k] }
   }

@@ -10,8 +10,13 @@ import ./sheets { PlayerId, TeamId }
 import ./tidy { is_choice, is_rising }
 import ./vectors
 
-// A squad's players, and those of its outings that are wanted.
-pub data Member { players: [PlayerId], outings: [Size] }
+// A squad's players, and those of its outings that are wanted. Anyone in `left_out`, which is
+// sorted, keeps their slot but is in no lineup.
+pub data Member { players: [PlayerId], outings: [Size], left_out: [PlayerId] = [] }
+
+pub fn Member.leaves_out(self, player: PlayerId) -> Bool {
+  @left_out.get(@left_out.partition_point(id => id < player)) == player
+}
 
 // The players are in order of their ids. A squad with too many to pool is alone in its own.
 pub data Pool {
@@ -68,6 +73,18 @@ pub fn Pool.bits_of(self, member: Member) -> [u8; max_players] {
   }
 
   bits
+}
+
+// Returns a bit for each of the pool's players who isn't left out of a member's lineups.
+pub fn Pool.kept_by(self, member: Member) -> u32 {
+  proved require not @is_too_large()
+
+  var kept = u32(0)
+  for bit, player in @players {
+    if not member.leaves_out(player) { kept = vectors.with_bit(kept, bit) }
+  }
+
+  kept
 }
 
 pub spec fn Pool.has_member(self, member: Member) -> Bool {

@@ -351,7 +351,8 @@ fn lineups_of(graph: Graph, pool: Pool) -> Table {
   var table = Table.new(min(128 + 16 * outings, 2000)), scratch = lineups.Scratch {}
   for member in pool.members {
     spec names = Names { by_slot: member.players, by_bit: pool.players }
-    table.add_outings(graph, member.outings, pool.bits_of(member), edit scratch, proof_only(names))
+    (bits, kept) = (pool.bits_of(member), pool.kept_by(member))
+    table.add_outings(graph, member.outings, bits, kept, edit scratch, proof_only(names))
   }
 
   table
