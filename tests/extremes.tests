@@ -41,6 +41,8 @@ test "any acceptable games can be asked anything" (
 
     for single in singles {
       player = single.players[0]
+      expect league.rank_groups(1, Int.min_value(), asked, without: [most, player, 0])
+        == singles.filter(row => not [most, player, 0].has(row.players[0]))
       for partner in league.partners(player, asked) {
         expect partner.shared == league.together([player, partner.player], asked)
       }
@@ -117,6 +119,9 @@ test "totals go past what a u32 holds, with a roster of any length" {
   for i, count in [5, 10, 10, 5, 1] {
     expect league.rank_groups(i + 1, 0).map(row => row.tally) == List.filled(count, ranked)
   }
+
+  expect league.rank_lineups(0, without: [most, 4, 0])
+    == [Lineup { team: 1, players: [1, 2, 3], tally: ranked }]
 }
 
 test "one second can have more goals than a u16 counts" {

@@ -1,4 +1,6 @@
 import floor { Game, Lineup, PlayerId, Scope, Second, Shift, Tally, TeamId }
+import random
+import ./model
 import ./samples { game, league_of, penalty, shift, tally }
 
 const goalies: List<PlayerId> = [1, 2, 31]
@@ -108,4 +110,21 @@ test "players who are left out still count toward the limit, with a roster of an
 test "a player who's left out still makes their team short" {
   expect league_of([game_b()]).rank_lineups(0, Scope { strength: :short_handed }, without: [15])
     == [row(1, [2] + ids(11, 14), tally(60, 0, 1))]
+}
+
+// The names come in any order, some come twice, and players 10 and 11 never play.
+test "both rankings agree with the sheets, whoever is left out" (seed: u32) {
+  var rng = random.new(seed)
+  games = samples.random_games(edit rng)
+  max_players = rng.between(2, 5)
+  scope = samples.random_scope(edit rng)
+  named = List.filled_by(rng.between(1, 10), _ => PlayerId(rng.below(12)))
+  least = rng.below(4)
+
+  league = league_of(games, max_players)
+  ticks = model.without(model.ticks(games, max_players, scope), named)
+  expect league.rank_lineups(least, scope, named) == model.rank_lineups(ticks, least)
+  for size in 1..=4 {
+    expect league.rank_groups(size, least, scope, named) == model.rank_groups(ticks, size, least)
+  }
 }

@@ -135,6 +135,11 @@ pub fn partners(all: [Tick], player: PlayerId) -> List<Partner> {
   found.sorted_by(partner => -partner.shared.total.seconds)
 }
 
+// A lineup is whoever else was on. Which seconds were flagged doesn't change.
+pub fn without(all: [Tick], named: [PlayerId]) -> List<Tick> {
+  all.map(tick => Tick { ..tick, players: tick.players.filter(player => not named.has(player)) })
+}
+
 pub fn rank_lineups(all: [Tick], min_seconds: Int) -> List<Lineup> {
   ranked(all.filter(tick => not tick.players.is_empty()), min_seconds)
 }

@@ -105,6 +105,14 @@ fn expect_plain_answers(games: [Game], factor: u32, max_players: Size, edit rng:
     model.rank_groups(ticks.filter(tick => not tick.is_flagged), size, least),
     factor,
   )
+
+  everyone = games.flat_map(game => game.home.shifts + game.away.shifts).map(own => own.player)
+  named = rng.sample(everyone, rng.between(1, max(everyone.size / 4, 1)))
+  others = model.without(ticks.filter(tick => not tick.is_flagged), named)
+  expect league.rank_lineups(least * factor, scope, named)
+    == slowed_rows(model.rank_lineups(others, least), factor)
+  expect league.rank_groups(size, least * factor, scope, named)
+    == slowed_rows(model.rank_groups(others, size, least), factor)
 }
 
 fn expect_plain_answers_for(roster_sizes: [Size], seed: u32) {
@@ -145,6 +153,12 @@ test "a team that keeps changing its roster agrees with the sheets" {
   for size in 1..=4 {
     expect league.rank_groups(size, 3) == model.rank_groups(unflagged, size, 3)
   }
+
+  // Without these players, rows from many pools are one.
+  named = ids[..18] + [0]
+  others = model.without(unflagged, named)
+  expect league.rank_lineups(3, without: named) == model.rank_lineups(others, 3)
+  expect league.rank_groups(2, 3, without: named) == model.rank_groups(others, 2, 3)
 }
 
 test "a whole invented game agrees with its sheets" {
