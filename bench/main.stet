@@ -73,6 +73,12 @@ fn ask(league: League, shape: Shape, edit rng: random.Rng) -> Duration {
     1,
     (_, edit digest) => rank(league, Scope {}, edit digest),
   )
+
+  goalies = invented.goalies(first_year, first_year + shape.seasons - 1)
+  spent += time("rankings without goalies", 1, (_, edit digest) => {
+    rank(league, Scope {}, edit digest, goalies)
+  })
+
   if shape != :penalties { return spent }
   spent + time("rankings by strength", Strength.all.size, (i, edit digest) => {
     rank(league, Scope { strength: Strength.all[i] }, edit digest)
@@ -87,10 +93,10 @@ fn teammates(size: Size, year: Int, edit rng: random.Rng) -> List<PlayerId> {
     .map(number => invented.player(team, year, number))
 }
 
-fn rank(league: League, scope: Scope, edit digest: Digest) {
-  digest.add_rows(league.rank_lineups(ten_minutes, scope))
+fn rank(league: League, scope: Scope, edit digest: Digest, without: [PlayerId] = []) {
+  digest.add_rows(league.rank_lineups(ten_minutes, scope, without))
   for size in [2, 3] {
-    digest.add_rows(league.rank_groups(size, ten_minutes, scope))
+    digest.add_rows(league.rank_groups(size, ten_minutes, scope, without))
   }
 }
 

@@ -21,6 +21,16 @@ pub fn player(team: TeamId, season: Int, number: Int) -> PlayerId {
 
 pub fn number(id: PlayerId) -> Int { Int(id) % 100 }
 
+// Every team's goalie in each of these seasons. One who played in several comes several times.
+pub fn goalies(first_year: Int, last_year: Int) -> List<PlayerId> {
+  var found = List<PlayerId>()
+  for year in first_year..=last_year {
+    for team in 1..=team_count { found.push(player(TeamId(team), year, 1)) }
+  }
+
+  found
+}
+
 // Every team is at home once to every other.
 pub fn season(year: Int, edit rng: random.Rng) -> List<Game> {
   var games = List<Game>()

@@ -29,6 +29,16 @@ fn main() {
   Console.print("\nIts best whole lineups, with half an hour or more:")
   print_rows(league.rank_lineups(min_seconds: 1800, scope: ours).first_items(3))
 
+  Console.print(
+    "\nThe league's best units of runners, without their goalies, with an hour or more:"
+  )
+  units = league.rank_lineups(min_seconds: 3600, without: invented.goalies(2024, 2026))
+  for unit in units.first_items(3) {
+    Console.print(
+      "  team {unit.team.text().pad_end(3)}{numbers(unit.players).pad_end(20)}{summary(unit.tally)}"
+    )
+  }
+
   pair = [invented.player(team, 2025, 4), invented.player(team, 2025, 6)]
   season = Scope { first_season: 2025, last_season: 2025 }
   shared = league.together(pair, season)

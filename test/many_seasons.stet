@@ -32,16 +32,26 @@ fn credit_goalie(game: Game, ours: Sheet, theirs: Sheet, edit goalies: Map<Playe
 }
 
 // Compares whole rankings, so a row that's missing, repeated or out of order is caught.
-fn confirm_rankings(league: League, scope: Scope, lineups: Totals, name: Str) {
+fn confirm_rankings(
+  league: League,
+  scope: Scope,
+  all: Totals,
+  name: Str,
+  without: [PlayerId] = [],
+) {
+  lineups = ledger.without(all, without)
   for least in [0, 600] {
-    confirm(league.rank_lineups(least, scope) == ledger.ranked(lineups, least), "{name}'s lineups")
+    confirm(
+      league.rank_lineups(least, scope, without) == ledger.ranked(lineups, least),
+      "{name}'s lineups",
+    )
   }
 
   for size in 1..=4 {
     groups = ledger.groups(lineups, size)
     for least in [0, 600] {
       confirm(
-        league.rank_groups(size, least, scope) == ledger.ranked(groups, least),
+        league.rank_groups(size, least, scope, without) == ledger.ranked(groups, least),
         "{name}'s groups of {size}",
       )
     }
@@ -89,7 +99,15 @@ fn confirm_strengths() {
     "the size of a shift with penalties",
   )
   for i, scope in scopes {
-    confirm_rankings(league, scope, lineups[i], scope.strength?.name else "every strength")
+    name = scope.strength?.name else "every strength"
+    confirm_rankings(league, scope, lineups[i], name)
+    confirm_rankings(
+      league,
+      scope,
+      lineups[i],
+      "{name} without goalies",
+      invented.goalies(1977, 2026),
+    )
     confirm_pairs(league, scope, lineups[i], edit rng)
   }
 }
@@ -120,6 +138,7 @@ fn main() {
   confirm(league.size_in_bytes() < 4 * league.shift_count(), "the size of a shift")
 
   confirm_rankings(league, Scope {}, lineups, "the league")
+  confirm_rankings(league, Scope {}, lineups, "the league without goalies", goalies.keys())
   confirm_rankings(league, Scope { first_season: 2026 }, last_lineups, "the last season")
   confirm_pairs(league, Scope {}, lineups, edit rng)
 

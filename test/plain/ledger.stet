@@ -94,6 +94,16 @@ pub fn add_game(edit lineups: Totals, game: Game, length: Size, only: Strength? 
   }
 }
 
+pub fn without(lineups: Totals, named: [PlayerId]) -> Totals {
+  var totals = Totals()
+  for lineup, shared in lineups {
+    others = Group { ..lineup, players: lineup.players.filter(player => not named.has(player)) }
+    if not others.players.is_empty() { add(edit totals.get_or_insert(others, Shared {}), shared) }
+  }
+
+  totals
+}
+
 pub fn groups(lineups: Totals, size: Size) -> Totals {
   var totals = Totals()
   for lineup, shared in lineups {
