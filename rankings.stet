@@ -3,7 +3,7 @@
 part of floor
 
 import parallel
-import ./core/credit { Question }
+import ./core/credit { Question, Roster }
 import ./core/pools { Member }
 import ./core/rows { Job, Row, Rows }
 import ./core/standings
@@ -37,18 +37,26 @@ pub spec fn are_ids_in_order(a: Lineup, b: Lineup) -> Bool {
   a.team < b.team or (a.team == b.team and a.players <= b.players)
 }
 
-// One number of one row, in a ranking of groups of a size, or of whole lineups if there's none.
-pub spec data Cell { team: TeamId, players: List<PlayerId>, size: Size?, count: Count }
+// One number of one row, in a ranking of groups of a size, or of whole lineups if there's none,
+// that leaves out the players in `without`.
+pub spec data Cell {
+  team: TeamId,
+  players: List<PlayerId>,
+  size: Size?,
+  count: Count,
+  without: List<PlayerId> = [],
+}
 
 pub spec fn Cell.has_second(self, sheet: Sheet, second: Int) -> Bool {
   @players.size > 0
     and tidy.is_rising(@players)
     and all_play(@players, sheet, second)
+    and (every player in @players { not @without.has(player) })
     and if @size is some(size) {
       @players.size == size
     } else {
       every player: PlayerId {
-        @players.has(player) or not tidy.plays(sheet.shifts, player, second)
+        @players.has(player) or @without.has(player) or not tidy.plays(sheet.shifts, player, second)
       }
     }
 }
@@ -77,14 +85,43 @@ pub spec fn League.earned_on_sheet(self, outing: Int, cell: Cell, scope: Scope) 
   )
 }
 
-pub spec fn League.is_earned(self, row: Lineup, size: Size?, scope: Scope) -> Bool {
+pub spec fn League.is_earned_without(
+  self,
+  row: Lineup,
+  size: Size?,
+  scope: Scope,
+  without: [PlayerId],
+) -> Bool {
   every count: Count {
     tallies.counted(row.tally, count)
-      == @earned(Cell { team: row.team, players: row.players, size, count }, scope)
+      == @earned(Cell { team: row.team, players: row.players, size, count, without }, scope)
   }
 }
 
 // Players with enough seconds have one row, with just what they earned, and others have none.
+pub spec fn League.is_ranking_without(
+  self,
+  ranked: [Lineup],
+  size: Size?,
+  min_seconds: Int,
+  scope: Scope,
+  without: [PlayerId],
+) -> Bool {
+  (every row in ranked { @is_earned_without(row, size, scope, without) }) and every team: TeamId {
+    every players: List<PlayerId> {
+      ranked.count(row => row.team == team and row.players == players) == Int(
+        @earned(Cell { team, players, size, count: :seconds, without }, scope)
+          >= max(min_seconds, 1)
+      )
+    }
+  }
+}
+
+// These two say the same of a ranking that leaves nobody out.
+pub spec fn League.is_earned(self, row: Lineup, size: Size?, scope: Scope) -> Bool {
+  @is_earned_without(row, size, scope, [])
+}
+
 pub spec fn League.is_ranking(
   self,
   ranked: [Lineup],
@@ -92,12 +129,7 @@ pub spec fn League.is_ranking(
   min_seconds: Int,
   scope: Scope,
 ) -> Bool {
-  (every row in ranked { @is_earned(row, size, scope) }) and every team: TeamId {
-    every players: List<PlayerId> {
-      ranked.count(row => row.team == team and row.players == players)
-        == Int(@earned(Cell { team, players, size, count: :seconds }, scope) >= max(min_seconds, 1))
-    }
-  }
+  @is_ranking_without(ranked, size, min_seconds, scope, [])
 }
 
 // Ranks each exact set of players that a team had on the floor for at least `min_seconds`, best
@@ -113,7 +145,7 @@ pub fn League.rank_lineups(
   without: [PlayerId] = [],
 ) -> List<Lineup> {
   claim is_best_first(result) and are_ties_by_ids(result)
-  claim @is_ranking(result, none, min_seconds, scope)
+  claim @is_ranking_without(result, none, min_seconds, scope, without)
 
   @rank(none, min_seconds, scope, without)
 }
@@ -130,7 +162,7 @@ pub fn League.rank_groups(
   without: [PlayerId] = [],
 ) -> List<Lineup> {
   claim is_best_first(result) and are_ties_by_ids(result)
-  claim @is_ranking(result, size, min_seconds, scope)
+  claim @is_ranking_without(result, size, min_seconds, scope, without)
 
   @rank(size, min_seconds, scope, without)
 }
@@ -145,7 +177,7 @@ fn League.rank(
 ) -> List<Lineup> {
   proved require size != 0
   claim is_best_first(result) and are_ties_by_ids(result)
-  claim @is_ranking(result, size, min_seconds, scope)
+  claim @is_ranking_without(result, size, min_seconds, scope, without)
 
   // A lineup whose seconds were all flagged has no row.
   least = max(min_seconds, 1)
@@ -155,9 +187,10 @@ fn League.rank(
   prove every i, team in teams { has_team(parts[i], team, Job { graph: @graph, size, least }) }
   spec each_team = parts
   all = rows.join(parts)
-  proof teams_make_ranking(self, teams, each_team, all, size, least, scope)
+  proof teams_make_ranking(self, teams, each_team, all, size, least, scope, left_out)
   var ranked = best_first(all)
   break_ties(edit ranked)
+  proof same_names_rank_alike(self, ranked, size, min_seconds, scope, left_out, without)
   ranked
 }
 
@@ -247,11 +280,12 @@ inline fn sort_by_ids(edit run: [Lineup]) {
 }
 
 inline fn League.members_by_team(self, scope: Scope, left_out: [PlayerId]) -> List<Team> {
-  claim @are_teams(result, @squads.all.size, scope)
+  proved require left_out.is_sorted()
+  claim @are_teams(result, @squads.all.size, scope, left_out)
 
   var teams = List<Team>(), numbers = Map<TeamId, Size>()
   for index, squad in @squads.all {
-    invariant @are_teams(teams, index, scope)
+    invariant @are_teams(teams, index, scope, left_out)
     invariant (every i, team in teams { numbers.get(team.id) == i })
       and every id, i in numbers { i < teams.size and teams[i].id == id }
 
@@ -267,7 +301,9 @@ inline fn League.members_by_team(self, scope: Scope, left_out: [PlayerId]) -> Li
 
     proof squad_has_roster(self, index, member.outings, scope)
     prove every cell: Cell {
-      owed_to(teams, @graph, cell) == @earned_in_squads(index + 1, cell, scope)
+      if cell.without == left_out {
+        owed_to(teams, @graph, cell) == @earned_in_squads(index + 1, cell, scope)
+      }
     } by {
       one_more_squad(self, index, member.outings, cell, scope)
     }

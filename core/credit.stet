@@ -10,18 +10,24 @@ import ./tidy { is_rising }
 // Asks about the time in which just these players were on, or else they and any others.
 pub spec data Question { players: List<PlayerId>, is_exact: Bool, count: Count }
 
-pub spec fn is_on(team: Marks, roster: [PlayerId], player: PlayerId, place: Int) -> Bool {
-  any slot in 0..roster.size { roster[slot] == player and team.covers(slot, place) }
+// Who each slot is, and who's left out of the ranking.
+pub spec data Roster { players: List<PlayerId>, left_out: List<PlayerId> }
+
+// To a ranking, a player who's left out is never on.
+pub spec fn is_on(team: Marks, roster: Roster, player: PlayerId, place: Int) -> Bool {
+  not roster.left_out.has(player) and any slot in 0..roster.players.size {
+    roster.players[slot] == player and team.covers(slot, place)
+  }
 }
 
 // Some players are only ever named in one way, which is in order of their ids.
-pub spec fn Question.matches(self, team: Marks, roster: [PlayerId], place: Int) -> Bool {
+pub spec fn Question.matches(self, team: Marks, roster: Roster, place: Int) -> Bool {
   opaque
 
   @players.size > 0
     and is_rising(@players)
     and (every player in @players { is_on(team, roster, player, place) })
-    and (not @is_exact or every player in roster {
+    and (not @is_exact or every player in roster.players {
       @players.has(player) or not is_on(team, roster, player, place)
     })
 }
@@ -56,25 +62,20 @@ pub spec fn Question.for_size(self, size: Size?) -> Question {
   }
 }
 
-pub spec fn Question.places(self, team: Marks, roster: [PlayerId]) -> [Bool] {
+pub spec fn Question.places(self, team: Marks, roster: Roster) -> [Bool] {
   claim result.size == team.codes.size
 
   range_list(0, team.codes.size).map(place => @matches(team, roster, place))
 }
 
-pub spec fn in_outing(graph: Graph, number: Int, roster: [PlayerId], question: Question) -> Int {
+pub spec fn in_outing(graph: Graph, number: Int, roster: Roster, question: Question) -> Int {
   opaque
 
   outing = graph.added.get(number) else return 0
   outing.unflagged(question.count, question.places(outing.marks, roster))
 }
 
-pub spec fn in_outings(
-  graph: Graph,
-  numbers: [Size],
-  roster: [PlayerId],
-  question: Question,
-) -> Int {
+pub spec fn in_outings(graph: Graph, numbers: [Size], roster: Roster, question: Question) -> Int {
   numbers.sum(number => in_outing(graph, number, roster, question))
 }
 
@@ -86,12 +87,7 @@ pub spec fn have_roster(graph: Graph, numbers: [Size], roster_size: Int) -> Bool
   }
 }
 
-pub proof fn lineup_fits_its_place(
-  lineup: [PlayerId],
-  team: Marks,
-  roster: [PlayerId],
-  place: Int,
-) {
+pub proof fn lineup_fits_its_place(lineup: [PlayerId], team: Marks, roster: Roster, place: Int) {
   require is_rising(lineup),
     every player: PlayerId { lineup.has(player) == is_on(team, roster, player, place) }
   claim every question: Question {
@@ -104,10 +100,10 @@ pub proof fn lineup_fits_its_place(
 pub proof fn strangers_have_no_places(
   graph: Graph,
   number: Int,
-  roster: [PlayerId],
+  roster: Roster,
   question: Question,
 ) {
-  require question.players.size == 0 or not tidy.is_choice(question.players, roster)
+  require question.players.size == 0 or not tidy.is_choice(question.players, roster.players)
   claim in_outing(graph, number, roster, question) == 0
 
   if graph.added.get(number) is some(outing) {

@@ -4,8 +4,8 @@
 part proofs/large_rosters
 
 import masks
-import ./credit { Question }
-import ./graph as graphs { Graph, Outing }
+import ./credit { Question, Roster }
+import ./graph as graphs { Graph, Outing, is_chosen }
 import ./marks { Marks }
 import ./pools { Pool }
 import ./sheets { PlayerId }
@@ -59,6 +59,7 @@ pub fn add_all(edit totals: Totals, more: Totals) {
 // Adds up each lineup's seconds and goals outside flagged stretches.
 pub fn lineups(graph: Graph, pool: Pool) -> Totals {
   spec outings = pool.members[0].outings
+  spec roster = pool.members[0].roster()
 
   proved require pool.is_sound(graph), pool.is_too_large()
   claim has_sound_keys(result)
@@ -70,42 +71,53 @@ pub fn lineups(graph: Graph, pool: Pool) -> Totals {
   var totals = Totals()
   for at, number in pool.members[0].outings {
     invariant every question: Question {
-      held(totals, question) == credit.in_outings(graph, outings[..at], pool.players, question)
+      held(totals, question) == credit.in_outings(graph, outings[..at], roster, question)
     }
 
     outing = graph.outing(number)
-    add_outing(edit totals, outing, pool.players, is_kept)
+    add_outing(edit totals, outing, pool.players, is_kept, proof_only(roster))
     prove every question: Question {
-      credit.in_outing(graph, number, pool.players, question)
-        == owed_so_far(outing.added, pool.players, question, outing.added.marks.size)
+      credit.in_outing(graph, number, roster, question)
+        == owed_so_far(outing.added, roster, question, outing.added.marks.size)
     } by {
-      marks_give_credit(graph, number, pool.players, question)
+      marks_give_credit(graph, number, roster, question)
     }
   }
 
   totals
 }
 
-inline fn add_outing(edit totals: Totals, outing: Outing, roster: [PlayerId], is_kept: [Bool]) {
+inline fn add_outing(
+  edit totals: Totals,
+  outing: Outing,
+  players: [PlayerId],
+  is_kept: [Bool],
+  roster: ProofOnly<Roster>,
+) {
   spec team = outing.added.marks
 
   proved require has_sound_keys(totals),
-    is_rising(roster),
-    every turn in team.turns { turn.slot < roster.size }
+    is_rising(players),
+    every turn in team.turns { turn.slot < players.size }
+  proved require roster.players == players,
+    is_kept.size == players.size,
+    every slot, player in players { is_kept[slot] != roster.left_out.has(player) }
   claim has_sound_keys(totals)
   claim every question: Question {
     held(totals, question)
       == held(old totals, question) + owed_so_far(outing.added, roster, question, team.size)
   }
 
-  var is_on = List.filled(roster.size.ceil_div(64), u64(0))
-  var key = List.filled(roster.size, PlayerId(0))
+  var is_on = List.filled(players.size.ceil_div(64), u64(0))
+  var key = List.filled(players.size, PlayerId(0))
   proof marks.nobody_covers_the_ends(team)
   var walk = Walk.new(outing)
   for place in 0..walk.size() {
     invariant walk.outing.added == outing.added and walk.position == place
-    invariant has_sound_keys(totals)
-      and every other: Int { has_slot(is_on, other) == team.covers(other, place - 1) }
+    invariant has_sound_keys(totals) and every other: Int {
+      has_slot(is_on, other) == (is_chosen(is_kept, other) and team.covers(other, place - 1))
+    }
+
     invariant every question: Question {
       held(totals, question)
         == held(old totals, question) + owed_so_far(outing.added, roster, question, place)
@@ -114,10 +126,13 @@ inline fn add_outing(edit totals: Totals, outing: Outing, roster: [PlayerId], is
     Step { slot, here, .. } = walk.step()
     if is_kept[slot] { flip(edit is_on, slot) }
     proof marks.mark_moves_one_player(team, place)
-    prove every other: Int { has_slot(is_on, other) == team.covers(other, place) }
+    prove every other: Int {
+      has_slot(is_on, other) == (is_chosen(is_kept, other) and team.covers(other, place))
+    }
+
     proof place_is_owed(outing.added, roster, place, here)
     if here.total != here.flagged {
-      size = name_players(is_on, roster, edit key)
+      size = name_players(is_on, players, edit key)
       proof credit.lineup_fits_its_place(key[..size], team, roster, place)
       prove size > 0 or every question: Question { not question.fits(key[..size]) }
       if size > 0 {

@@ -3,7 +3,7 @@
 part proofs/lineups
 
 import ./blocks { Row, gap_width }
-import ./credit { Question }
+import ./credit { Question, Roster }
 import ./graph as graphs { Graph, Outing, block_total, blocks_total, goal_total, part_total }
 import ./marks { Marks, block_size }
 import ./notes
@@ -55,8 +55,14 @@ pub spec fn Query.by_ids(self, ids: [PlayerId]) -> Question {
   Question { players, is_exact: @is_exact, count: @count }
 }
 
-// Who each slot of a squad is, and who each bit is.
-pub spec data Names { by_slot: List<PlayerId>, by_bit: List<PlayerId> }
+// Who each slot of a squad is, who each bit is, and who's left out.
+pub spec data Names { by_slot: List<PlayerId>, by_bit: List<PlayerId>, left_out: List<PlayerId> }
+
+pub spec fn Names.roster(self) -> Roster { Roster { players: @by_slot, left_out: @left_out } }
+
+pub spec fn Names.are_kept(self, kept: u32) -> Bool {
+  every k in 0..min(@by_bit.size, max_players) { has_bit(kept, k) != @left_out.has(@by_bit[k]) }
+}
 
 pub spec fn Names.agree_with(self, bits: [u8; max_players]) -> Bool {
   @by_slot.size <= max_players
@@ -228,18 +234,20 @@ pub simd fn Table.add_outings(
   edit scratch: Scratch,
   names: ProofOnly<Names>,
 ) {
-  proved require names.agree_with(bits), credit.have_roster(graph, outings, names.by_slot.size)
+  proved require names.agree_with(bits),
+    names.are_kept(kept),
+    credit.have_roster(graph, outings, names.by_slot.size)
   claim every query: Query {
     @held(query)
       == (old self).held(query)
-        + credit.in_outings(graph, outings, names.by_slot, query.by_ids(names.by_bit))
+        + credit.in_outings(graph, outings, names.roster(), query.by_ids(names.by_bit))
   }
 
   graph.each_outing(outings, (_done, outing) => {
     invariant every query: Query {
       @held(query)
         == (old self).held(query)
-          + credit.in_outings(graph, outings[.._done], names.by_slot, query.by_ids(names.by_bit))
+          + credit.in_outings(graph, outings[.._done], names.roster(), query.by_ids(names.by_bit))
     }
 
     outing.unpack_slots(edit scratch.rows)
@@ -251,6 +259,7 @@ pub simd fn Table.add_outings(
       outing.added.marks,
       scratch.rows[..lineups.size],
       bits,
+      kept,
       lineups,
       names,
       outing.added.marks.size,
@@ -258,7 +267,7 @@ pub simd fn Table.add_outings(
     @add_places(outing, lineups)
     prove every query: Query {
       outing.added.unflagged(query.count, places_of(lineups, query))
-        == credit.in_outing(graph, outings[_done], names.by_slot, query.by_ids(names.by_bit))
+        == credit.in_outing(graph, outings[_done], names.roster(), query.by_ids(names.by_bit))
     } by {
       lineups_give_credit(graph, outings[_done], lineups, names, query)
     }
@@ -278,7 +287,7 @@ inline fn find_lineups(
   require rows.size == lineups.size
   claim lineups.size == rows.size
   claim every index in 0..rows.size {
-    are_flips(lineups[index], last_before(lineups, index), rows[index], bits, block_size)
+    are_flips(lineups[index], last_before(lineups, index), rows[index], bits, kept, block_size)
   }
 
   var before = [u32(0); 16]
@@ -301,13 +310,13 @@ inline fn flip_block(
   spec first = (old before)[0]
 
   proved require every k in 0..16 { before[k] == before[0] }
-  claim are_flips(lineups, first, slots, bits, block_size)
+  claim are_flips(lineups, first, slots, bits, kept, block_size)
   claim every k in 0..16 { before[k] == lineups[block_size - 1] }
 
   var row = [u8(0); block_size]
   for k in 0..block_size { row[k] = bits[Int(slots[k] & 31)] }
   for quarter in 0..4 {
-    invariant are_flips(lineups, first, slots, bits, 16 * quarter)
+    invariant are_flips(lineups, first, slots, bits, kept, 16 * quarter)
     invariant every k in 0..16 {
       before[k] == if quarter == 0 { first } else { lineups[16 * quarter - 1] }
     }

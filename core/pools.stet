@@ -3,7 +3,7 @@
 
 part proofs/pools
 
-import ./credit { Question }
+import ./credit { Question, Roster }
 import ./graph { Graph }
 import ./lineups { Names, max_players }
 import ./sheets { PlayerId, TeamId }
@@ -15,6 +15,8 @@ import ./vectors
 pub data Member { players: [PlayerId], outings: [Size], left_out: [PlayerId] = [] }
 
 pub fn Member.leaves_out(self, player: PlayerId) -> Bool {
+  claim if @left_out.is_sorted() { result == @left_out.has(player) }
+
   @left_out.get(@left_out.partition_point(id => id < player)) == player
 }
 
@@ -55,7 +57,7 @@ pub fn Pool.may_share(self, players: u32) -> Bool {
 pub fn Pool.bits_of(self, member: Member) -> [u8; max_players] {
   proved require @has_member(member), not @is_too_large()
   claim never panics
-  claim Names { by_slot: member.players, by_bit: @players }.agree_with(result)
+  claim @names_of(member).agree_with(result)
 
   proof tidy.choice_is_no_longer(member.players, @players)
   var bits = [u8(0); max_players], bit = 0
@@ -77,7 +79,8 @@ pub fn Pool.bits_of(self, member: Member) -> [u8; max_players] {
 
 // Returns a bit for each of the pool's players who isn't left out of a member's lineups.
 pub fn Pool.kept_by(self, member: Member) -> u32 {
-  proved require not @is_too_large()
+  proved require member.left_out.is_sorted(), not @is_too_large()
+  claim @names_of(member).are_kept(result)
 
   var kept = u32(0)
   for bit, player in @players {
@@ -87,6 +90,12 @@ pub fn Pool.kept_by(self, member: Member) -> u32 {
   kept
 }
 
+pub spec fn Pool.names_of(self, member: Member) -> Names {
+  Names { by_slot: member.players, by_bit: @players, left_out: member.left_out }
+}
+
+pub spec fn Member.roster(self) -> Roster { Roster { players: @players, left_out: @left_out } }
+
 pub spec fn Pool.has_member(self, member: Member) -> Bool {
   is_rising(@players)
     and is_rising(member.players)
@@ -94,7 +103,9 @@ pub spec fn Pool.has_member(self, member: Member) -> Bool {
 }
 
 pub spec fn Member.is_sound(self, graph: Graph) -> Bool {
-  is_rising(@players) and credit.have_roster(graph, @outings, @players.size)
+  is_rising(@players)
+    and @left_out.is_sorted()
+    and credit.have_roster(graph, @outings, @players.size)
 }
 
 pub spec fn Pool.is_sound(self, graph: Graph) -> Bool {
@@ -109,7 +120,7 @@ pub spec fn Pool.has_its_members(self) -> Bool {
 }
 
 pub spec fn owed_by(members: [Member], graph: Graph, question: Question) -> Int {
-  members.sum(member => credit.in_outings(graph, member.outings, member.players, question))
+  members.sum(member => credit.in_outings(graph, member.outings, member.roster(), question))
 }
 
 pub spec fn owed_by_all(pools: [Pool], graph: Graph, question: Question) -> Int {

@@ -6,7 +6,7 @@ import parallel
 import ./credit { Question }
 import ./graph { Graph }
 import ./large_rosters { Totals }
-import ./lineups { Entry, Names, Query, Table }
+import ./lineups { Entry, Query, Table }
 import ./pools { Member, Pool }
 import ./sheets { PlayerId, TeamId }
 import ./tally { Count, Tally, counted }
@@ -350,7 +350,7 @@ fn lineups_of(graph: Graph, pool: Pool) -> Table {
   outings = pool.members.sum(member => Int(member.outings.size))
   var table = Table.new(min(128 + 16 * outings, 2000)), scratch = lineups.Scratch {}
   for member in pool.members {
-    spec names = Names { by_slot: member.players, by_bit: pool.players }
+    spec names = pool.names_of(member)
     (bits, kept) = (pool.bits_of(member), pool.kept_by(member))
     table.add_outings(graph, member.outings, bits, kept, edit scratch, proof_only(names))
   }

@@ -20,6 +20,8 @@ spec fn Cell.question(self) -> Question {
   Question { players: @players, is_exact: true, count: @count }.for_size(@size)
 }
 
+spec fn Cell.roster(self, players: [PlayerId]) -> Roster { Roster { players, left_out: @without } }
+
 proof fn place_matches_its_seconds(
   team: Marks,
   roster: [PlayerId],
@@ -34,7 +36,7 @@ proof fn place_matches_its_seconds(
   require 0 <= second <= u32.max_value(),
     strength_of(game, 0, second) == strength,
     marks.is_in_place(team.times, place, clock(game, strength, second))
-  claim cell.question().matches(team, roster, place)
+  claim cell.question().matches(team, cell.roster(roster), place)
     == cell.has_second(sheet_of(game, side), second)
 
   playing_is_covering(team, roster, game, side, strength, second)
@@ -141,7 +143,7 @@ proof fn outing_owes_what_was_earned(league: League, outing: Int, cell: Cell, sc
 
   claim league.earned_in_outing(outing, cell, scope)
     == if league.has_outing(scope, squad, outing) and squad.team == cell.team {
-      credit.in_outing(league.graph, outing, squad.players, cell.question())
+      credit.in_outing(league.graph, outing, cell.roster(squad.players), cell.question())
     } else {
       0
     }
@@ -182,7 +184,7 @@ proof fn matching_places_count_moments(
 ) {
   spec measure = Measure { count: cell.count, is_flagged }
   spec sheet = sheet_of(game, side)
-  spec chosen = cell.question().places(added.marks, roster)
+  spec chosen = cell.question().places(added.marks, cell.roster(roster))
   spec seconds = moments_at(game, side, strength, max_players, measure)
 
   require added.marks.is_valid(),
@@ -242,7 +244,7 @@ proof fn one_more_squad(league: League, index: Size, outings: [Size], cell: Cell
   claim league.earned_in_squads(index + 1, cell, scope)
     == league.earned_in_squads(index, cell, scope)
       + if squad.team == cell.team {
-        credit.in_outings(league.graph, outings, squad.players, cell.question())
+        credit.in_outings(league.graph, outings, cell.roster(squad.players), cell.question())
       } else {
         0
       }
@@ -261,7 +263,7 @@ proof fn one_more_squad(league: League, index: Size, outings: [Size], cell: Cell
     by_outing[outing] != index
       or league.earned_in_outing(outing, cell, scope)
         == if outings.has(outing) and squad.team == cell.team {
-          credit.in_outing(league.graph, outing, squad.players, cell.question())
+          credit.in_outing(league.graph, outing, cell.roster(squad.players), cell.question())
         } else {
           0
         }
@@ -272,7 +274,14 @@ proof fn one_more_squad(league: League, index: Size, outings: [Size], cell: Cell
   if squad.team == cell.team {
     sums.sum_of_chosen(
       outings,
-      outings.map(outing => credit.in_outing(league.graph, outing, squad.players, cell.question())),
+      outings.map(
+        outing => credit.in_outing(
+          league.graph,
+          outing,
+          cell.roster(squad.players),
+          cell.question(),
+        )
+      ),
       range_list(0, count).map(outing => if by_outing.get(outing) == index {
         league.earned_in_outing(outing, cell, scope)
       } else {
@@ -294,13 +303,21 @@ spec fn owed_to(teams: [Team], graph: Graph, cell: Cell) -> Int {
   })
 }
 
-spec fn League.are_teams(self, teams: [Team], squad_count: Int, scope: Scope) -> Bool {
+spec fn League.are_teams(
+  self,
+  teams: [Team],
+  squad_count: Int,
+  scope: Scope,
+  without: [PlayerId],
+) -> Bool {
   (every team in teams { team.is_sound(@graph) })
     and (every j in 0..teams.size {
       every i in 0..j { teams[i].id != teams[j].id }
     })
     and every cell: Cell {
-      owed_to(teams, @graph, cell) == @earned_in_squads(squad_count, cell, scope)
+      if cell.without == without {
+        owed_to(teams, @graph, cell) == @earned_in_squads(squad_count, cell, scope)
+      }
     }
 }
 
@@ -318,7 +335,7 @@ proof fn team_is_due_what_it_earned(
   cell: Cell,
   scope: Scope,
 ) {
-  require league.are_teams(teams, league.squads.all.size, scope),
+  require league.are_teams(teams, league.squads.all.size, scope, cell.without),
     identical(job.graph, league.graph),
     job.size == cell.size
   claim every team in teams {
@@ -332,10 +349,16 @@ proof fn team_is_due_what_it_earned(
   prove league.earned(cell, scope) == owed_to(teams, league.graph, cell)
 }
 
-spec fn League.row_is_earned(self, row: Row, size: Size?, scope: Scope) -> Bool {
+spec fn League.row_is_earned(
+  self,
+  row: Row,
+  size: Size?,
+  scope: Scope,
+  without: [PlayerId],
+) -> Bool {
   every count: Count {
     tallies.counted(row.tally, count)
-      == @earned(Cell { team: row.team, players: row.players, size, count }, scope)
+      == @earned(Cell { team: row.team, players: row.players, size, count, without }, scope)
   }
 }
 
@@ -347,24 +370,28 @@ proof fn teams_make_ranking(
   size: Size?,
   least: Int,
   scope: Scope,
+  without: [PlayerId],
 ) {
   spec job = Job { graph: league.graph, size, least }
 
-  require league.are_teams(teams, league.squads.all.size, scope), least > 0, all.are_joined(parts)
+  require league.are_teams(teams, league.squads.all.size, scope, without),
+    least > 0,
+    all.are_joined(parts)
   require parts.size == teams.size, every i, team in teams { has_team(parts[i], team, job) }
 
-  claim every row in all.rows { league.row_is_earned(row, size, scope) }
+  claim every row in all.rows { league.row_is_earned(row, size, scope, without) }
   claim every team: TeamId {
     every players: List<PlayerId> {
-      rows.rows_for(all.rows, team, players)
-        == Int(league.earned(Cell { team, players, size, count: :seconds }, scope) >= least)
+      rows.rows_for(all.rows, team, players) == Int(
+        league.earned(Cell { team, players, size, count: :seconds, without }, scope) >= least
+      )
     }
   } by {
     team_is_due_what_it_earned(
       league,
       teams,
       job,
-      Cell { team, players, size, count: :seconds },
+      Cell { team, players, size, count: :seconds, without },
       scope,
     )
     prove every i, part in parts {
@@ -379,9 +406,9 @@ proof fn teams_make_ranking(
   }
 
   prove every i, part in parts {
-    every at, row in part.rows { league.row_is_earned(row, size, scope) }
+    every at, row in part.rows { league.row_is_earned(row, size, scope, without) }
   } by {
-    team_row_is_earned(league, teams, teams[i], part, at, job, scope)
+    team_row_is_earned(league, teams, teams[i], part, at, job, scope, without)
   }
 }
 
@@ -393,26 +420,83 @@ proof fn team_row_is_earned(
   at: Int,
   job: Job,
   scope: Scope,
+  without: [PlayerId],
 ) {
   spec row = part.rows[at]
 
-  require league.are_teams(teams, league.squads.all.size, scope), identical(job.graph, league.graph)
+  require league.are_teams(teams, league.squads.all.size, scope, without),
+    identical(job.graph, league.graph)
   require teams.has(team), has_team(part, team, job), 0 <= at < part.rows.size
 
-  claim league.row_is_earned(row, job.size, scope)
+  claim league.row_is_earned(row, job.size, scope, without)
 
   rows.only_row_has_all_credit(part.rows, at)
   prove every count: Count {
-    job.due(team.members, row.players, count)
-      == league.earned(Cell { team: row.team, players: row.players, size: job.size, count }, scope)
+    job.due(team.members, row.players, count) == league.earned(
+      Cell { team: row.team, players: row.players, size: job.size, count, without },
+      scope,
+    )
   } by {
     team_is_due_what_it_earned(
       league,
       teams,
       job,
-      Cell { team: row.team, players: row.players, size: job.size, count },
+      Cell { team: row.team, players: row.players, size: job.size, count, without },
       scope,
     )
+  }
+}
+
+// The two lists name the same players, of those who have a shift.
+spec fn League.are_same_names(self, named: [PlayerId], others: [PlayerId]) -> Bool {
+  every game in @history {
+    every shift in game.home.shifts + game.away.shifts {
+      named.has(shift.player) == others.has(shift.player)
+    }
+  }
+}
+
+proof fn same_seconds_earn_alike(league: League, cell: Cell, other: Cell, scope: Scope) {
+  require cell.team == other.team, cell.count == other.count
+  require every game in league.history {
+    every side in 0..2 {
+      every second: Int {
+        cell.has_second(sheet_of(game, side), second)
+          == other.has_second(sheet_of(game, side), second)
+      }
+    }
+  }
+
+  claim league.earned(cell, scope) == league.earned(other, scope)
+
+  prove every outing in 0..2 * league.history.size {
+    league.earned_on_sheet(outing, cell, scope) == league.earned_on_sheet(outing, other, scope)
+  }
+}
+
+proof fn same_names_rank_alike(
+  league: League,
+  ranked: [Lineup],
+  size: Size?,
+  min_seconds: Int,
+  scope: Scope,
+  named: [PlayerId],
+  others: [PlayerId],
+) {
+  require league.are_same_names(named, others),
+    league.is_ranking_without(ranked, size, min_seconds, scope, named)
+  claim league.is_ranking_without(ranked, size, min_seconds, scope, others)
+
+  prove every team: TeamId {
+    every players: List<PlayerId> {
+      every count: Count {
+        league.earned(Cell { team, players, size, count, without: named }, scope)
+          == league.earned(Cell { team, players, size, count, without: others }, scope)
+      }
+    }
+  } by {
+    cell = Cell { team, players, size, count, without: named }
+    same_seconds_earn_alike(league, cell, Cell { ..cell, without: others }, scope)
   }
 }
 

@@ -3,12 +3,7 @@
 part of large_rosters
 
 // What an outing's first `count` places owe.
-spec fn owed_so_far(
-  outing: graphs.Added,
-  roster: [PlayerId],
-  question: Question,
-  count: Int,
-) -> Int {
+spec fn owed_so_far(outing: graphs.Added, roster: Roster, question: Question, count: Int) -> Int {
   opaque
 
   claim count != 0 or result == 0
@@ -17,7 +12,7 @@ spec fn owed_so_far(
   if 0 <= count <= places.size { outing.unflagged(question.count, places[..count]) } else { 0 }
 }
 
-proof fn place_is_owed(outing: graphs.Added, roster: [PlayerId], place: Int, here: Shared) {
+proof fn place_is_owed(outing: graphs.Added, roster: Roster, place: Int, here: Shared) {
   require 0 <= place < outing.marks.size,
     every measure: Measure { measured(here, measure) == outing.at(measure, place) }
   claim every question: Question {
@@ -38,7 +33,7 @@ proof fn place_is_owed(outing: graphs.Added, roster: [PlayerId], place: Int, her
   }
 }
 
-proof fn marks_give_credit(graph: Graph, number: Int, roster: [PlayerId], question: Question) {
+proof fn marks_give_credit(graph: Graph, number: Int, roster: Roster, question: Question) {
   spec outing = graph.added[number]
 
   require 0 <= number < graph.added.size, outing.is_sound()

@@ -257,8 +257,8 @@ proof fn pending_is_plane(
 
 // Lineups
 
-spec fn flip_of(slot: u8, bits: [u8; max_players]) -> u32 {
-  u32(1) <<% Int(bits[Int(slot & 31)] & 31)
+spec fn flip_of(slot: u8, bits: [u8; max_players], kept: u32) -> u32 {
+  (u32(1) <<% Int(bits[Int(slot & 31)] & 31)) & kept
 }
 
 spec fn last_before(lineups: [[u32; block_size]], index: Int) -> u32 {
@@ -270,20 +270,21 @@ spec fn are_flips(
   before: u32,
   slots: Row,
   bits: [u8; max_players],
+  kept: u32,
   count: Int,
 ) -> Bool {
   every k in 0..min(count, block_size) {
-    lineups[k] == ((if k == 0 { before } else { lineups[k - 1] }) ^ flip_of(slots[k], bits))
+    lineups[k] == ((if k == 0 { before } else { lineups[k - 1] }) ^ flip_of(slots[k], bits, kept))
   }
 }
 
-// It has the bits of just the players who cover this place.
+// It has the bits of just the players who cover this place, and aren't left out.
 spec fn is_lineup(lineup: u32, team: Marks, names: Names, place: Int) -> Bool {
   opaque
 
   every k in 0..32 {
     has_bit(lineup, k)
-      == (k < names.by_bit.size and credit.is_on(team, names.by_slot, names.by_bit[k], place))
+      == (k < names.by_bit.size and credit.is_on(team, names.roster(), names.by_bit[k], place))
   }
 }
 
@@ -291,6 +292,7 @@ proof fn flips_give_lineups(
   team: Marks,
   rows: [Row],
   bits: [u8; max_players],
+  kept: u32,
   lineups: [[u32; block_size]],
   names: Names,
   count: Int,
@@ -299,11 +301,12 @@ proof fn flips_give_lineups(
     tidy.are_apart(team.turns),
     every turn in team.turns { turn.slot < names.by_slot.size }
   require names.agree_with(bits),
+    names.are_kept(kept),
     graphs.has_slots(rows, team),
     rows.size == lineups.size,
     0 <= count <= team.size
   require every index in 0..rows.size {
-    are_flips(lineups[index], last_before(lineups, index), rows[index], bits, block_size)
+    are_flips(lineups[index], last_before(lineups, index), rows[index], bits, kept, block_size)
   }
 
   decreases count
@@ -312,12 +315,14 @@ proof fn flips_give_lineups(
   place = count - 1
   if count > 0 {
     (slot, before) = (team.slot_at(place), lineup_item(lineups, place - 1))
-    flips_give_lineups(team, rows, bits, lineups, names, place)
+    flips_give_lineups(team, rows, bits, kept, lineups, names, place)
     marks.mark_moves_one_player(team, place)
-    prove lineup_item(lineups, place) == (before ^ flip_of(graphs.row_item(rows, place), bits))
+    prove lineup_item(lineups, place)
+      == (before ^ flip_of(graphs.row_item(rows, place), bits, kept))
     prove every k, player in names.by_bit {
-      credit.is_on(team, names.by_slot, player, place)
-        == (credit.is_on(team, names.by_slot, player, place - 1) != (k == bits[slot]))
+      credit.is_on(team, names.roster(), player, place)
+        == (credit.is_on(team, names.roster(), player, place - 1)
+          != (k == bits[slot] and has_bit(kept, k)))
     }
   }
 }
@@ -333,11 +338,11 @@ proof fn bits_match_as_ids(lineup: u32, team: Marks, names: Names, place: Int, q
     is_rising(names.by_bit),
     names.by_bit.size <= max_players
   require every player in names.by_slot { names.by_bit.has(player) }
-  claim query.matches(lineup) == query.by_ids(names.by_bit).matches(team, names.by_slot, place)
+  claim query.matches(lineup) == query.by_ids(names.by_bit).matches(team, names.roster(), place)
 
   question = query.by_ids(names.by_bit)
   masks_compare_by_bits(lineup, query.players)
-  unfold question.matches(team, names.by_slot, place)
+  unfold question.matches(team, names.roster(), place)
   if vectors.are_below(query.players, names.by_bit.size) {
     prove every k, player in names.by_bit {
       question.players.has(player) == has_bit(query.players, k)
@@ -371,12 +376,12 @@ proof fn lineups_give_credit(
   }
 
   claim outing.unflagged(query.count, places_of(lineups, query))
-    == credit.in_outing(graph, number, names.by_slot, query.by_ids(names.by_bit))
+    == credit.in_outing(graph, number, names.roster(), query.by_ids(names.by_bit))
 
   question = query.by_ids(names.by_bit)
   prove every place in 0..outing.marks.size {
     query.matches(lineup_item(lineups, place))
-      == question.matches(outing.marks, names.by_slot, place)
+      == question.matches(outing.marks, names.roster(), place)
   } by {
     bits_match_as_ids(lineup_item(lineups, place), outing.marks, names, place, query)
   }
@@ -384,7 +389,7 @@ proof fn lineups_give_credit(
   graphs.padding_adds_nothing(
     outing,
     places_of(lineups, query),
-    question.places(outing.marks, names.by_slot),
+    question.places(outing.marks, names.roster()),
   )
 }
 

@@ -49,12 +49,12 @@ pub proof fn strangers_are_owed_nothing(pool: Pool, graph: Graph, question: Ques
     owed_by(pool.members, graph, question) == 0
   } by {
     prove every member in pool.members {
-      credit.in_outings(graph, member.outings, member.players, question) == 0
+      credit.in_outings(graph, member.outings, member.roster(), question) == 0
     } by {
       prove every number in member.outings {
-        credit.in_outing(graph, number, member.players, question) == 0
+        credit.in_outing(graph, number, member.roster(), question) == 0
       } by {
-        credit.strangers_have_no_places(graph, number, member.players, question)
+        credit.strangers_have_no_places(graph, number, member.roster(), question)
       }
     }
   }
