@@ -146,12 +146,16 @@ pub proof fn too_many_are_never_ranked(
   min_seconds: Int,
   scope: Scope,
 ) {
-  claim if league.rank_lineups(min_seconds, scope) returns ranked {
-    every row in ranked { row.players.size <= league.max_players }
+  claim every without: List<PlayerId> {
+    if league.rank_lineups(min_seconds, scope, without) returns ranked {
+      every row in ranked { row.players.size <= league.max_players }
+    }
   }
 
-  claim if league.rank_groups(size, min_seconds, scope) returns ranked {
-    every row in ranked { row.players.size <= league.max_players }
+  claim every without: List<PlayerId> {
+    if league.rank_groups(size, min_seconds, scope, without) returns ranked {
+      every row in ranked { row.players.size <= league.max_players }
+    }
   }
 
   prove every cell: Cell {
@@ -170,12 +174,16 @@ pub proof fn full_lineups_never_kill_penalties(
 ) {
   require scope.strength == Strength.short_handed
 
-  claim if league.rank_lineups(min_seconds, scope) returns ranked {
-    every row in ranked { row.players.size < league.max_players }
+  claim every without: List<PlayerId> {
+    if league.rank_lineups(min_seconds, scope, without) returns ranked {
+      every row in ranked { row.players.size < league.max_players }
+    }
   }
 
-  claim if league.rank_groups(size, min_seconds, scope) returns ranked {
-    every row in ranked { row.players.size < league.max_players }
+  claim every without: List<PlayerId> {
+    if league.rank_groups(size, min_seconds, scope, without) returns ranked {
+      every row in ranked { row.players.size < league.max_players }
+    }
   }
 
   prove every cell: Cell {
@@ -277,7 +285,7 @@ pub spec fn rows_add_up(
   }
 }
 
-// So do its rows in either ranking, when there's no minimum.
+// So do its rows in either ranking, when there's no minimum, whoever is left out.
 pub proof fn rankings_add_up(league: League, size: GroupSize, scope: Scope) {
   spec at_even = Scope { ..scope, strength: :even }
   spec at_power_play = Scope { ..scope, strength: :power_play }
@@ -285,31 +293,35 @@ pub proof fn rankings_add_up(league: League, size: GroupSize, scope: Scope) {
 
   require scope.strength is none
 
-  claim if league.rank_lineups(0, scope) returns whole
-      and league.rank_lineups(0, at_even) returns even
-      and league.rank_lineups(0, at_power_play) returns power_play
-      and league.rank_lineups(0, at_short_handed) returns short_handed {
-    rows_add_up(whole, even, power_play, short_handed)
+  claim every without: List<PlayerId> {
+    if league.rank_lineups(0, scope, without) returns whole
+        and league.rank_lineups(0, at_even, without) returns even
+        and league.rank_lineups(0, at_power_play, without) returns power_play
+        and league.rank_lineups(0, at_short_handed, without) returns short_handed {
+      rows_add_up(whole, even, power_play, short_handed)
+    }
+  } by {
+    if league.rank_lineups(0, scope, without) returns whole
+        and league.rank_lineups(0, at_even, without) returns even
+        and league.rank_lineups(0, at_power_play, without) returns power_play
+        and league.rank_lineups(0, at_short_handed, without) returns short_handed {
+      earned_rows_add_up(league, whole, even, power_play, short_handed, none, scope, without)
+    }
   }
 
-  claim if league.rank_groups(size, 0, scope) returns whole
-      and league.rank_groups(size, 0, at_even) returns even
-      and league.rank_groups(size, 0, at_power_play) returns power_play
-      and league.rank_groups(size, 0, at_short_handed) returns short_handed {
-    rows_add_up(whole, even, power_play, short_handed)
-  }
-
-  if league.rank_lineups(0, scope) returns whole
-      and league.rank_lineups(0, at_even) returns even
-      and league.rank_lineups(0, at_power_play) returns power_play
-      and league.rank_lineups(0, at_short_handed) returns short_handed {
-    earned_rows_add_up(league, whole, even, power_play, short_handed, none, scope)
-  }
-
-  if league.rank_groups(size, 0, scope) returns whole
-      and league.rank_groups(size, 0, at_even) returns even
-      and league.rank_groups(size, 0, at_power_play) returns power_play
-      and league.rank_groups(size, 0, at_short_handed) returns short_handed {
-    earned_rows_add_up(league, whole, even, power_play, short_handed, size, scope)
+  claim every without: List<PlayerId> {
+    if league.rank_groups(size, 0, scope, without) returns whole
+        and league.rank_groups(size, 0, at_even, without) returns even
+        and league.rank_groups(size, 0, at_power_play, without) returns power_play
+        and league.rank_groups(size, 0, at_short_handed, without) returns short_handed {
+      rows_add_up(whole, even, power_play, short_handed)
+    }
+  } by {
+    if league.rank_groups(size, 0, scope, without) returns whole
+        and league.rank_groups(size, 0, at_even, without) returns even
+        and league.rank_groups(size, 0, at_power_play, without) returns power_play
+        and league.rank_groups(size, 0, at_short_handed, without) returns short_handed {
+      earned_rows_add_up(league, whole, even, power_play, short_handed, size, scope, without)
+    }
   }
 }

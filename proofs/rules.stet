@@ -76,17 +76,23 @@ proof fn no_seconds_earn_no_goals(league: League, cell: Cell, scope: Scope) {
   }
 }
 
-proof fn rows_have_what_was_earned(league: League, ranked: [Lineup], size: Size?, scope: Scope) {
-  require league.is_ranking(ranked, size, 0, scope)
+proof fn rows_have_what_was_earned(
+  league: League,
+  ranked: [Lineup],
+  size: Size?,
+  scope: Scope,
+  without: [PlayerId],
+) {
+  require league.is_ranking_without(ranked, size, 0, scope, without)
   claim every team: TeamId {
     every players: List<PlayerId> {
       every count: Count {
         in_row(ranked, team, players, count)
-          == league.earned(Cell { team, players, size, count }, scope)
+          == league.earned(Cell { team, players, size, count, without }, scope)
       }
     }
   } by {
-    cell = Cell { team, players, size, count }
+    cell = Cell { team, players, size, count, without }
     no_seconds_earn_no_goals(league, cell, scope)
     rows_hold_the_same(ranked, cell, league.earned(cell, scope))
   }
@@ -118,18 +124,19 @@ proof fn earned_rows_add_up(
   short_handed: [Lineup],
   size: Size?,
   scope: Scope,
+  without: [PlayerId],
 ) {
   require scope.strength is none,
-    league.is_ranking(whole, size, 0, scope),
-    league.is_ranking(even, size, 0, scope.at(:even)),
-    league.is_ranking(power_play, size, 0, scope.at(:power_play)),
-    league.is_ranking(short_handed, size, 0, scope.at(:short_handed))
+    league.is_ranking_without(whole, size, 0, scope, without),
+    league.is_ranking_without(even, size, 0, scope.at(:even), without),
+    league.is_ranking_without(power_play, size, 0, scope.at(:power_play), without),
+    league.is_ranking_without(short_handed, size, 0, scope.at(:short_handed), without)
   claim rows_add_up(whole, even, power_play, short_handed)
 
-  rows_have_what_was_earned(league, whole, size, scope)
-  rows_have_what_was_earned(league, even, size, scope.at(:even))
-  rows_have_what_was_earned(league, power_play, size, scope.at(:power_play))
-  rows_have_what_was_earned(league, short_handed, size, scope.at(:short_handed))
+  rows_have_what_was_earned(league, whole, size, scope, without)
+  rows_have_what_was_earned(league, even, size, scope.at(:even), without)
+  rows_have_what_was_earned(league, power_play, size, scope.at(:power_play), without)
+  rows_have_what_was_earned(league, short_handed, size, scope.at(:short_handed), without)
   prove every team: TeamId {
     every players: List<PlayerId> {
       every count: Count {
@@ -140,6 +147,6 @@ proof fn earned_rows_add_up(
       }
     }
   } by {
-    earned_adds_up(league, Cell { team, players, size, count }, scope)
+    earned_adds_up(league, Cell { team, players, size, count, without }, scope)
   }
 }
