@@ -325,3 +325,69 @@ pub proof fn rankings_add_up(league: League, size: GroupSize, scope: Scope) {
     }
   }
 }
+
+// Each row has somebody, none of them was left out, and no other row is for the same players.
+pub spec fn has_others_once(ranked: [Lineup], without: [PlayerId]) -> Bool {
+  (every row in ranked {
+    row.players.size > 0 and every player in without { not row.players.has(player) }
+  })
+    and every j in 0..ranked.size {
+      every i in 0..j {
+        ranked[i].team != ranked[j].team or ranked[i].players != ranked[j].players
+      }
+    }
+}
+
+pub proof fn left_out_are_never_ranked(
+  league: League,
+  size: GroupSize,
+  min_seconds: Int,
+  scope: Scope,
+  without: [PlayerId],
+) {
+  claim if league.rank_lineups(min_seconds, scope, without) returns ranked {
+    has_others_once(ranked, without)
+  }
+
+  claim if league.rank_groups(size, min_seconds, scope, without) returns ranked {
+    has_others_once(ranked, without)
+  }
+
+  if league.rank_lineups(min_seconds, scope, without) returns ranked {
+    earned_rows_have_others_once(league, ranked, none, min_seconds, scope, without)
+  }
+
+  if league.rank_groups(size, min_seconds, scope, without) returns ranked {
+    earned_rows_have_others_once(league, ranked, size, min_seconds, scope, without)
+  }
+}
+
+// A group with none of the named players has the row that it has when nobody is named.
+pub proof fn other_groups_keep_their_rows(
+  league: League,
+  size: GroupSize,
+  min_seconds: Int,
+  scope: Scope,
+  without: [PlayerId],
+  row: Lineup,
+) {
+  require every player in without { not row.players.has(player) }
+  claim if league.rank_groups(size, min_seconds, scope) returns all
+      and league.rank_groups(size, min_seconds, scope, without) returns others {
+    others.has(row) == all.has(row)
+  }
+
+  prove every count: Count {
+    league.earned(Cell { team: row.team, players: row.players, size, count, without }, scope)
+      == league.earned(Cell { team: row.team, players: row.players, size, count }, scope)
+  } by {
+    cell = Cell { team: row.team, players: row.players, size, count }
+    same_seconds_earn_alike(league, cell, Cell { ..cell, without }, scope)
+  }
+
+  if league.rank_groups(size, min_seconds, scope) returns all
+      and league.rank_groups(size, min_seconds, scope, without) returns others {
+    row_is_ranked_if_earned(league, all, row, size, min_seconds, scope, [])
+    row_is_ranked_if_earned(league, others, row, size, min_seconds, scope, without)
+  }
+}

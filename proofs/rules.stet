@@ -1,4 +1,4 @@
-// Why the rules on penalties follow from the claims on each call.
+// Why the rules on penalties, and on leaving players out, follow from the claims on each call.
 
 part of floor
 
@@ -148,5 +148,68 @@ proof fn earned_rows_add_up(
     }
   } by {
     earned_adds_up(league, Cell { team, players, size, count, without }, scope)
+  }
+}
+
+proof fn row_is_ranked_if_earned(
+  league: League,
+  ranked: [Lineup],
+  row: Lineup,
+  size: Size?,
+  min_seconds: Int,
+  scope: Scope,
+  without: [PlayerId],
+) {
+  require league.is_ranking_without(ranked, size, min_seconds, scope, without)
+  claim ranked.has(row)
+    == (league.is_earned_without(row, size, scope, without)
+      and row.tally.seconds >= max(min_seconds, 1))
+
+  count_range(ranked, own => own.team == row.team and own.players == row.players)
+}
+
+proof fn left_out_earn_nothing(league: League, cell: Cell, scope: Scope) {
+  claim if cell.players.size == 0 or any player in cell.without { cell.players.has(player) } {
+    league.earned(cell, scope) == 0
+  }
+
+  if cell.players.size == 0 or any player in cell.without { cell.players.has(player) } {
+    prove every outing in 0..2 * league.history.size {
+      league.earned_on_sheet(outing, cell, scope) == 0
+    }
+  }
+}
+
+proof fn earned_rows_have_others_once(
+  league: League,
+  ranked: [Lineup],
+  size: Size?,
+  min_seconds: Int,
+  scope: Scope,
+  without: [PlayerId],
+) {
+  require league.is_ranking_without(ranked, size, min_seconds, scope, without)
+  claim has_others_once(ranked, without)
+
+  prove every row in ranked {
+    row.players.size > 0 and every player in without { not row.players.has(player) }
+  } by {
+    row_is_ranked_if_earned(league, ranked, row, size, min_seconds, scope, without)
+    left_out_earn_nothing(
+      league,
+      Cell { team: row.team, players: row.players, size, count: :seconds, without },
+      scope,
+    )
+  }
+
+  prove every j in 0..ranked.size {
+    every i in 0..j {
+      ranked[i].team != ranked[j].team or ranked[i].players != ranked[j].players
+    }
+  } by {
+    row = ranked[j]
+    prove ranked == ranked[..j] + ranked[j..]
+    count_range(ranked[..j], own => own.team == row.team and own.players == row.players)
+    count_range(ranked[j..], own => own.team == row.team and own.players == row.players)
   }
 }
