@@ -194,7 +194,6 @@ proof fn earned_rows_have_others_once(
   prove every row in ranked {
     row.players.size > 0 and every player in without { not row.players.has(player) }
   } by {
-    row_is_ranked_if_earned(league, ranked, row, size, min_seconds, scope, without)
     left_out_earn_nothing(
       league,
       Cell { team: row.team, players: row.players, size, count: :seconds, without },
@@ -208,7 +207,6 @@ proof fn earned_rows_have_others_once(
     }
   } by {
     row = ranked[j]
-    prove ranked == ranked[..j] + ranked[j..]
     count_range(ranked[..j], own => own.team == row.team and own.players == row.players)
     count_range(ranked[j..], own => own.team == row.team and own.players == row.players)
   }
