@@ -36,10 +36,13 @@ fn main() {
 
   best = league.rank_lineups(min_seconds: 30)[0]
   Console.print("{best.players} in {best.tally.seconds} s")  // [4, 6] in 30 s
+
+  others = league.rank_lineups(min_seconds: 60, without: [6, 9])[0]
+  Console.print("{others.players} in {others.tally.seconds} s")  // [4] in 60 s
 }
 ```
 
-demo/main.stet asks every question of three invented seasons with penalties. Build it with `stet build demo/main.stet -o tmp/demo`, and run `tmp/demo`.
+demo/main.stet asks every question of three invented seasons with penalties, and ranks their units without the goalies. Build it with `stet build demo/main.stet -o tmp/demo`, and run `tmp/demo`.
 
 ## Calls
 Players and teams are your own u32 ids. Times are whole seconds since the game began, counting up through every period.
@@ -52,8 +55,8 @@ Players and teams are your own u32 ids. Times are whole seconds since the game b
 | `together(players, scope)` | A group's shared seconds and goals for and against, and how much of that was flagged. | 8 µs | 10 µs |
 | `partners(player, scope)` | The same for that player with each teammate, most seconds first. | 27 µs | 45 µs |
 | `flagged(scope)` | The stretches in which a team had too many players, and whether it was `:home`, `:away` or `:both`. | 6 µs a season | 6 µs a season |
-| `rank_lineups(min_seconds, scope)` | Each exact lineup, best first by net goals for each second played. | 5 ms | 7 ms |
-| `rank_groups(size, min_seconds, scope)` | The same for every pair, trio or larger group, whoever else was on. A `size` below 1 panics. | 5 ms for pairs or trios | 7 ms |
+| `rank_lineups(min_seconds, scope, without)` | Each exact lineup, best first by net goals for each second played. | 5 ms | 7 ms |
+| `rank_groups(size, min_seconds, scope, without)` | The same for every pair, trio or larger group, whoever else was on. A `size` below 1 panics. | 5 ms for pairs or trios | 7 ms |
 | `game_count()`, `shift_count()`, `size_in_bytes()` | How much is stored. Shifts are counted after those that overlap are joined. | 16.5 MB | 22.5 MB |
 
 A scope is optional, and narrows a question, as in `Scope { team: 1, first_season: 2024 }`, `Scope { game: 17 }` or `Scope { strength: :even }`. A League lives in memory, and isn't saved.
@@ -61,6 +64,20 @@ A scope is optional, and narrows a question, as in `Scope { team: 1, first_seaso
 - A player who leaves at the second another enters never plays with them.
 - A goal at that second belongs to the outgoing player, and `on_floor` names that player too. Ask about the next second for the incoming one.
 - A flagged stretch and its goals are left out of both teams' rankings.
+
+## Leaving out the goalies
+A unit of runners has a row for each goalie behind it. To compare the units themselves, give either ranking some players to leave out. They may be anyone.
+
+```stet
+goalies: List<floor.PlayerId> = [1, 2, 31]
+units = league.rank_lineups(min_seconds: 3000, without: goalies)
+trios = league.rank_groups(3, min_seconds: 600, scope: Scope { strength: :even }, without: goalies)
+```
+
+- A lineup is then whoever else the team had on the floor. Lineups that differ only in those players are one row, and `min_seconds` and the order go by that row. A lineup with nobody else has no row.
+- A group's size counts only the other players, and a group with none of those named keeps its row.
+- They're left out for every team and game, and for that question alone. The names may be in any order, repeated, or of people who never played.
+- They still count toward their team's limit, and their penalties still make it short.
 
 ## Penalties
 A sheet may list its penalties, each with the player who served it and its start and end as served. Leave out any that don't make a team short. The package never ends or delays one, and a penalty changes no shift.
@@ -78,6 +95,7 @@ The times above are from bench/main.stet, on four cores with AVX-512. It adds 4.
 `tmp/bench penalties` does the same with a dozen penalties in each game, and also ranks the league at each strength. Its 4.5 million shifts take 22.5 MB, or five bytes each. It takes about 0.5 s in all, and peaks at 47 MB. The three strengths' rankings together take about as long as one with no strength named.
 
 - The rankings, and `together` and `partners` over many games, use every core. Set `STET_CORES=1` to stop that. The answers are the same.
+- Leaving the goalies out takes about a quarter off a ranking's time, since there are fewer rows.
 - Any game that's acceptable works, but the fastest has at most 32 players on a sheet, and each player's shifts in order.
 - With no penalties, a shift takes 3.6 bytes if a team's roster is the same all season. It takes just over 4 if the roster changes every game, and 6.3 with 46 players on a sheet. A team's half of a game takes at least 170 bytes or so, however few shifts it has, and about that for each strength that it played at.
 - `flagged` and the rankings look through the whole league to find a scope, even of one game. Ranking each of 4,500 games by itself takes 0.1 to 0.2 s, and each of 18,000 takes 1 to 2 s.
@@ -102,7 +120,7 @@ Proved, for every call that returns:
 | `flagged` | The stretches have every second at which a team was over its limit, and no other, whatever strength the scope names. They're in order, never touch, give the most that each team had, and name just the teams that were over. | floor.stet |
 | `together` | Its seconds, goals for and goals against are just those for which the whole group was on, at the scope's strength if it names one, and so is their flagged part. It fails only for an empty group. | groups.stet |
 | `partners` | Each teammate who shared a second is there once, with the same numbers, by most seconds and then by id. Nobody else is. | groups.stet |
-| `rank_lineups`, `rank_groups` | Each lineup or group with enough unflagged seconds has one row, and no other has any. A row has all of its unflagged seconds and goals at the scope's strength, and no others. Rows are in order of rate, then of seconds, and then of their team's and players' ids. | rankings.stet |
+| `rank_lineups`, `rank_groups` | Each lineup or group with enough unflagged seconds has one row, and no other has any. Both are made of the players who aren't in `without`. A row has all of its unflagged seconds and goals at the scope's strength, and no others. Rows are in order of rate, then of seconds, and then of their team's and players' ids. | rankings.stet |
 
 rules.stet proves the two tie rules again, of `together`, without the definition of who's playing that those claims share. In any scope, players who only relieve each other share nothing. A player gets every goal at the second they leave, on top of those during the shift, unless it's at another strength than the scope names. They get none if the only goals came as they entered or while they were off.
 
@@ -112,6 +130,8 @@ And it proves the rules on penalties:
 - A group's seconds and goals at the three strengths add up exactly to those with none named. So do their flagged parts, and its rows in either ranking when `min_seconds` is 0.
 - At any second, a team is one short if one of its players was serving just before, and two if more were. A goal's strength goes by those numbers, so a penalty that starts at its second makes no difference, and one that ends at it still counts.
 
+Those rules on rankings hold whoever is left out. No row has a player who was, no row is empty, and no two rows have the same team and players. A group with none of the named players has the same row as when nobody is named.
+
 **Where the proofs stop.** `add_game`, `on_floor` and `flagged` are proved to end. The other calls use threads, and have no such claim, though `stet review --guards` finds no loop in them that may not end.
 
 `on_floor` and `flagged` are proved never to panic. The other calls aren't. The package has no call of `panic`, but `stet add` reports about 170 guards: indexes, sums and conversions that are checked at run time, and would panic sooner than give a wrong answer. Some are real limits, such as a total of 2^56 seconds or 2^32 lineups. It's only tested that the rest never fail.
@@ -120,4 +140,4 @@ Only tested:
 - A `Refusal`'s wording.
 - `shift_count`, `size_in_bytes`, and that a shift takes under four bytes when rosters last a season, or under 5.5 with a dozen penalties a game.
 
-The tests also compare each query with a plain version, on messy random games (tests/model.tests) and on rosters of up to 300 (tests/shapes.tests). tests/extremes.tests tries the largest ids, times and counts, and uneven games with dozens on the floor. All of those have penalties, and tests/penalties.tests has worked examples. test/many_seasons.stet runs 50 seasons on real threads, without penalties and then with them at each strength, and compares every row of the rankings, in order, with a second plain version.
+The tests also compare each query with a plain version, on messy random games (tests/model.tests) and on rosters of up to 300 (tests/shapes.tests). tests/extremes.tests tries the largest ids, times and counts, and uneven games with dozens on the floor. All of those have penalties, and tests/penalties.tests and tests/left_out.tests have worked examples. test/many_seasons.stet runs 50 seasons on real threads, without penalties and then with them at each strength, and compares every row of the rankings, with and without the goalies and in order, with a second plain version.
