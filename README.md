@@ -117,24 +117,22 @@ Proved, for every call that returns:
 |-|-|-|
 | `add_game` | It refuses a game exactly when a shift or a penalty ends before it starts, a goal is at second 0 or a player is on both sheets. The mistake that a `Refusal` names is really on the sheets. A refused game changes nothing, and an accepted one gets the next number, which is what `game_count` was. | floor.stet |
 | `on_floor` | It names just the players with a shift that began before that second and ended no earlier, once each and in order. It says how many short each team is, and it's flagged exactly when a team was over its limit. It's none only if there's no such game. | floor.stet |
-| `flagged` | The stretches have every second at which a team was over its limit, and no other, whatever strength the scope names. They're in order, never touch, give the most that each team had, and name just the teams that were over. | floor.stet |
+| `flagged` | The stretches have every second of the scope's games at which either team was over its limit, and no other. A scope's team only chooses the games, and its strength is ignored. Stretches are in order, never touch, give the most that each team had, and name just the teams that were over. | floor.stet |
 | `together` | Its seconds, goals for and goals against are just those for which the whole group was on, at the scope's strength if it names one, and so is their flagged part. It fails only for an empty group. | groups.stet |
-| `partners` | Each teammate who shared a second is there once, with the same numbers, by most seconds and then by id. Nobody else is. | groups.stet |
-| `rank_lineups`, `rank_groups` | Each lineup or group with enough unflagged seconds has one row, and no other has any. Both are made of the players who aren't in `without`. A row has all of its unflagged seconds and goals at the scope's strength, and no others. Rows are in order of rate, then of seconds, and then of their team's and players' ids. | rankings.stet |
+| `partners` | Each teammate who shared a second is there once, with the numbers that `together` gives the pair, by most seconds and then by id. Nobody else is. | groups.stet |
+| `rank_lineups`, `rank_groups` | Lineups and groups are made of the players who aren't in `without`. Each has one row if it has `min_seconds` unflagged seconds and at least one, and otherwise has none. A row has all of its unflagged seconds and goals at the scope's strength, and no others. Rows go by most net goals for each second, then by most seconds, and then by their team's and players' ids. | rankings.stet |
 
-rules.stet proves the two tie rules again, of `together`, without the definition of who's playing that those claims share. In any scope, players who only relieve each other share nothing. A player gets every goal at the second they leave, on top of those during the shift, unless it's at another strength than the scope names. They get none if the only goals came as they entered or while they were off.
+Those claims share their definitions of who's playing, who's short and what's too many. To catch a slip in one, rules.stet also proves these rules, each in its own terms:
+- **Changes.** In `together`, players who only relieve each other share nothing. A player is credited with at least the goals during a shift and at the second they leave. They get none if the only goals came as they entered or while they were off.
+- **Too many players.** A second is flagged exactly when a team has someone on the floor, and its players plus the number that it's short come to more than `max_players`. No row of a ranking has more than `max_players`, and a short-handed row has fewer.
+- **Penalties.** A team is one short if one of its players was serving just before that second, and two short if more were. So a goal at the second a penalty starts or ends has the strength that held just before.
+- **Strengths add up.** A group's seconds and goals at the three strengths add up exactly to those with no strength named. So do their flagged parts, and its rows in either ranking when `min_seconds` is 0.
+- **Leaving players out.** No row is empty or has a player who was left out, and no two rows have the same team and players. In `rank_groups`, a group with none of those players keeps the same row. The rules above hold whoever is left out.
 
-It also proves the rule on too many players, without those claims' way of counting them. A second is in a flagged stretch exactly when `on_floor` names some players for a team, and with the number that it's short they come to more than `max_players`. No row of a ranking has more than `max_players`, and no short-handed row has as many.
-
-And it proves the rules on penalties:
-- A group's seconds and goals at the three strengths add up exactly to those with none named. So do their flagged parts, and its rows in either ranking when `min_seconds` is 0.
-- At any second, a team is one short if one of its players was serving just before, and two if more were. A goal's strength goes by those numbers, so a penalty that starts at its second makes no difference, and one that ends at it still counts.
-
-Those rules on rankings hold whoever is left out. No row has a player who was, no row is empty, and no two rows have the same team and players. A group with none of the named players has the same row as when nobody is named.
-
-**Where the proofs stop.** `add_game`, `on_floor` and `flagged` are proved to end. The other calls use threads, and have no such claim, though `stet review --guards` finds no loop in them that may not end.
-
-`on_floor` and `flagged` are proved never to panic. The other calls aren't. The package has no call of `panic`, but `stet add` reports about 170 guards: indexes, sums and conversions that are checked at run time, and would panic sooner than give a wrong answer. Some are real limits, such as a total of 2^56 seconds or 2^32 lineups. It's only tested that the rest never fail.
+**Where the proofs stop.**
+- `add_game`, `on_floor` and `flagged` are proved to end. `together`, `partners` and the rankings use threads, and have no such claim, though `stet review --guards` finds no loop in them that may not end.
+- Only `on_floor` and `flagged` are proved never to panic. `stet add` reports about 170 guards: indexes, sums and conversions that are checked at run time, and would panic sooner than give a wrong answer. Some are real limits, such as a total of 2^56 seconds or 2^32 lineups. In the other calls, it's only tested that the rest never fail.
+- **`stet release` fails in a program that uses this package,** even the example above. It reports that some of the package's claims aren't proved, though `stet prove deps` proves them all there. `stet build` works. REVIEWS.md has the details.
 
 Only tested:
 - A `Refusal`'s wording.
