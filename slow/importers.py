@@ -9,7 +9,6 @@ Each program takes a minute or two. Name some of them to try just those.
 
 import os
 import re
-import shutil
 import subprocess
 import sys
 import tempfile
@@ -19,12 +18,32 @@ from pathlib import Path
 PACKAGE = Path(__file__).resolve().parent.parent
 README = (PACKAGE / "README.md").read_text()
 
+PAGE = """\
+import league/floor { Game, League, Sheet, Shift }
+
+var league = League.new()
+
+fn add_game() {
+  home = Sheet { team: 1, shifts: [Shift { player: 1, enter: 0, exit: 100 }], goals: [50] }
+  away = Sheet { team: 2, shifts: [] }
+  _ = @league.add_game(Game { season: 2026, home, away }) catch _ { panic("the game is sound") }
+}
+
+view Page() {
+  <main>
+    <p>"{@league.rank_lineups(0).size} lineups, {@league.partners(1).size} partners"</p>
+    <button on.click={add_game()}>"Add a game"</button>
+  </main>
+}
+"""
+
 
 @dataclass
 class Program:
     source: str
     prints: str | None = None
     prove_first: str | None = None  # A function to prove by name.
+    is_page: bool = False
 
 
 class Failure(Exception):
@@ -36,6 +55,19 @@ def written(name):
     return source.replace("import floor", "import league/floor")
 
 
+def calls_alone():
+    """Makes a program for each row of the README's table, which has no other call on its league."""
+    table = README.split("## Calls")[1].split("\n## ")[0]
+    head, body = written("every_call").split("  var league = League.new()\n")
+    found = {}
+    for call in re.findall(r"^\| `(\w+)\(", table, re.MULTILINE):
+        lines = [line for line in body.splitlines() if f"league.{call}(" in line]
+        if not lines:
+            sys.exit(f"every_call.stet doesn't call {call}")
+        found[call] = Program(f"{head}  var league = League.new()\n{lines[0]}\n}}\n")
+    return found
+
+
 def programs():
     return {
         "readme": Program(
@@ -45,6 +77,9 @@ def programs():
         "only_adds": Program(written("only_adds"), prints="0\n"),
         "every_call": Program(written("every_call")),
         "best_first": Program(written("best_first"), prints="0\n", prove_first="best"),
+        "every_claim": Program(written("every_claim"), prints="true 0\ntrue\n1\n1 2\n"),
+        "page": Program(PAGE, is_page=True),
+        **calls_alone(),
     }
 
 
@@ -61,19 +96,21 @@ def release(program, folder):
             raise Failure(f"`{words}` exited with {done.returncode}\n{done.stdout}{done.stderr}")
         return done.stdout
 
-    run("stet", "new", "app", "tool", cwd=folder)
-    shutil.rmtree(app / "test")
-    shutil.rmtree(app / "src")
-    (app / "src").mkdir()
-    (app / "src" / "main.stet").write_text(program.source)
+    run("stet", "new", "app", "web" if program.is_page else "tool", cwd=folder)
+    main_file = app / ("site/src/app.stet" if program.is_page else "src/main.stet")
+    for sample in [*main_file.parent.iterdir(), *app.glob("test/*")]:
+        sample.unlink()
+    main_file.write_text(program.source)
     run("stet", "add", PACKAGE, "league/floor")
 
     if program.prove_first:
         run("stet", "prove", program.prove_first)
     run("stet", "prove")
     run("stet", "release")
-    run("stet", "build")
+    if program.is_page:
+        return
 
+    run("stet", "build")
     released, built = run(app / "out" / "main"), run(app / "tmp" / "main")
     if released != built:
         raise Failure(f"its release prints {released!r}, but its build prints {built!r}")
