@@ -14,6 +14,7 @@ None.
 8. A goal at the second a penalty starts or ends has the strength that held just before.
 9. No row of a ranking has a player who was left out, and no two rows have the same team and players.
 10. Each row has all the seconds and goals that count for its players, and none twice.
+11. Using the package never stops a program from being proved and released, whichever calls it makes, and its claims can build on the package's.
 
 ## Other rules
 The owner has settled these eight:

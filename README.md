@@ -132,10 +132,11 @@ Those claims share their definitions of who's playing, who's short and what's to
 **Where the proofs stop.**
 - `add_game`, `on_floor` and `flagged` are proved to end. `together`, `partners` and the rankings use threads, and have no such claim, though `stet review --guards` finds no loop in them that may not end.
 - Only `on_floor` and `flagged` are proved never to panic. `stet add` reports about 170 guards: indexes, sums and conversions that are checked at run time, and would panic sooner than give a wrong answer. Some are real limits, such as a total of 2^56 seconds or 2^32 lineups. In the other calls, it's only tested that the rest never fail.
-- **`stet release` fails in a program that uses this package,** even the example above. It reports that some of the package's claims aren't proved, though `stet prove deps` proves them all there. `stet build` works. REVIEWS.md has the details.
 
 Only tested:
 - A `Refusal`'s wording.
 - `shift_count`, `size_in_bytes`, and that a shift takes under four bytes when rosters last a season, or under 5.5 with a dozen penalties a game.
 
 The tests also compare each query with a plain version, on messy random games (tests/model.tests) and on rosters of up to 300 (tests/shapes.tests). tests/extremes.tests tries the largest ids, times and counts, and uneven games with dozens on the floor. All of those have penalties, and tests/penalties.tests and tests/left_out.tests have worked examples. test/many_seasons.stet runs 50 seasons on real threads, without penalties and then with them at each strength, and compares every row of the rankings, with and without the goalies and in order, with a second plain version.
+
+A program that imports the package proves again the claims that it depends on, so its first `stet prove` or `stet release` takes a minute or two. Its own claims can build on any of those above, as slow/importers/every_claim.stet shows. A proof can pass here and still fail there, so run slow/importers.py after changing the package. It proves and releases new programs that make each call and use each claim, and takes about a quarter of an hour.

@@ -183,7 +183,9 @@ fn League.rank(
   least = max(min_seconds, 1)
   left_out = without.sorted()
   teams = @members_by_team(scope, left_out)
-  parts = parallel.map(teams, team => rows_of_team(@graph, team, size, least))
+
+  // With `parallel.map`, an importer can't prove what `rows_of_team` requires.
+  parts = parallel.filled_by(teams.size, i => rows_of_team(@graph, teams[i], size, least))
   prove every i, team in teams { has_team(parts[i], team, Job { graph: @graph, size, least }) }
   spec each_team = parts
   all = rows.join(parts)

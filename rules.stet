@@ -1,6 +1,10 @@
 // The spec's rules, from a player's and a statistician's side. They compare the sheets' seconds and
 // count players themselves, so a slip in `tidy.plays`, `short_by` or `is_crowded`, which the other
 // claims share, would show up here.
+//
+// A lemma's numbers and lists have no limits. Where it requires that they fit in code's, every
+// value that a program can hold does. This project would infer those lines, but an importer needs
+// them.
 
 part of floor
 
@@ -245,7 +249,7 @@ pub proof fn goal_has_strength_from_before(
 // A group's numbers at the three strengths add up to those with none named, and so do their flagged
 // parts.
 pub proof fn strengths_add_up(league: League, group: [PlayerId], scope: Scope, measure: Measure) {
-  require scope.strength is none
+  require group.size <= 1 << 48, scope.strength is none
 
   claim if league.together(group, scope) returns whole
       and league.together(group, Scope { ..scope, strength: :even }) returns even
@@ -345,6 +349,8 @@ pub proof fn left_out_are_never_ranked(
   scope: Scope,
   without: [PlayerId],
 ) {
+  require Int.min_value() <= min_seconds <= Int.max_value(), without.size <= 1 << 48
+
   claim if league.rank_lineups(min_seconds, scope, without) returns ranked {
     has_others_once(ranked, without)
   }
@@ -371,6 +377,7 @@ pub proof fn other_groups_keep_their_rows(
   without: [PlayerId],
   row: Lineup,
 ) {
+  require Int.min_value() <= min_seconds <= Int.max_value(), without.size <= 1 << 48
   require every player in without { not row.players.has(player) }
   claim if league.rank_groups(size, min_seconds, scope) returns all
       and league.rank_groups(size, min_seconds, scope, without) returns others {

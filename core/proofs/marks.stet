@@ -268,12 +268,20 @@ spec fn is_sorting(turns: [Turn], order: [Keyed]) -> Bool {
     }
 }
 
+// This builds no Keyed to compare with, since an importer couldn't show that that returns.
+spec fn sorted_position(order: [Keyed], turn: Int, key: Int) -> Size {
+  require order.size <= 1 << 48
+
+  order.find_where(mark => mark.turn == turn and mark.key == key) else 0
+}
+
 spec fn sorted_spans(turns: [Turn], order: [Keyed]) -> [Span] {
-  require is_sorting(turns, order)
+  require order.size <= 1 << 48
+  claim result.size == turns.size
 
   range_list(0, turns.size).map(i => Span {
-    from: order.find_where(mark => mark == entrance_of(turns, i)) else 0,
-    to: order.find_where(mark => mark == exit_of(turns, i)) else 0,
+    from: sorted_position(order, i, 2 * turns[i].enter + 1),
+    to: sorted_position(order, i, 2 * turns[i].exit),
   })
 }
 

@@ -91,25 +91,27 @@ proof fn seconds_are_tallied(team: Marks, phase: Phase, side: Int, measure: Meas
   claim moments_in(phase.moments(side, measure), team, place)
     == if measure.is_flagged { stretches.flagged_seconds(crowds, from, to) } else { to - from }
 
-  inside = range_list(from + 1, to + 1)
-  (earlier, later) = (range_list(0, from + 1), range_list(to + 1, 1 << 32))
-  prove range_list(0, 1 << 32) == earlier + inside + later
+  prove 0 <= from <= to < 1 << 32
+  count_same(
+    phase.moments(side, measure),
+    second => marks.is_in_place(team.times, place, second),
+    second => from < second <= to,
+  )
   if measure.is_flagged {
-    prove earlier.count(
-      second => stretches.is_flagged(crowds, second)
-        and marks.is_in_place(team.times, place, second)
-    ) == 0
-    prove later.count(
-      second => stretches.is_flagged(crowds, second)
-        and marks.is_in_place(team.times, place, second)
-    ) == 0
-    count_same(
-      inside,
-      second => stretches.is_flagged(crowds, second)
-        and marks.is_in_place(team.times, place, second),
-      second => stretches.is_flagged(crowds, second),
-    )
+    count_between(1 << 32, from, to, second => stretches.is_flagged(crowds, second))
+  } else {
+    prove range_list(0, 1 << 32)
+      == range_list(0, from + 1) + range_list(from + 1, to + 1) + range_list(to + 1, 1 << 32)
   }
+}
+
+proof fn count_between(end: Int, from: Int, to: Int, passes: fn(Int) -> Bool) {
+  require 0 <= from, 0 <= end
+  decreases end
+  claim range_list(0, end).count(second => passes(second) and from < second <= to)
+    == range_list(from + 1, min(to + 1, end)).count(second => passes(second))
+
+  if end > 0 { count_between(end - 1, from, to, passes) }
 }
 
 proof fn goals_are_tallied(team: Marks, phase: Phase, side: Int, measure: Measure, place: Int) {

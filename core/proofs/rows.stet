@@ -324,6 +324,7 @@ proof fn all_pools_give_all_due(
   players: [PlayerId],
 ) {
   require pools.are_marked(team), (every pool in team { pool.has_its_members() }), job.least > 0
+  require players.size <= 1 << 48
   require job.has_added(team, sums), sums.gives(rows, players, job.size, job.least)
   claim are_ranked(
     rows,

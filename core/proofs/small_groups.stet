@@ -176,6 +176,7 @@ proof fn lowest_makes_no_group(sums: [Sum], sum: Sum, start: Int, size: Int, pla
 }
 
 proof fn one_sum_is_added(before: [Sum], after: [Sum], sum: Sum, start: Int, players: u32) {
+  require Int.min_value() <= start <= Int.max_value()
   require every index: Int {
     every count: Count {
       gain(before, after, index, count) == if index == start { lane(sum, count) } else { 0 }
@@ -226,6 +227,7 @@ proof fn one_more_player(
   spec both = players ^ (rest & (rest -% 1))
   spec next = start + choices(bit, size)
 
+  require first.size <= 1 << 48, before.size <= 1 << 48, after.size <= 1 << 48
   require size > 0, rest != 0, is_top_of(rest, players)
   require has_added(first, before, sum, start, size, lower),
     has_added(before, after, sum, next, size - 1, lower)
@@ -369,7 +371,46 @@ proof fn next_group_moves_a_bit(low: Int, middle: Int, high: Int, size: Int) {
       group_of(0, middle + 1, high, size)
     } else {
       group_of(0, size - 2, high + 1, size)
+    }
+
+  // All three sizes at once are too much for an importer's proof by bits.
+  if size == 1 {
+    single_moves_a_bit(high)
+  } else if size == 2 {
+    pair_moves_a_bit(middle, high)
+  } else {
+    trio_moves_a_bit(low, middle, high)
+  }
+}
+
+proof fn single_moves_a_bit(high: Int) {
+  require 0 <= high < 32
+  claim next_group(only(high)) == only(high + 1) by bits
+}
+
+proof fn pair_moves_a_bit(middle: Int, high: Int) {
+  require 0 <= middle < high < 32
+  claim next_group(only(middle) | only(high))
+    == if middle + 1 < high {
+      only(middle + 1) | only(high)
+    } else {
+      only(0) | only(high + 1)
     } by bits
+}
+
+proof fn trio_moves_a_bit(low: Int, middle: Int, high: Int) {
+  spec next = next_group(only(low) | only(middle) | only(high))
+
+  require 0 <= low < middle < high < 32
+
+  claim if low + 1 < middle { next == (only(low + 1) | only(middle) | only(high)) } by bits
+  claim if low + 1 == middle and middle + 1 < high {
+    next == (only(0) | only(middle + 1) | only(high))
+  } by bits
+
+  claim if low + 1 == middle and middle + 1 == high {
+    next == (only(0) | only(1) | only(high + 1))
+  } by bits
 }
 
 proof fn top_goes_back(players: u64) {
