@@ -106,6 +106,10 @@ pub type League {
   claim @games.size == @history.size and @origins.size == outings_before(@games, @games.size)
   claim @graph.added.size == @origins.size and @squads.by_outing.size == @origins.size
   claim are_origins(@origins, @games)
+  // Every answer counts a goal each time that it's listed.
+  claim every game in @history {
+    sheets.lists_goals_once(game.home) and sheets.lists_goals_once(game.away)
+  }
   claim every id, game in @history {
     is_sheet(@squads.all, @games[id].squads[0], game.season, game.home)
       and is_sheet(@squads.all, @games[id].squads[1], game.season, game.away)

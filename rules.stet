@@ -125,6 +125,31 @@ pub proof fn outgoing_gets_the_goal(
   prove all == all[..own] + [own] + all[own + 1..]
 }
 
+// Every number in an answer counts some of a game's moments. No second is among those twice, so
+// nobody gets two goals for it, or two against.
+pub proof fn no_goal_counts_twice(
+  league: League,
+  id: GameId,
+  side: Size,
+  measure: Measure,
+  second: Second,
+) {
+  spec game = league.history[id]
+
+  require 0 <= id < league.history.size, side < 2
+
+  claim moments(game, side, league.max_players, measure).count(moment => moment == second) <= 1
+
+  second_has_one_goal(game.home, second)
+  second_has_one_goal(game.away, second)
+  all = moments(game, side, league.max_players, Measure { ..measure, is_flagged: false })
+  prove all.count(moment => moment == second) <= 1 by {
+    prove range_list(0, 1 << 32)
+      == range_list(0, second) + [Int(second)] + range_list(second + 1, 1 << 32)
+    cases measure.count
+  }
+}
+
 // A question with no scope leaves out no season, game, team or strength.
 pub proof fn default_scope_has_everything(id: GameId, game: Game, side: Size) {
   claim Scope {}.has_game(id, game) and Scope {}.has_sheet(id, game, side)

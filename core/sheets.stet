@@ -56,6 +56,10 @@ pub spec fn has_sound_times(sheet: Sheet) -> Bool {
     and (every penalty in sheet.penalties { penalty.start <= penalty.end })
 }
 
+pub spec fn lists_goals_once(sheet: Sheet) -> Bool {
+  every goal in sheet.goals { sheet.goals.count(other => other == goal) == 1 }
+}
+
 pub spec fn is_named(sheet: Sheet, player: PlayerId) -> Bool {
   (any shift in sheet.shifts { shift.player == player })
     or any penalty in sheet.penalties { penalty.player == player }

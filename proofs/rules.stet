@@ -211,3 +211,10 @@ proof fn earned_rows_have_others_once(
     count_range(ranked[j..], own => own.team == row.team and own.players == row.players)
   }
 }
+
+proof fn second_has_one_goal(sheet: Sheet, second: Second) {
+  require sheets.lists_goals_once(sheet)
+  claim sheet.goals.map(goal => Int(goal)).count(moment => moment == second) <= 1
+
+  count_range(sheet.goals, other => other == second)
+}

@@ -1,7 +1,8 @@
 // Mistakes on the sheets, and what becomes of each.
 
-import floor { League, Shared }
-import ./samples { game, shift }
+import floor { League, Second, Shared }
+import random
+import ./samples { game, shift, tally }
 
 test "a sheet with two goals at one second is refused, and changes nothing" {
   (home, away) = ([shift(1, 0, 100)], [shift(21, 0, 100)])
@@ -11,4 +12,20 @@ test "a sheet with two goals at one second is refused, and changes nothing" {
 
   expect league.game_count() == 0 and league.together([1]) == Shared {}
   expect league.add_game(game(home, away)) == 0
+}
+
+test "a game is refused if it repeats a goal, and otherwise each counts once" (seed: u32) {
+  var rng = random.new(seed)
+  scored = List.filled_by(rng.below(7), _ => Second(rng.between(1, 20)))
+  allowed = List.filled_by(rng.below(7), _ => Second(rng.between(1, 20)))
+  due = tally(20, Set.of(scored).size, Set.of(allowed).size)
+  played = game([shift(1, 0, 20)], scored: scored, allowed: allowed)
+
+  var league = League.new()
+  if due.goals_for < scored.size or due.goals_against < allowed.size {
+    expect league.add_game(played) fails _
+  } else {
+    _ = league.add_game(played)
+    expect league.together([1]).total == due and league.rank_lineups(0)[0].tally == due
+  }
 }

@@ -123,6 +123,18 @@ pub proof fn outgoing(league: League, shift: Shift) {
   floor.outgoing_gets_the_goal(league, 0, 0, shift, true, Scope {})
 }
 
+pub proof fn one_goal_a_second(league: League, second: Second) {
+  spec scored = Measure { count: :goals_for, is_flagged: false }
+
+  require league.history.size > 0
+
+  claim floor.moments(league.history[0], 0, league.max_players, scored)
+      .count(goal => goal == second)
+    <= 1
+
+  floor.no_goal_counts_twice(league, 0, 0, scored, second)
+}
+
 pub proof fn flags(league: League, id: GameId, second: Second) {
   claim if league.on_floor(id, second) returns some(now) and league.flagged() returns found {
     now.home.size <= league.max_players or floor.has_second(found, id, second)
