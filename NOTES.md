@@ -8,7 +8,7 @@ None.
 2. A goal at the second of a change belongs to the outgoing player, and never to the incoming one.
 3. A second is flagged exactly when a team is over its limit at that second, and no flagged second or goal reaches a ranking at any strength.
 4. Packing loses nothing: every answer is the one that I'd get by going through the shift sheets second by second.
-5. No second or goal is counted twice, even if a shift was written down twice.
+5. No second or goal is counted twice, even if a sheet lists a shift or a goal twice.
 6. A game that's refused changes nothing.
 7. A group's seconds and goals at the three strengths add up exactly to its answer with no strength named. So do their flagged parts, and its ranking rows when there's no minimum.
 8. A goal at the second a penalty starts or ends has the strength that held just before.
@@ -44,7 +44,8 @@ Leaving players out of a ranking:
 The rest:
 - A group is made of teammates. Players share nothing in a game in which they're opponents.
 - Shifts of one player that overlap are joined into one, and a shift of no seconds is dropped.
-- A game is refused if a shift or a penalty ends before it starts, a goal is at second 0, or a player is on both sheets, whether for shifts or penalties, even those of no seconds.
+- A game is refused if a shift or a penalty ends before it starts, a goal is at second 0, one sheet has two goals at the same second, or a player is on both sheets, whether for shifts or penalties, even those of no seconds.
+- A refusal only names a repeated goal if the game has no other mistake that's refused. It names the home sheet's earliest, or else the away sheet's.
 - A goal scored while none of a team's players is recorded counts for none of them.
 - A player with no shifts has shared nothing, and `together` refuses a group of no players.
 - A lineup is whoever one team had recorded, goalie included, less any who are left out, so a short-handed one has its own row. The same players on another team are another row. An empty floor isn't a lineup.

@@ -115,7 +115,7 @@ Proved, for every call that returns:
 
 | Call | What's proved | Where |
 |-|-|-|
-| `add_game` | It refuses a game exactly when a shift or a penalty ends before it starts, a goal is at second 0 or a player is on both sheets. The mistake that a `Refusal` names is really on the sheets. A refused game changes nothing, and an accepted one gets the next number, which is what `game_count` was. | floor.stet |
+| `add_game` | It refuses a game exactly when a shift or a penalty ends before it starts, a goal is at second 0, one sheet has two goals at the same second, or a player is on both sheets. The mistake that a `Refusal` names is really on the sheets. A refused game changes nothing, and an accepted one gets the next number, which is what `game_count` was. | floor.stet |
 | `on_floor` | It names just the players with a shift that began before that second and ended no earlier, once each and in order. It says how many short each team is, and it's flagged exactly when a team was over its limit. It's none only if there's no such game. | floor.stet |
 | `flagged` | The stretches have every second of the scope's games at which either team was over its limit, and no other. A scope's team only chooses the games, and its strength is ignored. Stretches are in order, never touch, give the most that each team had, and name just the teams that were over. | floor.stet |
 | `together` | Its seconds, goals for and goals against are just those for which the whole group was on, at the scope's strength if it names one, and so is their flagged part. It fails only for an empty group. | groups.stet |
@@ -124,6 +124,7 @@ Proved, for every call that returns:
 
 Those claims share their definitions of who's playing, who's short and what's too many. To catch a slip in one, rules.stet also proves these rules, each in its own terms:
 - **Changes.** In `together`, players who only relieve each other share nothing. A player is credited with at least the goals during a shift and at the second they leave. They get none if the only goals came as they entered or while they were off.
+- **No goal counts twice.** No sheet in a League has two goals at one second, so a second of a game gives a team's players at most one goal for and one against, in any answer.
 - **Too many players.** A second is flagged exactly when a team has someone on the floor, and its players plus the number that it's short come to more than `max_players`. No row of a ranking has more than `max_players`, and a short-handed row has fewer.
 - **Penalties.** A team is one short if one of its players was serving just before that second, and two short if more were. So a goal at the second a penalty starts or ends has the strength that held just before.
 - **Strengths add up.** A group's seconds and goals at the three strengths add up exactly to those with no strength named. So do their flagged parts, and its rows in either ranking when `min_seconds` is 0.

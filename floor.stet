@@ -189,6 +189,7 @@ pub fn League.add_game(edit self, game: Game) -> GameId fails Refusal {
 
 fn League.store(edit self, game: Game, tidied: [Tidied; 2]) {
   proved require tidied[0].is_of(game.home.shifts), tidied[1].is_of(game.away.shifts)
+  proved require sheets.lists_goals_once(game.home), sheets.lists_goals_once(game.away)
   claim @history == old @history + [game] and @max_players == old @max_players
 
   (first_outing, timeline) = (@graph.outing_count(), Timeline.of(game))

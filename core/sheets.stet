@@ -35,6 +35,7 @@ pub type Refusal =
   | goal_before_play(TeamId)
   | on_both_teams(PlayerId)
   | end_before_start(Penalty)
+  | repeated_goal(TeamId, Second)
 
 pub Refusal is Shown {
   fn text(self) -> Text {
@@ -46,6 +47,7 @@ pub Refusal is Shown {
       :end_before_start(penalty) =>
         "player {penalty.player}'s penalty ends at second {penalty.end}, "
           + "before starting at {penalty.start}"
+      :repeated_goal(team, second) => "team {team} has more than one goal at second {second}"
     }
   }
 }
@@ -56,8 +58,10 @@ pub spec fn has_sound_times(sheet: Sheet) -> Bool {
     and (every penalty in sheet.penalties { penalty.start <= penalty.end })
 }
 
+pub spec fn goals_at(goals: [Second], second: Second) -> Int { goals.count(goal => goal == second) }
+
 pub spec fn lists_goals_once(sheet: Sheet) -> Bool {
-  every goal in sheet.goals { sheet.goals.count(other => other == goal) == 1 }
+  every second: Second { goals_at(sheet.goals, second) <= 1 }
 }
 
 pub spec fn is_named(sheet: Sheet, player: PlayerId) -> Bool {
@@ -70,6 +74,8 @@ pub spec fn is_acceptable(game: Game) -> Bool {
     and has_sound_times(game.away)
     and (every shift in game.away.shifts { not is_named(game.home, shift.player) })
     and (every penalty in game.away.penalties { not is_named(game.home, penalty.player) })
+    and lists_goals_once(game.home)
+    and lists_goals_once(game.away)
 }
 
 // The mistake that it names is really on the game's sheets.
@@ -82,6 +88,9 @@ pub spec fn Refusal.is_true_of(self, game: Game) -> Bool {
     :on_both_teams(player) => is_named(game.home, player) and is_named(game.away, player)
     :end_before_start(penalty) => penalty.end < penalty.start
       and (game.home.penalties.has(penalty) or game.away.penalties.has(penalty))
+    :repeated_goal(team, second) => (team == game.home.team
+        and goals_at(game.home.goals, second) > 1)
+      or (team == game.away.team and goals_at(game.away.goals, second) > 1)
   }
 }
 
@@ -122,6 +131,8 @@ pub fn accept(game: Game) -> [Tidied; 2] fails Refusal {
     }
   }
 
+  refuse_repeated_goal(game.home)
+  refuse_repeated_goal(game.away)
   [home, away]
 }
 
@@ -136,5 +147,29 @@ fn validate_sheet(sheet: Sheet) fails Refusal {
   if sheet.goals.has(0) { fail :goal_before_play(sheet.team) }
   for penalty in sheet.penalties {
     if penalty.end < penalty.start { fail :end_before_start(penalty) }
+  }
+}
+
+// A team can't score twice in one second, and a repeat can't be told from a mistyped time.
+fn refuse_repeated_goal(sheet: Sheet) fails Refusal {
+  claim succeeds == lists_goals_once(sheet)
+  claim if fails Refusal(refusal) {
+    refusal is :repeated_goal(team, second)
+      and team == sheet.team
+      and goals_at(sheet.goals, second) > 1
+  }
+
+  goals = sheet.goals.sorted()
+  prove every second: Second { goals_at(goals, second) == goals_at(sheet.goals, second) }
+  for at, goal in goals {
+    invariant every second: Second { goals_at(goals[..at], second) <= 1 }
+
+    if at > 0 and goal == goals[at - 1] {
+      prove goals == goals[..at - 1] + [goal, goal] + goals[at + 1..]
+      prove goals_at(goals, goal) > 1
+      fail :repeated_goal(sheet.team, goal)
+    }
+
+    prove goals_at(goals[..at], goal) == 0
   }
 }

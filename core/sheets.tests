@@ -14,6 +14,9 @@ expect accept(game([shift(7, 6, 5)], [])) fails :exit_before_entrance(Shift { pl
 expect accept(game([], [shift(8, 6, 5)])) fails :exit_before_entrance(Shift { player: 8, .. })
 expect accept(game([], [], [4, 0])) fails :goal_before_play(2)
 expect accept(game([shift(7, 0, 5)], [shift(7, 9, 12)])) fails :on_both_teams(7)
+expect accept(game([], [], [9, 4, 9, 4, 4])) fails :repeated_goal(2, 4)
+expect accept(game([], [], [0, 0])) fails :goal_before_play(2)
+expect accept(game([shift(7, 0, 5)], [shift(7, 9, 12)], [4, 4])) fails :on_both_teams(7)
 
 test "a refusal names what to look for on the sheet" {
   expect "{Refusal.exit_before_entrance(shift(7, 60, 20))}"
@@ -24,6 +27,7 @@ test "a refusal names what to look for on the sheet" {
   expect "{Refusal.on_both_teams(7)}" == "player 7 is on both teams"
   expect "{Refusal.end_before_start(Penalty { player: 6, start: 150, end: 60 })}"
     == "player 6's penalty ends at second 60, before starting at 150"
+  expect "{Refusal.repeated_goal(1, 50)}" == "team 1 has more than one goal at second 50"
 }
 
 test "the away sheet's first player who is on both teams is named, even for a shift of no seconds" {

@@ -71,7 +71,7 @@ fn penalize(edit ours: Sheet, year: Int, edit allowed: List<Second>, edit rng: r
     // A goal sets the player free early.
     if rng.chance(0.4) {
       end = start + Second(rng.between(1, penalty_seconds))
-      allowed.push(end)
+      allowed.push_unique(end)
     }
 
     ours.penalties.push(Penalty { player: player(ours.team, year, 2 + spot), start, end })
@@ -134,5 +134,5 @@ fn goals(shifts: [Shift], edit rng: random.Rng) -> List<Second> {
     if sixes.any(six => six.enter < four.exit <= six.exit) { scored.push(four.exit) }
   }
 
-  scored
+  Set.of(scored).keys()
 }

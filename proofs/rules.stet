@@ -216,5 +216,5 @@ proof fn second_has_one_goal(sheet: Sheet, second: Second) {
   require sheets.lists_goals_once(sheet)
   claim sheet.goals.map(goal => Int(goal)).count(moment => moment == second) <= 1
 
-  count_range(sheet.goals, other => other == second)
+  prove sheets.goals_at(sheet.goals, second) <= 1
 }

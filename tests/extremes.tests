@@ -15,7 +15,8 @@ fn acceptable(sheet: Sheet, parity: u32) -> Sheet {
   penalties = sheet.penalties.map(
     own => penalty((own.player & ~1) | parity, min(own.start, own.end), max(own.start, own.end))
   )
-  Sheet { team: sheet.team, shifts, goals: sheet.goals.map(goal => max(goal, 1)), penalties }
+  goals = Set.of(sheet.goals.map(goal => max(goal, 1))).keys()
+  Sheet { team: sheet.team, shifts, goals, penalties }
 }
 
 test "any acceptable games can be asked anything" (
@@ -63,7 +64,7 @@ fn uneven_sheet(team: u32, roster_size: Size, edit rng: random.Rng) -> Sheet {
         sheet.penalties.push(penalty(PlayerId(2 * rng.below(4)) + team, enter, exit))
       }
 
-      if exit > 0 and rng.chance(0.2) { sheet.goals.push(exit) }
+      if exit > 0 and rng.chance(0.2) { sheet.goals.push_unique(exit) }
       enter = exit
     }
   }
@@ -124,11 +125,11 @@ test "totals go past what a u32 holds, with a roster of any length" {
     == [Lineup { team: 1, players: [1, 2, 3], tally: ranked }]
 }
 
-test "one second can have more goals than a u16 counts" {
-  goals = List.filled(70_000, Second(30))
-  league = league_of([game([shift(1, 0, 30), shift(2, 30, 60)], scored: goals)])
-  expect league.together([1]).total == tally(30, 70_000, 0)
-  expect league.rank_lineups(0).map(row => row.tally) == [tally(30, 70_000, 0), tally(30, 0, 0)]
+test "there can be more goals between two changes than a u16 counts" {
+  goals = List.filled_by(70_000, i => Second(i + 1))
+  league = league_of([game([shift(1, 0, 70_000), shift(2, 70_000, 70_030)], scored: goals)])
+  expect league.together([1]).total == tally(70_000, 70_000, 0)
+  expect league.rank_lineups(0).map(row => row.tally) == [tally(70_000, 70_000, 0), tally(30, 0, 0)]
 }
 
 test "a penalty can last as long as a game, and be served by hundreds at once" {

@@ -6,7 +6,7 @@ import ./samples { game, league_of, shift, tally }
 test "a player who leaves as another enters shares nothing with them, and gets the goal" {
   (outgoing, incoming) = each((PlayerId(1), PlayerId(2)), (PlayerId(2), PlayerId(1)))
   shifts = [shift(outgoing, 0, 30), shift(incoming, 30, 50)]
-  league = league_of([game(shifts, scored: [30, 30], allowed: [30])])
+  league = league_of([game(shifts, scored: [29, 30], allowed: [30])])
   expect league.together([1, 2]) == Shared {}
   expect league.together([outgoing]).total == tally(30, 2, 1)
   expect league.together([incoming]).total == tally(20, 0, 0)

@@ -2,16 +2,22 @@
 
 import floor { League, Second, Shared }
 import random
-import ./samples { game, shift, tally }
+import ./samples { game, league_of, shift, tally }
 
 test "a sheet with two goals at one second is refused, and changes nothing" {
   (home, away) = ([shift(1, 0, 100)], [shift(21, 0, 100)])
   var league = League.new()
-  expect league.add_game(game(home, away, scored: [50, 20, 50])) fails _
-  expect league.add_game(game(home, away, allowed: [150, 150])) fails _
+  expect league.add_game(game(home, away, scored: [50, 20, 50])) fails :repeated_goal(1, 50)
+  expect league.add_game(game(home, away, allowed: [150, 150])) fails :repeated_goal(2, 150)
 
   expect league.game_count() == 0 and league.together([1]) == Shared {}
   expect league.add_game(game(home, away)) == 0
+}
+
+test "goals may be a second apart, or at one second on both sheets, even if they're one team's" {
+  var played = game([shift(1, 0, 100)], [shift(21, 0, 100)], scored: [51, 50], allowed: [50])
+  played.away.team = each(2, 1)
+  expect league_of([played]).together([1]).total == tally(100, 2, 1)
 }
 
 test "a game is refused if it repeats a goal, and otherwise each counts once" (seed: u32) {
@@ -23,7 +29,7 @@ test "a game is refused if it repeats a goal, and otherwise each counts once" (s
 
   var league = League.new()
   if due.goals_for < scored.size or due.goals_against < allowed.size {
-    expect league.add_game(played) fails _
+    expect league.add_game(played) fails :repeated_goal(_, _)
   } else {
     _ = league.add_game(played)
     expect league.together([1]).total == due and league.rank_lineups(0)[0].tally == due

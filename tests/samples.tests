@@ -59,13 +59,18 @@ fn random_sheet(players: [PlayerId], edit rng: random.Rng) -> Sheet {
     shift(players[rng.below(players.size)], Second(enter), Second(min(enter + length, last_second)))
   })
 
-  goals = List.filled_by(rng.below(20), _ => Second(rng.between(1, last_second)))
+  goals = random_goals(edit rng)
   Sheet {
     team: TeamId(rng.between(1, 3)),
     shifts,
     goals,
     penalties: random_penalties(players, edit rng),
   }
+}
+
+// They're in any order, with none repeated.
+pub fn random_goals(edit rng: random.Rng) -> List<Second> {
+  Set.of(List.filled_by(rng.below(20), _ => Second(rng.between(1, last_second)))).keys()
 }
 
 // Half of all sheets have none. The rest have some that overlap, touch or take no time.

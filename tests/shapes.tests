@@ -27,7 +27,7 @@ fn rolling_sheet(team: u32, players: [PlayerId], edit rng: random.Rng) -> Sheet 
   }
 
   if rng.chance(0.7) { shifts.sort_by(each_shift => each_shift.enter) }
-  goals = List.filled_by(rng.below(20), _ => Second(rng.between(1, last_second)))
+  goals = samples.random_goals(edit rng)
   Sheet { team, shifts, goals, penalties: samples.random_penalties(players, edit rng) }
 }
 
