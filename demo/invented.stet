@@ -10,7 +10,7 @@ pub const game_seconds = 3600
 const quarter_seconds = 900
 
 // Each of the five runners' spots is shared by three players, who take turns.
-const spots = 5
+pub const spots = 5
 const players_per_spot = 3
 
 // A player's id is their team's, then how many have worn their number before, and then the number.
@@ -51,12 +51,13 @@ const penalty_seconds = 120
 // The same kind of season, with a dozen penalties in each game.
 pub fn season_with_penalties(year: Int, edit rng: random.Rng) -> List<Game> {
   var games = season(year, edit rng)
-  for edit game in games {
-    penalize(edit game.home, year, edit game.away.goals, edit rng)
-    penalize(edit game.away, year, edit game.home.goals, edit rng)
-  }
-
+  for edit game in games { add_penalties(edit game, edit rng) }
   games
+}
+
+pub fn add_penalties(edit game: Game, edit rng: random.Rng) {
+  penalize(edit game.home, game.season, edit game.away.goals, edit rng)
+  penalize(edit game.away, game.season, edit game.home.goals, edit rng)
 }
 
 // Each penalty leaves one of the runners' spots empty, and may overlap the next.
