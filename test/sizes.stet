@@ -33,4 +33,11 @@ fn main() {
   least = bytes_a_shift(ten_seasons(:two_goalies))
   most = bytes_a_shift(ten_seasons(:uneven))
   confirm_says(readme.cut_text("\n\n").0, "{least.ceil()} to {most.ceil()} bytes")
+
+  for shape in Shape.all {
+    if shape is :tiny | :shuffled { continue }  // These are only for timing.
+    league = ten_seasons(shape)
+    shifts = (league.shift_count() / league.game_count()).with_commas()
+    confirm_says(readme, "| `{shape.name}` | {shifts} | {bytes_a_shift(league).to_fixed(1)} |")
+  }
 }
