@@ -1,5 +1,5 @@
 # floor: who shared the floor
-A Stet package for box lacrosse statisticians. Give it shift times, goals and penalties for many seasons, and it says who was on the floor at any second, how long a group played together, and how each lineup fared, at even strength, on the power play or short-handed. It keeps a typical shift in about four bytes, or five with penalties, and stores no overlap.
+A Stet package for box lacrosse statisticians. Give it shift times, goals and penalties for many seasons, and it says who was on the floor at any second, how long a group played together, and how each lineup fared, at even strength, on the power play or short-handed. A league with penalties and changing rosters can expect a shift to take about 7 to 9 bytes. No overlap is stored.
 
 Add it to a program with `stet add PATH/TO/THIS/FOLDER league/floor`, and then:
 
@@ -57,7 +57,7 @@ Players and teams are your own u32 ids. Times are whole seconds since the game b
 | `flagged(scope)` | The stretches in which a team had too many players, and whether it was `:home`, `:away` or `:both`. | 6 µs a season | 6 µs a season |
 | `rank_lineups(min_seconds, scope, without)` | Each exact lineup, best first by net goals for each second played. | 5 ms | 7 ms |
 | `rank_groups(size, min_seconds, scope, without)` | The same for every pair, trio or larger group, whoever else was on. A `size` below 1 panics. | 5 ms for pairs or trios | 7 ms |
-| `game_count()`, `shift_count()`, `size_in_bytes()` | How much is stored. Shifts are counted after those that overlap are joined. | 16.5 MB | 22.5 MB |
+| `game_count()`, `shift_count()`, `size_in_bytes()` | How much is stored. Shifts are counted after those that overlap are joined. Rosters that change take more than this: see Size. | 16.5 MB | 22.5 MB |
 
 A scope is optional, and narrows a question, as in `Scope { team: 1, first_season: 2024 }`, `Scope { game: 17 }` or `Scope { strength: :even }`. A League lives in memory, and isn't saved.
 
@@ -89,15 +89,33 @@ A sheet may list its penalties, each with the player who served it and its start
 
 NOTES.md has the smaller rules.
 
-## Speed
-The times above are from bench/main.stet, on four cores with AVX-512. It adds 4.6 million shifts in 4,500 games, which take 16.5 MB, and asks some 500,000 questions. That takes about 0.25 s in all and peaks at 37 MB, or 0.36 s and 31 MB on one core. `on_floor` mostly waits for memory, so it can take half or twice as long on a shared machine. Build the benchmark with `stet build bench/main.stet -o tmp/bench`, and see bench/shapes.stet for other leagues to time.
+## Size
+These are `size_in_bytes()` over `shift_count()`, for ten invented seasons of each shape in bench/shapes.stet.
 
-`tmp/bench penalties` does the same with a dozen penalties in each game, and also ranks the league at each strength. Its 4.5 million shifts take 22.5 MB, or five bytes each. It takes about 0.5 s in all, and peaks at 47 MB. The three strengths' rankings together take about as long as one with no strength named.
+| Rosters | Penalties a game | Shape | Shifts a game | Bytes a shift |
+|-|-:|-|-:|-:|
+| Each team alternates two goalies | 12 | `two_goalies` | 1,001 | 6.4 |
+| It also draws 15 runners afresh for each game | 12 | `new_runners` | 1,001 | 6.5 |
+| It draws 18, whose shifts are longer and uneven | 12 | `uneven` | 599 | 8.9 |
+| The same all season | 12 | `penalties` | 1,001 | 5.0 |
+| The same all season | 0 | `usual` | 1,022 | 3.6 |
+| The same all season, timed in tenths of a second | 0 | `tenths` | 1,022 | 4.5 |
+| Three call-ups in each game | 0 | `call_ups` | 1,022 | 4.1 |
+| 46 players on a sheet | 0 | `crowded` | 1,022 | 6.3 |
+
+Your own league will differ. Others have measured 6.8 with two goalies, and 9.1 with runners who changed too.
+
+- A roster that differs at all from the team's last one is stored again, for each strength. So a second goalie costs about as much as a whole new team.
+- The fewer shifts a game has, the more each one takes. A team's half of a game takes at least 170 bytes or so, however few it has, and about that for each strength that it played at.
+
+## Speed
+The times above are from bench/main.stet, on four cores with AVX-512. Its rosters last a season, which is the best case for both time and size. It adds 4.6 million shifts in 4,500 games, which take 16.5 MB, and asks some 500,000 questions. That takes about 0.25 s in all and peaks at 37 MB, or 0.36 s and 31 MB on one core. `on_floor` mostly waits for memory, so it can take half or twice as long on a shared machine. Build the benchmark with `stet build bench/main.stet -o tmp/bench`, and see bench/shapes.stet for other leagues to time.
+
+`tmp/bench penalties` does the same with a dozen penalties in each game, and also ranks the league at each strength. Its 4.5 million shifts take 22.5 MB. It takes about 0.5 s in all, and peaks at 47 MB. The three strengths' rankings together take about as long as one with no strength named.
 
 - The rankings, and `together` and `partners` over many games, use every core. Set `STET_CORES=1` to stop that. The answers are the same.
 - Leaving the goalies out takes about a quarter off a ranking's time, since there are fewer rows.
 - Any game that's acceptable works, but the fastest has at most 32 players on a sheet, and each player's shifts in order.
-- With no penalties, a shift takes 3.6 bytes if a team's roster is the same all season. It takes just over 4 if the roster changes every game, and 6.3 with 46 players on a sheet. A team's half of a game takes at least 170 bytes or so, however few shifts it has, and about that for each strength that it played at.
 - `flagged` and the rankings look through the whole league to find a scope, even of one game. Ranking each of 4,500 games by itself takes 0.1 to 0.2 s, and each of 18,000 takes 1 to 2 s.
 - `rank_groups` adds up every group before it applies `min_seconds`. A lineup of six has at most 20 groups of one size, but a high `max_players` allows millions: groups of 8 from one lineup of 30 take about 900 MB.
 
@@ -136,7 +154,7 @@ Those claims share their definitions of who's playing, who's short and what's to
 
 Only tested:
 - A `Refusal`'s wording.
-- `shift_count`, `size_in_bytes`, and that a shift takes under four bytes when rosters last a season, or under 5.5 with a dozen penalties a game.
+- `shift_count`, `size_in_bytes`, and the table of sizes, which test/sizes.stet measures again.
 
 The tests also compare each query with a plain version, on messy random games (tests/model.tests) and on rosters of up to 300 (tests/shapes.tests). tests/extremes.tests tries the largest ids, times and counts, and uneven games with dozens on the floor. All of those have penalties, and tests/penalties.tests and tests/left_out.tests have worked examples. test/many_seasons.stet runs 50 seasons on real threads, without penalties and then with them at each strength, and compares every row of the rankings, with and without the goalies and in order, with a second plain version.
 
