@@ -17,7 +17,7 @@ None.
 11. Using the package never stops a program from being proved and released, whichever calls it makes, and its claims can build on the package's.
 
 ## Other rules
-The owner has settled these eight:
+The owner has settled these nine:
 - The league's limit is six for one team, unless it chooses another: five runners and a goalie, or six runners with the goalie pulled. At each second a team's limit is that less the number that it's short, and never below zero.
 - A flagged stretch and its goals are left out of both teams' rankings.
 - A flagged stretch counts in a group's shared seconds, and the answer says how much was flagged.
@@ -25,6 +25,7 @@ The owner has settled these eight:
 - The better lineup has more goals for less goals against, for each second played.
 - A team may play itself. Each goal then counts for one of its lineups and against another, and each side has its own strength.
 - A goal that nobody was on for is accepted, and counts for nobody.
+- A shift counts as it's written, even during its player's own penalty or long after everyone else has left. Neither is flagged, and a game that's added twice is two games.
 - A League keeps no running totals for lineups. Every answer is worked out from the bit string, links and gaps.
 
 Penalties:

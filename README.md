@@ -65,6 +65,30 @@ A scope is optional, and narrows a question, as in `Scope { team: 1, first_seaso
 - A goal at that second belongs to the outgoing player, and `on_floor` names that player too. Ask about the next second for the incoming one.
 - A flagged stretch and its goals are left out of both teams' rankings.
 
+## Mistakes on the sheets
+**No flags doesn't mean that the sheets are clean.** They can't settle what really happened, so a shift counts as it's written.
+
+**Refused.** `add_game` fails with a `Refusal`, and stores nothing of the game.
+
+| Mistake | Refusal |
+|-|-|
+| A shift ends before it starts | `:exit_before_entrance(shift)` |
+| A penalty ends before it starts | `:end_before_start(penalty)` |
+| A goal is at second 0 | `:goal_before_play(team)` |
+| One sheet has two goals at the same second. The two sheets may each have one | `:repeated_goal(team, second)` |
+| A player is on both sheets, for a shift or a penalty | `:on_both_teams(player)` |
+
+**Flagged.** There's just one: a team has more players on the floor than its limit, which is lower while it's short. `flagged` lists those stretches, and both teams' rankings leave them out. `together` and `partners` count them, and say how much was flagged.
+
+**Unnoticed.** Every other mistake passes with no warning, unless it happens to put a team over its limit. Check your sheets for these:
+- A player who's on the floor during their own penalty. They get those seconds and goals, and are ranked as killing it.
+- A mistyped time. A goalie's exit typed as 36000 for 3600 credits ten hours, and makes a lineup of one with 32,400 seconds.
+- A game that's added twice. It counts as two games, and can't be taken out. To undo it, build the League again.
+- A wrong player, team or season, a line that's missing, or one goal that's written at two different seconds.
+- A goal at a second when a team has nobody recorded. It counts for none of that team's players.
+
+A repeated shift or penalty passes unnoticed too, but counts once, as do one player's that overlap. One of no seconds is dropped.
+
 ## Leaving out the goalies
 A unit of runners has a row for each goalie behind it. To compare the units themselves, give either ranking some players to leave out. They may be anyone.
 

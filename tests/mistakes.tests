@@ -1,8 +1,8 @@
 // Mistakes on the sheets, and what becomes of each.
 
-import floor { League, Second, Shared }
+import floor { League, Lineup, PlayerId, Scope, Second, Shared }
 import random
-import ./samples { game, league_of, shift, tally }
+import ./samples { game, league_of, penalty, shift, tally }
 
 test "a sheet with two goals at one second is refused, and changes nothing" {
   (home, away) = ([shift(1, 0, 100)], [shift(21, 0, 100)])
@@ -34,4 +34,36 @@ test "a game is refused if it repeats a goal, and otherwise each counts once" (s
     _ = league.add_game(played)
     expect league.together([1]).total == due and league.rank_lineups(0)[0].tally == due
   }
+}
+
+test "a repeated shift or penalty counts once, but a game that's added twice is two games" {
+  var played = game([shift(1, 0, 100), shift(1, 0, 100)], [shift(21, 0, 100)], scored: [50])
+  played.home.penalties = [penalty(2, 10, 30), penalty(2, 10, 30)]
+  var league = league_of([played])
+  expect league.together([1]).total == tally(100, 1, 0)
+  expect league.on_floor(0, 20)?.home_short == 1
+
+  expect league.add_game(played) == 1
+  expect league.together([1]).total == tally(200, 2, 0)
+  expect league.flagged() == []
+}
+
+test "a shift during its player's own penalty counts as it's written, and isn't flagged" {
+  players: List<PlayerId> = [1, 2, 3, 4, 5]
+  var played = game(players.map(player => shift(player, 0, 100)), [shift(21, 0, 100)])
+  played.home.penalties = [penalty(1, 20, 80)]
+  league = league_of([played])
+  expect league.flagged() == []
+  expect league.rank_lineups(0, Scope { strength: :short_handed })
+    == [Lineup { team: 1, players, tally: tally(60, 0, 0) }]
+}
+
+test "a mistyped exit counts as it's written, and isn't flagged" {
+  league = league_of([game([shift(1, 0, 36_000), shift(2, 0, 3600)], [shift(21, 0, 100)])])
+  expect league.flagged() == []
+  expect league.together([1]).total == tally(36_000, 0, 0)
+  expect league.rank_lineups(0, Scope { team: 1 }) == [
+    Lineup { team: 1, players: [1], tally: tally(32_400, 0, 0) },
+    Lineup { team: 1, players: [1, 2], tally: tally(3600, 0, 0) },
+  ]
 }
