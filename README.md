@@ -182,4 +182,4 @@ Only tested:
 
 The tests also compare each query with a plain version, on messy random games (tests/model.tests) and on rosters of up to 300 (tests/shapes.tests). tests/extremes.tests tries the largest ids, times and counts, and uneven games with dozens on the floor. All of those have penalties, and tests/penalties.tests and tests/left_out.tests have worked examples. test/many_seasons.stet runs 50 seasons on real threads, without penalties and then with them at each strength, and compares every row of the rankings, with and without the goalies and in order, with a second plain version.
 
-A program that imports the package proves again the claims that it depends on, so its first `stet prove` or `stet release` takes a minute or two. Its own claims can build on any of those above, as slow/importers/every_claim.stet shows. A proof can pass here and still fail there, so run slow/importers.py after changing the package. It proves and releases new programs that make each call and use each claim, and takes about a quarter of an hour.
+A program that imports the package proves again the claims that it depends on, so its first `stet prove` or `stet release` takes a minute or two. Its own claims can build on any of those above, as slow/importers/every_claim.stet shows. A proof can pass here and still fail there, so run slow/importers.py after changing the package, even by `stet prove --prune`. It proves and releases new programs that make each call and use each claim, and takes about a quarter of an hour.

@@ -169,7 +169,5 @@ fn refuse_repeated_goal(sheet: Sheet) fails Refusal {
       prove goals_at(goals, goal) > 1
       fail :repeated_goal(sheet.team, goal)
     }
-
-    prove goals_at(goals[..at], goal) == 0
   }
 }

@@ -215,6 +215,4 @@ proof fn earned_rows_have_others_once(
 proof fn second_has_one_goal(sheet: Sheet, second: Second) {
   require sheets.lists_goals_once(sheet)
   claim sheet.goals.map(goal => Int(goal)).count(moment => moment == second) <= 1
-
-  prove sheets.goals_at(sheet.goals, second) <= 1
 }

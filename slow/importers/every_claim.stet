@@ -119,6 +119,7 @@ pub proof fn outgoing(league: League, shift: Shift) {
 
   claim if league.together([shift.player]) returns shared { shared.total.goals_for >= 1 }
 
+  // The claim holds without this rule, but citing it has the importer prove it.
   floor.default_scope_has_everything(0, game, 0)
   floor.outgoing_gets_the_goal(league, 0, 0, shift, true, Scope {})
 }
@@ -140,6 +141,7 @@ pub proof fn flags(league: League, id: GameId, second: Second) {
     now.home.size <= league.max_players or floor.has_second(found, id, second)
   }
 
+  // The claim holds without this rule, but citing it has the importer prove it.
   floor.flag_means_too_many(league, id, second)
 }
 
