@@ -140,14 +140,7 @@ pub proof fn no_goal_counts_twice(
 
   claim moments(game, side, league.max_players, measure).count(moment => moment == second) <= 1
 
-  second_has_one_goal(game.home, second)
-  second_has_one_goal(game.away, second)
-  all = moments(game, side, league.max_players, Measure { ..measure, is_flagged: false })
-  prove all.count(moment => moment == second) <= 1 by {
-    prove range_list(0, 1 << 32)
-      == range_list(0, second) + [Int(second)] + range_list(second + 1, 1 << 32)
-    cases measure.count
-  }
+  moments_come_once(game, side, league.max_players, measure, second)
 }
 
 // A question with no scope leaves out no season, game, team or strength.

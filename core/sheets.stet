@@ -61,7 +61,7 @@ pub spec fn has_sound_times(sheet: Sheet) -> Bool {
 pub spec fn goals_at(goals: [Second], second: Second) -> Int { goals.count(goal => goal == second) }
 
 pub spec fn lists_goals_once(sheet: Sheet) -> Bool {
-  every second: Second { goals_at(sheet.goals, second) <= 1 }
+  every goal in sheet.goals { goals_at(sheet.goals, goal) <= 1 }
 }
 
 pub spec fn is_named(sheet: Sheet, player: PlayerId) -> Bool {

@@ -212,7 +212,44 @@ proof fn earned_rows_have_others_once(
   }
 }
 
-proof fn second_has_one_goal(sheet: Sheet, second: Second) {
+proof fn moments_come_once(
+  game: Game,
+  side: Size,
+  max_players: Size,
+  measure: Measure,
+  second: Second,
+) {
+  require side < 2, sheets.lists_goals_once(game.home), sheets.lists_goals_once(game.away)
+  claim moments(game, side, max_players, measure).count(moment => moment == second) <= 1
+
+  // An importer needs these cases one at a time.
+  if measure.count is :seconds {
+    second_comes_once(second)
+    crowded_are_no_more(range_list(0, 1 << 32), game, max_players, second)
+  } else {
+    sheet = sheet_of(game, if measure.count is :goals_for { side } else { 1 - side })
+    goal_comes_once(sheet, second)
+    crowded_are_no_more(sheet.goals.map(goal => Int(goal)), game, max_players, second)
+  }
+}
+
+proof fn second_comes_once(second: Second) {
+  claim range_list(0, 1 << 32).count(moment => moment == second) <= 1
+
+  prove range_list(0, 1 << 32)
+    == range_list(0, second) + [Int(second)] + range_list(second + 1, 1 << 32)
+}
+
+proof fn goal_comes_once(sheet: Sheet, second: Second) {
   require sheets.lists_goals_once(sheet)
   claim sheet.goals.map(goal => Int(goal)).count(moment => moment == second) <= 1
+
+  count_range(sheet.goals, goal => goal == second)
+}
+
+proof fn crowded_are_no_more(all: [Int], game: Game, max_players: Size, second: Second) {
+  claim all
+      .filter(moment => is_crowded(game, max_players, moment))
+      .count(moment => moment == second)
+    <= all.count(moment => moment == second)
 }

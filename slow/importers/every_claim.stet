@@ -14,7 +14,7 @@ fn new_league() -> League {
 
 fn add(edit league: League, game: Game) -> GameId fails Refusal {
   claim terminates
-  claim if game.home.goals.has(0) { fails }
+  claim if game.home.goals.has(0) or game.home.goals == [50, 50] { fails }
   claim if fails { identical(league, old league) }
   claim if fails Refusal(refusal) { refusal.is_true_of(game) }
   claim if succeeds {
