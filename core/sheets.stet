@@ -166,7 +166,6 @@ fn refuse_repeated_goal(sheet: Sheet) fails Refusal {
 
     if at > 0 and goal == goals[at - 1] {
       prove goals == goals[..at - 1] + [goal, goal] + goals[at + 1..]
-      prove goals_at(goals, goal) > 1
       fail :repeated_goal(sheet.team, goal)
     }
   }

@@ -235,16 +235,11 @@ proof fn moments_come_once(
 
 proof fn second_comes_once(second: Second) {
   claim range_list(0, 1 << 32).count(moment => moment == second) <= 1
-
-  prove range_list(0, 1 << 32)
-    == range_list(0, second) + [Int(second)] + range_list(second + 1, 1 << 32)
 }
 
 proof fn goal_comes_once(sheet: Sheet, second: Second) {
   require sheets.lists_goals_once(sheet)
   claim sheet.goals.map(goal => Int(goal)).count(moment => moment == second) <= 1
-
-  count_range(sheet.goals, goal => goal == second)
 }
 
 proof fn crowded_are_no_more(all: [Int], game: Game, max_players: Size, second: Second) {
