@@ -174,7 +174,7 @@ Those claims share their definitions of who's playing, who's short and what's to
 
 **Where the proofs stop.**
 - `add_game`, `on_floor` and `flagged` are proved to end. `together`, `partners` and the rankings use threads, and have no such claim, though `stet review --guards` finds no loop in them that may not end.
-- Only `on_floor` and `flagged` are proved never to panic. `stet add` reports about 170 guards: indexes, sums and conversions that are checked at run time, and would panic sooner than give a wrong answer. Some are real limits, such as a total of 2^56 seconds or 2^32 lineups. In the other calls, it's only tested that the rest never fail.
+- Only `on_floor` and `flagged` are proved never to panic. `stet add` reports about 170 guards: indexes, sums and conversions that are checked at run time, and would panic sooner than give a wrong answer. Some are real limits, such as a total of 2^56 seconds or 2^32 lineups. In the other calls, it's only tested that the rest never fail. So a program that makes those calls can say `must only panic explicitly`, but not `must not panic`.
 
 Only tested:
 - A `Refusal`'s wording.
