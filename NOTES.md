@@ -1,7 +1,7 @@
 # Notes
 
 ## Open questions about the spec
-- Should rule 11 cover a program that says `must not panic`? Today it doesn't. Such a program can't be released if it calls `add_game`, which keeps guards for real limits on size. Covering it would take new refusals for those limits. `must only panic explicitly` works.
+- Should rule 11 cover a program that says `must not panic`? Today it doesn't. Such a program can't be released if it calls `add_game`, which keeps some guards. Covering it would take a proof of each, or a new refusal where one is a real limit on size. `must only panic explicitly` works.
 
 ## Rules that must always hold
 1. A player who leaves at the second another enters never counts as playing with them.
