@@ -1,6 +1,6 @@
 // Mistakes on the sheets, and what becomes of each.
 
-import floor { League, Lineup, PlayerId, Scope, Second, Shared }
+import floor { League, Lineup, Penalty, PlayerId, Scope, Second, Shared }
 import random
 import ./samples { game, league_of, penalty, shift, tally }
 
@@ -12,6 +12,14 @@ test "a sheet with two goals at one second is refused, and changes nothing" {
 
   expect league.game_count() == 0 and league.together([1]) == Shared {}
   expect league.add_game(game(home, away)) == 0
+}
+
+test "a refusal names the home sheet's earliest repeated goal, unless there's another mistake" {
+  var league = League.new(), played = game([], scored: [90, 90, 70, 70], allowed: [10, 10])
+  expect league.add_game(played) fails :repeated_goal(1, 70)
+
+  played.away.penalties = [penalty(22, 30, 20)]
+  expect league.add_game(played) fails :end_before_start(Penalty { player: 22, start: 30, end: 20 })
 }
 
 test "goals may be a second apart, or at one second on both sheets, even if they're one team's" {
