@@ -158,8 +158,8 @@ Proved, for every call that returns:
 | Call | What's proved | Where |
 |-|-|-|
 | `add_game` | It refuses a game exactly when a shift or a penalty ends before it starts, a goal is at second 0, one sheet has two goals at the same second, or a player is on both sheets. The mistake that a `Refusal` names is really on the sheets. A refused game changes nothing, and an accepted one gets the next number, which is what `game_count` was. | floor.stet |
-| `on_floor` | It names just the players with a shift that began before that second and ended no earlier, once each and in order. It says how many short each team is, and it's flagged exactly when a team was over its limit. It's none only if there's no such game. | floor.stet |
-| `flagged` | The stretches have every second of the scope's games at which either team was over its limit, and no other. A scope's team only chooses the games, and its strength is ignored. Stretches are in order, never touch, give the most that each team had, and name just the teams that were over. | floor.stet |
+| `on_floor` | It names just the players with a shift that began before that second and ended no earlier, once each and in order. It says how many short each team is, and it's flagged exactly when a team was over its limit. It's none only if there's no such game. | on_floor.stet |
+| `flagged` | The stretches have every second of the scope's games at which either team was over its limit, and no other. A scope's team only chooses the games, and its strength is ignored. Stretches are in order, never touch, give the most that each team had, and name just the teams that were over. | flagged.stet |
 | `together` | Its seconds, goals for and goals against are just those for which the whole group was on, at the scope's strength if it names one, and so is their flagged part. It fails only for an empty group. | groups.stet |
 | `partners` | Each teammate who shared a second is there once, with the numbers that `together` gives the pair, by most seconds and then by id. Nobody else is. | groups.stet |
 | `rank_lineups`, `rank_groups` | Lineups and groups are made of the players who aren't in `without`. Each has one row if it has `min_seconds` unflagged seconds and at least one, and otherwise has none. A row has all of its unflagged seconds and goals at the scope's strength, and no others. Rows go by most net goals for each second, then by most seconds, and then by their team's and players' ids. | rankings.stet |
