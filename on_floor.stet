@@ -41,8 +41,8 @@ pub simd fn League.on_floor(self, game: GameId, second: Second) -> OnFloor? {
   stored = try @games.get(game)
   reading = stored.timeline.at(second)
   (short, time) = (reading.short, reading.clocks[Int(reading.strength())])
-  home_outing = stored.home_outing(reading.strength())
-  away_outing = home_outing + 1
+  home_outing = stored.outing(reading.strength(), 0)
+  away_outing = stored.outing(reading.strength(), 1)
   proof second_is_in_outing(self, game, 0, second)
   proof second_is_in_outing(self, game, 1, second)
   @graph.prefetch_second(home_outing, time)

@@ -4,25 +4,32 @@ part of floor
 
 import ./core/phases { Phase }
 
+// Side 0 is the home team's, and side 1 is the away team's.
+const sides = 2
+
+// A game has an outing for each side at each of the home team's strengths. This numbers them.
+inline fn outing_number(strength: Strength, side: Int) -> Int { sides * Int(strength) + side }
+
+// If nobody was ever short, a game only has the outings at even strength, which come first.
+inline fn outings_for(timeline: Timeline) -> Int {
+  if timeline.spells.is_empty() { sides } else { sides * Strength.all.size }
+}
+
 // A game's squads are its home team's and its away team's, and its crowds end at `crowds_end`.
 type StoredGame {
   season: Int,
-  squads: [Size; 2],
+  squads: [Size; sides],
   first_outing: Size,
   crowds_end: Size,
   timeline: Timeline,
 }
 
-// A game has two outings for each of the home team's strengths: that team's, and then the away
-// team's.
-inline fn StoredGame.home_outing(self, strength: Strength) -> Int {
-  @first_outing + 2 * Int(strength)
+// Returns the graph's number for one of this game's outings.
+inline fn StoredGame.outing(self, strength: Strength, side: Int) -> Int {
+  @first_outing + outing_number(strength, side)
 }
 
-// If nobody was ever short, it only has those at even strength.
-inline fn StoredGame.outings_end(self) -> Int {
-  @first_outing + if @timeline.spells.is_empty() { 2 } else { 6 }
-}
+inline fn StoredGame.outings_end(self) -> Int { @first_outing + outings_for(@timeline) }
 
 fn League.store(edit self, game: Game, tidied: [Tidied; 2]) {
   proved require tidied[0].is_of(game.home.shifts), tidied[1].is_of(game.away.shifts)
@@ -66,12 +73,12 @@ inline fn add_phases(
   game: Game,
   tidied: [Tidied; 2],
   max_players: ProofOnly<Size>,
-) -> [Size; 2] {
+) -> [Size; sides] {
   proved require timeline.game == game,
     is_whole(whole, game, tidied, max_players),
     graph.added.size == all.by_outing.size
   claim is_growth(old graph, old all, graph, all)
-  claim graph.added.size == (old graph).added.size + if timeline.spells.size == 0 { 2 } else { 6 }
+  claim graph.added.size == (old graph).added.size + outings_for(timeline)
   claim are_outings(graph, all, (old graph).added.size, 0, game, max_players)
   claim is_sheet(all.all, result[0], game.season, game.home)
     and is_sheet(all.all, result[1], game.season, game.away)
@@ -82,10 +89,10 @@ inline fn add_phases(
   }
 
   (home, away) = (timeline.split(tidied[0].turns), timeline.split(tidied[1].turns))
-  var latest: [Size; 2] = [0, 0]
+  var latest: [Size; sides] = [0, 0]
   for at, strength in Strength.all {
     invariant is_growth(old graph, old all, graph, all)
-      and graph.added.size == (old graph).added.size + 2 * at
+      and graph.added.size == (old graph).added.size + sides * at
     invariant are_outings(graph, all, (old graph).added.size, 0, game, max_players)
     invariant at == 0
       or (is_sheet(all.all, latest[0], game.season, game.home)
@@ -111,11 +118,19 @@ fn add_phase(
   game: Game,
   tidied: [Tidied; 2],
   max_players: ProofOnly<Size>,
-) -> [Size; 2] {
+) -> [Size; sides] {
   proved require is_phase(phase, game, strength, tidied, max_players),
     graph.added.size == all.by_outing.size
-  claim is_growth(old graph, old all, graph, all) and graph.added.size == (old graph).added.size + 2
-  claim are_outings(graph, all, (old graph).added.size, 2 * Int(strength), game, max_players)
+  claim is_growth(old graph, old all, graph, all)
+    and graph.added.size == (old graph).added.size + sides
+  claim are_outings(
+    graph,
+    all,
+    (old graph).added.size,
+    outing_number(strength, 0),
+    game,
+    max_players,
+  )
   claim is_sheet(all.all, result[0], game.season, game.home)
     and is_sheet(all.all, result[1], game.season, game.away)
 

@@ -39,13 +39,17 @@ proof fn crowds_of_turns_are_in_game(
 // `number` is the outing's among its game's.
 spec data Origin { game: Int, number: Int }
 
-spec fn Origin.side(self) -> Int { @number % 2 }
+spec fn Origin.side(self) -> Int { side_in(@number) }
 
 // The home team's.
 spec fn Origin.strength(self) -> Strength { strength_in(@number) }
 
+// These two undo `outing_number`.
+spec fn side_in(number: Int) -> Int { number % sides }
+
 spec fn strength_in(number: Int) -> Strength {
-  if number < 2 { :even } else if number < 4 { :power_play } else { :short_handed }
+  if number < outing_number(:power_play, 0) { return :even }
+  if number < outing_number(:short_handed, 0) { :power_play } else { :short_handed }
 }
 
 spec fn seen_from(side: Int, strength: Strength) -> Strength {
@@ -111,7 +115,7 @@ spec fn is_outing(
   number: Int,
   max_players: Int,
 ) -> Bool {
-  (side, strength) = (number % 2, strength_in(number))
+  (side, strength) = (side_in(number), strength_in(number))
   is_sheet(all, index, game.season, sheet_of(game, side))
     and all[index].strength == seen_from(side, strength)
     and are_turns_at(all[index].players, outing.marks.turns, game, side, strength)
@@ -248,7 +252,7 @@ spec fn is_tallied(
 proof fn second_is_in_outing(league: League, id: Int, side: Int, second: Second) {
   spec game = league.history[id]
   spec strength = strength_of(game, 0, second)
-  spec outing = league.games[id].home_outing(strength) + side
+  spec outing = league.games[id].outing(strength, side)
 
   require 0 <= id < league.history.size, 0 <= side < 2
 
@@ -265,7 +269,7 @@ proof fn second_is_in_outing(league: League, id: Int, side: Int, second: Second)
     strengths.no_spells_means_even(league.games[id].timeline)
   }
 
-  prove league.origins[outing] == Origin { game: id, number: 2 * Int(strength) + side }
+  prove league.origins[outing] == Origin { game: id, number: outing_number(strength, side) }
   own = league.squads.all[league.squads.by_outing[outing]].players
   tidy.same_ids_are_equal(own, league.squads.all[league.games[id].squads[side]].players)
 }

@@ -60,10 +60,14 @@ spec fn League.is_split(
   by_outing: fn(Int) -> Int,
 ) -> Bool {
   game = @games.get(sheet / 2) else return false
-  first = game.first_outing + sheet % 2
+  side = sheet % 2
   by_sheet(sheet)
-    == by_outing(first)
-      + if game.timeline.spells.size == 0 { 0 } else { by_outing(first + 2) + by_outing(first + 4) }
+    == by_outing(game.outing(:even, side))
+      + if game.timeline.spells.size == 0 {
+        0
+      } else {
+        by_outing(game.outing(:power_play, side)) + by_outing(game.outing(:short_handed, side))
+      }
 }
 
 proof fn outings_make_sheets(
@@ -80,11 +84,11 @@ proof fn outings_make_sheets(
 
   if count > 0 {
     outings_make_sheets(league, count - 1, by_sheet, by_outing)
-    first = league.games[count - 1].first_outing
+    last = league.games[count - 1]
     two_more(2 * count - 2, by_sheet)
-    two_more(first, by_outing)
-    two_more(first + 2, by_outing)
-    two_more(first + 4, by_outing)
+    two_more(last.outing(:even, 0), by_outing)
+    two_more(last.outing(:power_play, 0), by_outing)
+    two_more(last.outing(:short_handed, 0), by_outing)
   }
 }
 
