@@ -38,12 +38,11 @@ pub fn League.flagged(self, scope: Scope = Scope {}) -> List<Stretch> {
 
   var found = List<Stretch>()
   for id, game in @games {
-    if not scope.has_season(game.season) or not (scope.game is none or scope.game == id) {
-      continue
-    }
-
-    if not scope.has_squad(@squads.all[game.squads[0]])
-        and not scope.has_squad(@squads.all[game.squads[1]]) {
+    // Most games are ruled out before their squads have to be fetched.
+    if not scope.admits(game.season, game: id) { continue }
+    (home, away) = (@squads.all[game.squads[0]], @squads.all[game.squads[1]])
+    if not scope.admits(game.season, team: home.team)
+        and not scope.admits(game.season, team: away.team) {
       continue
     }
 

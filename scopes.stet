@@ -37,21 +37,26 @@ spec fn League.has_outing(self, scope: Scope, squad: Squad, outing: Int) -> Bool
     and (scope.strength is none or scope.strength == squad.strength)
 }
 
-fn Scope.has_season(self, season: Int) -> Bool { @first_season <= season <= @last_season }
-
-fn Scope.has_squad(self, squad: Squad) -> Bool {
-  @has_season(squad.season) and (@team is none or @team == squad.team)
+// Says whether some play may be in the scope, going by just the facts that are given. A squad has
+// no one game, for instance, and a game has no one strength.
+inline fn Scope.admits(
+  self,
+  season: Int,
+  game: GameId? = none,
+  team: TeamId? = none,
+  strength: Strength? = none,
+) -> Bool {
+  @first_season <= season <= @last_season
+    and (@game is none or game is none or @game == game)
+    and (@team is none or team is none or @team == team)
+    and (@strength is none or strength is none or @strength == strength)
 }
 
 // Returns those of a squad's outings that are in the scope.
 fn League.outings(self, squad: Squad, scope: Scope) -> [Size] {
   claim if squads.are_rising(squad.outings) { @are_outings_of(result, squad, scope) }
 
-  if not scope.has_squad(squad)
-      or not (scope.strength is none or scope.strength == squad.strength) {
-    return []
-  }
-
+  if not scope.admits(squad.season, team: squad.team, strength: squad.strength) { return [] }
   id = scope.game else return squad.outings
   game = @games.get(id) else return []
   later = squad.outings[squad.outings.partition_point(outing => outing < game.first_outing)..]
