@@ -19,7 +19,7 @@ pub spec fn all_play(group: [PlayerId], sheet: Sheet, second: Int) -> Bool {
 
 // One of a group's numbers, found by going through each sheet in the scope a second at a time.
 pub spec fn League.shared_by(self, group: [PlayerId], scope: Scope, measure: Measure) -> Int {
-  range_list(0, 2 * @history.size).sum(outing => @shared_on_sheet(outing, group, scope, measure))
+  range_list(0, 2 * @history.size).sum(sheet => @shared_on_sheet(sheet, group, scope, measure))
 }
 
 // Game g's sheets are 2g for the home team, and 2g + 1 for the away team.
@@ -32,9 +32,10 @@ pub spec fn League.shared_on_sheet(
 ) -> Int {
   opaque
 
-  if not (0 <= outing < 2 * @history.size) { return 0 }
-  (game, side) = (@history[outing / 2], outing % 2)
-  if not scope.has_sheet(outing / 2, game, side) { return 0 }
+  sheet = outing  // It's a sheet's number, but importers may write the old label.
+  if not (0 <= sheet < 2 * @history.size) { return 0 }
+  (game, side) = (@history[sheet / 2], sheet % 2)
+  if not scope.has_sheet(sheet / 2, game, side) { return 0 }
   moments(game, side, @max_players, measure).count(
     second => scope.has_strength(game, side, second)
       and all_play(group, sheet_of(game, side), second)

@@ -65,16 +65,17 @@ pub spec fn Cell.has_second(self, sheet: Sheet, second: Int) -> Bool {
 pub spec fn League.earned(self, cell: Cell, scope: Scope) -> Int {
   opaque
 
-  range_list(0, 2 * @history.size).sum(outing => @earned_on_sheet(outing, cell, scope))
+  range_list(0, 2 * @history.size).sum(sheet => @earned_on_sheet(sheet, cell, scope))
 }
 
 // No second counts, and no goal in it, if either team had too many players.
 pub spec fn League.earned_on_sheet(self, outing: Int, cell: Cell, scope: Scope) -> Int {
   opaque
 
-  if not (0 <= outing < 2 * @history.size) { return 0 }
-  (game, side) = (@history[outing / 2], outing % 2)
-  if not scope.has_sheet(outing / 2, game, side) or sheet_of(game, side).team != cell.team {
+  sheet = outing  // It's a sheet's number, but importers may write the old label.
+  if not (0 <= sheet < 2 * @history.size) { return 0 }
+  (game, side) = (@history[sheet / 2], sheet % 2)
+  if not scope.has_sheet(sheet / 2, game, side) or sheet_of(game, side).team != cell.team {
     return 0
   }
 

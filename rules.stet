@@ -35,10 +35,10 @@ pub proof fn relief_shares_nothing(
 
   claim if league.together([a, b], scope) returns shared { measured(shared, measure) == 0 }
 
-  prove every outing in 0..2 * league.history.size {
-    league.shared_on_sheet(outing, [a, b], scope, measure) == 0
+  prove every sheet in 0..2 * league.history.size {
+    league.shared_on_sheet(sheet, [a, b], scope, measure) == 0
   } by {
-    (game, side) = (league.history[outing / 2], outing % 2)
+    (game, side) = (league.history[sheet / 2], sheet % 2)
     count_range(
       moments(game, side, league.max_players, measure),
       second => scope.has_strength(game, side, second)
@@ -69,10 +69,10 @@ pub proof fn incoming_gets_no_goal(
 
   claim if league.together([player], scope) returns shared { measured(shared, measure) == 0 }
 
-  prove every outing in 0..2 * league.history.size {
-    league.shared_on_sheet(outing, [player], scope, measure) == 0
+  prove every sheet in 0..2 * league.history.size {
+    league.shared_on_sheet(sheet, [player], scope, measure) == 0
   } by {
-    (game, side) = (league.history[outing / 2], outing % 2)
+    (game, side) = (league.history[sheet / 2], sheet % 2)
 
     prove every second in moments(game, side, league.max_players, measure) {
       any goal in game.home.goals + game.away.goals { goal == second }
@@ -116,8 +116,8 @@ pub proof fn outgoing_gets_the_goal(
   }
 
   (all, own) = (range_list(0, 2 * league.history.size), 2 * id + side)
-  prove every outing in all {
-    league.shared_on_sheet(outing, [shift.player], scope, measure) >= 0
+  prove every sheet in all {
+    league.shared_on_sheet(sheet, [shift.player], scope, measure) >= 0
   }
 
   prove league.shared_on_sheet(own, [shift.player], scope, measure) >= during + on_leaving

@@ -1,6 +1,5 @@
-// The few things about one team's game that don't fit in its blocks: its long shifts, the goals,
-// and the parts of flagged stretches. Each team's notes are packed at the width of their largest
-// number.
+// The few things about an outing that don't fit in its blocks: its long shifts, the goals, and the
+// parts of flagged stretches. Each outing's notes are packed at the width of their largest number.
 
 part proofs/notes
 
@@ -23,7 +22,7 @@ const spare_bytes = 8
 // A number starts up to 7 bits into a byte, which leaves 57 bits of that load.
 type Width = Int where 0 <= it <= 57
 
-// After a byte for the width, a team's numbers are three counts, and then the items that they
+// After a byte for the width, an outing's numbers are three counts, and then the items that they
 // count.
 const count_fields = 3
 const shift_fields = 6
@@ -31,7 +30,7 @@ const part_fields = 4
 
 type ShiftField = from | to | slot | enter | exit | outlasted
 
-// What was written down for one team's game, and the numbers that stand for it.
+// What was written down for one outing, and the numbers that stand for it.
 pub spec data Page {
   shifts: List<LongShift>,
   goals: List<Goal>,

@@ -469,8 +469,8 @@ proof fn same_seconds_earn_alike(league: League, cell: Cell, other: Cell, scope:
 
   claim league.earned(cell, scope) == league.earned(other, scope)
 
-  prove every outing in 0..2 * league.history.size {
-    league.earned_on_sheet(outing, cell, scope) == league.earned_on_sheet(outing, other, scope)
+  prove every sheet in 0..2 * league.history.size {
+    league.earned_on_sheet(sheet, cell, scope) == league.earned_on_sheet(sheet, other, scope)
   }
 }
 
@@ -554,10 +554,10 @@ proof fn too_many_earn_nothing(league: League, cell: Cell, scope: Scope) {
   claim if cell.players.size > most { league.earned(cell, scope) == 0 }
 
   if cell.players.size > most {
-    prove every outing in 0..2 * league.history.size {
-      league.earned_on_sheet(outing, cell, scope) == 0
+    prove every sheet in 0..2 * league.history.size {
+      league.earned_on_sheet(sheet, cell, scope) == 0
     } by {
-      (game, side) = (league.history[outing / 2], outing % 2)
+      (game, side) = (league.history[sheet / 2], sheet % 2)
       seconds =
         moments(game, side, league.max_players, Measure { count: cell.count, is_flagged: false })
       prove every second in seconds {

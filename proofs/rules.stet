@@ -174,8 +174,8 @@ proof fn left_out_earn_nothing(league: League, cell: Cell, scope: Scope) {
   }
 
   if cell.players.size == 0 or any player in cell.without { cell.players.has(player) } {
-    prove every outing in 0..2 * league.history.size {
-      league.earned_on_sheet(outing, cell, scope) == 0
+    prove every sheet in 0..2 * league.history.size {
+      league.earned_on_sheet(sheet, cell, scope) == 0
     }
   }
 }
