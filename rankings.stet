@@ -182,18 +182,18 @@ fn League.rank(
 
   // A lineup whose seconds were all flagged has no row.
   least = max(min_seconds, 1)
-  left_out = without.sorted()
-  teams = @members_by_team(scope, left_out)
+  sorted_without = without.sorted()
+  teams = @members_by_team(scope, sorted_without)
 
   // With `parallel.map`, an importer can't prove what `rows_of_team` requires.
   parts = parallel.filled_by(teams.size, i => rows_of_team(@graph, teams[i], size, least))
   prove every i, team in teams { has_team(parts[i], team, Job { graph: @graph, size, least }) }
   spec each_team = parts
   all = rows.join(parts)
-  proof teams_make_ranking(self, teams, each_team, all, size, least, scope, left_out)
+  proof teams_make_ranking(self, teams, each_team, all, size, least, scope, sorted_without)
   var ranked = best_first(all)
   break_ties(edit ranked)
-  proof same_names_rank_alike(self, ranked, size, min_seconds, scope, left_out, without)
+  proof same_names_rank_alike(self, ranked, size, min_seconds, scope, sorted_without, without)
   ranked
 }
 
@@ -282,17 +282,17 @@ inline fn sort_by_ids(edit run: [Lineup]) {
   run.sort_with((a, b) => if a.team == b.team { a.players < b.players } else { a.team < b.team })
 }
 
-inline fn League.members_by_team(self, scope: Scope, left_out: [PlayerId]) -> List<Team> {
-  proved require left_out.is_sorted()
-  claim @are_teams(result, @squads.all.size, scope, left_out)
+inline fn League.members_by_team(self, scope: Scope, without: [PlayerId]) -> List<Team> {
+  proved require without.is_sorted()
+  claim @are_teams(result, @squads.all.size, scope, without)
 
   var teams = List<Team>(), numbers = Map<TeamId, Size>()
   for index, squad in @squads.all {
-    invariant @are_teams(teams, index, scope, left_out)
+    invariant @are_teams(teams, index, scope, without)
     invariant (every i, team in teams { numbers.get(team.id) == i })
       and every id, i in numbers { i < teams.size and teams[i].id == id }
 
-    member = Member { players: squad.players, outings: @outings(squad, scope), left_out }
+    member = Member { players: squad.players, outings: @outings(squad, scope), without }
     if not member.outings.is_empty() {
       number = numbers.get_or_insert(squad.team, teams.size)
       if number == teams.size {
@@ -304,7 +304,7 @@ inline fn League.members_by_team(self, scope: Scope, left_out: [PlayerId]) -> Li
 
     proof squad_has_roster(self, index, member.outings, scope)
     prove every cell: Cell {
-      if cell.without == left_out {
+      if cell.without == without {
         owed_to(teams, @graph, cell) == @earned_in_squads(index + 1, cell, scope)
       }
     } by {

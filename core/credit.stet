@@ -11,11 +11,11 @@ import ./tidy { is_rising }
 pub spec data Question { players: List<PlayerId>, is_exact: Bool, count: Count }
 
 // Who each slot is, and who's left out of the ranking.
-pub spec data Roster { players: List<PlayerId>, left_out: List<PlayerId> }
+pub spec data Roster { players: List<PlayerId>, without: List<PlayerId> }
 
 // To a ranking, a player who's left out is never on.
 pub spec fn is_on(team: Marks, roster: Roster, player: PlayerId, place: Int) -> Bool {
-  not roster.left_out.has(player) and any slot in 0..roster.players.size {
+  not roster.without.has(player) and any slot in 0..roster.players.size {
     roster.players[slot] == player and team.covers(slot, place)
   }
 }

@@ -101,7 +101,7 @@ inline fn add_outing(
     every turn in team.turns { turn.slot < players.size }
   proved require roster.players == players,
     is_kept.size == players.size,
-    every slot, player in players { is_kept[slot] != roster.left_out.has(player) }
+    every slot, player in players { is_kept[slot] != roster.without.has(player) }
   claim has_sound_keys(totals)
   claim every question: Question {
     held(totals, question)

@@ -13,7 +13,8 @@ import ./tally { Count, Tally, counted }
 import ./tidy { is_rising }
 import ./vectors
 
-pub const max_players = 32
+// A lineup is a u32, so a table can tell this many players apart.
+pub const lineup_bits = 32
 
 // `index` is where the players are in the table's lists. An empty bucket is for nobody.
 type Bucket { players: u32 = 0, index: u32 = 0 }
@@ -56,17 +57,17 @@ pub spec fn Query.by_ids(self, ids: [PlayerId]) -> Question {
 }
 
 // Who each slot of a squad is, who each bit is, and who's left out.
-pub spec data Names { by_slot: List<PlayerId>, by_bit: List<PlayerId>, left_out: List<PlayerId> }
+pub spec data Names { by_slot: List<PlayerId>, by_bit: List<PlayerId>, without: List<PlayerId> }
 
-pub spec fn Names.roster(self) -> Roster { Roster { players: @by_slot, left_out: @left_out } }
+pub spec fn Names.roster(self) -> Roster { Roster { players: @by_slot, without: @without } }
 
 pub spec fn Names.are_kept(self, kept: u32) -> Bool {
-  every k in 0..min(@by_bit.size, max_players) { has_bit(kept, k) != @left_out.has(@by_bit[k]) }
+  every k in 0..min(@by_bit.size, lineup_bits) { has_bit(kept, k) != @without.has(@by_bit[k]) }
 }
 
-pub spec fn Names.agree_with(self, bits: [u8; max_players]) -> Bool {
-  @by_slot.size <= max_players
-    and @by_bit.size <= max_players
+pub spec fn Names.agree_with(self, bits: [u8; lineup_bits]) -> Bool {
+  @by_slot.size <= lineup_bits
+    and @by_bit.size <= lineup_bits
     and is_rising(@by_slot)
     and is_rising(@by_bit)
     and every slot, player in @by_slot {
@@ -229,7 +230,7 @@ pub simd fn Table.add_outings(
   edit self,
   graph: Graph,
   outings: [Size],
-  bits: [u8; max_players],
+  bits: [u8; lineup_bits],
   kept: u32,
   edit scratch: Scratch,
   names: ProofOnly<Names>,
@@ -280,7 +281,7 @@ pub simd fn Table.add_outings(
 // far.
 inline fn find_lineups(
   rows: [Row],
-  bits: [u8; max_players],
+  bits: [u8; lineup_bits],
   kept: u32,
   edit lineups: [[u32; block_size]],
 ) {
@@ -302,7 +303,7 @@ inline fn find_lineups(
 // Each lane of `before` has the latest lineup.
 inline fn flip_block(
   slots: Row,
-  bits: [u8; max_players],
+  bits: [u8; lineup_bits],
   kept: u32,
   edit before: [u32; 16],
   edit lineups: [u32; block_size],
@@ -626,7 +627,7 @@ pub spec fn Query.for_size(self, size: Size?) -> Query {
 
 // Returns what each choice of `size` players adds up to, over the lineups that it's part of.
 pub simd fn groups(lineups: [Entry], size: Size, player_count: Size) -> List<Entry> {
-  require size >= 1, player_count <= max_players
+  require size >= 1, player_count <= lineup_bits
   claim are_entries(result)
   claim every query: Query {
     if query.is_exact {

@@ -5,19 +5,19 @@ part proofs/pools
 
 import ./credit { Question, Roster }
 import ./graph { Graph }
-import ./lineups { Names, max_players }
+import ./lineups { Names, lineup_bits }
 import ./sheets { PlayerId, TeamId }
 import ./tidy { is_choice, is_rising }
 import ./vectors
 
-// A squad's players, and those of its outings that are wanted. Anyone in `left_out`, which is
+// A squad's players, and those of its outings that are wanted. Anyone in `without`, which is
 // sorted, keeps their slot but is in no lineup.
-pub data Member { players: [PlayerId], outings: [Size], left_out: [PlayerId] = [] }
+pub data Member { players: [PlayerId], outings: [Size], without: [PlayerId] = [] }
 
 pub fn Member.leaves_out(self, player: PlayerId) -> Bool {
-  claim if @left_out.is_sorted() { result == @left_out.has(player) }
+  claim if @without.is_sorted() { result == @without.has(player) }
 
-  @left_out.get(@left_out.partition_point(id => id < player)) == player
+  @without.get(@without.partition_point(id => id < player)) == player
 }
 
 // The players are in order of their ids. A squad with too many to pool is alone in its own.
@@ -30,13 +30,13 @@ pub data Pool {
   later: u32 = 0,
 }
 
-pub fn Pool.is_too_large(self) -> Bool { @players.size > max_players }
+pub fn Pool.is_too_large(self) -> Bool { @players.size > lineup_bits }
 
 // One of these players is in no earlier pool, and one is in no later pool.
 pub spec fn Pool.owns(self, players: [PlayerId]) -> Bool {
   opaque
 
-  @players.size <= max_players
+  @players.size <= lineup_bits
     and has_unmarked(@players, @earlier, players)
     and has_unmarked(@players, @later, players)
 }
@@ -54,16 +54,16 @@ pub fn Pool.may_share(self, players: u32) -> Bool {
 }
 
 // Returns the index in the pool of each of a member's players.
-pub fn Pool.bits_of(self, member: Member) -> [u8; max_players] {
+pub fn Pool.bits_of(self, member: Member) -> [u8; lineup_bits] {
   proved require @has_member(member), not @is_too_large()
   claim never panics
   claim @names_of(member).agree_with(result)
 
   proof tidy.choice_is_no_longer(member.players, @players)
-  var bits = [u8(0); max_players], bit = 0
+  var bits = [u8(0); lineup_bits], bit = 0
   for slot, player in member.players {
     invariant 0 <= bit
-      and slot <= max_players
+      and slot <= lineup_bits
       and if slot == 0 { bit == 0 } else { bit == bits[slot - 1] }
     invariant every done in 0..slot {
       bits[done] < @players.size and @players[bits[done]] == member.players[done]
@@ -79,7 +79,7 @@ pub fn Pool.bits_of(self, member: Member) -> [u8; max_players] {
 
 // Returns a bit for each of the pool's players who isn't left out of a member's lineups.
 pub fn Pool.kept_by(self, member: Member) -> u32 {
-  proved require member.left_out.is_sorted(), not @is_too_large()
+  proved require member.without.is_sorted(), not @is_too_large()
   claim @names_of(member).are_kept(result)
 
   var kept = u32(0)
@@ -91,10 +91,10 @@ pub fn Pool.kept_by(self, member: Member) -> u32 {
 }
 
 pub spec fn Pool.names_of(self, member: Member) -> Names {
-  Names { by_slot: member.players, by_bit: @players, left_out: member.left_out }
+  Names { by_slot: member.players, by_bit: @players, without: member.without }
 }
 
-pub spec fn Member.roster(self) -> Roster { Roster { players: @players, left_out: @left_out } }
+pub spec fn Member.roster(self) -> Roster { Roster { players: @players, without: @without } }
 
 pub spec fn Pool.has_member(self, member: Member) -> Bool {
   is_rising(@players)
@@ -104,7 +104,7 @@ pub spec fn Pool.has_member(self, member: Member) -> Bool {
 
 pub spec fn Member.is_sound(self, graph: Graph) -> Bool {
   is_rising(@players)
-    and @left_out.is_sorted()
+    and @without.is_sorted()
     and credit.have_roster(graph, @outings, @players.size)
 }
 
@@ -116,7 +116,7 @@ pub spec fn Pool.has_its_members(self) -> Bool {
   @members.size > 0
     and is_rising(@players)
     and (every member in @members { @has_member(member) })
-    and (@players.size <= max_players or (@members.size == 1 and @members[0].players == @players))
+    and (@players.size <= lineup_bits or (@members.size == 1 and @members[0].players == @players))
 }
 
 pub spec fn owed_by(members: [Member], graph: Graph, question: Question) -> Int {
@@ -217,13 +217,13 @@ inline fn in_pools(team: TeamId, members: [Member]) -> List<Pool> {
 fn union(a: [PlayerId], b: [PlayerId]) -> List<PlayerId>? {
   proved require is_rising(a), is_rising(b)
   claim if result is some(both) {
-    both.size <= max_players
+    both.size <= lineup_bits
       and is_rising(both)
       and (every player in a { both.has(player) })
       and every player in b { both.has(player) }
   }
 
-  if max(a.size, b.size) > max_players { return none }
+  if max(a.size, b.size) > lineup_bits { return none }
   var both = List<PlayerId>(), i = 0, j = 0
   both.reserve(a.size + b.size)
   while i < a.size and j < b.size {
@@ -235,7 +235,7 @@ fn union(a: [PlayerId], b: [PlayerId]) -> List<PlayerId>? {
 
   both.extend(a[i..])
   both.extend(b[j..])
-  if both.size <= max_players { both } else { none }
+  if both.size <= lineup_bits { both } else { none }
 }
 
 // Adds players to `seen`, and returns a bit for each of the first 32 who was there already.
@@ -244,7 +244,7 @@ fn note_players(players: [PlayerId], edit seen: Set<PlayerId>) -> u32 {
     seen.has(player) == ((old seen).has(player) or players.has(player))
   }
 
-  claim every k in 0..min(players.size, max_players) {
+  claim every k in 0..min(players.size, lineup_bits) {
     has_bit(result, k) or not (old seen).has(players[k])
   }
 
@@ -254,11 +254,11 @@ fn note_players(players: [PlayerId], edit seen: Set<PlayerId>) -> u32 {
       seen.has(other) == ((old seen).has(other) or players[..bit].has(other))
     }
 
-    invariant every k in 0..min(bit, max_players) {
+    invariant every k in 0..min(bit, lineup_bits) {
       has_bit(known, k) or not (old seen).has(players[k])
     }
 
-    if not seen.add(player) and bit < max_players { known = vectors.with_bit(known, bit) }
+    if not seen.add(player) and bit < lineup_bits { known = vectors.with_bit(known, bit) }
   }
 
   known

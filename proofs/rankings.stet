@@ -20,7 +20,7 @@ spec fn Cell.question(self) -> Question {
   Question { players: @players, is_exact: true, count: @count }.for_size(@size)
 }
 
-spec fn Cell.roster(self, players: [PlayerId]) -> Roster { Roster { players, left_out: @without } }
+spec fn Cell.roster(self, players: [PlayerId]) -> Roster { Roster { players, without: @without } }
 
 proof fn place_matches_its_seconds(
   team: Marks,

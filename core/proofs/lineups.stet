@@ -257,7 +257,7 @@ proof fn pending_is_plane(
 
 // Lineups
 
-spec fn flip_of(slot: u8, bits: [u8; max_players], kept: u32) -> u32 {
+spec fn flip_of(slot: u8, bits: [u8; lineup_bits], kept: u32) -> u32 {
   (u32(1) <<% Int(bits[Int(slot & 31)] & 31)) & kept
 }
 
@@ -269,7 +269,7 @@ spec fn are_flips(
   lineups: [u32; block_size],
   before: u32,
   slots: Row,
-  bits: [u8; max_players],
+  bits: [u8; lineup_bits],
   kept: u32,
   count: Int,
 ) -> Bool {
@@ -291,7 +291,7 @@ spec fn is_lineup(lineup: u32, team: Marks, names: Names, place: Int) -> Bool {
 proof fn flips_give_lineups(
   team: Marks,
   rows: [Row],
-  bits: [u8; max_players],
+  bits: [u8; lineup_bits],
   kept: u32,
   lineups: [[u32; block_size]],
   names: Names,
@@ -336,7 +336,7 @@ pub proof fn masks_compare_by_bits(a: u32, b: u32) {
 proof fn bits_match_as_ids(lineup: u32, team: Marks, names: Names, place: Int, query: Query) {
   require is_lineup(lineup, team, names, place),
     is_rising(names.by_bit),
-    names.by_bit.size <= max_players
+    names.by_bit.size <= lineup_bits
   require every player in names.by_slot { names.by_bit.has(player) }
   claim query.matches(lineup) == query.by_ids(names.by_bit).matches(team, names.roster(), place)
 
@@ -369,7 +369,7 @@ proof fn lineups_give_credit(
     outing.is_sound(),
     outing.marks.codes.size == block_size * lineups.size
   require is_rising(names.by_bit),
-    names.by_bit.size <= max_players,
+    names.by_bit.size <= lineup_bits,
     every player in names.by_slot { names.by_bit.has(player) }
   require every place in 0..outing.marks.size {
     is_lineup(lineup_item(lineups, place), outing.marks, names, place)

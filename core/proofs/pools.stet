@@ -18,11 +18,11 @@ spec fn differ_in_marks(before: [Pool], after: [Pool]) -> Bool {
 }
 
 spec fn has_marks(own: [PlayerId], marked: u32, others: [PlayerId]) -> Bool {
-  every k in 0..min(own.size, max_players) { has_bit(marked, k) or not others.has(own[k]) }
+  every k in 0..min(own.size, lineup_bits) { has_bit(marked, k) or not others.has(own[k]) }
 }
 
 spec fn has_unmarked(own: [PlayerId], marked: u32, players: [PlayerId]) -> Bool {
-  any k in 0..min(own.size, max_players) { players.has(own[k]) and not has_bit(marked, k) }
+  any k in 0..min(own.size, lineup_bits) { players.has(own[k]) and not has_bit(marked, k) }
 }
 
 proof fn some_bit_is_unmarked(bits: u32, marked: u32) {
@@ -35,7 +35,7 @@ proof fn unmarked_bits_are_owned(pool: Pool, bits: u32) {
 
   claim if is_rising(pool.players)
       and vectors.are_below(bits, pool.players.size)
-      and pool.players.size <= max_players {
+      and pool.players.size <= lineup_bits {
     pool.owns(players) == ((bits & ~pool.earlier) != 0 and (bits & ~pool.later) != 0)
   } by {
     some_bit_is_unmarked(bits, pool.earlier)
