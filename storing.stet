@@ -38,13 +38,13 @@ fn League.store(edit self, game: Game, tidied: [Tidied; 2]) {
 
   (first_outing, timeline) = (@graph.outing_count(), Timeline.of(game))
   whole = Phase.whole(game, tidied, timeline, @max_players)
-  proof crowds_of_turns_are_in_game(game, tidied, @max_players, whole.found.crowds)
+  proof crowds_of_turns_are_in_game(game, tidied, @max_players, whole.crowding.crowds)
   own_squads =
     add_phases(edit @graph, edit @squads, whole, timeline, game, tidied, proof_only(@max_players))
 
   spec before = @crowds
   @shifts += tidied[0].turns.size + tidied[1].turns.size
-  @crowds.extend(whole.found.crowds)
+  @crowds.extend(whole.crowding.crowds)
   @games.push(StoredGame {
     season: game.season,
     squads: own_squads,
@@ -57,7 +57,7 @@ fn League.store(edit self, game: Game, tidied: [Tidied; 2]) {
   @origins = proof_only(@origins + origins_of(@games.size - 1, @graph.added.size - first_outing))
   proof one_more_game(old @origins, old @games, @origins, @games)
 
-  prove @crowds[before.size..@crowds.size] == whole.found.crowds
+  prove @crowds[before.size..@crowds.size] == whole.crowding.crowds
   prove every id in 0..@games.size - 1 {
     @crowds[first_crowd(@games, id)..@games[id].crowds_end]
       == before[first_crowd(old @games, id)..(old @games)[id].crowds_end]

@@ -18,7 +18,7 @@ pub data Block {
 }
 
 // A byte for each mark of a block.
-pub type Row = [u8; block_size]
+pub type MarkBytes = [u8; block_size]
 
 // The number that some planes hold for one mark.
 pub spec fn column(planes: [u64], k: Int) -> Int {
@@ -57,50 +57,52 @@ pub inline fn Block.pack(codes: [u8], gaps: [Second; block_size]) -> Block {
 }
 
 // Turns the low bits of a number for each mark into planes.
-inline fn gather<n>(row: [u8], edit planes: [u64; n]) {
-  require row.size == block_size, n <= 6
-  claim every k in 0..block_size { column(planes, k) == row[k] % (1 << n) }
+inline fn gather<n>(bytes: [u8], edit planes: [u64; n]) {
+  require bytes.size == block_size, n <= 6
+  claim every k in 0..block_size { column(planes, k) == bytes[k] % (1 << n) }
 
   for bit in 0..n {
     invariant every low in 0..bit {
-      every k in 0..block_size { has_bit(planes[low], k) == ((row[k] & u8(1 << low)) != 0) }
+      every k in 0..block_size { has_bit(planes[low], k) == ((bytes[k] & u8(1 << low)) != 0) }
     }
 
-    planes[bit] = masks.bitmask_x64(k => (row[k] & u8(1 << bit)) != 0)
+    planes[bit] = masks.bitmask_x64(k => (bytes[k] & u8(1 << bit)) != 0)
   }
 
-  prove every k in 0..block_size { column(planes, k) == row[k] % (1 << n) } by {
-    byte_has_digits(row[k])
+  prove every k in 0..block_size { column(planes, k) == bytes[k] % (1 << n) } by {
+    byte_has_digits(bytes[k])
   }
 }
 
 // Turns planes back into a number for each mark.
-pub inline fn spread<n>(planes: [u64; n]) -> Row {
+pub inline fn spread<n>(planes: [u64; n]) -> MarkBytes {
   require n <= 6
   claim every k in 0..block_size { result[k] == column(planes, k) }
 
-  var row = [u8(0); block_size]
+  var bytes = [u8(0); block_size]
   for bit in 0..n {
-    invariant every k in 0..block_size { row[k] < 1 << bit and row[k] == column(planes[..bit], k) }
+    invariant every k in 0..block_size {
+      bytes[k] < 1 << bit and bytes[k] == column(planes[..bit], k)
+    }
 
     plane = planes[bit]
-    spec before = row
+    spec before = bytes
     for k in 0..block_size {
       invariant every j in 0..block_size {
-        row[j] == before[j] + if j < k and has_bit(plane, j) { 1 << bit } else { 0 }
+        bytes[j] == before[j] + if j < k and has_bit(plane, j) { 1 << bit } else { 0 }
       }
 
-      prove (row[k] | u8(1 << bit)) == row[k] + (1 << bit)
-      row[k] |= if ((plane >> k) & 1) == 1 { u8(1 << bit) } else { 0 }
+      prove (bytes[k] | u8(1 << bit)) == bytes[k] + (1 << bit)
+      bytes[k] |= if ((plane >> k) & 1) == 1 { u8(1 << bit) } else { 0 }
     }
   }
 
-  row
+  bytes
 }
 
 // Returns each mark's slot, by following the exits' links. They reach no further than the block
 // before, whose codes are `earlier`.
-pub inline fn follow_links(entrances: u64, codes: Row, earlier: Row) -> Row {
+pub inline fn follow_links(entrances: u64, codes: MarkBytes, earlier: MarkBytes) -> MarkBytes {
   proved require every code in codes { code < 32 }
   claim every k in 0..block_size { result[k] == linked(entrances, codes, earlier, k) }
 
@@ -116,7 +118,7 @@ pub inline fn follow_links(entrances: u64, codes: Row, earlier: Row) -> Row {
   slots
 }
 
-pub spec fn linked(entrances: u64, codes: Row, earlier: Row, k: Int) -> u8 {
+pub spec fn linked(entrances: u64, codes: MarkBytes, earlier: MarkBytes, k: Int) -> u8 {
   require 0 <= k < block_size
 
   entrance = if has_bit(entrances, k) { k } else { k - codes[k] % 32 }
@@ -167,7 +169,7 @@ pub inline fn Block.find_place(self, elapsed: Second, times: ProofOnly<List<Seco
   place
 }
 
-inline fn running_clock(gaps: Row) -> Row {
+inline fn running_clock(gaps: MarkBytes) -> MarkBytes {
   claim result[0] == gaps[0], every k in 1..block_size { result[k] == result[k - 1] +% gaps[k] }
 
   vectors.running(gaps, 0, (a, b) => a +% b)

@@ -6,7 +6,7 @@
 part proofs/covers, proofs/partners
 
 import masks
-import ./blocks { Row, gap_width }
+import ./blocks { MarkBytes, gap_width }
 import ./graph as graphs { Graph, Outing, block_total, blocks_total, goal_total, part_total }
 import ./marks { Marks, block_size }
 import ./notes { FlaggedPart, Goal }
@@ -15,13 +15,13 @@ import ./tally { Count, Measure, Shared, Tally, counted, measured }
 import ./tidy { Slot }
 import ./vectors
 
-// A slot has to fit in a row's byte, and so does each that's beside it in a vector of eight. A
-// longer roster goes through the sweep.
+// A slot has to fit in a byte, and so does each that's beside it in a vector of eight. A longer
+// roster goes through the sweep.
 pub const largest_roster = 248
 
 // Lists that are kept from one outing to the next.
 type Scratch {
-  rows: List<Row> = [],
+  slot_bytes: List<MarkBytes> = [],
   cover: List<u64> = [],
   goals: List<Goal> = [],
   parts: List<FlaggedPart> = [],
@@ -61,30 +61,32 @@ pub simd fn together(graph: Graph, outings: [Size], slots: [Slot]) -> Shared {
   shared
 }
 
-// Fills the start of the rows and the cover, which is of the places that all of these slots cover.
+// Fills the start of both lists. The cover is of the places that all of these slots cover.
 inline fn Scratch.find_cover(edit self, outing: Outing, slots: [Slot]) {
   spec team = outing.added.marks
 
-  claim @rows.size >= outing.blocks.size and @cover.size >= outing.blocks.size
-  claim graphs.has_slots(@rows[..outing.blocks.size], team)
+  claim @slot_bytes.size >= outing.blocks.size and @cover.size >= outing.blocks.size
+  claim graphs.has_slots(@slot_bytes[..outing.blocks.size], team)
   claim if every slot in slots { slot < largest_roster } {
     is_cover(@cover[..outing.blocks.size], team, slots)
   }
 
   count = outing.blocks.size
-  outing.unpack_slots(edit @rows)
+  outing.unpack_slots(edit @slot_bytes)
   @cover.grow_to(count, 0)
   @cover[..count].fill(u64.max_value())
   prove every k in 0..64 { has_bit(u64.max_value(), k) } by bits
-  for slot in slots { narrow(outing, @rows[..count], slot, edit @cover[..count]) }
+  for slot in slots {
+    narrow(outing, @slot_bytes[..count], slot, edit @cover[..count])
+  }
 }
 
 // Keeps the part of a cover that a slot covers too.
-inline fn narrow(outing: Outing, rows: [Row], slot: Slot, edit cover: [u64]) {
+inline fn narrow(outing: Outing, slot_bytes: [MarkBytes], slot: Slot, edit cover: [u64]) {
   spec team = outing.added.marks
 
-  require rows.size == cover.size, outing.blocks.size == cover.size
-  proved require graphs.has_slots(rows, team)
+  require slot_bytes.size == cover.size, outing.blocks.size == cover.size
+  proved require graphs.has_slots(slot_bytes, team)
   claim cover.size == old cover.size
   claim if slot < largest_roster {
     every place in 0..team.size {
@@ -108,7 +110,7 @@ inline fn narrow(outing: Outing, rows: [Row], slot: Slot, edit cover: [u64]) {
       }
     }
 
-    own = masks.bitmask_x64(k => rows[index][k] == wanted)
+    own = masks.bitmask_x64(k => slot_bytes[index][k] == wanted)
     spec previous = word
     word = next_word(own, block.entrances, word)
     proof if slot < largest_roster {
@@ -279,9 +281,10 @@ inline fn Sums.add_eight(
   spec cover = scratch.cover[..outing.blocks.size]
 
   require common.size == outing.blocks.size,
-    common.size <= min(scratch.rows.size, scratch.cover.size),
+    common.size <= min(scratch.slot_bytes.size, scratch.cover.size),
     first <= largest_roster - lanes
-  proved require graphs.has_slots(scratch.rows[..common.size], team), is_cover(cover, team, [own])
+  proved require graphs.has_slots(scratch.slot_bytes[..common.size], team),
+    is_cover(cover, team, [own])
   proved require are_covered_notes(scratch.goals, scratch.parts, outing.added, cover)
   claim every k in 0..lanes {
     every measure: Measure {
@@ -290,7 +293,7 @@ inline fn Sums.add_eight(
     }
   }
 
-  find_marks(scratch.rows[..common.size], first, edit common)
+  find_marks(scratch.slot_bytes[..common.size], first, edit common)
   spec found = common
   @add_seconds(outing, scratch.cover[..common.size], edit common)
   @add_notes(scratch.goals, scratch.parts, common)
@@ -300,7 +303,7 @@ inline fn Sums.add_eight(
         == (old self).value(k, measure) + pair_total(outing.added, own, Slot(first + k), measure)
     }
   } by {
-    lane_is_cover(outing, scratch.rows[..common.size], cover, found, k, own, Slot(first + k))
+    lane_is_cover(outing, scratch.slot_bytes[..common.size], cover, found, k, own, Slot(first + k))
     covered_notes_are_enough(
       scratch.goals,
       scratch.parts,
@@ -347,24 +350,26 @@ inline fn find_covered_notes(
   })
 }
 
-// Finds the marks of eight slots in a row.
-inline fn find_marks(rows: [Row], first: u8, edit marks: [Lanes]) {
-  require rows.size == marks.size, first <= 256 - lanes
-  claim marks.size == rows.size
-  claim every index in 0..rows.size {
-    every lane in 0..lanes { are_marks(marks[index][lane], rows[index], first + lane) }
+// Finds the marks of eight consecutive slots.
+inline fn find_marks(slot_bytes: [MarkBytes], first: u8, edit marks: [Lanes]) {
+  require slot_bytes.size == marks.size, first <= 256 - lanes
+  claim marks.size == slot_bytes.size
+  claim every index in 0..slot_bytes.size {
+    every lane in 0..lanes {
+      are_marks(marks[index][lane], slot_bytes[index], first + lane)
+    }
   }
 
-  for index in 0..rows.size { find_marks_in(rows[index], first, edit marks[index]) }
+  for index in 0..slot_bytes.size { find_marks_in(slot_bytes[index], first, edit marks[index]) }
 }
 
-inline fn find_marks_in(row: Row, first: u8, edit found: Lanes) {
+inline fn find_marks_in(bytes: MarkBytes, first: u8, edit found: Lanes) {
   require first <= 256 - lanes
-  claim every lane in 0..lanes { are_marks(found[lane], row, first + lane) }
+  claim every lane in 0..lanes { are_marks(found[lane], bytes, first + lane) }
 
   for lane in 0..lanes {
     slot = first + u8(lane)
-    found[lane] = masks.bitmask_x64(k => row[k] == slot)
+    found[lane] = masks.bitmask_x64(k => bytes[k] == slot)
   }
 }
 

@@ -4,10 +4,10 @@
 // An *outing* is one team's time at one strength in a game. Outings lie end to end, and each starts
 // a new block.
 
-part moments, proofs/graph, proofs/totals
+part search, proofs/graph, proofs/totals
 
 import masks
-import ./blocks { Block, Row, gap_width }
+import ./blocks { Block, MarkBytes, gap_width }
 import ./marks { LongShift, Marks, block_size, code_limit, is_long }
 import ./notes { FlaggedPart, Goal, Notebook, Notes }
 import ./sheets { Second }
@@ -369,62 +369,63 @@ pub inline fn Outing.gaps(self, block: Size) -> [Second; block_size] {
   gaps
 }
 
-// This is in a row in place of any slot that's as large.
+// A mark's byte has this in place of any slot that's as large.
 pub const large_slot = 255
 
-pub spec fn row_item(rows: [Row], position: Int) -> u8 {
-  if 0 <= position < block_size * rows.size {
-    rows[position / block_size][position % block_size]
+pub spec fn byte_at(slot_bytes: [MarkBytes], position: Int) -> u8 {
+  if 0 <= position < block_size * slot_bytes.size {
+    slot_bytes[position / block_size][position % block_size]
   } else {
     0
   }
 }
 
-pub spec fn has_slots(rows: [Row], marks: Marks) -> Bool {
-  marks.codes.size <= block_size * rows.size and every position in 0..marks.size {
-    row_item(rows, position) == min(marks.slot_at(position), large_slot)
+pub spec fn has_slots(slot_bytes: [MarkBytes], marks: Marks) -> Bool {
+  marks.codes.size <= block_size * slot_bytes.size and every position in 0..marks.size {
+    byte_at(slot_bytes, position) == min(marks.slot_at(position), large_slot)
   }
 }
 
-// Makes the first rows hold the slot of each mark.
-pub inline fn Outing.unpack_slots(self, edit rows: List<Row>) {
+// Makes the start of the list hold the slot of each mark.
+pub inline fn Outing.unpack_slots(self, edit slot_bytes: List<MarkBytes>) {
   spec marks = @added.marks
 
   claim never panics
-  claim rows.size >= @blocks.size and has_slots(rows, marks)
+  claim slot_bytes.size >= @blocks.size and has_slots(slot_bytes, marks)
 
-  rows.grow_to(@blocks.size, [0; block_size])
+  slot_bytes.grow_to(@blocks.size, [0; block_size])
   proof outing_has_blocks(self)
   var earlier = [u8(0); block_size]
   for index, block in @blocks {
     invariant index == 0
       or every k in 0..block_size { earlier[k] == marks.codes[block_size * (index - 1) + k] % 32 }
     invariant every position in 0..block_size * index {
-      is_linked(row_item(rows, position), marks, position)
+      is_linked(byte_at(slot_bytes, position), marks, position)
     }
 
     codes = blocks.spread(block.codes)
 
-    rows[index] = blocks.follow_links(block.entrances, codes, earlier)
+    slot_bytes[index] = blocks.follow_links(block.entrances, codes, earlier)
 
     earlier = codes
   }
 
-  proof links_name_short_turns(rows, marks)
+  proof links_name_short_turns(slot_bytes, marks)
   @notes.each_long_shift((_done, slot, from, to) => {
-    invariant has_slots_but(rows, marks, marks.long_shifts[_done..])
+    invariant has_slots_but(slot_bytes, marks, marks.long_shifts[_done..])
 
     proof long_shift_has_slots(marks, _done)
-    put_in_row(edit rows, from, u8(min(slot, large_slot)))
-    put_in_row(edit rows, to, u8(min(slot, large_slot)))
+    put_byte(edit slot_bytes, from, u8(min(slot, large_slot)))
+    put_byte(edit slot_bytes, to, u8(min(slot, large_slot)))
   })
 }
 
-inline fn put_in_row(edit rows: [Row], position: Size, item: u8) {
-  claim rows.size == old rows.size
-  claim every other in 0..block_size * rows.size {
-    row_item(rows, other) == if other == position { item } else { row_item(old rows, other) }
+inline fn put_byte(edit slot_bytes: [MarkBytes], position: Size, item: u8) {
+  claim slot_bytes.size == old slot_bytes.size
+  claim every other in 0..block_size * slot_bytes.size {
+    byte_at(slot_bytes, other)
+      == if other == position { item } else { byte_at(old slot_bytes, other) }
   }
 
-  rows[position >> 6][position & 63] = item
+  slot_bytes[position >> 6][position & 63] = item
 }

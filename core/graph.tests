@@ -30,18 +30,18 @@ fn marks_of(turns: [Turn]) -> List<(Second, Bool, Slot)> {
 }
 
 test "each mark's kind, slot and gap read back" (seed: u32) {
-  var rng = random.new(seed), rows = List<Row>()
+  var rng = random.new(seed), slot_bytes = List<MarkBytes>()
   added = List.filled_by(3, _ => random_turns(edit rng))
   graph = graph_of(added)
   for number, turns in added {
     outing = graph.outing(number)
-    outing.unpack_slots(edit rows)
+    outing.unpack_slots(edit slot_bytes)
     expected = marks_of(turns)
     for position, (time, is_entrance, slot) in expected {
       (index, k) = (position / 64, position % 64)
       expect time + outing.gaps(index)[k] == expected[min(position + 1, expected.size - 1)].0
       expect ((outing.blocks[index].entrances >> k) & 1) == u64(Int(is_entrance))
-      expect rows[index][k] == min(slot, large_slot)
+      expect slot_bytes[index][k] == min(slot, large_slot)
     }
   }
 }

@@ -2,7 +2,7 @@
 
 part proofs/lineups
 
-import ./blocks { Row, gap_width }
+import ./blocks { MarkBytes, gap_width }
 import ./credit { Question, Roster }
 import ./graph as graphs { Graph, Outing, block_total, blocks_total, goal_total, part_total }
 import ./marks { Marks, block_size }
@@ -222,7 +222,7 @@ inline fn probe(buckets: [Bucket], first: Size, players: u32) -> Size {
 }
 
 // Lists that are kept from one outing to the next.
-pub data Scratch { rows: List<Row> = [], lineups: List<[u32; block_size]> = [] }
+pub data Scratch { slot_bytes: List<MarkBytes> = [], lineups: List<[u32; block_size]> = [] }
 
 // Adds each lineup's seconds and goals outside flagged stretches. `bits` has each slot's bit
 // number, and a lineup only has the bits that are in `kept`.
@@ -251,14 +251,14 @@ pub simd fn Table.add_outings(
           + credit.in_outings(graph, outings[.._done], names.roster(), query.by_ids(names.by_bit))
     }
 
-    outing.unpack_slots(edit scratch.rows)
+    outing.unpack_slots(edit scratch.slot_bytes)
     scratch.lineups.grow_to(outing.blocks.size, [0; block_size])
     edit lineups = scratch.lineups[..outing.blocks.size]
-    find_lineups(scratch.rows[..lineups.size], bits, kept, edit lineups)
+    find_lineups(scratch.slot_bytes[..lineups.size], bits, kept, edit lineups)
     proof graphs.outing_has_blocks(outing)
     proof flips_give_lineups(
       outing.added.marks,
-      scratch.rows[..lineups.size],
+      scratch.slot_bytes[..lineups.size],
       bits,
       kept,
       lineups,
@@ -280,29 +280,36 @@ pub simd fn Table.add_outings(
 // Each mark flips its player's bit, so a place's lineup is the exclusive or of all the marks so
 // far.
 inline fn find_lineups(
-  rows: [Row],
+  slot_bytes: [MarkBytes],
   bits: [u8; lineup_bits],
   kept: u32,
   edit lineups: [[u32; block_size]],
 ) {
-  require rows.size == lineups.size
-  claim lineups.size == rows.size
-  claim every index in 0..rows.size {
-    are_flips(lineups[index], last_before(lineups, index), rows[index], bits, kept, block_size)
+  require slot_bytes.size == lineups.size
+  claim lineups.size == slot_bytes.size
+  claim every index in 0..slot_bytes.size {
+    are_flips(
+      lineups[index],
+      last_before(lineups, index),
+      slot_bytes[index],
+      bits,
+      kept,
+      block_size,
+    )
   }
 
   var before = [u32(0); 16]
-  for index in 0..rows.size {
-    invariant lineups.size == rows.size
+  for index in 0..slot_bytes.size {
+    invariant lineups.size == slot_bytes.size
       and every k in 0..16 { before[k] == last_before(lineups, index) }
 
-    flip_block(rows[index], bits, kept, edit before, edit lineups[index])
+    flip_block(slot_bytes[index], bits, kept, edit before, edit lineups[index])
   }
 }
 
 // Each lane of `before` has the latest lineup.
 inline fn flip_block(
-  slots: Row,
+  slots: MarkBytes,
   bits: [u8; lineup_bits],
   kept: u32,
   edit before: [u32; 16],
@@ -314,8 +321,8 @@ inline fn flip_block(
   claim are_flips(lineups, first, slots, bits, kept, block_size)
   claim every k in 0..16 { before[k] == lineups[block_size - 1] }
 
-  var row = [u8(0); block_size]
-  for k in 0..block_size { row[k] = bits[Int(slots[k] & 31)] }
+  var bytes = [u8(0); block_size]
+  for k in 0..block_size { bytes[k] = bits[Int(slots[k] & 31)] }
   for quarter in 0..4 {
     invariant are_flips(lineups, first, slots, bits, kept, 16 * quarter)
     invariant every k in 0..16 {
@@ -324,7 +331,7 @@ inline fn flip_block(
 
     var flips = [u32(0); 16]
     for k in 0..16 {
-      flips[k] = (u32(1) << Int(row[16 * quarter + k] & 31)) & kept
+      flips[k] = (u32(1) << Int(bytes[16 * quarter + k] & 31)) & kept
     }
 
     flipped = flip_each(flips, edit before)
@@ -455,7 +462,7 @@ inline fn lasting_places(planes: [u64; gap_width]) -> u64 {
 inline fn add_known(
   buckets: [Bucket],
   lineups: [u32; block_size],
-  gaps: Row,
+  gaps: MarkBytes,
   places: u64,
   edit seconds: [u64],
   entries: ProofOnly<List<u32>>,

@@ -326,10 +326,10 @@ inline fn sum_chunk(edit own: [u16], edit before: [u16; 32]) {
   for k in 0..32 { before[k] += sums[31] }
 }
 
-inline fn running_sums(row: [u16; 32]) -> [u16; 32] {
-  claim result[0] == row[0], every k in 1..32 { result[k] == result[k - 1] + row[k] }
+inline fn running_sums(counts: [u16; 32]) -> [u16; 32] {
+  claim result[0] == counts[0], every k in 1..32 { result[k] == result[k - 1] + counts[k] }
 
-  vectors.running(row, 0, (a, b) => a + b)
+  vectors.running(counts, 0, (a, b) => a + b)
 }
 
 type Keyed { key: Int, turn: Size }

@@ -10,13 +10,13 @@ import ./marks { Marks }
 import ./notes { FlaggedPart, Goal }
 import ./sheets { Game, Second }
 import ./strengths { Strength, Timeline }
-import ./stretches { Found }
+import ./stretches { Crowding }
 import ./sums
 import ./tally as tallies { Count, Measure }
 import ./tidy { Tidied, Turn }
 
 // Each pair has the home team's and then the away team's.
-pub data Phase { teams: [Marks; 2], goals: [List<Second>; 2], found: Found }
+pub data Phase { teams: [Marks; 2], goals: [List<Second>; 2], crowding: Crowding }
 
 // The whole game by the game's own clock, which is its only phase if nobody was ever short.
 pub fn Phase.whole(
@@ -31,7 +31,7 @@ pub fn Phase.whole(
     and result.goals[1] == game.away.goals
   claim result.teams[0].turns == tidied[0].turns and result.teams[1].turns == tidied[1].turns
   claim stretches.are_crowds_of(
-    result.found.crowds,
+    result.crowding.crowds,
     tidied[0].turns,
     tidied[1].turns,
     timeline.game,
@@ -41,8 +41,8 @@ pub fn Phase.whole(
   scored = game.home.goals + game.away.goals
   home = marks.arrange(tidied[0].turns, scored)
   away = marks.arrange(tidied[1].turns, scored)
-  found = stretches.find(home, away, timeline, max_players)
-  Phase { teams: [home, away], goals: [game.home.goals, game.away.goals], found }
+  crowding = stretches.find(home, away, timeline, max_players)
+  Phase { teams: [home, away], goals: [game.home.goals, game.away.goals], crowding }
 }
 
 // The part of a whole game that's at one strength, given the turns that are.
@@ -59,14 +59,19 @@ pub fn Phase.at(
     and result.teams[1].turns == away_turns
   claim result.goals[0] == strengths.goals_on_clock(timeline.game, strength, @goals[0])
   claim result.goals[1] == strengths.goals_on_clock(timeline.game, strength, @goals[1])
-  claim stretches.are_flagged_alike(result.found.crowds, @found.crowds, timeline.game, strength)
+  claim stretches.are_flagged_alike(
+    result.crowding.crowds, @crowding.crowds, timeline.game, strength,
+  )
 
-  goals = [timeline.goals_at(strength, @goals[0]), timeline.goals_at(strength, @goals[1])]
+  goals = [
+    timeline.goals_at_strength(strength, @goals[0]),
+    timeline.goals_at_strength(strength, @goals[1]),
+  ]
   scored = goals[0] + goals[1]
   home = marks.arrange(home_turns, scored)
   away = marks.arrange(away_turns, scored)
-  found = stretches.at_strength(home, away, @found.crowds, timeline, strength)
-  Phase { teams: [home, away], goals, found }
+  crowding = stretches.at_strength(home, away, @crowding.crowds, timeline, strength)
+  Phase { teams: [home, away], goals, crowding }
 }
 
 // Adds one team's outing to the graph.
@@ -79,20 +84,20 @@ pub fn Phase.add_outing(self, side: Size, edit graph: Graph) {
   claim is_tallied(graph.added[graph.added.size - 1], self, side)
 
   team = @teams[side]
-  var goals = List<Goal>(), parts = copy @found.parts[side]
+  var goals = List<Goal>(), parts = copy @crowding.parts[side]
   goals.reserve(team.goals.size)
   for at, placed in team.goals {
     invariant every place in 0..team.codes.size {
       every measure: Measure {
         Added { marks: team, goals, flagged: parts }.at(measure, place)
-          == Added { marks: team, goals: [], flagged: @found.parts[side] }.at(measure, place)
+          == Added { marks: team, goals: [], flagged: @crowding.parts[side] }.at(measure, place)
             + placed_at(team.goals[..at], self, side, measure, place)
       }
     }
 
     is_against = (placed.goal < @goals[0].size) != (side == 0)
     goals.push(Goal { place: placed.place, is_against })
-    if @found.covers(@scored_at(placed.goal)) {
+    if @crowding.covers(@scored_at(placed.goal)) {
       parts.push(FlaggedPart { place: placed.place, tally: tallies.one_goal(is_against) })
     }
   }

@@ -217,7 +217,7 @@ pub fn Timeline.split(self, turns: [Turn]) -> [List<Turn>; 3] {
 }
 
 // Returns the goals that were scored at a strength, by its clock.
-pub fn Timeline.goals_at(self, strength: Strength, goals: [Second]) -> List<Second> {
+pub fn Timeline.goals_at_strength(self, strength: Strength, goals: [Second]) -> List<Second> {
   claim result == goals_on_clock(@game, strength, goals)
 
   goals.filter(goal => @at(goal).strength() == strength).map(goal => @clock_at(strength, goal))

@@ -40,6 +40,6 @@ test "a turn stays whole on each clock that ran during it" {
 
 test "a goal as a penalty starts or ends is on the clock that was running" {
   line = timeline([(10, 20)], [])
-  expect line.goals_at(:even, [10, 11, 20, 21]) == [10, 11]
-  expect line.goals_at(:short_handed, [10, 11, 20, 21]) == [1, 10]
+  expect line.goals_at_strength(:even, [10, 11, 20, 21]) == [10, 11]
+  expect line.goals_at_strength(:short_handed, [10, 11, 20, 21]) == [1, 10]
 }

@@ -21,7 +21,7 @@ pub data Crowd {
 }
 
 // `parts` has each team's flagged seconds, place by place.
-pub data Found { crowds: List<Crowd>, parts: [List<FlaggedPart>; 2] }
+pub data Crowding { crowds: List<Crowd>, parts: [List<FlaggedPart>; 2] }
 
 // Like a shift, a stretch has a goal at its last second and not one at its first.
 pub spec fn is_flagged(crowds: [Crowd], second: Int) -> Bool {
@@ -91,7 +91,7 @@ pub spec fn have_no_goals(parts: [FlaggedPart]) -> Bool {
 }
 
 // Returns the stretches in order, each as long as it can be.
-pub simd fn find(home: Marks, away: Marks, timeline: Timeline, max_players: Size) -> Found {
+pub simd fn find(home: Marks, away: Marks, timeline: Timeline, max_players: Size) -> Crowding {
   proved require home.is_valid(), away.is_valid()
   claim are_crowds_of(result.crowds, home.turns, away.turns, timeline.game, max_players)
   claim are_seconds_of(result.parts[0], home, result.crowds) and have_no_goals(result.parts[0])
@@ -105,7 +105,7 @@ pub simd fn find(home: Marks, away: Marks, timeline: Timeline, max_players: Size
   home_parts = measure(home, 0, edit crowds)
   away_parts = measure(away, 1, edit crowds)
   proof same_times_flag_alike(joined, crowds)
-  Found { crowds, parts: [home_parts, away_parts] }
+  Crowding { crowds, parts: [home_parts, away_parts] }
 }
 
 // Each second at a strength is flagged on its clock exactly when it's flagged in the whole game.
@@ -129,7 +129,7 @@ pub simd fn at_strength(
   whole: [Crowd],
   timeline: Timeline,
   strength: Strength,
-) -> Found {
+) -> Crowding {
   proved require home.is_valid(), away.is_valid()
   claim are_apart(result.crowds)
     and are_flagged_alike(result.crowds, whole, timeline.game, strength)
@@ -149,7 +149,7 @@ pub simd fn at_strength(
   home_parts = measure(home, 0, edit crowds)
   away_parts = measure(away, 1, edit crowds)
   proof same_times_flag_alike(joined, crowds)
-  Found { crowds, parts: [home_parts, away_parts] }
+  Crowding { crowds, parts: [home_parts, away_parts] }
 }
 
 // Returns the stretches in which one team was over its limit.
@@ -236,7 +236,7 @@ inline fn join(take pieces: List<Crowd>) -> List<Crowd> {
   crowds
 }
 
-pub fn Found.covers(self, second: Second) -> Bool {
+pub fn Crowding.covers(self, second: Second) -> Bool {
   claim if are_apart(@crowds) { result == is_flagged(@crowds, second) }
 
   @crowds.get(@crowds.partition_point(crowd => crowd.to < second)) is some(crowd)

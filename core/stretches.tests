@@ -18,11 +18,12 @@ fn seconds_by_place(parts: [FlaggedPart]) -> List<(Int, Int)> {
 }
 
 test "one team's stretch takes part of the other's places" {
-  found = find(team([(0, 60), (20, 30)]), team([(22, 25), (25, 60)]), no_penalties(), 1)
-  expect found.crowds == [Crowd { from: 20, to: 30, peaks: [2, 1], too_many: [true, false] }]
-  expect seconds_by_place(found.parts[0]) == [(1, 10)]
-  expect seconds_by_place(found.parts[1]) == [(0, 3), (2, 5)]
-  expect [20, 21, 30, 31].map(second => found.covers(Second(second))) == [false, true, true, false]
+  crowding = find(team([(0, 60), (20, 30)]), team([(22, 25), (25, 60)]), no_penalties(), 1)
+  expect crowding.crowds == [Crowd { from: 20, to: 30, peaks: [2, 1], too_many: [true, false] }]
+  expect seconds_by_place(crowding.parts[0]) == [(1, 10)]
+  expect seconds_by_place(crowding.parts[1]) == [(0, 3), (2, 5)]
+  expect [20, 21, 30, 31].map(second => crowding.covers(Second(second)))
+    == [false, true, true, false]
 }
 
 test "a crowd can be larger than a block" {

@@ -3,7 +3,7 @@
 
 part proofs/sweep
 
-import ./blocks { Row }
+import ./blocks { MarkBytes }
 import ./graph as graphs { Added, Graph, Outing }
 import ./marks { Marks, block_size }
 import ./stretches
@@ -23,19 +23,19 @@ simd fn unpack(outing: Outing) -> Unpacked {
   claim never panics
   claim result.is_of(outing.added)
 
-  var rows = List<Row>(), slots = List<Slot>(), gaps = List<u32>(), size = 0
-  outing.unpack_slots(edit rows)
-  slots.reserve(rows.size * block_size)
-  gaps.reserve(rows.size * block_size)
+  var slot_bytes = List<MarkBytes>(), slots = List<Slot>(), gaps = List<u32>(), size = 0
+  outing.unpack_slots(edit slot_bytes)
+  slots.reserve(slot_bytes.size * block_size)
+  gaps.reserve(slot_bytes.size * block_size)
   for index, block in outing.blocks {
     invariant slots.size == block_size * index
-      and every position, slot in slots { slot == graphs.row_item(rows, position) }
+      and every position, slot in slots { slot == graphs.byte_at(slot_bytes, position) }
     invariant gaps.size == block_size * index
       and every place, gap in gaps { gap == graphs.gap(team, place) }
     invariant size == 2 * entrances_in(team.codes, block_size * index)
 
     var block_slots = [Slot(0); block_size]
-    for k in 0..block_size { block_slots[k] = rows[index][k] }
+    for k in 0..block_size { block_slots[k] = slot_bytes[index][k] }
     slots.extend(block_slots)
     gaps.extend(outing.gaps(index))
     proof ones_are_entrances(outing, index, block_size)

@@ -5,10 +5,10 @@ import ./tidy { is_rising }
 
 // Combines each item with all those before it, as in a running sum. `combine` has to be
 // associative, and has to leave an item as it is when the other is `zero`.
-pub inline fn running<T: Plain, n>(row: [T; n], zero: T, combine: fn(T, T) -> T) -> [T; n] {
+pub inline fn running<T: Plain, n>(items: [T; n], zero: T, combine: fn(T, T) -> T) -> [T; n] {
   require n <= 64
 
-  var totals = row
+  var totals = items
   for step in 0..6 {
     distance = 1 << step
     if distance < n {

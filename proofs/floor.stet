@@ -284,7 +284,7 @@ spec fn is_whole(whole: Phase, game: Game, tidied: [Tidied; 2], max_players: Int
     and whole.teams[1].turns == tidied[1].turns
     and whole.goals[0] == game.home.goals
     and whole.goals[1] == game.away.goals
-    and are_crowds_in(game, max_players, whole.found.crowds)
+    and are_crowds_in(game, max_players, whole.crowding.crowds)
 }
 
 spec fn is_phase(
@@ -303,7 +303,7 @@ spec fn is_phase(
     and phase.goals[1] == strengths.goals_on_clock(game, strength, game.away.goals)
     and every second: Second {
       if strength_of(game, 0, second) == strength {
-        stretches.is_flagged(phase.found.crowds, clock(game, strength, second))
+        stretches.is_flagged(phase.crowding.crowds, clock(game, strength, second))
           == is_crowded(game, max_players, second)
       }
     }
@@ -352,7 +352,7 @@ proof fn part_is_phase(
     phase.teams[1].turns == strengths.turns_at(game, strength, tidied[1].turns)
   require phase.goals[0] == strengths.goals_on_clock(game, strength, game.home.goals),
     phase.goals[1] == strengths.goals_on_clock(game, strength, game.away.goals)
-  require stretches.are_flagged_alike(phase.found.crowds, whole.found.crowds, game, strength)
+  require stretches.are_flagged_alike(phase.crowding.crowds, whole.crowding.crowds, game, strength)
   claim is_phase(phase, game, strength, tidied, max_players)
 
   timed_turns_are_at_strength(tidied[0], game, 0, strength)
@@ -405,7 +405,7 @@ proof fn place_has_its_moments(
     phase.goals[1] == strengths.goals_on_clock(game, strength, game.away.goals)
   require every second: Second {
     if strength_of(game, 0, second) == strength {
-      stretches.is_flagged(phase.found.crowds, clock(game, strength, second))
+      stretches.is_flagged(phase.crowding.crowds, clock(game, strength, second))
         == is_crowded(game, max_players, second)
     }
   }

@@ -290,17 +290,20 @@ spec fn is_linked(item: u8, marks: Marks, position: Int) -> Bool {
   entrance < 0 or item == marks.codes[entrance] % 32
 }
 
-spec fn has_slots_but(rows: [Row], marks: Marks, shifts: [LongShift]) -> Bool {
+spec fn has_slots_but(slot_bytes: [MarkBytes], marks: Marks, shifts: [LongShift]) -> Bool {
   every position in 0..marks.size {
-    row_item(rows, position) == min(marks.slot_at(position), large_slot)
+    byte_at(slot_bytes, position) == min(marks.slot_at(position), large_slot)
       or any shift in shifts { shift.from == position or shift.to == position }
   }
 }
 
-proof fn links_name_short_turns(rows: [Row], team: Marks) {
+proof fn links_name_short_turns(slot_bytes: [MarkBytes], team: Marks) {
   require team.is_valid(),
-    every position in 0..team.codes.size { is_linked(row_item(rows, position), team, position) }
-  claim has_slots_but(rows, team, team.long_shifts)
+    every position in 0..team.codes.size {
+      is_linked(byte_at(slot_bytes, position), team, position)
+    }
+
+  claim has_slots_but(slot_bytes, team, team.long_shifts)
 }
 
 pub proof fn long_shift_has_slots(team: Marks, index: Int) {

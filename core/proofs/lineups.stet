@@ -188,7 +188,7 @@ spec fn high_total(team: Marks, chosen: [Bool], index: Int, planes: Int) -> Int 
 spec fn pending(
   query: Query,
   lineups: [u32; block_size],
-  gaps: Row,
+  gaps: MarkBytes,
   places: u64,
   count: Int,
 ) -> Int {
@@ -200,7 +200,7 @@ spec fn pending(
     + if has_bit(places, count - 1) { query.share(lineups[count - 1], gaps[count - 1]) } else { 0 }
 }
 
-proof fn one_place_fewer(lineups: [u32; block_size], gaps: Row, places: u64, count: Int) {
+proof fn one_place_fewer(lineups: [u32; block_size], gaps: MarkBytes, places: u64, count: Int) {
   spec k = places.trailing_zeros()
 
   require places != 0, 0 <= count <= block_size
@@ -219,7 +219,7 @@ proof fn one_place_fewer(lineups: [u32; block_size], gaps: Row, places: u64, cou
 proof fn pending_is_block(
   query: Query,
   lineups: [[u32; block_size]],
-  gaps: Row,
+  gaps: MarkBytes,
   places: u64,
   team: Marks,
   index: Int,
@@ -268,7 +268,7 @@ spec fn last_before(lineups: [[u32; block_size]], index: Int) -> u32 {
 spec fn are_flips(
   lineups: [u32; block_size],
   before: u32,
-  slots: Row,
+  slots: MarkBytes,
   bits: [u8; lineup_bits],
   kept: u32,
   count: Int,
@@ -290,7 +290,7 @@ spec fn is_lineup(lineup: u32, team: Marks, names: Names, place: Int) -> Bool {
 
 proof fn flips_give_lineups(
   team: Marks,
-  rows: [Row],
+  slot_bytes: [MarkBytes],
   bits: [u8; lineup_bits],
   kept: u32,
   lineups: [[u32; block_size]],
@@ -302,11 +302,18 @@ proof fn flips_give_lineups(
     every turn in team.turns { turn.slot < names.by_slot.size }
   require names.agree_with(bits),
     names.are_kept(kept),
-    graphs.has_slots(rows, team),
-    rows.size == lineups.size,
+    graphs.has_slots(slot_bytes, team),
+    slot_bytes.size == lineups.size,
     0 <= count <= team.size
-  require every index in 0..rows.size {
-    are_flips(lineups[index], last_before(lineups, index), rows[index], bits, kept, block_size)
+  require every index in 0..slot_bytes.size {
+    are_flips(
+      lineups[index],
+      last_before(lineups, index),
+      slot_bytes[index],
+      bits,
+      kept,
+      block_size,
+    )
   }
 
   decreases count
@@ -315,10 +322,10 @@ proof fn flips_give_lineups(
   place = count - 1
   if count > 0 {
     (slot, before) = (team.slot_at(place), lineup_item(lineups, place - 1))
-    flips_give_lineups(team, rows, bits, kept, lineups, names, place)
+    flips_give_lineups(team, slot_bytes, bits, kept, lineups, names, place)
     marks.mark_moves_one_player(team, place)
     prove lineup_item(lineups, place)
-      == (before ^ flip_of(graphs.row_item(rows, place), bits, kept))
+      == (before ^ flip_of(graphs.byte_at(slot_bytes, place), bits, kept))
     prove every k, player in names.by_bit {
       credit.is_on(team, names.roster(), player, place)
         == (credit.is_on(team, names.roster(), player, place - 1)

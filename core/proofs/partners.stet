@@ -24,8 +24,8 @@ spec fn pair_total(outing: graphs.Added, own: Slot, other: Slot, measure: Measur
 
 spec fn lane_of(common: [Lanes], lane: Int) -> [u64] { common.map(words => words.get(lane) else 0) }
 
-spec fn are_marks(found: u64, row: Row, slot: Int) -> Bool {
-  every k in 0..block_size { has_bit(found, k) == (row[k] == slot) }
+spec fn are_marks(found: u64, bytes: MarkBytes, slot: Int) -> Bool {
+  every k in 0..block_size { has_bit(found, k) == (bytes[k] == slot) }
 }
 
 spec fn word_at(outing: Outing, found: [Lanes], lane: Int, index: Int) -> u64 {
@@ -51,7 +51,7 @@ spec fn common_cover(outing: Outing, cover: [u64], found: [Lanes], lane: Int) ->
 
 proof fn words_are_cover(
   outing: Outing,
-  rows: [Row],
+  slot_bytes: [MarkBytes],
   found: [Lanes],
   lane: Int,
   slot: Slot,
@@ -60,20 +60,22 @@ proof fn words_are_cover(
   spec team = outing.added.marks
   spec first = block_size * index
 
-  require rows.size == outing.blocks.size,
-    found.size == rows.size,
+  require slot_bytes.size == outing.blocks.size,
+    found.size == slot_bytes.size,
     0 <= lane < lanes,
     slot < largest_roster,
-    0 <= index < rows.size
-  require graphs.has_slots(rows, team),
-    every i, row in rows { are_marks(found[i][lane], row, slot) }
+    0 <= index < slot_bytes.size
+  require graphs.has_slots(slot_bytes, team),
+    every i, bytes in slot_bytes { are_marks(found[i][lane], bytes, slot) }
   decreases index
 
   claim every place in first..min(first + block_size, team.size) {
     has_bit(word_at(outing, found, lane, index), place - first) == team.covers(slot, place)
   }
 
-  if index > 0 { words_are_cover(outing, rows, found, lane, slot, index - 1) }
+  if index > 0 {
+    words_are_cover(outing, slot_bytes, found, lane, slot, index - 1)
+  }
 
   word_is_cover(
     team,
@@ -92,7 +94,7 @@ spec fn is_within(inner: [u64], outer: [u64]) -> Bool {
 
 proof fn lane_is_cover(
   outing: Outing,
-  rows: [Row],
+  slot_bytes: [MarkBytes],
   cover: [u64],
   found: [Lanes],
   lane: Int,
@@ -102,21 +104,21 @@ proof fn lane_is_cover(
   spec team = outing.added.marks
   spec both = common_cover(outing, cover, found, lane)
 
-  require rows.size == outing.blocks.size,
-    found.size == rows.size,
-    cover.size == rows.size,
+  require slot_bytes.size == outing.blocks.size,
+    found.size == slot_bytes.size,
+    cover.size == slot_bytes.size,
     0 <= lane < lanes,
     slot < largest_roster
   require is_cover(cover, team, [own]),
-    graphs.has_slots(rows, team),
-    every i, row in rows { are_marks(found[i][lane], row, slot) }
+    graphs.has_slots(slot_bytes, team),
+    every i, bytes in slot_bytes { are_marks(found[i][lane], bytes, slot) }
 
   claim is_cover(both, team, [own, slot]) and is_within(both, cover)
 
   prove every place in 0..team.size {
     has_place(both, place) == (team.covers(own, place) and team.covers(slot, place))
   } by {
-    words_are_cover(outing, rows, found, lane, slot, place / block_size)
+    words_are_cover(outing, slot_bytes, found, lane, slot, place / block_size)
   }
 }
 

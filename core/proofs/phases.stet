@@ -3,12 +3,12 @@
 part of phases
 
 pub spec fn Phase.is_valid(self) -> Bool {
-  stretches.are_apart(@found.crowds) and every side in 0..2 {
+  stretches.are_apart(@crowding.crowds) and every side in 0..2 {
     @teams[side].is_valid()
       and @teams[side].has_goals(@goals[0] + @goals[1])
       and tidy.are_apart(@teams[side].turns)
-      and stretches.are_seconds_of(@found.parts[side], @teams[side], @found.crowds)
-      and stretches.have_no_goals(@found.parts[side])
+      and stretches.are_seconds_of(@crowding.parts[side], @teams[side], @crowding.crowds)
+      and stretches.have_no_goals(@crowding.parts[side])
   }
 }
 
@@ -22,7 +22,7 @@ pub spec fn Phase.moments(self, side: Int, measure: Measure) -> [Int] {
   }
 
   if measure.is_flagged {
-    all.filter(second => stretches.is_flagged(@found.crowds, second))
+    all.filter(second => stretches.is_flagged(@crowding.crowds, second))
   } else {
     all
   }
@@ -48,7 +48,7 @@ spec fn counts_toward(goal: Int, phase: Phase, side: Int, measure: Measure) -> B
   measure.count == (if is_against { Count.goals_against } else { Count.goals_for })
     and (not measure.is_flagged
       or stretches.is_flagged(
-        phase.found.crowds,
+        phase.crowding.crowds,
         (phase.goals[0] + phase.goals[1]).get(goal) else 0,
       ))
 }
@@ -65,7 +65,7 @@ spec fn placed_at(
 
 proof fn place_is_tallied(phase: Phase, side: Int, measure: Measure, place: Int) {
   spec team = phase.teams[side]
-  spec bare = Added { marks: team, goals: [], flagged: phase.found.parts[side] }
+  spec bare = Added { marks: team, goals: [], flagged: phase.crowding.parts[side] }
 
   require 0 <= side < 2, 0 <= place < team.codes.size, phase.is_valid()
 
@@ -84,7 +84,7 @@ proof fn place_is_tallied(phase: Phase, side: Int, measure: Measure, place: Int)
 proof fn seconds_are_tallied(team: Marks, phase: Phase, side: Int, measure: Measure, place: Int) {
   spec from = Int(team.times[place])
   spec to = Int(team.times[place + 1])
-  spec crowds = phase.found.crowds
+  spec crowds = phase.crowding.crowds
 
   require 0 <= place < team.codes.size, team.is_valid(), measure.count is :seconds
 
@@ -147,5 +147,5 @@ pub spec fn is_counted(
   second: Int,
 ) -> Bool {
   marks.is_in_place(team.times, place, second)
-    and (not measure.is_flagged or stretches.is_flagged(phase.found.crowds, second))
+    and (not measure.is_flagged or stretches.is_flagged(phase.crowding.crowds, second))
 }
