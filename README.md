@@ -150,6 +150,24 @@ Each team's half of a game is stored by itself, in blocks of 64 entrances and ex
 - **Times are gaps,** in bit planes. A goal is stored only as a place in the order.
 - **Each strength has its own clock,** which only runs while it holds (core/strengths.stet). A game with penalties is stored as three shorter ones, one on each clock (core/phases.stet), so a scope's strength just chooses which to read. A shift is stored once for each strength that it had time at.
 
+### The code's words
+These come in the order that a game meets them on its way into a League, and then into a ranking.
+
+| Word | What it means | Where |
+|-|-|-|
+| Slot | A player's index in their team's roster for a game. | core/tidy.stet |
+| Turn | A shift once it's been tidied. It names a slot, and doesn't overlap that player's other turns. | core/tidy.stet |
+| Spell | A time all through which the teams are short by the same numbers, and at least one is short. A game's spells set its three clocks. | core/strengths.stet |
+| Crowd | A flagged stretch, as it's stored. | core/stretches.stet |
+| Phase | All of a game's time at one of the home team's strengths, by that strength's clock. | core/phases.stet |
+| Outing | One team's half of a phase. A game has two, or six if anyone was short. | core/graph.stet |
+| Mark | An entrance or an exit in an outing. Each turn makes two. | core/marks.stet |
+| Place | The time from one mark to the next. Nobody comes or goes in it, so every total is a sum over places. | core/marks.stet |
+| Squad | A team's roster at one strength, with its outings for as long as the roster and the season stay the same. It says which player each slot is. | core/squads.stet |
+| Pool | Some of a team's squads that have at most 32 players between them, so that a lineup fits in a u32. A larger squad is a pool by itself. Pools only last for one ranking. | core/pools.stet |
+
+So `add_game` tidies shifts into turns, finds the spells and the crowds, cuts the game into phases, and stores each outing's marks under its squad. `together` and `partners` add up places in a player's squads. A ranking adds up each pool, and then merges the rows that several of a team's pools have.
+
 ## What's proved, and what's tested
 The claims are on the calls that you make, and compare each answer with the sheets that you gave `add_game`, read a second at a time. So they cover the joining of repeated shifts and penalties, the strengths, the packing and the sums, for any roster, times and scope.
 

@@ -1,7 +1,8 @@
 // Finds who shared the floor in box lacrosse, and how each lineup fared.
 //
 // Add games to a League as shift times, goals and penalties, and then ask it questions. It keeps
-// them as a succinct interval graph, in a few bytes for each shift.
+// them as a succinct interval graph, in a few bytes for each shift. The end of README.md explains
+// the code's own words, such as outing and squad.
 
 pub module
 
