@@ -1,18 +1,16 @@
-import floor { League, PlayerId, Shift, Stretch }
+import floor { League, Stretch }
 import random
 import ./model
-import ./samples { game, league_of, shift }
-
-fn six_players(first: PlayerId, enter: u32, exit: u32) -> List<Shift> {
-  List.filled_by(6, i => shift(first + PlayerId(i), enter, exit))
-}
+import ./samples { game, ids, league_of, shift, unit }
 
 test "by default a seventh player is too many, and a whole line changing at once isn't" {
   var league = League.new()
-  _ = league.add_game(game(six_players(0, 0, 30) + six_players(10, 30, 60), six_players(20, 0, 60)))
+  _ = league.add_game(
+    game(unit(ids(0, 5), 0, 30) + unit(ids(10, 15), 30, 60), unit(ids(20, 25), 0, 60))
+  )
   expect league.flagged() == []
 
-  _ = league.add_game(game([], six_players(20, 0, 60) + [shift(26, 40, 43)]))
+  _ = league.add_game(game([], unit(ids(20, 25), 0, 60) + [shift(26, 40, 43)]))
   expect league.flagged()
     == [Stretch { game: 1, from: 40, to: 43, most_home: 0, most_away: 7, too_many: :away }]
   expect [40, 41, 43, 44].map(second => league.on_floor(1, u32(second))?.is_flagged)
@@ -20,7 +18,7 @@ test "by default a seventh player is too many, and a whole line changing at once
 }
 
 test "a shift that was written down twice isn't an extra player" {
-  expect league_of([game(six_players(0, 0, 30) + [shift(0, 5, 20)])]).flagged() == []
+  expect league_of([game(unit(ids(0, 5), 0, 30) + [shift(0, 5, 20)])]).flagged() == []
 }
 
 test "a stretch that passes from one team to the other is one stretch" {

@@ -1,31 +1,19 @@
-import floor { Game, Lineup, PlayerId, Scope, Second, Shift, Tally, TeamId }
+import floor { Game, PlayerId, Scope }
 import random
 import ./model
-import ./samples { game, league_of, penalty, shift, tally }
+import ./samples { game, ids, league_of, lineup, penalty, shift, tally, unit }
 
 const goalies: List<PlayerId> = [1, 2, 31]
 
-fn ids(first: PlayerId, last: PlayerId) -> List<PlayerId> {
-  List.filled_by(last - first + 1, i => first + PlayerId(i))
-}
-
-fn unit(players: [PlayerId], enter: Second, exit: Second) -> List<Shift> {
-  players.map(player => shift(player, enter, exit))
-}
-
-fn row(team: TeamId, players: [PlayerId], fared: Tally) -> Lineup {
-  Lineup { team, players, tally: fared }
-}
-
 // The home team changes its goalie at 100, and pulls the second for runner 11 at 280.
-fn game_a() -> Game {
+fn goalie_changes() -> Game {
   runners = unit(ids(11, 15), 0, 200) + unit(ids(16, 20), 200, 300) + [shift(11, 280, 300)]
   home = runners + [shift(1, 0, 100), shift(2, 100, 280)]
   game(home, unit([31] + ids(41, 45), 0, 300), scored: [50, 100, 150, 290], allowed: [120, 250])
 }
 
 // The home team is short from 30 to 90, and then has only its goalie.
-fn game_b() -> Game {
+fn late_penalty() -> Game {
   home = unit(ids(11, 14), 0, 90) + [shift(2, 0, 100), shift(15, 0, 30)]
   var played = game(home, unit([31] + ids(41, 45), 0, 100), scored: [20], allowed: [60, 95])
   played.home.penalties = [penalty(15, 30, 90)]
@@ -34,46 +22,48 @@ fn game_b() -> Game {
 
 test "lineups that differ only in their goalie are one row, however the goalies are named" {
   named = each(goalies, [31, 2, 99, 1, 2])
-  expect league_of([game_a()]).rank_lineups(0, without: named) == [
-    row(1, [11] + ids(16, 20), tally(20, 1, 0)),
-    row(1, ids(11, 15), tally(200, 3, 1)),
-    row(2, ids(41, 45), tally(300, 2, 4)),
-    row(1, ids(16, 20), tally(80, 0, 1)),
+  expect league_of([goalie_changes()]).rank_lineups(0, without: named) == [
+    lineup(1, [11] + ids(16, 20), tally(20, 1, 0)),
+    lineup(1, ids(11, 15), tally(200, 3, 1)),
+    lineup(2, ids(41, 45), tally(300, 2, 4)),
+    lineup(1, ids(16, 20), tally(80, 0, 1)),
   ]
 }
 
 test "the minimum goes by the whole row" {
-  (league, ours) = (league_of([game_a()]), Scope { team: 1 })
+  (league, ours) = (league_of([goalie_changes()]), Scope { team: 1 })
   expect league.rank_lineups(200, ours) == []
-  expect league.rank_lineups(200, ours, without: goalies) == [row(1, ids(11, 15), tally(200, 3, 1))]
+  expect league.rank_lineups(200, ours, without: goalies)
+    == [lineup(1, ids(11, 15), tally(200, 3, 1))]
   expect league.rank_lineups(201, ours, without: goalies) == []
 }
 
 test "a goalie who isn't named stays in" {
-  expect league_of([game_a()]).rank_lineups(0, Scope { team: 1 }, without: [1]) == [
-    row(1, [11] + ids(16, 20), tally(20, 1, 0)),
-    row(1, ids(11, 15), tally(100, 2, 0)),
-    row(1, [2] + ids(11, 15), tally(100, 1, 1)),
-    row(1, [2] + ids(16, 20), tally(80, 0, 1)),
+  expect league_of([goalie_changes()]).rank_lineups(0, Scope { team: 1 }, without: [1]) == [
+    lineup(1, [11] + ids(16, 20), tally(20, 1, 0)),
+    lineup(1, ids(11, 15), tally(100, 2, 0)),
+    lineup(1, [2] + ids(11, 15), tally(100, 1, 1)),
+    lineup(1, [2] + ids(16, 20), tally(80, 0, 1)),
   ]
 }
 
 test "a group's size counts only the other players" {
-  league = league_of([game_a()])
+  league = league_of([goalie_changes()])
   six = [11] + ids(16, 20)
-  with_11 = ids(16, 20).reversed().map(out => row(1, six.filter(id => id != out), tally(20, 1, 0)))
+  with_11 =
+    ids(16, 20).reversed().map(out => lineup(1, six.filter(id => id != out), tally(20, 1, 0)))
   expect league.rank_groups(5, 0, without: goalies)
     == with_11 + [
-      row(1, ids(11, 15), tally(200, 3, 1)),
-      row(1, ids(16, 20), tally(100, 1, 1)),
-      row(2, ids(41, 45), tally(300, 2, 4)),
+      lineup(1, ids(11, 15), tally(200, 3, 1)),
+      lineup(1, ids(16, 20), tally(100, 1, 1)),
+      lineup(2, ids(41, 45), tally(300, 2, 4)),
     ]
 
-  expect league.rank_groups(6, 0, without: goalies) == [row(1, six, tally(20, 1, 0))]
+  expect league.rank_groups(6, 0, without: goalies) == [lineup(1, six, tally(20, 1, 0))]
 }
 
 test "a team whose players are all left out has no row" {
-  (league, visitors) = (league_of([game_a()]), [31] + ids(41, 45))
+  (league, visitors) = (league_of([goalie_changes()]), [31] + ids(41, 45))
   expect league.rank_lineups(0, without: visitors) == league.rank_lineups(0, Scope { team: 1 })
   for size in 1..=6 {
     expect league.rank_groups(size, 0, without: visitors)
@@ -82,19 +72,19 @@ test "a team whose players are all left out has no row" {
 }
 
 test "a row adds up every game at the scope's strength, and a goalie alone has none" {
-  league = league_of([game_a(), game_b()])
+  league = league_of([goalie_changes(), late_penalty()])
   expect league.rank_lineups(0, Scope { team: 1, strength: :even }, without: goalies) == [
-    row(1, [11] + ids(16, 20), tally(20, 1, 0)),
-    row(1, ids(11, 15), tally(230, 4, 1)),
-    row(1, ids(16, 20), tally(80, 0, 1)),
+    lineup(1, [11] + ids(16, 20), tally(20, 1, 0)),
+    lineup(1, ids(11, 15), tally(230, 4, 1)),
+    lineup(1, ids(16, 20), tally(80, 0, 1)),
   ]
 
   expect league.rank_lineups(0, Scope { team: 1, strength: :short_handed }, without: goalies)
-    == [row(1, ids(11, 14), tally(60, 0, 1))]
+    == [lineup(1, ids(11, 14), tally(60, 0, 1))]
 }
 
 test "players are left out of one question alone" {
-  league = league_of([game_a()])
+  league = league_of([goalie_changes()])
   expect league.rank_lineups(0, without: goalies).size == 4
   expect league.rank_lineups(0).size == 5
   expect league.together([1, 11]).total == tally(100, 2, 0)
@@ -104,12 +94,13 @@ test "players who are left out still count toward the limit, with a roster of an
   benched = unit(ids(100, each(100, 140)), 0, 0)
   home = unit(ids(11, 15), 0, 60) + [shift(1, 0, 40), shift(2, 30, 60)] + benched
   expect league_of([game(home, scored: [30, 35, 41])]).rank_lineups(0, without: goalies)
-    == [row(1, ids(11, 15), tally(50, 2, 0))]
+    == [lineup(1, ids(11, 15), tally(50, 2, 0))]
 }
 
 test "a player who's left out still makes their team short" {
-  expect league_of([game_b()]).rank_lineups(0, Scope { strength: :short_handed }, without: [15])
-    == [row(1, [2] + ids(11, 14), tally(60, 0, 1))]
+  expect league_of([late_penalty()])
+      .rank_lineups(0, Scope { strength: :short_handed }, without: [15])
+    == [lineup(1, [2] + ids(11, 14), tally(60, 0, 1))]
 }
 
 // The names come in any order, some come twice, and players 10 and 11 never play.

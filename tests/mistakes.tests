@@ -1,8 +1,8 @@
 // Mistakes on the sheets, and what becomes of each.
 
-import floor { League, Lineup, Penalty, PlayerId, Scope, Second, Shared }
+import floor { League, Penalty, Scope, Second, Shared }
 import random
-import ./samples { game, league_of, penalty, shift, tally }
+import ./samples { game, ids, league_of, lineup, penalty, shift, tally, unit }
 
 test "a sheet with two goals at one second is refused, and changes nothing" {
   (home, away) = ([shift(1, 0, 100)], [shift(21, 0, 100)])
@@ -57,21 +57,18 @@ test "a repeated shift or penalty counts once, but a game that's added twice is 
 }
 
 test "a shift during its player's own penalty counts as it's written, and isn't flagged" {
-  players: List<PlayerId> = [1, 2, 3, 4, 5]
-  var played = game(players.map(player => shift(player, 0, 100)), [shift(21, 0, 100)])
+  var played = game(unit(ids(1, 5), 0, 100), [shift(21, 0, 100)])
   played.home.penalties = [penalty(1, 20, 80)]
   league = league_of([played])
   expect league.flagged() == []
   expect league.rank_lineups(0, Scope { strength: :short_handed })
-    == [Lineup { team: 1, players, tally: tally(60, 0, 0) }]
+    == [lineup(1, ids(1, 5), tally(60, 0, 0))]
 }
 
 test "a mistyped exit counts as it's written, and isn't flagged" {
   league = league_of([game([shift(1, 0, 36_000), shift(2, 0, 3600)], [shift(21, 0, 100)])])
   expect league.flagged() == []
   expect league.together([1]).total == tally(36_000, 0, 0)
-  expect league.rank_lineups(0, Scope { team: 1 }) == [
-    Lineup { team: 1, players: [1], tally: tally(32_400, 0, 0) },
-    Lineup { team: 1, players: [1, 2], tally: tally(3600, 0, 0) },
-  ]
+  expect league.rank_lineups(0, Scope { team: 1 })
+    == [lineup(1, [1], tally(32_400, 0, 0)), lineup(1, [1, 2], tally(3600, 0, 0))]
 }

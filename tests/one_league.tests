@@ -1,7 +1,7 @@
 // Asks every kind of question of one small league, whose answers were worked out by hand.
 
-import floor { League, Lineup, OnFloor, Partner, Scope, Shared, Stretch }
-import ./samples { game, league_of, penalty, shift, tally }
+import floor { League, OnFloor, Partner, Scope, Shared, Stretch }
+import ./samples { game, league_of, lineup, penalty, shift, tally }
 
 // Team 1 has too many on from 40 to 50 of the first game. In the second, two seasons earlier,
 // players 1 and 2 are on team 2, and both teams are one short from 20 to 40.
@@ -40,12 +40,9 @@ test "a team's scope lists the stretches of its games, whichever team had too ma
 
 test "a pair has a row for each of its teams, and `together` adds up both" {
   league = two_games()
-  earlier = Lineup { team: 2, players: [1, 2], tally: tally(40, 1, 0) }
-  expect league.rank_groups(2, 0) == [
-    Lineup { team: 1, players: [1, 3], tally: tally(40, 1, 0) },
-    earlier,
-    Lineup { team: 1, players: [1, 2], tally: tally(40, 0, 0) },
-  ]
+  earlier = lineup(2, [1, 2], tally(40, 1, 0))
+  expect league.rank_groups(2, 0)
+    == [lineup(1, [1, 3], tally(40, 1, 0)), earlier, lineup(1, [1, 2], tally(40, 0, 0))]
 
   expect league.rank_groups(2, 0, Scope { last_season: 2025 }) == [earlier]
   expect league.together([1, 2]).total == tally(90, 2, 0)
@@ -56,9 +53,9 @@ test "a game whose penalties coincide is all at even strength" {
   expect league.on_floor(1, 40)
     == OnFloor { home: [31], away: [1], is_flagged: false, home_short: 1, away_short: 1 }
   expect league.rank_lineups(0, Scope { game: 1, strength: :even }) == [
-    Lineup { team: 2, players: [1], tally: tally(20, 1, 0) },
-    Lineup { team: 2, players: [1, 2], tally: tally(40, 1, 0) },
-    Lineup { team: 3, players: [31], tally: tally(60, 0, 2) },
+    lineup(2, [1], tally(20, 1, 0)),
+    lineup(2, [1, 2], tally(40, 1, 0)),
+    lineup(3, [31], tally(60, 0, 2)),
   ]
 
   expect league.rank_lineups(0, Scope { game: 1, strength: each(:power_play, :short_handed) }) == []

@@ -1,46 +1,36 @@
-import floor {
-  Game, Lineup, OnFloor, Partner, PlayerId, Scope, Second, Shared, Shift, Strength, Stretch, Tally,
-}
+import floor { Game, OnFloor, Partner, PlayerId, Scope, Second, Shared, Strength, Stretch, Tally }
 import random
-import ./samples { game, league_of, penalty, shift, tally }
+import ./samples { game, ids, league_of, lineup, penalty, shift, tally, unit }
 
 const even = Scope { strength: :even }
 const power_play = Scope { strength: :power_play }
 const short_handed = Scope { strength: :short_handed }
 
-fn players(first: PlayerId, last: PlayerId) -> List<PlayerId> {
-  List.filled_by(last - first + 1, i => first + PlayerId(i))
-}
-
-fn line(first: PlayerId, last: PlayerId, exit: Second) -> List<Shift> {
-  players(first, last).map(player => shift(player, 0, exit))
-}
-
 // Player 6 serves a penalty from 60 to 150, and the away team scores as it starts and as it ends.
-fn game_a(back_on: Second = 150) -> Game {
-  home = line(1, 5, 300) + [shift(6, 0, 60), shift(6, back_on, 300)]
-  var played = game(home, line(21, 26, 300), scored: [151, 200], allowed: [60, 150])
+fn one_penalty(back_on: Second = 150) -> Game {
+  home = unit(ids(1, 5), 0, 300) + [shift(6, 0, 60), shift(6, back_on, 300)]
+  var played = game(home, unit(ids(21, 26), 0, 300), scored: [151, 200], allowed: [60, 150])
   played.home.penalties = [penalty(6, 60, 150)]
   played
 }
 
 // Player 6's penalty is written twice, with another inside it, and player 5 has one of no seconds.
-fn untidy_game_a() -> Game {
-  var played = game_a()
+fn untidy_one_penalty() -> Game {
+  var played = one_penalty()
   played.home.penalties += [penalty(6, 60, 150), penalty(6, 100, 130), penalty(5, 80, 80)]
   played
 }
 
 // The players who serve these have no shifts, and at second 115 there are five of them.
 fn rough_game() -> Game {
-  var played = game(line(1, 4, 200), line(21, 24, 200))
+  var played = game(unit(ids(1, 4), 0, 200), unit(ids(21, 24), 0, 200))
   played.home.penalties = [penalty(7, 0, 120), penalty(8, 20, 140), penalty(9, 40, 160)]
   played.away.penalties = [penalty(27, 100, 200), penalty(28, 110, 150)]
   played
 }
 
 test "a backward penalty or one for an opponent is refused, and changes nothing" {
-  var league = league_of([game_a()]), backward = game_a(), stray = game_a()
+  var league = league_of([one_penalty()]), backward = one_penalty(), stray = one_penalty()
   size = league.size_in_bytes()
   backward.home.penalties = [penalty(6, 150, 60)]
   stray.home.penalties.push(penalty(21, 10, 20))
@@ -73,12 +63,11 @@ test "a player is on both teams by any shift or penalty, even one of no seconds"
 }
 
 test "a team is short at the second a penalty ends, and not at the one it starts" {
-  league = league_of([each(game_a(), untidy_game_a())])
-  full = OnFloor { home: players(1, 6), away: players(21, 26), is_flagged: false }
+  league = league_of([each(one_penalty(), untidy_one_penalty())])
+  full = OnFloor { home: ids(1, 6), away: ids(21, 26), is_flagged: false }
   for second in [60, 151] { expect league.on_floor(0, Second(second)) == full }
   for second in 61..=150 {
-    expect league.on_floor(0, Second(second))
-      == OnFloor { ..full, home: players(1, 5), home_short: 1 }
+    expect league.on_floor(0, Second(second)) == OnFloor { ..full, home: ids(1, 5), home_short: 1 }
   }
 
   expect league.flagged() == []
@@ -87,8 +76,8 @@ test "a team is short at the second a penalty ends, and not at the one it starts
 test "a team is never more than two short" {
   league = league_of([rough_game()])
   expect league.on_floor(0, 115) == OnFloor {
-    home: players(1, 4),
-    away: players(21, 24),
+    home: ids(1, 4),
+    away: ids(21, 24),
     is_flagged: false,
     home_short: 2,
     away_short: 2,
@@ -98,12 +87,13 @@ test "a team is never more than two short" {
 }
 
 test "six players on a penalty kill are flagged" {
-  expect league_of([game_a(back_on: 140)]).flagged(each(Scope {}, even, power_play, short_handed))
+  expect league_of([one_penalty(back_on: 140)])
+      .flagged(each(Scope {}, even, power_play, short_handed))
     == [Stretch { game: 0, from: 140, to: 150, most_home: 6, most_away: 6, too_many: :home }]
 }
 
 test "a stretch goes on from a penalty kill into too many at even strength" {
-  var played = game_a(back_on: 140)
+  var played = one_penalty(back_on: 140)
   played.away.shifts.push(shift(27, 150, 155))
   expect league_of([played]).flagged()
     == [Stretch { game: 0, from: 140, to: 155, most_home: 6, most_away: 7, too_many: :both }]
@@ -117,7 +107,7 @@ test "a limit stops at zero, so an empty floor is never too many" {
 }
 
 test "a group's time and goals are split by strength, as its own side saw it" {
-  league = league_of([each(game_a(), untidy_game_a())])
+  league = league_of([each(one_penalty(), untidy_one_penalty())])
   expect league.together([2, 3]) == Shared { total: tally(300, 2, 2) }
   expect league.together([2, 3], even) == Shared { total: tally(210, 2, 1) }
   expect league.together([2, 3], short_handed) == Shared { total: tally(90, 0, 1) }
@@ -130,30 +120,26 @@ test "a group's time and goals are split by strength, as its own side saw it" {
   })
 }
 
-fn lineup(team: u32, first: PlayerId, last: PlayerId, fared: Tally) -> Lineup {
-  Lineup { team, players: players(first, last), tally: fared }
-}
-
 test "a ranking and its minimum count just the seconds at its strength" {
-  league = league_of([each(game_a(), untidy_game_a())])
+  league = league_of([each(one_penalty(), untidy_one_penalty())])
   expect league.rank_lineups(0, even)
-    == [lineup(1, 1, 6, tally(210, 2, 1)), lineup(2, 21, 26, tally(210, 1, 2))]
-  expect league.rank_lineups(each(0, 90), power_play) == [lineup(2, 21, 26, tally(90, 1, 0))]
+    == [lineup(1, ids(1, 6), tally(210, 2, 1)), lineup(2, ids(21, 26), tally(210, 1, 2))]
+  expect league.rank_lineups(each(0, 90), power_play) == [lineup(2, ids(21, 26), tally(90, 1, 0))]
   expect league.rank_lineups(91, power_play) == []
   expect league.rank_groups(2, 0, short_handed).map(row => row.tally)
     == List.filled(10, tally(90, 0, 1))
   expect league.rank_lineups(0) == [
-    lineup(1, 1, 6, tally(210, 2, 1)),
-    lineup(2, 21, 26, tally(300, 2, 2)),
-    lineup(1, 1, 5, tally(90, 0, 1)),
+    lineup(1, ids(1, 6), tally(210, 2, 1)),
+    lineup(2, ids(21, 26), tally(300, 2, 2)),
+    lineup(1, ids(1, 5), tally(90, 0, 1)),
   ]
 }
 
 test "a flag on a penalty kill is shown in shared time, and left out of both teams' rankings" {
-  league = league_of([game_a(back_on: 140)])
+  league = league_of([one_penalty(back_on: 140)])
   expect league.together([2, 3], short_handed)
     == Shared { total: tally(90, 0, 1), flagged: tally(10, 0, 1) }
-  expect league.rank_lineups(0, power_play) == [lineup(2, 21, 26, tally(80, 0, 0))]
+  expect league.rank_lineups(0, power_play) == [lineup(2, ids(21, 26), tally(80, 0, 0))]
 }
 
 test "teams that are equally short are at even strength" {
@@ -163,17 +149,17 @@ test "teams that are equally short are at even strength" {
 }
 
 test "each side of a team that plays itself has its own strength" {
-  var played = game_a()
+  var played = one_penalty()
   played.away.team = 1
   league = league_of([played])
   expect league.rank_lineups(0, Scope { ..power_play, team: 1 })
-    == [lineup(1, 21, 26, tally(90, 1, 0))]
+    == [lineup(1, ids(21, 26), tally(90, 1, 0))]
   expect league.rank_lineups(0, Scope { ..short_handed, team: 1 })
-    == [lineup(1, 1, 5, tally(90, 0, 1))]
+    == [lineup(1, ids(1, 5), tally(90, 0, 1))]
 }
 
 test "a game with no penalties is all at even strength" {
-  league = league_of([game_a(), game(line(1, 6, 50), scored: [50]), game_a()])
+  league = league_of([one_penalty(), game(unit(ids(1, 6), 0, 50), scored: [50]), one_penalty()])
   expect league.together([1], Scope { ..even, game: 1 }).total == tally(50, 1, 0)
   expect league.together([1], Scope { ..each(power_play, short_handed), game: 1 }) == Shared {}
 }

@@ -1,11 +1,7 @@
-import floor { Lineup, PlayerId, Tally }
+import floor { PlayerId }
 import random
 import ./model
-import ./samples { game, league_of, shift, tally }
-
-fn lineup(team: u32, players: [PlayerId], fared: Tally) -> Lineup {
-  Lineup { team, players, tally: fared }
-}
+import ./samples { game, league_of, lineup, shift, tally }
 
 test "a change makes no lineup of its own, and its goal goes to the outgoing one" {
   home = [shift(1, 0, 60), shift(2, 0, 30), shift(3, 30, 60)]

@@ -1,7 +1,7 @@
 // Games for the tests.
 
 import floor {
-  Game, League, Penalty, PlayerId, Scope, Second, Sheet, Shift, Strength, Tally, TeamId,
+  Game, League, Lineup, Penalty, PlayerId, Scope, Second, Sheet, Shift, Strength, Tally, TeamId,
 }
 import random
 
@@ -12,12 +12,26 @@ pub fn shift(player: PlayerId, enter: Second, exit: Second) -> Shift {
   Shift { player, enter, exit }
 }
 
+// The players from `first` to `last`, including both.
+pub fn ids(first: PlayerId, last: PlayerId) -> List<PlayerId> {
+  List.filled_by(last - first + 1, i => first + PlayerId(i))
+}
+
+// The same shift for each of these players.
+pub fn unit(players: [PlayerId], enter: Second, exit: Second) -> List<Shift> {
+  players.map(player => shift(player, enter, exit))
+}
+
 pub fn penalty(player: PlayerId, start: Second, end: Second) -> Penalty {
   Penalty { player, start, end }
 }
 
 pub fn tally(seconds: Size, goals_for: Size, goals_against: Size) -> Tally {
   Tally { seconds, goals_for, goals_against }
+}
+
+pub fn lineup(team: TeamId, players: [PlayerId], fared: Tally) -> Lineup {
+  Lineup { team, players, tally: fared }
 }
 
 // A game of team 1 against team 2.
