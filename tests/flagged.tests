@@ -30,8 +30,7 @@ test "a stretch that passes from one team to the other is one stretch" {
 
 test "the flagged stretches agree with the sheets" (seed: u32) {
   var rng = random.new(seed)
-  games = samples.random_games(edit rng)
-  max_players = rng.between(0, 4)
-  scope = samples.random_scope(edit rng)
-  expect league_of(games, max_players).flagged(scope) == model.flagged(games, max_players, scope)
+  drawn = samples.random_league(lowest_limit: 0, highest_limit: 4, edit rng)
+  expect drawn.league.flagged(drawn.scope)
+    == model.flagged(drawn.games, drawn.max_players, drawn.scope)
 }

@@ -52,14 +52,11 @@ test "an unknown player shares nothing, and a group of nobody is refused" {
 
 test "groups agree with the sheets" (seed: u32) {
   var rng = random.new(seed)
-  games = samples.random_games(edit rng)
-  max_players = rng.between(2, 5)
-  scope = samples.random_scope(edit rng)
-  league = league_of(games, max_players)
-  ticks = model.ticks(games, max_players, scope)
+  drawn = samples.random_league(lowest_limit: 2, highest_limit: 5, edit rng)
+  ticks = drawn.ticks()
   for _ in 0..20 {
     group = List.filled_by(rng.between(1, 4), _ => PlayerId(rng.below(10)))
-    expect league.together(group, scope) == model.together(ticks, group)
+    expect drawn.league.together(group, drawn.scope) == model.together(ticks, group)
   }
 }
 
@@ -72,12 +69,10 @@ test "partners leave out opponents and the players who took over or were relieve
 
 test "partners agree with the sheets" (seed: u32) {
   var rng = random.new(seed)
-  games = samples.random_games(edit rng)
-  max_players = rng.between(2, 5)
-  scope = samples.random_scope(edit rng)
-  league = league_of(games, max_players)
-  ticks = model.ticks(games, max_players, scope)
+  drawn = samples.random_league(lowest_limit: 2, highest_limit: 5, edit rng)
+  ticks = drawn.ticks()
   for player in 0..=10 {
-    expect league.partners(PlayerId(player), scope) == model.partners(ticks, PlayerId(player))
+    expect drawn.league.partners(PlayerId(player), drawn.scope)
+      == model.partners(ticks, PlayerId(player))
   }
 }

@@ -106,16 +106,14 @@ test "a player who's left out still makes their team short" {
 // The names come in any order, some come twice, and players 10 and 11 never play.
 test "both rankings agree with the sheets, whoever is left out" (seed: u32) {
   var rng = random.new(seed)
-  games = samples.random_games(edit rng)
-  max_players = rng.between(2, 5)
-  scope = samples.random_scope(edit rng)
+  drawn = samples.random_league(lowest_limit: 2, highest_limit: 5, edit rng)
   named = List.filled_by(rng.between(1, 10), _ => PlayerId(rng.below(12)))
   least = rng.below(4)
 
-  league = league_of(games, max_players)
-  ticks = model.without(model.ticks(games, max_players, scope), named)
-  expect league.rank_lineups(least, scope, named) == model.rank_lineups(ticks, least)
+  ticks = model.without(drawn.ticks(), named)
+  expect drawn.league.rank_lineups(least, drawn.scope, named) == model.rank_lineups(ticks, least)
   for size in 1..=4 {
-    expect league.rank_groups(size, least, scope, named) == model.rank_groups(ticks, size, least)
+    expect drawn.league.rank_groups(size, least, drawn.scope, named)
+      == model.rank_groups(ticks, size, least)
   }
 }

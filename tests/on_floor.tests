@@ -33,12 +33,11 @@ test "a refused game takes no number" {
 
 test "every second of every game agrees with the sheets" (seed: u32) {
   var rng = random.new(seed)
-  games = samples.random_games(edit rng)
-  max_players = rng.between(1, 5)
-  league = league_of(games, max_players)
-  for id, each_game in games {
+  drawn = samples.random_league(lowest_limit: 1, highest_limit: 5, edit rng)
+  for id, each_game in drawn.games {
     for second in 0..=samples.last_second + 1 {
-      expect league.on_floor(id, Second(second)) == model.on_floor(each_game, second, max_players)
+      expect drawn.league.on_floor(id, Second(second))
+        == model.on_floor(each_game, second, drawn.max_players)
     }
   }
 }

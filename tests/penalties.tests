@@ -166,8 +166,8 @@ test "a game with no penalties is all at even strength" {
 
 test "the three strengths add up to the answer with none named" (seed: u32) {
   var rng = random.new(seed)
-  league = league_of(samples.random_games(edit rng), rng.between(0, 5))
-  whole = Scope { ..samples.random_scope(edit rng), strength: none }
+  drawn = samples.random_league(lowest_limit: 0, highest_limit: 5, edit rng)
+  (league, whole) = (drawn.league, Scope { ..drawn.scope, strength: none })
   group = List.filled_by(rng.between(1, 2), _ => PlayerId(rng.below(10)))
   var shared = Shared {}, rows = Map<(u32, List<PlayerId>), Tally>()
   for strength in Strength.all {

@@ -40,12 +40,10 @@ test "tied rows go by team and then by players, however many goals made their ne
 
 test "lineups agree with the sheets" (seed: u32) {
   var rng = random.new(seed)
-  games = samples.random_games(edit rng)
-  max_players = rng.between(1, 5)
-  scope = samples.random_scope(edit rng)
+  drawn = samples.random_league(lowest_limit: 1, highest_limit: 5, edit rng)
   min_seconds = rng.below(4)
-  expect league_of(games, max_players).rank_lineups(min_seconds, scope)
-    == model.rank_lineups(model.ticks(games, max_players, scope), min_seconds)
+  expect drawn.league.rank_lineups(min_seconds, drawn.scope)
+    == model.rank_lineups(drawn.ticks(), min_seconds)
 }
 
 test "a pair's row adds up every lineup that it was part of" {
@@ -58,14 +56,11 @@ test "a pair's row adds up every lineup that it was part of" {
 
 test "groups of every size agree with the sheets" (seed: u32) {
   var rng = random.new(seed)
-  games = samples.random_games(edit rng)
-  max_players = rng.between(2, 5)
-  scope = samples.random_scope(edit rng)
-  league = league_of(games, max_players)
-  ticks = model.ticks(games, max_players, scope)
+  drawn = samples.random_league(lowest_limit: 2, highest_limit: 5, edit rng)
+  ticks = drawn.ticks()
   for size in 1..=5 {
     min_seconds = rng.below(4)
-    expect league.rank_groups(size, min_seconds, scope)
+    expect drawn.league.rank_groups(size, min_seconds, drawn.scope)
       == model.rank_groups(ticks, size, min_seconds)
   }
 }

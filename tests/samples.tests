@@ -4,6 +4,7 @@ import floor {
   Game, League, Lineup, Penalty, PlayerId, Scope, Second, Sheet, Shift, Strength, Tally, TeamId,
 }
 import random
+import ./model { Tick }
 
 // No random game goes on past this second.
 pub const last_second = 90
@@ -54,9 +55,27 @@ pub fn league_of(games: [Game], max_players: Size = 6) -> League {
   league
 }
 
+// A league, the games that went into it, and a scope to ask about.
+pub data RandomLeague { league: League, games: List<Game>, max_players: Size, scope: Scope }
+
+// Its `max_players` is between these two, and may be either.
+pub fn random_league(
+  lowest_limit: Size,
+  highest_limit: Size,
+  edit rng: random.Rng,
+) -> RandomLeague {
+  games = random_games(edit rng)
+  max_players = rng.between(lowest_limit, highest_limit)
+  league = league_of(games, max_players)
+  RandomLeague { league, games, max_players, scope: random_scope(edit rng) }
+}
+
+// The scope's seconds, as the plain version sees them.
+pub fn RandomLeague.ticks(self) -> List<Tick> { model.ticks(@games, @max_players, @scope) }
+
 // Messy games among three teams and ten players, who change teams often. They have many ties, and
 // shifts that are empty, repeated or as long as the game. Some have no shifts at all.
-pub fn random_games(edit rng: random.Rng) -> List<Game> {
+fn random_games(edit rng: random.Rng) -> List<Game> {
   List.filled_by(rng.between(1, 4), _ => {
     var players = List.filled_by(10, i => PlayerId(i))
     rng.shuffle(edit players)
