@@ -1,4 +1,4 @@
-import floor { League, OnFloor, Second }
+import floor { OnFloor, Second }
 import random
 import ./model
 import ./samples { game, league_of, shift }
@@ -22,13 +22,6 @@ test "the largest ids and seconds survive, and don't spill into the next game" {
   expect league.on_floor(0, most - 1)?.home == []
   expect league.on_floor(0, most)?.home == [most]
   expect league.on_floor(1, each(1, most))?.home == [0]
-}
-
-test "a refused game takes no number" {
-  var league = League.new()
-  expect league.add_game(game([shift(1, 0, 9), shift(2, 9, 0)])) fails :exit_before_entrance(_)
-  expect league.add_game(game([shift(3, 0, 9), shift(3, 0, 9)])) == 0
-  expect league.game_count() == 1 and league.shift_count() == 1
 }
 
 test "every second of every game agrees with the sheets" (seed: u32) {

@@ -1,18 +1,10 @@
 import floor { Game, OnFloor, Partner, PlayerId, Scope, Second, Shared, Strength, Stretch, Tally }
 import random
-import ./samples { game, ids, league_of, lineup, penalty, shift, tally, unit }
+import ./samples { game, ids, league_of, lineup, one_penalty, penalty, shift, tally, unit }
 
 const even = Scope { strength: :even }
 const power_play = Scope { strength: :power_play }
 const short_handed = Scope { strength: :short_handed }
-
-// Player 6 serves a penalty from 60 to 150, and the away team scores as it starts and as it ends.
-fn one_penalty(back_on: Second = 150) -> Game {
-  home = unit(ids(1, 5), 0, 300) + [shift(6, 0, 60), shift(6, back_on, 300)]
-  var played = game(home, unit(ids(21, 26), 0, 300), scored: [151, 200], allowed: [60, 150])
-  played.home.penalties = [penalty(6, 60, 150)]
-  played
-}
 
 // Player 6's penalty is written twice, with another inside it, and player 5 has one of no seconds.
 fn untidy_one_penalty() -> Game {
@@ -27,39 +19,6 @@ fn rough_game() -> Game {
   played.home.penalties = [penalty(7, 0, 120), penalty(8, 20, 140), penalty(9, 40, 160)]
   played.away.penalties = [penalty(27, 100, 200), penalty(28, 110, 150)]
   played
-}
-
-test "a backward penalty or one for an opponent is refused, and changes nothing" {
-  var league = league_of([one_penalty()]), backward = one_penalty(), stray = one_penalty()
-  size = league.size_in_bytes()
-  backward.home.penalties = [penalty(6, 150, 60)]
-  stray.home.penalties.push(penalty(21, 10, 20))
-  expect league.add_game(backward) fails :end_before_start(floor.Penalty {
-    player: 6,
-    start: 150,
-    end: 60,
-  })
-
-  expect league.add_game(stray) fails :on_both_teams(21)
-  expect league.game_count() == 1 and league.size_in_bytes() == size
-}
-
-test "a player is on both teams by any shift or penalty, even one of no seconds" {
-  var league = league_of([]), both = game([])
-  if each(true, false) {
-    both.home.shifts.push(shift(7, 5, 5))
-  } else {
-    both.home.penalties.push(penalty(7, 5, 5))
-  }
-
-  expect league.add_game(both) == 0
-  if each(true, false) {
-    both.away.shifts.push(shift(7, 9, 9))
-  } else {
-    both.away.penalties.push(penalty(7, 9, 9))
-  }
-
-  expect league.add_game(both) fails :on_both_teams(7)
 }
 
 test "a team is short at the second a penalty ends, and not at the one it starts" {

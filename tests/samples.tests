@@ -49,6 +49,14 @@ pub fn game(
   }
 }
 
+// Player 6 serves a penalty from 60 to 150, and the away team scores as it starts and as it ends.
+pub fn one_penalty(back_on: Second = 150) -> Game {
+  home = unit(ids(1, 5), 0, 300) + [shift(6, 0, 60), shift(6, back_on, 300)]
+  var played = game(home, unit(ids(21, 26), 0, 300), scored: [151, 200], allowed: [60, 150])
+  played.home.penalties = [penalty(6, 60, 150)]
+  played
+}
+
 pub fn league_of(games: [Game], max_players: Size = 6) -> League {
   var league = League.new(max_players)
   for each_game in games { _ = league.add_game(each_game) }
