@@ -2,7 +2,7 @@
 // they went in. The other tests' leagues are too small to show a mistake in a large offset, and
 // only this one runs on real threads.
 
-import floor { Game, League, PlayerId, Scope, Second, Sheet, Strength, Tally }
+import floor { Game, GameId, League, PlayerId, Scope, Second, Sheet, Strength, Tally }
 import parallel
 import random
 import ../demo/invented
@@ -21,6 +21,12 @@ fn confirm(is_right: Bool, what: Str) {
 fn playing(sheet: Sheet, second: Second) -> List<PlayerId> {
   shifts = sheet.shifts.filter(shift => shift.enter < second <= shift.exit)
   Set.of(shifts.map(shift => shift.player)).keys().sorted()
+}
+
+fn confirm_on_floor(league: League, id: GameId, game: Game, second: Second) {
+  seen = league.on_floor(id, second)
+  confirm(seen?.home == playing(game.home, second), "the home team in game {id}")
+  confirm(seen?.away == playing(game.away, second), "the away team in game {id}")
 }
 
 // A goalie plays every second, so their record is their team's.
@@ -74,8 +80,107 @@ fn confirm_pairs(league: League, scope: Scope, lineups: Totals, edit rng: random
   }
 }
 
+fn confirm_careers(league: League, goalies: Map<PlayerId, Tally>) {
+  var ranked = Map<PlayerId, Tally>()
+  for row in league.rank_groups(1, min_seconds: 0) { ranked[row.players[0]] = row.tally }
+  for goalie, expected in goalies {
+    shared = league.together([goalie])
+    confirm(shared.total == expected, "goalie {goalie}'s career")
+
+    var rebuilt = copy ranked[goalie]
+    rebuilt.add(shared.flagged)
+    confirm(rebuilt == expected, "goalie {goalie}'s ranked and flagged time")
+  }
+}
+
+// These calls work in different ways, and here each one is spread over several cores.
+fn confirm_together_matches_rankings(league: League, edit rng: random.Rng) {
+  for size in 2..=4 {
+    for row in rng.sample(league.rank_groups(size, min_seconds: 600), 100) {
+      shared = league.together(row.players)
+      var rebuilt = copy row.tally
+      rebuilt.add(shared.flagged)
+      confirm(rebuilt == shared.total, "the ranked and flagged time of {row.players}")
+    }
+  }
+}
+
+fn confirm_together_matches_partners(league: League, edit rng: random.Rng) {
+  for row in rng.sample(league.rank_groups(1, min_seconds: 0), 20) {
+    for partner in league.partners(row.players[0]) {
+      pair = [row.players[0], partner.player]
+      confirm(partner.shared == league.together(pair), "the partners {pair.list()}")
+    }
+  }
+}
+
+fn confirm_every_second_is_ranked_or_flagged(league: League) {
+  flagged = league.flagged().sum(stretch => Int(stretch.to - stretch.from))
+  unflagged = league.game_count() * invented.game_seconds - flagged
+  confirm(flagged > 0, "whether anything is flagged")
+  confirm(
+    league.rank_lineups(min_seconds: 0).sum(row => Int(row.tally.seconds)) == 2 * unflagged,
+    "all lineups' time",
+  )
+}
+
+// A League, and what the sheets added up to as they went into it.
+data Loaded {
+  league: League,
+  lineups: Totals = Totals(),
+  last_season: Totals = Totals(),
+  goalies: Map<PlayerId, Tally> = Map(),
+}
+
+// It also checks who was on at one change in each game, while it still has the sheets.
+fn load_without_penalties(edit rng: random.Rng) -> Loaded {
+  var loaded = Loaded { league: League.new() }
+  for year in 1977..=2026 {
+    for game in invented.season(year, edit rng) {
+      id = loaded.league.add_game(game)
+      ledger.add_game(edit loaded.lineups, game, invented.game_seconds)
+      if year == 2026 {
+        ledger.add_game(edit loaded.last_season, game, invented.game_seconds)
+      }
+
+      credit_goalie(game, game.home, game.away, edit loaded.goalies)
+      credit_goalie(game, game.away, game.home, edit loaded.goalies)
+
+      change = game.home.shifts[rng.below(game.home.shifts.size)].exit
+      confirm_on_floor(loaded.league, id, game, change)
+    }
+  }
+
+  loaded
+}
+
+fn confirm_rankings_in_each_scope(loaded: Loaded) {
+  Loaded { league, lineups, last_season, goalies } = loaded
+  confirm_rankings(league, Scope {}, lineups, "the league")
+  confirm_rankings(league, Scope {}, lineups, "the league without goalies", goalies.keys())
+  confirm_rankings(league, Scope { first_season: 2026 }, last_season, "the last season")
+
+  // With one team, it's that team's pools that are shared among the cores.
+  var one_team = copy lineups
+  one_team.retain((lineup, _) => lineup.team == 3)
+  confirm_rankings(league, Scope { team: 3 }, one_team, "one team")
+}
+
+fn confirm_seasons_without_penalties() {
+  var rng = random.new(2)
+  loaded = load_without_penalties(edit rng)
+  league = loaded.league
+  confirm(league.size_in_bytes() < 4 * league.shift_count(), "the size of a shift")
+  confirm_rankings_in_each_scope(loaded)
+  confirm_pairs(league, Scope {}, loaded.lineups, edit rng)
+  confirm_careers(league, loaded.goalies)
+  confirm_together_matches_rankings(league, edit rng)
+  confirm_together_matches_partners(league, edit rng)
+  confirm_every_second_is_ranked_or_flagged(league)
+}
+
 // Fifty more seasons, with a dozen penalties in each game.
-fn confirm_strengths() {
+fn confirm_seasons_with_penalties() {
   scopes = [Scope {}].list() + Strength.all.map(strength => Scope { strength })
   var league = League.new(), rng = random.new(3), lineups = scopes.map(_ => Totals())
   for year in 1977..=2026 {
@@ -86,11 +191,7 @@ fn confirm_strengths() {
       }
 
       end = game.home.penalties[rng.below(game.home.penalties.size)].end
-      for second in [end, end + 1] {
-        seen = league.on_floor(id, second)
-        confirm(seen?.home == playing(game.home, second), "the home team in game {id}")
-        confirm(seen?.away == playing(game.away, second), "the away team in game {id}")
-      }
+      for second in [end, end + 1] { confirm_on_floor(league, id, game, second) }
     }
   }
 
@@ -113,72 +214,6 @@ fn confirm_strengths() {
 }
 
 fn main() {
-  confirm_strengths()
-
-  var lineups = Totals(), last_lineups = Totals()
-  var league = League.new(), rng = random.new(2), goalies = Map<PlayerId, Tally>()
-  for year in 1977..=2026 {
-    for game in invented.season(year, edit rng) {
-      id = league.add_game(game)
-      ledger.add_game(edit lineups, game, invented.game_seconds)
-      if year == 2026 {
-        ledger.add_game(edit last_lineups, game, invented.game_seconds)
-      }
-
-      credit_goalie(game, game.home, game.away, edit goalies)
-      credit_goalie(game, game.away, game.home, edit goalies)
-
-      change = game.home.shifts[rng.below(game.home.shifts.size)].exit
-      seen = league.on_floor(id, change)
-      confirm(seen?.home == playing(game.home, change), "the home team in game {id}")
-      confirm(seen?.away == playing(game.away, change), "the away team in game {id}")
-    }
-  }
-
-  confirm(league.size_in_bytes() < 4 * league.shift_count(), "the size of a shift")
-
-  confirm_rankings(league, Scope {}, lineups, "the league")
-  confirm_rankings(league, Scope {}, lineups, "the league without goalies", goalies.keys())
-  confirm_rankings(league, Scope { first_season: 2026 }, last_lineups, "the last season")
-  confirm_pairs(league, Scope {}, lineups, edit rng)
-
-  // With one team, it's that team's pools that are shared among the cores.
-  lineups.retain((lineup, _) => lineup.team == 3)
-  confirm_rankings(league, Scope { team: 3 }, lineups, "one team")
-
-  var ranked = Map<PlayerId, Tally>()
-  for row in league.rank_groups(1, min_seconds: 0) { ranked[row.players[0]] = row.tally }
-  for goalie, expected in goalies {
-    shared = league.together([goalie])
-    confirm(shared.total == expected, "goalie {goalie}'s career")
-
-    var rebuilt = copy ranked[goalie]
-    rebuilt.add(shared.flagged)
-    confirm(rebuilt == expected, "goalie {goalie}'s ranked and flagged time")
-  }
-
-  // These calls work in different ways, and here each one is spread over several cores.
-  for size in 2..=4 {
-    for row in rng.sample(league.rank_groups(size, min_seconds: 600), 100) {
-      shared = league.together(row.players)
-      var rebuilt = copy row.tally
-      rebuilt.add(shared.flagged)
-      confirm(rebuilt == shared.total, "the ranked and flagged time of {row.players}")
-    }
-  }
-
-  for row in rng.sample(league.rank_groups(1, min_seconds: 0), 20) {
-    for partner in league.partners(row.players[0]) {
-      pair = [row.players[0], partner.player]
-      confirm(partner.shared == league.together(pair), "the partners {pair.list()}")
-    }
-  }
-
-  flagged = league.flagged().sum(stretch => Int(stretch.to - stretch.from))
-  unflagged = league.game_count() * invented.game_seconds - flagged
-  confirm(flagged > 0, "whether anything is flagged")
-  confirm(
-    league.rank_lineups(min_seconds: 0).sum(row => Int(row.tally.seconds)) == 2 * unflagged,
-    "all lineups' time",
-  )
+  confirm_seasons_without_penalties()
+  confirm_seasons_with_penalties()
 }
