@@ -1,12 +1,6 @@
 // Why the merger finds each row that it has.
 
-part of rows
-
-spec fn are_distinct(rows: [Row]) -> Bool {
-  every j in 0..rows.size {
-    every i in 0..j { rows[i].players != rows[j].players }
-  }
-}
+part of merger
 
 spec fn hash_of(players: [PlayerId]) -> u64 {
   decreases players.size
