@@ -5,8 +5,9 @@ part of floor
 import parallel
 import ./core/credit { Question, Roster }
 import ./core/pools { Member }
-import ./core/rows { Job, Row, Rows }
+import ./core/rows { Row, Rows }
 import ./core/standings
+import ./core/team_sums { Job }
 
 // Some players of one team, in order of their ids, and how they fared outside flagged stretches.
 pub data Lineup { team: TeamId, players: List<PlayerId>, tally: Tally }
@@ -204,7 +205,7 @@ fn rows_of_team(graph: Graph, team: Team, size: Size?, least: Int) -> Rows {
   proved require team.is_sound(graph), size != 0, least > 0
   claim has_team(result, team, Job { graph, size, least })
 
-  rows.of_team(graph, pools.gather(team.id, team.members), size, least)
+  team_sums.of_team(graph, pools.gather(team.id, team.members), size, least)
 }
 
 inline fn best_first(all: Rows) -> List<Lineup> {

@@ -1,22 +1,22 @@
 // Why a team's rows have what's due to each set of players, whichever pools they played in.
 
-part of rows
+part of team_sums
 
-spec fn Found.is_from(self, pool: Pool, source: u32) -> Bool {
-  (every row in @complete { row.is_from(pool, source) })
-    and every row in @unmerged { row.is_from(pool, source) }
+spec fn PoolSums.is_from(self, pool: Pool, source: u32) -> Bool {
+  (every row in @complete { is_from(row, pool, source) })
+    and every row in @unmerged { is_from(row, pool, source) }
 }
 
-spec fn Row.is_from(self, pool: Pool, source: u32) -> Bool {
-  @source == source
-    and @team == pool.team
-    and @bits != 0
-    and vectors.are_below(@bits, pool.players.size)
-    and @players == vectors.picked(pool.players, @bits, 32)
+spec fn is_from(row: Row, pool: Pool, source: u32) -> Bool {
+  row.source == source
+    and row.team == pool.team
+    and row.bits != 0
+    and vectors.are_below(row.bits, pool.players.size)
+    and row.players == vectors.picked(pool.players, row.bits, 32)
 }
 
 // A pool's own players are ranked at once, and all that's due to any others is left to be merged.
-spec fn Job.has_found(self, pool: Pool, players: [PlayerId], found: Found) -> Bool {
+spec fn Job.has_found(self, pool: Pool, players: [PlayerId], found: PoolSums) -> Bool {
   are_ranked(found.complete, players, @least, count => @own_part(pool, players, count))
     and every count: Count {
       @left_over(found.unmerged, found.swept, players, count) == @shared_part(pool, players, count)
@@ -63,7 +63,7 @@ spec fn are_named(entries: [Entry], ids: [PlayerId]) -> Bool {
     }
 }
 
-spec fn Found.has_entries(
+spec fn PoolSums.has_entries(
   self,
   entries: [Entry],
   pool: Pool,
@@ -225,16 +225,16 @@ proof fn players_have_their_entry(
 
 // Several pools
 
-spec fn Sums.are_in(self, sources: [Source]) -> Bool {
+spec fn TeamSums.are_in(self, sources: [Source]) -> Bool {
   are_in(@complete, sources) and are_in(@merger.rows, sources)
 }
 
-spec fn Sums.left_over(self, players: [PlayerId], count: Count, size: Size?) -> Int {
+spec fn TeamSums.left_over(self, players: [PlayerId], count: Count, size: Size?) -> Int {
   credited(@merger.rows, players, count)
     + large_rosters.held(@swept, Question { players, is_exact: true, count }.for_size(size))
 }
 
-spec fn Sums.is_sum_of(self, before: Sums, found: Found) -> Bool {
+spec fn TeamSums.is_sum_of(self, before: TeamSums, found: PoolSums) -> Bool {
   @complete == before.complete + found.complete
     and (every players: List<PlayerId> {
       every count: Count {
@@ -248,7 +248,7 @@ spec fn Sums.is_sum_of(self, before: Sums, found: Found) -> Bool {
     }
 }
 
-spec fn Sums.gives(self, rows: [Row], players: [PlayerId], size: Size?, least: Int) -> Bool {
+spec fn TeamSums.gives(self, rows: [Row], players: [PlayerId], size: Size?, least: Int) -> Bool {
   @complete.is_prefix_of(rows)
     and are_ranked(
       rows[@complete.size..],
@@ -266,14 +266,14 @@ spec fn Job.shared_total(self, team: [Pool], players: [PlayerId], count: Count) 
   team.sum(pool => @shared_part(pool, players, count))
 }
 
-spec fn Job.has_added_for(self, team: [Pool], sums: Sums, players: [PlayerId]) -> Bool {
+spec fn Job.has_added_for(self, team: [Pool], sums: TeamSums, players: [PlayerId]) -> Bool {
   are_ranked(sums.complete, players, @least, count => @own_total(team, players, count))
     and every count: Count {
       sums.left_over(players, count, @size) == @shared_total(team, players, count)
     }
 }
 
-spec fn Job.has_added(self, team: [Pool], sums: Sums) -> Bool {
+spec fn Job.has_added(self, team: [Pool], sums: TeamSums) -> Bool {
   opaque
 
   every players: List<PlayerId> { @has_added_for(team, sums, players) }
@@ -291,7 +291,14 @@ proof fn owner_has_all_due(job: Job, team: [Pool], owner: Int, players: [PlayerI
   }
 }
 
-proof fn one_more_pool(job: Job, team: [Pool], at: Int, before: Sums, found: Found, after: Sums) {
+proof fn one_more_pool(
+  job: Job,
+  team: [Pool],
+  at: Int,
+  before: TeamSums,
+  found: PoolSums,
+  after: TeamSums,
+) {
   require pools.are_marked(team),
     (every pool in team { pool.has_its_members() }),
     0 <= at < team.size,
@@ -319,7 +326,7 @@ proof fn one_more_pool(job: Job, team: [Pool], at: Int, before: Sums, found: Fou
 proof fn all_pools_give_all_due(
   job: Job,
   team: [Pool],
-  sums: Sums,
+  sums: TeamSums,
   rows: [Row],
   players: [PlayerId],
 ) {
@@ -388,20 +395,4 @@ proof fn enough_are_ranked(rows: [Row], least: Int) {
     prove rows == earlier + [last]
     prove every count: Count { credited(earlier, last.players, count) == 0 }
   }
-}
-
-pub proof fn only_row_has_all_credit(rows: [Row], at: Int) {
-  spec players = rows[at].players
-
-  require 0 <= at < rows.size
-
-  claim rows.count(row => row.players == players) >= 1
-  claim if rows.count(row => row.players == players) == 1 {
-    every count: Count {
-      counted(rows[at].tally, count) == credited(rows, players, count)
-    }
-  }
-
-  count_range(rows[..at], row => row.players == players)
-  count_range(rows[at + 1..], row => row.players == players)
 }
