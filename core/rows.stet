@@ -5,10 +5,11 @@ import ./tally { Count, Tally, counted }
 import ./tidy { is_rising }
 import ./vectors
 
-// A pool's players, or those of one row of a large roster.
-pub data Source { team: TeamId, players: List<PlayerId> }
+// A pool's players, from whom each of its rows chooses some. A large roster has too many for that,
+// so each of its rows has a source with just its own.
+pub data Source { team: TeamId, players: List<PlayerId>, is_one_row: Bool }
 
-// `bits` chooses from a source's players, and is 0 for all of them.
+// `bits` chooses from a pool's players, as a lineup's do. It isn't read if the source is one row.
 pub data Row {
   source: u32,
   bits: u32,
@@ -24,7 +25,7 @@ pub spec fn Row.is_in(self, sources: [Source]) -> Bool {
     and is_rising(source.players)
     and vectors.are_below(@bits, source.players.size)
     and @players
-      == if @bits == 0 { source.players } else { vectors.picked(source.players, @bits, 32) }
+      == if source.is_one_row { source.players } else { vectors.picked(source.players, @bits, 32) }
 }
 
 pub spec fn are_in(rows: [Row], sources: [Source]) -> Bool {
@@ -67,8 +68,8 @@ pub inline fn Rows.team(self, row: Row) -> TeamId {
 pub inline fn Rows.players(self, row: Row) -> List<PlayerId> {
   claim if @can_name(row) { result == row.players }
 
-  players = @sources[row.source].players
-  if row.bits == 0 { return players }
+  Source { players, is_one_row, .. } = @sources[row.source]
+  if is_one_row { return players }
   chosen = vectors.chosen(players, row.bits)
   proof vectors.chosen_are_picked(chosen, players, row.bits)
   chosen
@@ -79,9 +80,9 @@ pub inline fn load_players(sources: [Source], row: Row, edit ids: List<PlayerId>
   proved require row.is_in(sources)
   claim ids == row.players
 
-  players = sources[row.source].players
+  Source { players, is_one_row, .. } = sources[row.source]
   ids.clear()
-  if row.bits == 0 { ids.extend(players) } else { vectors.add_chosen(players, row.bits, edit ids) }
+  if is_one_row { ids.extend(players) } else { vectors.add_chosen(players, row.bits, edit ids) }
 }
 
 pub spec fn rows_for(rows: [Row], team: TeamId, players: [PlayerId]) -> Int {

@@ -48,7 +48,8 @@ pub fn of_team(graph: Graph, team: [Pool], size: Size?, min_seconds: Int) -> Row
     )
   }
 
-  var sources = team.map(pool => Source { team: pool.team, players: pool.players })
+  var sources =
+    team.map(pool => Source { team: pool.team, players: pool.players, is_one_row: false })
   var sums = TeamSums {}
   for wave_number in 0..team.size.ceil_div(pools_at_once) {
     invariant sums.are_in(sources)
@@ -149,7 +150,7 @@ fn rows_of(totals: Totals, team: TeamId, edit sources: List<Source>) -> List<Row
       players: proof_only(players),
     })
 
-    sources.push(Source { team, players })
+    sources.push(Source { team, players, is_one_row: true })
   }
 
   rows

@@ -10,7 +10,6 @@ spec fn PoolSums.is_from(self, pool: Pool, source: u32) -> Bool {
 spec fn is_from(row: Row, pool: Pool, source: u32) -> Bool {
   row.source == source
     and row.team == pool.team
-    and row.bits != 0
     and vectors.are_below(row.bits, pool.players.size)
     and row.players == vectors.picked(pool.players, row.bits, 32)
 }
