@@ -17,7 +17,7 @@ pub data Member { players: [PlayerId], outings: [Size], without: [PlayerId] = []
 pub fn Member.leaves_out(self, player: PlayerId) -> Bool {
   claim if @without.is_sorted() { result == @without.has(player) }
 
-  @without.get(@without.partition_point(id => id < player)) == player
+  tidy.index_of(@without, player) is not none
 }
 
 // The players are in order of their ids. A squad with too many to pool is alone in its own.

@@ -19,8 +19,7 @@ pub fn Squad.slot_of(self, player: PlayerId) -> Slot? {
   claim if result is some(slot) { slot < @players.size and @players[slot] == player }
   claim if is_rising(@players) { (result is not none) == @players.has(player) }
 
-  slot = @players.partition_point(id => id < player)
-  if @players.get(slot) == player { Slot(slot) } else { none }
+  Slot(try tidy.index_of(@players, player))
 }
 
 pub spec fn are_slots_of(slots: [Slot], group: [PlayerId], roster: [PlayerId]) -> Bool {

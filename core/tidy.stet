@@ -81,10 +81,19 @@ pub spec fn head_count(shifts: [Shift], second: Int) -> Int {
   range_list(0, 1 << 32).count(player => plays(shifts, player, second))
 }
 
+// Searches some ids that are in order, and may be repeated.
+pub inline fn index_of(ids: [PlayerId], player: PlayerId) -> Size? {
+  claim if result is some(index) { index < ids.size and ids[index] == player }
+  claim if ids.is_sorted() { (result is not none) == ids.has(player) }
+
+  index = ids.partition_point(id => id < player)
+  if ids.get(index) == player { index } else { none }
+}
+
 pub fn Tidied.has(self, player: PlayerId) -> Bool {
   claim if is_rising(@roster) { result == @roster.has(player) }
 
-  @roster.get(@roster.partition_point(id => id < player)) == player
+  index_of(@roster, player) is not none
 }
 
 // Drops the shifts of no seconds, and joins those of one player that overlap. Otherwise a shift
