@@ -48,9 +48,9 @@ test "each mark's kind, slot and gap read back" (seed: u32) {
 
 fn Graph.slots_at(self, number: Size, second: Second) -> List<Slot> {
   @prefetch_second(number, second)
-  var slots = List<Slot>()
-  vectors.each_bit(@finish_search(@start_search(number, second)), slot => slots.push(Slot(slot)))
-  slots + @large_slots(number, second)
+  bits = @finish_search(@start_search(number, second))
+  vectors.chosen(List.filled_by(code_limit, slot => Slot(slot)), bits)
+    + @large_slots(number, second)
 }
 
 test "each second has the slots that have entered and not left" (seed: u32) {

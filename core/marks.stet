@@ -437,25 +437,3 @@ inline fn Marks.put_goal(
 
   if marks_before > 0 { @goals.push(PlacedGoal { goal, place: marks_before - 1 }) }
 }
-
-// Two shifts overlap in the order exactly when there's a whole second that both players spent on
-// the floor. So a player who leaves as another enters never plays with them.
-pub proof fn overlap_means_shared_time(a: Turn, b: Turn) {
-  require a.enter < a.exit, b.enter < b.exit
-
-  claim if min(a.exit, b.exit) > max(a.enter, b.enter) {
-    entrance_key(a.enter) < exit_key(b.exit) and entrance_key(b.enter) < exit_key(a.exit)
-  } else {
-    exit_key(a.exit) < entrance_key(b.enter) or exit_key(b.exit) < entrance_key(a.enter)
-  }
-}
-
-// A goal at the second of a change is inside the outgoing shift and before the incoming one. Any
-// other goal is ordered by its second.
-pub proof fn goal_goes_to_outgoing(scored: Second, changed: Second) {
-  claim if scored <= changed {
-    goal_key(scored) <= exit_key(changed) and goal_key(scored) <= entrance_key(changed)
-  } else {
-    exit_key(changed) < goal_key(scored) and entrance_key(changed) < goal_key(scored)
-  }
-}

@@ -41,9 +41,9 @@ test "the long shifts at a second are those that cover it" (seed: u32) {
   start = notebook.add(shifts, [], [])
   for second in 0..180 {
     notes = notebook.notes_at(start)
-    var slots = notes.large_slots_at(Second(second))
-    vectors.each_bit(notes.small_slots_at(Second(second)), slot => slots.push(Slot(slot)))
-    expect slots.sorted()
+    bits = notes.small_slots_at(Second(second))
+    small = vectors.chosen(List.filled_by(code_limit, slot => Slot(slot)), bits)
+    expect (small + notes.large_slots_at(Second(second))).sorted()
       == shifts.filter(shift => shift.from < second <= shift.to).map(shift => shift.turn.slot)
   }
 }

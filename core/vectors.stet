@@ -24,17 +24,6 @@ pub inline fn running<T: Plain, n>(items: [T; n], zero: T, combine: fn(T, T) -> 
   totals
 }
 
-// Visits the position of each bit that's set, lowest first.
-pub inline fn each_bit(mask: u64, visit: fn(Int)) {
-  var rest = mask
-  while rest != 0 {
-    decreases rest
-
-    visit(rest.trailing_zeros())
-    rest &= rest - 1
-  }
-}
-
 // Returns the items whose bits are set.
 pub inline fn chosen(items: [u32], bits: u32) -> List<u32> {
   claim every item: u32 { result.has(item) == is_chosen(items, bits, 32, item) }

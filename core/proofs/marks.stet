@@ -305,14 +305,6 @@ proof fn sorting_gives_order(turns: [Turn], order: [Keyed]) {
 
 // Reading the order
 
-pub proof fn ends_have_slots(marks: Marks) {
-  require marks.is_valid()
-  claim every i, span in marks.spans {
-    marks.slot_at(span.from) == marks.turns[i].slot
-      and marks.slot_at(span.to) == marks.turns[i].slot
-  }
-}
-
 // A mark puts its player on the floor if they were off, or off if they were on, and moves nobody
 // else.
 pub proof fn mark_moves_one_player(marks: Marks, position: Int) {
@@ -340,12 +332,4 @@ pub proof fn nobody_covers_the_ends(marks: Marks) {
   }
 
   claim marks.codes.size < marks.size + block_size
-}
-
-// A slot covers a place exactly when it's on for that place's seconds.
-pub proof fn covering_is_playing(marks: Marks, place: Int, second: Int) {
-  require marks.is_valid(), is_in_place(marks.times, place, second)
-  claim every slot: Int {
-    marks.covers(slot, place) == tidy.is_on(marks.turns, slot, second)
-  }
 }

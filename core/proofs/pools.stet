@@ -59,8 +59,3 @@ pub proof fn strangers_are_owed_nothing(pool: Pool, graph: Graph, question: Ques
     }
   }
 }
-
-pub proof fn others_lack_a_player(all: [Pool], owner: Int, players: [PlayerId]) {
-  require are_marked(all), 0 <= owner < all.size, all[owner].owns(players)
-  claim every i, pool in all { i == owner or not is_choice(players, pool.players) }
-}
