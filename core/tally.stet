@@ -46,6 +46,9 @@ pub spec fn Tally.is_better(self, other: Tally) -> Bool {
 pub fn Tally.outranks(self, other: Tally) -> Bool {
   claim result == @is_better(other)
 
+  // The other four claims follow from that one, and are here to check `is_better` itself. Every
+  // ranking's order is proved against it, so nothing else would prove a slip in it wrong.
+
   // Players who were outscored never rank above players who played and weren't.
   claim if @goals_for < @goals_against
       and other.goals_for >= other.goals_against
