@@ -1,4 +1,4 @@
-// Times the load in TICKET.md: a statistician adds 50 seasons, and then asks about them. An
+// Times a statistician who adds 50 seasons, and then asks every kind of question about them. An
 // argument can choose another shape of league, from shapes.stet.
 
 import floor { League, Lineup, PlayerId, Scope, Second, Shared, Strength, Tally, TeamId }
@@ -79,7 +79,7 @@ fn ask(league: League, shape: Shape, edit rng: random.Rng) -> Duration {
     rank(league, Scope {}, edit digest, goalies)
   })
 
-  if shape != :penalties { return spent }
+  if not shape.by_strength { return spent }
   spent + time("rankings by strength", Strength.all.size, (i, edit digest) => {
     rank(league, Scope { strength: Strength.all[i] }, edit digest)
   })
