@@ -7,8 +7,10 @@ import ./core/phases { Phase }
 // Side 0 is the home team's, and side 1 is the away team's.
 const sides = 2
 
+type Side = Int where 0 <= it < sides
+
 // A game has an outing for each side at each of the home team's strengths. This numbers them.
-inline fn outing_number(strength: Strength, side: Int) -> Int { sides * Int(strength) + side }
+inline fn outing_number(strength: Strength, side: Side) -> Int { sides * Int(strength) + side }
 
 // If nobody was ever short, a game only has the outings at even strength, which come first.
 inline fn outings_for(timeline: Timeline) -> Int {
@@ -25,7 +27,7 @@ type StoredGame {
 }
 
 // Returns the graph's number for one of this game's outings.
-inline fn StoredGame.outing(self, strength: Strength, side: Int) -> Int {
+inline fn StoredGame.outing(self, strength: Strength, side: Side) -> Int {
   @first_outing + outing_number(strength, side)
 }
 
